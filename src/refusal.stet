@@ -1,0 +1,7 @@
+// The reasons that a well-formed request is turned down. The app sees the case's name as the code.
+pub table Refusal   | message: Str {
+  page_out_of_turn  | "pages are numbered from 1, and are sent in order"
+  document_ended    | "no page can follow the end of the document"
+  document_too_long | "the document has too many pages or too much text"
+  server_full       | "the server has no room for this page now"
+}

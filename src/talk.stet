@@ -1,0 +1,50 @@
+// Handles one connection. Its document belongs to its task, and nothing is shared with the others.
+import json
+import net
+import tasks
+import server/listener
+import ./protocol { Request }
+import ./session { Session }
+
+const max_message_size = 16 << 20
+
+// Someone who has sent a page may linger over a line, or put the app down for a while.
+const reader_idle_timeout = 12h
+
+pub const options: listener.Options = listener.Options {
+  shutdown_timeout: 4s,
+  read_timeout: 60s,
+  limits: tasks.Limits { cpu: :per_slice(10s), memory: 256 << 20 },
+  files_per_connection: 0,
+  memory_per_connection: 4 << 20,  // a long newsletter
+}
+
+pub fn handle_connection(edit connection: listener.Connection) {
+  var session = Session()
+  loop {
+    if not session.document.pages.is_empty() { connection.idle_timeout = reader_idle_timeout }
+    connection.mark_idle()  // A shutdown doesn't wait for a connection that is between requests.
+    line = connection.read_line(max_message_size)
+    request = json.decode_strict<Request>(line) catch e {
+      connection.send(protocol.error("bad_request", "{e}").line())
+
+      // A client that doesn't even send an object may be speaking some other protocol.
+      if line.trim_start().starts_with("\{") { continue } else { return }
+    }
+
+    connection.send(session.answer(request).line())
+  }
+}
+
+// The listener calls this whenever a connection ends, unless handle_connection returned normally.
+pub fn send_goodbye(socket: net.Conn, reason: listener.EndReason) {
+  goodbye = match reason {
+    :full => protocol.error("server_full", "the server has no room for this connection")
+    :too_long => protocol.error("message_too_long", "a message is at most 16 MiB")
+    :idle => protocol.error("timed_out", "the connection was silent for too long")
+    :draining => protocol.error("shutting_down", "the server is shutting down")
+    :stopped(_) | :closed | :aborted => return
+  }
+
+  _ = Net.write(socket, goodbye.line())
+}
