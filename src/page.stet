@@ -1,5 +1,6 @@
 // A page as the reading app sends it: words and their boxes, in no particular order.
 import json { Json }
+import ./geometry { Rect }
 
 pub const max_page_words = 10_000
 pub const max_word_size = 1_000
@@ -14,6 +15,10 @@ pub data Word { text: WordText, box: [Coordinate; 4] }
   where box[0] <= box[2] and box[1] <= box[3], "a box is [left, top, right, bottom]"
 
 pub Word is Json
+
+pub fn Word.rect(self) -> Rect {
+  Rect { left: @box[0], top: @box[1], right: @box[2], bottom: @box[3] }
+}
 
 pub type Words = List<Word> where it.size <= max_page_words
 

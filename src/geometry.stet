@@ -1,0 +1,28 @@
+// Rectangles on a page, where y grows downward.
+pub data Rect { left: Int, top: Int, right: Int, bottom: Int }
+
+// This is never 0, since the height of print is the measure for the distances around it.
+pub fn Rect.height(self) -> Int { max(@bottom - @top, 1) }
+
+pub fn Rect.union(self, other: Rect) -> Rect {
+  Rect {
+    left: min(@left, other.left),
+    top: min(@top, other.top),
+    right: max(@right, other.right),
+    bottom: max(@bottom, other.bottom),
+  }
+}
+
+// Whether the two could be on one printed line: they share half of the shorter one's height.
+pub fn Rect.is_level_with(self, other: Rect) -> Bool {
+  shared_height = min(@bottom, other.bottom) - max(@top, other.top)
+  2 * shared_height >= min(@bottom - @top, other.bottom - other.top)
+}
+
+pub fn bounds<T>(items: [T], rect_of: fn(T) -> Rect) -> Rect {
+  require not items.is_empty()
+
+  var all = rect_of(items[0])
+  for item in items[1..] { all = all.union(rect_of(item)) }
+  all
+}

@@ -1,0 +1,25 @@
+// Sets text on a page, for tests. The unit is a tenth of a point, so body print is 100 high. Each
+// letter is half as wide as that, and a space is 0.3 as wide.
+import ./page { Page, Word }
+
+pub const body_size = 100
+pub const row_pitch = 120
+
+pub type Sheet { pub words: List<Word> = [] }
+
+pub fn Sheet.page(self) -> Page { Page { width: 6_000, height: 8_000, words: @words } }
+
+// Sets one row, whose top left corner is at (x, y).
+pub fn Sheet.row(edit self, x: Int, y: Int, text: Str, size: Int = body_size, space: Int? = none) {
+  var left = x
+  for word in text.words() {
+    right = left + word.char_count() * size / 2
+    @words.push(Word { text: word, box: [left, y, right, y + size] })
+    left = right + (space else size * 3 / 10)
+  }
+}
+
+// Sets rows one below another.
+pub fn Sheet.rows(edit self, x: Int, y: Int, rows: [Str], size: Int = body_size) {
+  for at, text in rows { @row(x, y + at * size * row_pitch / body_size, text, size) }
+}
