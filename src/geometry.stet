@@ -4,6 +4,8 @@ pub data Rect { left: Int, top: Int, right: Int, bottom: Int }
 // This is never 0, since the height of print is the measure for the distances around it.
 pub fn Rect.height(self) -> Int { max(@bottom - @top, 1) }
 
+pub fn Rect.middle(self) -> Int { (@top + @bottom) / 2 }
+
 pub fn Rect.union(self, other: Rect) -> Rect {
   Rect {
     left: min(@left, other.left),
@@ -25,4 +27,12 @@ pub fn bounds<T>(items: [T], rect_of: fn(T) -> Rect) -> Rect {
   var all = rect_of(items[0])
   for item in items[1..] { all = all.union(rect_of(item)) }
   all
+}
+
+// The value that `percent` of the values are below, or none if there are no values.
+pub fn quantile(take values: List<Int>, percent: Int) -> Int? {
+  require 0 <= percent < 100
+
+  values.sort()
+  if values.is_empty() { none } else { values[values.size * percent / 100] }
 }

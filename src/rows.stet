@@ -1,6 +1,7 @@
 // Finds a page's rows. A row is a line as it was printed, and "line" is kept for what's streamed.
 import unicode
 import ./geometry { Rect }
+import ./gutters { Gutters }
 import ./page { Page }
 
 // A word further than this many times its height from a row never continues it.
@@ -28,9 +29,43 @@ fn Row.of(marks: [Mark]) -> Row {
   Row { marks: copy marks, rect: geometry.bounds(marks, mark => mark.rect) }
 }
 
-// Puts each mark in one row. The rows go from the top of the page down.
+// Puts each mark in one row, which stops at a gutter. The rows go from the top of the page down.
 pub fn find(marks: [Mark]) -> List<Row> {
-  chain(marks).map(run => Row.of(run)).sorted_by(row => (row.rect.top, row.rect.left))
+  runs = chain(marks)
+  page_gutters = Gutters(runs)
+  cut_runs = runs.map(run => page_gutters.split(run).map(part => Row.of(part)))
+  part_rects = cut_runs.flat_map(parts => parts.map(part => part.rect))
+  cut_runs
+    .flat_map(parts => rejoin(parts, part_rects))
+    .sorted_by(row => (row.rect.top, row.rect.left))
+}
+
+// Undoes each cut that has an uncut row just above it and another just below. That was only a loose
+// space in a justified paragraph.
+fn rejoin(parts: [Row], part_rects: [Rect]) -> List<Row> {
+  var joined = List<Row>()
+  for at, part in parts {
+    if at > 0 and is_bridged(parts[at - 1].rect, part.rect, part_rects) {
+      edit row = joined[joined.size - 1]
+      row.marks.extend(part.marks)
+      row.rect = row.rect.union(part.rect)
+    } else {
+      joined.push(part)
+    }
+  }
+
+  joined
+}
+
+fn is_bridged(before: Rect, after: Rect, part_rects: [Rect]) -> Bool {
+  both = before.union(after)
+  bridges = part_rects.filter(rect => {
+    rect.left < before.right
+      and rect.right > after.left
+      and 2 * max(both.top - rect.bottom, rect.top - both.bottom) < both.height()
+  })
+
+  bridges.any(rect => rect.middle() < both.top) and bridges.any(rect => rect.middle() > both.bottom)
 }
 
 // Sweeps from left to right, adding each mark to the nearest run that it can follow.

@@ -42,6 +42,79 @@ test "a drop capital begins the first of the rows beside it" {
   expect rows_on(sheet) == ["O ur club", "a friendly one,", "meets on Monday"]
 }
 
+// Four rows in each of two columns, with a gutter that's narrower than the widest spaces.
+fn justified_columns() -> Sheet {
+  var sheet = Sheet {}
+  for at, text in [
+    "we met in the old hall",
+    "and planted two",
+    "rows of early beans",
+    "by the gate so that",
+  ] {
+    sheet.justified_row(500, 1_000 + 120 * at, 1_000, text)
+  }
+
+  for at, text in [
+    "tea and cake are at",
+    "four sharp",
+    "in the rose garden",
+    "if it is not too wet",
+  ] {
+    sheet.justified_row(1_590, 1_000 + 120 * at, 700 + if at == 1 { 0 } else { 300 }, text)
+  }
+
+  sheet
+}
+
+test "a row stops at a gutter, and not at a wider space" {
+  expect rows_on(justified_columns()) == [
+    "we met in the old hall",
+    "tea and cake are at",
+    "and planted two",
+    "four sharp",
+    "rows of early beans",
+    "in the rose garden",
+    "by the gate so that",
+    "if it is not too wet",
+  ]
+}
+
+test "a headline stays whole where its space lies over the gutter" {
+  var sheet = justified_columns()
+  sheet.row(600, 600, "Garden club news", size: 300)
+  expect rows_on(sheet)[0] == "Garden club news"
+}
+
+test "two headings side by side are kept apart" {
+  var sheet = justified_columns()
+  sheet.row(540, 700, "Our news", size: 250)
+  sheet.row(1_590, 700, "Tea time", size: 250)
+  expect rows_on(sheet)[..2] == ["Our news", "Tea time"]
+}
+
+test "columns of only two rows are kept apart" {
+  var sheet = Sheet {}
+  sheet.rows(500, 1_000, ["the garden club", "meets on Monday"])
+  sheet.rows(1_310, 1_000, ["tea is at four", "in the hall"])
+  expect rows_on(sheet) == ["the garden club", "tea is at four", "meets on Monday", "in the hall"]
+}
+
+test "a typewriter's spaces aren't a gutter, even when they line up" {
+  var sheet = Sheet {}
+  for at in 0..5 { sheet.row(500, 1_000 + 120 * at, "one two six", space: 70) }
+  expect rows_on(sheet) == List.filled(5, "one two six")
+}
+
+test "a bullet stays with its item" {
+  var sheet = Sheet {}
+  for at, item in ["a hat", "a spade", "some seeds", "a flask of tea"] {
+    sheet.row(500, 1_000 + 120 * at, if at < 2 { "•" } else { "{at}." })
+    sheet.row(750, 1_000 + 120 * at, item)
+  }
+
+  expect rows_on(sheet) == ["• a hat", "• a spade", "2. some seeds", "3. a flask of tea"]
+}
+
 test "each word is in one row" (page: Page) {
   indexes = find(marks_of(page)).flat_map(row => row.marks.map(mark => mark.index))
   expect indexes.sorted() == List.filled_by(page.words.size, index => index)

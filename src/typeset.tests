@@ -23,3 +23,10 @@ pub fn Sheet.row(edit self, x: Int, y: Int, text: Str, size: Int = body_size, sp
 pub fn Sheet.rows(edit self, x: Int, y: Int, rows: [Str], size: Int = body_size) {
   for at, text in rows { @row(x, y + at * size * row_pitch / body_size, text, size) }
 }
+
+// Sets a row whose spaces are stretched to make it `width` wide.
+pub fn Sheet.justified_row(edit self, x: Int, y: Int, width: Int, text: Str) {
+  words = text.words().list()
+  letters = words.sum(word => word.char_count()) * body_size / 2
+  @row(x, y, text, space: (width - letters) / max(words.size - 1, 1))
+}

@@ -1,0 +1,16 @@
+// What the text of a word suggests about its part in the layout.
+
+const bullets: List<Text> = ["•", "◦", "‣", "▪", "■", "●", "○", "·", "*", "-", "–", "\u{f0b7}"]
+
+// A bullet, or a label such as "3.", "b)" or "(12)".
+pub fn is_list_marker(word: Str) -> Bool {
+  if bullets.any(bullet => bullet == word) { return true }
+
+  unopened = word.trim_prefix("(")
+  label = unopened.strip_suffix(".") else unopened.strip_suffix(")") else return false
+  is_number = 1 <= label.size <= 2 and label.bytes.all(byte => byte.is_digit())
+  is_number or (label.size == 1 and label[0] is 'a'..='z')
+}
+
+expect ["•", "3.", "b)", "(12)"].all(word => is_list_marker(word))
+expect not ["2027.", "I.", "a", ".", "it."].any(word => is_list_marker(word))
