@@ -21,6 +21,11 @@ pub fn Rect.is_level_with(self, other: Rect) -> Bool {
   2 * shared_height >= min(@bottom - @top, other.bottom - other.top)
 }
 
+// Whether this is on a lower line than `other`, and some of it is straight below.
+pub fn Rect.is_under(self, other: Rect) -> Bool {
+  @left < other.right and other.left < @right and @top > other.top and not @is_level_with(other)
+}
+
 pub fn bounds<T>(items: [T], rect_of: fn(T) -> Rect) -> Rect {
   require not items.is_empty()
 

@@ -14,3 +14,13 @@ pub fn is_list_marker(word: Str) -> Bool {
 
 expect ["•", "3.", "b)", "(12)"].all(word => is_list_marker(word))
 expect not ["2027.", "I.", "a", ".", "it."].any(word => is_list_marker(word))
+
+const closers = ascii_set(`"')]`)
+
+pub fn ends_sentence(word: Str) -> Bool {
+  bare = word.trim_suffix("”").trim_suffix("’").trim_chars(closers)
+  [".", "!", "?", ":", "…"].any(stop => bare.ends_with(stop))
+}
+
+expect ["end.", "“Really?”", "(so.)"].all(word => ends_sentence(word))
+expect not ["and", "so,", ")"].any(word => ends_sentence(word))

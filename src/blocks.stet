@@ -1,0 +1,109 @@
+// Stacks a page's rows into blocks. A block is an unbroken stretch of one column.
+import ./geometry { Rect }
+import ./rows { Mark, Row }
+import ./wording
+
+// The size of print, beside the size that most of the page's words are in.
+pub type Print = small | ordinary | large
+
+// The rows go from the top down.
+pub data Block { rows: List<Row>, rect: Rect, print: Print } where not rows.is_empty()
+
+// The height of the row that the page's typical word is in.
+pub fn body_height(page_rows: [Row]) -> Int {
+  heights = page_rows.flat_map(row => List.filled(row.marks.size, row.rect.height()))
+  geometry.quantile(heights, 50) else 1
+}
+
+fn print_of(height: Int, body: Int) -> Print {
+  if 100 * height >= 115 * body { return :large }
+  if 100 * height <= 90 * body { :small } else { :ordinary }
+}
+
+// Puts each row in one block. The rows have to be in order from the top of the page.
+pub fn find(page_rows: [Row]) -> List<Block> {
+  body = body_height(page_rows)
+  next_of = links(page_rows.map(row => row.rect), body)
+  var found = List<Block>(), is_used = List.filled(page_rows.size, false)
+  for first in 0..page_rows.size {
+    if is_used[first] { continue }
+    var stack = List<Row>(), next: Size? = first
+    while next is some(at) {
+      stack.push(page_rows[at])
+      is_used[at] = true
+      next = next_of[at]
+    }
+
+    rect = geometry.bounds(stack, row => row.rect)
+    print = print_of(body_height(stack), body)
+    found.push(Block { rows: stack, rect, print })
+  }
+
+  found
+}
+
+// For each row, the one that continues it. Two rows are linked only if neither has another choice,
+// so a block ends where a wide paragraph gives way to columns, or columns to a wide paragraph.
+fn links(rects: [Rect], body: Int) -> List<Size?> {
+  max_pitch = usual_pitch(rects, body) * 135 / 100
+  var last_below = List<Size?>.filled(rects.size, none)
+  var count_below = List.filled(rects.size, 0), count_above = List.filled(rects.size, 0)
+  for upper in 0..rects.size {
+    for lower in upper + 1..rects.size {
+      if not can_continue(rects[upper], rects[lower], body, max_pitch) { continue }
+      last_below[upper] = lower
+      count_below[upper] += 1
+      count_above[lower] += 1
+    }
+  }
+
+  List.filled_by(rects.size, upper => {
+    lower = try last_below[upper]
+    if count_below[upper] == 1 and count_above[lower] == 1 { some(lower) } else { none }
+  })
+}
+
+// The usual distance from the middle of one row to the middle of the next, up to double spacing.
+fn usual_pitch(rects: [Rect], body: Int) -> Int {
+  var pitches = List<Int>()
+  for at, upper in rects {
+    if rects[at + 1..].first_where(rect => rect.is_under(upper)) is some(lower) {
+      pitches.push(lower.middle() - upper.middle())
+    }
+  }
+
+  pitch = geometry.quantile(pitches, 40) else body
+  if 2 * pitch <= 5 * body { pitch } else { body * 6 / 5 }
+}
+
+fn can_continue(upper: Rect, lower: Rect, body: Int, max_pitch: Int) -> Bool {
+  if not lower.is_under(upper) { return false }
+
+  pitch = lower.middle() - upper.middle()
+  shorter = min(upper.height(), lower.height())
+  taller = max(upper.height(), lower.height())
+  if print_of(taller, body) is not :large { return pitch <= max_pitch }
+  print_of(shorter, body) is :large and 3 * taller <= 4 * shorter and 2 * pitch <= 3 * taller
+}
+
+// The block's words, paragraph by paragraph.
+pub fn Block.paragraphs(self) -> List<List<Mark>> {
+  var found = List<List<Mark>>()
+  for at, row in @rows {
+    if at == 0 or @starts_paragraph(@rows[at - 1], row) { found.push([]) }
+    found[found.size - 1].extend(row.marks)
+  }
+
+  found
+}
+
+fn Block.starts_paragraph(self, previous: Row, row: Row) -> Bool {
+  if @print is :large { return false }
+
+  first = row.marks[0]
+  room_needed = first.rect.right - first.rect.left + row.rect.height()
+  stopped_early = @rect.right - previous.rect.right > room_needed
+  is_indented = 2 * (row.rect.left - previous.rect.left) > row.rect.height()
+  follows_sentence = wording.ends_sentence(previous.marks[previous.marks.size - 1].text)
+  wording.is_list_marker(first.text) or (follows_sentence and (stopped_early or is_indented))
+}
