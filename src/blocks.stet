@@ -9,6 +9,14 @@ pub type Print = small | ordinary | large
 // The rows go from the top down.
 pub data Block { rows: List<Row>, rect: Rect, print: Print } where not rows.is_empty()
 
+// A heading is a few rows of large print, or one row of capitals that isn't a sentence.
+pub fn Block.is_heading(self) -> Bool {
+  if @print is :large { return @rows.size <= 4 }
+
+  [row] = @rows else return false
+  wording.is_in_capitals(row.text()) and not wording.ends_sentence(row.text())
+}
+
 // The height of the row that the page's typical word is in.
 pub fn body_height(page_rows: [Row]) -> Int {
   heights = page_rows.flat_map(row => List.filled(row.marks.size, row.rect.height()))

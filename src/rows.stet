@@ -19,6 +19,8 @@ pub fn Mark.is_dwarfed_by(self, other: Rect) -> Bool {
 // The marks go from left to right.
 pub data Row { marks: List<Mark>, rect: Rect } where not marks.is_empty()
 
+pub fn Row.text(self) -> Text { @marks.map(mark => mark.text).join(" ") }
+
 pub fn marks_of(page: Page) -> List<Mark> {
   List.filled_by(page.words.size, index => {
     Mark { index, text: page.words[index].text, rect: page.words[index].rect() }

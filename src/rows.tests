@@ -3,7 +3,7 @@ import ./typeset { Sheet }
 
 fn rows_on(sheet: Sheet) -> List<Text> {
   page = sheet.page()
-  find(marks_of(page)).map(row => row.marks.map(mark => mark.text).join(" "))
+  find(marks_of(page)).map(row => row.text())
 }
 
 test "words fall into rows, whatever order they come in" {

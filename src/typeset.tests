@@ -30,3 +30,25 @@ pub fn Sheet.justified_row(edit self, x: Int, y: Int, width: Int, text: Str) {
   letters = words.sum(word => word.char_count()) * body_size / 2
   @row(x, y, text, space: (width - letters) / max(words.size - 1, 1))
 }
+
+// Sets a paragraph up to 1,400 wide, whose first word is `name`.
+pub fn Sheet.paragraph(
+  edit self,
+  x: Int,
+  y: Int,
+  name: Str,
+  row_count: Int,
+  size: Int = body_size,
+) {
+  filler = [
+    "so we all met up in the old hall",
+    "and planted many rows of beans",
+    "tea and cake were served at four",
+  ]
+  for at in 0..row_count {
+    text = if at == 0 { "{name} is where it all starts" } else { copy filler[at % 3] }
+    letters = text.words().list().sum(word => word.size) * size / 2
+    space = (1_400 - letters) / (text.words().count() - 1)
+    @row(x, y + at * size * row_pitch / body_size, text, size, min(space, size / 2))
+  }
+}

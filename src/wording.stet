@@ -1,4 +1,5 @@
 // What the text of a word suggests about its part in the layout.
+import unicode
 
 const bullets: List<Text> = ["•", "◦", "‣", "▪", "■", "●", "○", "·", "*", "-", "–", "\u{f0b7}"]
 
@@ -24,3 +25,10 @@ pub fn ends_sentence(word: Str) -> Bool {
 
 expect ["end.", "“Really?”", "(so.)"].all(word => ends_sentence(word))
 expect not ["and", "so,", ")"].any(word => ends_sentence(word))
+
+pub fn is_in_capitals(text: Str) -> Bool {
+  text.char_list().count(c => unicode.is_upper(c)) >= 3
+    and not text.chars.any(c => unicode.is_lower(c))
+}
+
+expect is_in_capitals("WHAT'S ON IN 2027") and not is_in_capitals("BBC News")

@@ -1,0 +1,136 @@
+// Puts a page's blocks in reading order. A region is cut into sections from the top down, and each
+// section into columns from left to right. Each of those is then a region, until one block is left.
+import ./blocks { Block }
+import ./geometry { Rect }
+
+// What the order depends on in a block. `index` is the block's position in the list.
+data Tile { index: Size, rect: Rect, is_heading: Bool, is_one_row: Bool }
+
+// A stretch of one axis.
+data Span { from: Int, to: Int }
+
+// Tiles that are read before any below them. `spans` are the columns that they cover.
+data Section { tiles: List<Tile>, spans: List<Span>, stands_alone: Bool }
+
+// Returns the blocks' positions in the order that they're read. `body` is the height of body print.
+pub fn order(page_blocks: [Block], body: Int) -> List<Size> {
+  tiles = List.filled_by(page_blocks.size, index => tile_of(index, page_blocks[index]))
+  var ordered = List<Size>(), regions: List<List<Tile>> = [tiles]
+  while regions.pop() is some(region) {
+    parts = cut(region, body)
+    if parts.size > 1 {
+      regions.append(parts.reversed())
+    } else {
+      ordered.append(order_tangle(region, body))
+    }
+  }
+
+  ordered
+}
+
+fn tile_of(index: Size, block: Block) -> Tile {
+  // The boxes of rows that are set close together may overlap a little.
+  slack = block.rows[0].rect.height() / 5
+  rect = Rect { ..block.rect, top: block.rect.top + slack, bottom: block.rect.bottom - slack }
+  Tile { index, rect, is_heading: block.is_heading(), is_one_row: block.rows.size == 1 }
+}
+
+fn cut(region: [Tile], body: Int) -> List<List<Tile>> {
+  strips = split_at_gaps(region, tile => Span { from: tile.rect.top, to: tile.rect.bottom })
+  sections_of(strips, body).flat_map(section => split_at_gaps(section.tiles, across))
+}
+
+// No straight cut divides these tiles, so their left edges are the best sign of their columns.
+fn order_tangle(region: [Tile], body: Int) -> List<Size> {
+  columns =
+    split_at_gaps(region, tile => Span { from: tile.rect.left, to: tile.rect.left + 4 * body })
+  columns.flat_map(column => (copy column).sorted_by(tile => tile.rect.top).map(tile => tile.index))
+}
+
+fn across(tile: Tile) -> Span { Span { from: tile.rect.left, to: tile.rect.right } }
+
+// Groups the items whose spans overlap, in order along the axis.
+fn split_at_gaps<T: Copy>(items: [T], span_of: fn(T) -> Span) -> List<List<T>> {
+  var groups = List<List<T>>(), reached = Int.min_value()
+  for item in (copy items).sorted_by(each => span_of(each).from) {
+    span = span_of(item)
+    if groups.is_empty() or span.from >= reached { groups.push([]) }
+    groups[groups.size - 1].push(item)
+    reached = max(reached, span.to)
+  }
+
+  groups
+}
+
+fn merged(spans: [Span]) -> List<Span> {
+  split_at_gaps(spans, span => span).map(group => {
+    var whole = group[0]
+    for span in group { whole.to = max(whole.to, span.to) }
+    whole
+  })
+}
+
+// Columns often have a gap at the same height by chance, so strips that share a gutter are joined.
+fn sections_of(strips: [List<Tile>], body: Int) -> List<Section> {
+  is_banner = banners(strips, body)
+  var sections = List<Section>()
+  for at, strip in strips {
+    stands_alone = is_banner[at] or is_outlier(strips, at, body)
+    var section = Section { tiles: strip, spans: merged(strip.map(across)), stands_alone }
+    while sections.last() is some(above) and shared_columns(above, section) is some(spans) {
+      var tiles = sections.remove(sections.size - 1).tiles
+      tiles.extend(section.tiles)
+      section = Section { tiles, spans, stands_alone: false }
+    }
+
+    sections.push(section)
+  }
+
+  sections
+}
+
+fn shared_columns(above: Section, below: Section) -> List<Span>? {
+  if above.stands_alone or below.stands_alone { return none }
+  if above.spans.size == 1 and below.spans.size == 1 { return none }
+
+  spans = merged(above.spans + below.spans)
+  if spans.size > 1 { spans } else { none }
+}
+
+// Which strips introduce all of the columns under them, however narrow they are. A banner is a
+// heading with nothing beside it, and any single rows, such as a byline, between it and the
+// columns.
+fn banners(strips: [List<Tile>], body: Int) -> List<Bool> {
+  var is_banner = List.filled(strips.size, false), heading_at: Size? = none
+  for at, strip in strips {
+    if strip is [only] and (only.is_heading or only.is_one_row) {
+      if only.is_heading and heading_at is none { heading_at = at }
+      continue
+    }
+
+    if heading_at is some(first) and starts_columns(strip, body) {
+      for banner_at in first..at { is_banner[banner_at] = true }
+    }
+
+    heading_at = none
+  }
+
+  is_banner
+}
+
+// Whether two columns start together at the top of the strip, whose tiles are in order of height.
+fn starts_columns(strip: [Tile], body: Int) -> Bool {
+  highest = strip.filter(tile => tile.rect.top - strip[0].rect.top < body)
+  merged(highest.map(across)).size > 1
+}
+
+// Whether the strip is a single row far above or below all the rest, as a dateline or a footnote
+// is.
+fn is_outlier(strips: [List<Tile>], at: Size, body: Int) -> Bool {
+  if strips.size < 2 or 0 < at < strips.size - 1 { return false }
+  if not strips[at].all(tile => tile.is_one_row and not tile.is_heading) { return false }
+
+  upper = max(at - 1, 0)
+  bottom = geometry.bounds(strips[upper], tile => tile.rect).bottom
+  strips[upper + 1][0].rect.top - bottom > 2 * body
+}
