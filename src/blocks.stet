@@ -75,12 +75,13 @@ fn links(rects: [Rect], body: Int) -> List<Size?> {
 fn usual_pitch(rects: [Rect], body: Int) -> Int {
   var pitches = List<Int>()
   for at, upper in rects {
+    if print_of(upper.height(), body) is :large { continue }
     if rects[at + 1..].first_where(rect => rect.is_under(upper)) is some(lower) {
       pitches.push(lower.middle() - upper.middle())
     }
   }
 
-  pitch = geometry.quantile(pitches, 40) else body
+  pitch = geometry.quantile(pitches, 30) else body
   if 2 * pitch <= 5 * body { pitch } else { body * 6 / 5 }
 }
 

@@ -26,6 +26,11 @@ pub fn Rect.is_under(self, other: Rect) -> Bool {
   @left < other.right and other.left < @right and @top > other.top and not @is_level_with(other)
 }
 
+// The clear height between the two, which is negative if they overlap.
+pub fn Rect.distance_up_or_down(self, other: Rect) -> Int {
+  max(@top - other.bottom, other.top - @bottom)
+}
+
 pub fn bounds<T>(items: [T], rect_of: fn(T) -> Rect) -> Rect {
   require not items.is_empty()
 

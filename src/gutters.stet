@@ -12,24 +12,36 @@ const lookout_words = 40
 // How deep a paragraph's first row may be indented, in heights of the page's print.
 const max_indent = 4
 
+// A word, and how much it counts toward a gutter that ends where it starts. One that follows an
+// even space counts for less, since a few of those often line up by chance.
+data Witness { rect: Rect, votes: Int }
+
 pub type Gutters {
-  rects: List<Rect>,  // every word's box, from the top of the page down
+  witnesses: List<Witness>,  // every word, from the top of the page down
   print_height: Int,
   min_width: Int,
 }
 
 // `runs` are the page's words, chained from left to right without regard to columns.
 pub fn Gutters.new(runs: [List<Mark>]) -> Gutters {
-  rects = runs.flat_map(run => run.map(mark => mark.rect)).sorted_by(rect => rect.middle())
-  print_height = geometry.quantile(rects.map(rect => rect.height()), 50) else 1
+  witnesses = runs.flat_map(run => witnesses_in(run)).sorted_by(word => word.rect.middle())
+  print_height = geometry.quantile(witnesses.map(word => word.rect.height()), 50) else 1
 
   // A typewriter's spaces are twice as wide as a book's.
   space = geometry.quantile(runs.flat_map(run => gaps_in(run)), 25) else 0
   min_width = (space * 3 / 2).clamp(print_height * 3 / 5, print_height * 5 / 4)
-  Gutters { rects, print_height, min_width: max(min_width, 1) }
+  Gutters { witnesses, print_height, min_width: max(min_width, 1) }
 }
 
-fn gaps_in(run: [Mark]) -> List<Int> {
+fn witnesses_in(run: [Mark]) -> List<Witness> {
+  gaps = gaps_in(run)
+  List.filled_by(run.size, at => {
+    follows_even_space = at > 0 and spacing_at(gaps, at - 1) is :even
+    Witness { rect: run[at].rect, votes: if follows_even_space { 1 } else { 2 } }
+  })
+}
+
+pub fn gaps_in(run: [Mark]) -> List<Int> {
   List.filled_by(max(run.size - 1, 0), at => run[at + 1].rect.left - run[at].rect.right)
 }
 
@@ -39,7 +51,8 @@ pub fn Gutters.split(self, run: [Mark]) -> List<[Mark]> {
   var parts = List<[Mark]>(), start = 0
   for at in 0..gaps.size {
     // The bullets of a list line up like a column, but each belongs with the text beside it.
-    if at == start and wording.is_list_marker(run[at].text) { continue }
+    is_bullet = at == start and wording.is_list_marker(run[at].text)
+    if is_bullet and width_between(run[at].rect, run[at + 1].rect) is not :vast { continue }
 
     if @lies_between(run[at].rect, run[at + 1].rect, spacing_at(gaps, at)) {
       parts.push(run[start..at + 1])
@@ -55,51 +68,60 @@ pub fn Gutters.split(self, run: [Mark]) -> List<[Mark]> {
 // equal, even when it's justified.
 type Spacing = alone | even | uneven | much_wider
 
+pub fn is_about(space: Int, gap: Int) -> Bool { 10 * (gap - space).abs() <= gap }
+
 fn spacing_at(gaps: [Int], at: Size) -> Spacing {
   others = [at - 1, at + 1].filter_map(beside => gaps.get(beside))
   if others.is_empty() { return :alone }
-  if others.any(other => 5 * (gaps[at] - other).abs() <= gaps[at]) { return :even }
+  if others.any(other => is_about(other, gaps[at])) { return :even }
   if others.any(other => 4 * gaps[at] >= 7 * other) { :much_wider } else { :uneven }
 }
 
 // How a gap compares with the height of the words beside it.
-type Width = narrow | medium | wide
+type Width = narrow | medium | wide | vast
 
 fn width_between(before: Rect, after: Rect) -> Width {
   width = after.left - before.right
   if 2 * width < min(before.height(), after.height()) { return :narrow }
-  if 2 * width < 3 * max(before.height(), after.height()) { :medium } else { :wide }
+
+  height = max(before.height(), after.height())
+  if 2 * width < 3 * height { :medium } else if width <= 3 * height { :wide } else { :vast }
 }
 
 // The more that a gap looks like a gutter by itself, the fewer other rows have to confirm it. None
 // can for a headline's ordinary space, which may just happen to lie over a gutter.
-table rows_needed(spacing: Spacing, width: Width) -> Int? {
+table votes_needed(spacing: Spacing, width: Width) -> Int? {
   :alone or :even | :narrow => none
-  :even           | _       => 3
+  _               | :vast   => 0
+  :even           | _       => 4
   :much_wider     | :wide   => 0
   :much_wider     | _       => 1
-  _               | :wide   => 1
+  _               | :wide   => 2
   _               | _       => 3
 }
 
 fn Gutters.lies_between(self, before: Rect, after: Rect, spacing: Spacing) -> Bool {
   if after.left - before.right < @min_width { return false }
 
-  needed = rows_needed(spacing, width_between(before, after)) else return false
+  needed = votes_needed(spacing, width_between(before, after)) else return false
   both = before.union(after)
   gap = Rect { left: before.right, top: both.top, right: after.left, bottom: both.bottom }
-  @rows_along(gap) >= needed
+  @votes_for(gap) >= needed
 }
 
-// The most rows that start at one edge in the gap, with clear space all along that edge.
-fn Gutters.rows_along(self, gap: Rect) -> Int {
+// The most votes from rows that start at one edge in the gap, with clear space all along it.
+fn Gutters.votes_for(self, gap: Rect) -> Int {
   lookout = lookout_height * @print_height
   above = @beside(gap, gap.top - lookout, gap.top).reversed()
   below = @beside(gap, gap.bottom, gap.bottom + lookout)
 
   var most = 0, edge = gap.right
   while edge >= max(gap.left + @min_width, gap.right - max_indent * @print_height) {
-    most = max(most, @rows_starting_at(edge, above) + @rows_starting_at(edge, below))
+    (up, down) = (@follow(gap, edge, above), @follow(gap, edge, below))
+    votes = up.votes + down.votes
+
+    // Spaces that line up by chance soon run into a word, but a gutter is as long as its columns.
+    most = max(most, if up.is_cut_off or down.is_cut_off { votes } else { 2 * votes })
     edge -= max(@print_height / 8, 1)
   }
 
@@ -107,21 +129,33 @@ fn Gutters.rows_along(self, gap: Rect) -> Int {
 }
 
 // The words between two heights that cross the gap's width, or start just after it.
-fn Gutters.beside(self, gap: Rect, top: Int, bottom: Int) -> List<Rect> {
-  start = @rects.partition_point(rect => rect.middle() <= top)
-  count = @rects[start..].partition_point(rect => rect.middle() < bottom)
-  @rects[start..start + count].filter(rect => {
-    rect.right > gap.left and rect.left <= gap.right + @print_height
+fn Gutters.beside(self, gap: Rect, top: Int, bottom: Int) -> List<Witness> {
+  start = @witnesses.partition_point(word => word.rect.middle() <= top)
+  count = @witnesses[start..].partition_point(word => word.rect.middle() < bottom)
+  @witnesses[start..start + count].filter(word => {
+    word.rect.right > gap.left and word.rect.left <= gap.right + @print_height
   })
 }
 
-// Walks away from a gap through `rects`, until one of them blocks the gutter that ends at `edge`.
-fn Gutters.rows_starting_at(self, edge: Int, rects: [Rect]) -> Int {
-  var count = 0
-  for rect in rects.first_items(lookout_words) {
-    if rect.left < edge and rect.right > edge - @min_width { break }
-    if edge <= rect.left <= edge + max(@print_height / 4, 1) { count += 1 }
+// `is_cut_off` says that the very next row after the last one that voted has a word in the way.
+data Trail { votes: Int, is_cut_off: Bool }
+
+// Walks away from a gap through `words`, until one of them blocks the gutter that ends at `edge`.
+fn Gutters.follow(self, gap: Rect, edge: Int, words: [Witness]) -> Trail {
+  var votes = 0, reached = gap
+  for word in words.first_items(lookout_words) {
+    if word.rect.left < edge and word.rect.right > edge - @min_width {
+      return Trail {
+        votes,
+        is_cut_off: 4 * word.rect.distance_up_or_down(reached) < 3 * @print_height,
+      }
+    }
+
+    if edge <= word.rect.left <= edge + max(@print_height / 4, 1) {
+      votes += word.votes
+      reached = word.rect
+    }
   }
 
-  count
+  Trail { votes, is_cut_off: false }
 }

@@ -72,10 +72,13 @@ fn merged(spans: [Span]) -> List<Span> {
 
 // Columns often have a gap at the same height by chance, so strips that share a gutter are joined.
 fn sections_of(strips: [List<Tile>], body: Int) -> List<Section> {
-  is_banner = banners(strips, body)
-  var sections = List<Section>()
+  var sections = List<Section>(), banner_end = 0
   for at, strip in strips {
-    stands_alone = is_banner[at] or is_outlier(strips, at, body)
+    if at >= banner_end {
+      banner_end = at + banner_size(strips[at..], sections.last(), body)
+    }
+
+    stands_alone = at < banner_end or is_outlier(strips, at, body)
     var section = Section { tiles: strip, spans: merged(strip.map(across)), stands_alone }
     while sections.last() is some(above) and shared_columns(above, section) is some(spans) {
       var tiles = sections.remove(sections.size - 1).tiles
@@ -97,25 +100,19 @@ fn shared_columns(above: Section, below: Section) -> List<Span>? {
   if spans.size > 1 { spans } else { none }
 }
 
-// Which strips introduce all of the columns under them, however narrow they are. A banner is a
-// heading with nothing beside it, and any single rows, such as a byline, between it and the
-// columns.
-fn banners(strips: [List<Tile>], body: Int) -> List<Bool> {
-  var is_banner = List.filled(strips.size, false), heading_at: Size? = none
-  for at, strip in strips {
-    if strip is [only] and (only.is_heading or only.is_one_row) {
-      if only.is_heading and heading_at is none { heading_at = at }
-      continue
-    }
+// A banner is a heading with nothing beside it, and any single rows under it, such as a byline. It
+// begins a new story across the region, however narrow it is, if the text that it introduces starts
+// in several columns or closes the gutters above. Returns how many strips the banner at the start
+// of `strips` has, which is 0 if there's none.
+fn banner_size(strips: [List<Tile>], above: read Section?, body: Int) -> Size {
+  if not (strips[0] is [first] and first.is_heading) { return 0 }
 
-    if heading_at is some(first) and starts_columns(strip, body) {
-      for banner_at in first..at { is_banner[banner_at] = true }
-    }
-
-    heading_at = none
-  }
-
-  is_banner
+  size = strips.find_where(strip => not (strip is [only] and (only.is_heading or only.is_one_row)))
+    else return 0
+  closes_gutters = above is some(section)
+    and section.spans.size > 1
+    and merged(section.spans + strips[size].map(across)).size < section.spans.size
+  if closes_gutters or starts_columns(strips[size], body) { size } else { 0 }
 }
 
 // Whether two columns start together at the top of the strip, whose tiles are in order of height.

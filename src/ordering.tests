@@ -49,6 +49,15 @@ test "one story's columns are finished before the next story's headline" {
   expect order_on(sheet) == "a b Next c d"
 }
 
+test "a short headline goes with the wide story under it" {
+  var sheet = Sheet {}
+  sheet.paragraph(left, 1_000, "a", 4)
+  sheet.paragraph(center, 1_000, "b", 4)
+  sheet.row(left, 1_600, "Next", size: 180)
+  sheet.rows(left, 1_900, ["c runs all the way across the two columns above it", "for two rows"])
+  expect order_on(sheet) == "a b Next c"
+}
+
 test "a subheading stays in its column, even below the end of the next one" {
   var sheet = Sheet {}
   sheet.paragraph(left, 1_000, "a", 4)

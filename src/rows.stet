@@ -5,15 +5,22 @@ import ./gutters { Gutters }
 import ./page { Page }
 
 // A word further than this many times its height from a row never continues it.
-const max_reach = 3
+const max_reach = 6
+
+// A row that's been rejoined can show that the next one was cut by mistake too.
+const rejoin_passes = 3
 
 // One of a page's words. `index` is its position in the page as it was sent.
 pub data Mark { index: Size, text: Str, rect: Rect }
 
 // Whether the mark is in much smaller print than `other`. Punctuation is small in any print.
 pub fn Mark.is_dwarfed_by(self, other: Rect) -> Bool {
-  10 * other.height() > 21 * @rect.height()
-    and not @text.chars.all(c => unicode.is_punctuation_or_symbol(c))
+  10 * other.height() > 21 * @rect.height() and not @is_punctuation_beside(other)
+}
+
+fn Mark.is_punctuation_beside(self, other: Rect) -> Bool {
+  5 * @rect.height() < 3 * other.height()
+    and @text.chars.all(c => unicode.is_punctuation_or_symbol(c))
 }
 
 // The marks go from left to right.
@@ -38,19 +45,20 @@ fn Row.of(marks: [Mark]) -> Row {
 pub fn find(marks: [Mark]) -> List<Row> {
   runs = chain(marks)
   page_gutters = Gutters(runs)
-  cut_runs = runs.map(run => page_gutters.split(run).map(part => Row.of(part)))
-  part_rects = cut_runs.flat_map(parts => parts.map(part => part.rect))
-  cut_runs
-    .flat_map(parts => rejoin(parts, part_rects))
-    .sorted_by(row => (row.rect.top, row.rect.left))
+  var cut_runs = runs.map(run => page_gutters.split(run).map(part => Row.of(part)))
+  for _ in 0..rejoin_passes {
+    part_rects = cut_runs.flat_map(parts => parts.map(part => part.rect))
+    for edit parts in cut_runs { parts = rejoin(parts, part_rects) }
+  }
+
+  cut_runs.flat_map(parts => parts).sorted_by(row => (row.rect.top, row.rect.left))
 }
 
-// Undoes each cut that has an uncut row just above it and another just below. That was only a loose
-// space in a justified paragraph.
+// Undoes each cut that was only a loose space in a justified paragraph.
 fn rejoin(parts: [Row], part_rects: [Rect]) -> List<Row> {
   var joined = List<Row>()
   for at, part in parts {
-    if at > 0 and is_bridged(parts[at - 1].rect, part.rect, part_rects) {
+    if at > 0 and is_loose_space(parts[at - 1], part, part_rects) {
       edit row = joined[joined.size - 1]
       row.marks.extend(part.marks)
       row.rect = row.rect.union(part.rect)
@@ -62,15 +70,29 @@ fn rejoin(parts: [Row], part_rects: [Rect]) -> List<Row> {
   joined
 }
 
-fn is_bridged(before: Rect, after: Rect, part_rects: [Rect]) -> Bool {
-  both = before.union(after)
-  bridges = part_rects.filter(rect => {
-    rect.left < before.right
-      and rect.right > after.left
-      and 2 * max(both.top - rect.bottom, rect.top - both.bottom) < both.height()
+// An uncut row just above the gap and another just below settle it. With only one of those, the
+// row's spaces have to be as wide as the gap. Or they may be merely loose, if no row lines up with
+// `after` as a column's would.
+fn is_loose_space(before: Row, after: Row, part_rects: [Rect]) -> Bool {
+  both = before.rect.union(after.rect)
+  adjacent = part_rects.filter(rect => {
+    rect.right > after.rect.left
+      and rect.left < after.rect.right
+      and not rect.is_level_with(both)
+      and 4 * rect.distance_up_or_down(both) < 3 * both.height()
   })
 
-  bridges.any(rect => rect.middle() < both.top) and bridges.any(rect => rect.middle() > both.bottom)
+  bridges = adjacent.filter(rect => rect.left < before.rect.right)
+  if bridges.is_empty() { return false }
+  if bridges.any(rect => rect.top < both.top) and bridges.any(rect => rect.top > both.top) {
+    return true
+  }
+
+  gap = after.rect.left - before.rect.right
+  spaces = gutters.gaps_in(before.marks) + gutters.gaps_in(after.marks)
+  if not spaces.is_empty() and spaces.all(space => gutters.is_about(space, gap)) { return true }
+  spaces.all(space => 2 * space > gap)
+    and not adjacent.any(rect => 4 * (rect.left - after.rect.left).abs() < both.height())
 }
 
 // Sweeps from left to right, adding each mark to the nearest run that it can follow.
@@ -101,16 +123,18 @@ fn nearest_end(run_ends: [Rect], next: Mark) -> Size? {
 }
 
 fn can_follow(end: Rect, next: Mark) -> Bool {
-  if not end.is_level_with(next.rect) { return false }
   if next.rect.left - end.right > max_reach * max(end.height(), next.rect.height()) { return false }
+  if end.is_level_with(next.rect) {
+    // A drop capital is level with several rows, and belongs to the first.
+    return not next.is_dwarfed_by(end) or next.rect.top - end.top < next.rect.height()
+  }
 
-  // A drop capital is level with several rows, and belongs to the first.
-  not next.is_dwarfed_by(end) or next.rect.top - end.top < next.rect.height()
+  // A box that hugs a comma or a quotation mark may lie just below or above short letters.
+  (next.rect.middle() - end.middle()).abs() < end.height() and next.is_punctuation_beside(end)
 }
 
-// A box that hugs a comma or short letters doesn't show where its row lies, so the run keeps the
-// height that it had.
+// Punctuation doesn't show where its row lies, so the run keeps the height that it had.
 fn end_after(end: Rect, next: Mark) -> Rect {
-  is_short = 10 * next.rect.height() < 8 * end.height() and not next.is_dwarfed_by(end)
-  if is_short { Rect { ..end, right: max(end.right, next.rect.right) } } else { next.rect }
+  if not next.is_punctuation_beside(end) { return next.rect }
+  Rect { ..end, right: max(end.right, next.rect.right) }
 }

@@ -79,6 +79,22 @@ test "a row stops at a gutter, and not at a wider space" {
   ]
 }
 
+test "a very loose row stays whole at the start or end of a paragraph" {
+  var sheet = Sheet {}
+  sheet.justified_row(500, 1_000, 1_100, "Monday walk")
+  sheet.justified_row(500, 1_120, 1_100, "and tea at the old hall")
+  sheet.justified_row(500, 1_240, 1_100, "with friends")
+  sheet.row(500, 1_360, "too.")
+  expect rows_on(sheet) == ["Monday walk", "and tea at the old hall", "with friends", "too."]
+}
+
+test "columns of single words are kept apart, right under a wide row" {
+  var sheet = Sheet {}
+  sheet.rows(500, 1_000, ["with thanks to all of these", "Ann", "Bob"])
+  sheet.rows(1_000, 1_120, ["Cy", "Di"])
+  expect rows_on(sheet)[1..] == ["Ann", "Cy", "Bob", "Di"]
+}
+
 test "a headline stays whole where its space lies over the gutter" {
   var sheet = justified_columns()
   sheet.row(600, 600, "Garden club news", size: 300)

@@ -1,0 +1,81 @@
+import random
+import ./newsletter { Style }
+import ./page { Word }
+import ./typeset { Sheet }
+
+// Each passage's label and text.
+fn describe(page: Page, entries: [layout.Entry]) -> List<Text> {
+  layout.passages_in(entries).map(passage => {
+    "{passage.label.name}: {passage.words.map(word => page.words[word].text).join(" ")}"
+  })
+}
+
+test "headings are larger than the body, or in capitals" {
+  var sheet = Sheet {}
+  sheet.rows(500, 500, ["Garden", "news"], size: 200)
+  sheet.rows(500, 1_100, ["the garden club", "meets on Monday", "", "WHAT TO BRING", "", "a hat"])
+  page = sheet.page()
+  expect describe(page, analyze(page).order) == [
+    "heading: Garden news",
+    "body: the garden club meets on Monday",
+    "heading: WHAT TO BRING",
+    "body: a hat",
+  ]
+}
+
+// `analyze` panics if it loses or repeats a word, however senseless the page is.
+test "any page can be analyzed" (page: Page) {
+  expect analyze(page).order.size + analyze(page).side.size == page.words.size
+}
+
+test "so can a crowded one" (boxes: List<(u8, u8, u8, u8)>) {
+  var sheet = Sheet {}
+  for (x, y, width, height) in boxes {
+    (left, top) = (Int(x) % 64, Int(y) % 64)
+    sheet.words.push(Word { text: "a", box: [left, top, left + width % 16, top + height % 8] })
+  }
+
+  found = analyze(Page { width: 80, height: 72, words: sheet.words })
+  expect found.order.size + found.side.size == boxes.size
+}
+
+// Whether a made-up newsletter is read as it was written. Its headlines have to be found and its
+// columns kept apart either way.
+fn is_read_in_order(seed: Int, style: Style) -> Bool {
+  written = newsletter.write(u64(seed), style)
+
+  // The words are sent in a shuffled order. `origins` has each one's position as it was written.
+  var origins = List.filled_by(written.sheet.words.size, at => at), rng = random.new(u64(seed))
+  rng.shuffle(edit origins)
+  found = analyze(Sheet { words: origins.map(at => written.sheet.words[at]) }.page())
+
+  for passage in layout.passages_in(found.order) {
+    columns = Set.of(passage.words.map(word => written.column_of[origins[word]])).keys()
+    expect columns.size == 1
+    expect (passage.label is :heading) == newsletter.is_headline(columns[0])
+  }
+
+  found.order.map(entry => origins[entry.word]) == origins.sorted()
+}
+
+fn misread_of_200(style: Style) -> List<Int> {
+  List.filled_by(200, seed => seed).filter(seed => not is_read_in_order(seed, style))
+}
+
+test "newsletters with ragged columns are read as they were written" {
+  style = Style { is_justified: false, indents: each(false, true), hugs_letters: each(false, true) }
+  expect misread_of_200(style) == []
+}
+
+// Where wide spaces line up in a narrow column, they can pass for a gutter, and a few words are
+// read out of turn. That's the price of never joining short columns. These are the pages that it's
+// on.
+test "so are justified ones, but for a few whose spaces line up" {
+  (indents, hugs_letters, misread): (Bool, Bool, List<Int>) = each(
+    (false, false, [44, 88]),
+    (false, true, [44, 88, 98]),
+    (true, false, [64, 82]),
+    (true, true, [12, 52, 55, 64, 69]),
+  )
+  expect misread_of_200(Style { is_justified: true, indents, hugs_letters }) == misread
+}

@@ -1,0 +1,77 @@
+// A page once it's been analyzed. However the analysis guesses, a Layout has each word just once.
+import json { Json }
+import ./page { Page }
+
+pub table Label | is_side: Bool {
+  body          | false
+  heading       | false
+}
+
+pub Label is Json
+
+// A paragraph, a heading or a side item: words that are read straight through, in one column.
+pub data Passage { label: Label, words: List<Size> }
+
+// One word in its place. Words of the same passage have the same `passage`, and no others do.
+pub data Entry { word: Size, passage: Size, label: Label }
+
+pub type Layout {
+  pub readonly word_count: Size,
+  pub readonly order: List<Entry>,
+  pub readonly side: List<Entry>,
+}
+  // Every word is in the reading order or in the side list, exactly once, and nothing else is.
+  claim every word in 0..@word_count { times_in(@order, word) + times_in(@side, word) == 1 }
+  claim every entry in @order { entry.word < @word_count and not entry.label.is_side }
+  claim every entry in @side { entry.word < @word_count and entry.label.is_side }
+
+spec fn times_in(entries: [Entry], word: Int) -> Int { entries.count(entry => entry.word == word) }
+
+// Returns none unless the passages have each of the page's words exactly once.
+pub fn Layout.of(page: Page, passages: [Passage]) -> Layout? {
+  claim if result is some(layout) { layout.word_count == page.words.size }
+
+  var order = List<Entry>(), side = List<Entry>()
+  for number, passage in passages {
+    entries = passage.words.map(word => Entry { word, passage: number, label: passage.label })
+    if passage.label.is_side { side.append(entries) } else { order.append(entries) }
+  }
+
+  word_count = page.words.size
+  in_order = try tally(order, word_count)
+  in_side = try tally(side, word_count)
+  for word in 0..word_count {
+    if in_order[word] + in_side[word] != 1 { return none }
+  }
+
+  Layout { word_count, order, side }
+}
+
+// How often each word occurs, or none if an entry names a word that isn't on the page.
+fn tally(entries: [Entry], word_count: Size) -> List<Int>? {
+  claim if result is some(times) {
+    times.size == word_count
+      and every word in 0..word_count { times[word] == times_in(entries, word) }
+  }
+
+  claim if result is not none {
+    every entry in entries { entry.word < word_count }
+  }
+
+  var times = List.filled(word_count, 0)
+  for at, entry in entries {
+    invariant times.size == word_count
+    invariant every word in 0..word_count { times[word] == times_in(entries[..at], word) }
+
+    if entry.word >= word_count { return none }
+    times[entry.word] += 1
+  }
+
+  times
+}
+
+pub fn passages_in(entries: [Entry]) -> List<Passage> {
+  entries.chunks_by(entry => entry.passage).map(run => {
+    Passage { label: run[0].label, words: run.map(entry => entry.word) }
+  })
+}

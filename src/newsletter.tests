@@ -1,0 +1,105 @@
+// Makes up newsletter pages whose true reading order is known, for tests.
+import random { Rng }
+import ./page { Coordinate, Word }
+import ./typeset { Sheet, body_size, row_pitch }
+
+pub data Style {
+  is_justified: Bool,
+  indents: Bool,       // Otherwise there's a blank row between paragraphs.
+  hugs_letters: Bool,  // Each box is only as tall as its letters, as OCR makes them.
+}
+
+// The sheet's words are in reading order, and `column_of` numbers the column that each is in.
+pub data Written { sheet: Sheet = Sheet {}, column_of: List<Int> = [] }
+
+pub fn is_headline(column: Int) -> Bool { column % 10 == 0 }
+
+const vocabulary = """
+  a the and of to in we our on was is for at club garden members hall Monday spring planting
+  volunteers tea new year library walk friends evening meeting bring help every thanks July
+  """
+
+// Two stories, each with a headline over one to four columns.
+pub fn write(seed: u64, style: Style) -> Written {
+  var written = Written {}, rng = random.new(seed), top = 1_000
+  for story in 0..2 {
+    written.sheet.row(500, top, "News {phrase(edit rng, rng.below(3))}", size: 200)
+    written.column_of.grow_to(written.sheet.words.size, 10 * story)
+
+    count = 1 + rng.below(4)
+    gutter = 100 + rng.below(150)
+    width = (5_000 - (count - 1) * gutter) / count
+    row_count = 3 + rng.below(15)
+    for column in 0..count {
+      x = 500 + column * (width + gutter)
+      written.sheet.column(edit rng, x, top + 300, width, row_count, style)
+      written.column_of.grow_to(written.sheet.words.size, 10 * story + 1 + column)
+    }
+
+    top += 300 + row_count * row_pitch + 150
+  }
+
+  if style.hugs_letters {
+    for edit word in written.sheet.words { word = hugged(word) }
+  }
+
+  written
+}
+
+fn phrase(edit rng: Rng, word_count: Int) -> Text {
+  words = vocabulary.words().list()
+  List.filled_by(word_count, _ => words[rng.below(words.size)]).join(" ")
+}
+
+fn Sheet.column(
+  edit self,
+  edit rng: Rng,
+  x: Int,
+  y: Int,
+  width: Int,
+  row_count: Int,
+  style: Style,
+) {
+  var at = 0
+  while at < row_count {
+    paragraph_end = min(at + 3 + rng.below(6), row_count)
+    for row in at..paragraph_end {
+      indent = if style.indents and row == at { 120 } else { 0 }
+      is_last = row == paragraph_end - 1
+      room = if is_last { 550 + rng.below(width - 800) } else { width - indent }
+      text = fill(edit rng, room) + if is_last { "." } else { "" }
+      if style.is_justified and not is_last {
+        @justified_row(x + indent, y + row * row_pitch, room, text)
+      } else {
+        @row(x + indent, y + row * row_pitch, text)
+      }
+    }
+
+    at = paragraph_end + if style.indents { 0 } else { 1 }
+  }
+}
+
+// As many words as fit in a row.
+fn fill(edit rng: Rng, room: Int) -> Text {
+  var words = List<Text>(), used = -30
+  loop {
+    word = phrase(edit rng, 1)
+    used += 30 + word.size * body_size / 2
+    if used > room { return words.join(" ") }
+    words.push(word)
+  }
+}
+
+fn hugged(word: Word) -> Word {
+  [left, top, right, bottom] = word.box
+  rises = word.text.bytes.any(letter => "bdfhijkltJMN".has(letter))
+  hangs = word.text.bytes.any(letter => "gjpqy".has(letter))
+  step = (bottom - top) / 4
+  box: [Coordinate; 4] = [
+    left,
+    if rises { top } else { top + step },
+    right,
+    if hangs { bottom } else { bottom - step },
+  ]
+  Word { text: word.text, box }
+}
