@@ -1,13 +1,12 @@
 import random
 import ./newsletter { Style }
 import ./page { Word }
+import ./protocol
 import ./typeset { Sheet }
 
 // Each passage's label and text.
 fn describe(page: Page, entries: [layout.Entry]) -> List<Text> {
-  layout.passages_in(entries).map(passage => {
-    "{passage.label.name}: {passage.words.map(word => page.words[word].text).join(" ")}"
-  })
+  protocol.items_in(page, entries).map(item => "{item.label.name}: {item.text}")
 }
 
 test "headings are larger than the body, or in capitals" {
@@ -47,9 +46,10 @@ fn is_read_in_order(seed: Int, style: Style) -> Bool {
   // The words are sent in a shuffled order. `origins` has each one's position as it was written.
   var origins = List.filled_by(written.sheet.words.size, at => at), rng = random.new(u64(seed))
   rng.shuffle(edit origins)
-  found = analyze(Sheet { words: origins.map(at => written.sheet.words[at]) }.page())
+  page = Sheet { words: origins.map(at => written.sheet.words[at]) }.page()
+  found = analyze(page)
 
-  for passage in layout.passages_in(found.order) {
+  for passage in protocol.items_in(page, found.order) {
     columns = Set.of(passage.words.map(word => written.column_of[origins[word]])).keys()
     expect columns.size == 1
     expect (passage.label is :heading) == newsletter.is_headline(columns[0])

@@ -1,4 +1,5 @@
-// The pages that one connection has sent.
+// The pages that one connection has sent, and the layouts of those that have been analyzed.
+import ./layout { Layout }
 import ./page { Page }
 import ./refusal { Refusal }
 
@@ -8,10 +9,23 @@ const max_text_size = 16 << 20
 
 pub type Document {
   pub readonly pages: List<Page> = [],
+  pub readonly layouts: List<Layout?> = [],
   pub readonly has_ended: Bool = false,
   word_count: Int = 0,
   text_size: Int = 0,
 }
+  // A page's layout accounts for all of that page's words.
+  claim @layouts.size == @pages.size
+  claim every at in 0..@pages.size {
+    if @layouts[at] is some(layout) { layout.word_count == @pages[at].words.size }
+  }
+  // Once a page has a layout it never changes, so a word that's been read can't move elsewhere.
+  claim every method {
+    @layouts.size >= (old @layouts).size and every at in 0..(old @layouts).size {
+      identical(@pages[at], (old @pages)[at])
+        and ((old @layouts)[at] is none or identical(@layouts[at], (old @layouts)[at]))
+    }
+  }
 
 pub fn Document.new() -> Document { Document {} }
 
@@ -31,6 +45,27 @@ pub fn Document.add(edit self, number: Int, take page: Page) {
   @word_count = word_count
   @text_size = text_size
   @pages.push(page)
+  @layouts.push(none)
 }
 
 pub fn Document.end(edit self) { @has_ended = true }
+
+// The position in `pages` of the page that the app calls `number`.
+pub fn Document.index_of(self, number: Int) -> Size {
+  claim if succeeds { result == number - 1 and result < @pages.size }
+
+  if not 1 <= number <= @pages.size { fail Refusal.no_such_page }
+  number - 1
+}
+
+pub fn Document.settle(edit self, index: Size, take layout: Layout) {
+  require index < @pages.size, @layouts[index] is none
+  require layout.word_count == @pages[index].words.size
+
+  @layouts[index] = layout
+}
+
+// The layout of a page that's been analyzed.
+pub fn Document.layout(self, index: Size) -> read Layout {
+  @layouts[index] else panic("the page hasn't been analyzed")
+}

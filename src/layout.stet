@@ -69,9 +69,3 @@ fn tally(entries: [Entry], word_count: Size) -> List<Int>? {
 
   times
 }
-
-pub fn passages_in(entries: [Entry]) -> List<Passage> {
-  entries.chunks_by(entry => entry.passage).map(run => {
-    Passage { label: run[0].label, words: run.map(entry => entry.word) }
-  })
-}

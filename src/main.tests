@@ -1,5 +1,8 @@
 // These tests run the real main on a simulated network and clock.
+import json
 import server/scenarios { checkpoint, send_sigterm, wait, write_bytes }
+import ./protocol { Reply, Request, SendPage }
+import ./typeset { Sheet }
 
 fn with_server(scenario: fn()) {
   scenarios.run(main, settings: ["--listen", "127.0.0.1:8090"], scenario)
@@ -16,6 +19,35 @@ fn is_error(replies: [Text], code: Str) -> Bool {
 
 fn blank_page(number: Int) -> Text {
   `{"type":"page","width":600,"height":800,"words":[],"page":` + "{number}}"
+}
+
+fn page_message(number: Int, sheet: Sheet) -> Text {
+  page = sheet.page()
+  sent = SendPage { page: number, width: page.width, height: page.height, words: page.words }
+  json.encode(Request.page(sent))
+}
+
+// Words 0 and 1 are the headline, 2 to 7 the left column, and 8 to 14 the right one.
+fn two_columns() -> Sheet {
+  var sheet = Sheet {}
+  sheet.row(500, 1_200, "Garden news", size: 200)
+  sheet.rows(500, 1_500, ["The garden club", "meets on Monday."])
+  sheet.rows(1_400, 1_500, ["Tea is at four", "in the hall."])
+  sheet
+}
+
+test "an outline lists a page's passages in reading order" with scenarios {
+  with_server(() => {
+    expect is_error(send("a", `{"type":"outline","page":1}`), "no_such_page")
+    _ = send("a", page_message(1, two_columns()))
+    expect send("a", `{"type":"outline","page":1}`) == [
+      `{"type":"outline","page":1,"order":[{"label":"heading","text":"Garden news","words":[0,1]},`
+        + `{"label":"body","text":"The garden club meets on Monday.","words":[2,3,4,5,6,7]},`
+        + `{"label":"body","text":"Tea is at four in the hall.","words":[8,9,10,11,12,13,14]}],`
+        + `"side":[]}`,
+    ]
+    expect is_error(send("b", `{"type":"outline","page":1}`), "no_such_page")
+  })
 }
 
 test "pages come in order, until the end" with scenarios {

@@ -3,5 +3,6 @@ pub table Refusal   | message: Str {
   page_out_of_turn  | "pages are numbered from 1, and are sent in order"
   document_ended    | "no page can follow the end of the document"
   document_too_long | "the document has too many pages or too much text"
+  no_such_page      | "that page hasn't been sent"
   server_full       | "the server has no room for this page now"
 }

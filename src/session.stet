@@ -1,8 +1,11 @@
 // What one connection has sent and is reading, and the answer to each of its requests.
+import cores
 import server/config
+import server/listener { EndReason }
+import ./analysis
 import ./document { Document }
 import ./page { Page }
-import ./protocol { AboutPage, Ended, Reply, Request, SendPage }
+import ./protocol { AboutPage, Ended, Outline, Reply, Request, SendPage }
 import ./refusal { Refusal }
 
 pub type Session { pub readonly document: Document = Document() }
@@ -20,6 +23,7 @@ fn Session.carry_out(edit self, take request: Request) -> Reply {
       @document.end()
       :ended(Ended { pages: @document.pages.size })
     }
+    :outline(about) => @outline(about.page)
   }
 }
 
@@ -28,4 +32,23 @@ fn Session.add_page(edit self, take sent: SendPage) -> Reply {
   SendPage { page: number, width, height, words } = take sent
   @document.add(number, Page { width, height, words })
   :received(AboutPage { page: number })
+}
+
+fn Session.outline(edit self, number: Int) -> Reply {
+  index = @document.index_of(number)
+  @analyze(index)
+  page = @document.pages[index]
+  layout = @document.layout(index)
+  order = protocol.items_in(page, layout.order)
+  :outline(Outline { page: number, order, side: protocol.items_in(page, layout.side) })
+}
+
+// Analyzes a page unless that's been done. A helper thread does the work, so other readers carry
+// on.
+fn Session.analyze(edit self, index: Size) {
+  if @document.layouts[index] is not none { return }
+
+  page = @document.pages[index]
+  layout = cores.compute(() => analysis.analyze(page)) else fail EndReason.aborted
+  @document.settle(index, layout)
 }
