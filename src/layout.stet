@@ -1,5 +1,6 @@
 // A page once it's been analyzed. However the analysis guesses, a Layout has each word just once.
 import json { Json }
+import unicode
 import ./page { Page }
 
 pub table Label | is_side: Bool {
@@ -13,7 +14,8 @@ pub Label is Json
 pub data Passage { label: Label, words: List<Size> }
 
 // One word in its place. Words of the same passage have the same `passage`, and no others do.
-pub data Entry { word: Size, passage: Size, label: Label }
+// `width` is in characters, of which a wide one such as 本 counts as two.
+pub data Entry { word: Size, passage: Size, label: Label, width: Size }
 
 pub type Layout {
   pub readonly word_count: Size,
@@ -33,7 +35,7 @@ pub fn Layout.of(page: Page, passages: [Passage]) -> Layout? {
 
   var order = List<Entry>(), side = List<Entry>()
   for number, passage in passages {
-    entries = passage.words.map(word => Entry { word, passage: number, label: passage.label })
+    entries = try entries_for(page, passage, number)
     if passage.label.is_side { side.append(entries) } else { order.append(entries) }
   }
 
@@ -45,6 +47,20 @@ pub fn Layout.of(page: Page, passages: [Passage]) -> Layout? {
   }
 
   Layout { word_count, order, side }
+}
+
+fn entries_for(page: Page, passage: Passage, number: Size) -> List<Entry>? {
+  claim if result is some(entries) {
+    every entry in entries { entry.label == passage.label }
+  }
+
+  var entries = List<Entry>()
+  for word in passage.words {
+    width = unicode.display_width((try page.words.get(word)).text)
+    entries.push(Entry { word, passage: number, label: passage.label, width })
+  }
+
+  entries
 }
 
 // How often each word occurs, or none if an entry names a word that isn't on the page.
