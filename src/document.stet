@@ -1,5 +1,5 @@
 // The pages that one connection has sent, and the layouts of those that have been analyzed.
-import ./layout { Layout }
+import ./layout { Entry, Layout, Track }
 import ./page { Page }
 import ./refusal { Refusal }
 
@@ -65,7 +65,15 @@ pub fn Document.settle(edit self, index: Size, take layout: Layout) {
   @layouts[index] = layout
 }
 
+pub fn Document.is_analyzed(self, index: Size) -> Bool {
+  index < @layouts.size and @layouts[index] is not none
+}
+
 // The layout of a page that's been analyzed.
 pub fn Document.layout(self, index: Size) -> read Layout {
   @layouts[index] else panic("the page hasn't been analyzed")
+}
+
+pub fn Document.entries(self, index: Size, track: Track) -> [Entry] {
+  @layout(index).entries(track)
 }

@@ -17,6 +17,9 @@ pub data Passage { label: Label, words: List<Size> }
 // `width` is in characters, of which a wide one such as 本 counts as two.
 pub data Entry { word: Size, passage: Size, label: Label, width: Size }
 
+// A page's reading order, or its side list.
+pub type Track = order | side
+
 pub type Layout {
   pub readonly word_count: Size,
   pub readonly order: List<Entry>,
@@ -28,6 +31,13 @@ pub type Layout {
   claim every entry in @side { entry.word < @word_count and entry.label.is_side }
 
 spec fn times_in(entries: [Entry], word: Int) -> Int { entries.count(entry => entry.word == word) }
+
+pub fn Layout.entries(self, track: Track) -> [Entry] {
+  match track {
+    :order => @order
+    :side => @side
+  }
+}
 
 // Returns none unless the passages have each of the page's words exactly once.
 pub fn Layout.of(page: Page, passages: [Passage]) -> Layout? {

@@ -46,7 +46,7 @@ fn Session.outline(edit self, number: Int) -> Reply {
 // Analyzes a page unless that's been done. A helper thread does the work, so other readers carry
 // on.
 fn Session.analyze(edit self, index: Size) {
-  if @document.layouts[index] is not none { return }
+  if @document.is_analyzed(index) { return }
 
   page = @document.pages[index]
   layout = cores.compute(() => analysis.analyze(page)) else fail EndReason.aborted

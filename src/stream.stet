@@ -1,0 +1,167 @@
+// A stream gives out lines on both sides of where the reader pointed, as the reader asks for them.
+import json { Json }
+import ./document { Document }
+import ./layout { Track }
+import ./wrap { Display }
+
+pub type Direction = forward | back
+
+pub Direction is Json
+
+// The point just before entry `at`, in a track of the page whose index is `page`.
+pub data Position { page: Size, at: Size }
+
+// The entries from `start` up to `end`, on one page.
+pub data Line { page: Size, start: Size, end: Size }
+
+pub type Step =
+  | line(Line)
+  | turned_page
+  | needs_page(Size)  // That page has yet to be sent or analyzed.
+  | finished
+
+// The lines from `behind` up to `ahead` have been given out.
+pub type Stream {
+  pub readonly track: Track,
+  pub readonly display: Display,
+  pub readonly behind: Position,
+  pub readonly ahead: Position,
+  pub readonly direction: Direction = :forward,
+  pub readonly lines_wanted: Size = 0,
+}
+
+pub fn Stream.new(track: Track, from: Position, display: Display) -> Stream {
+  claim result.behind == from and result.ahead == from and result.lines_wanted == 0
+
+  Stream { track, display, behind: from, ahead: from }
+}
+
+// This replaces any request that's still unmet, so lines can't pile up while a page is awaited.
+pub fn Stream.ask(edit self, direction: Direction, lines: Size) {
+  claim @lines_wanted == lines and @direction == direction
+  claim @behind == old @behind and @ahead == old @ahead
+
+  @direction = direction
+  @lines_wanted = lines
+}
+
+// Does the next thing toward the lines that are wanted.
+pub fn Stream.step(edit self, document: Document) -> Step {
+  require @lines_wanted > 0
+
+  // A line is within one passage, and fits.
+  claim if result is :line(line) {
+    wrap.is_line(document.entries(line.page, @track)[line.start..line.end], @display.line_width())
+  }
+
+  // Each line counts against the request, and nothing adds to that.
+  claim @lines_wanted == match result {
+    :line(_) => old @lines_wanted - 1
+    :finished => 0
+    :turned_page | :needs_page(_) => old @lines_wanted
+  }
+
+  // Nothing is skipped or repeated.
+  claim match @direction {
+    :forward =>
+      @behind == old @behind and goes_forward(document, @track, old @ahead, result, @ahead)
+    :back => @ahead == old @ahead and goes_back(document, @track, old @behind, result, @behind)
+  }
+
+  step = match @direction {
+    :forward => @step_forward(document)
+    :back => @step_back(document)
+  }
+
+  match step {
+    :line(_) => @lines_wanted -= 1
+    :finished => @lines_wanted = 0
+    :turned_page | :needs_page(_) => {}
+  }
+
+  step
+}
+
+// A line starts where the last one ended. A page is only left, and the stream only waits or
+// finishes, once all of the page has been given out. A side list ends with its page.
+spec fn goes_forward(
+  document: Document,
+  track: Track,
+  from: Position,
+  step: Step,
+  to: Position,
+) -> Bool {
+  is_at_end = from.at >= document.entries(from.page, track).size
+  is_last_page = track is :side or (document.has_ended and from.page + 1 == document.pages.size)
+  match step {
+    :line(line) => line.page == from.page
+      and line.start == from.at
+      and to.page == from.page
+      and to.at == line.end
+    :turned_page => is_at_end and not is_last_page and to.page == from.page + 1 and to.at == 0
+    :needs_page(page) => is_at_end
+      and not is_last_page
+      and to == from
+      and page == from.page + 1
+      and not document.is_analyzed(page)
+    :finished => is_at_end and is_last_page and to == from
+  }
+}
+
+spec fn goes_back(
+  document: Document,
+  track: Track,
+  from: Position,
+  step: Step,
+  to: Position,
+) -> Bool {
+  is_first_page = track is :side or from.page == 0
+  match step {
+    :line(line) => line.page == from.page
+      and line.end == from.at
+      and to.page == from.page
+      and to.at == line.start
+    :turned_page => from.at == 0
+      and not is_first_page
+      and to.page == from.page - 1
+      and to.at == document.entries(to.page, track).size
+    :needs_page(page) => from.at == 0
+      and not is_first_page
+      and to == from
+      and page == from.page - 1
+      and not document.is_analyzed(page)
+    :finished => from.at == 0 and is_first_page and to == from
+  }
+}
+
+fn Stream.step_forward(edit self, document: Document) -> Step {
+  Position { page, at: start } = @ahead
+  entries = document.entries(page, @track)
+  if start < entries.size {
+    end = wrap.end_of_line(entries, start, @display.line_width())
+    @ahead.at = end
+    return :line(Line { page, start, end })
+  }
+
+  if @track is :side or (document.has_ended and page + 1 == document.pages.size) {
+    return :finished
+  }
+
+  if not document.is_analyzed(page + 1) { return :needs_page(page + 1) }
+  @ahead = Position { page: page + 1, at: 0 }
+  :turned_page
+}
+
+fn Stream.step_back(edit self, document: Document) -> Step {
+  Position { page, at: end } = @behind
+  if end > 0 {
+    start = wrap.start_of_line(document.entries(page, @track), end, @display.line_width())
+    @behind.at = start
+    return :line(Line { page, start, end })
+  }
+
+  if @track is :side or page == 0 { return :finished }
+  if not document.is_analyzed(page - 1) { return :needs_page(page - 1) }
+  @behind = Position { page: page - 1, at: document.entries(page - 1, @track).size }
+  :turned_page
+}
