@@ -1,5 +1,6 @@
 // These tests run the real main on a simulated network and clock.
 import json
+import tasks
 import server/scenarios { checkpoint, send_sigterm, wait, write_bytes }
 import ./protocol { Reply, Request, SendPage }
 import ./typeset { Sheet }
@@ -47,6 +48,125 @@ test "an outline lists a page's passages in reading order" with scenarios {
         + `"side":[]}`,
     ]
     expect is_error(send("b", `{"type":"outline","page":1}`), "no_such_page")
+  })
+}
+
+// Each message in a few words. A line is just its text.
+fn brief(messages: [Text]) -> List<Text> {
+  messages.map(message => match json.decode<Reply>(message) {
+    :line(line) => line.text
+    :opened(place) => "(at word {place.word else -1} of page {place.page})"
+    :waiting(waiting) => "(waiting for page {waiting.page})"
+    :error(problem) => "({problem.code})"
+    else => "({json.parse(message).at("type").text()})"
+  })
+}
+
+// Sends a request for stream 1, and gives the replies in brief.
+fn ask(connection: Str, kind: Str, fields: Str = "") -> List<Text> {
+  rest = if fields.is_empty() { "" } else { ",{fields}" }
+  brief(send(connection, `{"stream":1,"type":"` + "{kind}\"{rest}}"))
+}
+
+// Ten characters to a line.
+const display = `"screen_width":600,"print_size":100`
+
+fn open(connection: Str, fields: Str) -> List<Text> {
+  ask(connection, "open", "{display},{fields}")
+}
+
+test "a stream starts at the word, and gives lines only as they're asked for" with scenarios {
+  with_server(() => {
+    _ = send("a", page_message(1, two_columns()))
+    expect send("a", `{"type":"open","stream":7,"page":1,"word":5,"lines":1,` + display + "}") == [
+      `{"type":"opened","stream":7,"page":1,"word":5,"line_width":10}`,
+      `{"type":"line","stream":7,"direction":"forward","page":1,"label":"body","text":"meets on",`
+        + `"words":[5,6],"starts_passage":false,"overflows":false}`,
+    ]
+    wait(1m)
+    expect brief(send("a", `{"type":"more","stream":7}`)) == ["Monday."]
+  })
+}
+
+test "a stream goes outward from the word nearest to a point" with scenarios {
+  with_server(() => {
+    _ = send("a", page_message(1, two_columns()))
+    _ = send("a", `{"type":"end"}`)
+    expect open("a", `"page":1,"point":[1350,1480]`) == ["(at word 8 of page 1)"]
+    expect ask("a", "more", `"lines":9`) == ["Tea is at", "four in", "the hall.", "(finished)"]
+    expect ask("a", "more", `"lines":9,"direction":"back"`)
+      == ["on Monday.", "club meets", "The garden", "news", "Garden", "(finished)"]
+  })
+}
+
+test "a stream that runs out of pages carries on when the next one comes" with scenarios {
+  with_server(() => {
+    _ = send("a", page_message(1, two_columns()))
+    expect open("a", `"page":1,"word":13,"lines":2`)
+      == ["(at word 13 of page 1)", "the hall.", "(waiting for page 2)"]
+    expect brief(send("a", page_message(2, two_columns()))) == ["(received)", "Garden"]
+    expect ask("a", "more", `"lines":9`).last() == "(waiting for page 3)"
+    expect brief(send("a", `{"type":"end"}`)) == ["(ended)", "(finished)"]
+  })
+}
+
+test "pointing again opens a second stream, and leaves the first where it was" with scenarios {
+  with_server(() => {
+    _ = send("a", page_message(1, two_columns()))
+    expect open("a", `"page":1,"lines":1`) == ["(at word 0 of page 1)", "Garden"]
+    second = `{"type":"open","stream":2,"page":1,"word":8,"lines":1,` + display + "}"
+    expect brief(send("a", second)) == ["(at word 8 of page 1)", "Tea is at"]
+    expect ask("a", "more") == ["news"]
+  })
+}
+
+test "a word that's wider than the screen is sent whole, and flagged" with scenarios {
+  with_server(() => {
+    _ = send("a", page_message(1, two_columns()))
+    request = `{"type":"open","stream":1,"page":1,"lines":2,"screen_width":240,"print_size":100}`
+    replies = send("a", request)
+    expect replies[1].ends_with(`"Garden","words":[0],"starts_passage":true,"overflows":true}`)
+    expect replies[2].ends_with(`"news","words":[1],"starts_passage":false,"overflows":false}`)
+  })
+}
+
+test "mistakes about streams are refused" with scenarios {
+  with_server(() => {
+    _ = send("a", blank_page(1))
+    expect open("a", `"page":2`) == ["(no_such_page)"]
+    expect open("a", `"page":1,"word":0`) == ["(no_such_word)"]
+    expect open("a", `"page":1,"point":[0,0]`) == ["(no_such_word)"]
+    expect open("a", `"page":1,"word":0,"point":[0,0]`) == ["(bad_request)"]
+    expect ask("a", "more") == ["(no_such_stream)"]
+    expect open("a", `"page":1`) == ["(at word -1 of page 1)"]
+    expect open("a", `"page":1`) == ["(stream_in_use)"]
+    expect ask("a", "more", `"lines":1001`) == ["(bad_request)"]
+    expect ask("a", "close") == ["(closed)"]
+    expect ask("a", "close") == ["(no_such_stream)"]
+
+    for id in 2..=65 {
+      _ = send("a", `{"type":"open","page":1,` + display + `,"stream":` + "{id}}")
+    }
+
+    expect open("a", `"page":1`) == ["(too_many_streams)"]
+  })
+}
+
+test "readers who act at once each get their own document" with scenarios {
+  with_server(() => {
+    replies = simulate(only: [], () => tasks.map_index(3, i => {
+      var sheet = Sheet {}
+      sheet.row(500, 2_000, "reader {i}")
+      _ = send("reader-{i}", page_message(1, sheet))
+      if i == 1 {
+        _ = send("reader-{i}", "nonsense")
+        return ""
+      }
+
+      copy open("reader-{i}", `"page":1,"lines":1`)[1]
+    }))
+
+    expect replies == ["reader 0", "", "reader 2"]
   })
 }
 

@@ -1,25 +1,76 @@
 // The messages on the wire. Each is one line of JSON, whose "type" says which it is.
 import json { Json }
 import ./layout { Entry, Label }
-import ./page { Length, Page, Words }
+import ./page { Coordinate, Length, Page, Words }
+import ./pointing { Target }
+import ./stream { Direction }
 
-pub type Request = page(SendPage) | end | outline(AboutPage)
+pub type Request =
+  | page(SendPage)
+  | end
+  | outline(AboutPage)
+  | open(Open)
+  | more(More)
+  | close(AboutStream)
 
 pub Request is Json { tag = :member("type") }
 
 pub data SendPage { page: Int, width: Length, height: Length, words: Words }
 
-pub type Reply = received(AboutPage) | ended(Ended) | outline(Outline) | error(Problem)
+pub type LineCount = Int where 0 <= it <= 1_000
+
+pub data Open {
+  stream: Int,
+  page: Int,
+  word: Int?,
+  point: [Coordinate; 2]?,
+  screen_width: Length,
+  print_size: Length,
+  lines: LineCount = 0,
+} where word is none or point is none, "give a word or a point, and not both"
+
+pub fn Open.target(self) -> Target {
+  if @word is some(word) { return :word(word) }
+  if @point is some([x, y]) { :point(x, y) } else { :top }
+}
+
+pub data More { stream: Int, lines: LineCount = 1, direction: Direction = :forward }
+
+pub type Reply =
+  | received(AboutPage)
+  | ended(Ended)
+  | outline(Outline)
+  | opened(Place)
+  | line(SendLine)
+  | waiting(Waiting)
+  | finished(Finished)
+  | closed(AboutStream)
+  | error(Problem)
 
 pub Reply is Json { tag = :member("type") }
 
 pub data AboutPage { page: Int }
+pub data AboutStream { stream: Int }
 pub data Ended { pages: Int }
 pub data Outline { page: Int, order: List<Item>, side: List<Item> }
 pub data Item { label: Label, text: Text, words: List<Size> }
+pub data Place { stream: Int, page: Int, word: Size?, line_width: Int }
+pub data Waiting { stream: Int, page: Int }
+pub data Finished { stream: Int, direction: Direction }
 pub data Problem { code: Text, message: Text }
 
-pub fn Reply.line(self) -> Text { "{json.encode(self)}\n" }
+pub data SendLine {
+  stream: Int,
+  direction: Direction,
+  page: Int,
+  label: Label,
+  text: Text,
+  words: List<Size>,
+  starts_passage: Bool,
+  overflows: Bool,
+}
+
+pub fn Reply.encode(self) -> Text { "{json.encode(self)}\n" }
 
 pub fn error(code: Str, message: Str) -> Reply { :error(Problem { code, message }) }
 

@@ -4,5 +4,9 @@ pub table Refusal   | message: Str {
   document_ended    | "no page can follow the end of the document"
   document_too_long | "the document has too many pages or too much text"
   no_such_page      | "that page hasn't been sent"
+  no_such_word      | "the page has no such word"
+  no_such_stream    | "that stream isn't open"
+  stream_in_use     | "that stream is already open"
+  too_many_streams  | "a connection may have 64 streams open"
   server_full       | "the server has no room for this page now"
 }

@@ -5,18 +5,28 @@ import server/listener { EndReason }
 import ./analysis
 import ./document { Document }
 import ./page { Page }
-import ./protocol { AboutPage, Ended, Outline, Reply, Request, SendPage }
+import ./pointing
+import ./protocol { AboutPage, AboutStream, Ended, More, Open, Outline, Reply, Request, SendPage }
+import ./reading { Reading }
 import ./refusal { Refusal }
+import ./stream { Stream }
+import ./wrap { Display }
 
-pub type Session { pub readonly document: Document = Document() }
+const max_streams = 64
+
+pub type Session {
+  pub readonly document: Document = Document(),
+  readings: Map<Int, Reading> = Map(),  // by the id that the app gave each stream
+}
 
 pub fn Session.new() -> Session { Session {} }
 
-pub fn Session.answer(edit self, take request: Request) -> Reply {
+// The lines that a request asks for aren't part of its answer. They come from `next_owed`.
+pub fn Session.answer(edit self, take request: Request) -> Reply? {
   @carry_out(request) catch Refusal(refusal) { protocol.error(refusal.name, refusal.message) }
 }
 
-fn Session.carry_out(edit self, take request: Request) -> Reply {
+fn Session.carry_out(edit self, take request: Request) -> Reply? {
   match take request {
     :page(sent) => @add_page(sent)
     :end => {
@@ -24,6 +34,15 @@ fn Session.carry_out(edit self, take request: Request) -> Reply {
       :ended(Ended { pages: @document.pages.size })
     }
     :outline(about) => @outline(about.page)
+    :open(open) => @open(open)
+    :more(more) => {
+      @ask(more)
+      none
+    }
+    :close(about) => {
+      if @readings.swap_remove(about.stream) is none { fail Refusal.no_such_stream }
+      :closed(about)
+    }
   }
 }
 
@@ -41,6 +60,38 @@ fn Session.outline(edit self, number: Int) -> Reply {
   layout = @document.layout(index)
   order = protocol.items_in(page, layout.order)
   :outline(Outline { page: number, order, side: protocol.items_in(page, layout.side) })
+}
+
+fn Session.open(edit self, open: Open) -> Reply {
+  if @readings.has(open.stream) { fail Refusal.stream_in_use }
+  if @readings.size >= max_streams { fail Refusal.too_many_streams }
+
+  index = @document.index_of(open.page)
+  @analyze(index)
+  spot = pointing.locate(@document, index, open.target())
+  display = Display { screen_width: open.screen_width, print_size: open.print_size }
+  var opened = Reading(open.stream, Stream(spot.track, spot.position, display))
+  opened.ask(:forward, open.lines)
+  @readings[open.stream] = opened
+  :opened(opened.place(@document))
+}
+
+fn Session.ask(edit self, more: More) {
+  edit asked = @readings.get(more.stream) else fail Refusal.no_such_stream
+  asked.ask(more.direction, more.lines)
+}
+
+// The next message that any stream owes the reader. A page that a stream needs is analyzed at once.
+pub fn Session.next_owed(edit self) -> Reply? {
+  while @readings.keys().first_where(id => @readings[id].can_go_on(@document)) is some(id) {
+    match @readings[id].go_on(@document) {
+      :send(reply) => return reply
+      :analyze(index) => @analyze(index)
+      :nothing => {}
+    }
+  }
+
+  none
 }
 
 // Analyzes a page unless that's been done. A helper thread does the work, so other readers carry

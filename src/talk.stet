@@ -26,13 +26,14 @@ pub fn handle_connection(edit connection: listener.Connection) {
     connection.mark_idle()  // A shutdown doesn't wait for a connection that is between requests.
     line = connection.read_line(max_message_size)
     request = json.decode_strict<Request>(line) catch e {
-      connection.send(protocol.error("bad_request", "{e}").line())
+      connection.send(protocol.error("bad_request", "{e}").encode())
 
       // A client that doesn't even send an object may be speaking some other protocol.
       if line.trim_start().starts_with("\{") { continue } else { return }
     }
 
-    connection.send(session.answer(request).line())
+    if session.answer(request) is some(reply) { connection.send(reply.encode()) }
+    while session.next_owed() is some(reply) { connection.send(reply.encode()) }
   }
 }
 
@@ -46,5 +47,5 @@ pub fn send_goodbye(socket: net.Conn, reason: listener.EndReason) {
     :stopped(_) | :closed | :aborted => return
   }
 
-  _ = Net.write(socket, goodbye.line())
+  _ = Net.write(socket, goodbye.encode())
 }

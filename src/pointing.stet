@@ -1,0 +1,45 @@
+// Finds the word that a reader points at, and its place in the document.
+import ./document { Document }
+import ./geometry { Rect }
+import ./layout { Track }
+import ./page { Coordinate, Page }
+import ./refusal { Refusal }
+import ./stream { Position }
+
+// What on a page to start from.
+pub type Target = top | word(Int) | point(x: Coordinate, y: Coordinate)
+
+pub data Spot { track: Track, position: Position }
+
+// The page has to have been analyzed.
+pub fn locate(document: Document, page: Size, target: Target) -> Spot {
+  claim if succeeds { result.position.page == page }
+  claim if succeeds and target is :word(word) {
+    document.entries(page, result.track)[result.position.at].word == word
+  }
+
+  word = match target {
+    :top => return Spot { track: :order, position: Position { page, at: 0 } }
+    :word(index) => index
+    :point(x, y) => nearest_word(document.pages[page], x, y) else fail Refusal.no_such_word
+  }
+
+  for track in Track.all {
+    if document.entries(page, track).find_where(entry => entry.word == word) is some(at) {
+      return Spot { track, position: Position { page, at } }
+    }
+  }
+
+  fail Refusal.no_such_word
+}
+
+// Someone with failing sight may well miss the word, so any point on a page with words finds one.
+fn nearest_word(page: Page, x: Coordinate, y: Coordinate) -> Size? {
+  page.words.find_min_by(word => squared_distance(word.rect(), x, y))
+}
+
+fn squared_distance(rect: Rect, x: Int, y: Int) -> Int {
+  across = x - x.clamp(rect.left, rect.right)
+  down = y - y.clamp(rect.top, rect.bottom)
+  across * across + down * down
+}
