@@ -55,7 +55,7 @@ test "an outline lists a page's passages in reading order" with scenarios {
 fn brief(messages: [Text]) -> List<Text> {
   messages.map(message => match json.decode<Reply>(message) {
     :line(line) => line.text
-    :opened(place) => "(at word {place.word else -1} of page {place.page})"
+    :opened(place) | :resized(place) => "(at word {place.word else -1} of page {place.page})"
     :waiting(waiting) => "(waiting for page {waiting.page})"
     :error(problem) => "({problem.code})"
     else => "({json.parse(message).at("type").text()})"
@@ -120,6 +120,34 @@ test "pointing again opens a second stream, and leaves the first where it was" w
   })
 }
 
+test "a new print size keeps the reader at the same word" with scenarios {
+  with_server(() => {
+    _ = send("a", page_message(1, two_columns()))
+    _ = open("a", `"page":1,"word":2,"lines":1`)
+    expect ask("a", "more", `"lines":2`) == ["club meets", "on Monday."]
+    here = "(at word 4 of page 1)"
+    expect ask("a", "resize", `"print_size":200,"lines":2`) == [here, "club", "meets"]
+    expect ask("a", "resize", `"print_size":20,"lines":2`)
+      == [here, "club meets on Monday.", "Tea is at four in the hall."]
+    expect ask("a", "resize", `"print_size":20,"screen_width":160`) == [here]
+    expect ask("a", "more") == ["club meets on"]
+    expect ask("a", "more", `"direction":"back"`) == ["The garden"]
+  })
+}
+
+test "an app that reads ahead can say where the reader is" with scenarios {
+  with_server(() => {
+    _ = send("a", page_message(1, two_columns()))
+    _ = open("a", `"page":1,"lines":99`)
+    expect ask("a", "resize", `"print_size":50,"place":{"page":1,"word":99}`) == ["(no_such_word)"]
+    expect ask("a", "resize", `"print_size":50,"place":{"page":1,"word":10},"lines":1`)
+      == ["(at word 10 of page 1)", "at four in the hall."]
+
+    // The lines that were still owed in the old size don't come.
+    expect brief(send("a", page_message(2, two_columns()))) == ["(received)"]
+  })
+}
+
 test "a word that's wider than the screen is sent whole, and flagged" with scenarios {
   with_server(() => {
     _ = send("a", page_message(1, two_columns()))
@@ -138,6 +166,7 @@ test "mistakes about streams are refused" with scenarios {
     expect open("a", `"page":1,"point":[0,0]`) == ["(no_such_word)"]
     expect open("a", `"page":1,"word":0,"point":[0,0]`) == ["(bad_request)"]
     expect ask("a", "more") == ["(no_such_stream)"]
+    expect ask("a", "resize", `"print_size":9`) == ["(no_such_stream)"]
     expect open("a", `"page":1`) == ["(at word -1 of page 1)"]
     expect open("a", `"page":1`) == ["(stream_in_use)"]
     expect ask("a", "more", `"lines":1001`) == ["(bad_request)"]

@@ -11,6 +11,7 @@ pub type Request =
   | outline(AboutPage)
   | open(Open)
   | more(More)
+  | resize(Resize)
   | close(AboutStream)
 
 pub Request is Json { tag = :member("type") }
@@ -36,11 +37,24 @@ pub fn Open.target(self) -> Target {
 
 pub data More { stream: Int, lines: LineCount = 1, direction: Direction = :forward }
 
+// An app that holds lines back knows the reader's place better than the server does, and may name
+// it.
+pub data Resize {
+  stream: Int,
+  print_size: Length,
+  screen_width: Length?,
+  place: PageWord?,
+  lines: LineCount = 0,
+}
+
+pub data PageWord { page: Int, word: Int }
+
 pub type Reply =
   | received(AboutPage)
   | ended(Ended)
   | outline(Outline)
   | opened(Place)
+  | resized(Place)
   | line(SendLine)
   | waiting(Waiting)
   | finished(Finished)

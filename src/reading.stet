@@ -5,22 +5,22 @@ import ./stream { Direction, Line, Stream }
 
 pub type Reading {
   id: Int,
-  stream: Stream,
+  pub readonly stream: Stream,
   awaited_page: Size? = none,  // The app has been told that the stream is waiting for this page.
 }
 
 pub type Action = send(Reply) | analyze(Size) | nothing
 
-pub fn Reading.new(id: Int, stream: Stream) -> Reading { Reading { id, stream } }
+pub fn Reading.new(id: Int, take stream: Stream) -> Reading { Reading { id, stream } }
 
 pub fn Reading.ask(edit self, direction: Direction, lines: Size) {
   @stream.ask(direction, lines)
   @awaited_page = none
 }
 
-// Where the stream starts. That's only not a word at the top of a page with nothing to read.
+// The reader's place. It has no word if it's the top of a page with nothing to read.
 pub fn Reading.place(self, document: Document) -> Place {
-  position = @stream.ahead
+  position = @stream.place
   word = document.entries(position.page, @stream.track).get(position.at)?.word
   Place { stream: @id, page: position.page + 1, word, line_width: @stream.display.line_width() }
 }

@@ -5,8 +5,8 @@ import server/listener { EndReason }
 import ./analysis
 import ./document { Document }
 import ./page { Page }
-import ./pointing
-import ./protocol { AboutPage, AboutStream, Ended, More, Open, Outline, Reply, Request, SendPage }
+import ./pointing { Target }
+import ./protocol { AboutPage, Ended, More, Open, Outline, Place, Reply, Request, Resize, SendPage }
 import ./reading { Reading }
 import ./refusal { Refusal }
 import ./stream { Stream }
@@ -39,6 +39,7 @@ fn Session.carry_out(edit self, take request: Request) -> Reply? {
       @ask(more)
       none
     }
+    :resize(resize) => @resize(resize)
     :close(about) => {
       if @readings.swap_remove(about.stream) is none { fail Refusal.no_such_stream }
       :closed(about)
@@ -66,14 +67,35 @@ fn Session.open(edit self, open: Open) -> Reply {
   if @readings.has(open.stream) { fail Refusal.stream_in_use }
   if @readings.size >= max_streams { fail Refusal.too_many_streams }
 
-  index = @document.index_of(open.page)
-  @analyze(index)
-  spot = pointing.locate(@document, index, open.target())
   display = Display { screen_width: open.screen_width, print_size: open.print_size }
-  var opened = Reading(open.stream, Stream(spot.track, spot.position, display))
-  opened.ask(:forward, open.lines)
-  @readings[open.stream] = opened
-  :opened(opened.place(@document))
+  stream = @stream_from(open.page, open.target(), display)
+  :opened(@start_reading(open.stream, stream, open.lines))
+}
+
+fn Session.resize(edit self, resize: Resize) -> Reply {
+  var stream = (@readings.get(resize.stream) else fail Refusal.no_such_stream).stream
+  screen_width = resize.screen_width else stream.display.screen_width
+  display = Display { screen_width, print_size: resize.print_size }
+  if resize.place is some(place) {
+    stream = @stream_from(place.page, :word(place.word), display)
+  } else {
+    stream.resize(display)
+  }
+
+  :resized(@start_reading(resize.stream, stream, resize.lines))
+}
+
+fn Session.stream_from(edit self, page_number: Int, target: Target, display: Display) -> Stream {
+  index = @document.index_of(page_number)
+  @analyze(index)
+  spot = pointing.locate(@document, index, target)
+  Stream(spot.track, spot.position, display)
+}
+
+fn Session.start_reading(edit self, id: Int, take stream: Stream, lines: Size) -> Place {
+  @readings[id] = Reading(id, stream)
+  @readings[id].ask(:forward, lines)
+  @readings[id].place(@document)
 }
 
 fn Session.ask(edit self, more: More) {

@@ -20,29 +20,66 @@ pub type Step =
   | needs_page(Size)  // That page has yet to be sent or analyzed.
   | finished
 
-// The lines from `behind` up to `ahead` have been given out.
+spec fn is_in_order(first: Position, second: Position) -> Bool {
+  first.page < second.page or (first.page == second.page and first.at <= second.at)
+}
+
+// The lines from `behind` up to `ahead` have been given out. The reader's `place` is the start of
+// the topmost line that was given out for the latest request, which is the top of what they see.
 pub type Stream {
   pub readonly track: Track,
   pub readonly display: Display,
   pub readonly behind: Position,
+  pub readonly place: Position,
   pub readonly ahead: Position,
   pub readonly direction: Direction = :forward,
   pub readonly lines_wanted: Size = 0,
+  pub readonly is_new_request: Bool = true,  // No line has been given out for it yet.
 }
+  // The place is never in text that the reader hasn't reached.
+  claim is_in_order(@behind, @place) and is_in_order(@place, @ahead)
 
 pub fn Stream.new(track: Track, from: Position, display: Display) -> Stream {
-  claim result.behind == from and result.ahead == from and result.lines_wanted == 0
+  claim result.behind == from and result.place == from and result.ahead == from
+  claim result.lines_wanted == 0
 
-  Stream { track, display, behind: from, ahead: from }
+  Stream { track, display, behind: from, place: from, ahead: from }
+}
+
+// Starts again from the reader's place, in another print size.
+pub fn Stream.resize(edit self, display: Display) {
+  claim @place == old @place and @track == old @track and @display == display
+  claim @behind == @place and @ahead == @place and @lines_wanted == 0
+
+  self = Stream(@track, @place, display)
+}
+
+// After any change of print size, the next line starts with the word that was the reader's place,
+// and that's still their place. So changing it again and again can't make the place drift.
+pub fn resizing_keeps_the_word(
+  before: Stream,
+  document: Document,
+  display: Display,
+  lines: Size,
+) -> Bool {
+  require lines > 0, before.place.at < document.entries(before.place.page, before.track).size
+  claim result
+
+  var stream = copy before
+  stream.resize(display)
+  stream.ask(:forward, lines)
+  :line(line) = stream.step(document) else return false
+  line.page == before.place.page and line.start == before.place.at and stream.place == before.place
 }
 
 // This replaces any request that's still unmet, so lines can't pile up while a page is awaited.
 pub fn Stream.ask(edit self, direction: Direction, lines: Size) {
-  claim @lines_wanted == lines and @direction == direction
-  claim @behind == old @behind and @ahead == old @ahead
+  claim @lines_wanted == lines and @direction == direction and @is_new_request
+  claim @behind == old @behind and @place == old @place and @ahead == old @ahead
 
   @direction = direction
   @lines_wanted = lines
+  @is_new_request = true
 }
 
 // Does the next thing toward the lines that are wanted.
@@ -68,13 +105,29 @@ pub fn Stream.step(edit self, document: Document) -> Step {
     :back => @ahead == old @ahead and goes_back(document, @track, old @behind, result, @behind)
   }
 
+  // Only a line that's now the topmost of its request moves the place.
+  claim if result is :line(line) and (old @is_new_request or @direction is :back) {
+    @place.page == line.page and @place.at == line.start
+  } else {
+    @place == old @place
+  }
+
+  claim @is_new_request == (old @is_new_request and result is not :line(_))
+
   step = match @direction {
     :forward => @step_forward(document)
     :back => @step_back(document)
   }
 
   match step {
-    :line(_) => @lines_wanted -= 1
+    :line(line) => {
+      if @is_new_request or @direction is :back {
+        @place = Position { page: line.page, at: line.start }
+      }
+
+      @is_new_request = false
+      @lines_wanted -= 1
+    }
     :finished => @lines_wanted = 0
     :turned_page | :needs_page(_) => {}
   }

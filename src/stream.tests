@@ -57,3 +57,27 @@ test "a stream waits at the last page that has come" {
   document.add_analyzed("nine")
   expect stream.read_lines(document, :forward, 1) == ["nine"]
 }
+
+// Six characters to a line.
+const narrower = Display { screen_width: 60, print_size: 16 }
+
+test "a new print size starts from the top of the latest lines" {
+  document = three_pages()
+  var stream = Stream(:order, Position { page: 0, at: 0 }, narrow)
+  expect stream.read_lines(document, :forward, 1) == ["one two"]
+  expect stream.read_lines(document, :forward, 3) == ["three four", "five", "six seven"]
+  stream.resize(narrower)
+  expect stream.read_lines(document, :forward, 2) == ["three", "four"]
+  expect stream.read_lines(document, :back, 2) == ["two", "one"]
+  stream.resize(narrow)
+  expect stream.read_lines(document, :forward, 1) == ["one two"]
+}
+
+test "a request that brings no lines leaves the place alone" {
+  document = three_pages()
+  var stream = Stream(:order, Position { page: 2, at: 1 }, narrow)
+  _ = stream.read_lines(document, :forward, 2)
+  expect stream.read_lines(document, :forward, 2) == ["(needs 3)"]
+  stream.resize(narrower)
+  expect stream.read_lines(document, :forward, 1) == ["seven"]
+}
