@@ -1,4 +1,5 @@
 // Works out a page's layout from its words' boxes.
+import ./asides
 import ./blocks { Block }
 import ./layout { Label, Layout, Passage }
 import ./ordering
@@ -13,10 +14,26 @@ pub fn analyze(page: Page) -> Layout {
 
 fn find_passages(page: Page) -> List<Passage> {
   page_rows = rows.find(rows.marks_of(page))
-  flow = blocks.find(page_rows)
-  ordering.order(flow, blocks.body_height(page_rows)).flat_map(at => {
-    passages_of(flow[at], if flow[at].is_heading() { :heading } else { :body })
-  })
+  body = blocks.body_height(page_rows)
+  page_blocks = blocks.find(page_rows)
+
+  // Side items are taken out before the rest is ordered, since one may lie across a gutter.
+  var flow = List<Block>(), passages = List<Passage>()
+  for block in page_blocks {
+    if asides.is_caption(block, page_blocks, page, body) {
+      passages.append(passages_of(block, :caption))
+    } else if asides.is_pull_quote(block, page_blocks) {
+      passages.append(passages_of(block, :pull_quote))
+    } else {
+      flow.push(block)
+    }
+  }
+
+  for at in ordering.order(flow, body) {
+    passages.append(passages_of(flow[at], if flow[at].is_heading() { :heading } else { :body }))
+  }
+
+  passages
 }
 
 fn passages_of(block: Block, label: Label) -> List<Passage> {

@@ -22,6 +22,56 @@ test "headings are larger than the body, or in capitals" {
   ]
 }
 
+// The first word of each passage in the reading order.
+fn openings(page: Page, found: Layout) -> Text {
+  protocol.items_in(page, found.order).map(item => page.words[item.words[0]].text).join(" ")
+}
+
+test "a caption is set aside, and the columns run on past its picture" {
+  var sheet = Sheet {}
+  for (x, upper, lower) in [(500, "a", "b"), (2_000, "c", "d")] {
+    sheet.paragraph(x, 1_000, upper, 4)
+    sheet.paragraph(x, 3_000, lower, 4)
+  }
+
+  sheet.row(1_200, 2_700, "Our prize marrow on its way to the show", size: 80)
+  page = sheet.page()
+  expect describe(page, analyze(page).side) == ["caption: Our prize marrow on its way to the show"]
+  expect openings(page, analyze(page)) == "a b c d"
+}
+
+test "a caption in body print has to say that it's one" {
+  var sheet = Sheet {}
+  sheet.paragraph(500, 1_000, "a", 4)
+  sheet.rows(500, 2_500, ["Figure 1. The hall", "", "Figure 1 shows the hall"])
+  page = sheet.page()
+  expect describe(page, analyze(page).side) == ["caption: Figure 1. The hall"]
+  expect openings(page, analyze(page)) == "a Figure"
+}
+
+test "small print isn't a caption without a picture, or if it goes on" {
+  var sheet = Sheet {}
+  sheet.paragraph(500, 1_000, "a", 20)
+  sheet.row(500, 3_600, "b is a footnote", size: 80)
+  sheet.paragraph(2_000, 2_000, "c", 3, size: 80)
+  sheet.paragraph(2_000, 2_400, "d", 3, size: 80)
+  expect analyze(sheet.page()).side.is_empty()
+}
+
+test "a pull quote is set aside from the columns that wrap around it" {
+  var sheet = Sheet {}
+  sheet.paragraph(500, 1_000, "a", 4)
+  sheet.paragraph(2_000, 1_000, "b", 4)
+  sheet.rows(500, 1_480, List.filled(4, "narrower here"))
+  sheet.rows(2_750, 1_480, List.filled(4, "and here too"))
+  sheet.paragraph(500, 1_960, "then", 4)
+  sheet.paragraph(2_000, 1_960, "then", 4)
+  sheet.rows(1_350, 1_540, ["“The best marrow", "in the county”"], size: 160)
+  page = sheet.page()
+  expect describe(page, analyze(page).side) == ["pull_quote: “The best marrow in the county”"]
+  expect openings(page, analyze(page)) == "a b"
+}
+
 // `analyze` panics if it loses or repeats a word, however senseless the page is.
 test "any page can be analyzed" (page: Page) {
   expect analyze(page).order.size + analyze(page).side.size == page.words.size

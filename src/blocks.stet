@@ -23,6 +23,13 @@ pub fn body_height(page_rows: [Row]) -> Int {
   geometry.quantile(heights, 50) else 1
 }
 
+// The mean width of a letter, in hundredths of the page's unit.
+fn letter_width(some_rows: [Row]) -> Int {
+  width = some_rows.sum(row => row.marks.sum(mark => mark.rect.right - mark.rect.left))
+  letters = some_rows.sum(row => row.marks.sum(mark => mark.text.char_count()))
+  100 * width / max(letters, 1)
+}
+
 fn print_of(height: Int, body: Int) -> Print {
   if 100 * height >= 115 * body { return :large }
   if 100 * height <= 90 * body { :small } else { :ordinary }
@@ -31,6 +38,7 @@ fn print_of(height: Int, body: Int) -> Print {
 // Puts each row in one block. The rows have to be in order from the top of the page.
 pub fn find(page_rows: [Row]) -> List<Block> {
   body = body_height(page_rows)
+  body_letter_width = letter_width(page_rows)
   next_of = links(page_rows.map(row => row.rect), body)
   var found = List<Block>(), is_used = List.filled(page_rows.size, false)
   for first in 0..page_rows.size {
@@ -43,7 +51,10 @@ pub fn find(page_rows: [Row]) -> List<Block> {
     }
 
     rect = geometry.bounds(stack, row => row.rect)
-    print = print_of(body_height(stack), body)
+    var print = print_of(body_height(stack), body)
+
+    // Boxes that hug their letters are also short in a row that happens to have no tails.
+    if print is :small and 100 * letter_width(stack) > 95 * body_letter_width { print = :ordinary }
     found.push(Block { rows: stack, rect, print })
   }
 

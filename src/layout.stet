@@ -6,6 +6,8 @@ import ./page { Page }
 pub table Label | is_side: Bool {
   body          | false
   heading       | false
+  caption       | true
+  pull_quote    | true
 }
 
 pub Label is Json

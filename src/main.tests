@@ -120,6 +120,19 @@ test "pointing again opens a second stream, and leaves the first where it was" w
   })
 }
 
+test "pointing at a caption reads the page's side list, which the story leaves out" with scenarios {
+  with_server(() => {
+    var sheet = two_columns()
+    sheet.row(500, 3_000, "Photo: our marrow")
+    _ = send("a", page_message(1, sheet))
+    expect open("a", `"page":1,"point":[600,3050],"lines":9`)
+      == ["(at word 15 of page 1)", "Photo: our", "marrow", "(finished)"]
+    expect ask("a", "more", `"direction":"back"`) == ["(finished)"]
+    expect ask("a", "resize", `"print_size":9,"place":{"page":1,"word":14},"lines":9`)
+      == ["(at word 14 of page 1)", "hall.", "(waiting for page 2)"]
+  })
+}
+
 test "a new print size keeps the reader at the same word" with scenarios {
   with_server(() => {
     _ = send("a", page_message(1, two_columns()))

@@ -26,3 +26,6 @@ pub type Words = List<Word> where it.size <= max_page_words
 pub data Page { width: Length, height: Length, words: Words }
 
 pub fn Page.text_size(self) -> Int { @words.sum(word => word.text.size) }
+
+// How far from the top or bottom edge the page's headers and footers may reach.
+pub fn Page.margin(self) -> Int { @height / 8 }

@@ -32,3 +32,20 @@ pub fn is_in_capitals(text: Str) -> Bool {
 }
 
 expect is_in_capitals("WHAT'S ON IN 2027") and not is_in_capitals("BBC News")
+
+const numbered_captions: List<Text> = ["figure", "fig.", "table", "photo", "map"]
+const plain_captions: List<Text> = ["photo:", "picture:", "pictured:", "caption:", "above:"]
+
+// Whether the words begin as "Figure 2." or "Photo:" does. "Figure 2 shows" begins a sentence.
+pub fn begins_caption(words: [Str]) -> Bool {
+  cue = (words.first() else return false).lower_ascii()
+  if plain_captions.has(cue) { return true }
+
+  number = words.get(1) else return false
+  numbered_captions.has(cue)
+    and number[0].is_digit()
+    and (number.ends_with(".") or number.ends_with(":"))
+}
+
+expect begins_caption(["Fig.", "2:", "Beans"]) and begins_caption(["PHOTO:", "Ann"])
+expect not begins_caption(["Figure", "2", "shows"]) and not begins_caption(["Table", "tennis."])

@@ -1,0 +1,43 @@
+// Finds the blocks that would interrupt a story if they were read where they stand.
+import ./blocks { Block }
+import ./geometry { Rect }
+import ./page { Page }
+import ./wording
+
+const max_caption_rows = 5
+
+// The least height of a picture, in heights of body print.
+const min_picture_height = 4
+
+// A caption is short, and either says that it's one, or is in small print under a picture. The app
+// sends no pictures, so one shows only as a space without words.
+pub fn is_caption(block: Block, page_blocks: [Block], page: Page, body: Int) -> Bool {
+  if block.rows.size > max_caption_rows or block.print is :large { return false }
+  if wording.begins_caption(block.rows[0].marks.map(mark => mark.text)) { return true }
+  if block.print is not :small or block.rect.top >= page.height - page.margin() { return false }
+
+  var picture_top = page.margin()
+  for other in page_blocks {
+    if block.rect.is_under(other.rect) { picture_top = max(picture_top, other.rect.bottom) }
+
+    // More small print right below makes this the start of a story.
+    is_next = other.rect.is_under(block.rect) and other.rect.top - block.rect.bottom < 2 * body
+    if is_next and other.print is :small { return false }
+  }
+
+  block.rect.top - picture_top >= min_picture_height * body
+}
+
+// A pull quote is large print that's set across a gutter, with the columns wrapped around it.
+pub fn is_pull_quote(block: Block, page_blocks: [Block]) -> Bool {
+  block.print is :large and [block.rect.left, block.rect.right].all(x => {
+    page_blocks.any(other => other.print is not :large and wraps_around(other.rect, block.rect, x))
+  })
+}
+
+// Whether the column holds the quote's edge at `x`, but not its whole width.
+fn wraps_around(column: Rect, quote: Rect, x: Int) -> Bool {
+  column.left < x < column.right
+    and column.top < quote.middle() < column.bottom
+    and (quote.left < column.left or quote.right > column.right)
+}
