@@ -2,17 +2,20 @@
 import ./asides
 import ./blocks { Block }
 import ./layout { Label, Layout, Passage }
+import ./margins { Margins, Neighbor }
 import ./ordering
 import ./page { Page }
 import ./rows
 
-pub fn analyze(page: Page) -> Layout {
+// Headers and footers are found by comparing the page with its `neighbors`.
+pub fn analyze(page: Page, neighbors: [Neighbor] = []) -> Layout {
   claim result.word_count == page.words.size
 
-  Layout.of(page, find_passages(page)) else panic("the analysis lost or repeated a word")
+  Layout.of(page, find_passages(page, Margins(neighbors)))
+    else panic("the analysis lost or repeated a word")
 }
 
-fn find_passages(page: Page) -> List<Passage> {
+fn find_passages(page: Page, repeats: Margins) -> List<Passage> {
   page_rows = rows.find(rows.marks_of(page))
   body = blocks.body_height(page_rows)
   page_blocks = blocks.find(page_rows)
@@ -20,7 +23,9 @@ fn find_passages(page: Page) -> List<Passage> {
   // Side items are taken out before the rest is ordered, since one may lie across a gutter.
   var flow = List<Block>(), passages = List<Passage>()
   for block in page_blocks {
-    if asides.is_caption(block, page_blocks, page, body) {
+    if repeats.label_for(block, page_blocks, page) is some(label) {
+      passages.append(passages_of(block, label))
+    } else if asides.is_caption(block, page_blocks, page, body) {
       passages.append(passages_of(block, :caption))
     } else if asides.is_pull_quote(block, page_blocks) {
       passages.append(passages_of(block, :pull_quote))

@@ -1,5 +1,6 @@
 // The pages that one connection has sent, and the layouts of those that have been analyzed.
 import ./layout { Entry, Layout, Track }
+import ./margins { Neighbor }
 import ./page { Page }
 import ./refusal { Refusal }
 
@@ -56,6 +57,18 @@ pub fn Document.index_of(self, number: Int) -> Size {
 
   if not 1 <= number <= @pages.size { fail Refusal.no_such_page }
   number - 1
+}
+
+// The pages that this one's margins are compared with, as far as they've been sent.
+pub fn Document.neighbors(self, index: Size) -> List<Neighbor> {
+  var found = List<Neighbor>()
+  for other in max(index - margins.reach, 0)..min(index + margins.reach + 1, @pages.size) {
+    if other != index {
+      found.push(Neighbor { page: @pages[other], offset: other - index })
+    }
+  }
+
+  found
 }
 
 pub fn Document.settle(edit self, index: Size, take layout: Layout) {

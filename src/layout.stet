@@ -8,6 +8,9 @@ pub table Label | is_side: Bool {
   heading       | false
   caption       | true
   pull_quote    | true
+  header        | true
+  footer        | true
+  page_number   | true
 }
 
 pub Label is Json

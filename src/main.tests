@@ -133,6 +133,33 @@ test "pointing at a caption reads the page's side list, which the story leaves o
   })
 }
 
+fn page_with_header(number: Int) -> Text {
+  var sheet = Sheet {}
+  sheet.row(500, 400, if number % 2 == 1 { "Elm News" } else { "January" })
+  sheet.row(500, 2_000, "story {number}")
+  page_message(number, sheet)
+}
+
+test "a stream passes over the headers of left and right pages" with scenarios {
+  with_server(() => {
+    for number in 1..=4 { _ = send("a", page_with_header(number)) }
+    expect open("a", `"page":1,"lines":4`)
+      == ["(at word 2 of page 1)", "story 1", "story 2", "story 3", "story 4"]
+    expect send("a", `{"type":"outline","page":2}`)[0]
+      .ends_with(`"side":[{"label":"header","text":"January","words":[0]}]}`)
+  })
+}
+
+test "a header that's read before it's repeated stays where it was read" with scenarios {
+  with_server(() => {
+    _ = send("a", page_with_header(1))
+    expect open("a", `"page":1,"lines":1`) == ["(at word 0 of page 1)", "Elm News"]
+    for number in 2..=4 { _ = send("a", page_with_header(number)) }
+    expect ask("a", "more", `"lines":3`) == ["story 1", "story 2", "story 3"]
+    expect send("a", `{"type":"outline","page":1}`)[0].ends_with(`"side":[]}`)
+  })
+}
+
 test "a new print size keeps the reader at the same word" with scenarios {
   with_server(() => {
     _ = send("a", page_message(1, two_columns()))

@@ -122,6 +122,7 @@ fn Session.analyze(edit self, index: Size) {
   if @document.is_analyzed(index) { return }
 
   page = @document.pages[index]
-  layout = cores.compute(() => analysis.analyze(page)) else fail EndReason.aborted
+  neighbors = @document.neighbors(index)
+  layout = cores.compute(() => analysis.analyze(page, neighbors)) else fail EndReason.aborted
   @document.settle(index, layout)
 }

@@ -1,0 +1,53 @@
+import ./analysis
+import ./protocol
+import ./typeset { Sheet }
+
+fn page_with(header: Str, footer: Str = "", size: Int = 100, header_y: Int = 400) -> Page {
+  var sheet = Sheet {}
+  sheet.row(500, header_y, header, size)
+  sheet.paragraph(500, 1_200, "a", 8)
+  sheet.row(2_500, 7_500, footer)
+  sheet.page()
+}
+
+fn side_list(page: Page, other: Page, offset: Int = 1) -> List<Text> {
+  found = analysis.analyze(page, [Neighbor { page: other, offset }])
+  protocol.items_in(page, found.side).map(item => "{item.label.name}: {item.text}")
+}
+
+test "what's repeated in the margins is set aside" {
+  page = page_with("Elm Street News", "Printed by Ann")
+  expect side_list(page, page) == ["header: Elm Street News", "footer: Printed by Ann"]
+  expect side_list(page, page_with("Garden notes", "Turn over")) == []
+}
+
+test "a header's number may count up with the pages" {
+  page = page_with("News 2027, page 9")
+  expect side_list(page, page_with("News 2027, page 11"), 2) == ["header: News 2027, page 9"]
+  expect side_list(page, page_with("News 2027, page 8"), -1) == ["header: News 2027, page 9"]
+  expect side_list(page, page_with("News 2027, page 11"), 1) == []
+}
+
+test "numbered chapter headings stay in the reading order" {
+  expect side_list(page_with("Chapter 1", size: 160), page_with("Chapter 2", size: 160)) == []
+}
+
+test "the front page's masthead isn't the header of the pages inside" {
+  expect side_list(page_with("Elm Street News", size: 300), page_with("Elm Street News")) == []
+}
+
+test "the same words at another height aren't a header" {
+  expect side_list(page_with("Notices"), page_with("Notices", header_y: 800)) == []
+}
+
+test "a story that starts in the margin keeps its first row, even if that's repeated" {
+  var sheet = Sheet {}
+  sheet.paragraph(500, 800, "a", 8)
+  expect side_list(sheet.page(), sheet.page()) == []
+}
+
+test "a page number is known by its form" {
+  number = each("3", "- 3 -", "Page 3 of 12")
+  expect side_list(page_with("", number), page_with("")) == ["page_number: {number}"]
+  expect side_list(page_with("", "2027"), page_with("")) == []
+}
