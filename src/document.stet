@@ -71,6 +71,12 @@ pub fn Document.neighbors(self, index: Size) -> List<Neighbor> {
   found
 }
 
+// The first page that hasn't been analyzed, if all of its neighbors have come.
+pub fn Document.next_to_analyze(self) -> Size? {
+  index = try @layouts.find_where(layout => layout is none)
+  if @has_ended or index + margins.reach < @pages.size { index } else { none }
+}
+
 pub fn Document.settle(edit self, index: Size, take layout: Layout) {
   require index < @pages.size, @layouts[index] is none
   require layout.word_count == @pages[index].words.size

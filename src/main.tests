@@ -10,8 +10,13 @@ fn with_server(scenario: fn()) {
 }
 
 // Sends a message on the named connection, and returns the messages that arrive within a second.
-fn send(connection: Str, message: Str) -> List<Text> {
+fn exchange(connection: Str, message: Str) -> List<Text> {
   write_bytes(connection, "{message}\n", 1s).bytes().utf8_lossy().lines().map(line => copy line)
+}
+
+// The same, without the notices that pages have been analyzed.
+fn send(connection: Str, message: Str) -> List<Text> {
+  exchange(connection, message).filter(reply => not reply.starts_with(`{"type":"analyzed"`))
 }
 
 fn is_error(replies: [Text], code: Str) -> Bool {
@@ -56,6 +61,7 @@ fn brief(messages: [Text]) -> List<Text> {
   messages.map(message => match json.decode<Reply>(message) {
     :line(line) => line.text
     :opened(place) | :resized(place) => "(at word {place.word else -1} of page {place.page})"
+    :analyzed(about) => "(analyzed {about.page})"
     :waiting(waiting) => "(waiting for page {waiting.page})"
     :error(problem) => "({problem.code})"
     else => "({json.parse(message).at("type").text()})"
@@ -157,6 +163,34 @@ test "a header that's read before it's repeated stays where it was read" with sc
     for number in 2..=4 { _ = send("a", page_with_header(number)) }
     expect ask("a", "more", `"lines":3`) == ["story 1", "story 2", "story 3"]
     expect send("a", `{"type":"outline","page":1}`)[0].ends_with(`"side":[]}`)
+  })
+}
+
+test "a page is analyzed unasked once the two after it have come, or the end" with scenarios {
+  with_server(() => {
+    for number in 1..=2 {
+      expect brief(exchange("a", page_with_header(number))) == ["(received)"]
+    }
+
+    expect brief(exchange("a", page_with_header(3))) == ["(received)", "(analyzed 1)"]
+    expect brief(exchange("a", `{"type":"end"}`)) == ["(ended)", "(analyzed 2)", "(analyzed 3)"]
+  })
+}
+
+test "the page that's pointed at is read before the others are analyzed" with scenarios {
+  with_server(() => {
+    pages = List.filled_by(5, at => page_with_header(at + 1)).join("\n")
+    point = `{"type":"open","stream":1,"page":3,"word":2,"lines":1,` + display + "}"
+    expect brief(exchange("a", pages + "\n" + `{"type":"end"}` + "\n" + point))[5..] == [
+      "(ended)",
+      "(at word 2 of page 3)",
+      "(analyzed 3)",
+      "story 3",
+      "(analyzed 1)",
+      "(analyzed 2)",
+      "(analyzed 4)",
+      "(analyzed 5)",
+    ]
   })
 }
 

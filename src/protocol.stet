@@ -51,6 +51,7 @@ pub data PageWord { page: Int, word: Int }
 
 pub type Reply =
   | received(AboutPage)
+  | analyzed(AboutPage)
   | ended(Ended)
   | outline(Outline)
   | opened(Place)

@@ -16,7 +16,8 @@ const max_streams = 64
 
 pub type Session {
   pub readonly document: Document = Document(),
-  readings: Map<Int, Reading> = Map(),  // by the id that the app gave each stream
+  readings: Map<Int, Reading> = Map(),    // by the id that the app gave each stream
+  newly_analyzed: Deque<Size> = Deque(),  // The app has yet to be told of these pages.
 }
 
 pub fn Session.new() -> Session { Session {} }
@@ -103,26 +104,30 @@ fn Session.ask(edit self, more: More) {
   asked.ask(more.direction, more.lines)
 }
 
-// The next message that any stream owes the reader. A page that a stream needs is analyzed at once.
+// The next message that the app is owed. A page that a stream needs is analyzed at once.
 pub fn Session.next_owed(edit self) -> Reply? {
-  while @readings.keys().first_where(id => @readings[id].can_go_on(@document)) is some(id) {
+  loop {
+    if @newly_analyzed.pop_front() is some(index) {
+      return :analyzed(AboutPage { page: index + 1 })
+    }
+
+    id = try @readings.keys().first_where(each_id => @readings[each_id].can_go_on(@document))
     match @readings[id].go_on(@document) {
       :send(reply) => return reply
       :analyze(index) => @analyze(index)
       :nothing => {}
     }
   }
-
-  none
 }
 
 // Analyzes a page unless that's been done. A helper thread does the work, so other readers carry
 // on.
-fn Session.analyze(edit self, index: Size) {
+pub fn Session.analyze(edit self, index: Size) {
   if @document.is_analyzed(index) { return }
 
   page = @document.pages[index]
   neighbors = @document.neighbors(index)
   layout = cores.compute(() => analysis.analyze(page, neighbors)) else fail EndReason.aborted
   @document.settle(index, layout)
+  @newly_analyzed.push_back(index)
 }

@@ -11,6 +11,8 @@ const max_message_size = 16 << 20
 // Someone who has sent a page may linger over a line, or put the app down for a while.
 const reader_idle_timeout = 12h
 
+const never_woken = tasks.Notify.new()
+
 pub const options: listener.Options = listener.Options {
   shutdown_timeout: 4s,
   read_timeout: 60s,
@@ -19,11 +21,19 @@ pub const options: listener.Options = listener.Options {
   memory_per_connection: 4 << 20,  // a long newsletter
 }
 
+// Pages are analyzed ahead of the reader one at a time, and only while the app has nothing to say.
+// So a request never waits for more than one page that it doesn't need.
 pub fn handle_connection(edit connection: listener.Connection) {
   var session = Session()
   loop {
+    while session.next_owed() is some(reply) { connection.send(reply.encode()) }
     if not session.document.pages.is_empty() { connection.idle_timeout = reader_idle_timeout }
     connection.mark_idle()  // A shutdown doesn't wait for a connection that is between requests.
+    if session.document.next_to_analyze() is some(index) and is_quiet(edit connection) {
+      session.analyze(index)
+      continue
+    }
+
     line = connection.read_line(max_message_size)
     request = json.decode_strict<Request>(line) catch e {
       connection.send(protocol.error("bad_request", "{e}").encode())
@@ -33,8 +43,11 @@ pub fn handle_connection(edit connection: listener.Connection) {
     }
 
     if session.answer(request) is some(reply) { connection.send(reply.encode()) }
-    while session.next_owed() is some(reply) { connection.send(reply.encode()) }
   }
+}
+
+fn is_quiet(edit connection: listener.Connection) -> Bool {
+  connection.wait_for_input_or(never_woken, 1ms, () => false) is :timed_out
 }
 
 // The listener calls this whenever a connection ends, unless handle_connection returned normally.
