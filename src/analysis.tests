@@ -22,6 +22,16 @@ test "headings are larger than the body, or in capitals" {
   ]
 }
 
+test "a word that's split by a hyphen or a drop capital is put back together" {
+  var sheet = Sheet {}
+  sheet.row(500, 1_000, "T", size: 220)
+  sheet.rows(630, 1_000, ["he garden commu-", "nity has pre- and"])
+  sheet.rows(500, 1_240, ["post-show teas -", "do come"])
+  page = sheet.page()
+  expect describe(page, analyze(page).order)
+    == ["body: The garden commu-nity has pre- and post-show teas - do come"]
+}
+
 // The first word of each passage in the reading order.
 fn openings(page: Page, found: Layout) -> Text {
   protocol.items_in(page, found.order).map(item => page.words[item.words[0]].text).join(" ")

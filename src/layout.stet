@@ -1,7 +1,7 @@
 // A page once it's been analyzed. However the analysis guesses, a Layout has each word just once.
 import json { Json }
 import unicode
-import ./page { Page }
+import ./page { Page, Word }
 
 pub table Label | is_side: Bool {
   body          | false
@@ -19,8 +19,11 @@ pub Label is Json
 pub data Passage { label: Label, words: List<Size> }
 
 // One word in its place. Words of the same passage have the same `passage`, and no others do.
-// `width` is in characters, of which a wide one such as 本 counts as two.
-pub data Entry { word: Size, passage: Size, label: Label, width: Size }
+// `width` is in characters, of which a wide one such as 本 counts as two. `space` is how many
+// spaces separate it from the word before, when they're on one line.
+pub data Entry { word: Size, passage: Size, label: Label, width: Size, space: Space = 1 }
+
+pub type Space = Int where 0 <= it <= 1
 
 // A page's reading order, or its side list.
 pub type Track = order | side
@@ -71,11 +74,30 @@ fn entries_for(page: Page, passage: Passage, number: Size) -> List<Entry>? {
 
   var entries = List<Entry>()
   for word in passage.words {
-    width = unicode.display_width((try page.words.get(word)).text)
-    entries.push(Entry { word, passage: number, label: passage.label, width })
+    sent = try page.words.get(word)
+    is_joined = entries.last() is some(last) and are_one_word(page.words[last.word], sent)
+    width = unicode.display_width(sent.text)
+    space: Space = if is_joined { 0 } else { 1 }
+    entries.push(Entry { word, passage: number, label: passage.label, width, space })
   }
 
   entries
+}
+
+// Whether two boxes in a row of text hold the parts of one word: it was hyphenated at the end of a
+// row, or begins with a drop capital. The hyphen is kept, since "well-known" needs it.
+fn are_one_word(first: Word, second: Word) -> Bool {
+  if second.rect().top >= first.rect().middle() and second.rect().left < first.rect().right {
+    return first.text.char_count() > 1
+      and ["-", "‐", "\u{ad}"].any(hyphen => first.text.ends_with(hyphen))
+  }
+
+  // "A" and "I" may well be words by themselves.
+  first.text.char_list() is [letter]
+    and unicode.is_upper(letter)
+    and letter != 'A'
+    and letter != 'I'
+    and 10 * first.rect().height() > 21 * second.rect().height()
 }
 
 // How often each word occurs, or none if an entry names a word that isn't on the page.

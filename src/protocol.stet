@@ -91,11 +91,13 @@ pub fn error(code: Str, message: Str) -> Reply { :error(Problem { code, message 
 
 // Describes entries of one passage.
 pub fn Item.of(page: Page, entries: [Entry]) -> Item {
-  Item {
-    label: entries[0].label,
-    text: entries.map(entry => page.words[entry.word].text[..]).join(" "),
-    words: entries.map(entry => entry.word),
+  var text = ""
+  for at, entry in entries {
+    if at > 0 and entry.space == 1 { text.push(' ') }
+    text.add(page.words[entry.word].text)
   }
+
+  Item { label: entries[0].label, text, words: entries.map(entry => entry.word) }
 }
 
 pub fn items_in(page: Page, entries: [Entry]) -> List<Item> {

@@ -12,7 +12,9 @@ pub fn Display.line_width(self) -> Int {
   5 * @screen_width / (3 * @print_size)
 }
 
-pub spec fn width_of(line: [Entry]) -> Int { line.sum(entry => entry.width + 1) - 1 }
+pub spec fn width_of(line: [Entry]) -> Int {
+  if line.size == 0 { 0 } else { line.sum(entry => entry.space + entry.width) - line[0].space }
+}
 
 // A line has words of just one passage. It fits, unless it's one word that's too long by itself.
 pub spec fn is_line(line: [Entry], width: Int) -> Bool {
@@ -34,8 +36,8 @@ pub fn end_of_line(entries: [Entry], start: Size, width: Int) -> Size {
     invariant start < end <= entries.size and used == width_of(entries[start..end])
     invariant is_line(entries[start..end], width)
 
-    if used + 1 + next.width > width { break }
-    used += 1 + next.width
+    if used + next.space + next.width > width { break }
+    used += next.space + next.width
     end += 1
   }
 

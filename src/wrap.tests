@@ -22,6 +22,13 @@ test "a line takes the words that fit, with a space between each two" {
   expect end_of_line(entries, 1, 99) == 4
 }
 
+test "the parts of a hyphenated word need no space between them" {
+  var entries = entries_of([6, 4])
+  entries[1].space = 0
+  expect end_of_line(entries, 0, 10) == 2
+  expect end_of_line(entries, 0, 9) == 1
+}
+
 test "a line ends with its passage" {
   entries = entries_of([3, 3, 0, 3])
   expect end_of_line(entries, 0, 99) == 2
