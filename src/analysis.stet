@@ -6,6 +6,7 @@ import ./margins { Margins, Neighbor }
 import ./ordering
 import ./page { Page }
 import ./rows
+import ./tilt
 
 // Headers and footers are found by comparing the page with its `neighbors`.
 pub fn analyze(page: Page, neighbors: [Neighbor] = []) -> Layout {
@@ -16,7 +17,7 @@ pub fn analyze(page: Page, neighbors: [Neighbor] = []) -> Layout {
 }
 
 fn find_passages(page: Page, repeats: Margins) -> List<Passage> {
-  page_rows = rows.find(rows.marks_of(page))
+  page_rows = rows.find(tilt.straightened(page))
   body = blocks.body_height(page_rows)
   page_blocks = blocks.find(page_rows)
 

@@ -127,6 +127,12 @@ test "newsletters with ragged columns are read as they were written" {
   expect misread_of_200(style) == []
 }
 
+test "so are tilted scans of them" {
+  degrees = each(-3.0, 0.7, 2.0)
+  style = Style { is_justified: false, indents: true, hugs_letters: each(false, true), degrees }
+  expect misread_of_200(style) == []
+}
+
 // Where wide spaces line up in a narrow column, they can pass for a gutter, and a few words are
 // read out of turn. That's the price of never joining short columns. These are the pages that it's
 // on.

@@ -6,6 +6,7 @@ import ./geometry { Rect }
 import ./layout { Label }
 import ./page { Page }
 import ./rows { Row }
+import ./tilt
 
 // How many pages to compare on each side. Left and right pages often have different headers.
 pub const reach = 2
@@ -28,7 +29,7 @@ pub fn Margins.new(neighbors: [Neighbor]) -> Margins {
   var sightings = Map<Text, List<Sighting>>()
   for neighbor in neighbors {
     marks =
-      rows.marks_of(neighbor.page).filter(mark => edge_at(neighbor.page, mark.rect) is not none)
+      tilt.straightened(neighbor.page).filter(mark => edge_at(neighbor.page, mark.rect) is not none)
     for row in rows.find(marks) {
       edge = edge_at(neighbor.page, row.rect) else continue
       Pattern { shape, numbers } = pattern_of(row)

@@ -7,6 +7,7 @@ pub data Style {
   is_justified: Bool,
   indents: Bool,       // Otherwise there's a blank row between paragraphs.
   hugs_letters: Bool,  // Each box is only as tall as its letters, as OCR makes them.
+  degrees: F64 = 0.0,  // How far the page is turned clockwise.
 }
 
 // The sheet's words are in reading order, and `column_of` numbers the column that each is in.
@@ -43,7 +44,24 @@ pub fn write(seed: u64, style: Style) -> Written {
     for edit word in written.sheet.words { word = hugged(word) }
   }
 
+  for edit word in written.sheet.words { word = turned(word, style.degrees) }
   written
+}
+
+// The box around a word that's been turned about the page's center.
+fn turned(word: Word, degrees: F64) -> Word {
+  [left, top, right, bottom] = word.box
+  (sin, cos) = (degrees.to_radians().sin(), degrees.to_radians().cos())
+  var xs = List<Int>(), ys = List<Int>()
+  for (x, y) in [(left, top), (right, top), (left, bottom), (right, bottom)] {
+    (across, down) = (F64(x - 3_000), F64(y - 4_000))
+    xs.push(3_000 + (across * cos - down * sin).round().to_int_clamped(-9_000, 9_000))
+    ys.push(4_000 + (across * sin + down * cos).round().to_int_clamped(-9_000, 9_000))
+  }
+
+  xs.sort()
+  ys.sort()
+  Word { text: word.text, box: [xs[0], ys[0], xs[3], ys[3]] }
 }
 
 fn phrase(edit rng: Rng, word_count: Int) -> Text {

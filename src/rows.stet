@@ -96,7 +96,7 @@ fn is_loose_space(before: Row, after: Row, part_rects: [Rect]) -> Bool {
 }
 
 // Sweeps from left to right, adding each mark to the nearest run that it can follow.
-fn chain(marks: [Mark]) -> List<List<Mark>> {
+pub fn chain(marks: [Mark]) -> List<List<Mark>> {
   var runs = List<List<Mark>>(), run_ends = List<Rect>()
   for mark in (copy marks).sorted_by(each => (each.rect.left, each.rect.top)) {
     if nearest_end(run_ends, mark) is some(at) {

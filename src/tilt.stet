@@ -1,0 +1,53 @@
+// Straightens a page that was scanned or photographed at a slight angle. A tilt of one degree moves
+// the foot of a column by the width of a gutter.
+import ./geometry { Rect }
+import ./page { Page }
+import ./rows { Mark }
+
+// A slope is how far a row drops over this distance.
+const run_length = 10_000
+
+// About 6 degrees. Words that lie more steeply than this aren't taken as a sign of tilt.
+const max_slope = 1_000
+
+// With fewer pairs of words than this to go by, the page is left as it is.
+const min_samples = 8
+
+// The page's words, where they would be if its rows were level.
+pub fn straightened(page: Page) -> List<Mark> {
+  var marks = rows.marks_of(page)
+  slope = slope_of(marks)
+  for edit mark in marks { mark.rect = turned_back(mark.rect, slope, page) }
+  marks
+}
+
+// Only boxes of about the same height are compared, in case they hug their letters.
+fn slope_of(marks: [Mark]) -> Int {
+  var slopes = List<Int>()
+  for run in rows.chain(marks) {
+    half = run.size / 2
+    if half < 2 { continue }
+    for at in 0..run.size - half {
+      (first, second) = (run[at].rect, run[at + half].rect)
+      distance = second.center() - first.center()
+      if distance <= 0 or 8 * (first.height() - second.height()).abs() > first.height() { continue }
+      slope = (second.middle() - first.middle()) * run_length / distance
+      if slope.abs() <= max_slope { slopes.push(slope) }
+    }
+  }
+
+  if slopes.size < min_samples { 0 } else { geometry.quantile(slopes, 50) else 0 }
+}
+
+// Turns a box about the page's center. A tilted word's box is also taller than the word is.
+fn turned_back(rect: Rect, slope: Int, page: Page) -> Rect {
+  across = (rect.middle() - page.height / 2) * slope / run_length
+  up = (rect.center() - page.width / 2) * slope / run_length
+  excess = min((rect.right - rect.left) * slope.abs() / run_length, rect.height() / 2)
+  Rect {
+    left: rect.left + across,
+    top: rect.top - up + excess / 2,
+    right: rect.right + across,
+    bottom: rect.bottom - up - excess / 2,
+  }
+}
