@@ -16,7 +16,7 @@ const never_woken = tasks.Notify.new()
 pub const options: listener.Options = listener.Options {
   shutdown_timeout: 4s,
   read_timeout: 60s,
-  limits: tasks.Limits { cpu: :per_slice(10s), memory: 256 << 20 },
+  limits: tasks.Limits { cpu: :per_slice(30s), memory: 256 << 20 },
   files_per_connection: 0,
   memory_per_connection: 4 << 20,  // a long newsletter
 }
