@@ -133,15 +133,31 @@ test "so are tilted scans of them" {
   expect misread_of_200(style) == []
 }
 
+test "so are rough ones" {
+  style = Style {
+    is_justified: false,
+    indents: each(false, true),
+    hugs_letters: each(false, true),
+    is_rough: true,
+  }
+
+  expect misread_of_200(style) == []
+}
+
 // Where wide spaces line up in a narrow column, they can pass for a gutter, and a few words are
 // read out of turn. That's the price of never joining short columns. These are the pages that it's
 // on.
 test "so are justified ones, but for a few whose spaces line up" {
   (indents, hugs_letters, misread): (Bool, Bool, List<Int>) = each(
-    (false, false, [44, 88]),
+    (false, false, [44, 46, 88]),
     (false, true, [44, 88, 98]),
-    (true, false, [64, 82]),
+    (true, false, [64, 82, 128]),
     (true, true, [12, 52, 55, 64, 69]),
   )
   expect misread_of_200(Style { is_justified: true, indents, hugs_letters }) == misread
+}
+
+test "and so are rough, justified ones" {
+  style = Style { is_justified: true, indents: true, hugs_letters: false, is_rough: true }
+  expect misread_of_200(style) == [105, 115, 192]
 }

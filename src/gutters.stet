@@ -12,9 +12,12 @@ const lookout_words = 40
 // How deep a paragraph's first row may be indented, in heights of the page's print.
 const max_indent = 4
 
+// A gutter that's a little under the usual least width needs several rows to confirm it.
+const votes_for_tight_gutter = 8
+
 // A word, and how much it counts toward a gutter that ends where it starts. One that follows an
 // even space counts for less, since a few of those often line up by chance.
-data Witness { rect: Rect, votes: Int }
+data Witness { rect: Rect, votes: Int, may_be_indented: Bool }
 
 pub type Gutters {
   witnesses: List<Witness>,  // every word, from the top of the page down
@@ -37,7 +40,9 @@ fn witnesses_in(run: [Mark]) -> List<Witness> {
   gaps = gaps_in(run)
   List.filled_by(run.size, at => {
     follows_even_space = at > 0 and spacing_at(gaps, at - 1) is :even
-    Witness { rect: run[at].rect, votes: if follows_even_space { 1 } else { 2 } }
+    may_be_indented =
+      at > 0 and not follows_even_space and gaps[at - 1] > run[at].rect.height() * 3 / 2
+    Witness { rect: run[at].rect, votes: if follows_even_space { 1 } else { 2 }, may_be_indented }
   })
 }
 
@@ -101,24 +106,26 @@ table votes_needed(spacing: Spacing, width: Width) -> Int? {
 }
 
 fn Gutters.lies_between(self, before: Rect, after: Rect, spacing: Spacing) -> Bool {
-  if after.left - before.right < @min_width { return false }
-
   needed = votes_needed(spacing, width_between(before, after)) else return false
   both = before.union(after)
   gap = Rect { left: before.right, top: both.top, right: after.left, bottom: both.bottom }
-  @votes_for(gap) >= needed
+  width = gap.right - gap.left
+  tight_width = (3 * @min_width).ceil_div(4)
+  (width >= @min_width and @votes_for(gap, @min_width) >= needed)
+    or (width >= tight_width and @votes_for(gap, tight_width) >= votes_for_tight_gutter)
 }
 
-// The most votes from rows that start at one edge in the gap, with clear space all along it.
-fn Gutters.votes_for(self, gap: Rect) -> Int {
+// The most votes from rows that start at one edge in the gap, with `clearance` all along it.
+fn Gutters.votes_for(self, gap: Rect, clearance: Int) -> Int {
   lookout = lookout_height * @print_height
   above = @beside(gap, gap.top - lookout, gap.top).reversed()
   below = @beside(gap, gap.bottom, gap.bottom + lookout)
 
   var most = 0, edge = gap.right
-  while edge >= max(gap.left + @min_width, gap.right - max_indent * @print_height) {
-    (up, down) = (@follow(gap, edge, above), @follow(gap, edge, below))
-    votes = up.votes + down.votes
+  while edge >= max(gap.left + clearance, gap.right - max_indent * @print_height) {
+    (up, down) = (@follow(gap, edge, clearance, above), @follow(gap, edge, clearance, below))
+    var votes = up.votes + down.votes
+    if votes > 0 { votes += up.indents + down.indents }  // An indent can't show where an edge is.
 
     // Spaces that line up by chance soon run into a word, but a gutter is as long as its columns.
     most = max(most, if up.is_cut_off or down.is_cut_off { votes } else { 2 * votes })
@@ -133,20 +140,22 @@ fn Gutters.beside(self, gap: Rect, top: Int, bottom: Int) -> List<Witness> {
   start = @witnesses.partition_point(word => word.rect.middle() <= top)
   count = @witnesses[start..].partition_point(word => word.rect.middle() < bottom)
   @witnesses[start..start + count].filter(word => {
-    word.rect.right > gap.left and word.rect.left <= gap.right + @print_height
+    word.rect.right > gap.left and word.rect.left <= gap.right + 2 * @print_height
   })
 }
 
+// `indents` counts the rows that start a little after the edge, as a paragraph's first does.
 // `is_cut_off` says that the very next row after the last one that voted has a word in the way.
-data Trail { votes: Int, is_cut_off: Bool }
+data Trail { votes: Int, indents: Int, is_cut_off: Bool }
 
 // Walks away from a gap through `words`, until one of them blocks the gutter that ends at `edge`.
-fn Gutters.follow(self, gap: Rect, edge: Int, words: [Witness]) -> Trail {
-  var votes = 0, reached = gap
+fn Gutters.follow(self, gap: Rect, edge: Int, clearance: Int, words: [Witness]) -> Trail {
+  var votes = 0, indents = 0, reached = gap
   for word in words.first_items(lookout_words) {
-    if word.rect.left < edge and word.rect.right > edge - @min_width {
+    if word.rect.left < edge and word.rect.right > edge - clearance {
       return Trail {
         votes,
+        indents,
         is_cut_off: 4 * word.rect.distance_up_or_down(reached) < 3 * @print_height,
       }
     }
@@ -154,8 +163,11 @@ fn Gutters.follow(self, gap: Rect, edge: Int, words: [Witness]) -> Trail {
     if edge <= word.rect.left <= edge + max(@print_height / 4, 1) {
       votes += word.votes
       reached = word.rect
+    } else if edge <= word.rect.left <= edge + 2 * @print_height and word.may_be_indented {
+      indents += 1
+      reached = word.rect
     }
   }
 
-  Trail { votes, is_cut_off: false }
+  Trail { votes, indents, is_cut_off: false }
 }

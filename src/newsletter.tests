@@ -5,9 +5,10 @@ import ./typeset { Sheet, body_size, row_pitch }
 
 pub data Style {
   is_justified: Bool,
-  indents: Bool,       // Otherwise there's a blank row between paragraphs.
-  hugs_letters: Bool,  // Each box is only as tall as its letters, as OCR makes them.
-  degrees: F64 = 0.0,  // How far the page is turned clockwise.
+  indents: Bool,           // Otherwise there's a blank row between paragraphs.
+  hugs_letters: Bool,      // Each box is only as tall as its letters, as OCR makes them.
+  degrees: F64 = 0.0,      // How far the page is turned clockwise.
+  is_rough: Bool = false,  // Gutters are tight, columns aren't level, and boxes are a little off.
 }
 
 // The sheet's words are in reading order, and `column_of` numbers the column that each is in.
@@ -28,24 +29,40 @@ pub fn write(seed: u64, style: Style) -> Written {
     written.column_of.grow_to(written.sheet.words.size, 10 * story)
 
     count = 1 + rng.below(4)
-    gutter = 100 + rng.below(150)
+    gutter = if style.is_rough { 75 + rng.below(30) } else { 100 + rng.below(150) }
     width = (5_000 - (count - 1) * gutter) / count
     row_count = 3 + rng.below(15)
     for column in 0..count {
       x = 500 + column * (width + gutter)
-      written.sheet.column(edit rng, x, top + 300, width, row_count, style)
+      y = top + 300 + if style.is_rough { rng.below(70) } else { 0 }
+      written.sheet.column(edit rng, x, y, width, row_count, style)
       written.column_of.grow_to(written.sheet.words.size, 10 * story + 1 + column)
     }
 
-    top += 300 + row_count * row_pitch + 150
+    top += 300 + row_count * row_pitch + if style.is_rough { 220 } else { 150 }
   }
 
   if style.hugs_letters {
     for edit word in written.sheet.words { word = hugged(word) }
   }
 
+  if style.is_rough {
+    for edit word in written.sheet.words { word = nudged(word, edit rng) }
+  }
+
   for edit word in written.sheet.words { word = turned(word, style.degrees) }
   written
+}
+
+fn nudged(word: Word, edit rng: Rng) -> Word {
+  [left, top, right, bottom] = word.box
+  box: [Coordinate; 4] = [
+    left + rng.below(9),
+    top + rng.below(9),
+    right + rng.below(9),
+    bottom + rng.below(9),
+  ]
+  Word { text: word.text, box }
 }
 
 // The box around a word that's been turned about the page's center.

@@ -1,6 +1,7 @@
 // Straightens a page that was scanned or photographed at a slight angle. A tilt of one degree moves
 // the foot of a column by the width of a gutter.
 import ./geometry { Rect }
+import ./gutters
 import ./page { Page }
 import ./rows { Mark }
 
@@ -21,14 +22,15 @@ pub fn straightened(page: Page) -> List<Mark> {
   marks
 }
 
-// Only boxes of about the same height are compared, in case they hug their letters.
+// Each word is compared with the next but one, unless there may be a gutter between them, since the
+// rows of two columns needn't be level. Boxes that hug their letters compare only at equal heights.
 fn slope_of(marks: [Mark]) -> Int {
   var slopes = List<Int>()
   for run in rows.chain(marks) {
-    half = run.size / 2
-    if half < 2 { continue }
-    for at in 0..run.size - half {
-      (first, second) = (run[at].rect, run[at + half].rect)
+    gaps = gutters.gaps_in(run)
+    for at in 2..run.size {
+      (first, second) = (run[at - 2].rect, run[at].rect)
+      if 10 * max(gaps[at - 2], gaps[at - 1]) > 7 * first.height() { continue }
       distance = second.center() - first.center()
       if distance <= 0 or 8 * (first.height() - second.height()).abs() > first.height() { continue }
       slope = (second.middle() - first.middle()) * run_length / distance
