@@ -16,3 +16,23 @@
 5. I get no more lines than I ask for, and a line fits my screen unless it's one long word.
 6. I can read a page without waiting for later ones, and they never change what I've been given.
 7. Nobody else sees my document, and their mistakes don't interrupt my reading.
+
+## Other rules
+- Text is read from left to right, and so are columns. Right-to-left and vertical scripts aren't
+  handled, and words are joined with spaces in every script.
+- A table is read column by column, like any other columns. A bullet or a number stays with its item.
+- When a gap could be either a gutter or a space, it's taken as a gutter. One under 0.45 of the
+  height of the page's print is never a gutter.
+- A line never runs on from one paragraph, column or page to the next.
+- A heading is up to four rows of print at least 15% larger than the page's body, or a row in capitals.
+- A caption is up to five rows that begin like "Figure 2." or "Photo:", or are in small print under
+  a picture-sized space. A pull quote is large print that two columns wrap around.
+- A header or footer lies in the top or bottom eighth of its page, and is repeated within two pages,
+  apart from a number that counts up with them. A page number needn't be repeated.
+- A page is analyzed unasked once the two after it have come, or the document has ended.
+- A word that was hyphenated at the end of a row is shown without a space, but with its hyphen.
+- A page that's tilted by a few degrees is straightened first.
+- A new `more` or `resize` replaces any lines that its stream is still waiting to send.
+- A message that isn't a JSON object closes the connection. An unknown field is refused.
+- A connection may be silent for a minute before its first page, and for 12 hours after it. When it
+  ends, its document is forgotten.

@@ -1,3 +1,105 @@
 # Large Print Reading Order
 
-A TCP server that recovers the reading order of a page's words, and streams them as short lines.
+A TCP server for reading apps. An app sends each page's words and their boxes. The server finds the
+columns, headings, captions and repeated page headers, and streams the text back as short lines,
+forward and back from wherever the reader points. One connection holds one document, in memory.
+
+## Run it
+
+    stet build
+    tmp/main --listen 127.0.0.1:7070
+
+There's no sign-in or encryption, so listen on an address that only trusted apps can reach. In bash,
+this sends a page of two columns, reads two lines, and then makes the print larger:
+
+```bash
+exec 3<>/dev/tcp/127.0.0.1/7070
+tr -d '\n' >&3 <<'END'
+{"type":"page","page":1,"width":612,"height":792,"words":[
+{"text":"Garden","box":[50,200,82,210]},{"text":"club","box":[85,200,105,210]},
+{"text":"Tea","box":[125,200,142,210]},{"text":"is","box":[145,200,153,210]},
+{"text":"meets","box":[50,212,76,222]},{"text":"today.","box":[79,212,106,222]},
+{"text":"at","box":[125,212,134,222]},{"text":"four.","box":[137,212,159,222]}]}
+END
+cat >&3 <<'END'
+
+{"type":"end"}
+{"type":"open","stream":1,"page":1,"point":[90,205],"screen_width":600,"print_size":50,"lines":2}
+{"type":"resize","stream":1,"print_size":100,"lines":1}
+END
+head -n 8 <&3 | grep -o '"text":"[^"]*"'
+```
+
+It prints `club meets today.` and `Tea is at four.`, and then `club meets` in the larger print.
+
+## The protocol
+
+Each message is one line of JSON, whose `type` says which it is. Pages are numbered from 1, and a
+word is named by its index, from 0, in its page's `words`. Fields in brackets may be left out.
+
+| The app sends | The server answers |
+|-|-|
+| `page`: `page`, `width`, `height`, `words`, each with `text` and `box` | `received`: `page` |
+| `end`, after the last page | `ended`: `pages` |
+| `outline`: `page` | `outline`: `page`, `order` and `side`, which are lists of passages with `label`, `text` and `words` |
+| `open`: `stream`, `page`, [`word` or `point`], `screen_width`, `print_size`, [`lines` = 0] | `opened`: `stream`, `page`, [`word`], `line_width`, and then the lines |
+| `more`: `stream`, [`lines` = 1], [`direction` = `forward`, or `back`] | the lines |
+| `resize`: `stream`, `print_size`, [`screen_width`], [`place`], [`lines` = 0] | `resized`, with the fields of `opened`, and then the lines |
+| `close`: `stream` | `closed`: `stream` |
+
+- **Pages** are sent in order, and their words in any order. A `box` is `[left, top, right, bottom]`,
+  with y growing downward. Use whole numbers in one unit for the whole document, the finer the
+  better, such as tenths of a point.
+- **Labels** in the reading order are `body` and `heading`. In the side list they're `caption`,
+  `pull_quote`, `header`, `footer` and `page_number`.
+- **A stream** has a number that the app picks. It starts at `word`, at the word nearest to
+  `point` (`[x, y]`), or else at the top of the page's reading order. One that starts in a side list
+  reads just that page's side list.
+- **A `line`** has `stream`, `direction`, `page`, `label`, `text`, `words`, `starts_passage` and
+  `overflows`. Lines that go `back` come nearest first. A line holds `screen_width` / (0.6 ×
+  `print_size`) characters. A longer word comes whole, on a line of its own that `overflows`.
+- **If the lines run out,** the server sends `finished` (`stream`, `direction`), or `waiting`
+  (`stream`, `page`) and then the rest when that page comes.
+- **`resize`** starts again from the first word of the topmost line that was sent for the latest
+  request. An app that reads ahead, or in both directions, names the reader's `place` itself, as in
+  `{"page":1,"word":17}`.
+- **`analyzed`** (`page`) is sent once for each page. There's no need to wait for it, since a page
+  that's asked for is analyzed before the others.
+- **`error`** has a `code` and a `message`, and the request is dropped. src/refusal.stet lists the
+  codes, apart from `bad_request` and those in src/talk.stet that end the connection.
+
+A document may have 2,000 pages, 500,000 words and 16 MiB of text. A page may have 10,000 words of 1
+to 1,000 bytes, and coordinates within a million of 0. A message may be 16 MiB. A connection may have
+64 streams, and a request may ask for 1,000 lines.
+
+## What's proved, and what isn't
+
+**Proved,** for calls that don't panic:
+- Any layout that a document holds has each of its page's words exactly once, in the reading order or
+  the side list as its label says. This holds because it's **checked on every page**: an analysis
+  that lost or repeated a word would end that connection. That none does is only tested.
+- Once a page has been analyzed, neither it nor its layout changes.
+- A line has words of just one passage, and their widths and spaces fit unless it's a single word.
+- Pointing at a word by its index finds that word, if it finds one.
+- Each step of a stream takes up exactly where the last in that direction left off, leaves a page only
+  when all of it has been given out, and counts against the lines that were asked for.
+- After a stream's print size changes, its next line forward starts at the word that was the reader's
+  place, and the place stays there.
+
+**Only tested:** finding the columns, and so that a passage stays within one; the order, the labels
+and the word nearest a point; measuring words; and all that joins streams to the network, including
+the text of the messages, analyzing the page that's asked for first, and keeping readers apart.
+
+Finding columns is guesswork from boxes, and has been tried only on made-up pages. On the 3,800 in
+src/analysis.tests no passage joins two columns, and 17, all justified, have a few words out of turn
+where wide spaces line up like a gutter. A wider trial of 12,000 rough pages had 2 with joined
+columns, where a gutter was about as narrow as the justified spaces beside it.
+
+## The files
+
+- src/talk.stet runs a connection, and src/session.stet and src/reading.stet answer its requests.
+- src/analysis.stet turns a page into a layout, by way of tilt, rows, gutters, blocks, margins,
+  asides and ordering.
+- src/layout.stet, src/document.stet, src/wrap.stet, src/pointing.stet and src/stream.stet have the
+  proved rules.
+- test/run.stet runs the built server on the largest documents, and with 100 readers at once.
