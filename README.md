@@ -80,7 +80,7 @@ to 1,000 bytes, and coordinates within a million of 0. A message may be 16 MiB. 
   that lost or repeated a word would end that connection. That none does is only tested.
 - Once a page has been analyzed, neither it nor its layout changes.
 - A line has words of just one passage, and their widths and spaces fit unless it's a single word.
-- Pointing at a word by its index finds that word, if it finds one.
+- Pointing at any of a page's words by its index finds that word.
 - Each step of a stream takes up exactly where the last in that direction left off, leaves a page only
   when all of it has been given out, and counts against the lines that were asked for.
 - After a stream's print size changes, its next line forward starts at the word that was the reader's

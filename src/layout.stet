@@ -47,9 +47,32 @@ pub fn Layout.entries(self, track: Track) -> [Entry] {
   }
 }
 
+// Which track a word is in, and where.
+pub fn Layout.find(self, word: Int) -> (Track, Size)? {
+  claim (result is not none) == (0 <= word < @word_count)
+  claim if result is some((track, at)) {
+    at < @entries(track).size and @entries(track)[at].word == word
+  }
+
+  if @order.find_where(entry => entry.word == word) is some(at) { return (:order, at) }
+  if @side.find_where(entry => entry.word == word) is some(at) { return (:side, at) }
+  prove times_in(@order, word) == 0 and times_in(@side, word) == 0
+  none
+}
+
+spec fn is_from(entry: Entry, passages: [Passage]) -> Bool {
+  entry.passage < passages.size and passages[entry.passage].words.has(entry.word)
+}
+
 // Returns none unless the passages have each of the page's words exactly once.
 pub fn Layout.of(page: Page, passages: [Passage]) -> Layout? {
   claim if result is some(layout) { layout.word_count == page.words.size }
+
+  // An entry is marked with the passage that it came from, which keeps a line inside one passage.
+  claim if result is some(layout) {
+    (every entry in layout.order { is_from(entry, passages) })
+      and (every entry in layout.side { is_from(entry, passages) })
+  }
 
   var order = List<Entry>(), side = List<Entry>()
   for number, passage in passages {
@@ -69,7 +92,9 @@ pub fn Layout.of(page: Page, passages: [Passage]) -> Layout? {
 
 fn entries_for(page: Page, passage: Passage, number: Size) -> List<Entry>? {
   claim if result is some(entries) {
-    every entry in entries { entry.label == passage.label }
+    every entry in entries {
+      entry.label == passage.label and entry.passage == number and passage.words.has(entry.word)
+    }
   }
 
   var entries = List<Entry>()

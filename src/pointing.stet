@@ -11,8 +11,9 @@ pub type Target = top | word(Int) | point(x: Coordinate, y: Coordinate)
 
 pub data Spot { track: Track, position: Position }
 
-// The page has to have been analyzed.
 pub fn locate(document: Document, page: Size, target: Target) -> Spot {
+  require document.is_analyzed(page)
+  claim if target is :word(word) { succeeds == (0 <= word < document.pages[page].words.size) }
   claim if succeeds { result.position.page == page }
   claim if succeeds and target is :word(word) {
     document.entries(page, result.track)[result.position.at].word == word
@@ -24,13 +25,8 @@ pub fn locate(document: Document, page: Size, target: Target) -> Spot {
     :point(x, y) => nearest_word(document.pages[page], x, y) else fail Refusal.no_such_word
   }
 
-  for track in Track.all {
-    if document.entries(page, track).find_where(entry => entry.word == word) is some(at) {
-      return Spot { track, position: Position { page, at } }
-    }
-  }
-
-  fail Refusal.no_such_word
+  (track, at) = document.layout(page).find(word) else fail Refusal.no_such_word
+  Spot { track, position: Position { page, at } }
 }
 
 // Someone with failing sight may well miss the word, so any point on a page with words finds one.

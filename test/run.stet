@@ -65,6 +65,13 @@ fn check_columns(port: net.Port, page_count: Int, row_count: Int, text: Str) {
   if read != List.filled_by(page_count * per_page, at => at % per_page) { panic("wrong order") }
 }
 
+fn check_oversized_message(port: net.Port) {
+  socket = net.connect("127.0.0.1", port)
+  var connection = listener.wrap_outgoing(socket.id(), 120s)
+  connection.send(page(1, " ".repeat(16 << 20)))
+  if not connection.read_line(1 << 10).contains("message_too_long") { panic("it wasn't refused") }
+}
+
 fn main() {
   program = Env.get("PROGRAM") else panic("PROGRAM isn't set")
   port = settings.port("PORT") else panic("PORT isn't set")
@@ -73,6 +80,7 @@ fn main() {
     else panic("the server didn't start")
   if Exec.stream(server, :output)?.next() is none { panic("the server didn't start") }
 
+  check_oversized_message(port)
   check_columns(port, 50, 200, "w".repeat(33))  // the most words, on a page and in all, and text
   check_columns(port, 2_000, 5, "word")         // the most pages
   tasks.each_index(100, _ => check_columns(port, 4, 10, "word"))
