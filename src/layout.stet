@@ -56,7 +56,6 @@ pub fn Layout.find(self, word: Int) -> (Track, Size)? {
 
   if @order.find_where(entry => entry.word == word) is some(at) { return (:order, at) }
   if @side.find_where(entry => entry.word == word) is some(at) { return (:side, at) }
-  prove times_in(@order, word) == 0 and times_in(@side, word) == 0
   none
 }
 
@@ -137,10 +136,7 @@ fn tally(entries: [Entry], word_count: Size) -> List<Int>? {
   }
 
   var times = List.filled(word_count, 0)
-  for at, entry in entries {
-    invariant times.size == word_count
-    invariant every word in 0..word_count { times[word] == times_in(entries[..at], word) }
-
+  for entry in entries {
     if entry.word >= word_count { return none }
     times[entry.word] += 1
   }

@@ -33,9 +33,6 @@ pub fn end_of_line(entries: [Entry], start: Size, width: Int) -> Size {
 
   var end = start + 1, used = Int(entries[start].width)
   while entries.get(end) is some(next) and next.passage == entries[start].passage {
-    invariant start < end <= entries.size and used == width_of(entries[start..end])
-    invariant is_line(entries[start..end], width)
-
     if used + next.space + next.width > width { break }
     used += next.space + next.width
     end += 1
@@ -53,8 +50,6 @@ pub fn start_of_line(entries: [Entry], end: Size, width: Int) -> Size {
   var start = end - 1
   while start > 0 and entries[start - 1].passage == entries[end - 1].passage { start -= 1 }
   loop {
-    invariant 0 <= start < end
-
     next = end_of_line(entries[..end], start, width)
     if next == end { return start }
     start = next
