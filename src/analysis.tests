@@ -2,7 +2,7 @@ import random
 import ./newsletter { Style }
 import ./page { Word }
 import ./protocol
-import ./typeset { Sheet }
+import ./typeset { Sheet, garden_row, tea_row }
 
 // Each passage's label and text.
 fn describe(page: Page, entries: [layout.Entry]) -> List<Text> {
@@ -80,6 +80,24 @@ test "a pull quote is set aside from the columns that wrap around it" {
   page = sheet.page()
   expect describe(page, analyze(page).side) == ["pull_quote: “The best marrow in the county”"]
   expect openings(page, analyze(page)) == "a b"
+}
+
+// The reading order, and then the side list.
+fn outline(sheet: Sheet) -> List<Text> {
+  page = sheet.letter_page()
+  found = analyze(page)
+  describe(page, found.order) + describe(page, found.side)
+}
+
+// How a paragraph of equal rows is described.
+fn body_of(row_count: Size, row: Str) -> Text { "body: {List.filled(row_count, row).join(" ")}" }
+
+test "a short row over a picture stays in its own column" {
+  var sheet = Sheet {}
+  sheet.rows(500, 1_500, List.filled(20, garden_row))
+  sheet.row(2_330, 1_500, "at four.")
+  sheet.rows(2_330, 2_940, List.filled(8, tea_row))
+  expect outline(sheet) == [body_of(20, garden_row), "body: at four.", body_of(8, tea_row)]
 }
 
 // `analyze` panics if it loses or repeats a word, however senseless the page is.

@@ -3,7 +3,7 @@ import json
 import tasks
 import server/scenarios { checkpoint, send_sigterm, wait, write_bytes }
 import ./protocol { Reply, Request, SendPage }
-import ./typeset { Sheet }
+import ./typeset { Sheet, garden_row, tea_row }
 
 fn with_server(scenario: fn()) {
   scenarios.run(main, settings: ["--listen", "127.0.0.1:8090"], scenario)
@@ -102,6 +102,18 @@ test "a stream goes outward from the word nearest to a point" with scenarios {
     expect ask("a", "more", `"lines":9`) == ["Tea is at", "four in", "the hall.", "(finished)"]
     expect ask("a", "more", `"lines":9,"direction":"back"`)
       == ["on Monday.", "club meets", "The garden", "news", "Garden", "(finished)"]
+  })
+}
+
+test "a line stays in its column beside a short row over a picture" with scenarios {
+  var sheet = Sheet {}
+  sheet.rows(500, 1_500, List.filled(20, garden_row))
+  sheet.row(2_330, 1_500, "at four.")
+  sheet.rows(2_330, 2_940, List.filled(8, tea_row))
+  with_server(() => {
+    _ = send("a", page_message(1, sheet))
+    fields = `"page":1,"point":[2100,1550],"screen_width":600,"print_size":50,"lines":1`
+    expect ask("a", "open", fields) == ["(at word 7 of page 1)", "hall the garden club"]
   })
 }
 

@@ -131,6 +131,17 @@ test "a bullet stays with its item" {
   expect rows_on(sheet) == ["• a hat", "• a spade", "2. some seeds", "3. a flask of tea"]
 }
 
+test "a number at the end of a loose row isn't a bullet for the next column" {
+  var sheet = Sheet {}
+  for at in 0..5 {
+    text = if at == 2 { "Monday 10." } else { "we met in the old hall" }
+    sheet.justified_row(500, 1_000 + 120 * at, 1_000, text)
+    sheet.row(1_620, 1_000 + 120 * at, "tea is at four")
+  }
+
+  expect rows_on(sheet)[4..6] == ["Monday 10.", "tea is at four"]
+}
+
 test "each word is in one row" (page: Page) {
   indexes = find(marks_of(page)).flat_map(row => row.marks.map(mark => mark.index))
   expect indexes.sorted() == List.filled_by(page.words.size, index => index)

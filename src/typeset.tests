@@ -5,9 +5,15 @@ import ./page { Page, Word }
 pub const body_size = 100
 pub const row_pitch = 120
 
+// Rows to fill a column with. They're 1,710 and 1,740 wide.
+pub const garden_row = "the garden club will meet in the hall"
+pub const tea_row = "tea and cake will be served at the end"
+
 pub type Sheet { pub words: List<Word> = [] }
 
 pub fn Sheet.page(self) -> Page { Page { width: 6_000, height: 8_000, words: @words } }
+
+pub fn Sheet.letter_page(self) -> Page { Page { width: 6_120, height: 7_920, words: @words } }
 
 // Sets one row, whose top left corner is at (x, y).
 pub fn Sheet.row(edit self, x: Int, y: Int, text: Str, size: Int = body_size, space: Int? = none) {
