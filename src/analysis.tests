@@ -179,3 +179,19 @@ test "and so are rough, justified ones" {
   style = Style { is_justified: true, indents: true, hugs_letters: false, is_rough: true }
   expect misread_of_200(style) == [105, 115, 192]
 }
+
+// Columns are kept apart on every page. Those that are listed have a few words out of place.
+test "pictures don't join columns, however little text lies beside them" {
+  (is_justified, indents, hugs_letters, misread): (Bool, Bool, Bool, List<Int>) = each(
+    (false, false, false, []),
+    (false, false, true, [180]),
+    (false, true, false, []),
+    (false, true, true, []),
+    (true, false, false, [27, 95, 101, 131, 143]),
+    (true, false, true, [27, 95, 101, 180]),
+    (true, true, false, [12, 135, 141, 162, 174, 193]),
+    (true, true, true, [7, 12, 100, 135, 141, 162, 174]),
+  )
+  style = Style { is_justified, indents, hugs_letters, has_pictures: true }
+  expect misread_of_200(style) == misread
+}

@@ -9,12 +9,15 @@ pub data Style {
   hugs_letters: Bool,      // Each box is only as tall as its letters, as OCR makes them.
   degrees: F64 = 0.0,      // How far the page is turned clockwise.
   is_rough: Bool = false,  // Gutters are tight, columns aren't level, and boxes are a little off.
+  has_pictures: Bool = false,
 }
 
 // The sheet's words are in reading order, and `column_of` numbers the column that each is in.
 pub data Written { sheet: Sheet = Sheet {}, column_of: List<Int> = [] }
 
 pub fn is_headline(column: Int) -> Bool { column % 10 == 0 }
+
+const left_margin = 500
 
 const vocabulary = """
   a the and of to in we our on was is for at club garden members hall Monday spring planting
@@ -25,15 +28,15 @@ const vocabulary = """
 pub fn write(seed: u64, style: Style) -> Written {
   var written = Written {}, rng = random.new(seed), top = 1_000
   for story in 0..2 {
-    written.sheet.row(500, top, "News {phrase(edit rng, rng.below(3))}", size: 200)
+    written.sheet.row(left_margin, top, "News {phrase(edit rng, rng.below(3))}", size: 200)
     written.column_of.grow_to(written.sheet.words.size, 10 * story)
 
     count = 1 + rng.below(4)
     gutter = if style.is_rough { 75 + rng.below(30) } else { 100 + rng.below(150) }
     width = (5_000 - (count - 1) * gutter) / count
-    row_count = 3 + rng.below(15)
+    row_count = rng.below(15) + if style.has_pictures { 8 } else { 3 }
     for column in 0..count {
-      x = 500 + column * (width + gutter)
+      x = left_margin + column * (width + gutter)
       y = top + 300 + if style.is_rough { rng.below(70) } else { 0 }
       written.sheet.column(edit rng, x, y, width, row_count, style)
       written.column_of.grow_to(written.sheet.words.size, 10 * story + 1 + column)
@@ -97,9 +100,12 @@ fn Sheet.column(
 ) {
   var at = 0
   while at < row_count {
-    paragraph_end = min(at + 3 + rng.below(6), row_count)
+    // A column may begin with the last row or two of a paragraph, and then a picture.
+    is_carried_over = style.has_pictures and at == 0 and x > left_margin and rng.below(2) == 0
+    length = if is_carried_over { 1 + rng.below(2) } else { 3 + rng.below(6) }
+    paragraph_end = min(at + length, row_count)
     for row in at..paragraph_end {
-      indent = if style.indents and row == at { 120 } else { 0 }
+      indent = if style.indents and row == at and not is_carried_over { 120 } else { 0 }
       is_last = row == paragraph_end - 1
       room = if is_last { 550 + rng.below(width - 800) } else { width - indent }
       text = fill(edit rng, room) + if is_last { "." } else { "" }
@@ -111,6 +117,7 @@ fn Sheet.column(
     }
 
     at = paragraph_end + if style.indents { 0 } else { 1 }
+    if is_carried_over or (style.has_pictures and rng.below(5) == 0) { at += 5 + rng.below(10) }
   }
 }
 
