@@ -1,6 +1,7 @@
 // Tells a gutter between columns from a space between words. Width alone can't, since the spaces in
 // a justified row may be wider than the gutter beside it. What sets a gutter apart is that it stays
-// clear in the rows above and below, and that they start again at the same edge.
+// clear in the rows above and below, and that they start again at the same edge. Beside a picture
+// there are no rows to start again, and it shows only as the end of the column before it.
 import ./geometry { Rect }
 import ./rows { Mark }
 import ./wording
@@ -15,13 +16,22 @@ const max_indent = 4
 // A gutter that's a little under the usual least width needs several rows to confirm it.
 const votes_for_tight_gutter = 8
 
+// The end of a column has to show in this many other rows, if the gap there looks like a space or
+// a word crosses it within `crossing_reach` heights of the page's print. Otherwise one will do.
+const rows_for_column_end = 3
+const crossing_reach = 3
+
+// The narrowest that a column of just one row can be, in heights of its print.
+const min_column_width = 8
+
 // A word, and how much it counts toward a gutter that ends where it starts. One that follows an
 // even space counts for less, since a few of those often line up by chance.
-data Witness { rect: Rect, votes: Int, may_be_indented: Bool }
+data Witness { rect: Rect, votes: Int, may_be_indented: Bool, may_end_row: Bool }
 
 pub type Gutters {
   witnesses: List<Witness>,  // every word, from the top of the page down
   print_height: Int,
+  space: Int,  // the usual one between words
   min_width: Int,
 }
 
@@ -33,16 +43,22 @@ pub fn Gutters.new(runs: [List<Mark>]) -> Gutters {
   // A typewriter's spaces are twice as wide as a book's.
   space = geometry.quantile(runs.flat_map(run => gaps_in(run)), 25) else 0
   min_width = (space * 3 / 2).clamp(print_height * 3 / 5, print_height * 5 / 4)
-  Gutters { witnesses, print_height, min_width: max(min_width, 1) }
+  Gutters { witnesses, print_height, space, min_width: max(min_width, 1) }
 }
 
 fn witnesses_in(run: [Mark]) -> List<Witness> {
   gaps = gaps_in(run)
   List.filled_by(run.size, at => {
     follows_even_space = at > 0 and spacing_at(gaps, at - 1) is :even
+    precedes_even_space = at < gaps.size and spacing_at(gaps, at) is :even
     may_be_indented =
       at > 0 and not follows_even_space and gaps[at - 1] > run[at].rect.height() * 3 / 2
-    Witness { rect: run[at].rect, votes: if follows_even_space { 1 } else { 2 }, may_be_indented }
+    Witness {
+      rect: run[at].rect,
+      votes: if follows_even_space { 1 } else { 2 },
+      may_be_indented,
+      may_end_row: not precedes_even_space and not wording.is_list_marker(run[at].text),
+    }
   })
 }
 
@@ -55,11 +71,14 @@ pub fn Gutters.split(self, run: [Mark]) -> List<[Mark]> {
   gaps = gaps_in(run)
   var parts = List<[Mark]>(), start = 0
   for at in 0..gaps.size {
-    // The bullets of a list line up like a column, but each belongs with the text beside it.
-    is_bullet = at == start and wording.is_list_marker(run[at].text)
-    if is_bullet and width_between(run[at].rect, run[at + 1].rect) is not :vast { continue }
+    (before, after) = (run[at].rect, run[at + 1].rect)
 
-    if @lies_between(run[at].rect, run[at + 1].rect, spacing_at(gaps, at)) {
+    // The bullets of a list line up like a column, but each belongs with the text beside it.
+    is_bullet = at == start
+      and wording.is_list_marker(run[at].text)
+      and width_between(before, after) is not :vast
+    starts_column = not is_bullet and @starts_column(before, after, spacing_at(gaps, at))
+    if starts_column or @ends_column(before, after, gaps_beside(gaps, at), run[start].rect.left) {
       parts.push(run[start..at + 1])
       start = at + 1
     }
@@ -75,11 +94,22 @@ type Spacing = alone | even | uneven | much_wider
 
 pub fn is_about(space: Int, gap: Int) -> Bool { 10 * (gap - space).abs() <= gap }
 
+fn gaps_beside(gaps: [Int], at: Size) -> List<Int> {
+  [at - 1, at + 1].filter_map(beside => gaps.get(beside))
+}
+
 fn spacing_at(gaps: [Int], at: Size) -> Spacing {
-  others = [at - 1, at + 1].filter_map(beside => gaps.get(beside))
+  others = gaps_beside(gaps, at)
   if others.is_empty() { return :alone }
   if others.any(other => is_about(other, gaps[at])) { return :even }
   if others.any(other => 4 * gaps[at] >= 7 * other) { :much_wider } else { :uneven }
+}
+
+// A headline may reach over a true gutter, so it shows nothing about a gap in print of this height.
+pub fn is_headline(rect: Rect, height: Int) -> Bool { 5 * rect.height() >= 7 * height }
+
+fn gap_between(before: Rect, after: Rect) -> Rect {
+  Rect { ..before.union(after), left: before.right, right: after.left }
 }
 
 // How a gap compares with the height of the words beside it.
@@ -105,15 +135,19 @@ table votes_needed(spacing: Spacing, width: Width) -> Int? {
   _               | _       => 3
 }
 
-fn Gutters.lies_between(self, before: Rect, after: Rect, spacing: Spacing) -> Bool {
+// Whether enough of the rows above and below start again at the far side of the gap.
+fn Gutters.starts_column(self, before: Rect, after: Rect, spacing: Spacing) -> Bool {
   needed = votes_needed(spacing, width_between(before, after)) else return false
-  both = before.union(after)
-  gap = Rect { left: before.right, top: both.top, right: after.left, bottom: both.bottom }
+  gap = gap_between(before, after)
   width = gap.right - gap.left
-  tight_width = (3 * @min_width).ceil_div(4)
   (width >= @min_width and @votes_for(gap, @min_width) >= needed)
-    or (width >= tight_width and @votes_for(gap, tight_width) >= votes_for_tight_gutter)
+    or (width >= @tight_width() and @votes_for(gap, @tight_width()) >= votes_for_tight_gutter)
 }
+
+fn Gutters.tight_width(self) -> Int { (3 * @min_width).ceil_div(4) }
+
+// How far apart two edges may be and still line up.
+fn Gutters.slack(self) -> Int { @print_height / 8 }
 
 // The most votes from rows that start at one edge in the gap, with `clearance` all along it.
 fn Gutters.votes_for(self, gap: Rect, clearance: Int) -> Int {
@@ -170,4 +204,78 @@ fn Gutters.follow(self, gap: Rect, edge: Int, clearance: Int, words: [Witness]) 
   }
 
   Trail { votes, indents, is_cut_off: false }
+}
+
+// Whether the rows above and below stop where this one does, even with nothing beyond them.
+// `spaces` are the gaps on either side of this one, and `row_left` is where its row starts.
+fn Gutters.ends_column(self, before: Rect, after: Rect, spaces: [Int], row_left: Int) -> Bool {
+  gap = gap_between(before, after)
+  width = gap.right - gap.left
+  equal_spaces = spaces.count(space => is_about(space, width))
+  if equal_spaces == 2 or @is_plain_space(before, after) { return false }
+
+  // Rows have to end just where the gap begins, as justified ones do, unless it stands out more
+  // than even a double space would.
+  stands_out = spaces.any(space => 4 * width >= 7 * space and 2 * width > 5 * min(space, @space))
+  (earliest_end, latest_end) = if stands_out {
+    (row_left, max(gap.right - @tight_width(), gap.left + @slack()))
+  } else {
+    (gap.left - @slack(), gap.left + @slack())
+  }
+
+  trails = [-1, 1].map(step => @follow_ends(gap, earliest_end, latest_end, step))
+  row_count = trails.sum(trail => trail.row_count)
+  is_crossed = trails.any(trail => trail.is_crossed)
+
+  // A gap can be as wide as a justified space by chance, so that alone doesn't rule it out.
+  is_even = spaces.is_empty() or (equal_spaces > 0 and not stands_out)
+  if is_even and is_crossed { return false }
+  if is_even or is_crossed or 5 * width < 4 * @print_height {
+    return row_count >= rows_for_column_end
+  }
+
+  // A row may be all that there is of its column, but a label such as "Figure 2." is too short.
+  row_count > 0 or (stands_out and gap.left - row_left >= min_column_width * gap.height())
+}
+
+// Whether a gap is too narrow for a gutter, beside the page's print or that of its own words.
+fn Gutters.is_plain_space(self, before: Rect, after: Rect) -> Bool {
+  width = after.left - before.right
+  width < @tight_width()
+    or 4 * width <= 5 * @space
+    or 3 * width < 2 * max(min(before.height(), after.height()), @print_height)
+    or 2 * width < max(before.height(), after.height())
+}
+
+// `is_crossed` says that a word is in the way close to the gap, and isn't part of a headline.
+data EndTrail { row_count: Int, is_crossed: Bool }
+
+// Walks up (a `step` of -1) or down from a gap, counting the rows that end between `earliest_end`
+// and `latest_end`, until one runs on into the gap.
+fn Gutters.follow_ends(self, gap: Rect, earliest_end: Int, latest_end: Int, step: Int) -> EndTrail {
+  var at = @witnesses.partition_point(word => word.rect.middle() < gap.middle()) + min(step, 0)
+  var row_count = 0, reached = gap
+  while row_count <= rows_for_column_end and @witnesses.get(at) is some(word) {
+    at += step
+    if word.rect.right < earliest_end or word.rect.left >= gap.right - @slack() { continue }
+    if word.rect.is_level_with(gap) { continue }
+
+    is_counted = word.rect.is_level_with(reached)
+    if word.rect.right > latest_end {
+      is_near = word.rect.distance_up_or_down(gap) < crossing_reach * @print_height
+
+      // A row's words come in no fixed order, so an earlier one may have seemed to be its last.
+      return EndTrail {
+        row_count: if is_counted { row_count - 1 } else { row_count },
+        is_crossed: is_near and not is_headline(word.rect, gap.height()),
+      }
+    }
+
+    if word.may_end_row and not is_counted {
+      row_count += 1
+      reached = word.rect
+    }
+  }
+
+  EndTrail { row_count, is_crossed: false }
 }

@@ -82,10 +82,9 @@ fn is_loose_space(before: Row, after: Row, part_rects: [Rect]) -> Bool {
       and 4 * rect.distance_up_or_down(both) < 3 * both.height()
   })
 
-  // A headline may reach over a true gutter, so it shows nothing.
   height = max(before.rect.height(), after.rect.height())
   bridges =
-    adjacent.filter(rect => rect.left < before.rect.right and 5 * rect.height() < 7 * height)
+    adjacent.filter(rect => rect.left < before.rect.right and not gutters.is_headline(rect, height))
   if bridges.is_empty() { return false }
   if bridges.any(rect => rect.top < both.top) and bridges.any(rect => rect.top > both.top) {
     return true
