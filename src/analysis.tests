@@ -100,6 +100,53 @@ test "a short row over a picture stays in its own column" {
   expect outline(sheet) == [body_of(20, garden_row), "body: at four.", body_of(8, tea_row)]
 }
 
+test "a subheading on the right, level with a break on the left, stays in its column" {
+  var sheet = Sheet {}
+  for y in [1_500, 2_160] { sheet.rows(500, y, List.filled(5, garden_row)) }
+  sheet.rows(2_500, 1_500, List.filled(4, tea_row))
+  sheet.row(2_500, 2_050, "Parish walk", size: 140, space: 30)
+  sheet.rows(2_500, 2_220, List.filled(5, tea_row))
+  expect outline(sheet) == [
+    body_of(5, garden_row),
+    body_of(5, garden_row),
+    body_of(4, tea_row),
+    "heading: Parish walk",
+    body_of(5, tea_row),
+  ]
+}
+
+test "so does one on the left, level with a break on the right" {
+  var sheet = Sheet {}
+  sheet.rows(500, 1_500, List.filled(4, garden_row))
+  sheet.row(500, 2_050, "Parish walk", size: 140, space: 30)
+  sheet.rows(500, 2_220, List.filled(5, garden_row))
+  for y in [1_500, 2_160] { sheet.rows(2_500, y, List.filled(5, tea_row)) }
+  expect outline(sheet) == [
+    body_of(4, garden_row),
+    "heading: Parish walk",
+    body_of(5, garden_row),
+    body_of(5, tea_row),
+    body_of(5, tea_row),
+  ]
+}
+
+test "a short headline with clear space beside it starts a story across the columns" {
+  var sheet = Sheet {}
+  sheet.row(500, 2_150, "Parish walk", size: 240, space: 30)
+  for (x, row) in [(500, garden_row), (2_500, tea_row)] {
+    sheet.rows(x, 1_500, List.filled(4, row))
+    sheet.rows(x, 2_450, List.filled(5, row))
+  }
+
+  expect outline(sheet) == [
+    body_of(4, garden_row),
+    body_of(4, tea_row),
+    "heading: Parish walk",
+    body_of(5, garden_row),
+    body_of(5, tea_row),
+  ]
+}
+
 // `analyze` panics if it loses or repeats a word, however senseless the page is.
 test "any page can be analyzed" (page: Page) {
   expect analyze(page).order.size + analyze(page).side.size == page.words.size
