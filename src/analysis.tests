@@ -163,7 +163,7 @@ test "so can a crowded one" (boxes: List<(u8, u8, u8, u8)>) {
   expect found.order.size + found.side.size == boxes.size
 }
 
-// Whether a made-up newsletter is read as it was written. Its headlines have to be found and its
+// Whether a made-up newsletter is read as it was written. Its headings have to be found and its
 // columns kept apart either way.
 fn is_read_in_order(seed: Int, style: Style) -> Bool {
   written = newsletter.write(u64(seed), style)
@@ -177,7 +177,10 @@ fn is_read_in_order(seed: Int, style: Style) -> Bool {
   for passage in protocol.items_in(page, found.order) {
     columns = Set.of(passage.words.map(word => written.column_of[origins[word]])).keys()
     expect columns.size == 1
-    expect (passage.label is :heading) == newsletter.is_headline(columns[0])
+    for word in passage.words {
+      is_subheading = written.subheading_words.has(origins[word])
+      expect (passage.label is :heading) == (newsletter.is_headline(columns[0]) or is_subheading)
+    }
   }
 
   found.order.map(entry => origins[entry.word]) == origins.sorted()
@@ -241,4 +244,10 @@ test "pictures don't join columns, however little text lies beside them" {
   )
   style = Style { is_justified, indents, hugs_letters, has_pictures: true }
   expect misread_of_200(style) == misread
+}
+
+test "each column is read whole, wherever its subheadings fall" {
+  indents = each(false, true)
+  style = Style { is_justified: false, indents, hugs_letters: false, has_subheadings: true }
+  expect misread_of_200(style) == []
 }

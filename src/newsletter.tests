@@ -10,10 +10,15 @@ pub data Style {
   degrees: F64 = 0.0,      // How far the page is turned clockwise.
   is_rough: Bool = false,  // Gutters are tight, columns aren't level, and boxes are a little off.
   has_pictures: Bool = false,
+  has_subheadings: Bool = false,
 }
 
 // The sheet's words are in reading order, and `column_of` numbers the column that each is in.
-pub data Written { sheet: Sheet = Sheet {}, column_of: List<Int> = [] }
+pub data Written {
+  sheet: Sheet = Sheet {},
+  column_of: List<Int> = [],
+  subheading_words: Set<Int> = Set(),
+}
 
 pub fn is_headline(column: Int) -> Bool { column % 10 == 0 }
 
@@ -34,11 +39,11 @@ pub fn write(seed: u64, style: Style) -> Written {
     count = 1 + rng.below(4)
     gutter = if style.is_rough { 75 + rng.below(30) } else { 100 + rng.below(150) }
     width = (5_000 - (count - 1) * gutter) / count
-    row_count = rng.below(15) + if style.has_pictures { 8 } else { 3 }
+    row_count = rng.below(15) + if style.has_pictures or style.has_subheadings { 8 } else { 3 }
     for column in 0..count {
       x = left_margin + column * (width + gutter)
       y = top + 300 + if style.is_rough { rng.below(70) } else { 0 }
-      written.sheet.column(edit rng, x, y, width, row_count, style)
+      written.column(edit rng, x, y, width, row_count, style)
       written.column_of.grow_to(written.sheet.words.size, 10 * story + 1 + column)
     }
 
@@ -89,7 +94,7 @@ fn phrase(edit rng: Rng, word_count: Int) -> Text {
   List.filled_by(word_count, _ => words[rng.below(words.size)]).join(" ")
 }
 
-fn Sheet.column(
+fn Written.column(
   edit self,
   edit rng: Rng,
   x: Int,
@@ -98,7 +103,7 @@ fn Sheet.column(
   row_count: Int,
   style: Style,
 ) {
-  var at = 0
+  var at = 0, top = y
   while at < row_count {
     // A column may begin with the last row or two of a paragraph, and then a picture.
     is_carried_over = style.has_pictures and at == 0 and x > left_margin and rng.below(2) == 0
@@ -110,15 +115,28 @@ fn Sheet.column(
       room = if is_last { 550 + rng.below(width - 800) } else { width - indent }
       text = fill(edit rng, room) + if is_last { "." } else { "" }
       if style.is_justified and not is_last {
-        @justified_row(x + indent, y + row * row_pitch, room, text)
+        @sheet.justified_row(x + indent, top + row * row_pitch, room, text)
       } else {
-        @row(x + indent, y + row * row_pitch, text)
+        @sheet.row(x + indent, top + row * row_pitch, text)
       }
     }
 
     at = paragraph_end + if style.indents { 0 } else { 1 }
     if is_carried_over or (style.has_pictures and rng.below(5) == 0) { at += 5 + rng.below(10) }
+    if style.has_subheadings and at + 2 < row_count and rng.below(2) == 0 {
+      // It takes the room of two rows, or a little less, which puts the columns out of step.
+      top -= 20 * rng.below(3)
+      at += 2
+      @subheading(edit rng, x, bottom: top + at * row_pitch - 30)
+    }
   }
+}
+
+fn Written.subheading(edit self, edit rng: Rng, x: Int, bottom: Int) {
+  first = @sheet.words.size
+  size = 120 + 10 * rng.below(4)
+  @sheet.row(x, bottom - size, "News {phrase(edit rng, 1)}", size)
+  for word in first..@sheet.words.size { @subheading_words.add(word) }
 }
 
 // As many words as fit in a row.
