@@ -103,16 +103,32 @@ fn shared_columns(above: Section, below: Section) -> List<Span>? {
 // A banner is a heading with nothing beside it, and any single rows under it, such as a byline. It
 // begins a new story across the region, however narrow it is, if the text that it introduces starts
 // in several columns or closes the gutters above. Returns how many strips the banner at the start
-// of `strips` has, which is 0 if there's none.
+// of `strips` has, which is 0 if there's none, or if the heading is just one column's subheading.
 fn banner_size(strips: [List<Tile>], above: read Section?, body: Int) -> Size {
-  if not (strips[0] is [first] and first.is_heading) { return 0 }
+  [first] = strips[0] else return 0
+  if not first.is_heading { return 0 }
 
   size = strips.find_where(strip => not (strip is [only] and (only.is_heading or only.is_one_row)))
     else return 0
   closes_gutters = above is some(section)
     and section.spans.size > 1
     and merged(section.spans + strips[size].map(across)).size < section.spans.size
-  if closes_gutters or starts_columns(strips[size], body) { size } else { 0 }
+  starts_story = starts_columns(strips[size], body)
+    and not (above is some(section) and is_subheading(first, section, strips[1..size + 1], body))
+  if closes_gutters or starts_story { size } else { 0 }
+}
+
+// Whether the columns `above` a heading go on in the strips `below` it, and have a gap beside it
+// only by chance. The distances allow for the tiles' slack.
+fn is_subheading(heading: Tile, above: Section, below: [List<Tile>], body: Int) -> Bool {
+  text = geometry.bounds(above.tiles, tile => tile.rect)
+  columns = merged(above.spans + below[below.size - 1].map(across))
+  is_dateline = text.height() < body
+  if columns.size == 1 or is_dateline or not heading.rect.is_under(text) { return false }
+
+  // A headline holds all the text apart by more than a break between paragraphs does.
+  clear_height = below[0][0].rect.top - text.bottom
+  clear_height < 3 * body
 }
 
 // Whether two columns start together at the top of the strip, whose tiles are in order of height.
