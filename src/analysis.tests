@@ -147,6 +147,36 @@ test "a short headline with clear space beside it starts a story across the colu
   ]
 }
 
+test "a scanned subheading needs no tails to be a heading" {
+  var sheet = Sheet {}
+  for y in [1_500, 2_290] { sheet.rows(500, y, List.filled(5, garden_row)) }
+  sheet.row(500, 2_140, "Parish walk", size: 140, space: 30)
+  expect outline(sheet.scanned())
+    == [body_of(5, garden_row), "heading: Parish walk", body_of(5, garden_row)]
+}
+
+// Two columns, the second of which starts under a picture.
+fn columns_with_picture() -> Sheet {
+  var sheet = Sheet {}
+  sheet.rows(500, 1_500, List.filled(20, garden_row))
+  sheet.rows(2_500, 2_940, List.filled(8, tea_row))
+  sheet
+}
+
+test "a scanned row of narrow letters without tails stays in its story" {
+  var sheet = columns_with_picture()
+  sheet.row(2_500, 1_500, "till it is full.", letter_width: 40)
+  expect outline(sheet.scanned())
+    == [body_of(20, garden_row), "body: till it is full.", body_of(8, tea_row)]
+}
+
+test "a scanned row of small print under a picture is a caption" {
+  var sheet = columns_with_picture()
+  sheet.row(2_500, 2_700, "The old hall", size: 80, space: 30)
+  expect outline(sheet.scanned())
+    == [body_of(20, garden_row), body_of(8, tea_row), "caption: The old hall"]
+}
+
 // `analyze` panics if it loses or repeats a word, however senseless the page is.
 test "any page can be analyzed" (page: Page) {
   expect analyze(page).order.size + analyze(page).side.size == page.words.size

@@ -1,6 +1,6 @@
 // Sets text on a page, for tests. The unit is a tenth of a point, so body print is 100 high. Each
 // letter is half as wide as that, and a space is 0.3 as wide.
-import ./page { Page, Word }
+import ./page { Coordinate, Page, Word }
 
 pub const body_size = 100
 pub const row_pitch = 120
@@ -16,10 +16,19 @@ pub fn Sheet.page(self) -> Page { Page { width: 6_000, height: 8_000, words: @wo
 pub fn Sheet.letter_page(self) -> Page { Page { width: 6_120, height: 7_920, words: @words } }
 
 // Sets one row, whose top left corner is at (x, y).
-pub fn Sheet.row(edit self, x: Int, y: Int, text: Str, size: Int = body_size, space: Int? = none) {
+pub fn Sheet.row(
+  edit self,
+  x: Int,
+  y: Int,
+  text: Str,
+  size: Int = body_size,
+  space: Int? = none,
+  letter_width: Int? = none,
+) {
   var left = x
   for word in text.words() {
-    right = left + word.char_count() * size / 2
+    letters = word.char_count()
+    right = left + if letter_width is some(width) { letters * width } else { letters * size / 2 }
     @words.push(Word { text: word, box: [left, y, right, y + size] })
     left = right + (space else size * 3 / 10)
   }
@@ -57,4 +66,62 @@ pub fn Sheet.paragraph(
     space = (1_400 - letters) / (text.words().count() - 1)
     @row(x, y + at * size * row_pitch / body_size, text, size, min(space, size / 2))
   }
+}
+
+// How far a font's letters reach above and below their baseline, in thousandths of its size.
+pub data Font {
+  short: Int,
+  t: Int,
+  dotted: Int,
+  tall: Int,
+  capital: Int,
+  digit: Int,
+  tail: Int,
+  comma: Int,
+}
+
+pub const plain_font = Font {
+  short: 500,
+  t: 700,
+  dotted: 700,
+  tall: 700,
+  capital: 700,
+  digit: 500,
+  tail: 200,
+  comma: 0,
+}
+
+// Shrinks each box to its letters, as text recognition gives them.
+pub fn Sheet.scanned(self, font: Font = plain_font) -> Sheet {
+  Sheet { words: @words.map(word => font.hugged(word)) }
+}
+
+fn Font.hugged(self, word: Word) -> Word {
+  var up = 0, down = 0
+  for letter in word.text.chars {
+    up = max(up, match letter {
+      'b' | 'd' | 'f' | 'h' | 'k' | 'l' => @tall
+      'i' | 'j' | 'é' => @dotted
+      't' => @t
+      'A'..='Z' => @capital
+      '0'..='9' => @digit
+      else => @short
+    })
+
+    down = max(down, match letter {
+      'g' | 'j' | 'p' | 'q' | 'y' => @tail
+      ',' | 'Q' => @comma
+      else => 0
+    })
+  }
+
+  [left, top, right, bottom] = word.box
+  size = bottom - top
+  box: [Coordinate; 4] = [
+    left,
+    top + (700 - up) * size / 1_000,
+    right,
+    top + (700 + down) * size / 1_000,
+  ]
+  Word { text: word.text, box }
 }
