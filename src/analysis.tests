@@ -177,6 +177,34 @@ test "a scanned row of small print under a picture is a caption" {
     == [body_of(20, garden_row), body_of(8, tea_row), "caption: The old hall"]
 }
 
+const assorted_words = """
+  a on new summer more at tent it in till old hall later version. up young quay jolly party Anne
+  News June Spring soon, well, it's Café
+  """
+
+test "a scanned row's label depends on the size of its print, and not on its letters" {
+  font = each([typeset.plain_font] + typeset.real_fonts)
+  (size, label) = each((70, "caption"), (80, "caption"), (100, "body"), (140, "heading"))
+  words = assorted_words.words().list()
+  var rng = random.new(u64(size))
+  for _ in 0..100 {
+    text = List.filled_by(1 + rng.below(3), _ => words[rng.below(words.size)]).join(" ")
+    var sheet = columns_with_picture()
+    sheet.row(500, 3_900, "and Anne had a cake, hot")
+    sheet.row(2_500, 2_600, text, size, letter_width: size * (35 + rng.below(30)) / 100)
+    expect outline(sheet.scanned(font)).filter(item => item.ends_with(": {text}"))
+      == ["{label}: {text}"]
+  }
+}
+
+test "scanned text whose letters don't show its size stays in the story" {
+  font = each([typeset.plain_font] + typeset.real_fonts)
+  text = each("2027.", "* * *", "сосна", "été", "Quiz")
+  var sheet = columns_with_picture()
+  sheet.row(2_500, 2_600, text, letter_width: 40)
+  expect outline(sheet.scanned(font))[1] == "body: {text}"
+}
+
 // `analyze` panics if it loses or repeats a word, however senseless the page is.
 test "any page can be analyzed" (page: Page) {
   expect analyze(page).order.size + analyze(page).side.size == page.words.size
@@ -264,11 +292,11 @@ test "and so are rough, justified ones" {
 test "pictures don't join columns, however little text lies beside them" {
   (is_justified, indents, hugs_letters, misread): (Bool, Bool, Bool, List<Int>) = each(
     (false, false, false, []),
-    (false, false, true, [180]),
+    (false, false, true, []),
     (false, true, false, []),
     (false, true, true, []),
     (true, false, false, [27, 95, 101, 131, 143]),
-    (true, false, true, [27, 95, 101, 180]),
+    (true, false, true, [27, 95, 101]),
     (true, true, false, [12, 135, 141, 162, 174, 193]),
     (true, true, true, [7, 12, 100, 135, 141, 162, 174]),
   )
@@ -277,7 +305,7 @@ test "pictures don't join columns, however little text lies beside them" {
 }
 
 test "each column is read whole, wherever its subheadings fall" {
-  indents = each(false, true)
-  style = Style { is_justified: false, indents, hugs_letters: false, has_subheadings: true }
+  (indents, hugs_letters) = (each(false, true), each(false, true))
+  style = Style { is_justified: false, indents, hugs_letters, has_subheadings: true }
   expect misread_of_200(style) == []
 }

@@ -21,11 +21,27 @@ test "what's repeated in the margins is set aside" {
   expect side_list(page, page_with("Garden notes", "Turn over")) == []
 }
 
+test "a scanned header is known from a page that has nothing else to measure" {
+  var bare = Sheet {}
+  bare.row(500, 400, "summer news")
+  var full = copy bare
+  full.paragraph(500, 1_200, "a", 8)
+  expect side_list(full.scanned().page(), bare.scanned().page()) == ["header: summer news"]
+}
+
 test "a header's number may count up with the pages" {
   page = page_with("News 2027, page 9")
   expect side_list(page, page_with("News 2027, page 11"), 2) == ["header: News 2027, page 9"]
   expect side_list(page, page_with("News 2027, page 8"), -1) == ["header: News 2027, page 9"]
   expect side_list(page, page_with("News 2027, page 11"), 1) == []
+}
+
+test "a scanned header's number may count up, though its print is a little large" {
+  pages = [9, 10].map(number => {
+    Sheet { words: page_with("Elm Street News {number}", size: 120).words }.scanned().page()
+  })
+
+  expect side_list(pages[0], pages[1]) == ["header: Elm Street News 9"]
 }
 
 test "numbered chapter headings stay in the reading order" {

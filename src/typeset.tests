@@ -91,6 +91,50 @@ pub const plain_font = Font {
   comma: 0,
 }
 
+// Times, Helvetica, Courier, and one like Garamond, whose short letters are very short.
+pub const real_fonts: List<Font> = [
+  Font {
+    short: 460,
+    t: 579,
+    dotted: 683,
+    tall: 683,
+    capital: 662,
+    digit: 676,
+    tail: 218,
+    comma: 141,
+  },
+  Font {
+    short: 538,
+    t: 669,
+    dotted: 718,
+    tall: 718,
+    capital: 718,
+    digit: 703,
+    tail: 214,
+    comma: 147,
+  },
+  Font {
+    short: 441,
+    t: 561,
+    dotted: 657,
+    tall: 629,
+    capital: 562,
+    digit: 622,
+    tail: 157,
+    comma: 112,
+  },
+  Font {
+    short: 400,
+    t: 480,
+    dotted: 640,
+    tall: 700,
+    capital: 650,
+    digit: 420,
+    tail: 260,
+    comma: 150,
+  },
+]
+
 // Shrinks each box to its letters, as text recognition gives them.
 pub fn Sheet.scanned(self, font: Font = plain_font) -> Sheet {
   Sheet { words: @words.map(word => font.hugged(word)) }
