@@ -2,6 +2,7 @@
 import ./asides
 import ./blocks { Block }
 import ./layout { Label, Layout, Passage }
+import ./lettering
 import ./margins { Margins, Neighbor }
 import ./ordering
 import ./page { Page }
@@ -17,14 +18,17 @@ pub fn analyze(page: Page, neighbors: [Neighbor] = []) -> Layout {
 }
 
 fn find_passages(page: Page, repeats: Margins) -> List<Passage> {
-  page_rows = rows.find(tilt.straightened(page))
+  found_rows = rows.find(tilt.straightened(page))
+  measured_rows = lettering.at_full_height(found_rows)
+  is_measured = measured_rows is not none
+  page_rows = measured_rows else found_rows
   body = blocks.body_height(page_rows)
-  page_blocks = blocks.find(page_rows)
+  page_blocks = blocks.find(page_rows, is_measured)
 
   // Side items are taken out before the rest is ordered, since one may lie across a gutter.
   var flow = List<Block>(), passages = List<Passage>()
   for block in page_blocks {
-    if repeats.label_for(block, page_blocks, page) is some(label) {
+    if repeats.label_for(block, page_blocks, page, body) is some(label) {
       passages.append(passages_of(block, label))
     } else if asides.is_caption(block, page_blocks, page, body) {
       passages.append(passages_of(block, :caption))

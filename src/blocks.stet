@@ -30,13 +30,14 @@ fn letter_width(some_rows: [Row]) -> Int {
   100 * width / max(letters, 1)
 }
 
-fn print_of(height: Int, body: Int) -> Print {
+pub fn print_of(height: Int, body: Int) -> Print {
   if 100 * height >= 115 * body { return :large }
   if 100 * height <= 90 * body { :small } else { :ordinary }
 }
 
 // Puts each row in one block. The rows have to be in order from the top of the page.
-pub fn find(page_rows: [Row]) -> List<Block> {
+// `is_measured` says that their heights are known not to depend on which letters they have.
+pub fn find(page_rows: [Row], is_measured: Bool = false) -> List<Block> {
   body = body_height(page_rows)
   body_letter_width = letter_width(page_rows)
   next_of = links(page_rows.map(row => row.rect), body)
@@ -53,8 +54,11 @@ pub fn find(page_rows: [Row]) -> List<Block> {
     rect = geometry.bounds(stack, row => row.rect)
     var print = print_of(body_height(stack), body)
 
-    // Boxes that hug their letters are also short in a row that happens to have no tails.
-    if print is :small and 100 * letter_width(stack) > 95 * body_letter_width { print = :ordinary }
+    // A row that wasn't measured may be short only because it happens to have no tails.
+    if print is :small and not is_measured and 100 * letter_width(stack) > 95 * body_letter_width {
+      print = :ordinary
+    }
+
     found.push(Block { rows: stack, rect, print })
   }
 

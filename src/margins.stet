@@ -31,13 +31,13 @@ pub fn Margins.new(neighbors: [Neighbor]) -> Margins {
     marks =
       tilt.straightened(neighbor.page).filter(mark => edge_at(neighbor.page, mark.rect) is not none)
     for row in rows.find(marks) {
-      edge = edge_at(neighbor.page, row.rect) else continue
+      edge = edge_at(neighbor.page, row.tight_rect()) else continue
       Pattern { shape, numbers } = pattern_of(row)
-      depth = depth_of(neighbor.page, edge, row.rect)
+      depth = depth_of(neighbor.page, edge, row.tight_rect())
       sighting = Sighting {
         edge,
         depth,
-        height: row.rect.height(),
+        height: row.tight_rect().height(),
         numbers,
         offset: neighbor.offset,
       }
@@ -83,10 +83,20 @@ fn pattern_of(row: Row) -> Pattern {
 }
 
 // The label for a block that belongs to the margin, or none for one that's part of the text.
-pub fn Margins.label_for(self, block: Block, page_blocks: [Block], page: Page) -> Label? {
-  edge = try edge_at(page, block.rect)
-  if is_page_number(block, page_blocks, page, edge) { return :page_number }
-  if not block.rows.all(row => @is_repeated(row, page, edge, block.print is :large)) { return none }
+pub fn Margins.label_for(
+  self,
+  block: Block,
+  page_blocks: [Block],
+  page: Page,
+  body: Int,
+) -> Label? {
+  edge = try edge_at(page, geometry.bounds(block.rows, row => row.tight_rect()))
+
+  // A margin's rows are judged by their boxes as they were sent, as its neighbors' are.
+  is_large = block.print is :large
+    and block.rows.any(row => blocks.print_of(row.tight_rect().height(), body) is :large)
+  if not is_large and is_page_number(block, page_blocks, page, edge) { return :page_number }
+  if not block.rows.all(row => @is_repeated(row, page, edge, is_large)) { return none }
   match edge {
     :top => :header
     :bottom => :footer
@@ -102,8 +112,7 @@ fn is_page_number(block: Block, page_blocks: [Block], page: Page, edge: Edge) ->
   [row] = block.rows else return false
   pattern = pattern_of(row)
   depth = depth_of(page, edge, row.rect)
-  block.print is not :large
-    and page_number_shapes.has(pattern.shape)
+  page_number_shapes.has(pattern.shape)
     and not pattern.numbers.is_empty()
     and pattern.numbers.all(number => number < 1_000)
     and page_blocks.all(other => depth_of(page, edge, other.rect) >= depth - 2 * row.rect.height())
@@ -113,8 +122,8 @@ fn is_page_number(block: Block, page_blocks: [Block], page: Page, edge: Edge) ->
 // with the pages, except in large print, where "Chapter 1" and "Chapter 2" are headings.
 fn Margins.is_repeated(self, row: Row, page: Page, edge: Edge, is_large: Bool) -> Bool {
   Pattern { shape, numbers } = pattern_of(row)
-  height = row.rect.height()
-  depth = depth_of(page, edge, row.rect)
+  height = row.tight_rect().height()
+  depth = depth_of(page, edge, row.tight_rect())
   (@sightings.get(shape) else return false).any(seen => {
     seen.edge == edge
       and (seen.depth - depth).abs() <= 2 * height

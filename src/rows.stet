@@ -34,11 +34,16 @@ pub fn marks_of(page: Page) -> List<Mark> {
   })
 }
 
-fn Row.of(marks: [Mark]) -> Row {
+fn Row.of(marks: [Mark]) -> Row { Row { marks: copy marks, rect: box_around(marks) } }
+
+// The box around the row's words. On a scan, `rect` may have been grown to the size of the print.
+pub fn Row.tight_rect(self) -> Rect { box_around(@marks) }
+
+fn box_around(marks: [Mark]) -> Rect {
   // A drop capital hangs down beside the next rows, and doesn't count toward this one's height.
   has_drop_capital = marks.size > 1 and marks[1].is_dwarfed_by(marks[0].rect)
   rest = geometry.bounds(if has_drop_capital { marks[1..] } else { marks }, mark => mark.rect)
-  Row { marks: copy marks, rect: Rect { ..rest, left: marks[0].rect.left } }
+  Rect { ..rest, left: marks[0].rect.left }
 }
 
 // Puts each mark in one row, which stops at a gutter. The rows go from the top of the page down.
