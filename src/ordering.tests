@@ -67,6 +67,61 @@ test "a subheading stays in its column, even below the end of the next one" {
   expect order_on(sheet) == "a Sub b c"
 }
 
+test "a subheading stays in its column beside a picture, or another subheading" {
+  var sheet = Sheet {}
+  sheet.paragraph(left, 1_000, "a", 7)
+  sheet.row(left, 2_130, "Sub", size: 120)
+  sheet.paragraph(left, 2_300, "b", 4)
+  sheet.paragraph(center, 1_000, "c", 2)
+  sheet.paragraph(center, 2_220, "d", 4)
+  expect order_on(sheet) == "a Sub b c d"
+
+  sheet.row(center, 2_050, "Other", size: 120)
+  expect order_on(sheet) == "a Sub b c Other d"
+}
+
+test "so does one in a later column, though the text under the picture starts level with its own" {
+  var sheet = Sheet {}
+  sheet.paragraph(left, 1_000, "a", 2)
+  sheet.paragraph(left, 2_300, "b", 4)
+  sheet.paragraph(center, 1_000, "c", 8)
+  sheet.row(center, 2_100, "Sub", size: 140)
+  sheet.paragraph(center, 2_300, "d", 4)
+  expect order_on(sheet) == "a b c Sub d"
+}
+
+test "a subheading with one row under it isn't part of the next story's headline" {
+  var sheet = Sheet {}
+  for (x, upper, lower) in [(left, "a", "d"), (center, "c", "e")] {
+    sheet.paragraph(x, 1_000, upper, 4)
+    sheet.paragraph(x, 2_500, lower, 4)
+  }
+
+  sheet.row(left, 1_600, "Sub", size: 140)
+  sheet.row(left, 1_800, "b is all there is.")
+  sheet.row(left, 2_200, "Next", size: 200)
+  expect order_on(sheet) == "a Sub b c Next d e"
+}
+
+test "a subheading that tops a later column isn't part of the headline over it" {
+  var sheet = Sheet {}
+  sheet.row(left, 750, "Title over both the columns", size: 180)
+  sheet.paragraph(left, 1_000, "a", 6)
+  sheet.row(center, 1_000, "Sub", size: 140)
+  sheet.paragraph(center, 1_200, "b", 4)
+  expect order_on(sheet) == "Title a Sub b"
+}
+
+test "a small headline starts a story, however short the last column above it is" {
+  var sheet = Sheet {}
+  sheet.paragraph(left, 1_000, "a", 8)
+  sheet.paragraph(center, 1_000, "b", each(8, 3))
+  sheet.row(left, 2_050, "Next", size: 140)
+  sheet.paragraph(left, 2_250, "c", 4)
+  sheet.paragraph(center, 2_250, "d", 4)
+  expect order_on(sheet) == "a b Next c d"
+}
+
 test "a sidebar follows the stories beside it" {
   var sheet = Sheet {}
   for (y, headline, first, second) in [(700, "One", "a", "b"), (1_700, "Two", "c", "d")] {
