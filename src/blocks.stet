@@ -107,6 +107,13 @@ fn can_continue(upper: Rect, lower: Rect, body: Int, max_pitch: Int) -> Bool {
   shorter = min(upper.height(), lower.height())
   taller = max(upper.height(), lower.height())
   if print_of(taller, body) is not :large { return pitch <= max_pitch }
+
+  // Smaller print that's off to one side under a headline is the subheading of a column.
+  offset = min(
+    min((upper.left - lower.left).abs(), (upper.right - lower.right).abs()),
+    (upper.center() - lower.center()).abs(),
+  )
+  if 10 * shorter < 9 * taller and offset > body { return false }
   print_of(shorter, body) is :large and 3 * taller <= 4 * shorter and 2 * pitch <= 3 * taller
 }
 

@@ -3,8 +3,13 @@
 import ./blocks { Block }
 import ./geometry { Rect }
 
+// The largest that a subheading's print usually is, beside the body's.
+const max_subheading_percent = 155
+
 // What the order depends on in a block. `index` is the block's position in the list.
-data Tile { index: Size, rect: Rect, is_heading: Bool, is_one_row: Bool }
+data Tile { index: Size, rect: Rect, is_heading: Bool, is_one_row: Bool, row_height: Int }
+
+fn Tile.is_larger_than(self, other: Tile) -> Bool { 9 * @row_height > 10 * other.row_height }
 
 // A stretch of one axis.
 data Span { from: Int, to: Int }
@@ -30,9 +35,10 @@ pub fn order(page_blocks: [Block], body: Int) -> List<Size> {
 
 fn tile_of(index: Size, block: Block) -> Tile {
   // The boxes of rows that are set close together may overlap a little.
-  slack = block.rows[0].rect.height() / 5
+  row_height = block.rows[0].rect.height()
+  slack = row_height / 5
   rect = Rect { ..block.rect, top: block.rect.top + slack, bottom: block.rect.bottom - slack }
-  Tile { index, rect, is_heading: block.is_heading(), is_one_row: block.rows.size == 1 }
+  Tile { index, rect, is_heading: block.is_heading(), is_one_row: block.rows.size == 1, row_height }
 }
 
 fn cut(region: [Tile], body: Int) -> List<List<Tile>> {
@@ -110,30 +116,45 @@ fn banner_size(strips: [List<Tile>], above: read Section?, body: Int) -> Size {
 
   size = strips.find_where(strip => not (strip is [only] and (only.is_heading or only.is_one_row)))
     else return 0
+
+  // A subheading may have just a row of text under it, before the next story's headline.
+  has_larger_heading =
+    strips[..size].any(strip => strip[0].is_heading and strip[0].is_larger_than(first))
+  if has_larger_heading and not strips[1][0].is_heading { return 0 }
+
   closes_gutters = above is some(section)
     and section.spans.size > 1
     and merged(section.spans + strips[size].map(across)).size < section.spans.size
   starts_story = starts_columns(strips[size], body)
-    and not (above is some(section) and is_subheading(first, section, strips[1..size + 1], body))
+    and not (above is some(section) and is_subheading(first, section, strips[size], body))
   if closes_gutters or starts_story { size } else { 0 }
 }
 
-// Whether the columns `above` a heading go on in the strips `below` it, and have a gap beside it
-// only by chance. The distances allow for the tiles' slack.
-fn is_subheading(heading: Tile, above: Section, below: [List<Tile>], body: Int) -> Bool {
-  text = geometry.bounds(above.tiles, tile => tile.rect)
-  columns = merged(above.spans + below[below.size - 1].map(across))
-  is_dateline = text.height() < body
-  if columns.size == 1 or is_dateline or not heading.rect.is_under(text) { return false }
+// Whether the columns `above` a heading go on `below` it, and have a gap beside it only by chance.
+// The distances allow for the tiles' slack.
+fn is_subheading(heading: Tile, above: Section, below: [Tile], body: Int) -> Bool {
+  upper = geometry.bounds(above.tiles, tile => tile.rect)
+  lower = geometry.bounds(below, tile => tile.rect)
+  columns = merged(above.spans + below.map(across))
+  is_dateline = upper.height() < body
+  if columns.size == 1 or is_dateline or not heading.rect.is_under(upper) { return false }
 
   // A headline holds all the text apart by more than a break between paragraphs does.
-  clear_height = below[0][0].rect.top - text.bottom
-  clear_height < 3 * body
+  clear_height = lower.top - upper.bottom
+  if 100 * heading.row_height > max_subheading_percent * body {
+    return 5 * clear_height < 12 * body
+  }
+
+  // Smaller print also has to be placed as a headline is, since a picture may be beside it.
+  is_centered = (heading.rect.center() - upper.union(lower).center()).abs() < body
+  is_in_later_column = heading.rect.left > columns[1].from - body / 2
+  text_starts_level = starts_columns(below.filter(tile => not tile.is_heading), body / 2)
+  clear_height < 3 * body or (is_in_later_column and not is_centered) or not text_starts_level
 }
 
 // Whether two columns start together at the top of the strip, whose tiles are in order of height.
-fn starts_columns(strip: [Tile], body: Int) -> Bool {
-  highest = strip.filter(tile => tile.rect.top - strip[0].rect.top < body)
+fn starts_columns(strip: [Tile], tolerance: Int) -> Bool {
+  highest = strip.filter(tile => tile.rect.top - strip[0].rect.top < tolerance)
   merged(highest.map(across)).size > 1
 }
 
