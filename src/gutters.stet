@@ -227,9 +227,10 @@ fn Gutters.ends_column(self, before: Rect, after: Rect, spaces: [Int], row_left:
   row_count = trails.sum(trail => trail.row_count)
   is_crossed = trails.any(trail => trail.is_crossed)
 
-  // A gap can be as wide as a justified space by chance, so that alone doesn't rule it out.
+  // A gutter can be as wide as a justified space by chance, so that alone doesn't rule it out.
   is_even = spaces.is_empty() or (equal_spaces > 0 and not stands_out)
-  if is_even and is_crossed { return false }
+  is_large = 2 * max(before.height(), after.height()) > 3 * @print_height
+  if is_even and (is_crossed or is_large) { return false }
   if is_even or is_crossed or 5 * width < 4 * @print_height {
     return row_count >= rows_for_column_end
   }

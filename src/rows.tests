@@ -101,6 +101,28 @@ test "a headline stays whole where its space lies over the gutter" {
   expect rows_on(sheet)[0] == "Garden club news"
 }
 
+test "so does a typewriter's, whose wide space begins just where the column under it ends" {
+  var sheet = Sheet {}
+  sheet.row(580, 700, "Our garden club", size: 200, space: 140)
+  for at in 0..5 {
+    sheet.justified_row(500, 1_000 + 120 * at, 1_120, "we met in the old hall")
+  }
+
+  expect rows_on(sheet)[0] == "Our garden club"
+}
+
+test "a lone row is cut at a wide gap, unless there's only a label before it" {
+  var sheet = Sheet {}
+  sheet.row(500, 1_000, "we met in the old hall")
+  sheet.row(1_620, 1_000, "at four.")
+  expect rows_on(sheet) == ["we met in the old hall", "at four."]
+
+  sheet = Sheet {}
+  sheet.row(500, 1_000, "Figure 2.")
+  sheet.row(1_050, 1_000, "The hall")
+  expect rows_on(sheet) == ["Figure 2. The hall"]
+}
+
 test "two headings side by side are kept apart" {
   var sheet = justified_columns()
   sheet.row(540, 700, "Our news", size: 250)
