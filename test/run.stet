@@ -7,8 +7,8 @@ import settings
 import tasks
 import server/listener { Connection }
 
-fn word(text: Str, x: Int, y: Int) -> Text {
-  "\{\"text\":\"{text}\",\"box\":[{x},{y},{x + 210},{y + 100}]}"
+fn word(text: Str, x: Int, y: Int, height: Int = 100) -> Text {
+  "\{\"text\":\"{text}\",\"box\":[{x},{y},{x + 210},{y + height}]}"
 }
 
 fn page(number: Int, words: Str) -> Text {
@@ -28,6 +28,16 @@ fn columns(row_count: Int, text: Str) -> Text {
 // Words that are too far apart to make rows, which is among the slowest pages to analyze.
 fn scattered() -> Text {
   List.filled_by(10_000, at => word("x", 890 * (at % 100), 890 * (at / 100))).join(",")
+}
+
+// Five full columns from a scan, where every other word has no tall letters and a shorter box.
+fn scanned_columns() -> Text {
+  List
+    .filled_by(10_000, at => {
+      (x, y) = (2_600 * (at / 2_000) + 240 * (at % 10), 20_000 + 120 * (at / 10 % 200))
+      if at % 2 == 0 { word("hall", x, y) } else { word("soon", x, y + 30, height: 70) }
+    })
+    .join(",")
 }
 
 const open = `{"type":"open","stream":1,"page":1,"screen_width":6000,"print_size":20,"lines":1}`
@@ -86,6 +96,10 @@ fn main() {
   tasks.each_index(100, _ => check_columns(port, 4, 10, "word"))
   if read_through(port, 1, scattered()).sorted() != List.filled_by(10_000, at => at) {
     panic("scattered words were lost or repeated")
+  }
+
+  if read_through(port, 5, scanned_columns()) != List.filled_by(50_000, at => at % 10_000) {
+    panic("a scan was read in the wrong order")
   }
 
   if exec.stop(server, :term, 10s) is not :exited(0) { panic("the server didn't stop cleanly") }
