@@ -147,6 +147,18 @@ test "a short headline with clear space beside it starts a story across the colu
   ]
 }
 
+test "the space beside a heading isn't clear if there's a caption in it" {
+  var sheet = Sheet {}
+  sheet.paragraph(500, 1_000, "a", 8)
+  sheet.row(500, 2_100, "Sub", size: 140)
+  sheet.paragraph(500, 2_300, "b", 4)
+  sheet.paragraph(2_000, 1_000, "c", 2)
+  sheet.row(2_000, 2_060, "The old hall", size: 80)
+  sheet.paragraph(2_000, 2_300, "d", 4)
+  page = sheet.page()
+  expect openings(page, analyze(page)) == "a Sub b c d"
+}
+
 test "a scanned subheading needs no tails to be a heading" {
   var sheet = Sheet {}
   for y in [1_500, 2_290] { sheet.rows(500, y, List.filled(5, garden_row)) }
