@@ -1,6 +1,7 @@
 // Works out a page's layout from its words' boxes.
 import ./asides
 import ./blocks { Block }
+import ./geometry { Rect }
 import ./layout { Label, Layout, Passage }
 import ./lettering
 import ./margins { Margins, Neighbor }
@@ -26,12 +27,13 @@ fn find_passages(page: Page, repeats: Margins) -> List<Passage> {
   page_blocks = blocks.find(page_rows, is_measured)
 
   // Side items are taken out before the rest is ordered, since one may lie across a gutter.
-  var flow = List<Block>(), passages = List<Passage>()
+  var flow = List<Block>(), captions = List<Rect>(), passages = List<Passage>()
   for block in page_blocks {
     if repeats.label_for(block, page_blocks, page, body) is some(label) {
       passages.append(passages_of(block, label))
     } else if asides.is_caption(block, page_blocks, page, body) {
       passages.append(passages_of(block, :caption))
+      captions.push(block.rect)
     } else if asides.is_pull_quote(block, page_blocks) {
       passages.append(passages_of(block, :pull_quote))
     } else {
@@ -39,7 +41,7 @@ fn find_passages(page: Page, repeats: Margins) -> List<Passage> {
     }
   }
 
-  for at in ordering.order(flow, body) {
+  for at in ordering.order(flow, body, captions) {
     passages.append(passages_of(flow[at], if flow[at].is_heading() { :heading } else { :body }))
   }
 

@@ -18,11 +18,12 @@ data Span { from: Int, to: Int }
 data Section { tiles: List<Tile>, spans: List<Span>, stands_alone: Bool }
 
 // Returns the blocks' positions in the order that they're read. `body` is the height of body print.
-pub fn order(page_blocks: [Block], body: Int) -> List<Size> {
+// `captions` aren't read, but a space that holds one isn't clear.
+pub fn order(page_blocks: [Block], body: Int, captions: [Rect] = []) -> List<Size> {
   tiles = List.filled_by(page_blocks.size, index => tile_of(index, page_blocks[index]))
   var ordered = List<Size>(), regions: List<List<Tile>> = [tiles]
   while regions.pop() is some(region) {
-    parts = cut(region, body)
+    parts = cut(region, body, captions)
     if parts.size > 1 {
       regions.append(parts.reversed())
     } else {
@@ -41,9 +42,9 @@ fn tile_of(index: Size, block: Block) -> Tile {
   Tile { index, rect, is_heading: block.is_heading(), is_one_row: block.rows.size == 1, row_height }
 }
 
-fn cut(region: [Tile], body: Int) -> List<List<Tile>> {
+fn cut(region: [Tile], body: Int, captions: [Rect]) -> List<List<Tile>> {
   strips = split_at_gaps(region, tile => Span { from: tile.rect.top, to: tile.rect.bottom })
-  sections_of(strips, body).flat_map(section => split_at_gaps(section.tiles, across))
+  sections_of(strips, body, captions).flat_map(section => split_at_gaps(section.tiles, across))
 }
 
 // No straight cut divides these tiles, so their left edges are the best sign of their columns.
@@ -77,11 +78,11 @@ fn merged(spans: [Span]) -> List<Span> {
 }
 
 // Columns often have a gap at the same height by chance, so strips that share a gutter are joined.
-fn sections_of(strips: [List<Tile>], body: Int) -> List<Section> {
+fn sections_of(strips: [List<Tile>], body: Int, captions: [Rect]) -> List<Section> {
   var sections = List<Section>(), banner_end = 0
   for at, strip in strips {
     if at >= banner_end {
-      banner_end = at + banner_size(strips[at..], sections.last(), body)
+      banner_end = at + banner_size(strips[at..], sections.last(), body, captions)
     }
 
     stands_alone = at < banner_end or is_outlier(strips, at, body)
@@ -110,7 +111,7 @@ fn shared_columns(above: Section, below: Section) -> List<Span>? {
 // begins a new story across the region, however narrow it is, if the text that it introduces starts
 // in several columns or closes the gutters above. Returns how many strips the banner at the start
 // of `strips` has, which is 0 if there's none, or if the heading is just one column's subheading.
-fn banner_size(strips: [List<Tile>], above: read Section?, body: Int) -> Size {
+fn banner_size(strips: [List<Tile>], above: read Section?, body: Int, captions: [Rect]) -> Size {
   [first] = strips[0] else return 0
   if not first.is_heading { return 0 }
 
@@ -126,13 +127,19 @@ fn banner_size(strips: [List<Tile>], above: read Section?, body: Int) -> Size {
     and section.spans.size > 1
     and merged(section.spans + strips[size].map(across)).size < section.spans.size
   starts_story = starts_columns(strips[size], body)
-    and not (above is some(section) and is_subheading(first, section, strips[size], body))
+    and not (above is some(section) and is_subheading(first, section, strips[size], body, captions))
   if closes_gutters or starts_story { size } else { 0 }
 }
 
 // Whether the columns `above` a heading go on `below` it, and have a gap beside it only by chance.
 // The distances allow for the tiles' slack.
-fn is_subheading(heading: Tile, above: Section, below: [Tile], body: Int) -> Bool {
+fn is_subheading(
+  heading: Tile,
+  above: Section,
+  below: [Tile],
+  body: Int,
+  captions: [Rect],
+) -> Bool {
   upper = geometry.bounds(above.tiles, tile => tile.rect)
   lower = geometry.bounds(below, tile => tile.rect)
   columns = merged(above.spans + below.map(across))
@@ -140,7 +147,11 @@ fn is_subheading(heading: Tile, above: Section, below: [Tile], body: Int) -> Boo
   if columns.size == 1 or is_dateline or not heading.rect.is_under(upper) { return false }
 
   // A headline holds all the text apart by more than a break between paragraphs does.
-  clear_height = lower.top - upper.bottom
+  var clear_height = lower.top - upper.bottom
+  for caption in captions {
+    if lower.is_under(caption) { clear_height = min(clear_height, lower.top - caption.bottom) }
+  }
+
   if 100 * heading.row_height > max_subheading_percent * body {
     return 5 * clear_height < 12 * body
   }
