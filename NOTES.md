@@ -1,32 +1,31 @@
 # Notes
 
 ## Open questions
-- **When is a page's header decided?** A header only shows as repeated once a nearby page has
-  arrived, and a reader may point before then. The reader isn't made to wait: the page is analyzed
-  with the pages at hand, and is never relabeled. So a header can be read once as ordinary text.
-- **Does "outward" mean both ways?** Taken as yes: a stream goes forward and back from its word.
-- **Where is the reader's place, when several lines are on the screen?** Taken as the first word of
-  the topmost line that was sent for the latest request, so a new print size skips nothing unread.
+None.
 
 ## Rules that must always hold
-1. Every word on my page is in the reading order or in a labeled side list, exactly once.
+1. Every word on my page is in the reading order or in a labeled side list, exactly once, and a
+   story's own words are in the reading order.
 2. A line never joins text from neighboring columns.
 3. When I change the print size, I carry on from the same word.
 4. A stream starts at the word I point at, and skips and repeats nothing in either direction.
 5. I get no more lines than I ask for, and a line fits my screen unless it's one long word.
 6. I can read a page without waiting for later ones, and they never change what I've been given.
 7. Nobody else sees my document, and their mistakes don't interrupt my reading.
+8. A subheading never sends me to another column before I've finished the one that I'm in.
 
 ## Other rules
+- A reader never waits for a header to be recognized. A page is analyzed with the pages at hand, and
+  is never relabeled, so a header can be read once as ordinary text.
 - Text is read from left to right, and so are columns. Right-to-left and vertical scripts aren't
   handled, and words are joined with spaces in every script.
 - A table is read column by column, like any other columns. A bullet or a number stays with its item.
-- When a gap could be either a gutter or a space, it's taken as a gutter. One under 0.45 of the
-  height of the page's print is never a gutter.
+- A gap under 0.45 of the height of the page's print is never a gutter.
 - A line never runs on from one paragraph, column or page to the next.
 - A heading is up to four rows of print at least 15% larger than the page's body, or a row in capitals.
-- A caption is up to five rows that begin like "Figure 2." or "Photo:", or are in small print under
-  a picture-sized space. A pull quote is large print that two columns wrap around.
+- A caption is up to five rows that begin like "Figure 2." or "Photo:", or are in print at least 10%
+  smaller than the body under a picture-sized space.
+- A pull quote is large print that two columns wrap around.
 - A header or footer lies in the top or bottom eighth of its page, and is repeated within two pages,
   apart from a number that counts up with them. A page number needn't be repeated.
 - A page is analyzed unasked once the two after it have come, or the document has ended.

@@ -72,6 +72,28 @@ A document may have 2,000 pages, 500,000 words and 16 MiB of text. A page may ha
 to 1,000 bytes, and coordinates within a million of 0. A message may be 16 MiB. A connection may have
 64 streams, and a request may ask for 1,000 lines.
 
+## Pages that boxes can't settle
+
+The app sends no pictures and no fonts, so some pages could be read in two ways.
+
+- **A doubtful gap is a gutter.** It's one if the rows around it start where it ends, or stop where
+  it begins, or stop short of it while it's over 2.5 times as wide as the spaces. So a line that
+  stands alone is split at such a gap, unless only a label like "Figure 2." comes before it. The
+  limit: two columns of just a row or two each can be joined, if their gutter is much like the
+  spaces beside it.
+- **A heading with clear space beside it starts a new story,** if the columns start again under it.
+  A break between paragraphs isn't clear space, and nor is a space that holds a caption. Print up to
+  55% larger than the body also has to be in the first column or centered, over text that starts
+  level. Any other heading stays in its column. The limit: a subheading that meets all of this by
+  chance, beside a picture with no caption or a very wide break, is read as a headline.
+- **Print of doubtful size stays in its story.** On a scan, a row's size is worked out from its
+  letters, by how far the same kinds of letter reach elsewhere on the page. Where that leaves a
+  range, the size nearest to the body's is taken. The limit: a caption or a slightly larger heading
+  whose every word has a digit, an accent, a J or a Q can be read as `body`. Only Latin letters are
+  measured, and only where each box hugs its own word. On other scans, or one with too few words to
+  compare, a row's height is taken as its size, and a story's short, narrow row under a picture can
+  still pass for a caption.
+
 ## What's proved, and what isn't
 
 **Proved,** for calls that don't panic:
@@ -86,20 +108,27 @@ to 1,000 bytes, and coordinates within a million of 0. A message may be 16 MiB. 
 - After a stream's print size changes, its next line forward starts at the word that was the reader's
   place, and the place stays there.
 
-**Only tested:** finding the columns, and so that a passage stays within one; the order, the labels
-and the word nearest a point; measuring words; and all that joins streams to the network, including
-the text of the messages, analyzing the page that's asked for first, and keeping readers apart.
+**Only tested:** finding the columns, and so that a passage stays within one; the order, the size
+of print and the labels, and so that a story's words stay in the reading order; the word nearest a
+point; measuring words; and all that joins streams to the network, including the text of the
+messages, analyzing the page that's asked for first, and keeping readers apart.
 
-Finding columns is guesswork from boxes, and has been tried only on made-up pages. On the 3,800 in
-src/analysis.tests no passage joins two columns, and 17, all justified, have a few words out of turn
-where wide spaces line up like a gutter. A wider trial of 12,000 rough pages had 2 with joined
-columns, where a gutter was about as narrow as the justified spaces beside it.
+Finding columns is guesswork from boxes, and has been tried only on made-up pages. On the 7,000
+newsletters in src/analysis.tests no passage joins two columns, and 42 have words out of turn. Of
+those, 38 are justified, with wide spaces that line up like a gutter. Two have a subheading that
+passes for a headline, and two end in single rows that pass for a footnote.
+
+A wider trial had 16,000 pages in the measurements of real fonts, crowded with pictures and
+subheadings, and most of them scans. Columns were joined on 4, and none had a story's words in the
+side list. On 10, a subheading at the top of a column was run into the headline above it. About 5%
+had a few words out of turn, and another 5% had columns out of turn, as where a picture tops a
+column or a single last row passes for a footnote.
 
 ## The files
 
 - src/talk.stet runs a connection, and src/session.stet and src/reading.stet answer its requests.
-- src/analysis.stet turns a page into a layout, by way of tilt, rows, gutters, blocks, margins,
-  asides and ordering.
+- src/analysis.stet turns a page into a layout, by way of tilt, rows, gutters, lettering, blocks,
+  margins, asides and ordering.
 - src/layout.stet, src/document.stet, src/wrap.stet, src/pointing.stet and src/stream.stet have the
   proved rules.
 - test/run.stet runs the built server on the largest documents, and with 100 readers at once.
