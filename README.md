@@ -79,8 +79,8 @@ The app sends no pictures and no fonts, so some pages could be read in two ways.
 - **A doubtful gap is a gutter.** It's one if the rows around it start where it ends, or stop where
   it begins, or stop short of it while it's over 2.5 times as wide as the spaces. So a line that
   stands alone is split at such a gap, unless only a label like "Figure 2." comes before it. The
-  limit: two columns of just a row or two each can be joined, if their gutter is much like the
-  spaces beside it.
+  limit: a column of just a row or two can be joined to the one before it, if their gutter is under
+  0.6 of the print's height, or is much like the spaces beside it and few rows line up along it.
 - **A heading with clear space beside it starts a new story,** if the columns start again under it.
   A break between paragraphs isn't clear space, and nor is a space that holds a caption. Print up to
   55% larger than the body also has to be in the first column or centered, over text that starts

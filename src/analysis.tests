@@ -100,6 +100,14 @@ test "a short row over a picture stays in its own column" {
   expect outline(sheet) == [body_of(20, garden_row), "body: at four.", body_of(8, tea_row)]
 }
 
+test "so it does over a narrow gutter, and if the picture fills the rest of the column" {
+  (gutter, text, y) = (each(60, 90, 149), each("four.", "at four."), each(1_500, 3_780))
+  var sheet = Sheet {}
+  sheet.rows(500, 1_500, List.filled(20, garden_row))
+  sheet.row(2_210 + gutter, y, text)
+  expect outline(each(sheet, sheet.scanned())) == [body_of(20, garden_row), "body: {text}"]
+}
+
 test "a subheading on the right, level with a break on the left, stays in its column" {
   var sheet = Sheet {}
   for y in [1_500, 2_160] { sheet.rows(500, y, List.filled(5, garden_row)) }

@@ -244,7 +244,7 @@ fn Gutters.is_plain_space(self, before: Rect, after: Rect) -> Bool {
   width = after.left - before.right
   width < @tight_width()
     or 4 * width <= 5 * @space
-    or 3 * width < 2 * max(min(before.height(), after.height()), @print_height)
+    or 5 * width < 3 * max(min(before.height(), after.height()), @print_height)
     or 2 * width < max(before.height(), after.height())
 }
 
