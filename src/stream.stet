@@ -38,8 +38,12 @@ pub type Stream {
 }
   // The place is never in text that the reader hasn't reached.
   claim is_in_order(@behind, @place) and is_in_order(@place, @ahead)
+  // A stream stays in its track, and only `resize` gives it another display.
+  claim every method { @track == old @track }
+  claim every method except [resize] { @display == old @display }
 
 pub fn Stream.new(track: Track, from: Position, display: Display) -> Stream {
+  claim result.track == track and result.display == display
   claim result.behind == from and result.place == from and result.ahead == from
   claim result.lines_wanted == 0
 
@@ -85,10 +89,12 @@ pub fn Stream.ask(edit self, direction: Direction, lines: Size) {
 // Does the next thing toward the lines that are wanted.
 pub fn Stream.step(edit self, document: Document) -> Step {
   require @lines_wanted > 0
+  claim @direction == old @direction
 
-  // A line is within one passage, and fits.
+  // A line is within one passage, and fits the display that the stream had when it was asked.
   claim if result is :line(line) {
-    wrap.is_line(document.entries(line.page, @track)[line.start..line.end], @display.line_width())
+    entries = document.entries(line.page, old @track)
+    wrap.is_line(entries[line.start..line.end], (old @display).line_width())
   }
 
   // Each line counts against the request, and nothing adds to that.

@@ -81,3 +81,14 @@ test "a request that brings no lines leaves the place alone" {
   stream.resize(narrower)
   expect stream.read_lines(document, :forward, 1) == ["seven"]
 }
+
+test "going back stops at a page that hasn't been analyzed, and goes on once it is" {
+  var document = Document(), sheet = Sheet {}
+  sheet.row(500, 2_000, "one two")
+  document.add(1, sheet.page())
+  document.add_analyzed("three four")
+  var stream = Stream(:order, Position { page: 1, at: 1 }, narrow)
+  expect stream.read_lines(document, :back, 2) == ["three", "(needs 0)"]
+  document.settle(0, analysis.analyze(sheet.page()))
+  expect stream.read_lines(document, :back, 2) == ["one two", "(finished)"]
+}
