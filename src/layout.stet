@@ -60,14 +60,42 @@ pub fn Layout.find(self, word: Int) -> (Track, Size)? {
 }
 
 spec fn is_from(entry: Entry, passages: [Passage]) -> Bool {
-  entry.passage < passages.size and passages[entry.passage].words.has(entry.word)
+  entry.passage < passages.size
+    and passages[entry.passage].words.has(entry.word)
+    and passages[entry.passage].label == entry.label
 }
 
-// Returns none unless the passages have each of the page's words exactly once.
+// The words of the passages that belong in the side list, or of those that don't, in turn.
+spec fn words_in(passages: [Passage], is_side: Bool) -> [Size] {
+  passages.flat_map(passage => if passage.label.is_side == is_side { passage.words } else { [] })
+}
+
+spec fn has_each_once(words: [Size], word_count: Int) -> Bool {
+  (every word in words { word < word_count })
+    and (every word in 0..word_count { words.count(each => each == word) == 1 })
+}
+
+proof fn tracks_share(passages: [Passage], word: Int) {
+  claim words_in(passages, is_side: false).count(each => each == word)
+      + words_in(passages, is_side: true).count(each => each == word)
+    == passages.flat_map(passage => passage.words).count(each => each == word)
+
+  if passages.size > 0 { tracks_share(passages[..passages.size - 1], word) }
+}
+
 pub fn Layout.of(page: Page, passages: [Passage]) -> Layout? {
+  // Passages are accepted just when they have each of the page's words exactly once.
+  claim (result is not none)
+    == has_each_once(passages.flat_map(passage => passage.words), page.words.size)
   claim if result is some(layout) { layout.word_count == page.words.size }
 
-  // An entry is marked with the passage that it came from, which keeps a line inside one passage.
+  // Each track keeps the order of its passages, and of the words in them.
+  claim if result is some(layout) {
+    layout.order.map(entry => entry.word) == words_in(passages, is_side: false)
+      and layout.side.map(entry => entry.word) == words_in(passages, is_side: true)
+  }
+
+  // An entry has its passage's label, and its number, which keeps a line inside one passage.
   claim if result is some(layout) {
     (every entry in layout.order { is_from(entry, passages) })
       and (every entry in layout.side { is_from(entry, passages) })
@@ -75,11 +103,26 @@ pub fn Layout.of(page: Page, passages: [Passage]) -> Layout? {
 
   var order = List<Entry>(), side = List<Entry>()
   for number, passage in passages {
+    invariant order.map(entry => entry.word) == words_in(passages[..number], is_side: false)
+    invariant side.map(entry => entry.word) == words_in(passages[..number], is_side: true)
+
+    prove every word in passage.words { passages.flat_map(each => each.words).has(word) }
     entries = try entries_for(page, passage, number)
     if passage.label.is_side { side.append(entries) } else { order.append(entries) }
   }
 
   word_count = page.words.size
+  spec all_words = passages.flat_map(passage => passage.words)
+  prove every entry in order { all_words.has(entry.word) }
+  prove every entry in side { all_words.has(entry.word) }
+  prove every word in 0..word_count {
+    times_in(order, word) + times_in(side, word) == all_words.count(each => each == word)
+  } by {
+    tracks_share(passages, word)
+    prove times_in(order, word) == order.map(entry => entry.word).count(each => each == word)
+    prove times_in(side, word) == side.map(entry => entry.word).count(each => each == word)
+  }
+
   in_order = try tally(order, word_count)
   in_side = try tally(side, word_count)
   for word in 0..word_count {
@@ -90,6 +133,8 @@ pub fn Layout.of(page: Page, passages: [Passage]) -> Layout? {
 }
 
 fn entries_for(page: Page, passage: Passage, number: Size) -> List<Entry>? {
+  claim (result is not none) == every word in passage.words { word < page.words.size }
+  claim if result is some(entries) { entries.map(entry => entry.word) == passage.words }
   claim if result is some(entries) {
     every entry in entries {
       entry.label == passage.label and entry.passage == number and passage.words.has(entry.word)
@@ -131,9 +176,7 @@ fn tally(entries: [Entry], word_count: Size) -> List<Int>? {
       and every word in 0..word_count { times[word] == times_in(entries, word) }
   }
 
-  claim if result is not none {
-    every entry in entries { entry.word < word_count }
-  }
+  claim (result is not none) == every entry in entries { entry.word < word_count }
 
   var times = List.filled(word_count, 0)
   for entry in entries {
