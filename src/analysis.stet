@@ -12,7 +12,7 @@ import ./tilt
 
 // Headers and footers are found by comparing the page with its `neighbors`.
 pub fn analyze(page: Page, neighbors: [Neighbor] = []) -> Layout {
-  claim result.word_count == page.words.size
+  claim result.is_of(page)
 
   Layout.of(page, find_passages(page, Margins(neighbors)))
     else panic("the analysis lost or repeated a word")

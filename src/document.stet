@@ -15,10 +15,10 @@ pub type Document {
   word_count: Int = 0,
   text_size: Int = 0,
 }
-  // A page's layout accounts for all of that page's words.
+  // A page's layout accounts for all of that page's words, and has their true widths.
   claim @layouts.size == @pages.size
   claim every at in 0..@pages.size {
-    if @layouts[at] is some(layout) { layout.word_count == @pages[at].words.size }
+    if @layouts[at] is some(layout) { layout.is_of(@pages[at]) }
   }
   // Once a page has a layout it never changes, so a word that's been read can't move elsewhere.
   claim every method {
@@ -80,6 +80,7 @@ pub fn Document.next_to_analyze(self) -> Size? {
 pub fn Document.settle(edit self, index: Size, take layout: Layout) {
   require index < @pages.size, @layouts[index] is none
   require layout.word_count == @pages[index].words.size
+  proved require layout.is_of(@pages[index])
 
   @layouts[index] = layout
 }

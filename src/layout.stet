@@ -40,6 +40,17 @@ pub type Layout {
 
 spec fn times_in(entries: [Entry], word: Int) -> Int { entries.count(entry => entry.word == word) }
 
+// Whether this is a layout of the page: it has as many words, and has each one's true width.
+pub spec fn Layout.is_of(self, page: Page) -> Bool {
+  @word_count == page.words.size and are_measured(@order, page) and are_measured(@side, page)
+}
+
+pub spec fn are_measured(entries: [Entry], page: Page) -> Bool {
+  every entry in entries {
+    page.words.get(entry.word) is some(word) and entry.width == unicode.display_width(word.text)
+  }
+}
+
 pub fn Layout.entries(self, track: Track) -> [Entry] {
   match track {
     :order => @order
@@ -87,7 +98,7 @@ pub fn Layout.of(page: Page, passages: [Passage]) -> Layout? {
   // Passages are accepted just when they have each of the page's words exactly once.
   claim (result is not none)
     == has_each_once(passages.flat_map(passage => passage.words), page.words.size)
-  claim if result is some(layout) { layout.word_count == page.words.size }
+  claim if result is some(layout) { layout.is_of(page) }
 
   // Each track keeps the order of its passages, and of the words in them.
   claim if result is some(layout) {
@@ -135,6 +146,7 @@ pub fn Layout.of(page: Page, passages: [Passage]) -> Layout? {
 fn entries_for(page: Page, passage: Passage, number: Size) -> List<Entry>? {
   claim (result is not none) == every word in passage.words { word < page.words.size }
   claim if result is some(entries) { entries.map(entry => entry.word) == passage.words }
+  claim if result is some(entries) { are_measured(entries, page) }
   claim if result is some(entries) {
     every entry in entries {
       entry.label == passage.label and entry.passage == number and passage.words.has(entry.word)

@@ -1,9 +1,11 @@
 // The messages on the wire. Each is one line of JSON, whose "type" says which it is.
 import json { Json }
+import unicode
 import ./layout { Entry, Label }
 import ./page { Coordinate, Length, Page, Words }
 import ./pointing { Target }
 import ./stream { Direction }
+import ./wrap
 
 pub type Request =
   | page(SendPage)
@@ -89,8 +91,40 @@ pub fn Reply.encode(self) -> Text { "{json.encode(self)}\n" }
 
 pub fn error(code: Str, message: Str) -> Reply { :error(Problem { code, message }) }
 
+// The entries' words as the app sent them, with a space before each later one that has one.
+pub spec fn text_of(page: Page, entries: [Entry]) -> [u8] {
+  last = entries.last() else return []
+  space: [u8] = if entries.size > 1 and last.space == 1 { [' '] } else { [] }
+  text_of(page, entries[..entries.size - 1]) + space + word_on(page, last.word).bytes
+}
+
+pub spec fn word_on(page: Page, index: Size) -> Str {
+  if page.words.get(index) is some(word) { word.text } else { "" }
+}
+
+// How wide a line is, going by just its message and the page that the app sent. Any of its text
+// that isn't one of its words counts as a space.
+pub spec fn SendLine.width_on(self, page: Page) -> Int {
+  spaces = @text.size - @words.sum(index => word_on(page, index).size)
+  spaces + @words.sum(index => unicode.display_width(word_on(page, index)))
+}
+
+// A message that spells these entries is as wide as wrapping takes them to be.
+pub proof fn text_adds_up(page: Page, entries: [Entry]) {
+  require layout.are_measured(entries, page)
+  claim text_of(page, entries).size
+      - entries.sum(entry => word_on(page, entry.word).size)
+      + entries.sum(entry => unicode.display_width(word_on(page, entry.word)))
+    == wrap.width_of(entries)
+
+  if entries.size > 0 { text_adds_up(page, entries[..entries.size - 1]) }
+}
+
 // Describes entries of one passage.
 pub fn Item.of(page: Page, entries: [Entry]) -> Item {
+  claim result.words == entries.map(entry => entry.word) and result.label == entries[0].label
+  claim result.text.bytes == text_of(page, entries)
+
   var text = ""
   for at, entry in entries {
     if at > 0 and entry.space == 1 { text.push(' ') }

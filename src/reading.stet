@@ -1,7 +1,11 @@
 // An open stream, and the messages that its steps turn into.
+import unicode
 import ./document { Document }
+import ./layout { Entry }
+import ./page { Page }
 import ./protocol { Finished, Item, Place, Reply, SendLine, Waiting }
 import ./stream { Direction, Line, Stream }
+import ./wrap
 
 pub type Reading {
   id: Int,
@@ -30,7 +34,49 @@ pub fn Reading.can_go_on(self, document: Document) -> Bool {
   @stream.lines_wanted > 0 and not is_waiting
 }
 
+// The message has just these entries' words, in their order, and its text spells them.
+spec fn shows(line: SendLine, page: Page, entries: [Entry]) -> Bool {
+  line.words == entries.map(entry => entry.word)
+    and line.text.bytes == protocol.text_of(page, entries)
+    and entries.size > 0
+    and line.label == entries[0].label
+    and every entry in entries { entry.passage == entries[0].passage }
+}
+
+// Only a single word is ever wider than the screen, and then its message says so.
+spec fn fits(line: SendLine, page: Page, line_width: Int) -> Bool {
+  line.overflows == (line.width_on(page) > line_width)
+    and (line.words.size == 1 or not line.overflows)
+}
+
+// The message shows just what its stream moved over between `before` and `after`, and it fits.
+pub spec fn is_next_line(
+  line: SendLine,
+  document: Document,
+  before: Stream,
+  after: Stream,
+) -> Bool {
+  (from, to) = match before.direction {
+    :forward => (before.ahead, after.ahead)
+    :back => (after.behind, before.behind)
+  }
+
+  page = document.pages.get(from.page) else return false
+  some(some(layout)) = document.layouts.get(from.page) else return false
+  entries = layout.entries(before.track)
+  line.direction == before.direction
+    and line.page == from.page + 1
+    and to.page == from.page
+    and from.at < to.at <= entries.size
+    and shows(line, page, entries[from.at..to.at])
+    and fits(line, page, before.display.line_width())
+}
+
 pub fn Reading.go_on(edit self, document: Document) -> Action {
+  claim if result is :send(:line(line)) {
+    line.stream == @id and is_next_line(line, document, old @stream, @stream)
+  }
+
   match @stream.step(document) {
     :line(line) => :send(:line(@describe(document, line)))
     :turned_page => :nothing
@@ -44,9 +90,24 @@ pub fn Reading.go_on(edit self, document: Document) -> Action {
 }
 
 fn Reading.describe(self, document: Document, line: Line) -> SendLine {
+  claim result.stream == @id and result.direction == @stream.direction
+  claim result.page == line.page + 1
+
+  spec page = document.pages[line.page]
+  spec shown = document.entries(line.page, @stream.track)[line.start..line.end]
+  claim if wrap.is_line(shown, @stream.display.line_width()) {
+    shows(result, page, shown) and fits(result, page, @stream.display.line_width())
+  }
+
   entries = document.entries(line.page, @stream.track)
   first = entries[line.start]
   Item { label, text, words } = Item.of(document.pages[line.page], entries[line.start..line.end])
+  prove layout.are_measured(shown, page)
+  proof protocol.text_adds_up(page, shown)
+  prove words.sum(index => protocol.word_on(page, index).size)
+    == shown.sum(entry => protocol.word_on(page, entry.word).size)
+  prove words.sum(index => unicode.display_width(protocol.word_on(page, index)))
+    == shown.sum(entry => unicode.display_width(protocol.word_on(page, entry.word)))
   SendLine {
     stream: @id,
     direction: @stream.direction,
