@@ -173,6 +173,9 @@ fn are_one_word(first: Word, second: Word) -> Bool {
       and ["-", "‐", "\u{ad}"].any(hyphen => first.text.ends_with(hyphen))
   }
 
+  // This selector would turn a letter such as Ⓜ into an emoji, which is wider than was measured.
+  if second.text.starts_with("\u{fe0f}") { return false }
+
   // "A" and "I" may well be words by themselves.
   first.text.char_list() is [letter]
     and unicode.is_upper(letter)

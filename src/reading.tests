@@ -1,0 +1,58 @@
+// The proof measures a line word by word. These tests measure its text as a whole, which could
+// differ where two words' characters combine.
+import ./analysis
+import ./stream { Position }
+import ./typeset { Sheet }
+import ./wrap { Display }
+
+fn lines_on(sheet: Sheet, line_width: Size) -> List<SendLine> {
+  var document = Document()
+  document.add(1, sheet.page())
+  document.settle(0, analysis.analyze(sheet.page()))
+
+  display = Display { screen_width: 6 * line_width, print_size: 10 }
+  var reading = Reading(1, Stream(:order, Position { page: 0, at: 0 }, display))
+  var lines = List<SendLine>()
+  reading.ask(:forward, 1_000)
+  while reading.go_on(document) is :send(:line(line)) { lines.push(line) }
+  lines
+}
+
+test "a wide character takes the room of two, and an accent takes none" {
+  var sheet = Sheet {}
+  sheet.row(500, 2_000, "日本 cafe\u{301} 本本本本本")
+  expect lines_on(sheet, 9).map(line => (line.text, line.overflows))
+    == [("日本 cafe\u{301}", false), ("本本本本本", true)]
+}
+
+// How the first of two words is set: in the same row, at the end of the row above, or as a drop
+// capital.
+type Setting = beside | above | dropped
+
+fn two_words(first: Str, second: Str, setting: Setting) -> Sheet {
+  var sheet = Sheet {}
+  match setting {
+    :beside => sheet.row(500, 2_000, "{first} {second}")
+    :above => sheet.rows(500, 2_000, [first, second])
+    :dropped => {
+      sheet.row(500, 2_000, first, size: 220)
+      sheet.row(sheet.words[0].box[2] + 20, 2_000, second)
+    }
+  }
+
+  sheet
+}
+
+test "a line's whole text fits, however its words' characters combine" {
+  first = each("T", "É", "Ⓜ", "❤", "1", "re-", "re\u{ad}", "本", "🇬", "👩\u{200d}")
+  second =
+    each("he", "本", "\u{301}e", "\u{fe0f}ore", "\u{20e3}", "\u{200d}👩", "👩", "🇧", "\u{1f3fb}")
+  sheet = two_words(first, second, each(Setting.all))
+  for line_width in 1..=8 {
+    lines = lines_on(sheet, line_width)
+    expect lines.map(line => line.text).join("").replace(" ", "") == "{first}{second}"
+    for line in lines {
+      expect line.overflows == (unicode.display_width(line.text) > line_width)
+    }
+  }
+}
