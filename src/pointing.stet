@@ -14,6 +14,11 @@ pub data Spot { track: Track, position: Position }
 pub fn locate(document: Document, page: Size, target: Target) -> Spot {
   require document.is_analyzed(page)
   claim if target is :word(word) { succeeds == (0 <= word < document.pages[page].words.size) }
+  claim if target is :point(_, _) { succeeds == (document.pages[page].words.size > 0) }
+  claim if target is :top {
+    succeeds and result.track is :order and result.position.at == 0
+  }
+
   claim if succeeds { result.position.page == page }
   claim if succeeds and target is :word(word) {
     document.entries(page, result.track)[result.position.at].word == word

@@ -8,7 +8,7 @@ import ./stream { Direction, Line, Stream }
 import ./wrap
 
 pub type Reading {
-  id: Int,
+  pub readonly id: Int,
   pub readonly stream: Stream,
   awaited_page: Size? = none,  // The app has been told that the stream is waiting for this page.
 }
@@ -22,8 +22,19 @@ pub fn Reading.ask(edit self, direction: Direction, lines: Size) {
   @awaited_page = none
 }
 
+// Whether the message gives the stream's place, and the width of its lines.
+pub spec fn Reading.is_at(self, place: Place, document: Document) -> Bool {
+  some(some(layout)) = document.layouts.get(@stream.place.page) else return false
+  place.stream == @id
+    and place.page == @stream.place.page + 1
+    and place.word == layout.entries(@stream.track).get(@stream.place.at)?.word
+    and place.line_width == @stream.display.line_width()
+}
+
 // The reader's place. It has no word if it's the top of a page with nothing to read.
 pub fn Reading.place(self, document: Document) -> Place {
+  claim @is_at(result, document)
+
   position = @stream.place
   word = document.entries(position.page, @stream.track).get(position.at)?.word
   Place { stream: @id, page: position.page + 1, word, line_width: @stream.display.line_width() }

@@ -19,11 +19,31 @@ pub type Session {
   readings: Map<Int, Reading> = Map(),    // by the id that the app gave each stream
   newly_analyzed: Deque<Size> = Deque(),  // The app has yet to be told of these pages.
 }
+  claim every id, reading in @readings { reading.id == id }
 
 pub fn Session.new() -> Session { Session {} }
 
 // The lines that a request asks for aren't part of its answer. They come from `next_owed`.
 pub fn Session.answer(edit self, take request: Request) -> Reply? {
+  claim if succeeds and request is :open(open) {
+    if (old self).can_open(open) {
+      result is some(:opened(place)) and @is_opened(open, place)
+    } else {
+      result is some(:error(_))
+    }
+  }
+
+  claim if succeeds and request is :resize(resize) {
+    if (old self).can_resize(resize) {
+      result is some(:resized(place)) and @is_resized(old self, resize, place)
+    } else {
+      result is some(:error(_))
+    }
+  }
+
+  // A request that's refused moves no stream.
+  claim if succeeds and result is some(:error(_)) { identical(@readings, old @readings) }
+
   @carry_out(request) catch Refusal(refusal) { protocol.error(refusal.name, refusal.message) }
 }
 
@@ -65,6 +85,12 @@ fn Session.outline(edit self, number: Int) -> Reply {
 }
 
 fn Session.open(edit self, open: Open) -> Reply {
+  claim if succeeds { (old self).can_open(open) }
+  claim if succeeds { result is :opened(place) and @is_opened(open, place) }
+  claim if fails Refusal(_) {
+    not (old self).can_open(open) and identical(@readings, old @readings)
+  }
+
   if @readings.has(open.stream) { fail Refusal.stream_in_use }
   if @readings.size >= max_streams { fail Refusal.too_many_streams }
 
@@ -74,6 +100,15 @@ fn Session.open(edit self, open: Open) -> Reply {
 }
 
 fn Session.resize(edit self, resize: Resize) -> Reply {
+  claim if succeeds { (old self).can_resize(resize) }
+  claim if succeeds {
+    result is :resized(place) and @is_resized(old self, resize, place)
+  }
+
+  claim if fails Refusal(_) {
+    not (old self).can_resize(resize) and identical(@readings, old @readings)
+  }
+
   var stream = (@readings.get(resize.stream) else fail Refusal.no_such_stream).stream
   screen_width = resize.screen_width else stream.display.screen_width
   display = Display { screen_width, print_size: resize.print_size }
@@ -87,6 +122,18 @@ fn Session.resize(edit self, resize: Resize) -> Reply {
 }
 
 fn Session.stream_from(edit self, page_number: Int, target: Target, display: Display) -> Stream {
+  claim identical(@readings, old @readings)
+  claim if succeeds { (old self).can_find(page_number, target) }
+  claim if fails Refusal(_) { not (old self).can_find(page_number, target) }
+  claim if succeeds {
+    result.display == display and result.behind == result.place and result.ahead == result.place
+  }
+
+  claim if succeeds { result.place.page + 1 == page_number }
+  claim if succeeds and target is :word(word) {
+    @document.entries(result.place.page, result.track).get(result.place.at)?.word == word
+  }
+
   index = @document.index_of(page_number)
   @analyze(index)
   spot = pointing.locate(@document, index, target)
@@ -94,6 +141,12 @@ fn Session.stream_from(edit self, page_number: Int, target: Target, display: Dis
 }
 
 fn Session.start_reading(edit self, id: Int, take stream: Stream, lines: Size) -> Place {
+  claim result.stream == id and identical(@document, old @document)
+  claim @readings[id].stream.track == stream.track and @readings[id].stream.place == stream.place
+  claim if stream.behind == stream.place and stream.ahead == stream.place {
+    @starts_at(result, stream.display, lines)
+  }
+
   @readings[id] = Reading(id, stream)
   @readings[id].ask(:forward, lines)
   @readings[id].place(@document)
@@ -123,6 +176,9 @@ pub fn Session.next_owed(edit self) -> Reply? {
 // Analyzes a page unless that's been done. A helper thread does the work, so other readers carry
 // on.
 pub fn Session.analyze(edit self, index: Size) {
+  claim if succeeds { @document.is_analyzed(index) }
+  claim identical(@readings, old @readings) and identical(@document.pages, old @document.pages)
+
   if @document.is_analyzed(index) { return }
 
   page = @document.pages[index]
@@ -130,4 +186,58 @@ pub fn Session.analyze(edit self, index: Size) {
   layout = cores.compute(() => analysis.analyze(page, neighbors)) else fail EndReason.aborted
   @document.settle(index, layout)
   @newly_analyzed.push_back(index)
+}
+
+// The stream that `place` is about has given out nothing yet. It will go both ways from the word
+// that `place` names, beginning with `lines` lines forward.
+spec fn Session.starts_at(self, place: Place, display: Display, lines: Size) -> Bool {
+  reading = @readings.get(place.stream) else return false
+  stream = reading.stream
+  reading.is_at(place, @document)
+    and stream.behind == stream.place
+    and stream.ahead == stream.place
+    and stream.display == display
+    and stream.direction is :forward
+    and stream.lines_wanted == lines
+    and stream.is_new_request
+}
+
+// Any word that's been sent can be pointed at, whether or not later pages have come.
+spec fn Session.can_find(self, page_number: Int, target: Target) -> Bool {
+  page = @document.pages.get(page_number - 1) else return false
+  match target {
+    :top => true
+    :word(word) => 0 <= word < page.words.size
+    :point(_, _) => page.words.size > 0
+  }
+}
+
+spec fn Session.can_open(self, open: Open) -> Bool {
+  not @readings.has(open.stream) and @readings.size < 64 and @can_find(open.page, open.target())
+}
+
+spec fn Session.is_opened(self, open: Open, place: Place) -> Bool {
+  display = Display { screen_width: open.screen_width, print_size: open.print_size }
+  place.stream == open.stream
+    and place.page == open.page
+    and (open.word is none or place.word == open.word)
+    and @starts_at(place, display, open.lines)
+}
+
+spec fn Session.can_resize(self, resize: Resize) -> Bool {
+  @readings.has(resize.stream)
+    and if resize.place is some(named) { @can_find(named.page, :word(named.word)) } else { true }
+}
+
+// The stream starts again at the word that the app named, or else at the reader's place `before`.
+spec fn Session.is_resized(self, before: Session, resize: Resize, place: Place) -> Bool {
+  was = before.readings.get(resize.stream)?.stream else return false
+  now = @readings.get(resize.stream)?.stream else return false
+  screen_width = resize.screen_width else was.display.screen_width
+  place.stream == resize.stream
+    and @starts_at(place, Display { screen_width, print_size: resize.print_size }, resize.lines)
+    and match resize.place {
+      some(named) => place.page == named.page and place.word == named.word
+      none => now.track == was.track and now.place == was.place
+    }
 }
