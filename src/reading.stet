@@ -88,6 +88,15 @@ pub fn Reading.go_on(edit self, document: Document) -> Action {
     line.stream == @id and is_next_line(line, document, old @stream, @stream)
   }
 
+  claim if result is :send(:line(_)) {
+    @stream.lines_wanted == old @stream.lines_wanted - 1
+  } else {
+    @stream.has_only_turned_pages(old @stream, document)
+  }
+
+  claim if result is :nothing | :analyze(_) { @stream.lines_wanted == old @stream.lines_wanted }
+  claim @stream.lines_wanted <= old @stream.lines_wanted
+
   match @stream.step(document) {
     :line(line) => :send(:line(@describe(document, line)))
     :turned_page => :nothing

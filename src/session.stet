@@ -41,7 +41,16 @@ pub fn Session.answer(edit self, take request: Request) -> Reply? {
     }
   }
 
-  // A request that's refused moves no stream.
+  // Asking for lines says how many may come, and doesn't itself move the stream.
+  claim if succeeds and request is :more(more) and (old @readings).get(more.stream) is some(was) {
+    result is none and @is_asked(was.stream, more)
+  }
+
+  // A request changes no stream but the one that it names, and none at all if it's refused.
+  claim every id: Int {
+    if not names(request, id) { identical(@readings.get(id), (old @readings).get(id)) }
+  }
+
   claim if succeeds and result is some(:error(_)) { identical(@readings, old @readings) }
 
   @carry_out(request) catch Refusal(refusal) { protocol.error(refusal.name, refusal.message) }
@@ -159,7 +168,29 @@ fn Session.ask(edit self, more: More) {
 
 // The next message that the app is owed. A page that a stream needs is analyzed at once.
 pub fn Session.next_owed(edit self) -> Reply? {
+  // A stream passes over words only by sending them, in a line that was asked for and that fits.
+  claim if succeeds {
+    every id, before in old @readings {
+      @readings.get(id) is some(after)
+        and follows(result, id, @document, before.stream, after.stream)
+    }
+  }
+
+  claim if succeeds and result is some(:line(line)) { (old @readings).has(line.stream) }
+
+  // No stream is left out because of another.
+  claim if succeeds and result is none {
+    every _, each in @readings { not each.can_go_on(@document) }
+  }
+
   loop {
+    invariant every id: Int { @readings.has(id) == (old @readings).has(id) }
+    invariant every id, before in old @readings {
+      @readings.get(id) is some(after)
+        and after.stream.has_only_turned_pages(before.stream, @document)
+        and after.stream.lines_wanted == before.stream.lines_wanted
+    }
+
     if @newly_analyzed.pop_front() is some(index) {
       return :analyzed(AboutPage { page: index + 1 })
     }
@@ -178,6 +209,9 @@ pub fn Session.next_owed(edit self) -> Reply? {
 pub fn Session.analyze(edit self, index: Size) {
   claim if succeeds { @document.is_analyzed(index) }
   claim identical(@readings, old @readings) and identical(@document.pages, old @document.pages)
+  claim every at, layout in old @document.layouts {
+    layout is none or identical(@document.layouts.get(at), some(layout))
+  }
 
   if @document.is_analyzed(index) { return }
 
@@ -240,4 +274,35 @@ spec fn Session.is_resized(self, before: Session, resize: Resize, place: Place) 
       some(named) => place.page == named.page and place.word == named.word
       none => now.track == was.track and now.place == was.place
     }
+}
+
+spec fn Session.is_asked(self, was: Stream, more: More) -> Bool {
+  now = @readings.get(more.stream)?.stream else return false
+  now.lines_wanted == more.lines
+    and now.direction == more.direction
+    and now.is_new_request
+    and (now.track, now.display) == (was.track, was.display)
+    and (now.behind, now.place, now.ahead) == (was.behind, was.place, was.ahead)
+}
+
+spec fn names(request: Request, id: Int) -> Bool {
+  match request {
+    :open(open) => open.stream == id
+    :more(more) => more.stream == id
+    :resize(resize) => resize.stream == id
+    :close(about) => about.stream == id
+    :page(_) | :end | :outline(_) => false
+  }
+}
+
+// What may become of stream `id` while the server finds its next reply.
+spec fn follows(reply: Reply?, id: Int, document: Document, before: Stream, after: Stream) -> Bool {
+  if reply is some(:line(line)) and line.stream == id {
+    return after.lines_wanted == before.lines_wanted - 1 and any ready: Stream {
+      ready.has_only_turned_pages(before, document)
+        and reading.is_next_line(line, document, ready, after)
+    }
+  }
+
+  after.has_only_turned_pages(before, document) and after.lines_wanted <= before.lines_wanted
 }

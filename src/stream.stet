@@ -193,6 +193,36 @@ spec fn goes_back(
   }
 }
 
+// Whether the stream has moved from where it was `before`, if at all, only by turning pages. So it
+// has passed over no word.
+pub spec fn Stream.has_only_turned_pages(self, before: Stream, document: Document) -> Bool {
+  @track == before.track
+    and @display == before.display
+    and @direction == before.direction
+    and @place == before.place
+    and @is_new_request == before.is_new_request
+    and has_nothing_between(document, @track, before.ahead, @ahead)
+    and has_nothing_between(document, @track, @behind, before.behind)
+}
+
+spec fn has_nothing_between(
+  document: Document,
+  track: Track,
+  from: Position,
+  to: Position,
+) -> Bool {
+  from == to
+    or (from.page < to.page
+      and to.at == 0
+      and ends_by(document, track, from.page, from.at)
+      and every page in from.page + 1..to.page { ends_by(document, track, page, 0) })
+}
+
+// Whether the page has been analyzed, and its track has no entry from `at` on.
+spec fn ends_by(document: Document, track: Track, page: Int, at: Int) -> Bool {
+  document.layouts.get(page) is some(some(layout)) and layout.entries(track).size <= at
+}
+
 fn Stream.step_forward(edit self, document: Document) -> Step {
   Position { page, at: start } = @ahead
   entries = document.entries(page, @track)
