@@ -21,17 +21,24 @@ pub type Document {
     if @layouts[at] is some(layout) { layout.is_of(@pages[at]) }
   }
   // Once a page has a layout it never changes, so a word that's been read can't move elsewhere.
-  claim every method {
-    @layouts.size >= (old @layouts).size and every at in 0..(old @layouts).size {
-      identical(@pages[at], (old @pages)[at])
-        and ((old @layouts)[at] is none or identical(@layouts[at], (old @layouts)[at]))
-    }
+  claim every method { @keeps(old self) }
+
+// Whether this has all the pages and layouts that `earlier` had, just as they were.
+pub spec fn Document.keeps(self, earlier: Document) -> Bool {
+  @layouts.size >= earlier.layouts.size and every at in 0..earlier.layouts.size {
+    identical(@pages[at], earlier.pages[at])
+      and (earlier.layouts[at] is none or identical(@layouts[at], earlier.layouts[at]))
   }
+}
 
 pub fn Document.new() -> Document { Document {} }
 
 // Adds the next page. The app numbers it, from 1, so that a refused page can't shift the others.
 pub fn Document.add(edit self, number: Int, take page: Page) {
+  claim if succeeds {
+    number == @pages.size and identical(@pages, old @pages + [page])
+  }
+
   claim if fails { identical(self, old self) }
 
   if @has_ended { fail Refusal.document_ended }

@@ -20,11 +20,18 @@ pub type Session {
   newly_analyzed: Deque<Size> = Deque(),  // The app has yet to be told of these pages.
 }
   claim every id, reading in @readings { reading.id == id }
+  // No request, however mistaken, changes a page that's been sent or a layout that's been made.
+  claim every method { @document.keeps(old @document) }
 
 pub fn Session.new() -> Session { Session {} }
 
 // The lines that a request asks for aren't part of its answer. They come from `next_owed`.
 pub fn Session.answer(edit self, take request: Request) -> Reply? {
+  // A page that's acknowledged is held under its number, with the words that were sent.
+  claim if succeeds and request is :page(sent) and result is some(:received(about)) {
+    about.page == sent.page and @document.pages.get(sent.page - 1)?.words == sent.words
+  }
+
   claim if succeeds and request is :open(open) {
     if (old self).can_open(open) {
       result is some(:opened(place)) and @is_opened(open, place)
@@ -209,9 +216,6 @@ pub fn Session.next_owed(edit self) -> Reply? {
 pub fn Session.analyze(edit self, index: Size) {
   claim if succeeds { @document.is_analyzed(index) }
   claim identical(@readings, old @readings) and identical(@document.pages, old @document.pages)
-  claim every at, layout in old @document.layouts {
-    layout is none or identical(@document.layouts.get(at), some(layout))
-  }
 
   if @document.is_analyzed(index) { return }
 
