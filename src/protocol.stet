@@ -33,6 +33,10 @@ pub data Open {
 } where word is none or point is none, "give a word or a point, and not both"
 
 pub fn Open.target(self) -> Target {
+  claim if @word is some(word) { result == :word(word) }
+  claim if @point is some(point) { result == :point(point[0], point[1]) }
+  claim if @word is none and @point is none { result is :top }
+
   if @word is some(word) { return :word(word) }
   if @point is some([x, y]) { :point(x, y) } else { :top }
 }

@@ -146,8 +146,8 @@ fn Session.stream_from(edit self, page_number: Int, target: Target, display: Dis
   }
 
   claim if succeeds { result.place.page + 1 == page_number }
-  claim if succeeds and target is :word(word) {
-    @document.entries(result.place.page, result.track).get(result.place.at)?.word == word
+  claim if succeeds {
+    pointing.is_at(target, @document, result.track, result.place)
   }
 
   index = @document.index_of(page_number)
@@ -256,9 +256,11 @@ spec fn Session.can_open(self, open: Open) -> Bool {
 
 spec fn Session.is_opened(self, open: Open, place: Place) -> Bool {
   display = Display { screen_width: open.screen_width, print_size: open.print_size }
+  now = @readings.get(open.stream)?.stream else return false
   place.stream == open.stream
     and place.page == open.page
     and (open.word is none or place.word == open.word)
+    and pointing.is_at(open.target(), @document, now.track, now.place)
     and @starts_at(place, display, open.lines)
 }
 
