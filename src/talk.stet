@@ -23,7 +23,18 @@ pub const options: listener.Options = listener.Options {
 
 // Pages are analyzed ahead of the reader one at a time, and only while the app has nothing to say.
 // So a request never waits for more than one page that it doesn't need.
-pub fn handle_connection(edit connection: listener.Connection) {
+pub fn handle_connection(edit connection: listener.Connection) uses network.io, tasks, Clock, Log {
+  // A document has no way out but its own connection. The `uses` list rules out files and any port
+  // that could hold shared state, and these rule out the log and other sockets.
+  claim never uses network except [
+    listener.Connection.read_line,
+    listener.Connection.wait_for_input_or,
+    listener.Connection.send,
+  ]
+  claim never uses Log except [listener.Connection.send]
+  claim before listener.Connection.send(to, _) { to.socket == old connection.socket }
+  claim before listener.Connection.read_line(from, _) { from.socket == old connection.socket }
+
   var session = Session()
   loop {
     while session.next_owed() is some(reply) { connection.send(reply.encode()) }
