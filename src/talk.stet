@@ -16,6 +16,7 @@ const never_woken = tasks.Notify.new()
 pub const options: listener.Options = listener.Options {
   shutdown_timeout: 4s,
   read_timeout: 60s,
+  queues_new_callers: false,  // Else a new reader waits for as long as others keep the core busy.
   limits: tasks.Limits { cpu: :per_slice(30s), memory: 256 << 20 },
   files_per_connection: 0,
   memory_per_connection: 4 << 20,  // a long newsletter

@@ -82,6 +82,49 @@ fn check_oversized_message(port: net.Port) {
   if not connection.read_line(1 << 10).contains("message_too_long") { panic("it wasn't refused") }
 }
 
+// Sends a message again and again, and reads no reply, until it's canceled.
+fn pester(port: net.Port, message: Str) {
+  while not tasks.is_canceled() {
+    {
+      socket = net.connect("127.0.0.1", port)
+      var connection = listener.wrap_outgoing(socket.id(), 120s)
+      while tasks.sleep(1ms) is :woke { connection.send(message) }
+    } catch _ {}  // The server may hang up on a stranger, who then comes back.
+  }
+}
+
+fn time_to_refuse(port: net.Port, message: Str) -> Duration {
+  socket = net.connect("127.0.0.1", port)
+  var connection = listener.wrap_outgoing(socket.id(), 120s)
+  start = Clock.monotonic()
+  connection.send(message)
+  if not connection.read_line(1 << 10).contains("bad_request") { panic("it wasn't refused") }
+  Clock.monotonic() - start
+}
+
+// Readers connect just after some strangers, who keep the server busy until the readers finish.
+fn check_readers_among_strangers(port: net.Port) {
+  slow_to_refuse = `{"numbers":[` + "1,".repeat(8_000_000) + `1],"type":"end"}` + "\n"
+  deeply_nested = `{"lists":` + "[".repeat(16_000_000) + "\n"
+  too_long = page(1, " ".repeat(16 << 20))
+  large_replies = page(1, scattered()) + (`{"type":"outline","page":1}` + "\n").repeat(100)
+  messages = List.filled(4, slow_to_refuse) + [deeply_nested, too_long, large_replies]
+
+  // This is several times what the readers need, and it grows on a slow machine.
+  limit = max(5s, time_to_refuse(port, slow_to_refuse) * 40)
+  outcome = tasks.within(
+    limit,
+    () => tasks.cancel_when(
+      () => tasks.each_index(8, at => {
+        _ = tasks.sleep(10ms * at)
+        check_columns(port, 2, 10, "word")
+      }),
+      () => tasks.each_index(messages.size, at => pester(port, messages[at])),
+    ),
+  )
+  if outcome is not :whole(_) { panic("strangers held up a reader") }
+}
+
 fn main() {
   program = Env.get("PROGRAM") else panic("PROGRAM isn't set")
   port = settings.port("PORT") else panic("PORT isn't set")
@@ -102,5 +145,6 @@ fn main() {
     panic("a scan was read in the wrong order")
   }
 
+  check_readers_among_strangers(port)
   if exec.stop(server, :term, 10s) is not :exited(0) { panic("the server didn't stop cleanly") }
 }
