@@ -1,4 +1,5 @@
 import random
+import ./grading { Fault }
 import ./newsletter { Style }
 import ./page { Word }
 import ./protocol
@@ -241,31 +242,13 @@ test "so can a crowded one" (boxes: List<(u8, u8, u8, u8)>) {
   expect found.order.size + found.side.size == boxes.size
 }
 
-// Whether a made-up newsletter is read as it was written. Its headings have to be found and its
-// columns kept apart either way.
-fn is_read_in_order(seed: Int, style: Style) -> Bool {
-  written = newsletter.write(u64(seed), style)
-
-  // The words are sent in a shuffled order. `origins` has each one's position as it was written.
-  var origins = List.filled_by(written.sheet.words.size, at => at), rng = random.new(u64(seed))
-  rng.shuffle(edit origins)
-  page = Sheet { words: origins.map(at => written.sheet.words[at]) }.page()
-  found = analyze(page)
-
-  for passage in protocol.items_in(page, found.order) {
-    columns = Set.of(passage.words.map(word => written.column_of[origins[word]])).keys()
-    expect columns.size == 1
-    for word in passage.words {
-      is_subheading = written.subheading_words.has(origins[word])
-      expect (passage.label is :heading) == (newsletter.is_headline(columns[0]) or is_subheading)
-    }
-  }
-
-  found.order.map(entry => origins[entry.word]) == origins.sorted()
-}
-
-fn misread_of_200(style: Style) -> List<Int> {
-  List.filled_by(200, seed => seed).filter(seed => not is_read_in_order(seed, style))
+// The made-up newsletters that aren't read as they were written. `fault` is all that may be wrong.
+fn misread_of_200(style: Style, fault: Fault = :words_out_of_turn) -> List<Int> {
+  List.filled_by(200, seed => seed).filter(seed => {
+    faults = grading.faults_of(seed, style)
+    expect faults == [] or faults == [fault]
+    not faults.is_empty()
+  })
 }
 
 test "newsletters with ragged columns are read as they were written" {
@@ -331,5 +314,5 @@ test "each column is read whole, wherever its subheadings fall" {
   // Page 25 has a subheading beside a picture that's placed just as a headline would be. Page 147
   // ends in single rows under pictures, which pass for a footnote.
   misread: List<Int> = if has_pictures and not indents { [25, 147] } else { [] }
-  expect misread_of_200(style) == misread
+  expect misread_of_200(style, :columns_out_of_turn) == misread
 }

@@ -20,7 +20,10 @@ pub data Written {
   subheading_words: Set<Int> = Set(),
 }
 
-pub fn is_headline(column: Int) -> Bool { column % 10 == 0 }
+// A story's headline counts as a column, whose number is a multiple of 10.
+pub fn Written.is_heading(self, word: Size) -> Bool {
+  @column_of[word] % 10 == 0 or @subheading_words.has(word)
+}
 
 const left_margin = 500
 
