@@ -118,11 +118,19 @@ newsletters in src/analysis.tests no passage joins two columns, and 42 have word
 those, 38 are justified, with wide spaces that line up like a gutter. Two have a subheading that
 passes for a headline, and two end in single rows that pass for a footnote.
 
-A wider trial had 16,000 pages in the measurements of real fonts, crowded with pictures and
-subheadings, and most of them scans. Columns were joined on 4, and none had a story's words in the
-side list. On 10, a subheading at the top of a column was run into the headline above it. About 5%
-had a few words out of turn, and another 5% had columns out of turn, as where a picture tops a
-column or a single last row passes for a footnote.
+`stet test src/trial.tests` runs a harder trial, of 16,000 pages that are crowded with pictures,
+captions and subheadings. Three in four are scans in the measurements of real fonts, and half of
+those are tilted. On a rough page the gutters are tight, the columns aren't level, and each edge of
+a box is off by up to 8% of the print's size.
+
+| Pages in 4,000 with | Clean, ragged | Clean, justified | Rough, ragged | Rough, justified |
+|-|-|-|-|-|
+| Two columns joined | 0 | 4 | 0 | 24 |
+| A story's words in the side list | 0 | 0 | 26 | 21 |
+| Columns out of turn | 53 | 68 | 73 | 109 |
+| Words out of turn in a column | 0 | 238 | 97 | 384 |
+| A caption in the story | 0 | 0 | 5 | 8 |
+| A heading missed, or a false one | 0 | 2 | 847 | 855 |
 
 ## The files
 

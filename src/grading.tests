@@ -10,6 +10,7 @@ pub type Fault =
   | story_set_aside      // A story's word is in the side list.
   | columns_out_of_turn  // The reading goes back to a column or a headline that it had passed.
   | words_out_of_turn    // The columns come in turn, but the words in one of them don't.
+  | caption_in_story     // A caption's word is in the reading order.
   | wrong_heading        // A heading is labeled as body, or the other way round.
 
 pub fn faults_of(seed: Int, style: Style) -> List<Fault> {
@@ -22,15 +23,16 @@ pub fn faults_of(seed: Int, style: Style) -> List<Fault> {
   found = analysis.analyze(page)
 
   passages = protocol.items_in(page, found.order) + protocol.items_in(page, found.side)
-  story = found.order.map(entry => origins[entry.word])
+  story = found.order.map(entry => origins[entry.word]).filter(word => not written.is_caption(word))
   keeps_columns_in_turn = story.map(word => written.column_of[word]).is_sorted()
   Fault.all.filter(fault => match fault {
     :joined_columns => passages.any(passage => {
       Set.of(passage.words.map(word => written.column_of[origins[word]])).size > 1
     })
-    :story_set_aside => not found.side.is_empty()
+    :story_set_aside => found.side.any(entry => not written.is_caption(origins[entry.word]))
     :columns_out_of_turn => not keeps_columns_in_turn
     :words_out_of_turn => keeps_columns_in_turn and not story.is_sorted()
+    :caption_in_story => story.size < found.order.size
     :wrong_heading => found.order.any(entry => {
       (entry.label is :heading) != written.is_heading(origins[entry.word])
     })

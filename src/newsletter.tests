@@ -1,7 +1,7 @@
 // Makes up newsletter pages whose true reading order is known, for tests.
 import random { Rng }
 import ./page { Coordinate, Word }
-import ./typeset { Sheet, body_size, row_pitch }
+import ./typeset { Font, Sheet, body_size, row_pitch }
 
 pub data Style {
   is_justified: Bool,
@@ -11,6 +11,8 @@ pub data Style {
   is_rough: Bool = false,  // Gutters are tight, columns aren't level, and boxes are a little off.
   has_pictures: Bool = false,
   has_subheadings: Bool = false,
+  has_captions: Bool = false,  // Half of the pictures have one, in small print.
+  scan_font: Font? = none,     // The boxes hug the letters of this font.
 }
 
 // The sheet's words are in reading order, and `column_of` numbers the column that each is in.
@@ -18,12 +20,15 @@ pub data Written {
   sheet: Sheet = Sheet {},
   column_of: List<Int> = [],
   subheading_words: Set<Int> = Set(),
+  caption_words: Set<Int> = Set(),
 }
 
 // A story's headline counts as a column, whose number is a multiple of 10.
 pub fn Written.is_heading(self, word: Size) -> Bool {
   @column_of[word] % 10 == 0 or @subheading_words.has(word)
 }
+
+pub fn Written.is_caption(self, word: Size) -> Bool { @caption_words.has(word) }
 
 const left_margin = 500
 
@@ -57,6 +62,7 @@ pub fn write(seed: u64, style: Style) -> Written {
     for edit word in written.sheet.words { word = hugged(word) }
   }
 
+  if style.scan_font is some(font) { written.sheet = written.sheet.scanned(font) }
   if style.is_rough {
     for edit word in written.sheet.words { word = nudged(word, edit rng) }
   }
@@ -125,7 +131,14 @@ fn Written.column(
     }
 
     at = paragraph_end + if style.indents { 0 } else { 1 }
-    if is_carried_over or (style.has_pictures and rng.below(5) == 0) { at += 5 + rng.below(10) }
+    if is_carried_over or (style.has_pictures and rng.below(5) == 0) {
+      at += 5 + rng.below(10)
+      if style.has_captions and at < row_count and rng.below(2) == 0 {
+        @caption(edit rng, x, top + at * row_pitch)
+        at += 2
+      }
+    }
+
     if style.has_subheadings and at + 2 < row_count and rng.below(2) == 0 {
       // It takes the room of two rows, or a little less, which puts the columns out of step.
       top -= 20 * rng.below(3)
@@ -140,6 +153,12 @@ fn Written.subheading(edit self, edit rng: Rng, x: Int, bottom: Int) {
   size = 120 + 10 * rng.below(4)
   @sheet.row(x, bottom - size, "News {phrase(edit rng, 1)}", size)
   for word in first..@sheet.words.size { @subheading_words.add(word) }
+}
+
+fn Written.caption(edit self, edit rng: Rng, x: Int, y: Int) {
+  first = @sheet.words.size
+  @sheet.row(x, y, "The {fill(edit rng, 900)}", size: 70 + 5 * rng.below(3))
+  for word in first..@sheet.words.size { @caption_words.add(word) }
 }
 
 // As many words as fit in a row.
