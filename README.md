@@ -126,10 +126,10 @@ a box is off by up to 8% of the print's size.
 | Pages in 4,000 with | Clean, ragged | Clean, justified | Rough, ragged | Rough, justified |
 |-|-|-|-|-|
 | Two columns joined | 0 | 4 | 0 | 24 |
-| A story's words in the side list | 0 | 0 | 26 | 21 |
-| Columns out of turn | 53 | 68 | 73 | 109 |
-| Words out of turn in a column | 0 | 238 | 97 | 384 |
-| A caption in the story | 0 | 0 | 5 | 8 |
+| A story's words in the side list | 0 | 0 | 7 | 11 |
+| Columns out of turn | 53 | 68 | 71 | 107 |
+| Words out of turn in a column | 0 | 238 | 4 | 306 |
+| A caption in the story | 0 | 0 | 3 | 6 |
 | A heading missed, or a false one | 0 | 2 | 847 | 855 |
 
 ## The files

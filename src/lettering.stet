@@ -1,7 +1,6 @@
 // Works out the size of scanned print. Text recognition gives boxes that hug their letters, so
 // "on", "old" and "jolly" have three different heights in the same print. How far each kind of
 // letter reaches depends on the font, and so it's measured on the page itself.
-import unicode
 import ./geometry { Rect }
 import ./rows { Mark, Row }
 
@@ -61,7 +60,7 @@ fn outline_of(mark: Mark) -> Outline {
     if Int(drop_of(letter)) > Int(drop) { drop = drop_of(letter) }
   }
 
-  if mark.text.chars.all(c => unicode.is_punctuation_or_symbol(c)) { rise = :sign }
+  if mark.makeup is :punctuation { rise = :sign }
   Outline { rect: mark.rect, rise, drop }
 }
 

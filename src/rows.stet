@@ -10,8 +10,16 @@ const max_reach = 6
 // A row that's been rejoined can show that the next one was cut by mistake too.
 const rejoin_passes = 3
 
+// What a word is made of. This is worked out once, since a word may be compared with every other.
+pub type Makeup = punctuation | several_letters | other
+
+fn makeup_of(text: Str) -> Makeup {
+  if text.chars.all(c => unicode.is_punctuation_or_symbol(c)) { return :punctuation }
+  if text.chars.filter(c => unicode.is_letter(c)).size > 1 { :several_letters } else { :other }
+}
+
 // One of a page's words. `index` is its position in the page as it was sent.
-pub data Mark { index: Size, text: Str, rect: Rect }
+pub data Mark { index: Size, text: Str, rect: Rect, makeup: Makeup }
 
 // Whether the mark is in much smaller print than `other`. Punctuation is small in any print.
 pub fn Mark.is_dwarfed_by(self, other: Rect) -> Bool {
@@ -19,8 +27,7 @@ pub fn Mark.is_dwarfed_by(self, other: Rect) -> Bool {
 }
 
 fn Mark.is_punctuation_beside(self, other: Rect) -> Bool {
-  5 * @rect.height() < 3 * other.height()
-    and @text.chars.all(c => unicode.is_punctuation_or_symbol(c))
+  @makeup is :punctuation and 5 * @rect.height() < 3 * other.height()
 }
 
 // The marks go from left to right.
@@ -30,7 +37,8 @@ pub fn Row.text(self) -> Text { @marks.map(mark => mark.text).join(" ") }
 
 pub fn marks_of(page: Page) -> List<Mark> {
   List.filled_by(page.words.size, index => {
-    Mark { index, text: page.words[index].text, rect: page.words[index].rect() }
+    word = page.words[index]
+    Mark { index, text: word.text, rect: word.rect(), makeup: makeup_of(word.text) }
   })
 }
 
@@ -106,7 +114,7 @@ fn is_loose_space(before: Row, after: Row, part_rects: [Rect]) -> Bool {
 pub fn chain(marks: [Mark]) -> List<List<Mark>> {
   var runs = List<List<Mark>>(), run_ends = List<Rect>()
   for mark in (copy marks).sorted_by(each => (each.rect.left, each.rect.top)) {
-    if nearest_end(run_ends, mark) is some(at) {
+    if nearest_end(runs, run_ends, mark) is some(at) {
       runs[at].push(mark)
       run_ends[at] = end_after(run_ends[at], mark)
     } else {
@@ -118,10 +126,10 @@ pub fn chain(marks: [Mark]) -> List<List<Mark>> {
   runs
 }
 
-fn nearest_end(run_ends: [Rect], next: Mark) -> Size? {
+fn nearest_end(runs: [List<Mark>], run_ends: [Rect], next: Mark) -> Size? {
   var nearest: Size? = none
   for at, end in run_ends {
-    if not can_follow(end, next) { continue }
+    if not can_follow(runs[at], end, next) { continue }
     if nearest is some(best) and run_ends[best].right >= end.right { continue }
     nearest = at
   }
@@ -129,11 +137,13 @@ fn nearest_end(run_ends: [Rect], next: Mark) -> Size? {
   nearest
 }
 
-fn can_follow(end: Rect, next: Mark) -> Bool {
+fn can_follow(run: [Mark], end: Rect, next: Mark) -> Bool {
   if next.rect.left - end.right > max_reach * max(end.height(), next.rect.height()) { return false }
   if end.is_level_with(next.rect) {
     // A drop capital is level with several rows, and belongs to the first.
-    return not next.is_dwarfed_by(end) or next.rect.top - end.top < next.rect.height()
+    return not next.is_dwarfed_by(end)
+      or next.rect.top - end.top < next.rect.height()
+      or run[run.size - 1].makeup is :several_letters
   }
 
   // A box that hugs a comma or a quotation mark may lie just below or above short letters.

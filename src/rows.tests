@@ -42,6 +42,27 @@ test "a drop capital begins the first of the rows beside it" {
   expect rows_on(sheet) == ["O ur club", "a friendly one,", "meets on Monday"]
 }
 
+// In a font like Garamond, a scanned word of short letters is well under half as high as "help".
+test "a word with tall letters and tails isn't taken for a drop capital" {
+  sheet = Sheet {
+    words: [
+      Word { text: "help", box: [0, 0, 200, 96] },
+      Word { text: "on", box: [230, 36, 330, 68] },
+      Word { text: "Monday", box: [360, 0, 660, 96] },
+    ],
+  }
+
+  expect rows_on(sheet) == ["help on Monday"]
+}
+
+test "a drop capital may come with a quotation mark" {
+  var sheet = Sheet {}
+  sheet.row(330, 1_000, "“O", size: 340)
+  sheet.row(705, 1_000, "ur club")
+  sheet.row(700, 1_120, "meets on Monday”")
+  expect rows_on(sheet) == ["“O ur club", "meets on Monday”"]
+}
+
 // Four rows in each of two columns, with a gutter that's narrower than the widest spaces.
 fn justified_columns() -> Sheet {
   var sheet = Sheet {}

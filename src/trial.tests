@@ -73,13 +73,10 @@ test "rough, ragged pages" {
   set_time_limit(120s)
   expect tally_of_4000(is_justified: false, is_rough: true) == Tally {
     joined_columns: [],
-    story_set_aside: [
-      263, 572, 627, 692, 749, 837, 838, 905, 1009, 1062, 1235, 1359, 1872, 2272, 2374, 2715, 2813,
-      2816, 3012, 3022, 3037, 3217, 3415, 3443, 3608, 3675,
-    ],
-    columns_out_of_turn: 73,
-    words_out_of_turn: 97,
-    caption_in_story: 5,
+    story_set_aside: [572, 749, 838, 2272, 3037, 3217, 3443],
+    columns_out_of_turn: 71,
+    words_out_of_turn: 4,
+    caption_in_story: 3,
     wrong_heading: 847,
   }
 }
@@ -91,13 +88,10 @@ test "rough, justified pages" {
       106, 163, 266, 590, 714, 1073, 1239, 1297, 1409, 1711, 1728, 1779, 1907, 1939, 2004, 2290,
       2340, 2388, 2476, 2494, 2873, 3478, 3726, 3927,
     ],
-    story_set_aside: [
-      572, 749, 837, 838, 1062, 1201, 1235, 1359, 1421, 1872, 1930, 2272, 2816, 3022, 3037, 3217,
-      3415, 3417, 3443, 3608, 3840,
-    ],
-    columns_out_of_turn: 109,
-    words_out_of_turn: 384,
-    caption_in_story: 8,
+    story_set_aside: [572, 749, 838, 1201, 1421, 2272, 3037, 3217, 3417, 3443, 3840],
+    columns_out_of_turn: 107,
+    words_out_of_turn: 306,
+    caption_in_story: 6,
     wrong_heading: 855,
   }
 }
