@@ -89,9 +89,10 @@ The app sends no pictures and no fonts, so some pages could be read in two ways.
 - **Print of doubtful size stays in its story.** On a scan, a row's size is worked out from its
   letters, by how far the same kinds of letter reach elsewhere on the page. Where that leaves a
   range, the size nearest to the body's is taken. The limit: a caption or a slightly larger heading
-  whose every word has a digit, an accent, a J or a Q can be read as `body`. Only Latin letters are
-  measured, and only where each box hugs its own word. On other scans, or one with too few words to
-  compare, a row's height is taken as its size, and a story's short, narrow row under a picture can
+  can be read as `body` if its every word has a digit, an accent, a J or a Q, or if the page's boxes
+  are a little off. Only Latin letters are measured, and only where each box hugs its own word. On
+  other scans, or one with too few words to compare, a row's height is taken as its size. There, or
+  where its boxes are off by more than the page's others, a story's short row under a picture can
   still pass for a caption.
 
 ## What's proved, and what isn't
@@ -126,11 +127,11 @@ a box is off by up to 8% of the print's size.
 | Pages in 4,000 with | Clean, ragged | Clean, justified | Rough, ragged | Rough, justified |
 |-|-|-|-|-|
 | Two columns joined | 0 | 4 | 0 | 24 |
-| A story's words in the side list | 0 | 0 | 7 | 11 |
-| Columns out of turn | 53 | 68 | 71 | 107 |
+| A story's words in the side list | 0 | 0 | 1 | 2 |
+| Columns out of turn | 53 | 68 | 66 | 103 |
 | Words out of turn in a column | 0 | 238 | 4 | 306 |
-| A caption in the story | 0 | 0 | 3 | 6 |
-| A heading missed, or a false one | 0 | 2 | 847 | 855 |
+| A caption in the story | 0 | 0 | 88 | 86 |
+| A heading missed, or a false one | 0 | 2 | 848 | 858 |
 
 ## The files
 

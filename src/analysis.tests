@@ -198,6 +198,14 @@ test "a scanned row of small print under a picture is a caption" {
     == [body_of(20, garden_row), body_of(8, tea_row), "caption: The old hall"]
 }
 
+test "on a rough scan, a row that measures a little small stays in its story" {
+  var sheet = columns_with_picture().scanned()
+  for at, edit word in sheet.words { word.box[1] += [-4, 0, 4][at % 3] }
+  sheet.words.push(Word { text: "the", box: [2_500, 1_500, 2_650, 1_562] })
+  sheet.words.push(Word { text: "hall.", box: [2_680, 1_500, 2_930, 1_562] })
+  expect outline(sheet) == [body_of(20, garden_row), "body: the hall.", body_of(8, tea_row)]
+}
+
 const assorted_words = """
   a on new summer more at tent it in till old hall later version. up young quay jolly party Anne
   News June Spring soon, well, it's Café

@@ -164,9 +164,9 @@ fn exact_ones(heights: [Estimate]) -> List<Int> {
 // in its story. `error` is how far the page's words usually stray from the others in their rows.
 fn row_height(heights: [Estimate], body: Int, error: Int) -> Int {
   exact = exact_ones(heights)
-  if exact is [only] { return body.clamp(only, only + error) }
   if not exact.is_empty() {
-    return body.clamp(exact[(exact.size - 1) / 2], exact[exact.size / 2])
+    (lower_middle, upper_middle) = (exact[(exact.size - 1) / 2], exact[exact.size / 2])
+    return body.clamp(lower_middle, max(upper_middle, lower_middle + error))
   }
 
   var least = 0, most = Int.max_value()

@@ -73,11 +73,11 @@ test "rough, ragged pages" {
   set_time_limit(120s)
   expect tally_of_4000(is_justified: false, is_rough: true) == Tally {
     joined_columns: [],
-    story_set_aside: [572, 749, 838, 2272, 3037, 3217, 3443],
-    columns_out_of_turn: 71,
+    story_set_aside: [3037],
+    columns_out_of_turn: 66,
     words_out_of_turn: 4,
-    caption_in_story: 3,
-    wrong_heading: 847,
+    caption_in_story: 88,
+    wrong_heading: 848,
   }
 }
 
@@ -88,10 +88,10 @@ test "rough, justified pages" {
       106, 163, 266, 590, 714, 1073, 1239, 1297, 1409, 1711, 1728, 1779, 1907, 1939, 2004, 2290,
       2340, 2388, 2476, 2494, 2873, 3478, 3726, 3927,
     ],
-    story_set_aside: [572, 749, 838, 1201, 1421, 2272, 3037, 3217, 3417, 3443, 3840],
-    columns_out_of_turn: 107,
+    story_set_aside: [3037, 3417],
+    columns_out_of_turn: 103,
     words_out_of_turn: 306,
-    caption_in_story: 6,
-    wrong_heading: 855,
+    caption_in_story: 86,
+    wrong_heading: 858,
   }
 }
