@@ -125,6 +125,26 @@ fn check_readers_among_strangers(port: net.Port) {
   if outcome is not :whole(_) { panic("strangers held up a reader") }
 }
 
+// The stranger's margins are full of long numbers, which take over a second to compare as headers.
+// A reader who had to wait for that would finish no sooner than the stranger.
+fn check_reader_beside_slow_page(port: net.Port) {
+  socket = net.connect("127.0.0.1", port)
+  var stranger = listener.wrap_outgoing(socket.id(), 120s)
+  for number in 1..=3 {
+    text = "1.".repeat(490) + "{7 * number}"
+    words = List.filled_by(2_000, at => word(text, 300 * at, 100, height: 2))
+    stranger.send(page(number, words.join(",")))
+    if not stranger.read_line(1 << 10).contains("received") { panic("a page was refused") }
+  }
+
+  start = Clock.monotonic()
+  _ = tasks.sleep(50ms)
+  check_columns(port, 1, 10, "word")
+  reader_time = Clock.monotonic() - start
+  if not stranger.read_line(1 << 10).contains("analyzed") { panic("a page wasn't analyzed") }
+  if reader_time * 2 > Clock.monotonic() - start { panic("a stranger's page held up a reader") }
+}
+
 fn main() {
   program = Env.get("PROGRAM") else panic("PROGRAM isn't set")
   port = settings.port("PORT") else panic("PORT isn't set")
@@ -145,6 +165,7 @@ fn main() {
     panic("a scan was read in the wrong order")
   }
 
+  check_reader_beside_slow_page(port)
   check_readers_among_strangers(port)
   if exec.stop(server, :term, 10s) is not :exited(0) { panic("the server didn't stop cleanly") }
 }
