@@ -81,6 +81,19 @@ pub spec fn is_next_line(
     and from.at < to.at <= entries.size
     and shows(line, page, entries[from.at..to.at])
     and fits(line, page, before.display.line_width())
+    and moves_one_end(before, after)
+}
+
+// A line leaves the stream's other end alone. The reader's place moves only to the start of a line
+// that's now the topmost of its request.
+spec fn moves_one_end(before: Stream, after: Stream) -> Bool {
+  (after.track, after.display, after.direction) == (before.track, before.display, before.direction)
+    and not after.is_new_request
+    and match before.direction {
+      :forward => after.behind == before.behind
+        and after.place == if before.is_new_request { before.ahead } else { before.place }
+      :back => after.ahead == before.ahead and after.place == after.behind
+    }
 }
 
 pub fn Reading.go_on(edit self, document: Document) -> Action {
