@@ -1,7 +1,9 @@
 # Notes
 
 ## Open questions
-None.
+- Rules 1, 2 and 8 depend on guesses from boxes, and some crowded pages break them: see the limits
+  and the trial in README.md. Are those rates good enough? Lowering them much may need the app to
+  send pictures' boxes and print sizes too.
 
 ## Rules that must always hold
 1. Every word on my page is in the reading order or in a labeled side list, exactly once, and a

@@ -79,8 +79,9 @@ The app sends no pictures and no fonts, so some pages could be read in two ways.
 - **A doubtful gap is a gutter.** It's one if the rows around it start where it ends, or stop where
   it begins, or stop short of it while it's over 2.5 times as wide as the spaces. So a line that
   stands alone is split at such a gap, unless only a label like "Figure 2." comes before it. The
-  limit: a column of just a row or two can be joined to the one before it, if their gutter is under
-  0.6 of the print's height, or is much like the spaces beside it and few rows line up along it.
+  limit: a row or two that stand alone in their column can be joined to the column before it, if the
+  gutter is under 0.6 of the print's height, or doesn't stand out from the spaces beside it and few
+  rows line up along it.
 - **A heading with clear space beside it starts a new story,** if the columns start again under it.
   A break between paragraphs isn't clear space, and nor is a space that holds a caption. Print up to
   55% larger than the body also has to be in the first column or centered, over text that starts
@@ -97,22 +98,47 @@ The app sends no pictures and no fonts, so some pages could be read in two ways.
 
 ## What's proved, and what isn't
 
-**Proved,** for calls that don't panic:
-- Any layout that a document holds has each of its page's words exactly once, in the reading order or
-  the side list as its label says. This holds because it's **checked on every page**: an analysis
-  that lost or repeated a word would end that connection. That none does is only tested.
-- Once a page has been analyzed, neither it nor its layout changes.
-- A line has words of just one passage, and their widths and spaces fit unless it's a single word.
-- Pointing at any of a page's words by its index finds that word.
-- Each step of a stream takes up exactly where the last in that direction left off, leaves a page only
-  when all of it has been given out, and counts against the lines that were asked for.
-- After a stream's print size changes, its next line forward starts at the word that was the reader's
-  place, and the place stays there.
+The proofs run from a request, once it's been decoded, to its replies, before they're encoded. They
+hold for calls that don't panic, and a panic ends only its own connection.
 
-**Only tested:** finding the columns, and so that a passage stays within one; the order, the size
-of print and the labels, and so that a story's words stay in the reading order; the word nearest a
-point; measuring words; and all that joins streams to the network, including the text of the
-messages, analyzing the page that's asked for first, and keeping readers apart.
+**Proved:**
+- **Every word once.** A page's layout has each of its words exactly once, in the reading order or
+  the side list as its label says. This holds because it's **checked on every page**: an analysis
+  that lost or repeated a word would end that connection. That none does is only tested. The check
+  accepts every analysis that has each word once, and keeps its order and its labels.
+- **Nothing changes later.** A page that's acknowledged is held with the words that were sent, and
+  no request changes a page or a layout after that.
+- **Pointing.** `open` is accepted for any word that's been sent, or any point on a page with words,
+  whether or not later pages have come, if the stream's number is free and there's room for it. The
+  stream starts at that word, or at one whose box is nearest to the point.
+- **Print size.** `resize` of an open stream starts it again at the reader's place, or at the word
+  that the app names, in the new size. It's refused only if there's no such word. The next line
+  forward starts there, and the place stays there.
+- **Nothing skipped or repeated.** Each line takes up exactly where the last in its direction left
+  off. A stream leaves a page only when all of it has been given out, and gives no more lines than
+  were asked for. A request changes no stream but the one that it names, and none if it's refused.
+- **Lines.** A line's `words` are from one passage, and its `text` spells just those words, with at
+  most a space between each two. The text fits the screen unless it's a single word, and `overflows`
+  says just when it doesn't. Here the text is measured word by word, by `unicode.display_width`.
+
+**Checked by the compiler:** the code that runs a connection uses no files and keeps nothing that
+others could read. It writes no log of its own, and reads and writes only its own socket.
+
+**Only tested:**
+- Finding the columns, and so that a passage stays within one. Likewise the order, the size of print
+  and the labels, and so that a story's words stay in the reading order.
+- Where a space is left out between two words, and that a line's text fits when it's measured whole.
+- That the lines which were asked for do arrive, that `waiting` and `finished` are sent at the right
+  time, and that the page that's asked for is analyzed first.
+- The text of an `outline`, the limits on a document's size, the JSON, and the loop that passes
+  messages to and from the network.
+- Keeping readers apart. In src/talk.tests three apps follow generated scripts of requests and
+  blunders, in turn and all at once. Each must be sent the very bytes that it's sent when it's
+  alone, and the log must have none of their words. In test/run.stet, readers have to get through
+  while strangers flood the server with bad messages, or send a page that's slow to analyze.
+
+Readers do share the processor and the memory. So strangers can slow a reader down, or fill the
+server, which then refuses pages and connections with `server_full`.
 
 Finding columns is guesswork from boxes, and has been tried only on made-up pages. On the 7,000
 newsletters in src/analysis.tests no passage joins two columns, and 42 have words out of turn. Of
@@ -139,5 +165,7 @@ a box is off by up to 8% of the print's size.
 - src/analysis.stet turns a page into a layout, by way of tilt, rows, gutters, lettering, blocks,
   margins, asides and ordering.
 - src/layout.stet, src/document.stet, src/wrap.stet, src/pointing.stet and src/stream.stet have the
-  proved rules.
-- test/run.stet runs the built server on the largest documents, and with 100 readers at once.
+  proved rules. src/protocol.stet, src/reading.stet and src/session.stet take them to the replies.
+- src/newsletter.tests makes up pages, and src/grading.tests judges how they're read.
+- test/run.stet runs the built server on the largest documents, with 100 readers at once, and among
+  unruly strangers.
