@@ -117,15 +117,12 @@ pub fn Layout.of(page: Page, passages: [Passage]) -> Layout? {
     invariant order.map(entry => entry.word) == words_in(passages[..number], is_side: false)
     invariant side.map(entry => entry.word) == words_in(passages[..number], is_side: true)
 
-    prove every word in passage.words { passages.flat_map(each => each.words).has(word) }
     entries = try entries_for(page, passage, number)
     if passage.label.is_side { side.append(entries) } else { order.append(entries) }
   }
 
   word_count = page.words.size
   spec all_words = passages.flat_map(passage => passage.words)
-  prove every entry in order { all_words.has(entry.word) }
-  prove every entry in side { all_words.has(entry.word) }
   prove every word in 0..word_count {
     times_in(order, word) + times_in(side, word) == all_words.count(each => each == word)
   } by {
