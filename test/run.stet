@@ -145,6 +145,25 @@ fn check_reader_beside_slow_page(port: net.Port) {
   if reader_time * 2 > Clock.monotonic() - start { panic("a stranger's page held up a reader") }
 }
 
+fn read_until(edit connection: Connection, text: Str) {
+  while not connection.read_line(1 << 20).contains(text) {}
+}
+
+// An app asks for a line of page 1 and the outline of a slow page 4, in one write.
+fn check_line_before_later_page(port: net.Port) {
+  socket = net.connect("127.0.0.1", port)
+  var connection = listener.wrap_outgoing(socket.id(), 120s)
+  connection.send(page(1, columns(2, "word")) + page(2, "") + page(3, "") + page(4, scattered()))
+  read_until(edit connection, `"analyzed","page":2`)
+
+  start = Clock.monotonic()
+  connection.send("{open}\n" + `{"type":"outline","page":4}` + "\n")
+  read_until(edit connection, `"type":"line"`)
+  line_time = Clock.monotonic() - start
+  read_until(edit connection, `"type":"outline"`)
+  if line_time * 2 > Clock.monotonic() - start { panic("a line waited for a later page") }
+}
+
 fn main() {
   program = Env.get("PROGRAM") else panic("PROGRAM isn't set")
   port = settings.port("PORT") else panic("PORT isn't set")
@@ -165,6 +184,7 @@ fn main() {
     panic("a scan was read in the wrong order")
   }
 
+  check_line_before_later_page(port)
   check_reader_beside_slow_page(port)
   check_readers_among_strangers(port)
   if exec.stop(server, :term, 10s) is not :exited(0) { panic("the server didn't stop cleanly") }
