@@ -31,10 +31,16 @@ pub fn handle_connection(edit connection: listener.Connection) uses network.io, 
     listener.Connection.read_line,
     listener.Connection.wait_for_input_or,
     listener.Connection.send,
+    listener.Connection.flush,
   ]
   claim never uses Log except [listener.Connection.send]
   claim before listener.Connection.send(to, _) { to.socket == old connection.socket }
   claim before listener.Connection.read_line(from, _) { from.socket == old connection.socket }
+
+  // No reply is held back while a page is analyzed.
+  claim before Session.analyze {
+    after listener.Connection.send returned _ { listener.Connection.flush returned _ }
+  }
 
   var session = Session()
   loop {
