@@ -3,7 +3,7 @@ import json
 import net
 import tasks
 import server/listener
-import ./protocol { Request }
+import ./protocol { Reply, Request }
 import ./session { Session }
 
 const max_message_size = 16 << 20
@@ -23,7 +23,7 @@ pub const options: listener.Options = listener.Options {
 }
 
 // Pages are analyzed ahead of the reader one at a time, and only while the app has nothing to say.
-// So a request never waits for more than one page that it doesn't need.
+// So a request never waits for more than one page that neither it nor an earlier request needs.
 pub fn handle_connection(edit connection: listener.Connection) uses network.io, tasks, Clock, Log {
   // A document has no way out but its own connection. The `uses` list rules out files and any port
   // that could hold shared state, and these rule out the log and other sockets.
@@ -35,6 +35,7 @@ pub fn handle_connection(edit connection: listener.Connection) uses network.io, 
   ]
   claim never uses Log except [listener.Connection.send]
   claim before listener.Connection.send(to, _) { to.socket == old connection.socket }
+  claim before listener.Connection.flush(to) { to.socket == old connection.socket }
   claim before listener.Connection.read_line(from, _) { from.socket == old connection.socket }
 
   // No reply is held back while a page is analyzed.
@@ -44,7 +45,7 @@ pub fn handle_connection(edit connection: listener.Connection) uses network.io, 
 
   var session = Session()
   loop {
-    while session.next_owed() is some(reply) { connection.send(reply.encode()) }
+    while session.next_owed() is some(reply) { deliver(edit connection, reply) }
     if not session.document.pages.is_empty() { connection.idle_timeout = reader_idle_timeout }
     connection.mark_idle()  // A shutdown doesn't wait for a connection that is between requests.
     if session.document.next_to_analyze() is some(index) and is_quiet(edit connection) {
@@ -54,14 +55,20 @@ pub fn handle_connection(edit connection: listener.Connection) uses network.io, 
 
     line = connection.read_line(max_message_size)
     request = json.decode_strict<Request>(line) catch e {
-      connection.send(protocol.error("bad_request", "{e}").encode())
+      deliver(edit connection, protocol.error("bad_request", "{e}"))
 
       // A client that doesn't even send an object may be speaking some other protocol.
       if line.trim_start().starts_with("\{") { continue } else { return }
     }
 
-    if session.answer(request) is some(reply) { connection.send(reply.encode()) }
+    if session.answer(request) is some(reply) { deliver(edit connection, reply) }
   }
+}
+
+// `send` alone would hold the reply back if another request had come, however slow that one is.
+fn deliver(edit connection: listener.Connection, reply: Reply) {
+  connection.send(reply.encode())
+  connection.flush()
 }
 
 fn is_quiet(edit connection: listener.Connection) -> Bool {
