@@ -164,14 +164,53 @@ fn check_line_before_later_page(port: net.Port) {
   if line_time * 2 > Clock.monotonic() - start { panic("a line waited for a later page") }
 }
 
-fn main() {
+// Sends the largest document a page at a time, and returns how many pages there was room for.
+fn pages_accepted(edit connection: Connection) -> Int {
+  words = columns(200, "w".repeat(33))
+  for number in 1..=50 {
+    connection.send(page(number, words))
+    var reply = connection.read_line(1 << 10)
+    while reply.contains("analyzed") { reply = connection.read_line(1 << 10) }
+    if reply.contains("server_full") { return number - 1 }
+    if not reply.contains("received") { panic("a page was refused") }
+    if number > 2 { read_until(edit connection, "analyzed") }
+  }
+
+  50
+}
+
+// Up to `app_count` apps send documents until the server is full. Each can then read what it sent.
+fn check_full_server(port: net.Port, app_count: Int) {
+  if app_count == 0 { panic("the server never filled") }
+
+  socket = net.connect("127.0.0.1", port)
+  var connection = listener.wrap_outgoing(socket.id(), 120s)
+  page_count = pages_accepted(edit connection)
+  if page_count == 50 { check_full_server(port, app_count - 1) }
+  if page_count == 0 { return }
+
+  connection.send(open.replace(`"page":1`, `"page":` + "{page_count}") + "\n")
+  if next_line(edit connection) is none { panic("an accepted page couldn't be read") }
+}
+
+// `memory` is the server's limit.
+fn with_server<E>(port: net.Port, memory: Setting, checks: fn() fails E) {
   program = Env.get("PROGRAM") else panic("PROGRAM isn't set")
-  port = settings.port("PORT") else panic("PORT isn't set")
   command = exec.any_program(program, ["--listen", "127.0.0.1:{port}"])
-  :started(server) = exec.start(command, exec.Start { output: :pipe, error: :inherit })
-    else panic("the server didn't start")
+  limit = exec.EnvVar { name: "STET_MEMORY", value: memory }
+  :started(server) = exec.start(command, exec.Start {
+    output: :pipe,
+    error: :inherit,
+    settings: [limit],
+  }) else panic("the server didn't start")
+
   if Exec.stream(server, :output)?.next() is none { panic("the server didn't start") }
 
+  checks()
+  if exec.stop(server, :term, 10s) is not :exited(0) { panic("the server didn't stop cleanly") }
+}
+
+fn check_sizes_and_load(port: net.Port) {
   check_oversized_message(port)
   check_columns(port, 50, 200, "w".repeat(33))  // the most words, on a page and in all, and text
   check_columns(port, 2_000, 5, "word")         // the most pages
@@ -187,5 +226,10 @@ fn main() {
   check_line_before_later_page(port)
   check_reader_beside_slow_page(port)
   check_readers_among_strangers(port)
-  if exec.stop(server, :term, 10s) is not :exited(0) { panic("the server didn't stop cleanly") }
+}
+
+fn main() {
+  port = settings.port("PORT") else panic("PORT isn't set")
+  with_server(port, "512M", () => check_full_server(port, 20))
+  with_server(port, "4G", () => check_sizes_and_load(port))
 }
