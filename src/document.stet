@@ -8,9 +8,10 @@ const max_pages = 2_000
 const max_words = 500_000
 const max_text_size = 16 << 20
 
+// Of a connection's memory, `config.has_memory_for_growth` counts only what's in a Frozen.
 pub type Document {
-  pub readonly pages: List<Page> = [],
-  pub readonly layouts: List<Layout?> = [],
+  pub readonly pages: List<Frozen<Page>> = [],
+  pub readonly layouts: List<Frozen<Layout>?> = [],
   pub readonly has_ended: Bool = false,
   word_count: Int = 0,
   text_size: Int = 0,
@@ -36,7 +37,7 @@ pub fn Document.new() -> Document { Document {} }
 // Adds the next page. The app numbers it, from 1, so that a refused page can't shift the others.
 pub fn Document.add(edit self, number: Int, take page: Page) {
   claim if succeeds {
-    number == @pages.size and identical(@pages, old @pages + [page])
+    number == @pages.size and identical(@pages, old @pages + [Frozen.of(page)])
   }
 
   claim if fails { identical(self, old self) }
@@ -52,7 +53,7 @@ pub fn Document.add(edit self, number: Int, take page: Page) {
 
   @word_count = word_count
   @text_size = text_size
-  @pages.push(page)
+  @pages.push(Frozen.of(page))
   @layouts.push(none)
 }
 
@@ -89,7 +90,7 @@ pub fn Document.settle(edit self, index: Size, take layout: Layout) {
   require layout.word_count == @pages[index].words.size
   proved require layout.is_of(@pages[index])
 
-  @layouts[index] = layout
+  @layouts[index] = Frozen.of(layout)
 }
 
 pub fn Document.is_analyzed(self, index: Size) -> Bool {

@@ -14,6 +14,9 @@ import ./wrap { Display }
 
 const max_streams = 64
 
+// Pages are refused while there's still this much room to analyze those that have been accepted.
+const working_memory = 64 << 20
+
 pub type Session {
   pub readonly document: Document = Document(),
   readings: Map<Int, Reading> = Map(),    // by the id that the app gave each stream
@@ -85,7 +88,7 @@ fn Session.carry_out(edit self, take request: Request) -> Reply? {
 }
 
 fn Session.add_page(edit self, take sent: SendPage) -> Reply {
-  if not config.has_memory_for_growth() { fail Refusal.server_full }
+  if not config.has_memory_for_growth(working_memory) { fail Refusal.server_full }
   SendPage { page: number, width, height, words } = take sent
   @document.add(number, Page { width, height, words })
   :received(AboutPage { page: number })
