@@ -1,6 +1,6 @@
 import ./analysis
 import ./protocol
-import ./typeset { Sheet }
+import ./typeset { Sheet, garden_row, tea_row }
 
 fn page_with(header: Str, footer: Str = "", size: Int = 100, header_y: Int = 400) -> Page {
   var sheet = Sheet {}
@@ -27,6 +27,21 @@ test "a scanned header is known from a page that has nothing else to measure" {
   var full = copy bare
   full.paragraph(500, 1_200, "a", 8)
   expect side_list(full.scanned().page(), bare.scanned().page()) == ["header: summer news"]
+}
+
+// The header has two parts, and the second starts at `x`. The columns start at `top`.
+fn sheet_with_split_header(x: Int, gap: Int, top: Int) -> Sheet {
+  var sheet = Sheet {}
+  sheet.row(x - gap - 710, 500, "Elm Street News")
+  sheet.row(x, 500, "January 2027")
+  sheet.rows(500, top, List.filled(8, garden_row))
+  sheet.rows(2_330, top, List.filled(8, tea_row))
+  sheet
+}
+
+test "a header is known though its wide space lies over a gutter" {
+  page = sheet_with_split_header(2_330, 100, 1_000).page()
+  expect side_list(page, page) == ["header: Elm Street News", "header: January 2027"]
 }
 
 test "a header's number may count up with the pages" {
