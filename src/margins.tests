@@ -44,6 +44,20 @@ test "a header is known though its wide space lies over a gutter" {
   expect side_list(page, page) == ["header: Elm Street News", "header: January 2027"]
 }
 
+test "a repeated header is set aside, whatever lies under it on either page" {
+  (top, other_top) = (each(800, 1_000, 3_000), each(800, 1_000, 3_000))
+  (gap, is_scan) = (each(30, 60, 100, 200, 700), each(false, true))
+  for x in 2_000..2_600 by 30 {
+    pages = [top, other_top].map(y => {
+      sheet = sheet_with_split_header(x, gap, y)
+      if is_scan { sheet.scanned().page() } else { sheet.page() }
+    })
+
+    set_aside = side_list(pages[0], pages[1]).join(" ").replace("header: ", "")
+    expect set_aside.words().list().sorted() == ["2027", "Elm", "January", "News", "Street"]
+  }
+}
+
 test "a header's number may count up with the pages" {
   page = page_with("News 2027, page 9")
   expect side_list(page, page_with("News 2027, page 11"), 2) == ["header: News 2027, page 9"]
