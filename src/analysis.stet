@@ -14,7 +14,7 @@ import ./tilt
 pub fn analyze(page: Page, neighbors: [Neighbor] = []) -> Layout {
   claim result.is_of(page)
 
-  Layout.of(page, find_passages(page, Margins(neighbors)))
+  Layout.of(page, find_passages(page, Margins(page, neighbors)))
     else panic("the analysis lost or repeated a word")
 }
 

@@ -20,33 +20,62 @@ type Edge = top | bottom
 data Pattern { shape: Text, numbers: List<Int> }
 
 // A row in a margin. `depth` is the distance from the page's edge to the row's middle.
-data Sighting { edge: Edge, depth: Int, height: Int, numbers: List<Int>, offset: Int }
+data Sighting {
+  pattern: Pattern,
+  words: List<Size>,
+  edge: Edge,
+  depth: Int,
+  height: Int,
+  offset: Int,
+}
 
-// The rows in the margins of a page's neighbors, by their shapes.
-pub type Margins { sightings: Map<Text, List<Sighting>> }
+fn Sighting.of(row: Row, page: Page, offset: Int) -> Sighting? {
+  edge = try edge_at(page, row.rect)
+  Sighting {
+    pattern: pattern_of(row),
+    words: row.marks.map(mark => mark.index),
+    edge,
+    depth: depth_of(page, edge, row.rect),
+    height: row.rect.height(),
+    offset,
+  }
+}
 
-pub fn Margins.new(neighbors: [Neighbor]) -> Margins {
-  var sightings = Map<Text, List<Sighting>>()
+// Where a run of words is cut into rows depends on the text around it, so it's also given whole.
+fn sightings_on(page: Page, offset: Int) -> List<Sighting> {
+  marks = tilt.straightened(page).filter(mark => edge_at(page, mark.rect) is not none)
+  margin_rows = rows.find(marks) + rows.chain(marks).map(run => Row.of(run))
+  margin_rows.filter_map(row => Sighting.of(row, page, offset))
+}
+
+// The words in a page's margins that a neighbor repeats, at about the same height and size.
+// `counting` has them too, and those whose row is the same but for numbers that count up.
+pub type Margins { unchanged: Set<Size> = Set(), counting: Set<Size> = Set() }
+
+pub fn Margins.new(page: Page, neighbors: [Neighbor]) -> Margins {
+  var by_shape = Map<Text, List<Sighting>>()
   for neighbor in neighbors {
-    marks =
-      tilt.straightened(neighbor.page).filter(mark => edge_at(neighbor.page, mark.rect) is not none)
-    for row in rows.find(marks) {
-      edge = edge_at(neighbor.page, row.tight_rect()) else continue
-      Pattern { shape, numbers } = pattern_of(row)
-      depth = depth_of(neighbor.page, edge, row.tight_rect())
-      sighting = Sighting {
-        edge,
-        depth,
-        height: row.tight_rect().height(),
-        numbers,
-        offset: neighbor.offset,
-      }
-
-      sightings.get_or_insert(shape, []).push(sighting)
+    for seen in sightings_on(neighbor.page, neighbor.offset) {
+      by_shape.get_or_insert(seen.pattern.shape, []).push(seen)
     }
   }
 
-  Margins { sightings }
+  var found = Margins {}
+  if by_shape.is_empty() { return found }
+  for own in sightings_on(page, 0) {
+    alike = by_shape.get(own.pattern.shape) else continue
+    if alike.any(
+      seen => is_placed_alike(own, seen) and seen.pattern.numbers == own.pattern.numbers
+    ) {
+      found.unchanged.extend(own.words)
+    }
+
+    if alike.any(seen => is_placed_alike(own, seen) and counts_up(own.pattern.numbers, seen)) {
+      found.counting.extend(own.words)
+    }
+  }
+
+  found
 }
 
 // The margin that holds all of `rect`, if one does.
@@ -96,7 +125,10 @@ pub fn Margins.label_for(
   is_large = block.print is :large
     and block.rows.any(row => blocks.print_of(row.tight_rect().height(), body) is :large)
   if not is_large and is_page_number(block, page_blocks, page, edge) { return :page_number }
-  if not block.rows.all(row => @is_repeated(row, page, edge, is_large)) { return none }
+
+  // In large print, "Chapter 1" and "Chapter 2" are headings.
+  repeated = if is_large { @unchanged } else { @counting }
+  if not block.rows.all(row => row.marks.all(mark => repeated.has(mark.index))) { return none }
   match edge {
     :top => :header
     :bottom => :footer
@@ -118,22 +150,15 @@ fn is_page_number(block: Block, page_blocks: [Block], page: Page, edge: Edge) ->
     and page_blocks.all(other => depth_of(page, edge, other.rect) >= depth - 2 * row.rect.height())
 }
 
-// Whether a neighbor has the same text at about the same height and size. A number may count up
-// with the pages, except in large print, where "Chapter 1" and "Chapter 2" are headings.
-fn Margins.is_repeated(self, row: Row, page: Page, edge: Edge, is_large: Bool) -> Bool {
-  Pattern { shape, numbers } = pattern_of(row)
-  height = row.tight_rect().height()
-  depth = depth_of(page, edge, row.tight_rect())
-  (@sightings.get(shape) else return false).any(seen => {
-    seen.edge == edge
-      and (seen.depth - depth).abs() <= 2 * height
-      and 3 * (seen.height - height).abs() <= min(seen.height, height)
-      and (seen.numbers == numbers or (not is_large and counts_up(numbers, seen)))
-  })
+fn is_placed_alike(own: Sighting, seen: Sighting) -> Bool {
+  seen.edge == own.edge
+    and (seen.depth - own.depth).abs() <= 2 * own.height
+    and 3 * (seen.height - own.height).abs() <= min(seen.height, own.height)
 }
 
 fn counts_up(numbers: [Int], seen: Sighting) -> Bool {
-  seen.numbers.size == numbers.size and every at in 0..numbers.size {
-    seen.numbers[at] == numbers[at] or seen.numbers[at] == numbers[at] + seen.offset
+  others = seen.pattern.numbers
+  others.size == numbers.size and every at in 0..numbers.size {
+    others[at] == numbers[at] or others[at] == numbers[at] + seen.offset
   }
 }

@@ -42,7 +42,7 @@ pub fn marks_of(page: Page) -> List<Mark> {
   })
 }
 
-fn Row.of(marks: [Mark]) -> Row { Row { marks: copy marks, rect: box_around(marks) } }
+pub fn Row.of(marks: [Mark]) -> Row { Row { marks: copy marks, rect: box_around(marks) } }
 
 // The box around the row's words. On a scan, `rect` may have been grown to the size of the print.
 pub fn Row.tight_rect(self) -> Rect { box_around(@marks) }
