@@ -145,6 +145,33 @@ fn check_reader_beside_slow_page(port: net.Port) {
   if reader_time * 2 > Clock.monotonic() - start { panic("a stranger's page held up a reader") }
 }
 
+// How long the first page's outline takes, once the pages have been sent.
+fn time_to_analyze(port: net.Port, first: Str, second: Str) -> Duration {
+  socket = net.connect("127.0.0.1", port)
+  var connection = listener.wrap_outgoing(socket.id(), 120s)
+  connection.send(page(1, first) + page(2, second))
+  read_until(edit connection, `"received","page":2`)
+
+  start = Clock.monotonic()
+  connection.send(`{"type":"outline","page":1}` + "\n")
+  if not connection.read_line(16 << 20).contains(`"order"`) { panic("there was no outline") }
+  Clock.monotonic() - start
+}
+
+// A margin full of long numbers, which differ from another page's only at the end.
+fn long_numbers(last: Int) -> Text {
+  text = "1.".repeat(300) + "{last}"
+  List.filled_by(6_000, at => word(text, 300 * (at - 3_000), 100, height: 2)).join(",")
+}
+
+// No page costs much more than one on which every word has to be compared with every other.
+fn check_contrived_pages(port: net.Port) {
+  limit = max(3s, time_to_analyze(port, scattered(), scattered()) * 10)
+  if time_to_analyze(port, long_numbers(7), long_numbers(14)) > limit {
+    panic("long numbers took too long")
+  }
+}
+
 fn read_until(edit connection: Connection, text: Str) {
   while not connection.read_line(1 << 20).contains(text) {}
 }
@@ -223,6 +250,7 @@ fn check_sizes_and_load(port: net.Port) {
     panic("a scan was read in the wrong order")
   }
 
+  check_contrived_pages(port)
   check_line_before_later_page(port)
   check_reader_beside_slow_page(port)
   check_readers_among_strangers(port)
