@@ -164,11 +164,35 @@ fn long_numbers(last: Int) -> Text {
   List.filled_by(6_000, at => word(text, 300 * (at - 3_000), 100, height: 2)).join(",")
 }
 
+// 5,000 headings, each `step` further right than the last, inside 500 columns within columns.
+fn nested(step: Int) -> Text {
+  var words = List.filled_by(5_000, at => word("ABC", step * at, 200_000 + 40 * at, height: 10))
+  for level in 1..=500 {
+    (x, y) = (-400 * level, 400_000 + 100 * level)
+    words.push(word("ABC", x, 100_000, height: 10))
+    words.push("\{\"text\":\"ABC\",\"box\":[{x},{y},1000000,{y + 10}]}")
+  }
+
+  words.join(",")
+}
+
+fn in_line(across: Int, down: Int) -> Text {
+  List.filled_by(10_000, at => word("1", across * at, down * at, height: 10)).join(",")
+}
+
 // No page costs much more than one on which every word has to be compared with every other.
 fn check_contrived_pages(port: net.Port) {
   limit = max(3s, time_to_analyze(port, scattered(), scattered()) * 10)
-  if time_to_analyze(port, long_numbers(7), long_numbers(14)) > limit {
-    panic("long numbers took too long")
+  for (name, first, second) in [
+    ("nested columns", nested(0), ""),
+    ("nested stairs", nested(190), ""),
+    ("a heap", in_line(0, 0), in_line(0, 0)),
+    ("one row", in_line(90, 0), in_line(90, 0)),
+    ("one column", in_line(0, 90), in_line(0, 90)),
+    ("stairs", in_line(90, 90), in_line(90, 90)),
+    ("long numbers", long_numbers(7), long_numbers(14)),
+  ] {
+    if time_to_analyze(port, first, second) > limit { panic("{name} took too long") }
   }
 }
 
