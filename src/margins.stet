@@ -11,6 +11,10 @@ import ./tilt
 // How many pages to compare on each side. Left and right pages often have different headers.
 pub const reach = 2
 
+// How many sightings of one shape are kept from a page. More than that are a table, and would be
+// slow to compare.
+const max_alike = 32
+
 // Another page of the document, which is `offset` pages later than the one being analyzed.
 pub data Neighbor { page: read Page, offset: Int }
 
@@ -55,8 +59,9 @@ pub type Margins { unchanged: Set<Size> = Set(), counting: Set<Size> = Set() }
 pub fn Margins.new(page: Page, neighbors: [Neighbor]) -> Margins {
   var by_shape = Map<Text, List<Sighting>>()
   for neighbor in neighbors {
-    for seen in sightings_on(neighbor.page, neighbor.offset) {
-      by_shape.get_or_insert(seen.pattern.shape, []).push(seen)
+    outermost_first = sightings_on(neighbor.page, neighbor.offset).sorted_by(seen => seen.depth)
+    for shape, alike in outermost_first.group_by(seen => seen.pattern.shape) {
+      by_shape.get_or_insert(shape, []).extend(alike.first_items(max_alike))
     }
   }
 

@@ -6,6 +6,9 @@ import ./geometry { Rect }
 // The largest that a subheading's print usually is, beside the body's.
 const max_subheading_percent = 155
 
+// How deep columns within columns are followed. Each level may compare every two blocks.
+const max_depth = 8
+
 // What the order depends on in a block. `index` is the block's position in the list.
 data Tile { index: Size, rect: Rect, is_heading: Bool, is_one_row: Bool, row_height: Int }
 
@@ -21,11 +24,11 @@ data Section { tiles: List<Tile>, spans: List<Span>, stands_alone: Bool }
 // `captions` aren't read, but a space that holds one isn't clear.
 pub fn order(page_blocks: [Block], body: Int, captions: [Rect] = []) -> List<Size> {
   tiles = List.filled_by(page_blocks.size, index => tile_of(index, page_blocks[index]))
-  var ordered = List<Size>(), regions: List<List<Tile>> = [tiles]
-  while regions.pop() is some(region) {
-    parts = cut(region, body, captions)
+  var ordered = List<Size>(), regions: List<(List<Tile>, Int)> = [(tiles, 0)]
+  while regions.pop() is some((region, depth)) {
+    parts = if depth < max_depth { cut(region, body, captions) } else { [] }
     if parts.size > 1 {
-      regions.append(parts.reversed())
+      regions.append(parts.reversed().map(part => (part, depth + 1)))
     } else {
       ordered.append(order_tangle(region, body))
     }

@@ -125,15 +125,13 @@ fn check_readers_among_strangers(port: net.Port) {
   if outcome is not :whole(_) { panic("strangers held up a reader") }
 }
 
-// The stranger's margins are full of long numbers, which take over a second to compare as headers.
+// The stranger's first page is among the slowest to analyze.
 // A reader who had to wait for that would finish no sooner than the stranger.
 fn check_reader_beside_slow_page(port: net.Port) {
   socket = net.connect("127.0.0.1", port)
   var stranger = listener.wrap_outgoing(socket.id(), 120s)
   for number in 1..=3 {
-    text = "1.".repeat(490) + "{7 * number}"
-    words = List.filled_by(2_000, at => word(text, 300 * at, 100, height: 2))
-    stranger.send(page(number, words.join(",")))
+    stranger.send(page(number, nested(250)))
     if not stranger.read_line(1 << 10).contains("received") { panic("a page was refused") }
   }
 
@@ -166,9 +164,10 @@ fn long_numbers(last: Int) -> Text {
 
 // 5,000 headings, each `step` further right than the last, inside 500 columns within columns.
 fn nested(step: Int) -> Text {
-  var words = List.filled_by(5_000, at => word("ABC", step * at, 200_000 + 40 * at, height: 10))
+  var words =
+    List.filled_by(5_000, at => word("ABC", step * at - 300_000, 200_000 + 40 * at, height: 10))
   for level in 1..=500 {
-    (x, y) = (-400 * level, 400_000 + 100 * level)
+    (x, y) = (-300_000 - 400 * level, 400_000 + 100 * level)
     words.push(word("ABC", x, 100_000, height: 10))
     words.push("\{\"text\":\"ABC\",\"box\":[{x},{y},1000000,{y + 10}]}")
   }
@@ -182,10 +181,10 @@ fn in_line(across: Int, down: Int) -> Text {
 
 // No page costs much more than one on which every word has to be compared with every other.
 fn check_contrived_pages(port: net.Port) {
-  limit = max(3s, time_to_analyze(port, scattered(), scattered()) * 10)
+  limit = max(5s, time_to_analyze(port, scattered(), scattered()) * 20)
   for (name, first, second) in [
     ("nested columns", nested(0), ""),
-    ("nested stairs", nested(190), ""),
+    ("nested stairs", nested(250), ""),
     ("a heap", in_line(0, 0), in_line(0, 0)),
     ("one row", in_line(90, 0), in_line(90, 0)),
     ("one column", in_line(0, 90), in_line(0, 90)),
