@@ -198,6 +198,20 @@ test "a scanned row of small print under a picture is a caption" {
     == [body_of(20, garden_row), body_of(8, tea_row), "caption: The old hall"]
 }
 
+// A picture in the second column, with a caption of `row_count` rows and then `gap` before the
+// story goes on.
+fn caption_over_story(size: Int, row_count: Size, gap: Int, story_rows: Size) -> Sheet {
+  var sheet = Sheet {}
+  sheet.rows(500, 1_500, List.filled(20, garden_row))
+  sheet.rows(2_500, 2_500, List.filled(row_count, garden_row), size)
+  sheet.rows(2_500, 2_500 + row_count * size * 6 / 5 + gap, List.filled(story_rows, tea_row))
+  sheet
+}
+
+test "the story's rows right under a caption stay in the story" {
+  expect outline(caption_over_story(80, 3, 40, 2))[1] == body_of(2, tea_row)
+}
+
 test "on a rough scan, a row that measures a little small stays in its story" {
   var sheet = columns_with_picture().scanned()
   for at, edit word in sheet.words { word.box[1] += [-4, 0, 4][at % 3] }
