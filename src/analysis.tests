@@ -212,6 +212,17 @@ test "the story's rows right under a caption stay in the story" {
   expect outline(caption_over_story(80, 3, 40, 2))[1] == body_of(2, tea_row)
 }
 
+test "a caption ends where its small print does, however close and long the story under it is" {
+  (size, row_count, gap) = (each(70, 80, 85), each(1..=3), each(0, 20, 40, 60, 120))
+  story_rows = each(1, 2, 8)
+  sheet = caption_over_story(size, row_count, gap, story_rows)
+  expect outline(each(sheet, sheet.scanned())) == [
+    body_of(20, garden_row),
+    body_of(story_rows, tea_row),
+    "caption: {List.filled(row_count, garden_row).join(" ")}",
+  ]
+}
+
 test "on a rough scan, a row that measures a little small stays in its story" {
   var sheet = columns_with_picture().scanned()
   for at, edit word in sheet.words { word.box[1] += [-4, 0, 4][at % 3] }
