@@ -35,12 +35,33 @@ pub fn print_of(height: Int, body: Int) -> Print {
   if 100 * height <= 90 * body { :small } else { :ordinary }
 }
 
+// The page's body print. `is_measured` says that rows' heights are known not to depend on which
+// letters they have.
+data Body { height: Int, letter_width: Int, is_measured: Bool }
+
+fn Body.print_in(self, some_rows: [Row]) -> Print {
+  print = print_of(body_height(some_rows), @height)
+
+  // A row that wasn't measured may be short only because it happens to have no tails.
+  has_body_width = 100 * letter_width(some_rows) > 95 * @letter_width
+  if print is :small and not @is_measured and has_body_width { :ordinary } else { print }
+}
+
+// Parts any small print at the top of a stack, such as a caption, from the story under it.
+fn Body.split(self, stack: [Row]) -> List<[Row]> {
+  at = stack.find_where(row => print_of(row.rect.height(), @height) is not :small)
+    else return [stack]
+  if at > 0 and 100 * letter_width(stack[..at]) <= 90 * letter_width(stack[at..]) {
+    [stack[..at], stack[at..]]
+  } else {
+    [stack]
+  }
+}
+
 // Puts each row in one block. The rows have to be in order from the top of the page.
-// `is_measured` says that their heights are known not to depend on which letters they have.
 pub fn find(page_rows: [Row], is_measured: Bool = false) -> List<Block> {
-  body = body_height(page_rows)
-  body_letter_width = letter_width(page_rows)
-  next_of = links(page_rows.map(row => row.rect), body)
+  body = Body { height: body_height(page_rows), letter_width: letter_width(page_rows), is_measured }
+  next_of = links(page_rows.map(row => row.rect), body.height)
   var found = List<Block>(), is_used = List.filled(page_rows.size, false)
   for first in 0..page_rows.size {
     if is_used[first] { continue }
@@ -51,15 +72,10 @@ pub fn find(page_rows: [Row], is_measured: Bool = false) -> List<Block> {
       next = next_of[at]
     }
 
-    rect = geometry.bounds(stack, row => row.rect)
-    var print = print_of(body_height(stack), body)
-
-    // A row that wasn't measured may be short only because it happens to have no tails.
-    if print is :small and not is_measured and 100 * letter_width(stack) > 95 * body_letter_width {
-      print = :ordinary
+    for part in body.split(stack) {
+      rect = geometry.bounds(part, row => row.rect)
+      found.push(Block { rows: part, rect, print: body.print_in(part) })
     }
-
-    found.push(Block { rows: stack, rect, print })
   }
 
   found
