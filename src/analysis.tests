@@ -60,6 +60,19 @@ test "a caption in body print has to say that it's one" {
   expect openings(page, analyze(page)) == "a Figure"
 }
 
+// A sentence runs over to the second column, which begins with `rest`.
+fn running_over(rest: Str, row_count: Size) -> Page {
+  var sheet = Sheet {}
+  sheet.rows(500, 1_500, List.filled(8, garden_row) + ["and the plan is in the"])
+  sheet.row(2_500, 1_500, rest)
+  sheet.rows(2_500, 1_620, List.filled(row_count, tea_row))
+  sheet.page()
+}
+
+test "a sentence that ends at the top of a column isn't a caption" {
+  expect analyze(running_over("figure 2. Work starts soon and", 3)).side.is_empty()
+}
+
 test "small print isn't a caption without a picture, or if it goes on" {
   var sheet = Sheet {}
   sheet.paragraph(500, 1_000, "a", 20)
