@@ -73,6 +73,11 @@ test "a sentence that ends at the top of a column isn't a caption" {
   expect analyze(running_over("figure 2. Work starts soon and", 3)).side.is_empty()
 }
 
+test "a sentence that runs over stays in its story, whatever it mentions" {
+  mention = each("fig. 3:", "table 1.", "map 4.", "photo 2.", "photo:", "picture:", "above:")
+  expect analyze(running_over("{mention} work starts soon and", each(0..5))).side.is_empty()
+}
+
 test "small print isn't a caption without a picture, or if it goes on" {
   var sheet = Sheet {}
   sheet.paragraph(500, 1_000, "a", 20)
