@@ -36,9 +36,12 @@ expect is_in_capitals("WHAT'S ON IN 2027") and not is_in_capitals("BBC News")
 const numbered_captions: List<Text> = ["figure", "fig.", "table", "photo", "map"]
 const plain_captions: List<Text> = ["photo:", "picture:", "pictured:", "caption:", "above:"]
 
-// Whether the words begin as "Figure 2." or "Photo:" does. "Figure 2 shows" begins a sentence.
+// Whether the words begin as "Figure 2." or "Photo:" does. "Figure 2 shows" begins a sentence, and
+// "figure 2." ends one.
 pub fn begins_caption(words: [Str]) -> Bool {
-  cue = (words.first() else return false).lower_ascii()
+  first = words.first() else return false
+  cue = first.lower_ascii()
+  if cue == first { return false }
   if plain_captions.has(cue) { return true }
 
   number = words.get(1) else return false
