@@ -96,3 +96,19 @@ test "a page number is known by its form" {
   expect side_list(page_with("", number), page_with("")) == ["page_number: {number}"]
   expect side_list(page_with("", "2027"), page_with("")) == []
 }
+
+// Three teams and their scores, `pitch` apart.
+fn page_with_scores(top: Int, pitch: Int, scores: [Str]) -> Page {
+  var sheet = Sheet {}
+  sheet.paragraph(500, 2_000, "a", 20)
+  for at, team in ["Red team", "Blue team", "Green team"] {
+    sheet.row(500, top + at * pitch, team)
+    sheet.row(2_000, top + at * pitch, scores[at])
+  }
+
+  sheet.page()
+}
+
+test "a table's last number isn't the page's" {
+  expect side_list(page_with_scores(6_700, 200, ["45", "38", "12"]), page_with("")) == []
+}
