@@ -112,3 +112,14 @@ fn page_with_scores(top: Int, pitch: Int, scores: [Str]) -> Page {
 test "a table's last number isn't the page's" {
   expect side_list(page_with_scores(6_700, 200, ["45", "38", "12"]), page_with("")) == []
 }
+
+test "a table keeps its numbers at either edge, and a page number beyond it is still known" {
+  (pitch, is_at_top) = (each(120, 180, 240, 300), each(false, true))
+  scores = each(["45", "38", "12"], ["p. 2", "p. 3", "p. 4"], ["3/1", "9/1", "2/2"])
+  page = page_with_scores(if is_at_top { 800 } else { 7_100 - 2 * pitch }, pitch, scores)
+  expect side_list(page, page_with("")) == []
+
+  var numbered = Sheet { words: page.words }
+  numbered.row(2_000, if is_at_top { 400 } else { 7_500 }, "7")
+  expect side_list(numbered.page(), page_with("")) == ["page_number: 7"]
+}
