@@ -14,22 +14,22 @@ import ./tilt
 pub fn analyze(page: Page, neighbors: [Neighbor] = []) -> Layout {
   claim result.is_of(page)
 
-  Layout.of(page, find_passages(page, Margins(page, neighbors)))
-    else panic("the analysis lost or repeated a word")
+  Layout.of(page, find_passages(page, neighbors)) else panic("the analysis lost or repeated a word")
 }
 
-fn find_passages(page: Page, repeats: Margins) -> List<Passage> {
+fn find_passages(page: Page, neighbors: [Neighbor]) -> List<Passage> {
   found_rows = rows.find(tilt.straightened(page))
   measured_rows = lettering.at_full_height(found_rows)
   is_measured = measured_rows is not none
   page_rows = measured_rows else found_rows
   body = blocks.body_height(page_rows)
   page_blocks = blocks.find(page_rows, is_measured)
+  page_margins = Margins(page, page_rows, neighbors)
 
   // Side items are taken out before the rest is ordered, since one may lie across a gutter.
   var flow = List<Block>(), captions = List<Rect>(), passages = List<Passage>()
   for block in page_blocks {
-    if repeats.label_for(block, page_blocks, page, body) is some(label) {
+    if page_margins.label_for(block, page_blocks, page, body) is some(label) {
       passages.append(passages_of(block, label))
     } else if asides.is_caption(block, page_blocks, page, body) {
       passages.append(passages_of(block, :caption))

@@ -52,11 +52,14 @@ fn sightings_on(page: Page, offset: Int) -> List<Sighting> {
   margin_rows.filter_map(row => Sighting.of(row, page, offset))
 }
 
-// The words in a page's margins that a neighbor repeats, at about the same height and size.
-// `counting` has them too, and those whose row is the same but for numbers that count up.
-pub type Margins { unchanged: Set<Size> = Set(), counting: Set<Size> = Set() }
+// A word is repeated if a neighbor has the same row, at about the same height and size.
+pub type Margins {
+  numbers: List<Rect>,           // the page's rows that have the form of a page number
+  unchanged: Set<Size> = Set(),  // the words that are repeated exactly
+  counting: Set<Size> = Set(),   // those too, and any whose row's numbers count up with the pages
+}
 
-pub fn Margins.new(page: Page, neighbors: [Neighbor]) -> Margins {
+pub fn Margins.new(page: Page, page_rows: [Row], neighbors: [Neighbor]) -> Margins {
   var by_shape = Map<Text, List<Sighting>>()
   for neighbor in neighbors {
     outermost_first = sightings_on(neighbor.page, neighbor.offset).sorted_by(seen => seen.depth)
@@ -65,7 +68,7 @@ pub fn Margins.new(page: Page, neighbors: [Neighbor]) -> Margins {
     }
   }
 
-  var found = Margins {}
+  var found = Margins { numbers: page_rows.filter(could_number_page).map(row => row.rect) }
   if by_shape.is_empty() { return found }
   for own in sightings_on(page, 0) {
     alike = by_shape.get(own.pattern.shape) else continue
@@ -129,7 +132,7 @@ pub fn Margins.label_for(
   // A margin's rows are judged by their boxes as they were sent, as its neighbors' are.
   is_large = block.print is :large
     and block.rows.any(row => blocks.print_of(row.tight_rect().height(), body) is :large)
-  if not is_large and is_page_number(block, page_blocks, page, edge) { return :page_number }
+  if not is_large and @is_page_number(block, page_blocks, page, edge) { return :page_number }
 
   // In large print, "Chapter 1" and "Chapter 2" are headings.
   repeated = if is_large { @unchanged } else { @counting }
@@ -144,15 +147,33 @@ const page_number_shapes: List<Text> = [
   "#", "-#-", "–#–", "p.#", "page#", "page#of#", "#of#", "#/#",
 ]
 
-// A page number needn't be repeated, but nothing is nearer to the edge. A year isn't one.
-fn is_page_number(block: Block, page_blocks: [Block], page: Page, edge: Edge) -> Bool {
+// A page number needn't be repeated, but nothing is nearer to the edge. One with another number
+// just above or below it is part of a table.
+fn Margins.is_page_number(
+  self,
+  block: Block,
+  page_blocks: [Block],
+  page: Page,
+  edge: Edge,
+) -> Bool {
   [row] = block.rows else return false
-  pattern = pattern_of(row)
   depth = depth_of(page, edge, row.rect)
+  could_number_page(row)
+    and page_blocks.all(other => depth_of(page, edge, other.rect) >= depth - 2 * row.rect.height())
+    and not @numbers.any(other => are_stacked(row.rect, other))
+}
+
+// Whether the row has the form of a page number. A year doesn't.
+fn could_number_page(row: Row) -> Bool {
+  pattern = pattern_of(row)
   page_number_shapes.has(pattern.shape)
     and not pattern.numbers.is_empty()
     and pattern.numbers.all(number => number < 1_000)
-    and page_blocks.all(other => depth_of(page, edge, other.rect) >= depth - 2 * row.rect.height())
+}
+
+fn are_stacked(rect: Rect, other: Rect) -> Bool {
+  (rect.is_under(other) or other.is_under(rect))
+    and rect.distance_up_or_down(other) <= 2 * rect.height()
 }
 
 fn is_placed_alike(own: Sighting, seen: Sighting) -> Bool {
