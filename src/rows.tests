@@ -164,6 +164,29 @@ test "a typewriter's spaces aren't a gutter, even when they line up" {
   expect rows_on(sheet) == List.filled(5, "one two six")
 }
 
+const typed_rows: List<Text> = [
+  "the old hall was open",
+  "for tea till six today",
+  "and all were at home",
+  "but the band did play",
+  "one air with the drum",
+]
+
+fn typed(lefts: [Int], space: Int) -> Sheet {
+  var sheet = Sheet {}
+  for x in lefts {
+    for at, text in typed_rows {
+      sheet.row(x, 1_000 + 120 * at, text, space: space, letter_width: 60)
+    }
+  }
+
+  sheet
+}
+
+test "nor are they on a scan, where most boxes are no higher than a space is wide" {
+  expect rows_on(typed([500], 60).scanned(typeset.real_fonts[2])) == typed_rows
+}
+
 test "a bullet stays with its item" {
   var sheet = Sheet {}
   for at, item in ["a hat", "a spade", "some seeds", "a flask of tea"] {
