@@ -187,6 +187,14 @@ test "nor are they on a scan, where most boxes are no higher than a space is wid
   expect rows_on(typed([500], 60).scanned(typeset.real_fonts[2])) == typed_rows
 }
 
+test "typing has the same rows whether or not it's scanned" {
+  lefts: List<Int> = each([500], [500, 2_000])
+  sheet = typed(lefts, each(60..=70))
+  expected = lefts.flat_map(_ => typed_rows).sorted()
+  expect rows_on(sheet).sorted() == expected
+  expect rows_on(sheet.scanned(each(typeset.real_fonts))).sorted() == expected
+}
+
 test "a bullet stays with its item" {
   var sheet = Sheet {}
   for at, item in ["a hat", "a spade", "some seeds", "a flask of tea"] {
