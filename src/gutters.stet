@@ -38,11 +38,16 @@ pub type Gutters {
 // `runs` are the page's words, chained from left to right without regard to columns.
 pub fn Gutters.new(runs: [List<Mark>]) -> Gutters {
   witnesses = runs.flat_map(run => witnesses_in(run)).sorted_by(word => word.rect.middle())
-  print_height = geometry.quantile(witnesses.map(word => word.rect.height()), 50) else 1
+  heights = witnesses.map(word => word.rect.height())
+  print_height = geometry.quantile(heights, 50) else 1
+
+  // On a scan, only words with both tall letters and tails are as high as their print.
+  taller = heights.filter(height => 5 * print_height <= 5 * height < 7 * print_height)
+  full_height = geometry.quantile(taller, 90) else 1
 
   // A typewriter's spaces are twice as wide as a book's.
   space = geometry.quantile(runs.flat_map(run => gaps_in(run)), 25) else 0
-  min_width = (space * 3 / 2).clamp(print_height * 3 / 5, print_height * 5 / 4)
+  min_width = (space * 3 / 2).clamp(print_height * 3 / 5, full_height * 5 / 4)
   Gutters { witnesses, print_height, space, min_width: max(min_width, 1) }
 }
 
