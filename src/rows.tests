@@ -205,6 +205,23 @@ test "a bullet stays with its item" {
   expect rows_on(sheet) == ["• a hat", "• a spade", "2. some seeds", "3. a flask of tea"]
 }
 
+const items: List<Text> = ["a hat", "your own spade", "some seeds", "the flask of tea"]
+
+// A list under a paragraph, whose items start `indent` after their markers.
+fn Sheet.list(edit self, x: Int, markers: [Str], indent: Int) {
+  @rows(x, 1_000, List.filled(3, typeset.garden_row))
+  for at, item in items {
+    @row(x, 1_400 + 120 * at, markers[at], letter_width: 35)
+    @row(x + indent, 1_400 + 120 * at, item)
+  }
+}
+
+test "a scanned bullet stays with an item that's indented by a quarter of an inch" {
+  var sheet = Sheet {}
+  sheet.list(500, ["•", "•", "•", "•"], 180)
+  expect rows_on(sheet.scanned(typeset.real_fonts[0]))[3..] == items.map(item => "• {item}")
+}
+
 test "a number at the end of a loose row isn't a bullet for the next column" {
   var sheet = Sheet {}
   for at in 0..5 {
