@@ -222,6 +222,20 @@ test "a scanned bullet stays with an item that's indented by a quarter of an inc
   expect rows_on(sheet.scanned(typeset.real_fonts[0]))[3..] == items.map(item => "• {item}")
 }
 
+test "any marker stays with its item, in any column, at an indent of up to half an inch" {
+  kind = each("• • • •", "➢ ✓ o \u{f0a7}", "8. 9. 10. 11.", "i. ii. iii. iv.", "A. B. C) (D)")
+  (markers, indent, column_count) = (kind.words().list(), each(180, 250, 360), each(1, 2))
+  var sheet = Sheet {}, expected = List<Text>()
+  for column in 0..column_count {
+    sheet.list(500 + 1_850 * column, markers, indent)
+    expected.grow_by(3, typeset.garden_row)
+    for at, item in items { expected.push("{markers[at]} {item}") }
+  }
+
+  expect rows_on(sheet).sorted() == expected.sorted()
+  expect rows_on(sheet.scanned(each(typeset.real_fonts))).sorted() == expected.sorted()
+}
+
 test "a number at the end of a loose row isn't a bullet for the next column" {
   var sheet = Sheet {}
   for at in 0..5 {
