@@ -4,7 +4,6 @@
 // there are no rows to start again, and it shows only as the end of the column before it.
 import ./geometry { Rect }
 import ./rows { Mark }
-import ./wording
 
 // How far above and below a gap to look, in heights of the page's print and in words.
 const lookout_height = 10
@@ -31,6 +30,7 @@ data Witness { rect: Rect, votes: Int, may_be_indented: Bool, may_end_row: Bool 
 pub type Gutters {
   witnesses: List<Witness>,  // every word, from the top of the page down
   print_height: Int,
+  full_height: Int,
   space: Int,  // the usual one between words
   min_width: Int,
 }
@@ -48,7 +48,7 @@ pub fn Gutters.new(runs: [List<Mark>]) -> Gutters {
   // A typewriter's spaces are twice as wide as a book's.
   space = geometry.quantile(runs.flat_map(run => gaps_in(run)), 25) else 0
   min_width = (space * 3 / 2).clamp(print_height * 3 / 5, full_height * 5 / 4)
-  Gutters { witnesses, print_height, space, min_width: max(min_width, 1) }
+  Gutters { witnesses, print_height, full_height, space, min_width: max(min_width, 1) }
 }
 
 fn witnesses_in(run: [Mark]) -> List<Witness> {
@@ -62,7 +62,7 @@ fn witnesses_in(run: [Mark]) -> List<Witness> {
       rect: run[at].rect,
       votes: if follows_even_space { 1 } else { 2 },
       may_be_indented,
-      may_end_row: not precedes_even_space and not wording.is_list_marker(run[at].text),
+      may_end_row: not precedes_even_space and not run[at].may_mark_item,
     }
   })
 }
@@ -79,9 +79,7 @@ pub fn Gutters.split(self, run: [Mark]) -> List<[Mark]> {
     (before, after) = (run[at].rect, run[at + 1].rect)
 
     // The bullets of a list line up like a column, but each belongs with the text beside it.
-    is_bullet = at == start
-      and wording.is_list_marker(run[at].text)
-      and width_between(before, after) is not :vast
+    is_bullet = at == start and run[at].may_mark_item and @is_item_indent(before, after)
     starts_column = not is_bullet and @starts_column(before, after, spacing_at(gaps, at))
     if starts_column or @ends_column(before, after, gaps_beside(gaps, at), run[start].rect.left) {
       parts.push(run[start..at + 1])
@@ -91,6 +89,11 @@ pub fn Gutters.split(self, run: [Mark]) -> List<[Mark]> {
 
   parts.push(run[start..])
   parts
+}
+
+// A word processor indents a list's items by up to half an inch.
+fn Gutters.is_item_indent(self, marker: Rect, item: Rect) -> Bool {
+  2 * (item.left - marker.right) <= 9 * @full_height or width_between(marker, item) is not :vast
 }
 
 // How a gap compares with those before and after it in its run. The spaces in a row are all about

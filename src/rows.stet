@@ -3,9 +3,12 @@ import unicode
 import ./geometry { Rect }
 import ./gutters { Gutters }
 import ./page { Page }
+import ./wording
 
-// A word further than this many times its height from a row never continues it.
+// A word further than this many times its height from a row never continues it. A list's item may
+// be further from its marker.
 const max_reach = 6
+const max_item_reach = 9
 
 // A row that's been rejoined can show that the next one was cut by mistake too.
 const rejoin_passes = 3
@@ -19,7 +22,7 @@ fn makeup_of(text: Str) -> Makeup {
 }
 
 // One of a page's words. `index` is its position in the page as it was sent.
-pub data Mark { index: Size, text: Str, rect: Rect, makeup: Makeup }
+pub data Mark { index: Size, text: Str, rect: Rect, makeup: Makeup, may_mark_item: Bool }
 
 // Whether the mark is in much smaller print than `other`. Punctuation is small in any print.
 pub fn Mark.is_dwarfed_by(self, other: Rect) -> Bool {
@@ -38,7 +41,13 @@ pub fn Row.text(self) -> Text { @marks.map(mark => mark.text).join(" ") }
 pub fn marks_of(page: Page) -> List<Mark> {
   List.filled_by(page.words.size, index => {
     word = page.words[index]
-    Mark { index, text: word.text, rect: word.rect(), makeup: makeup_of(word.text) }
+    Mark {
+      index,
+      text: word.text,
+      rect: word.rect(),
+      makeup: makeup_of(word.text),
+      may_mark_item: wording.may_be_list_marker(word.text),
+    }
   })
 }
 
@@ -138,7 +147,9 @@ fn nearest_end(runs: [List<Mark>], run_ends: [Rect], next: Mark) -> Size? {
 }
 
 fn can_follow(run: [Mark], end: Rect, next: Mark) -> Bool {
-  if next.rect.left - end.right > max_reach * max(end.height(), next.rect.height()) { return false }
+  (gap, height) = (next.rect.left - end.right, max(end.height(), next.rect.height()))
+  if gap > max_item_reach * height { return false }
+  if gap > max_reach * height and not run[run.size - 1].may_mark_item { return false }
   if end.is_level_with(next.rect) {
     // A drop capital is level with several rows, and belongs to the first.
     return not next.is_dwarfed_by(end)

@@ -1,16 +1,27 @@
 // What the text of a word suggests about its part in the layout.
 import unicode
 
-const bullets: List<Text> = ["•", "◦", "‣", "▪", "■", "●", "○", "·", "*", "-", "–", "\u{f0b7}"]
+const bullets = "•◦‣▪■□●○·*-–➢➤►✓✔❖♦◆"
+const roman_numerals: List<Text> = ["ii", "iii", "iv", "vi", "vii", "viii", "ix", "xi", "xii"]
 
-// A bullet, or a label such as "3.", "b)" or "(12)".
+// A bullet, or a label such as "3.", "b)" or "(12)". Symbol fonts have their bullets at U+F000.
 pub fn is_list_marker(word: Str) -> Bool {
-  if bullets.any(bullet => bullet == word) { return true }
+  if word.char_list() is [sign] {
+    return bullets.contains(word) or sign is '\u{f000}'..='\u{f0ff}'
+  }
 
   unopened = word.trim_prefix("(")
   label = unopened.strip_suffix(".") else unopened.strip_suffix(")") else return false
   is_number = 1 <= label.size <= 2 and label.bytes.all(byte => byte.is_digit())
-  is_number or (label.size == 1 and label[0] is 'a'..='z')
+  is_letter = label.size == 1 and label[0].is_letter() and not is_initial(word)
+  is_number or is_letter or roman_numerals.has(label.lower_ascii())
+}
+
+fn is_initial(word: Str) -> Bool { word.bytes is ['A'..='Z', '.'] }
+
+// "A." and "o" mark items too, but they're just as often part of a sentence.
+pub fn may_be_list_marker(word: Str) -> Bool {
+  is_list_marker(word) or is_initial(word) or word == "o"
 }
 
 expect ["•", "3.", "b)", "(12)"].all(word => is_list_marker(word))
