@@ -236,6 +236,19 @@ test "any marker stays with its item, in any column, at an indent of up to half 
   expect rows_on(sheet.scanned(each(typeset.real_fonts))).sorted() == expected.sorted()
 }
 
+test "so does a bullet that its box hugs, however far out of step the column before it is" {
+  var sheet = Sheet {}
+  sheet.rows(500, 1_000 + 10 * each(0..12), List.filled(9, typeset.garden_row))
+  sheet.list(2_330, ["•", "•", "•", "•"], each(180, 360))
+  sheet = sheet.scanned(each(typeset.real_fonts))
+  for edit word in sheet.words {
+    [left, _, right, baseline] = word.box
+    if word.text == "•" { word.box = [left, baseline - 45, right, baseline - 20] }
+  }
+
+  expect rows_on(sheet).filter(row => row != typeset.garden_row) == items.map(item => "• {item}")
+}
+
 test "a number at the end of a loose row isn't a bullet for the next column" {
   var sheet = Sheet {}
   for at in 0..5 {
