@@ -161,8 +161,10 @@ fn can_follow(run: [Mark], end: Rect, next: Mark) -> Bool {
   (next.rect.middle() - end.middle()).abs() < end.height() and next.is_punctuation_beside(end)
 }
 
-// Punctuation doesn't show where its row lies, so the run keeps the height that it had.
+// Punctuation doesn't show where its row lies, so the run keeps the height that it had. A bullet
+// that stands apart does, and it may be in another column.
 fn end_after(end: Rect, next: Mark) -> Rect {
-  if not next.is_punctuation_beside(end) { return next.rect }
+  is_bullet = next.may_mark_item and next.rect.left - end.right > end.height()
+  if is_bullet or not next.is_punctuation_beside(end) { return next.rect }
   Rect { ..end, right: max(end.right, next.rect.right) }
 }
