@@ -108,6 +108,27 @@ fn outline(sheet: Sheet) -> List<Text> {
   describe(page, found.order) + describe(page, found.side)
 }
 
+fn Sheet.tilted(self, degrees: F64) -> Sheet {
+  Sheet { words: @words.map(word => newsletter.turned(word, degrees)) }
+}
+
+test "a hyphenated word is put back together on a tilted page" {
+  var sheet = Sheet {}
+  sheet.rows(
+    500,
+    1_500,
+    List.filled(3, garden_row) + ["and it is open to the whole commu-", "nity"],
+  )
+  expect outline(sheet.tilted(3.0))[0].ends_with(" commu-nity")
+}
+
+test "a capital letter before a scanned dash isn't a drop capital" {
+  var sheet = Sheet {}
+  sheet.row(500, 1_500, "plan B – the hall")
+  sheet.words[2].box = [810, 1_550, 860, 1_556]
+  expect outline(sheet) == ["body: plan B – the hall"]
+}
+
 // How a paragraph of equal rows is described.
 fn body_of(row_count: Size, row: Str) -> Text { "body: {List.filled(row_count, row).join(" ")}" }
 

@@ -83,7 +83,7 @@ fn nudged(word: Word, edit rng: Rng) -> Word {
 }
 
 // The box around a word that's been turned about the page's center.
-fn turned(word: Word, degrees: F64) -> Word {
+pub fn turned(word: Word, degrees: F64) -> Word {
   [left, top, right, bottom] = word.box
   (sin, cos) = (degrees.to_radians().sin(), degrees.to_radians().cos())
   var xs = List<Int>(), ys = List<Int>()
