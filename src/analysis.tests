@@ -129,6 +129,24 @@ test "a capital letter before a scanned dash isn't a drop capital" {
   expect outline(sheet) == ["body: plan B – the hall"]
 }
 
+test "words are joined just as they were written, on any page" {
+  (upper, lower, expected) = each(
+    ("commu-", "nity", "commu-nity"),
+    ("pre- and", "post-show", "pre- and post-show"),
+    ("now -", "do come", "now - do come"),
+    ("now --", "do come", "now -- do come"),
+    ("plan Q", "or none", "plan Q or none"),
+    ("Q or J", "are in", "Q or J are in"),
+  )
+  capital = each("T", "“T")
+  var sheet = Sheet {}
+  sheet.row(500, 1_500, capital, size: 340, letter_width: 200 / capital.char_count())
+  sheet.rows(720, 1_500, ["he {garden_row}", garden_row, garden_row])
+  sheet.rows(500, 1_860, [garden_row, "{garden_row} {upper}", lower])
+  expect outline(each(sheet, sheet.scanned()).tilted(each(-3.0, 0.0, 1.5, 3.0)))
+    == ["body: {capital}he {List.filled(5, garden_row).join(" ")} {expected}"]
+}
+
 // How a paragraph of equal rows is described.
 fn body_of(row_count: Size, row: Str) -> Text { "body: {List.filled(row_count, row).join(" ")}" }
 
