@@ -49,5 +49,9 @@ fn find_passages(page: Page, neighbors: [Neighbor]) -> List<Passage> {
 }
 
 fn passages_of(block: Block, label: Label) -> List<Passage> {
-  block.paragraphs().map(marks => Passage { label, words: marks.map(mark => mark.index) })
+  block.paragraphs().map(paragraph => Passage {
+    label,
+    words: paragraph.flat_map(row => row.marks.map(mark => mark.index)),
+    unspaced: rows.unspaced_words(paragraph),
+  })
 }

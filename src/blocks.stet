@@ -133,12 +133,12 @@ fn can_continue(upper: Rect, lower: Rect, body: Int, max_pitch: Int) -> Bool {
   print_of(shorter, body) is :large and 3 * taller <= 4 * shorter and 2 * pitch <= 3 * taller
 }
 
-// The block's words, paragraph by paragraph.
-pub fn Block.paragraphs(self) -> List<List<Mark>> {
-  var found = List<List<Mark>>()
+// The block's rows, paragraph by paragraph.
+pub fn Block.paragraphs(self) -> List<List<Row>> {
+  var found = List<List<Row>>()
   for at, row in @rows {
     if at == 0 or @starts_paragraph(@rows[at - 1], row) { found.push([]) }
-    found[found.size - 1].extend(row.marks)
+    found[found.size - 1].push(row)
   }
 
   found

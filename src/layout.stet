@@ -1,7 +1,7 @@
 // A page once it's been analyzed. However the analysis guesses, a Layout has each word just once.
 import json { Json }
 import unicode
-import ./page { Page, Word }
+import ./page { Page }
 
 pub table Label | is_side: Bool {
   body          | false
@@ -16,7 +16,8 @@ pub table Label | is_side: Bool {
 pub Label is Json
 
 // A paragraph, a heading or a side item: words that are read straight through, in one column.
-pub data Passage { label: Label, words: List<Size> }
+// Those that are `unspaced` are the rest of the word before them.
+pub data Passage { label: Label, words: List<Size>, unspaced: Set<Size> = Set() }
 
 // One word in its place. Words of the same passage have the same `passage`, and no others do.
 // `width` is in characters, of which a wide one such as 本 counts as two. `space` is how many
@@ -153,32 +154,12 @@ fn entries_for(page: Page, passage: Passage, number: Size) -> List<Entry>? {
   var entries = List<Entry>()
   for word in passage.words {
     sent = try page.words.get(word)
-    is_joined = entries.last() is some(last) and are_one_word(page.words[last.word], sent)
     width = unicode.display_width(sent.text)
-    space: Space = if is_joined { 0 } else { 1 }
+    space: Space = if passage.unspaced.has(word) { 0 } else { 1 }
     entries.push(Entry { word, passage: number, label: passage.label, width, space })
   }
 
   entries
-}
-
-// Whether two boxes in a row of text hold the parts of one word: it was hyphenated at the end of a
-// row, or begins with a drop capital. The hyphen is kept, since "well-known" needs it.
-fn are_one_word(first: Word, second: Word) -> Bool {
-  if second.rect().top >= first.rect().middle() and second.rect().left < first.rect().right {
-    return first.text.char_count() > 1
-      and ["-", "‐", "\u{ad}"].any(hyphen => first.text.ends_with(hyphen))
-  }
-
-  // This selector would turn a letter such as Ⓜ into an emoji, which is wider than was measured.
-  if second.text.starts_with("\u{fe0f}") { return false }
-
-  // "A" and "I" may well be words by themselves.
-  first.text.char_list() is [letter]
-    and unicode.is_upper(letter)
-    and letter != 'A'
-    and letter != 'I'
-    and 10 * first.rect().height() > 21 * second.rect().height()
 }
 
 // How often each word occurs, or none if an entry names a word that isn't on the page.

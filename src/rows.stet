@@ -63,6 +63,28 @@ fn box_around(marks: [Mark]) -> Rect {
   Rect { ..rest, left: marks[0].rect.left }
 }
 
+// The marks that are the rest of a word, which was hyphenated at the end of a row or begins with a
+// drop capital. The hyphen is kept, since "well-known" needs it.
+pub fn unspaced_words(paragraph: [Row]) -> Set<Size> {
+  var found = Set<Size>(), follows_hyphen = false
+  for row in paragraph {
+    if follows_hyphen { found.add(row.marks[0].index) }
+    if row.marks is [first, second, ..] and completes_drop_capital(first, second) {
+      found.add(second.index)
+    }
+
+    follows_hyphen = wording.is_hyphenated(row.marks[row.marks.size - 1].text)
+  }
+
+  found
+}
+
+fn completes_drop_capital(first: Mark, second: Mark) -> Bool {
+  // This selector would turn a letter such as Ⓜ into an emoji, which is wider than was measured.
+  if second.text.starts_with("\u{fe0f}") { return false }
+  second.is_dwarfed_by(first.rect) and wording.is_first_letter(first.text)
+}
+
 // Puts each mark in one row, which stops at a gutter. The rows go from the top of the page down.
 pub fn find(marks: [Mark]) -> List<Row> {
   runs = chain(marks)

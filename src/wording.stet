@@ -37,6 +37,20 @@ pub fn ends_sentence(word: Str) -> Bool {
 expect ["end.", "“Really?”", "(so.)"].all(word => ends_sentence(word))
 expect not ["and", "so,", ")"].any(word => ends_sentence(word))
 
+const hyphens: [Char; 3] = ['-', '‐', '\u{ad}']
+
+// A hyphen by itself, or two together, are a dash.
+pub fn is_hyphenated(word: Str) -> Bool {
+  word.char_list() is [.., letter, last] and hyphens.has(last) and not hyphens.has(letter)
+}
+
+// A capital, with any opening quotation mark. "A" and "I" may well be words by themselves.
+pub fn is_first_letter(word: Str) -> Bool {
+  word.trim_prefix("“").trim_prefix("‘").trim_prefix(`"`).char_list() is [letter]
+    and unicode.is_upper(letter)
+    and letter is not 'A' | 'I'
+}
+
 pub fn is_in_capitals(text: Str) -> Bool {
   text.char_list().count(c => unicode.is_upper(c)) >= 3
     and not text.chars.any(c => unicode.is_lower(c))
