@@ -225,6 +225,12 @@ test "the space beside a heading isn't clear if there's a caption in it" {
   expect openings(page, analyze(page)) == "a Sub b c d"
 }
 
+test "a row in capitals is a heading with no space under it" {
+  var sheet = Sheet {}
+  sheet.rows(500, 1_500, [garden_row, garden_row, "", "WHAT TO BRING", tea_row, tea_row])
+  expect outline(sheet) == [body_of(2, garden_row), "heading: WHAT TO BRING", body_of(2, tea_row)]
+}
+
 test "a scanned subheading needs no tails to be a heading" {
   var sheet = Sheet {}
   for y in [1_500, 2_290] { sheet.rows(500, y, List.filled(5, garden_row)) }
