@@ -231,6 +231,28 @@ test "a row in capitals is a heading with no space under it" {
   expect outline(sheet) == [body_of(2, garden_row), "heading: WHAT TO BRING", body_of(2, tea_row)]
 }
 
+test "capitals are a heading however they're spaced, unless they're part of a sentence" {
+  spaces: List<List<Str>> = [[], [""]]
+  var sheet = Sheet {}
+  sheet.rows(
+    500,
+    1_500,
+    [garden_row, garden_row, "at four."] + each(spaces) + ["WHAT TO BRING"] + each(spaces) + [
+      tea_row,
+      "BY THE WI",
+      tea_row,
+      "",
+      "THE GARDEN CLUB WILL MEET IN THE HALL",
+      tea_row,
+      "",
+      "DO NOT",
+      "FORGET A HAT AS IT WILL BE VERY HOT.",
+    ],
+  )
+  expect outline(each(sheet, sheet.scanned())).filter(item => not item.starts_with("body"))
+    == ["heading: WHAT TO BRING"]
+}
+
 test "a scanned subheading needs no tails to be a heading" {
   var sheet = Sheet {}
   for y in [1_500, 2_290] { sheet.rows(500, y, List.filled(5, garden_row)) }
