@@ -41,17 +41,15 @@ fn find_passages(page: Page, neighbors: [Neighbor]) -> List<Passage> {
     }
   }
 
-  for at in ordering.order(flow, body, captions) {
-    passages.append(passages_of(flow[at], if flow[at].is_heading() { :heading } else { :body }))
-  }
+  for at in ordering.order(flow, body, captions) { passages.append(passages_of(flow[at], :body)) }
 
   passages
 }
 
 fn passages_of(block: Block, label: Label) -> List<Passage> {
   block.paragraphs().map(paragraph => Passage {
-    label,
-    words: paragraph.flat_map(row => row.marks.map(mark => mark.index)),
-    unspaced: rows.unspaced_words(paragraph),
+    label: if label is :body and paragraph.is_heading { :heading } else { label },
+    words: paragraph.rows.flat_map(row => row.marks.map(mark => mark.index)),
+    unspaced: rows.unspaced_words(paragraph.rows),
   })
 }

@@ -13,7 +13,10 @@ pub data Block { rows: List<Row>, rect: Rect, print: Print } where not rows.is_e
 pub fn Block.is_heading(self) -> Bool {
   if @print is :large { return @rows.size <= 4 }
 
-  [row] = @rows else return false
+  @rows is [row] and reads_as_heading(row)
+}
+
+fn reads_as_heading(row: Row) -> Bool {
   wording.is_in_capitals(row.text()) and not wording.ends_sentence(row.text())
 }
 
@@ -133,24 +136,47 @@ fn can_continue(upper: Rect, lower: Rect, body: Int, max_pitch: Int) -> Bool {
   print_of(shorter, body) is :large and 3 * taller <= 4 * shorter and 2 * pitch <= 3 * taller
 }
 
-// The block's rows, paragraph by paragraph.
-pub fn Block.paragraphs(self) -> List<List<Row>> {
-  var found = List<List<Row>>()
+pub data Paragraph { rows: List<Row>, is_heading: Bool }
+
+pub fn Block.paragraphs(self) -> List<Paragraph> {
+  var found = List<Paragraph>(), follows_subheading = false
   for at, row in @rows {
-    if at == 0 or @starts_paragraph(@rows[at - 1], row) { found.push([]) }
-    found[found.size - 1].push(row)
+    is_subheading = @has_subheading_at(at)
+    if at == 0 or is_subheading or follows_subheading or @starts_paragraph(@rows[at - 1], row) {
+      found.push(Paragraph { rows: [], is_heading: is_subheading or @is_heading() })
+    }
+
+    found[found.size - 1].rows.push(row)
+    follows_subheading = is_subheading
   }
 
   found
 }
 
+// A short row of capitals between two sentences needs no space around it.
+fn Block.has_subheading_at(self, at: Size) -> Bool {
+  row = @rows[at]
+  runs_on = @rows.get(at + 1) is some(next)
+    and (not @stops_early(row, next) or wording.is_in_capitals(next.text()))
+  @print is not :large
+    and (at == 0 or ends_sentence(@rows[at - 1]))
+    and not runs_on
+    and reads_as_heading(row)
+    and not wording.is_list_marker(row.marks[0].text)
+}
+
 fn Block.starts_paragraph(self, previous: Row, row: Row) -> Bool {
   if @print is :large { return false }
 
-  first = row.marks[0]
-  room_needed = first.rect.right - first.rect.left + row.rect.height()
-  stopped_early = @rect.right - previous.rect.right > room_needed
   is_indented = 2 * (row.rect.left - previous.rect.left) > row.rect.height()
-  follows_sentence = wording.ends_sentence(previous.marks[previous.marks.size - 1].text)
-  wording.is_list_marker(first.text) or (follows_sentence and (stopped_early or is_indented))
+  wording.is_list_marker(row.marks[0].text)
+    or (ends_sentence(previous) and (@stops_early(previous, row) or is_indented))
 }
+
+// Whether the first word of `next` would have fitted at the end of `row`.
+fn Block.stops_early(self, row: Row, next: Row) -> Bool {
+  first = next.marks[0].rect
+  @rect.right - row.rect.right > first.right - first.left + next.rect.height()
+}
+
+fn ends_sentence(row: Row) -> Bool { wording.ends_sentence(row.marks[row.marks.size - 1].text) }

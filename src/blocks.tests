@@ -4,7 +4,7 @@ import ./typeset { Sheet }
 fn blocks_on(sheet: Sheet) -> List<Text> {
   page = sheet.page()
   find(rows.find(rows.marks_of(page))).map(block => {
-    block.paragraphs().map(some_rows => some_rows.map(row => row.text()).join(" ")).join(" / ")
+    block.paragraphs().map(paragraph => paragraph.rows.map(row => row.text()).join(" ")).join(" / ")
   })
 }
 
