@@ -122,6 +122,23 @@ test "a small headline starts a story, however short the last column above it is
   expect order_on(sheet) == "a b Next c d"
 }
 
+// A story in three columns, and under it `headlines` at their left edges, over three more columns.
+fn stories_under_story(headlines: [(Int, Str)], size: Int, last_column_rows: Int) -> Sheet {
+  var sheet = Sheet {}
+  for (x, upper, lower) in [(left, "a", "d"), (center, "b", "e"), (right, "c", "f")] {
+    sheet.paragraph(x, 1_000, upper, if x == right { last_column_rows } else { 6 })
+    sheet.paragraph(x, 2_300, lower, 6)
+  }
+
+  for (x, text) in headlines { sheet.row(x, 1_900, text, size) }
+  sheet
+}
+
+test "a story is finished before the two that start side by side under it" {
+  sheet = stories_under_story([(left, "Fair raises a record"), (right, "Club news")], 200, 6)
+  expect order_on(sheet) == "a b c Fair d e Club f"
+}
+
 test "a sidebar follows the stories beside it" {
   var sheet = Sheet {}
   for (y, headline, first, second) in [(700, "One", "a", "b"), (1_700, "Two", "c", "d")] {
