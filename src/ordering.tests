@@ -139,6 +139,22 @@ test "a story is finished before the two that start side by side under it" {
   expect order_on(sheet) == "a b c Fair d e Club f"
 }
 
+test "headlines side by side end the story over them, whatever their lengths and places" {
+  fair = each("Fair", "Fair raises a record")
+  (fair_x, club_x, expected) =
+    each((left, right, "a b c Fair d e Club f"), (center, left, "a b c Club d Fair e f"))
+  sheet =
+    stories_under_story([(fair_x, fair), (club_x, "Club news")], each(160, 200, 280), each(2, 6))
+  expect order_on(sheet) == expected
+}
+
+test "but each column is read whole if each has a heading there, or they're small" {
+  sheet = stories_under_story([(left, "One"), (center, "Two"), (right, "Six")], each(130, 200), 6)
+  expect order_on(sheet) == "a One d b Two e c Six f"
+  expect order_on(stories_under_story([(left, "One"), (right, "Six")], 130, 6))
+    == "a One d b e c Six f"
+}
+
 test "a sidebar follows the stories beside it" {
   var sheet = Sheet {}
   for (y, headline, first, second) in [(700, "One", "a", "b"), (1_700, "Two", "c", "d")] {
