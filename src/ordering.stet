@@ -14,11 +14,16 @@ data Tile { index: Size, rect: Rect, is_heading: Bool, is_one_row: Bool, row_hei
 
 fn Tile.is_larger_than(self, other: Tile) -> Bool { 9 * @row_height > 10 * other.row_height }
 
+fn Tile.is_headline(self, body: Int) -> Bool {
+  @is_heading and 100 * @row_height > max_subheading_percent * body
+}
+
 // A stretch of one axis.
 data Span { from: Int, to: Int }
 
 // Tiles that are read before any below them. `spans` are the columns that they cover.
-data Section { tiles: List<Tile>, spans: List<Span>, stands_alone: Bool }
+// One that `starts_stories` may be continued below, but doesn't continue the one above.
+data Section { tiles: List<Tile>, spans: List<Span>, stands_alone: Bool, starts_stories: Bool }
 
 // Returns the blocks' positions in the order that they're read. `body` is the height of body print.
 // `captions` aren't read, but a space that holds one isn't clear.
@@ -89,11 +94,19 @@ fn sections_of(strips: [List<Tile>], body: Int, captions: [Rect]) -> List<Sectio
     }
 
     stands_alone = at < banner_end or is_outlier(strips, at, body)
-    var section = Section { tiles: strip, spans: merged(strip.map(across)), stands_alone }
+    starts_stories = sections.last() is some(last) and has_headlines_abreast(strips, at, last, body)
+    var section = Section {
+      tiles: strip,
+      spans: merged(strip.map(across)),
+      stands_alone,
+      starts_stories,
+    }
+
     while sections.last() is some(above) and shared_columns(above, section) is some(spans) {
-      var tiles = sections.remove(sections.size - 1).tiles
-      tiles.extend(section.tiles)
-      section = Section { tiles, spans, stands_alone: false }
+      var joined = sections.remove(sections.size - 1)
+      joined.tiles.extend(section.tiles)
+      joined.spans = spans
+      section = joined
     }
 
     sections.push(section)
@@ -103,12 +116,34 @@ fn sections_of(strips: [List<Tile>], body: Int, captions: [Rect]) -> List<Sectio
 }
 
 fn shared_columns(above: Section, below: Section) -> List<Span>? {
-  if above.stands_alone or below.stands_alone { return none }
+  if above.stands_alone or below.stands_alone or below.starts_stories { return none }
   if above.spans.size == 1 and below.spans.size == 1 { return none }
 
   spans = merged(above.spans + below.spans)
   if spans.size > 1 { spans } else { none }
 }
+
+// Whether a strip begins with several headlines side by side, and nothing else. They may just be
+// subheadings if each column `above` has one, or the others have ended or are between paragraphs.
+fn has_headlines_abreast(strips: [List<Tile>], at: Size, above: Section, body: Int) -> Bool {
+  columns = split_at_gaps(strips[at], across)
+  are_headlines = columns.all(column => {
+    column.min_by(tile => tile.rect.top) is some(first) and first.is_headline(body)
+  })
+
+  if not are_headlines or not 1 < columns.size < above.spans.size { return false }
+  if closes_gutter(strips[at], above) { return true }
+
+  below = strips.get(at + 1) else return false
+  clear_height = below[0].rect.top - geometry.bounds(strips[at - 1], tile => tile.rect).bottom
+  not is_paragraph_break(clear_height, body) and columns_starting(below, body) > columns.size
+}
+
+fn closes_gutter(strip: [Tile], above: Section) -> Bool {
+  merged(above.spans + strip.map(across)).size < above.spans.size
+}
+
+fn is_paragraph_break(clear_height: Int, body: Int) -> Bool { 5 * clear_height < 12 * body }
 
 // A banner is a heading with nothing beside it, and any single rows under it, such as a byline. It
 // begins a new story across the region, however narrow it is, if the text that it introduces starts
@@ -126,10 +161,8 @@ fn banner_size(strips: [List<Tile>], above: read Section?, body: Int, captions: 
     strips[..size].any(strip => strip[0].is_heading and strip[0].is_larger_than(first))
   if has_larger_heading and not strips[1][0].is_heading { return 0 }
 
-  closes_gutters = above is some(section)
-    and section.spans.size > 1
-    and merged(section.spans + strips[size].map(across)).size < section.spans.size
-  starts_story = starts_columns(strips[size], body)
+  closes_gutters = above is some(section) and closes_gutter(strips[size], section)
+  starts_story = columns_starting(strips[size], body) > 1
     and not (above is some(section) and is_subheading(first, section, strips[size], body, captions))
   if closes_gutters or starts_story { size } else { 0 }
 }
@@ -155,21 +188,19 @@ fn is_subheading(
     if lower.is_under(caption) { clear_height = min(clear_height, lower.top - caption.bottom) }
   }
 
-  if 100 * heading.row_height > max_subheading_percent * body {
-    return 5 * clear_height < 12 * body
-  }
+  if heading.is_headline(body) { return is_paragraph_break(clear_height, body) }
 
   // Smaller print also has to be placed as a headline is, since a picture may be beside it.
   is_centered = (heading.rect.center() - upper.union(lower).center()).abs() < body
   is_in_later_column = heading.rect.left > columns[1].from - body / 2
-  text_starts_level = starts_columns(below.filter(tile => not tile.is_heading), body / 2)
+  text_starts_level = columns_starting(below.filter(tile => not tile.is_heading), body / 2) > 1
   clear_height < 3 * body or (is_in_later_column and not is_centered) or not text_starts_level
 }
 
-// Whether two columns start together at the top of the strip, whose tiles are in order of height.
-fn starts_columns(strip: [Tile], tolerance: Int) -> Bool {
+// How many columns start together at the top of the strip, whose tiles are in order of height.
+fn columns_starting(strip: [Tile], tolerance: Int) -> Size {
   highest = strip.filter(tile => tile.rect.top - strip[0].rect.top < tolerance)
-  merged(highest.map(across)).size > 1
+  merged(highest.map(across)).size
 }
 
 // Whether the strip is a single row far above or below all the rest, as a dateline or a footnote

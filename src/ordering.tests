@@ -155,6 +155,19 @@ test "but each column is read whole if each has a heading there, or they're smal
     == "a One d b e c Six f"
 }
 
+test "so it is if the column between them only has a break between paragraphs" {
+  var sheet = Sheet {}
+  for (x, upper, heading, lower) in [(left, "a", "One", "b"), (right, "e", "Two", "f")] {
+    sheet.paragraph(x, 1_000, upper, 4)
+    sheet.row(x, 1_630, heading, size: 170)
+    sheet.paragraph(x, 1_840, lower, 4)
+  }
+
+  sheet.paragraph(center, 1_000, "c", 5)
+  sheet.paragraph(center, 1_760, "d", 4)
+  expect order_on(sheet) == "a One b c d e Two f"
+}
+
 test "a sidebar follows the stories beside it" {
   var sheet = Sheet {}
   for (y, headline, first, second) in [(700, "One", "a", "b"), (1_700, "Two", "c", "d")] {

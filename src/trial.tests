@@ -74,7 +74,7 @@ test "rough, ragged pages" {
   expect tally_of_4000(is_justified: false, is_rough: true) == Tally {
     joined_columns: [],
     story_set_aside: [3037],
-    columns_out_of_turn: 66,
+    columns_out_of_turn: 65,
     words_out_of_turn: 4,
     caption_in_story: 88,
     wrong_heading: 848,
