@@ -132,6 +132,20 @@ test "so does a typewriter's, whose wide space begins just where the column unde
   expect rows_on(sheet)[0] == "Our garden club"
 }
 
+// Two columns under a headline, whose second word starts at `x`.
+fn headline_over_gutter(text: Str, size: Int, x: Int) -> Sheet {
+  var sheet = Sheet {}
+  sheet.row(x - text.cut(' ').0.size * size / 2 - size * 3 / 10, 500, text, size)
+  sheet.rows(500, 1_000, List.filled(8, typeset.garden_row))
+  sheet.rows(2_330, 1_000, List.filled(8, typeset.tea_row))
+  sheet
+}
+
+test "a scanned headline stays whole where a word of short letters starts over a column" {
+  sheet = headline_over_gutter("backs new playground", 300, 2_330)
+  expect rows_on(sheet.scanned(typeset.real_fonts[0]))[0] == "backs new playground"
+}
+
 test "a lone row is cut at a wide gap, unless there's only a label before it" {
   var sheet = Sheet {}
   sheet.row(500, 1_000, "we met in the old hall")
