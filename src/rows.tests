@@ -146,6 +146,16 @@ test "a scanned headline stays whole where a word of short letters starts over a
   expect rows_on(sheet.scanned(typeset.real_fonts[0]))[0] == "backs new playground"
 }
 
+test "a headline stays whole in any size and font, wherever its spaces fall" {
+  text = each("backs new playground", "a new hall", "Garden news", "our summer was warm")
+  (size, font) = (each(200, 300, 400), each(typeset.real_fonts))
+  for x in 2_200..2_500 by 10 {
+    sheet = headline_over_gutter(text, size, x)
+    expect rows_on(sheet)[0] == text
+    expect rows_on(sheet.scanned(font))[0] == text
+  }
+}
+
 test "a lone row is cut at a wide gap, unless there's only a label before it" {
   var sheet = Sheet {}
   sheet.row(500, 1_000, "we met in the old hall")
