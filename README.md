@@ -154,8 +154,8 @@ a box is off by up to 8% of the print's size.
 |-|-|-|-|-|
 | Two columns joined | 0 | 4 | 0 | 24 |
 | A story's words in the side list | 0 | 0 | 1 | 2 |
-| Columns out of turn | 53 | 68 | 65 | 103 |
-| Words out of turn in a column | 0 | 238 | 4 | 306 |
+| Columns out of turn | 53 | 67 | 65 | 103 |
+| Words out of turn in a column | 0 | 239 | 4 | 306 |
 | A caption in the story | 0 | 0 | 88 | 86 |
 | A heading missed, or a false one | 0 | 2 | 848 | 858 |
 

@@ -31,6 +31,7 @@ pub type Gutters {
   witnesses: List<Witness>,  // every word, from the top of the page down
   print_height: Int,
   full_height: Int,
+  letter_width: Int,
   space: Int,  // the usual one between words
   min_width: Int,
 }
@@ -44,11 +45,19 @@ pub fn Gutters.new(runs: [List<Mark>]) -> Gutters {
   // On a scan, only words with both tall letters and tails are as high as their print.
   taller = heights.filter(height => 5 * print_height <= 5 * height < 7 * print_height)
   full_height = geometry.quantile(taller, 90) else 1
+  letter_width = geometry.quantile(runs.flat_map(run => run.map(letter_width_of)), 50) else 0
 
   // A typewriter's spaces are twice as wide as a book's.
   space = geometry.quantile(runs.flat_map(run => gaps_in(run)), 25) else 0
   min_width = (space * 3 / 2).clamp(print_height * 3 / 5, full_height * 5 / 4)
-  Gutters { witnesses, print_height, full_height, space, min_width: max(min_width, 1) }
+  Gutters {
+    witnesses,
+    print_height,
+    full_height,
+    letter_width,
+    space,
+    min_width: max(min_width, 1),
+  }
 }
 
 fn witnesses_in(run: [Mark]) -> List<Witness> {
@@ -77,10 +86,12 @@ pub fn Gutters.split(self, run: [Mark]) -> List<[Mark]> {
   var parts = List<[Mark]>(), start = 0
   for at in 0..gaps.size {
     (before, after) = (run[at].rect, run[at + 1].rect)
+    spacing = spacing_at(gaps, at)
+    if @is_headline_space(run[at], run[at + 1], spacing) { continue }
 
     // The bullets of a list line up like a column, but each belongs with the text beside it.
     is_bullet = at == start and run[at].may_mark_item and @is_item_indent(before, after)
-    starts_column = not is_bullet and @starts_column(before, after, spacing_at(gaps, at))
+    starts_column = not is_bullet and @starts_column(before, after, spacing)
     if starts_column or @ends_column(before, after, gaps_beside(gaps, at), run[start].rect.left) {
       parts.push(run[start..at + 1])
       start = at + 1
@@ -89,6 +100,27 @@ pub fn Gutters.split(self, run: [Mark]) -> List<[Mark]> {
 
   parts.push(run[start..])
   parts
+}
+
+// On a scan, a space may be nearly as wide as a word of short letters is high.
+fn Gutters.is_headline_space(self, before: Mark, after: Mark, spacing: Spacing) -> Bool {
+  shorter = min(before.rect.height(), after.rect.height())
+  taller = max(before.rect.height(), after.rect.height())
+  width = after.rect.left - before.rect.right
+  @is_in_large_print(before) and @is_in_large_print(after) and match spacing {
+    :even => 5 * width < 4 * shorter
+    :alone => 2 * width < taller
+    :uneven | :much_wider => false
+  }
+}
+
+fn Gutters.is_in_large_print(self, mark: Mark) -> Bool {
+  is_headline(mark.rect, @full_height) or 2 * letter_width_of(mark) > 3 * @letter_width
+}
+
+// In hundredths of the page's unit.
+fn letter_width_of(mark: Mark) -> Int {
+  100 * (mark.rect.right - mark.rect.left) / mark.text.char_count()
 }
 
 // A word processor indents a list's items by up to half an inch.

@@ -62,8 +62,8 @@ test "clean, justified pages" {
   expect tally_of_4000(is_justified: true, is_rough: false) == Tally {
     joined_columns: [642, 1949, 3491, 3908],
     story_set_aside: [],
-    columns_out_of_turn: 68,
-    words_out_of_turn: 238,
+    columns_out_of_turn: 67,
+    words_out_of_turn: 239,
     caption_in_story: 0,
     wrong_heading: 2,
   }
