@@ -168,6 +168,17 @@ test "so it is if the column between them only has a break between paragraphs" {
   expect order_on(sheet) == "a One b c d e Two f"
 }
 
+test "and if its own subheading is just a little lower than theirs" {
+  var sheet = Sheet {}
+  for (x, y, name) in [(left, 1_630, "a"), (center, 1_760, "b"), (right, 1_630, "c")] {
+    sheet.paragraph(x, 1_000, name, 4)
+    sheet.row(x, y, "Sub", size: 170)
+    sheet.paragraph(x, y + 210, name, 4)
+  }
+
+  expect order_on(sheet) == "a Sub a b Sub b c Sub c"
+}
+
 test "a sidebar follows the stories beside it" {
   var sheet = Sheet {}
   for (y, headline, first, second) in [(700, "One", "a", "b"), (1_700, "Two", "c", "d")] {
