@@ -136,7 +136,8 @@ fn has_headlines_abreast(strips: [List<Tile>], at: Size, above: Section, body: I
 
   below = strips.get(at + 1) else return false
   clear_height = below[0].rect.top - geometry.bounds(strips[at - 1], tile => tile.rect).bottom
-  not is_paragraph_break(clear_height, body) and columns_starting(below, body) > columns.size
+  not is_paragraph_break(clear_height, body)
+    and columns_starting(below.filter(tile => not tile.is_heading), body) > columns.size
 }
 
 fn closes_gutter(strip: [Tile], above: Section) -> Bool {
