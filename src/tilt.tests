@@ -1,0 +1,18 @@
+import ./newsletter
+import ./typeset { Font, Sheet }
+
+// How far the left edge of a scanned column still leans once it's been straightened.
+fn lean_of(degrees: F64, space: Int, font: Font) -> Int {
+  var sheet = Sheet {}
+  for at in 0..40 {
+    sheet.row(500, 1_500 + 120 * at, "all the old hall had for tea", space: space, letter_width: 60)
+  }
+
+  words = sheet.scanned(font).words.map(word => newsletter.turned(word, degrees))
+  firsts = straightened(Sheet { words }.page())
+    .filter(mark => mark.text == "all")
+    .map(mark => mark.rect.left)
+  (firsts[39] - firsts[0]).abs()
+}
+
+test "a scan of typing is straightened" { expect lean_of(2.0, 60, typeset.real_fonts[2]) < 25 }
