@@ -16,3 +16,8 @@ fn lean_of(degrees: F64, space: Int, font: Font) -> Int {
 }
 
 test "a scan of typing is straightened" { expect lean_of(2.0, 60, typeset.real_fonts[2]) < 25 }
+
+test "so is print with any spaces, in any font, at any slight angle" {
+  (degrees, space) = (each(-3.0, -1.0, 0.0, 0.5, 3.0), each(25, 40, 55, 70))
+  expect lean_of(degrees, space, each(typeset.real_fonts)) < 25
+}
