@@ -157,7 +157,7 @@ a box is off by up to 8% of the print's size.
 | Columns out of turn | 53 | 67 | 65 | 103 |
 | Words out of turn in a column | 0 | 239 | 4 | 306 |
 | A caption in the story | 0 | 0 | 88 | 86 |
-| A heading missed, or a false one | 0 | 2 | 848 | 858 |
+| A heading missed, or a false one | 0 | 1 | 848 | 858 |
 
 ## The files
 

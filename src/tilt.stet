@@ -14,23 +14,28 @@ const max_slope = 1_000
 // With fewer pairs of words than this to go by, the page is left as it is.
 const min_samples = 8
 
+// In hundredths of a word's height. A wider gap may be a gutter.
+const widest_space = 70
+const widest_typed_space = 120
+
 // The page's words, where they would be if its rows were level.
 pub fn straightened(page: Page) -> List<Mark> {
   var marks = rows.marks_of(page)
-  slope = slope_of(marks)
+  runs = rows.chain(marks)
+  slope = slope_of(runs, widest_space) else slope_of(runs, widest_typed_space) else 0
   for edit mark in marks { mark.rect = turned_back(mark.rect, slope, page) }
   marks
 }
 
 // Each word is compared with the next but one, unless there may be a gutter between them, since the
 // rows of two columns needn't be level. Boxes that hug their letters compare only at equal heights.
-fn slope_of(marks: [Mark]) -> Int {
+fn slope_of(runs: [List<Mark>], max_gap: Int) -> Int? {
   var slopes = List<Int>()
-  for run in rows.chain(marks) {
+  for run in runs {
     gaps = gutters.gaps_in(run)
     for at in 2..run.size {
       (first, second) = (run[at - 2].rect, run[at].rect)
-      if 10 * max(gaps[at - 2], gaps[at - 1]) > 7 * first.height() { continue }
+      if 100 * max(gaps[at - 2], gaps[at - 1]) > max_gap * first.height() { continue }
       distance = second.center() - first.center()
       if distance <= 0 or 8 * (first.height() - second.height()).abs() > first.height() { continue }
       slope = (second.middle() - first.middle()) * run_length / distance
@@ -38,7 +43,7 @@ fn slope_of(marks: [Mark]) -> Int {
     }
   }
 
-  if slopes.size < min_samples { 0 } else { geometry.quantile(slopes, 50) else 0 }
+  if slopes.size < min_samples { none } else { geometry.quantile(slopes, 50) }
 }
 
 // Turns a box about the page's center. A tilted word's box is also taller than the word is.

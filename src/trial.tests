@@ -65,7 +65,7 @@ test "clean, justified pages" {
     columns_out_of_turn: 67,
     words_out_of_turn: 239,
     caption_in_story: 0,
-    wrong_heading: 2,
+    wrong_heading: 1,
   }
 }
 
