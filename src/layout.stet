@@ -59,6 +59,11 @@ pub fn Layout.entries(self, track: Track) -> [Entry] {
   }
 }
 
+// The claims about streams share `entries` with their code, so they can't tell if it's wrong.
+claim every layout: Layout {
+  layout.entries(:order) == layout.order and layout.entries(:side) == layout.side
+}
+
 // Which track a word is in, and where.
 pub fn Layout.find(self, word: Int) -> (Track, Size)? {
   claim (result is not none) == (0 <= word < @word_count)
