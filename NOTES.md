@@ -4,6 +4,13 @@
 - Rules 1, 2 and 8 depend on guesses from boxes, and some crowded pages break them: see the limits
   and the trial in README.md. Are those rates good enough? Lowering them much may need the app to
   send pictures' boxes and print sizes too.
+- Should a heading beside a picture stay in its column whenever the page has a larger headline? That
+  would help rule 8, but a lesser story with a small headline would be mixed into the one above it.
+- If a story's last column runs down beside a second story, it's read after that story, as a sidebar
+  is. Should it come before? The boxes of the two are alike.
+- Should there be a quota for each address? On a private network, one app can fill the server with
+  pages or connections and hold it for 12 hours. A quota would also limit a care home's one address.
+- Is Hebrew or Arabic needed? Such a page is accepted, and each of its rows comes out backward.
 
 ## Rules that must always hold
 1. Every word on my page is in the reading order or in a labeled side list, exactly once, and a
@@ -21,17 +28,22 @@
   is never relabeled, so a header can be read once as ordinary text.
 - Text is read from left to right, and so are columns. Right-to-left and vertical scripts aren't
   handled, and words are joined with spaces in every script.
-- A table is read column by column, like any other columns. A bullet or a number stays with its item.
+- A table is read column by column, like any other columns. A bullet or a number stays with its item,
+  at an indent of up to about four times the size of the print.
 - A gap under 0.45 of the height of the page's print is never a gutter.
 - A line never runs on from one paragraph, column or page to the next.
-- A heading is up to four rows of print at least 15% larger than the page's body, or a row in capitals.
+- A heading is up to four rows of print at least 15% larger than the page's body, or a row in capitals
+  that isn't part of a sentence.
 - A caption is up to five rows that begin like "Figure 2." or "Photo:", or are in print at least 10%
-  smaller than the body under a picture-sized space.
+  smaller than the body under a picture-sized space. A label in lower case doesn't count. A caption
+  in the body's print needs a blank row under it, or it's taken together with the rows below.
 - A pull quote is large print that two columns wrap around.
 - A header or footer lies in the top or bottom eighth of its page, and is repeated within two pages,
-  apart from a number that counts up with them. A page number needn't be repeated.
+  apart from a number that counts up with them. A page number needn't be repeated, but a number
+  with another just above or below it isn't one.
 - A page is analyzed unasked once the two after it have come, or the document has ended.
 - A word that was hyphenated at the end of a row is shown without a space, but with its hyphen.
+- A drop capital is joined to the rest of its word, unless it's "A" or "I", which may be words.
 - A page that's tilted by a few degrees is straightened first.
 - A new `more` or `resize` replaces any lines that its stream is still waiting to send.
 - A message that isn't a JSON object closes the connection. An unknown field is refused.

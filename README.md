@@ -87,6 +87,8 @@ The app sends no pictures and no fonts, so some pages could be read in two ways.
   55% larger than the body also has to be in the first column or centered, over text that starts
   level. Any other heading stays in its column. The limit: a subheading that meets all of this by
   chance, beside a picture with no caption or a very wide break, is read as a headline.
+- **Headlines side by side start new stories too,** if they're all over 55% larger than the body, and
+  there are fewer of them than there are columns above.
 - **Print of doubtful size stays in its story.** On a scan, a row's size is worked out from its
   letters, by how far the same kinds of letter reach elsewhere on the page. Where that leaves a
   range, the size nearest to the body's is taken. The limit: a caption or a slightly larger heading
@@ -120,6 +122,8 @@ hold for calls that don't panic, and a panic ends only its own connection.
 - **Lines.** A line's `words` are from one passage, and its `text` spells just those words, with at
   most a space between each two. The text fits the screen unless it's a single word, and `overflows`
   says just when it doesn't. Here the text is measured word by word, by `unicode.display_width`.
+- **No reply is held back.** Each reply that's been passed to the connection is flushed before
+  another page is analyzed.
 
 **Checked by the compiler:** the code that runs a connection uses no files and keeps nothing that
 others could read. It writes no log of its own, and reads and writes only its own socket.
@@ -138,7 +142,9 @@ others could read. It writes no log of its own, and reads and writes only its ow
   while strangers flood the server with bad messages, or send a page that's slow to analyze.
 
 Readers do share the processor and the memory. So strangers can slow a reader down, or fill the
-server, which then refuses pages and connections with `server_full`.
+server, which then refuses pages and connections with `server_full`. It keeps 64 MiB for analyzing
+the pages that it has accepted. If many large pages or messages need more than that at once, a
+connection can still be reset. The slowest page that's been contrived takes about 5 s to analyze.
 
 Finding columns is guesswork from boxes, and has been tried only on made-up pages. On the 7,000
 newsletters in src/analysis.tests no passage joins two columns, and 42 have words out of turn. Of
@@ -167,5 +173,5 @@ a box is off by up to 8% of the print's size.
 - src/layout.stet, src/document.stet, src/wrap.stet, src/pointing.stet and src/stream.stet have the
   proved rules. src/protocol.stet, src/reading.stet and src/session.stet take them to the replies.
 - src/newsletter.tests makes up pages, and src/grading.tests judges how they're read.
-- test/run.stet runs the built server on the largest documents, with 100 readers at once, and among
-  unruly strangers.
+- test/run.stet runs the built server on the largest documents, with 100 readers at once, among
+  unruly strangers, on pages that are contrived to be slow, and with its memory full.
