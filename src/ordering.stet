@@ -2,24 +2,10 @@
 // section into columns from left to right. Each of those is then a region, until one block is left.
 import ./blocks { Block }
 import ./geometry { Rect }
-
-// The largest that a subheading's print usually is, beside the body's.
-const max_subheading_percent = 155
+import ./tiling { Span, Tile, across, is_paragraph_break, merged, split_at_gaps }
 
 // How deep columns within columns are followed. Each level may compare every two blocks.
 const max_depth = 8
-
-// What the order depends on in a block. `index` is the block's position in the list.
-data Tile { index: Size, rect: Rect, is_heading: Bool, is_one_row: Bool, row_height: Int }
-
-fn Tile.is_larger_than(self, other: Tile) -> Bool { 9 * @row_height > 10 * other.row_height }
-
-fn Tile.is_headline(self, body: Int) -> Bool {
-  @is_heading and 100 * @row_height > max_subheading_percent * body
-}
-
-// A stretch of one axis.
-data Span { from: Int, to: Int }
 
 // Tiles that are read before any below them. `spans` are the columns that they cover.
 // One that `starts_stories` may be continued below, but doesn't continue the one above.
@@ -28,7 +14,7 @@ data Section { tiles: List<Tile>, spans: List<Span>, stands_alone: Bool, starts_
 // Returns the blocks' positions in the order that they're read. `body` is the height of body print.
 // `captions` aren't read, but a space that holds one isn't clear.
 pub fn order(page_blocks: [Block], body: Int, captions: [Rect] = []) -> List<Size> {
-  tiles = List.filled_by(page_blocks.size, index => tile_of(index, page_blocks[index]))
+  tiles = List.filled_by(page_blocks.size, index => Tile.of(index, page_blocks[index]))
   var ordered = List<Size>(), regions: List<(List<Tile>, Int)> = [(tiles, 0)]
   while regions.pop() is some((region, depth)) {
     parts = if depth < max_depth { cut(region, body, captions) } else { [] }
@@ -42,14 +28,6 @@ pub fn order(page_blocks: [Block], body: Int, captions: [Rect] = []) -> List<Siz
   ordered
 }
 
-fn tile_of(index: Size, block: Block) -> Tile {
-  // The boxes of rows that are set close together may overlap a little.
-  row_height = block.rows[0].rect.height()
-  slack = row_height / 5
-  rect = Rect { ..block.rect, top: block.rect.top + slack, bottom: block.rect.bottom - slack }
-  Tile { index, rect, is_heading: block.is_heading(), is_one_row: block.rows.size == 1, row_height }
-}
-
 fn cut(region: [Tile], body: Int, captions: [Rect]) -> List<List<Tile>> {
   strips = split_at_gaps(region, tile => Span { from: tile.rect.top, to: tile.rect.bottom })
   sections_of(strips, body, captions).flat_map(section => split_at_gaps(section.tiles, across))
@@ -60,29 +38,6 @@ fn order_tangle(region: [Tile], body: Int) -> List<Size> {
   columns =
     split_at_gaps(region, tile => Span { from: tile.rect.left, to: tile.rect.left + 4 * body })
   columns.flat_map(column => (copy column).sorted_by(tile => tile.rect.top).map(tile => tile.index))
-}
-
-fn across(tile: Tile) -> Span { Span { from: tile.rect.left, to: tile.rect.right } }
-
-// Groups the items whose spans overlap, in order along the axis.
-fn split_at_gaps<T: Copy>(items: [T], span_of: fn(T) -> Span) -> List<List<T>> {
-  var groups = List<List<T>>(), reached = Int.min_value()
-  for item in (copy items).sorted_by(each => span_of(each).from) {
-    span = span_of(item)
-    if groups.is_empty() or span.from >= reached { groups.push([]) }
-    groups[groups.size - 1].push(item)
-    reached = max(reached, span.to)
-  }
-
-  groups
-}
-
-fn merged(spans: [Span]) -> List<Span> {
-  split_at_gaps(spans, span => span).map(group => {
-    var whole = group[0]
-    for span in group { whole.to = max(whole.to, span.to) }
-    whole
-  })
 }
 
 // Columns often have a gap at the same height by chance, so strips that share a gutter are joined.
@@ -143,8 +98,6 @@ fn has_headlines_abreast(strips: [List<Tile>], at: Size, above: Section, body: I
 fn closes_gutter(strip: [Tile], above: Section) -> Bool {
   merged(above.spans + strip.map(across)).size < above.spans.size
 }
-
-fn is_paragraph_break(clear_height: Int, body: Int) -> Bool { 5 * clear_height < 12 * body }
 
 // A banner is a heading with nothing beside it, and any single rows under it, such as a byline. It
 // begins a new story across the region, however narrow it is, if the text that it introduces starts

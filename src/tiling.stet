@@ -1,0 +1,52 @@
+// Blocks as the reading order sees them, and the gaps between them.
+import ./blocks { Block }
+import ./geometry { Rect }
+
+// The largest that a subheading's print usually is, beside the body's.
+const max_subheading_percent = 155
+
+// What the order depends on in a block. `index` is the block's position in the list.
+pub data Tile { index: Size, rect: Rect, is_heading: Bool, is_one_row: Bool, row_height: Int }
+
+pub fn Tile.of(index: Size, block: Block) -> Tile {
+  // The boxes of rows that are set close together may overlap a little.
+  row_height = block.rows[0].rect.height()
+  slack = row_height / 5
+  rect = Rect { ..block.rect, top: block.rect.top + slack, bottom: block.rect.bottom - slack }
+  Tile { index, rect, is_heading: block.is_heading(), is_one_row: block.rows.size == 1, row_height }
+}
+
+pub fn Tile.is_larger_than(self, other: Tile) -> Bool { 9 * @row_height > 10 * other.row_height }
+
+pub fn Tile.is_headline(self, body: Int) -> Bool {
+  @is_heading and 100 * @row_height > max_subheading_percent * body
+}
+
+// Whether the height between two tiles is no more than a blank row leaves.
+pub fn is_paragraph_break(clear_height: Int, body: Int) -> Bool { 5 * clear_height < 12 * body }
+
+// A stretch of one axis.
+pub data Span { from: Int, to: Int }
+
+pub fn across(tile: Tile) -> Span { Span { from: tile.rect.left, to: tile.rect.right } }
+
+// Groups the items whose spans overlap, in order along the axis.
+pub fn split_at_gaps<T: Copy>(items: [T], span_of: fn(T) -> Span) -> List<List<T>> {
+  var groups = List<List<T>>(), reached = Int.min_value()
+  for item in (copy items).sorted_by(each => span_of(each).from) {
+    span = span_of(item)
+    if groups.is_empty() or span.from >= reached { groups.push([]) }
+    groups[groups.size - 1].push(item)
+    reached = max(reached, span.to)
+  }
+
+  groups
+}
+
+pub fn merged(spans: [Span]) -> List<Span> {
+  split_at_gaps(spans, span => span).map(group => {
+    var whole = group[0]
+    for span in group { whole.to = max(whole.to, span.to) }
+    whole
+  })
+}
