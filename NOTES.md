@@ -6,8 +6,6 @@
   send pictures' boxes and print sizes too.
 - Should a heading beside a picture stay in its column whenever the page has a larger headline? That
   would help rule 8, but a lesser story with a small headline would be mixed into the one above it.
-- If a story's last column runs down beside a second story, it's read after that story, as a sidebar
-  is. Should it come before? The boxes of the two are alike.
 - Should there be a quota for each address? On a private network, one app can fill the server with
   pages or connections and hold it for 12 hours. A quota would also limit a care home's one address.
 - Is Hebrew or Arabic needed? Such a page is accepted, and each of its rows comes out backward.
@@ -22,6 +20,7 @@
 6. I can read a page without waiting for later ones, and they never change what I've been given.
 7. Nobody else sees my document, and their mistakes don't interrupt my reading.
 8. A subheading never sends me to another column before I've finished the one that I'm in.
+9. A story's columns that run down beside a second story are read before that story's headline.
 
 ## Other rules
 - A reader never waits for a header to be recognized. A page is analyzed with the pages at hand, and
@@ -34,6 +33,9 @@
 - A line never runs on from one paragraph, column or page to the next.
 - A heading is up to four rows of print at least 15% larger than the page's body, or a row in capitals
   that isn't part of a sentence.
+- A second story may start again as one wide column. A heading right over its headline goes with it.
+- A column doesn't count toward a second story's two if it has a picture beside the headline. That's
+  a space with a caption, or one that reaches two rows further up and down than the headline's does.
 - A caption is up to five rows that begin like "Figure 2." or "Photo:", or are in print at least 10%
   smaller than the body under a picture-sized space. A label in lower case doesn't count. A caption
   in the body's print needs a blank row under it, or it's taken together with the rows below.

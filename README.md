@@ -87,6 +87,14 @@ The app sends no pictures and no fonts, so some pages could be read in two ways.
   55% larger than the body also has to be in the first column or centered, over text that starts
   level. Any other heading stays in its column. The limit: a subheading that meets all of this by
   chance, beside a picture with no caption or a very wide break, is read as a headline.
+- **A headline starts a second story even where other columns run on down,** if it's over 55% larger
+  than the body, and two or more neighboring columns stop above it, leave clear space beside it and
+  start again under it. The columns that run on belong to the story above, and are read whole before
+  the headline. One on the right that begins with a heading is a sidebar, which is read after the
+  second story, with any columns to its right. The limits: a sidebar without a heading comes before
+  the second story, and a story's column that begins with a subheading comes after it. On a scan,
+  the print has to measure 60% larger, since a subheading may measure more than it is. Only the top
+  64 headlines of each part of a page are tried.
 - **Headlines side by side start new stories too,** if they're all over 55% larger than the body, and
   there are fewer of them than there are columns above.
 - **Print of doubtful size stays in its story.** On a scan, a row's size is worked out from its
@@ -169,7 +177,7 @@ a box is off by up to 8% of the print's size.
 
 - src/talk.stet runs a connection, and src/session.stet and src/reading.stet answer its requests.
 - src/analysis.stet turns a page into a layout, by way of tilt, rows, gutters, lettering, blocks,
-  margins, asides and ordering.
+  margins, asides, tiling, stories and ordering.
 - src/layout.stet, src/document.stet, src/wrap.stet, src/pointing.stet and src/stream.stet have the
   proved rules. src/protocol.stet, src/reading.stet and src/session.stet take them to the replies.
 - src/newsletter.tests makes up pages, and src/grading.tests judges how they're read.

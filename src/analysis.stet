@@ -41,7 +41,9 @@ fn find_passages(page: Page, neighbors: [Neighbor]) -> List<Passage> {
     }
   }
 
-  for at in ordering.order(flow, body, captions) { passages.append(passages_of(flow[at], :body)) }
+  for at in ordering.order(flow, body, captions, is_measured) {
+    passages.append(passages_of(flow[at], :body))
+  }
 
   passages
 }

@@ -16,6 +16,8 @@ pub fn Block.is_heading(self) -> Bool {
   @rows is [row] and reads_as_heading(row)
 }
 
+pub fn Block.begins_with_heading(self) -> Bool { @is_heading() or @has_subheading_at(0) }
+
 fn reads_as_heading(row: Row) -> Bool {
   wording.is_in_capitals(row.text()) and not wording.ends_sentence(row.text())
 }

@@ -21,7 +21,7 @@ const rows_for_column_end = 3
 const crossing_reach = 3
 
 // The narrowest that a column of just one row can be, in heights of its print.
-const min_column_width = 8
+pub const min_column_width = 8
 
 // A word, and how much it counts toward a gutter that ends where it starts. One that follows an
 // even space counts for less, since a few of those often line up by chance.

@@ -89,8 +89,8 @@ pub fn turned(word: Word, degrees: F64) -> Word {
   var xs = List<Int>(), ys = List<Int>()
   for (x, y) in [(left, top), (right, top), (left, bottom), (right, bottom)] {
     (across, down) = (F64(x - 3_000), F64(y - 4_000))
-    xs.push(3_000 + (across * cos - down * sin).round().to_int_clamped(-9_000, 9_000))
-    ys.push(4_000 + (across * sin + down * cos).round().to_int_clamped(-9_000, 9_000))
+    xs.push(3_000 + (across * cos - down * sin).round().to_int_clamped(-90_000, 90_000))
+    ys.push(4_000 + (across * sin + down * cos).round().to_int_clamped(-90_000, 90_000))
   }
 
   xs.sort()

@@ -1,7 +1,9 @@
 // Puts a page's blocks in reading order. A region is cut into sections from the top down, and each
 // section into columns from left to right. Each of those is then a region, until one block is left.
+// A second story that lies under only some of a section's columns is taken out of it first.
 import ./blocks { Block }
 import ./geometry { Rect }
+import ./stories { Gauge }
 import ./tiling { Span, Tile, across, is_paragraph_break, merged, split_at_gaps }
 
 // How deep columns within columns are followed. Each level may compare every two blocks.
@@ -11,26 +13,64 @@ const max_depth = 8
 // One that `starts_stories` may be continued below, but doesn't continue the one above.
 data Section { tiles: List<Tile>, spans: List<Span>, stands_alone: Bool, starts_stories: Bool }
 
+// Tiles that are read together. `depth` is how many cuts it took to part them from the others.
+data Region { tiles: List<Tile>, depth: Int }
+
 // Returns the blocks' positions in the order that they're read. `body` is the height of body print.
-// `captions` aren't read, but a space that holds one isn't clear.
-pub fn order(page_blocks: [Block], body: Int, captions: [Rect] = []) -> List<Size> {
+// `captions` aren't read, but a space that holds one isn't clear. `is_measured` is true of a scan.
+pub fn order(
+  page_blocks: [Block],
+  body: Int,
+  captions: [Rect] = [],
+  is_measured: Bool = false,
+) -> List<Size> {
   tiles = List.filled_by(page_blocks.size, index => Tile.of(index, page_blocks[index]))
-  var ordered = List<Size>(), regions: List<(List<Tile>, Int)> = [(tiles, 0)]
-  while regions.pop() is some((region, depth)) {
-    parts = if depth < max_depth { cut(region, body, captions) } else { [] }
+  row_pitch = geometry.quantile(tiles.filter_map(tile => tile.row_pitch), 30) else body
+  gauge = Gauge { body, row_pitch, captions, is_measured }
+  var ordered = List<Size>(), regions: List<Region> = [Region { tiles, depth: 0 }]
+  while regions.pop() is some(region) {
+    parts = if region.depth < max_depth { cut(region, gauge) } else { [] }
     if parts.size > 1 {
-      regions.append(parts.reversed().map(part => (part, depth + 1)))
+      regions.append(parts.reversed())
     } else {
-      ordered.append(order_tangle(region, body))
+      ordered.append(order_tangle(region.tiles, body))
     }
   }
 
   ordered
 }
 
-fn cut(region: [Tile], body: Int, captions: [Rect]) -> List<List<Tile>> {
-  strips = split_at_gaps(region, tile => Span { from: tile.rect.top, to: tile.rect.bottom })
-  sections_of(strips, body, captions).flat_map(section => split_at_gaps(section.tiles, across))
+fn cut(region: Region, gauge: Gauge) -> List<Region> {
+  sections_of(region.tiles, gauge)
+    .flat_map(section => cut_section(section.tiles, region.depth + 1, gauge))
+}
+
+// Of several second stories, the one that breaks the most columns is taken out first, or else the
+// one furthest right, which is read last.
+// allow(may-not-terminate): each call is one level deeper, and none is made at max_depth.
+fn cut_section(section: [Tile], depth: Int, gauge: Gauge) -> List<Region> {
+  openings = if depth < max_depth { stories.openings(section, gauge) } else { [] }
+  opening = openings.min_by(each => (each.run_on_count, each.right_count, each.banner.top))
+    else return split_at_gaps(section, across).map(tiles => Region { tiles, depth })
+
+  division = opening.divide(section)
+  cut_section(division.before, depth + 1, gauge)
+    + headline_first(division.story, gauge.body).map(tiles => Region { tiles, depth })
+    + cut_section(division.sidebar, depth + 1, gauge)
+}
+
+// Parts a story from its headline, if that would otherwise be read as just one column's.
+fn headline_first(story: [Tile], body: Int) -> List<List<Tile>> {
+  strips = strips_of(story)
+  if strips is [[_], _, ..] and banner_size(strips, none, body, []) == 0 {
+    [strips[0], strips[1..].flat_map(strip => strip)]
+  } else {
+    [story]
+  }
+}
+
+fn strips_of(tiles: [Tile]) -> List<List<Tile>> {
+  split_at_gaps(tiles, tile => Span { from: tile.rect.top, to: tile.rect.bottom })
 }
 
 // No straight cut divides these tiles, so their left edges are the best sign of their columns.
@@ -41,15 +81,21 @@ fn order_tangle(region: [Tile], body: Int) -> List<Size> {
 }
 
 // Columns often have a gap at the same height by chance, so strips that share a gutter are joined.
-fn sections_of(strips: [List<Tile>], body: Int, captions: [Rect]) -> List<Section> {
+fn sections_of(region: [Tile], gauge: Gauge) -> List<Section> {
+  (strips, body) = (strips_of(region), gauge.body)
+  openings = stories.openings(region, gauge)
   var sections = List<Section>(), banner_end = 0
   for at, strip in strips {
-    if at >= banner_end {
-      banner_end = at + banner_size(strips[at..], sections.last(), body, captions)
+    may_cut = not openings.any(opening => opening.forbids_cut_at(strip[0], body))
+    if not may_cut {
+      banner_end = at
+    } else if at >= banner_end {
+      banner_end = at + banner_size(strips[at..], sections.last(), body, gauge.captions)
     }
 
     stands_alone = at < banner_end or is_outlier(strips, at, body)
-    starts_stories = sections.last() is some(last) and has_headlines_abreast(strips, at, last, body)
+    starts_stories =
+      may_cut and sections.last() is some(last) and has_headlines_abreast(strips, at, last, body)
     var section = Section {
       tiles: strip,
       spans: merged(strip.map(across)),

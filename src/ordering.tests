@@ -179,7 +179,7 @@ test "and if its own subheading is just a little lower than theirs" {
   expect order_on(sheet) == "a Sub a b Sub b c Sub c"
 }
 
-test "a sidebar follows the stories beside it" {
+test "a sidebar follows the stories beside it, if it has a heading" {
   var sheet = Sheet {}
   for (y, headline, first, second) in [(700, "One", "a", "b"), (1_700, "Two", "c", "d")] {
     sheet.row(left, y, "{headline} of our two main stories", size: 180)
@@ -188,7 +188,11 @@ test "a sidebar follows the stories beside it" {
   }
 
   sheet.paragraph(right, 700, "sidebar", 15)
-  expect order_on(sheet) == "One a b Two c d sidebar"
+  expect order_on(sheet) == "One a b sidebar Two c d"
+
+  (y, size, sidebar) = each((520, 140, "NOTICES sidebar"), (580, 100, "NOTICES"))
+  sheet.row(right, y, "NOTICES", size)
+  expect order_on(sheet) == "One a b Two c d {sidebar}"
 }
 
 test "a dateline and a footnote don't land between the columns" {

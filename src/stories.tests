@@ -66,6 +66,84 @@ test "a smaller heading stays in its column" {
     == "[Bridge to close] AAAAAA [Parish walk] AAAAAAA BBBBBB BBBBBBB {"C".repeat(18)}"
 }
 
+test "a headline is over 55% larger than the body" {
+  (size, is_headline, is_scan) = each((155, false, false), (156, true, false), (160, true, true))
+  var sheet = broken_columns()
+  sheet.repeat(4_130, 1_500, 18, plant_row)
+  sheet.row(300, 2_400, "Parish walk", size)
+  order = outline(if is_scan { sheet.scanned() } else { sheet })
+  expect order.contains(if is_headline { "C [Parish walk] A" } else { "A [Parish walk] A" })
+}
+
+// Sets a page from a sketch, and returns the first word of each passage in turn. Each line of the
+// sketch is 360 high, and has columns that are parted by bars. A word in lower case begins a
+// paragraph, which a colon continues. "H" begins a headline, and "S" a subheading.
+fn order_of(sketch: Str) -> Text {
+  var sheet = Sheet {}
+  for line, cells in sketch.lines() {
+    for column, cell in cells.split('|').map(each => each.trim()) {
+      (x, y) = (300 + column * column_pitch, 1_200 + line * 360)
+      match cell.bytes {
+        [] => {}
+        [':'] => sheet.repeat(x, y, 3, garden_row)
+        ['H', ..] => sheet.headline(x, y + 60, cell)
+        ['S', ..] => sheet.subheading(x, y + 180, cell)
+        else => sheet.rows(x, y, ["{cell} {plant_row}", garden_row, garden_row])
+      }
+    }
+  }
+
+  page = Page { width: 16_000, height: 16_000, words: sheet.words }
+  passages = protocol.items_in(page, analysis.analyze(page).order)
+  passages.map(item => page.words[item.words[0]].text).join(" ")
+}
+
+test "a large heading stays in its column, if it breaks no other or is beside a picture" {
+  expect order_of("a|c|d \n H|:|: \n b|:|:") == "a H b c d"
+  expect order_of("a|c|e \n :| |: \n H| |: \n b| |: \n :|d|:") == "a H b c d e"
+  expect order_of("a|c|e \n H1|H2|: \n b|d|:") == "a H1 b c H2 d e"
+}
+
+test "a second story may follow a short column, or begin with a picture" {
+  expect order_of("a|b|c \n :| |: \n H| |: \n d|e|:") == "a b c H d e"
+  expect order_of("a|b|c \n H| |: \n d| |: \n :|e|:") == "a b c H d e"
+  expect order_of("a|b|c \n  |H|: \n  |e|: \n d|:|:") == "a b c H d e"
+}
+
+test "a second story may be one wide column" {
+  expect order_of("a|b|c \n H| |: \n d {tea_row}| |:") == "a b c H d"
+}
+
+test "the headings just over and under a headline go with it" {
+  expect order_of("a|b|c \n S| |: \n H| |: \n d|e|:") == "a b c S H d e"
+  expect order_of("a|b|c \n H| |: \n S| |: \n d|e|:") == "a b c H S d e"
+}
+
+test "a column is read before all the stories that it runs down beside" {
+  expect order_of("a|b|c" + "\n H| |: \n d|e|:".repeat(12)) == "a b c" + " H d e".repeat(12)
+  expect order_of("a|b|c|d \n H1| |H2|: \n e|f|g|:") == "a b c d H1 e f H2 g"
+  expect order_of("a|b|c|d \n H1| |:|: \n e|f|:|: \n :|:|H2| \n :|:|g|h") == "a b c d H1 e f H2 g h"
+}
+
+test "a third story may be narrower or wider than the second" {
+  expect order_of("a|b|c|d \n H1| | |: \n e|f|g|: \n H2| |:|: \n h|i|:|:")
+    == "a b c d H1 e f g H2 h i"
+  expect order_of("a|b|c|d \n H1| |:|: \n e|f|:|: \n H2| | |: \n g|h|i|:")
+    == "a b c d H1 e f H2 g h i"
+}
+
+test "only the columns to the left of a sidebar belong to the story" {
+  expect order_of("a|b|c|S|g \n :|:|:|f|: \n H| |:|:|: \n d|e|:|:|:") == "a b c H d e S f g"
+}
+
+test "a dateline over a headline isn't a story for the next column to belong to" {
+  var sheet = broken_columns()
+  sheet.row(300, 1_000, garden_row)
+  sheet.row(2_200, 1_000, tea_row)
+  sheet.repeat(4_130, 1_200, 3, plant_row)
+  expect outline(sheet).ends_with("B CCC")
+}
+
 const column_pitch = 1_900
 
 // Fills a column from `top` to within a row of `bottom`, with paragraphs and subheadings.

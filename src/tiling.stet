@@ -6,14 +6,30 @@ import ./geometry { Rect }
 const max_subheading_percent = 155
 
 // What the order depends on in a block. `index` is the block's position in the list.
-pub data Tile { index: Size, rect: Rect, is_heading: Bool, is_one_row: Bool, row_height: Int }
+pub data Tile {
+  index: Size,
+  rect: Rect,
+  is_heading: Bool,
+  begins_with_heading: Bool,
+  is_one_row: Bool,
+  row_height: Int,
+  row_pitch: Int?,  // from its first row to its second
+}
 
 pub fn Tile.of(index: Size, block: Block) -> Tile {
   // The boxes of rows that are set close together may overlap a little.
   row_height = block.rows[0].rect.height()
   slack = row_height / 5
   rect = Rect { ..block.rect, top: block.rect.top + slack, bottom: block.rect.bottom - slack }
-  Tile { index, rect, is_heading: block.is_heading(), is_one_row: block.rows.size == 1, row_height }
+  Tile {
+    index,
+    rect,
+    is_heading: block.is_heading(),
+    begins_with_heading: block.begins_with_heading(),
+    is_one_row: block.rows.size == 1,
+    row_height,
+    row_pitch: block.rows.get(1).map(second => second.rect.middle() - block.rows[0].rect.middle()),
+  }
 }
 
 pub fn Tile.is_larger_than(self, other: Tile) -> Bool { 9 * @row_height > 10 * other.row_height }
@@ -27,6 +43,8 @@ pub fn is_paragraph_break(clear_height: Int, body: Int) -> Bool { 5 * clear_heig
 
 // A stretch of one axis.
 pub data Span { from: Int, to: Int }
+
+pub fn Span.overlaps(self, other: Span) -> Bool { @from < other.to and other.from < @to }
 
 pub fn across(tile: Tile) -> Span { Span { from: tile.rect.left, to: tile.rect.right } }
 

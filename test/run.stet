@@ -175,6 +175,16 @@ fn nested(step: Int) -> Text {
   words.join(",")
 }
 
+// 3,000 columns, each broken by a headline a little lower than the last one's.
+fn broken_columns() -> Text {
+  List
+    .filled_by(3_000, at => {
+      (x, y) = (600 * at - 900_000, 30_000 + 40 * at)
+      "{word("x", x, y - 20_000, 10)},{word("News", x, y, 30)},{word("x", x, y + 20_000, 10)}"
+    })
+    .join(",")
+}
+
 fn in_line(across: Int, down: Int) -> Text {
   List.filled_by(10_000, at => word("1", across * at, down * at, height: 10)).join(",")
 }
@@ -185,6 +195,7 @@ fn check_contrived_pages(port: net.Port) {
   for (name, first, second) in [
     ("nested columns", nested(0), ""),
     ("nested stairs", nested(250), ""),
+    ("broken columns", broken_columns(), ""),
     ("a heap", in_line(0, 0), in_line(0, 0)),
     ("one row", in_line(90, 0), in_line(90, 0)),
     ("one column", in_line(0, 90), in_line(0, 90)),
