@@ -3,6 +3,7 @@ import json
 import tasks
 import server/scenarios { checkpoint, send_sigterm, wait, write_bytes }
 import ./protocol { Reply, Request, SendPage }
+import ./superscripts
 import ./typeset { Sheet, garden_row, tea_row }
 
 fn with_server(scenario: fn()) {
@@ -114,6 +115,15 @@ test "a line stays in its column beside a short row over a picture" with scenari
     _ = send("a", page_message(1, sheet))
     fields = `"page":1,"point":[2100,1550],"screen_width":600,"print_size":50,"lines":1`
     expect ask("a", "open", fields) == ["(at word 7 of page 1)", "hall the garden club"]
+  })
+}
+
+test "a line has a raised mark just after its word" with scenarios {
+  with_server(() => {
+    _ = send("a", page_message(1, superscripts.fourth_of_may()))
+    expect send("a", `{"type":"open","stream":1,"page":1,"word":0,"lines":1,` + display + "}")[1]
+      == `{"type":"line","stream":1,"direction":"forward","page":1,"label":"body",`
+        + `"text":"on 4th May","words":[0,1,58,2],"starts_passage":false,"overflows":false}`
   })
 }
 
