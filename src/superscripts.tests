@@ -1,7 +1,10 @@
+import random { Rng }
 import ./analysis
+import ./layout { Label }
+import ./newsletter { Style }
 import ./page { Coordinate, Word }
 import ./protocol
-import ./typeset { Sheet, garden_row }
+import ./typeset { Font, Sheet, garden_row }
 
 // Each passage's label and text, in the reading order and then in the side list.
 fn outline(sheet: Sheet) -> List<Text> {
@@ -48,4 +51,89 @@ test "a footnote's number doesn't split a scanned paragraph" {
   sheet = paragraph_with("as soon as we can", 1_330, "arrange it and then").scanned()
   expect outline(sheet.with_word("2", [1_270, 1_850, 1_300, 1_890]))
     == one_passage_with("as soon as we can 2 arrange it and then")
+}
+
+// A mark for a word whose box is as high as its print. It's up to two thirds of that size, and is
+// raised by about a third.
+fn mark_after(word: Word, edit rng: Rng) -> Word {
+  text = ["2", "17", "*", "†", "a", "th", "nd", "[3]"][rng.below(8)]
+  (rect, height) = (word.rect(), word.rect().height())
+  size = height * (50 + rng.below(18)) / 100
+  top = rect.top + (height - size) * 7 / 10 - height * (30 + rng.below(10)) / 100
+  left = rect.right + rng.below(5)
+  Word { text, box: [left, top, left + text.char_count() * size / 2, top + size] }
+}
+
+// How a page's boxes are sent: as a PDF has them, or from a scan in some font.
+data Source { font: Font?, degrees: F64 }
+
+fn Source.drawn(edit rng: Rng) -> Source {
+  font = ([typeset.plain_font] + typeset.real_fonts).get(rng.below(8))
+  Source { font, degrees: if font is none { 0.0 } else { F64(rng.below(5) - 2) } }
+}
+
+// Each passage's label and words.
+fn Source.read(self, sheet: Sheet) -> List<(Label, List<Size>)> {
+  level = if @font is some(font) { sheet.scanned(font) } else { sheet }
+  page = Sheet { words: level.words.map(word => newsletter.turned(word, @degrees)) }.page()
+  found = analysis.analyze(page)
+  protocol.items_in(page, found.order + found.side).map(item => (item.label, item.words))
+}
+
+// Puts marks after ten of a newsletter's words, in any of its text, headings and captions.
+fn marks_change_nothing_else(seed: Int) -> Bool {
+  var rng = random.new(u64(seed))
+  source = Source.drawn(edit rng)
+  style = Style {
+    is_justified: rng.below(2) == 0,
+    indents: rng.below(2) == 0,
+    hugs_letters: false,
+    has_pictures: true,
+    has_subheadings: true,
+    has_captions: true,
+  }
+
+  plain = newsletter.write(u64(seed), style).sheet
+  var marked = copy plain, mark_of = Map<Int, Size>()
+  for word in Set.of(List.filled_by(10, _ => rng.below(plain.words.size))) {
+    mark_of[word] = marked.words.size
+    marked.words.push(mark_after(plain.words[word], edit rng))
+  }
+
+  source.read(marked) == source.read(plain).map(((label, words)) => {
+    (label, words.flat_map(word => [some(word), mark_of.get(word)].filter_map(each => each)))
+  })
+}
+
+test "any mark is read just after its word, and the rest of the page as it is without it" {
+  set_time_limit(120s)
+  expect List.filled_by(1_000, seed => seed).filter(seed => not marks_change_nothing_else(seed))
+    == []
+}
+
+// Sets one to six rows, each of which makes room for a mark after the same word. All their spaces
+// line up, so wider ones could pass for gutters even without the marks.
+fn rows_with_marks_stay_whole(seed: Int) -> Bool {
+  var rng = random.new(u64(seed)), sheet = Sheet {}
+  source = Source.drawn(edit rng)
+  words = "as soon as we can pay for all the 4 halls, of 1962.".words().list()
+  (marked, space) = (rng.below(words.size), 25 + rng.below(12))
+  for row in 0..1 + rng.below(6) {
+    var x = 500
+    for at, word in words {
+      sheet.row(x, 1_500 + 120 * row, word)
+      if at == marked {
+        sheet.words.push(mark_after(sheet.words[sheet.words.size - 1], edit rng))
+      }
+
+      x = sheet.words[sheet.words.size - 1].rect().right + space
+    }
+  }
+
+  source.read(sheet) == [(:body, List.filled_by(sheet.words.size, at => at))]
+}
+
+test "the room that marks take in their rows isn't a gutter, even where they line up" {
+  expect List.filled_by(2_000, seed => seed).filter(seed => not rows_with_marks_stay_whole(seed))
+    == []
 }
