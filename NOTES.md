@@ -21,6 +21,7 @@
 7. Nobody else sees my document, and their mistakes don't interrupt my reading.
 8. A subheading never sends me to another column before I've finished the one that I'm in.
 9. A story's columns that run down beside a second story are read before that story's headline.
+10. A raised mark is read just after its word, and the rest of the page as it would be without it.
 
 ## Other rules
 - A reader never waits for a header to be recognized. A page is analyzed with the pages at hand, and
@@ -45,6 +46,7 @@
   with another just above or below it isn't one.
 - A page is analyzed unasked once the two after it have come, or the document has ended.
 - A word that was hyphenated at the end of a row is shown without a space, but with its hyphen.
+- The room that a row makes for a raised mark isn't a gutter, and the next word keeps its space.
 - A drop capital is joined to the rest of its word, unless it's "A" or "I", which may be words.
 - A page that's tilted by a few degrees is straightened first.
 - A new `more` or `resize` replaces any lines that its stream is still waiting to send.

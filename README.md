@@ -97,6 +97,12 @@ The app sends no pictures and no fonts, so some pages could be read in two ways.
   64 headlines of each part of a page are tried.
 - **Headlines side by side start new stories too,** if they're all over 55% larger than the body, and
   there are fewer of them than there are columns above.
+- **A raised mark is read just after its word,** and the rest of the page is analyzed without it.
+  It's a word of up to three characters, in print at least 10% smaller, that stands high in its row.
+  **It has to start within a third of its own height of where the word ends,** or another mark on
+  that word. "st", "nd", "rd" and "th" after a digit are shown without a space, and any other mark
+  keeps its space. The limits: a mark that hangs into a gutter can hide it from a row that stands
+  alone in the next column, and a mark can be missed on a scan of just a row or two.
 - **Print of doubtful size stays in its story.** On a scan, a row's size is worked out from its
   letters, by how far the same kinds of letter reach elsewhere on the page. Where that leaves a
   range, the size nearest to the body's is taken. The limit: a caption or a slightly larger heading
@@ -139,6 +145,8 @@ others could read. It writes no log of its own, and reads and writes only its ow
 **Only tested:**
 - Finding the columns, and so that a passage stays within one. Likewise the order, the size of print
   and the labels, and so that a story's words stay in the reading order.
+- That a story is finished before the next, on 2,000 made-up pages in src/stories.tests, and that a
+  raised mark follows its word and changes nothing else, on 3,000 in src/superscripts.tests.
 - Where a space is left out between two words, and that a line's text fits when it's measured whole.
 - That the lines which were asked for do arrive, that `waiting` and `finished` are sent at the right
   time, and that the page that's asked for is analyzed first.
@@ -176,8 +184,8 @@ a box is off by up to 8% of the print's size.
 ## The files
 
 - src/talk.stet runs a connection, and src/session.stet and src/reading.stet answer its requests.
-- src/analysis.stet turns a page into a layout, by way of tilt, rows, gutters, lettering, blocks,
-  margins, asides, tiling, stories and ordering.
+- src/analysis.stet turns a page into a layout, by way of tilt, superscripts, rows, gutters,
+  lettering, blocks, margins, asides, tiling, stories and ordering.
 - src/layout.stet, src/document.stet, src/wrap.stet, src/pointing.stet and src/stream.stet have the
   proved rules. src/protocol.stet, src/reading.stet and src/session.stet take them to the replies.
 - src/newsletter.tests makes up pages, and src/grading.tests judges how they're read.

@@ -8,7 +8,7 @@ import ./margins { Margins, Neighbor }
 import ./ordering
 import ./page { Page }
 import ./rows
-import ./tilt
+import ./superscripts
 
 // Headers and footers are found by comparing the page with its `neighbors`.
 pub fn analyze(page: Page, neighbors: [Neighbor] = []) -> Layout {
@@ -18,7 +18,8 @@ pub fn analyze(page: Page, neighbors: [Neighbor] = []) -> Layout {
 }
 
 fn find_passages(page: Page, neighbors: [Neighbor]) -> List<Passage> {
-  found_rows = rows.find(tilt.straightened(page))
+  (marks, raised) = superscripts.set_aside(page)
+  found_rows = rows.find(marks)
   measured_rows = lettering.at_full_height(found_rows)
   is_measured = measured_rows is not none
   page_rows = measured_rows else found_rows
@@ -45,7 +46,7 @@ fn find_passages(page: Page, neighbors: [Neighbor]) -> List<Passage> {
     passages.append(passages_of(flow[at], :body))
   }
 
-  passages
+  passages.map(passage => raised.put_back(passage, page))
 }
 
 fn passages_of(block: Block, label: Label) -> List<Passage> {

@@ -25,7 +25,14 @@ pub const min_column_width = 8
 
 // A word, and how much it counts toward a gutter that ends where it starts. One that follows an
 // even space counts for less, since a few of those often line up by chance.
-data Witness { rect: Rect, votes: Int, may_be_indented: Bool, may_end_row: Bool }
+data Witness {
+  rect: Rect,
+  votes: Int,
+  may_be_indented: Bool,
+  may_end_row: Bool,
+  superscript_width: Int,
+  follows_superscript: Bool,
+}
 
 pub type Gutters {
   witnesses: List<Witness>,  // every word, from the top of the page down
@@ -68,16 +75,59 @@ fn witnesses_in(run: [Mark]) -> List<Witness> {
     may_be_indented =
       at > 0 and not follows_even_space and gaps[at - 1] > run[at].rect.height() * 3 / 2
     Witness {
-      rect: run[at].rect,
+      rect: run[at].extent(),
       votes: if follows_even_space { 1 } else { 2 },
       may_be_indented,
       may_end_row: not precedes_even_space and not run[at].may_mark_item,
+      superscript_width: run[at].superscript_width,
+      follows_superscript: at > 0 and run[at - 1].superscript_width > 0,
     }
   })
 }
 
 pub fn gaps_in(run: [Mark]) -> List<Int> {
-  List.filled_by(max(run.size - 1, 0), at => run[at + 1].rect.left - run[at].rect.right)
+  List.filled_by(max(run.size - 1, 0), at => run[at + 1].rect.left - run[at].extent().right)
+}
+
+// The room that a row has made for a superscript isn't a gap. But one that just hangs over a space
+// or into a gutter mustn't make that look narrower, so it's given no width.
+pub fn without_overhangs(take runs: List<List<Mark>>) -> List<List<Mark>> {
+  if runs.all(run => run.all(mark => mark.superscript_width == 0)) { return runs }
+
+  // Rows with superscripts of their own in the same place can't show whether it's a gutter.
+  var page_gutters = Gutters(runs)
+  for edit word in page_gutters.witnesses {
+    word.rect.right -= word.superscript_width
+    if word.superscript_width > 0 { word.may_end_row = false }
+    if word.follows_superscript { word.votes = 0 }
+  }
+
+  for edit run in runs {
+    gaps = gaps_in(run)
+    for at, edit mark in run {
+      if mark.superscript_width == 0 { continue }
+      if at == gaps.size or page_gutters.overhangs(mark, gaps[at], gaps_beside(gaps, at)) {
+        mark.superscript_width = 0
+      }
+    }
+  }
+
+  runs
+}
+
+// `space` follows the word's superscript, and `others` are the spaces before and after that one.
+fn Gutters.overhangs(self, word: Mark, space: Int, others: [Int]) -> Bool {
+  top = min(word.rect.top, word.rect.middle() - @full_height / 2)
+  bottom = max(word.rect.bottom, top + @full_height)
+  gap = Rect { left: word.rect.right, top, right: word.extent().right + space, bottom }
+  width = gap.right - gap.left
+  if 2 * space < @space or others.any(other => is_about(other, width)) { return true }
+
+  ends = [-1, 1].map(step => @follow_ends(gap, gap.left - @slack(), gap.left + @slack(), step))
+  rows_needed = if others.any(other => is_about(other, space)) { 2 } else { 1 }
+  is_column_end =
+    ends.sum(trail => trail.row_count) >= rows_needed and not ends.any(trail => trail.is_crossed)
+  is_column_end or @votes_for(gap, @min_width) >= votes_for_tight_gutter
 }
 
 // Cuts a run wherever it crosses a gutter.
@@ -85,7 +135,7 @@ pub fn Gutters.split(self, run: [Mark]) -> List<[Mark]> {
   gaps = gaps_in(run)
   var parts = List<[Mark]>(), start = 0
   for at in 0..gaps.size {
-    (before, after) = (run[at].rect, run[at + 1].rect)
+    (before, after) = (run[at].extent(), run[at + 1].rect)
     spacing = spacing_at(gaps, at)
     if @is_headline_space(run[at], run[at + 1], spacing) { continue }
 

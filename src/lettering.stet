@@ -1,6 +1,7 @@
 // Works out the size of scanned print. Text recognition gives boxes that hug their letters, so
 // "on", "old" and "jolly" have three different heights in the same print. How far each kind of
 // letter reaches depends on the font, and so it's measured on the page itself.
+import unicode
 import ./geometry { Rect }
 import ./rows { Mark, Row }
 
@@ -187,4 +188,48 @@ fn Font.grown(self, rect: Rect, words: [Outline], height: Int) -> Rect {
 
   top = rect.top - scaled(height, above, @full_reach())
   Rect { ..rect, top, bottom: top + height }
+}
+
+// The print of a page's words, before its rows are known. For each word's index, the lists have the
+// box that it would have with both tall letters and tails. Where its letters leave that in doubt,
+// one has the size nearest to the `body`'s, and the other has the least.
+pub data Typeface { body: Int, likely_rects: List<Rect>, least_rects: List<Rect> }
+
+// `marks` are all of the page's words, in order. The font is measured on the runs in `samples`.
+pub fn Typeface.of(marks: [Mark], samples: [List<Mark>]) -> Typeface {
+  font = Font.of(samples.map(run => run.map(outline_of)))
+  if not font.hugs_letters() {
+    rects = marks.map(unmeasured_rect)
+    body = geometry.quantile(rects.map(rect => rect.height()), 40) else 1
+    return Typeface { body, likely_rects: rects, least_rects: rects }
+  }
+
+  words = marks.map(outline_of)
+  body = geometry.quantile(words.map(word => font.full_height(word).least), 40) else 1
+  Typeface {
+    body,
+    likely_rects: words.map(
+      word => font.on_baseline(word, row_height([font.full_height(word)], body, 0))
+    ),
+    least_rects: words.map(word => font.on_baseline(word, font.full_height(word).least)),
+  }
+}
+
+// Even where the font can't be measured, a box that's no higher than its lower-case letters are
+// wide must hug short ones.
+fn unmeasured_rect(mark: Mark) -> Rect {
+  (rect, height) = (mark.rect, mark.rect.height())
+  is_squat = 7 * height * mark.text.char_count() < 8 * (rect.right - rect.left)
+  if not is_squat or not mark.text.chars.any(c => unicode.is_lower(c) or c.is_digit()) {
+    return rect
+  }
+
+  Rect { ..rect, top: rect.top - height / 2, bottom: rect.bottom + height / 3 }
+}
+
+// The box for print of this height that stands where the word does.
+fn Font.on_baseline(self, word: Outline, height: Int) -> Rect {
+  unused_drop = @drops[Int(Drop.tail)].least - @drops[Int(word.drop)].least
+  bottom = word.rect.bottom + scaled(height, unused_drop, @full_reach())
+  Rect { ..word.rect, top: bottom - height, bottom }
 }

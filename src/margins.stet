@@ -6,7 +6,7 @@ import ./geometry { Rect }
 import ./layout { Label }
 import ./page { Page }
 import ./rows { Row }
-import ./tilt
+import ./superscripts
 
 // How many pages to compare on each side. Left and right pages often have different headers.
 pub const reach = 2
@@ -47,7 +47,8 @@ fn Sighting.of(row: Row, page: Page, offset: Int) -> Sighting? {
 
 // Where a run of words is cut into rows depends on the text around it, so it's also given whole.
 fn sightings_on(page: Page, offset: Int) -> List<Sighting> {
-  marks = tilt.straightened(page).filter(mark => edge_at(page, mark.rect) is not none)
+  (page_marks, _) = superscripts.set_aside(page)
+  marks = page_marks.filter(mark => edge_at(page, mark.rect) is not none)
   margin_rows = rows.find(marks) + rows.chain(marks).map(run => Row.of(run))
   margin_rows.filter_map(row => Sighting.of(row, page, offset))
 }

@@ -73,6 +73,14 @@ test "a scanned header's number may count up, though its print is a little large
   expect side_list(pages[0], pages[1]) == ["header: Elm Street News 9"]
 }
 
+test "a header is known with or without a raised mark, which goes with it" {
+  plain = page_with("News for May 4")
+  var sheet = Sheet { words: plain.words }
+  sheet.row(1_140, 380, "th", size: 60)
+  expect side_list(sheet.page(), each(plain, sheet.page())) == ["header: News for May 4th"]
+  expect side_list(plain, sheet.page()) == ["header: News for May 4"]
+}
+
 test "numbered chapter headings stay in the reading order" {
   expect side_list(page_with("Chapter 1", size: 160), page_with("Chapter 2", size: 160)) == []
 }

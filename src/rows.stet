@@ -22,7 +22,18 @@ fn makeup_of(text: Str) -> Makeup {
 }
 
 // One of a page's words. `index` is its position in the page as it was sent.
-pub data Mark { index: Size, text: Str, rect: Rect, makeup: Makeup, may_mark_item: Bool }
+// `superscript_width` is the room that any superscripts take after its box.
+pub data Mark {
+  index: Size,
+  text: Str,
+  rect: Rect,
+  makeup: Makeup,
+  may_mark_item: Bool,
+  superscript_width: Int = 0,
+}
+
+// The mark's box, with the room that its superscripts take.
+pub fn Mark.extent(self) -> Rect { Rect { ..@rect, right: @rect.right + @superscript_width } }
 
 // Whether the mark is in much smaller print than `other`. Punctuation is small in any print.
 pub fn Mark.is_dwarfed_by(self, other: Rect) -> Bool {
@@ -87,7 +98,7 @@ fn completes_drop_capital(first: Mark, second: Mark) -> Bool {
 
 // Puts each mark in one row, which stops at a gutter. The rows go from the top of the page down.
 pub fn find(marks: [Mark]) -> List<Row> {
-  runs = chain(marks)
+  runs = gutters.without_overhangs(chain(marks))
   page_gutters = Gutters(runs)
   var cut_runs = runs.map(run => page_gutters.split(run).map(part => Row.of(part)))
   for _ in 0..rejoin_passes {
@@ -134,7 +145,7 @@ fn is_loose_space(before: Row, after: Row, part_rects: [Rect]) -> Bool {
     return true
   }
 
-  gap = after.rect.left - before.rect.right
+  gap = after.rect.left - before.rect.right - before.marks[before.marks.size - 1].superscript_width
   spaces = gutters.gaps_in(before.marks) + gutters.gaps_in(after.marks)
   if not spaces.is_empty() and spaces.all(space => gutters.is_about(space, gap)) { return true }
   spaces.all(space => 2 * space > gap)

@@ -53,6 +53,55 @@ test "a footnote's number doesn't split a scanned paragraph" {
     == one_passage_with("as soon as we can 2 arrange it and then")
 }
 
+// A row with marks in print 60 high. The first is `gap` after it, and the others follow that one.
+fn row_with_marks(row: Str, marks: Str, gap: Int = 0, top: Int = 1_480) -> Sheet {
+  var sheet = Sheet {}
+  sheet.row(500, 1_500, row)
+  sheet.row(sheet.words[sheet.words.size - 1].rect().right + gap, top, marks, size: 60, space: 0)
+  sheet
+}
+
+test "only an ordinal's ending loses its space" {
+  (row, marks, expected) = each(
+    ("the 21", "st", "the 21st"),
+    ("the 2", "nd", "the 2nd"),
+    ("the 3", "rd * 12", "the 3rd * 12"),
+    ("in 1962", "3", "in 1962 3"),
+    ("in 1962", "a", "in 1962 a"),
+    ("the n", "th", "the n th"),
+  )
+  expect outline(row_with_marks(row, marks)) == ["body: {expected}"]
+}
+
+test "the rest of a hyphenated word isn't joined to a mark" {
+  var sheet = row_with_marks("we met in 1962-", "3")
+  sheet.row(500, 1_620, "64 for tea")
+  expect outline(sheet) == ["body: we met in 1962- 3 64 for tea"]
+}
+
+fn has_superscript(sheet: Sheet) -> Bool { not set_aside(sheet.page()).1.after.is_empty() }
+
+test "a raised mark is short, small and high, and within a third of its height of its word" {
+  expect has_superscript(row_with_marks("hall", "123", gap: each(-20, 20)))
+  expect not has_superscript(row_with_marks("hall", "123", gap: each(-21, 21)))
+  expect not has_superscript(row_with_marks("hall", "1234"))
+  expect not has_superscript(row_with_marks("hall", "2", top: each(1_440, 1_530, 1_560)))
+  expect not has_superscript(row_with_marks("hall", "").with_word("2", [700, 1_460, 750, 1_560]))
+}
+
+test "scanned words and stops aren't raised marks, however close they are to a tail" {
+  (before, after) = (each("pay", "happy", "hall,"), each("on", "a", "it", "the", "12", ".", ":"))
+  var sheet = Sheet {}
+  sheet.rows(500, 1_500, [garden_row, "the hall, the new hall"])
+  sheet.row(500, 1_740, "{before} {after}", space: 5)
+  expect not has_superscript(sheet.scanned(each(typeset.real_fonts)))
+}
+
+test "a mark is found on a scan whose letters can't be measured" {
+  sheet = row_with_marks("наша сосна", "th", top: 1_490)
+  expect has_superscript(sheet.scanned(each(typeset.real_fonts)))
+}
+
 // A mark for a word whose box is as high as its print. It's up to two thirds of that size, and is
 // raised by about a third.
 fn mark_after(word: Word, edit rng: Rng) -> Word {

@@ -19,8 +19,9 @@ const widest_space = 70
 const widest_typed_space = 120
 
 // The page's words, where they would be if its rows were level.
-pub fn straightened(page: Page) -> List<Mark> {
+pub fn straightened(page: Page, left_out: Set<Size> = Set()) -> List<Mark> {
   var marks = rows.marks_of(page)
+  marks.retain(mark => not left_out.has(mark.index))
   runs = rows.chain(marks)
   slope = slope_of(runs, widest_space) else slope_of(runs, widest_typed_space) else 0
   for edit mark in marks { mark.rect = turned_back(mark.rect, slope, page) }

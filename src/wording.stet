@@ -44,6 +44,11 @@ pub fn is_hyphenated(word: Str) -> Bool {
   word.char_list() is [.., letter, last] and hyphens.has(last) and not hyphens.has(letter)
 }
 
+// Whether the two make a word such as "4th".
+pub fn is_ordinal(number: Str, ending: Str) -> Bool {
+  number.bytes is [.., '0'..='9'] and ending is "st" | "nd" | "rd" | "th"
+}
+
 // A capital, with any opening quotation mark. "A" and "I" may well be words by themselves.
 pub fn is_first_letter(word: Str) -> Bool {
   word.trim_prefix("“").trim_prefix("‘").trim_prefix(`"`).char_list() is [letter]

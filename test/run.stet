@@ -185,6 +185,11 @@ fn broken_columns() -> Text {
     .join(",")
 }
 
+// A heap of words, and a heap of raised marks that are each hard against them all.
+fn heap_with_marks() -> Text {
+  List.filled(5_000, "{word("1", 0, 20_000)},{word("2", 210, 19_980, height: 60)}").join(",")
+}
+
 fn in_line(across: Int, down: Int) -> Text {
   List.filled_by(10_000, at => word("1", across * at, down * at, height: 10)).join(",")
 }
@@ -197,6 +202,7 @@ fn check_contrived_pages(port: net.Port) {
     ("nested stairs", nested(250), ""),
     ("broken columns", broken_columns(), ""),
     ("a heap", in_line(0, 0), in_line(0, 0)),
+    ("a heap with marks", heap_with_marks(), heap_with_marks()),
     ("one row", in_line(90, 0), in_line(90, 0)),
     ("one column", in_line(0, 90), in_line(0, 90)),
     ("stairs", in_line(90, 90), in_line(90, 90)),
