@@ -114,6 +114,15 @@ test "a second story may be one wide column" {
   expect order_of("a|b|c \n H| |: \n d {tea_row}| |:") == "a b c H d"
 }
 
+test "but a table's columns aren't a story's" {
+  var sheet = Sheet {}
+  for y in [1_500, 2_700] { sheet.repeat(300, y, 2, "{garden_row} {tea_row}") }
+  for x in [300, 2_200] { sheet.repeat(x, 1_900, 3, plant_row) }
+  sheet.headline(300, 2_400, "Parish walk")
+  sheet.repeat(4_130, 1_500, 12, tea_row)
+  expect outline(sheet) == "ABAB CCC CCC [Parish walk] ABAB {"B".repeat(12)}"
+}
+
 test "the headings just over and under a headline go with it" {
   expect order_of("a|b|c \n S| |: \n H| |: \n d|e|:") == "a b c S H d e"
   expect order_of("a|b|c \n H| |: \n S| |: \n d|e|:") == "a b c H S d e"
