@@ -2,7 +2,7 @@
 // beside it. No straight cut divides such a story from the one above.
 import ./geometry { Rect }
 import ./gutters
-import ./tiling { Span, Tile, across, is_paragraph_break, split_at_gaps }
+import ./tiling { Span, Tile, across, is_paragraph_break, merged, split_at_gaps }
 
 // How many of a region's headlines are tried, from the top. Each is compared with every tile.
 const max_headlines = 64
@@ -46,8 +46,7 @@ pub fn openings(region: [Tile], gauge: Gauge) -> List<Opening> {
 
   headlines.first_items(max_headlines).filter_map(headline => {
     banner = banner_of(headline, upward, body)
-    opening = try opening_at(banner, columns_at(banner, upward, downward), gauge)
-    if has_story_above(opening, region, body) { some(opening) } else { none }
+    opening_at(banner, columns_at(banner, upward, downward), region, gauge)
   })
 }
 
@@ -60,17 +59,6 @@ fn banner_of(headline: Tile, upward: [Tile], body: Int) -> Rect {
   }
 
   banner
-}
-
-// A single row, such as a dateline, isn't a story.
-fn has_story_above(opening: Opening, region: [Tile], body: Int) -> Bool {
-  text = region.filter(tile => {
-    not tile.is_heading
-      and tile.rect.bottom <= opening.banner.top
-      and across(tile).overlaps(opening.columns)
-  })
-
-  not text.is_empty() and geometry.bounds(text, tile => tile.rect).height() >= body
 }
 
 // What a column has at the height of a banner, and next above and below that. The columns that one
@@ -123,7 +111,7 @@ fn Column.gap(self, banner: Rect) -> Span {
   }
 }
 
-fn opening_at(banner: Rect, columns: [Column], gauge: Gauge) -> Opening? {
+fn opening_at(banner: Rect, columns: [Column], region: [Tile], gauge: Gauge) -> Opening? {
   own = try columns.find_where(column => column.span.to > banner.left)
   gap = columns[own].gap(banner)
   runs_on = columns.map(column => column.runs_on(banner, gap, gauge))
@@ -132,15 +120,26 @@ fn opening_at(banner: Rect, columns: [Column], gauge: Gauge) -> Opening? {
   first = (runs_on[..own].find_last_where(is_so => is_so) else -1) + 1
   count = runs_on[first..].find(true) else (columns.size - first)
   clear = columns[first..first + count]
+  span = Span { from: clear[0].span.from, to: clear[count - 1].span.to }
+
+  // A single row, such as a dateline, isn't a story. Columns that have wider text over them may be
+  // just a table in it.
+  text_above = region.filter(tile => {
+    not tile.is_heading and side_of(tile.rect, banner) is :above and across(tile).overlaps(span)
+  })
+
+  if text_above.is_empty() { return none }
+  if geometry.bounds(text_above, tile => tile.rect).height() < gauge.body { return none }
+  may_merge = merged(text_above.filter(tile => not tile.is_one_row).map(across)).size > 1
 
   // Headlines are only subheadings if each of the columns has one.
   broken = clear.filter(column => not column.has_picture(banner, gap, gauge))
-  if broken.sum(column => column.spare_restarts(gauge.body)) <= 0 { return none }
+  if broken.sum(column => column.spare_restarts(may_merge, gauge.body)) <= 0 { return none }
 
   Opening {
     banner,
     gap,
-    columns: Span { from: clear[0].span.from, to: clear[count - 1].span.to },
+    columns: span,
     run_on_count: runs_on.count(is_so => is_so),
     right_count: runs_on[own..].count(is_so => is_so),
   }
@@ -179,15 +178,17 @@ fn Column.has_caption(self, heights: Span, captions: [Rect]) -> Bool {
   })
 }
 
-// How many columns stop here and start again, less the headlines that they start again under.
-fn Column.spare_restarts(self, body: Int) -> Int {
+// How many columns stop here and start again, less the headlines that they start again under. If
+// they `may_merge`, they can start again as one wide column.
+fn Column.spare_restarts(self, may_merge: Bool, body: Int) -> Int {
   stopped = @above.filter(tile => not tile.is_heading)
   if stopped.is_empty() or @below.is_empty() { return 0 }
 
-  // Columns may start again as one wide one, but that's also how text goes on under a table.
-  wide_count =
-    stopped.count(tile => tile.rect.right - tile.rect.left >= gutters.min_column_width * body)
-  restarts = max(min(stopped.size, @below.size), wide_count)
+  merging_count = stopped.count(tile => {
+    may_merge and tile.rect.right - tile.rect.left >= gutters.min_column_width * body
+  })
+
+  restarts = max(min(stopped.size, @below.size), merging_count)
   restarts - (@beside + @below).count(tile => tile.is_headline(body))
 }
 
