@@ -97,6 +97,15 @@ test "scanned words and stops aren't raised marks, however close they are to a t
   expect not has_superscript(sheet.scanned(each(typeset.real_fonts)))
 }
 
+test "the rows beside a drop capital don't begin with raised marks" {
+  (row_count, opening) = (each(2..=5), each("12", "£5", "–", "on"))
+  var sheet = Sheet {}
+  sheet.row(500, 1_500, each("T", "A"), size: 120 * row_count - 20, letter_width: 200)
+  sheet.row(710, 1_500, "he {garden_row}")
+  sheet.rows(710, 1_620, List.filled(row_count - 1, "{opening} {garden_row}"))
+  expect not has_superscript(each(sheet, sheet.scanned()))
+}
+
 test "a mark is found on a scan whose letters can't be measured" {
   sheet = row_with_marks("наша сосна", "th", top: 1_490)
   expect has_superscript(sheet.scanned(each(typeset.real_fonts)))
