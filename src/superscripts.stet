@@ -75,7 +75,7 @@ fn is_raised(mark: Mark, word: Mark, typeface: Typeface) -> Bool {
     8 * (mark.rect.bottom - row.top) > row.height() and mark.rect.middle() < row.middle()
   is_in_upper_half
     and is_small_and_high(typeface.least_rects[mark.index], row)
-    and not (4 * row.height() >= 7 * typeface.body and may_complete_drop_capital(mark, word))
+    and not (4 * row.height() >= 7 * typeface.body and may_adjoin_drop_capital(mark, word))
 }
 
 fn is_small_and_high(print: Rect, row: Rect) -> Bool {
@@ -83,12 +83,14 @@ fn is_small_and_high(print: Rect, row: Rect) -> Bool {
     and 4 * (row.bottom - print.bottom) >= row.height()
 }
 
-// The "he" of "The" is small and high beside a drop capital, but it's in its row's own print.
-fn may_complete_drop_capital(mark: Mark, word: Mark) -> Bool {
+// The "he" of "The" is small and high beside a drop capital, but it's in its row's own print. So
+// is whatever begins the next row.
+fn may_adjoin_drop_capital(mark: Mark, word: Mark) -> Bool {
+  is_in_later_row = mark.rect.top - word.rect.top >= mark.rect.height()
   word.makeup is not :several_letters
     and word.text.chars.get(2) is none
     and not word.text.chars.any(c => unicode.is_lower(c))
-    and mark.text.chars.any(c => unicode.is_letter(c))
+    and (is_in_later_row or mark.text.chars.any(c => unicode.is_letter(c)))
     and not wording.is_ordinal(word.text, mark.text)
 }
 
