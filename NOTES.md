@@ -1,14 +1,9 @@
 # Notes
 
 ## Open questions
-- Rules 1, 2 and 8 depend on guesses from boxes, and some crowded pages break them: see the limits
-  and the trial in README.md. Are those rates good enough? Lowering them much may need the app to
-  send pictures' boxes and print sizes too.
-- Should a heading beside a picture stay in its column whenever the page has a larger headline? That
-  would help rule 8, but a lesser story with a small headline would be mixed into the one above it.
-- Should there be a quota for each address? On a private network, one app can fill the server with
-  pages or connections and hold it for 12 hours. A quota would also limit a care home's one address.
-- Is Hebrew or Arabic needed? Such a page is accepted, and each of its rows comes out backward.
+- On a scan, a second story's headline has to measure 60% larger than the body, where the rule is
+  over 55%. At 55%, subheadings that measure large break rule 8, and the trial gets worse.
+  Is that margin acceptable?
 
 ## Rules that must always hold
 1. Every word on my page is in the reading order or in a labeled side list, exactly once, and a
@@ -26,15 +21,15 @@
 ## Other rules
 - A reader never waits for a header to be recognized. A page is analyzed with the pages at hand, and
   is never relabeled, so a header can be read once as ordinary text.
-- Text is read from left to right, and so are columns. Right-to-left and vertical scripts aren't
-  handled, and words are joined with spaces in every script.
+- Vertical scripts aren't handled, and words are joined with spaces in every script.
 - A table is read column by column, like any other columns. A bullet or a number stays with its item,
   at an indent of up to about four times the size of the print.
 - A gap under 0.45 of the height of the page's print is never a gutter.
 - A line never runs on from one paragraph, column or page to the next.
 - A heading is up to four rows of print at least 15% larger than the page's body, or a row in capitals
   that isn't part of a sentence.
-- A second story may start again as one wide column. A heading right over its headline goes with it.
+- A second story may start again as one wide column, unless the columns over it look like a table.
+  A heading right over its headline goes with it.
 - A column doesn't count toward a second story's two if it has a picture beside the headline. That's
   a space with a caption, or one that reaches two rows further up and down than the headline's does.
 - A caption is up to five rows that begin like "Figure 2." or "Photo:", or are in print at least 10%

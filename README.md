@@ -4,6 +4,8 @@ A TCP server for reading apps. An app sends each page's words and their boxes. T
 columns, headings, captions and repeated page headers, and streams the text back as short lines,
 forward and back from wherever the reader points. One connection holds one document, in memory.
 
+Rows and columns are read from left to right. **Rows of Hebrew or Arabic come out backward.**
+
 ## Run it
 
     stet build
@@ -86,7 +88,8 @@ The app sends no pictures and no fonts, so some pages could be read in two ways.
   A break between paragraphs isn't clear space, and nor is a space that holds a caption. Print up to
   55% larger than the body also has to be in the first column or centered, over text that starts
   level. Any other heading stays in its column. The limit: a subheading that meets all of this by
-  chance, beside a picture with no caption or a very wide break, is read as a headline.
+  chance, beside a picture with no caption or a very wide break, is read as a headline. That's
+  so even if the page has larger headlines.
 - **A headline starts a second story even where other columns run on down,** if it's over 55% larger
   than the body, and two or more neighboring columns stop above it, leave clear space beside it and
   start again under it. The columns that run on belong to the story above, and are read whole before
@@ -102,7 +105,8 @@ The app sends no pictures and no fonts, so some pages could be read in two ways.
   **It has to start within a third of its own height of where the word ends,** or another mark on
   that word. "st", "nd", "rd" and "th" after a digit are shown without a space, and any other mark
   keeps its space. The limits: a mark that hangs into a gutter can hide it from a row that stands
-  alone in the next column, and a mark can be missed on a scan of just a row or two.
+  alone in the next column, and a mark can be missed on a scan of just a row or two. A raised
+  letter after a large capital that stands alone is taken for the rest of a drop capital's word.
 - **Print of doubtful size stays in its story.** On a scan, a row's size is worked out from its
   letters, by how far the same kinds of letter reach elsewhere on the page. Where that leaves a
   range, the size nearest to the body's is taken. The limit: a caption or a slightly larger heading
@@ -110,7 +114,7 @@ The app sends no pictures and no fonts, so some pages could be read in two ways.
   are a little off. Only Latin letters are measured, and only where each box hugs its own word. On
   other scans, or one with too few words to compare, a row's height is taken as its size. There, or
   where its boxes are off by more than the page's others, a story's short row under a picture can
-  still pass for a caption.
+  still pass for a caption. A caption read in the story is preferred to a story's words set aside.
 
 ## What's proved, and what isn't
 
@@ -160,7 +164,9 @@ others could read. It writes no log of its own, and reads and writes only its ow
 Readers do share the processor and the memory. So strangers can slow a reader down, or fill the
 server, which then refuses pages and connections with `server_full`. It keeps 64 MiB for analyzing
 the pages that it has accepted. If many large pages or messages need more than that at once, a
-connection can still be reset. The slowest page that's been contrived takes about 5 s to analyze.
+connection can still be reset. The slowest page that's been contrived takes about 6 s to analyze.
+There's no quota for an address, since the server is for trusted apps. One app can fill it, and hold
+it for 12 hours.
 
 Finding columns is guesswork from boxes, and has been tried only on made-up pages. On the 7,000
 newsletters in src/analysis.tests no passage joins two columns, and 42 have words out of turn. Of
@@ -170,7 +176,7 @@ passes for a headline, and two end in single rows that pass for a footnote.
 `stet test src/trial.tests` runs a harder trial, of 16,000 pages that are crowded with pictures,
 captions and subheadings. Three in four are scans in the measurements of real fonts, and half of
 those are tilted. On a rough page the gutters are tight, the columns aren't level, and each edge of
-a box is off by up to 8% of the print's size.
+a box is off by up to 8% of the print's size. These rates are accepted, and shouldn't get worse.
 
 | Pages in 4,000 with | Clean, ragged | Clean, justified | Rough, ragged | Rough, justified |
 |-|-|-|-|-|
