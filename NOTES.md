@@ -1,15 +1,15 @@
 # Notes
 
 ## Open questions
-- On a scan, a second story's headline has to measure 60% larger than the body, where the rule is
-  over 55%. At 55%, subheadings that measure large break rule 8, and the trial gets worse.
-  Is that margin acceptable?
+- Where several jump lines name the same page, a piece's opening headings and its words before
+  "continued" are taken together. So if the headings fit two stories and the words fit one of them,
+  the piece is joined to neither. Should the words settle it?
 
 ## Rules that must always hold
 1. Every word on my page is in the reading order or in a labeled side list, exactly once, and a
    story's own words are in the reading order.
 2. A line never joins text from neighboring columns.
-3. When I change the print size, I carry on from the same word.
+3. When I change the print size, I carry on from the same word of the same story.
 4. A stream starts at the word I point at, and skips and repeats nothing in either direction.
 5. I get no more lines than I ask for, and a line fits my screen unless it's one long word.
 6. I can read a page without waiting for later ones, and they never change what I've been given.
@@ -17,6 +17,10 @@
 8. A subheading never sends me to another column before I've finished the one that I'm in.
 9. A story's columns that run down beside a second story are read before that story's headline.
 10. A raised mark is read just after its word, and the rest of the page as it would be without it.
+11. Every word of the reading order is in exactly one story, and a story's stream skips and repeats
+    none of its words, in either direction.
+12. Later pages only add to the contents.
+13. A jump line is always its own passage in the reading order.
 
 ## Other rules
 - A reader never waits for a header to be recognized. A page is analyzed with the pages at hand, and
@@ -44,7 +48,16 @@
 - The room that a row makes for a raised mark isn't a gutter, and the next word keeps its space.
 - A drop capital is joined to the rest of its word, unless it's "A" or "I", which may be words.
 - A page that's tilted by a few degrees is straightened first.
-- A new `more` or `resize` replaces any lines that its stream is still waiting to send.
+- A jump line is taken out of a caption, a pull quote, a header or a footer, and the rest stays where
+  it was. But small print that follows a return line is its story's, and not a caption.
+- A piece has at most one return line, so a second one right after it makes another cut.
+- A piece's opening headings may come before or after its return line, and are all on one page.
+- When titles are compared, punctuation is dropped from a word, and doesn't part it. Digits aren't
+  letters. A title's eight words are counted as they were sent.
+- A story runs on over a page with no reading order. It doesn't wait for a page past the 2,000th.
+- A story stream that's in a side list can't `skip`, but `resize` with a `place` in the reading order
+  takes it to that word's story.
+- A new `more`, `resize` or `skip` replaces any lines that its stream is still waiting to send.
 - A message that isn't a JSON object closes the connection. An unknown field is refused.
 - A connection may be silent for a minute before its first page, and for 12 hours after it. When it
   ends, its document is forgotten.
