@@ -1,6 +1,6 @@
 // Works out a page's layout from its words' boxes.
 import ./asides
-import ./blocks { Block }
+import ./blocks { Block, Paragraph }
 import ./geometry { Rect }
 import ./layout { Label, Layout, Passage }
 import ./lettering
@@ -30,15 +30,22 @@ fn find_passages(page: Page, neighbors: [Neighbor]) -> List<Passage> {
   // Side items are taken out before the rest is ordered, since one may lie across a gutter.
   var flow = List<Block>(), captions = List<Rect>(), passages = List<Passage>()
   for block in page_blocks {
-    if page_margins.label_for(block, page_blocks, page, body) is some(label) {
-      passages.append(passages_of(block, label))
+    label: Label = if page_margins.label_for(block, page_blocks, page, body) is some(in_margin) {
+      in_margin
     } else if asides.is_caption(block, page_blocks, page, body) {
-      passages.append(passages_of(block, :caption))
-      captions.push(block.rect)
+      :caption
     } else if asides.is_pull_quote(block, page_blocks) {
-      passages.append(passages_of(block, :pull_quote))
+      :pull_quote
     } else {
       flow.push(block)
+      continue
+    }
+
+    (aside, kept) = asides.split_off_jumps(block, label)
+    flow.append(kept)
+    for part in aside {
+      passages.append(passages_of(part, label))
+      if label is :caption { captions.push(part.rect) }
     }
   }
 
@@ -51,8 +58,13 @@ fn find_passages(page: Page, neighbors: [Neighbor]) -> List<Passage> {
 
 fn passages_of(block: Block, label: Label) -> List<Passage> {
   block.paragraphs().map(paragraph => Passage {
-    label: if label is :body and paragraph.is_heading { :heading } else { label },
+    label: label_of(paragraph, label),
     words: paragraph.rows.flat_map(row => row.marks.map(mark => mark.index)),
     unspaced: rows.unspaced_words(paragraph.rows),
   })
+}
+
+fn label_of(paragraph: Paragraph, block_label: Label) -> Label {
+  if paragraph.jump is not none { return :jump }
+  if block_label is :body and paragraph.is_heading { :heading } else { block_label }
 }

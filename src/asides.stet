@@ -1,6 +1,7 @@
 // Finds the blocks that would interrupt a story if they were read where they stand.
 import ./blocks { Block }
 import ./geometry { Rect }
+import ./layout { Label }
 import ./page { Page }
 import ./wording
 
@@ -40,4 +41,23 @@ fn wraps_around(column: Rect, quote: Rect, x: Int) -> Bool {
   column.left < x < column.right
     and column.top < quote.middle() < column.bottom
     and (quote.left < column.left or quote.right > column.right)
+}
+
+// A jump line is never set aside, and what follows a return line isn't a caption. Returns the parts
+// of a side item that keep its label, and those that belong in the reading order.
+pub fn split_off_jumps(block: Block, label: Label) -> (List<Block>, List<Block>) {
+  story_start = block.rows.find_where(
+    row => label is :caption and row.jump() is some(:returning(_, _))
+  ) else block.rows.size
+  var aside = List<Block>(), kept = List<Block>()
+  for run in block.rows[..story_start].chunks_by(row => row.jump() is none) {
+    if run[0].jump() is none {
+      aside.push(block.with_rows(run))
+    } else {
+      kept.push(block.with_rows(run))
+    }
+  }
+
+  if story_start < block.rows.size { kept.push(block.with_rows(block.rows[story_start..])) }
+  (aside, kept)
 }

@@ -1,5 +1,6 @@
 // Stacks a page's rows into blocks. A block is an unbroken stretch of one column.
 import ./geometry { Rect }
+import ./jumps { Jump }
 import ./rows { Mark, Row }
 import ./wording
 
@@ -17,6 +18,11 @@ pub fn Block.is_heading(self) -> Bool {
 }
 
 pub fn Block.begins_with_heading(self) -> Bool { @is_heading() or @has_subheading_at(0) }
+
+// A block of some of this one's rows, which follow one another.
+pub fn Block.with_rows(self, some_rows: [Row]) -> Block {
+  Block { rows: some_rows, rect: geometry.bounds(some_rows, row => row.rect), print: @print }
+}
 
 fn reads_as_heading(row: Row) -> Bool {
   wording.is_in_capitals(row.text()) and not wording.ends_sentence(row.text())
@@ -138,31 +144,33 @@ fn can_continue(upper: Rect, lower: Rect, body: Int, max_pitch: Int) -> Bool {
   print_of(shorter, body) is :large and 3 * taller <= 4 * shorter and 2 * pitch <= 3 * taller
 }
 
-pub data Paragraph { rows: List<Row>, is_heading: Bool }
+pub data Paragraph { rows: List<Row>, is_heading: Bool, jump: Jump? }
 
 pub fn Block.paragraphs(self) -> List<Paragraph> {
-  var found = List<Paragraph>(), follows_subheading = false
+  var found = List<Paragraph>(), follows_lone_row = false
   for at, row in @rows {
-    is_subheading = @has_subheading_at(at)
-    if at == 0 or is_subheading or follows_subheading or @starts_paragraph(@rows[at - 1], row) {
-      found.push(Paragraph { rows: [], is_heading: is_subheading or @is_heading() })
+    (is_subheading, jump) = (@has_subheading_at(at), row.jump())
+    is_lone_row = is_subheading or jump is not none
+    if at == 0 or is_lone_row or follows_lone_row or @starts_paragraph(@rows[at - 1], row) {
+      found.push(Paragraph { rows: [], is_heading: is_subheading or @is_heading(), jump })
     }
 
     found[found.size - 1].rows.push(row)
-    follows_subheading = is_subheading
+    follows_lone_row = is_lone_row
   }
 
   found
 }
 
-// A short row of capitals between two sentences needs no space around it.
+// A short row of capitals between two sentences needs no space around it. A jump line is part of
+// no sentence.
 fn Block.has_subheading_at(self, at: Size) -> Bool {
   row = @rows[at]
   runs_on = @rows.get(at + 1) is some(next)
     and (not @stops_early(row, next) or wording.is_in_capitals(next.text()))
   @print is not :large
-    and (at == 0 or ends_sentence(@rows[at - 1]))
-    and not runs_on
+    and (at == 0 or ends_sentence(@rows[at - 1]) or @rows[at - 1].jump() is not none)
+    and (not runs_on or @rows[at + 1].jump() is not none)
     and reads_as_heading(row)
     and not wording.is_list_marker(row.marks[0].text)
 }

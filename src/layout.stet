@@ -6,6 +6,7 @@ import ./page { Page }
 pub table Label | is_side: Bool {
   body          | false
   heading       | false
+  jump          | false
   caption       | true
   pull_quote    | true
   header        | true
@@ -15,8 +16,8 @@ pub table Label | is_side: Bool {
 
 pub Label is Json
 
-// A paragraph, a heading or a side item: words that are read straight through, in one column.
-// Those that are `unspaced` are the rest of the word before them.
+// A paragraph, heading, jump line or side item: words that are read straight through, in one
+// column. Those that are `unspaced` are the rest of the word before them.
 pub data Passage { label: Label, words: List<Size>, unspaced: Set<Size> = Set() }
 
 // One word in its place. Words of the same passage have the same `passage`, and no others do.

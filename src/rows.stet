@@ -2,6 +2,7 @@
 import unicode
 import ./geometry { Rect }
 import ./gutters { Gutters }
+import ./jumps { Jump }
 import ./page { Page }
 import ./wording
 
@@ -48,6 +49,8 @@ fn Mark.is_punctuation_beside(self, other: Rect) -> Bool {
 pub data Row { marks: List<Mark>, rect: Rect } where not marks.is_empty()
 
 pub fn Row.text(self) -> Text { @marks.map(mark => mark.text).join(" ") }
+
+pub fn Row.jump(self) -> Jump? { jumps.of(@text()) }
 
 pub fn marks_of(page: Page) -> List<Mark> {
   List.filled_by(page.words.size, index => {
