@@ -50,6 +50,8 @@
 - A page that's tilted by a few degrees is straightened first.
 - A jump line is taken out of a caption, a pull quote, a header or a footer, and the rest stays where
   it was. But small print that follows a return line is its story's, and not a caption.
+- A jump line that stands far above or below all the text is read first or last, unless that would
+  carry it past a story in another column. Then it stays in its own column.
 - A piece has at most one return line, so a second one right after it makes another cut.
 - A piece's opening headings may come before or after its return line, and are all on one page.
 - When titles are compared, punctuation is dropped from a word, and doesn't part it. Digits aren't

@@ -46,6 +46,9 @@ pub fn print_of(height: Int, body: Int) -> Print {
   if 100 * height <= 90 * body { :small } else { :ordinary }
 }
 
+// Whether a heading in print of this height starts a story.
+pub fn is_title_size(height: Int, body: Int) -> Bool { 100 * height > 130 * body }
+
 // The page's body print. `is_measured` says that rows' heights are known not to depend on which
 // letters they have.
 data Body { height: Int, letter_width: Int, is_measured: Bool }

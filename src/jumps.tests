@@ -116,3 +116,59 @@ test "a raised mark doesn't hide a jump line" {
   sheet.row(sheet.words[17].box[2], 1_725, "2", size: 60)
   expect outline(sheet.page())[1] == "jump: Continued overleaf 2"
 }
+
+// The first word of each passage in the reading order.
+fn openings(sheet: Sheet) -> Text {
+  page = sheet.page()
+  items = protocol.items_in(page, analysis.analyze(page).order)
+  items.map(item => page.words[item.words[0]].text.lower_ascii()).join(" ")
+}
+
+test "an onward line stays with its story, though another stands beside it" {
+  (line, size) = (each("Continued on page 3", "CONTINUED OVERLEAF"), each(80, 100, 130))
+  (top, right_has_one) = (each(2_100, 2_220, 2_600, 7_300), each(false, true))
+  var sheet = Sheet {}
+  for (x, title, name) in [(500, "Bridge", "a"), (2_500, "Walk", "b")] {
+    sheet.row(x, 1_200, title, size: 240)
+    sheet.paragraph(x, 1_500, name, 5)
+    if x == 500 or right_has_one { sheet.row(x, top, line, size) }
+  }
+
+  expect openings(sheet)
+    == "bridge a continued walk b" + if right_has_one { " continued" } else { "" }
+}
+
+test "a return line stays with its story, though another stands beside it" {
+  (line, size) = (each("Continued from page 1", "CONTINUED FROM PAGE 1"), each(80, 100, 130))
+  (top, left) = (each(400, 900, 1_070), each("Letters", "Continued from page 2"))
+  var sheet = Sheet {}
+  if left == "Letters" { sheet.row(500, 1_200, left, size: 240) } else { sheet.row(500, top, left) }
+  sheet.paragraph(500, 1_500, "a", 5)
+  sheet.row(2_500, top, line, size)
+  sheet.paragraph(2_500, 1_200, "b", 8)
+  expect openings(sheet) == "{left.cut(' ').0.lower_ascii()} a continued b"
+}
+
+test "jump lines that stand far from a page's only story come before and after all its columns" {
+  x = each(500, 2_500, 4_500)
+  var sheet = Sheet {}
+  sheet.row(x, 400, "Continued from page 1")
+  for at, name in ["a", "b", "c"] { sheet.paragraph(500 + 2_000 * at, 1_500, name, 5) }
+  sheet.row(x, 7_300, "Continued overleaf")
+  expect openings(sheet) == "continued a b c continued"
+}
+
+test "an onward line doesn't head the story under it" {
+  (line, size) = (each("Continued on page 3", "CONTINUED OVERLEAF"), each(80, 100, 130))
+  top = each(2_100, 2_220, 2_300)
+  var sheet = Sheet {}
+  for (x, title, name) in [(500, "Bridge", "a"), (2_500, "Walk", "b")] {
+    sheet.row(x, 1_200, title, size: 240)
+    sheet.paragraph(x, 1_500, name, 5)
+    sheet.paragraph(x, 2_900, "under-{name}", 5)
+  }
+
+  sheet.row(500, top, line, size)
+  sheet.row(500, 2_550, "Letters to the editor", size: 240)
+  expect openings(sheet) == "bridge a continued walk b letters under-a under-b"
+}

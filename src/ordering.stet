@@ -93,7 +93,8 @@ fn sections_of(region: [Tile], gauge: Gauge) -> List<Section> {
       banner_end = at + banner_size(strips[at..], sections.last(), body, gauge.captions)
     }
 
-    stands_alone = at < banner_end or is_outlier(strips, at, body)
+    stands_alone = (at < banner_end or is_outlier(strips, at, body))
+      and not jump_stays_in_column(strips, at, sections.last(), body)
     starts_stories =
       may_cut and sections.last() is some(last) and has_headlines_abreast(strips, at, last, body)
     var section = Section {
@@ -212,4 +213,19 @@ fn is_outlier(strips: [List<Tile>], at: Size, body: Int) -> Bool {
   upper = max(at - 1, 0)
   bottom = geometry.bounds(strips[upper], tile => tile.rect).bottom
   strips[upper + 1][0].rect.top - bottom > 2 * body
+}
+
+// Whether the top or bottom strip has a jump line that's for just its own column. It is if reading
+// it first or last would carry it past another story.
+fn jump_stays_in_column(strips: [List<Tile>], at: Size, above: read Section?, body: Int) -> Bool {
+  if strips.size < 2 or 0 < at < strips.size - 1 { return false }
+
+  jumps = strips[at].filter(tile => tile.has_jump)
+  rect = jumps.first()?.rect else return false
+  passed = match above {
+    some(section) => section.tiles.filter(tile => tile.rect.left >= rect.right)
+    none => strips[1].filter(tile => tile.rect.right <= rect.left)
+  }
+
+  jumps.size > 1 or passed.any(tile => tile.bounds_story(body))
 }

@@ -12,6 +12,7 @@ pub data Tile {
   is_heading: Bool,
   begins_with_heading: Bool,
   is_one_row: Bool,
+  has_jump: Bool,
   row_height: Int,
   row_pitch: Int?,  // from its first row to its second
 }
@@ -21,12 +22,14 @@ pub fn Tile.of(index: Size, block: Block) -> Tile {
   row_height = block.rows[0].rect.height()
   slack = row_height / 5
   rect = Rect { ..block.rect, top: block.rect.top + slack, bottom: block.rect.bottom - slack }
+  is_onward_line = block.rows[0].jump() is some(:overleaf | :onward(_))
   Tile {
     index,
     rect,
-    is_heading: block.is_heading(),
+    is_heading: block.is_heading() and not is_onward_line,
     begins_with_heading: block.begins_with_heading(),
     is_one_row: block.rows.size == 1,
+    has_jump: block.rows.any(row => row.jump() is not none),
     row_height,
     row_pitch: block.rows.get(1).map(second => second.rect.middle() - block.rows[0].rect.middle()),
   }
@@ -36,6 +39,11 @@ pub fn Tile.is_larger_than(self, other: Tile) -> Bool { 9 * @row_height > 10 * o
 
 pub fn Tile.is_headline(self, body: Int) -> Bool {
   @is_heading and 100 * @row_height > max_subheading_percent * body
+}
+
+// Whether a story starts or stops in this tile.
+pub fn Tile.bounds_story(self, body: Int) -> Bool {
+  @has_jump or (@is_heading and blocks.is_title_size(@row_height, body))
 }
 
 // Whether the height between two tiles is no more than a blank row leaves.
