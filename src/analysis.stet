@@ -44,23 +44,25 @@ fn find_passages(page: Page, neighbors: [Neighbor]) -> List<Passage> {
     (aside, kept) = asides.split_off_jumps(block, label)
     flow.append(kept)
     for part in aside {
-      passages.append(passages_of(part, label))
+      passages.append(passages_of(part, label, body))
       if label is :caption { captions.push(part.rect) }
     }
   }
 
   for at in ordering.order(flow, body, captions, is_measured) {
-    passages.append(passages_of(flow[at], :body))
+    passages.append(passages_of(flow[at], :body, body))
   }
 
   passages.map(passage => raised.put_back(passage, page))
 }
 
-fn passages_of(block: Block, label: Label) -> List<Passage> {
+fn passages_of(block: Block, label: Label, body: Int) -> List<Passage> {
   block.paragraphs().map(paragraph => Passage {
     label: label_of(paragraph, label),
     words: paragraph.rows.flat_map(row => row.marks.map(mark => mark.index)),
     unspaced: rows.unspaced_words(paragraph.rows),
+    is_title_size: blocks.is_title_size(blocks.body_height(paragraph.rows), body),
+    jump: paragraph.jump,
   })
 }
 

@@ -1,7 +1,9 @@
 // A page once it's been analyzed. However the analysis guesses, a Layout has each word just once.
 import json { Json }
 import unicode
+import ./jumps { Jump }
 import ./page { Page }
+import ./pieces { Piece }
 
 pub table Label | is_side: Bool {
   body          | false
@@ -18,7 +20,13 @@ pub Label is Json
 
 // A paragraph, heading, jump line or side item: words that are read straight through, in one
 // column. Those that are `unspaced` are the rest of the word before them.
-pub data Passage { label: Label, words: List<Size>, unspaced: Set<Size> = Set() }
+pub data Passage {
+  label: Label,
+  words: List<Size>,
+  unspaced: Set<Size> = Set(),
+  is_title_size: Bool = false,
+  jump: Jump? = none,
+}
 
 // One word in its place. Words of the same passage have the same `passage`, and no others do.
 // `width` is in characters, of which a wide one such as 本 counts as two. `space` is how many
@@ -34,6 +42,7 @@ pub type Layout {
   pub readonly word_count: Size,
   pub readonly order: List<Entry>,
   pub readonly side: List<Entry>,
+  pub readonly pieces: List<Piece>,  // of the reading order
 }
   // Every word is in the reading order or in the side list, exactly once, and nothing else is.
   claim every word in 0..@word_count { times_in(@order, word) + times_in(@side, word) == 1 }
@@ -144,7 +153,7 @@ pub fn Layout.of(page: Page, passages: [Passage]) -> Layout? {
     if in_order[word] + in_side[word] != 1 { return none }
   }
 
-  Layout { word_count, order, side }
+  Layout { word_count, pieces: pieces.cut(order, passages), order, side }
 }
 
 fn entries_for(page: Page, passage: Passage, number: Size) -> List<Entry>? {

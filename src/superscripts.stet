@@ -109,5 +109,5 @@ pub fn Superscripts.put_back(self, passage: Passage, page: Page) -> Passage {
     if passage.words.get(at + 1) is some(next) { _ = unspaced.swap_remove(next) }
   }
 
-  Passage { label: passage.label, words, unspaced }
+  Passage { ..passage, words, unspaced }
 }

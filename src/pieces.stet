@@ -1,0 +1,80 @@
+// Cuts a page's reading order into the pieces that stories are made of.
+import ./jumps { Jump }
+import ./layout { Entry, Passage }
+import ./page { Page }
+import ./protocol { Item }
+
+const max_title_words = 8
+
+// The entries from `start` up to `end`. A piece that runs on over pages has one of these on each.
+pub data Piece {
+  start: Size,
+  end: Size,
+  follows_cut: Bool,  // It opens with a return line, or a heading of a title's size.
+  return_line: Jump? = none,
+  onward_line: Jump? = none,
+}
+
+pub fn cut(order: [Entry], passages: [Passage]) -> List<Piece> {
+  cuts = cuts_before(passages)
+  var found = List<Piece>()
+  for at, entry in order {
+    starts_passage = at == 0 or order[at - 1].passage != entry.passage
+    if starts_passage {
+      follows_cut = cuts.has(entry.passage)
+      if at == 0 or follows_cut or found[found.size - 1].onward_line is not none {
+        found.push(Piece { start: at, end: at, follows_cut })
+      }
+    }
+
+    edit piece = found[found.size - 1]
+    piece.end = at + 1
+    match passages[entry.passage].jump {
+      some(:returning(_, _)) => piece.return_line = passages[entry.passage].jump
+      some(:overleaf | :onward(_)) => piece.onward_line = passages[entry.passage].jump
+      none => {}
+    }
+  }
+
+  found
+}
+
+// The numbers of the passages that have a cut before them. Headings and one return line that come
+// together share a cut.
+fn cuts_before(passages: [Passage]) -> Set<Size> {
+  var cuts = Set<Size>(), group_start: Size? = none, has_return_line = false
+  for number, passage in passages {
+    if passage.label.is_side { continue }
+
+    is_return_line = passage.jump is some(:returning(_, _))
+    if not is_return_line and passage.label is not :heading {
+      (group_start, has_return_line) = (none, false)
+      continue
+    }
+
+    first = if is_return_line and has_return_line { number } else { group_start else number }
+    if is_return_line or passage.is_title_size { cuts.add(first) }
+    (group_start, has_return_line) = (first, has_return_line or is_return_line)
+  }
+
+  cuts
+}
+
+// The headings that the piece opens with, before or after any return line.
+pub fn Piece.headings(self, page: Page, order: [Entry]) -> Text {
+  entries = order[@start..@end]
+  opening = entries[..entries.find_where(entry => entry.label is :body) else entries.size]
+  protocol.items_in(page, opening)
+    .filter(item => item.label is :heading)
+    .map(item => item.text)
+    .join(" ")
+}
+
+// The title of a story that starts with this piece.
+pub fn Piece.title(self, page: Page, order: [Entry]) -> Text {
+  headings = @headings(page, order)
+  if not headings.is_empty() { return headings }
+
+  first_words = order[@start..@end].first_items(max_title_words)
+  Item.of(page, first_words.chunks_by(entry => entry.passage)[0]).text
+}
