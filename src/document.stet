@@ -1,7 +1,9 @@
 // The pages that one connection has sent, and the layouts of those that have been analyzed.
+import ./contents { Contents, PieceId }
 import ./layout { Entry, Layout, Track }
 import ./margins { Neighbor }
 import ./page { Page }
+import ./pieces { Piece }
 import ./refusal { Refusal }
 
 const max_pages = 2_000
@@ -12,6 +14,7 @@ const max_text_size = 16 << 20
 pub type Document {
   pub readonly pages: List<Frozen<Page>> = [],
   pub readonly layouts: List<Frozen<Layout>?> = [],
+  pub readonly contents: Contents = Contents(),  // It has only as many pages as have been needed.
   pub readonly has_ended: Bool = false,
   word_count: Int = 0,
   text_size: Int = 0,
@@ -93,6 +96,13 @@ pub fn Document.settle(edit self, index: Size, take layout: Layout) {
   @layouts[index] = Frozen.of(layout)
 }
 
+// Adds the next page to the contents. `picks` has what each of its pieces would continue.
+pub fn Document.join(edit self, picks: [PieceId?]) {
+  require picks.size == @layout(@contents.pages.size).pieces.size
+
+  @contents.add_page(picks)
+}
+
 pub fn Document.is_analyzed(self, index: Size) -> Bool {
   index < @layouts.size and @layouts[index] is not none
 }
@@ -104,4 +114,10 @@ pub fn Document.layout(self, index: Size) -> read Layout {
 
 pub fn Document.entries(self, index: Size, track: Track) -> [Entry] {
   @layout(index).entries(track)
+}
+
+pub fn Document.piece(self, id: PieceId) -> read Piece { @layout(id.page).pieces[id.index] }
+
+pub fn Document.title(self, story: PieceId) -> Text {
+  @piece(story).title(@pages[story.page], @layout(story.page).order)
 }

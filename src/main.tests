@@ -2,6 +2,7 @@
 import json
 import tasks
 import server/scenarios { checkpoint, send_sigterm, wait, write_bytes }
+import ./bulletin
 import ./protocol { Reply, Request, SendPage }
 import ./superscripts
 import ./typeset { Sheet, garden_row, tea_row }
@@ -341,5 +342,81 @@ test "a shutdown doesn't wait for an idle reader" with scenarios {
     send_sigterm()
     expect since.exit_codes() == [0]
     expect checkpoint().at - since.at < 1000
+  })
+}
+
+fn send_sheet(number: Int, sheet: Sheet) -> List<Text> {
+  page = sheet.letter_page()
+  sent = SendPage { page: number, width: page.width, height: page.height, words: page.words }
+  send("a", json.encode(Request.page(sent)))
+}
+
+fn send_document(sheets: [Sheet]) {
+  for at, sheet in sheets { _ = send_sheet(at + 1, sheet) }
+  _ = send("a", `{"type":"end"}`)
+}
+
+// Each story's title, page and word.
+fn stories() -> List<Text> {
+  :contents(listing) =
+    json.decode<Reply>(send("a", `{"type":"contents"}`)[0]) else panic("there were no contents")
+  listing.stories.map(story => "{story.title} {story.page}:{story.word}")
+}
+
+// The words of each of a page's jump lines. Nothing may be in its side list.
+fn jump_lines(page: Int) -> List<List<Size>> {
+  :outline(outline) = json.decode<Reply>(send("a", `{"type":"outline","page":` + "{page}}")[0])
+    else panic("there was no outline")
+  expect outline.side.is_empty()
+  outline.order.filter(item => item.label is :jump).map(item => item.words)
+}
+
+test "the contents list the stories, and not their continuations" with scenarios {
+  with_server(() => {
+    send_document(bulletin.one_jump())
+    expect send("a", `{"type":"contents"}`) == [
+      `{"type":"contents","stories":[{"title":"Bridge to close","page":1,"word":0},`
+        + `{"title":"Parish walk","page":1,"word":31},{"title":"Garden club","page":2,"word":27},`
+        + `{"title":"Letters","page":3,"word":0}],"complete":true}`,
+    ]
+    expect [1, 2, 3].map(jump_lines) == [[[27, 28, 29, 30]], [], [[22, 23, 24, 25, 26]]]
+  })
+}
+
+test "the contents don't wait for more pages" with scenarios {
+  with_server(() => {
+    expect send("a", `{"type":"contents"}`) == [`{"type":"contents","stories":[],"complete":false}`]
+    _ = send_sheet(1, bulletin.one_jump()[0])
+    expect stories() == ["Bridge to close 1:0", "Parish walk 1:31"]
+    expect send("a", `{"type":"contents"}`)[0].ends_with(`"complete":false}`)
+  })
+}
+
+const two_jump_stories: List<Text> = [
+  "Bridge to close 1:0",
+  "Parish walk 1:31",
+  "tea and cake will be served at the 2:0",
+  "Garden club 2:27",
+]
+
+test "two stories that jump to one page are told apart by their titles" with scenarios {
+  with_server(() => {
+    send_document(bulletin.two_jumps("Walk, continued from page 1"))
+    expect stories() == two_jump_stories
+  })
+}
+
+test "a continuation that could be either story's is a story of its own" with scenarios {
+  with_server(() => {
+    send_document(bulletin.two_jumps("Continued from page 1"))
+    expect stories() == two_jump_stories + ["Continued from page 1 3:0"]
+  })
+}
+
+test "a story runs on past an onward line that names the next page" with scenarios {
+  with_server(() => {
+    send_document(bulletin.jumps_in_margin())
+    expect stories() == ["Bridge to close 1:0"]
+    expect [1, 2].map(jump_lines) == [[[51, 52, 53, 54]], [[54, 55, 56, 57]]]
   })
 }

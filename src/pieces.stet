@@ -15,6 +15,17 @@ pub data Piece {
   onward_line: Jump? = none,
 }
 
+// The index of the page that its onward line names, if the piece is on the page with index `own`.
+pub fn Piece.onward_page(self, own: Size) -> Int? {
+  if @onward_line is some(:onward(number)) { return (try number) - 1 }
+  if @onward_line is some(:overleaf) { own + 1 } else { none }
+}
+
+// The index of the page that its return line names.
+pub fn Piece.return_page(self) -> Int? {
+  if @return_line is some(:returning(number, _)) { (try number) - 1 } else { none }
+}
+
 pub fn cut(order: [Entry], passages: [Passage]) -> List<Piece> {
   cuts = cuts_before(passages)
   var found = List<Piece>()

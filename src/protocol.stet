@@ -11,6 +11,7 @@ pub type Request =
   | page(SendPage)
   | end
   | outline(AboutPage)
+  | contents
   | open(Open)
   | more(More)
   | resize(Resize)
@@ -60,6 +61,7 @@ pub type Reply =
   | analyzed(AboutPage)
   | ended(Ended)
   | outline(Outline)
+  | contents(Listing)
   | opened(Place)
   | resized(Place)
   | line(SendLine)
@@ -75,6 +77,8 @@ pub data AboutStream { stream: Int }
 pub data Ended { pages: Int }
 pub data Outline { page: Int, order: List<Item>, side: List<Item> }
 pub data Item { label: Label, text: Text, words: List<Size> }
+pub data Listing { stories: List<Story>, complete: Bool }
+pub data Story { title: Text, page: Int, word: Size }
 pub data Place { stream: Int, page: Int, word: Size?, line_width: Int }
 pub data Waiting { stream: Int, page: Int }
 pub data Finished { stream: Int, direction: Direction }

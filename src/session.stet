@@ -4,9 +4,12 @@ import server/config
 import server/listener { EndReason }
 import ./analysis
 import ./document { Document }
+import ./joins
 import ./page { Page }
 import ./pointing { Target }
-import ./protocol { AboutPage, Ended, More, Open, Outline, Place, Reply, Request, Resize, SendPage }
+import ./protocol {
+  AboutPage, Ended, Listing, More, Open, Outline, Place, Reply, Request, Resize, SendPage, Story,
+}
 import ./reading { Reading }
 import ./refusal { Refusal }
 import ./stream { Stream }
@@ -74,6 +77,7 @@ fn Session.carry_out(edit self, take request: Request) -> Reply? {
       :ended(Ended { pages: @document.pages.size })
     }
     :outline(about) => @outline(about.page)
+    :contents => @list_stories()
     :open(open) => @open(open)
     :more(more) => {
       @ask(more)
@@ -101,6 +105,17 @@ fn Session.outline(edit self, number: Int) -> Reply {
   layout = @document.layout(index)
   order = protocol.items_in(page, layout.order)
   :outline(Outline { page: number, order, side: protocol.items_in(page, layout.side) })
+}
+
+fn Session.list_stories(edit self) -> Reply {
+  while @document.contents.pages.size < @document.pages.size { @join_next_page() }
+  stories = @document.contents.stories().map(story => Story {
+    title: @document.title(story),
+    page: story.page + 1,
+    word: @document.layout(story.page).order[@document.piece(story).start].word,
+  })
+
+  :contents(Listing { stories, complete: @document.has_ended })
 }
 
 fn Session.open(edit self, open: Open) -> Reply {
@@ -229,6 +244,13 @@ pub fn Session.analyze(edit self, index: Size) {
   @newly_analyzed.push_back(index)
 }
 
+// Adds a page to the contents. Titles may be long, so a helper thread compares them.
+fn Session.join_next_page(edit self) {
+  @analyze(@document.contents.pages.size)
+  picks = cores.compute(() => joins.picks(@document)) else fail EndReason.aborted
+  @document.join(picks)
+}
+
 // The stream that `place` is about has given out nothing yet. It will go both ways from the word
 // that `place` names, beginning with `lines` lines forward.
 spec fn Session.starts_at(self, place: Place, display: Display, lines: Size) -> Bool {
@@ -300,7 +322,7 @@ spec fn names(request: Request, id: Int) -> Bool {
     :more(more) => more.stream == id
     :resize(resize) => resize.stream == id
     :close(about) => about.stream == id
-    :page(_) | :end | :outline(_) => false
+    :page(_) | :end | :outline(_) | :contents => false
   }
 }
 

@@ -1,0 +1,37 @@
+// Which story each piece is in. Pages are added in order, and nothing that's been added changes.
+
+// A piece, by its page's index and its own on that page. A story is named by its first piece.
+pub data PieceId { page: Size, index: Size }
+
+pub type Contents {
+  pub readonly pages: List<Frozen<List<PieceId>>> = [],  // the story of each piece on each page
+}
+
+pub fn Contents.new() -> Contents { Contents {} }
+
+// This is none if the piece's page hasn't been added.
+pub fn Contents.story_of(self, piece: PieceId) -> PieceId? {
+  (try @pages.get(piece.page)).get(piece.index)
+}
+
+// `picks` has, for each of the page's pieces, any earlier piece that it would continue. Of two that
+// pick the same story, the first gets it.
+pub fn Contents.add_page(edit self, picks: [PieceId?]) {
+  var stories = List<PieceId>(), taken = Set<PieceId>()
+  for index, pick in picks {
+    if pick is some(earlier) and @story_of(earlier) is some(story) and taken.add(story) {
+      stories.push(story)
+    } else {
+      stories.push(PieceId { page: @pages.size, index })
+    }
+  }
+
+  @pages.push(Frozen.of(stories))
+}
+
+// The stories, in the order that they start.
+pub fn Contents.stories(self) -> List<PieceId> {
+  var found = List<PieceId>()
+  for page, stories in @pages { found.append(stories.filter(story => story.page == page)) }
+  found
+}

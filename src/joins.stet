@@ -1,0 +1,84 @@
+// Decides which earlier piece each piece of a page continues.
+import unicode
+import ./contents { PieceId }
+import ./document { Document }
+import ./pieces { Piece }
+
+const min_keyword_letters = 4
+
+// For each piece on the first page that isn't in the contents yet, the piece that it picks.
+pub fn picks(document: Document) -> List<PieceId?> {
+  page = document.contents.pages.size
+  pieces = document.layout(page).pieces
+  var found = List<PieceId?>.filled(pieces.size, none)
+  by_source = ids_on(document, page).group_by(id => pieces[id.index].return_page())
+  for named, returning in by_source {
+    source = Size.of(named else continue) else continue
+    if source >= page { continue }
+
+    leaving = ids_on(document, source).filter(id => document.piece(id).onward_page(source) == page)
+    if leaving is [only] and returning is [id] {
+      found[id.index] = only
+    } else if not leaving.is_empty() {
+      for at, pick in match_titles(document, leaving, returning) {
+        found[returning[at].index] = pick
+      }
+    }
+  }
+
+  if pieces.first() is some(first) and not first.follows_cut and open_end(document) is some(last) {
+    is_named_back = document.piece(last).onward_page(last.page) == page and by_source.has(last.page)
+    if not is_named_back { found[0] = last }
+  }
+
+  found
+}
+
+fn ids_on(document: Document, page: Size) -> List<PieceId> {
+  List.filled_by(document.layout(page).pieces.size, index => PieceId { page, index })
+}
+
+// The last piece that's in the contents, unless it's known to have a cut after it.
+pub fn open_end(document: Document) -> PieceId? {
+  page = try document.contents.pages.find_last_where(stories => not stories.is_empty())
+  last = PieceId { page, index: document.contents.pages[page].size - 1 }
+  piece = document.piece(last)
+  if piece.onward_line is none or piece.onward_page(page) == page + 1 { last } else { none }
+}
+
+// For each of the `returning` pieces, the one of those `leaving` whose story's title it shares a
+// word with, if there's just one.
+fn match_titles(document: Document, leaving: [PieceId], returning: [PieceId]) -> List<PieceId?> {
+  clues = returning.map(id => keywords(clue_of(document, id)))
+
+  // Two stories are enough to show that a word settles nothing.
+  var sharing = Map.of(clues.flat_map(words => words), word => (word, List<PieceId>()))
+  for id in leaving {
+    story = document.contents.story_of(id) else panic("an earlier page isn't in the contents")
+    for word in keywords(document.title(story)) {
+      if edit sharing.get(word) is some(ids) and ids.size < 2 { ids.push_unique(id) }
+    }
+  }
+
+  clues.map(words => {
+    if Set.of(words.flat_map(word => sharing[word])).keys() is [only] { some(only) } else { none }
+  })
+}
+
+// A piece's opening headings, and its words before "continued".
+fn clue_of(document: Document, id: PieceId) -> Text {
+  piece = document.piece(id)
+  some(:returning(_, lead)) = piece.return_line else panic("the piece has no return line")
+  "{piece.headings(document.pages[id.page], document.layout(id.page).order)} {lead}"
+}
+
+// The words of four or more letters, without their case or punctuation.
+fn keywords(text: Str) -> List<Text> {
+  unicode.words(text).filter_map(word => {
+    bare = unicode.split_where(word, c => unicode.is_punctuation_or_symbol(c)).join("")
+    letter_count = bare.chars.filter(c => unicode.is_letter(c)).size
+    if letter_count >= min_keyword_letters { some(unicode.name_key(bare)) } else { none }
+  })
+}
+
+expect keywords("BRIDGE: “Café's” shut-in, May 2027, the-") == ["bridge", "cafés", "shutin"]
