@@ -29,6 +29,15 @@ pub fn Contents.add_page(edit self, picks: [PieceId?]) {
   @pages.push(Frozen.of(stories))
 }
 
+// The nearest page after `page` that has a piece of the story.
+pub fn Contents.page_after(self, story: PieceId, page: Size) -> Size? {
+  page + 1 + try @pages[page + 1..].find_where(stories => stories.has(story))
+}
+
+pub fn Contents.page_before(self, story: PieceId, page: Size) -> Size? {
+  @pages[..page].find_last_where(stories => stories.has(story))
+}
+
 // The stories, in the order that they start.
 pub fn Contents.stories(self) -> List<PieceId> {
   var found = List<PieceId>()

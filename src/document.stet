@@ -6,7 +6,7 @@ import ./page { Page }
 import ./pieces { Piece }
 import ./refusal { Refusal }
 
-const max_pages = 2_000
+pub const max_pages = 2_000
 const max_words = 500_000
 const max_text_size = 16 << 20
 
@@ -117,6 +117,19 @@ pub fn Document.entries(self, index: Size, track: Track) -> [Entry] {
 }
 
 pub fn Document.piece(self, id: PieceId) -> read Piece { @layout(id.page).pieces[id.index] }
+
+// The piece that has entry `at` of a page's reading order.
+pub fn Document.piece_at(self, page: Size, at: Size) -> PieceId? {
+  PieceId { page, index: try @layout(page).pieces.find_where(piece => at < piece.end) }
+}
+
+// The piece on `page` that's in the same story as `anchor`. A story has no more than one on a page.
+pub fn Document.piece_with(self, anchor: PieceId, page: Size) -> PieceId? {
+  if page == anchor.page { return anchor }
+
+  story = try @contents.story_of(anchor)
+  PieceId { page, index: try (try @contents.pages.get(page)).find(story) }
+}
 
 pub fn Document.title(self, story: PieceId) -> Text {
   @piece(story).title(@pages[story.page], @layout(story.page).order)

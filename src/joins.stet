@@ -1,7 +1,7 @@
 // Decides which earlier piece each piece of a page continues.
 import unicode
 import ./contents { PieceId }
-import ./document { Document }
+import ./document { Document, max_pages }
 import ./pieces { Piece }
 
 const min_keyword_letters = 4
@@ -39,11 +39,22 @@ fn ids_on(document: Document, page: Size) -> List<PieceId> {
 }
 
 // The last piece that's in the contents, unless it's known to have a cut after it.
-pub fn open_end(document: Document) -> PieceId? {
+fn open_end(document: Document) -> PieceId? {
   page = try document.contents.pages.find_last_where(stories => not stories.is_empty())
   last = PieceId { page, index: document.contents.pages[page].size - 1 }
   piece = document.piece(last)
   if piece.onward_line is none or piece.onward_page(page) == page + 1 { last } else { none }
+}
+
+// The page that could continue a story whose `last` piece in the contents is this one. It's none if
+// the story has ended.
+pub fn awaited_page(document: Document, last: PieceId) -> Size? {
+  next = document.contents.pages.size
+  if document.piece(last).onward_page(last.page) is some(named) and next <= named < max_pages {
+    return named
+  }
+
+  if open_end(document) == last and next < max_pages { next } else { none }
 }
 
 // For each of the `returning` pieces, the one of those `leaving` whose story's title it shares a

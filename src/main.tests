@@ -3,7 +3,7 @@ import json
 import tasks
 import server/scenarios { checkpoint, send_sigterm, wait, write_bytes }
 import ./bulletin
-import ./protocol { Reply, Request, SendPage }
+import ./protocol { Open, Reply, Request, SendPage }
 import ./superscripts
 import ./typeset { Sheet, garden_row, tea_row }
 
@@ -371,6 +371,53 @@ fn jump_lines(page: Int) -> List<List<Size>> {
   outline.order.filter(item => item.label is :jump).map(item => item.words)
 }
 
+// The runs of words that lines give, such as "1:0-30", and any other messages in brief.
+fn runs(messages: [Text]) -> Text {
+  var found = List<Text>(), run: (Int, Int, Int)? = none
+  for message in messages {
+    :line(line) = json.decode<Reply>(message) else {
+      found.append(brief([message]))
+      run = none
+      continue
+    }
+
+    for word in line.words {
+      var first = word
+      if run is some((page, start, last)) and (page, last + 1) == (line.page, word) {
+        _ = found.pop()
+        first = start
+      }
+
+      run = (line.page, first, word)
+      found.push("{line.page}:{first}-{word}")
+    }
+  }
+
+  found.join(" ")
+}
+
+// Opens stream 1, with 20 characters to a line.
+fn open_at(page: Int, word: Int?, lines: Size = 0, story: Bool = true) -> List<Text> {
+  open = Open {
+    stream: 1,
+    page,
+    word,
+    point: none,
+    screen_width: 600,
+    print_size: 50,
+    lines,
+    story,
+  }
+
+  send("a", json.encode(Request.open(open)))
+}
+
+fn story_from(page: Int, word: Int) -> Text {
+  replies = open_at(page, word, lines: 1_000)
+  _ = ask("a", "close")
+  runs(replies[1..])
+}
+
 test "the contents list the stories, and not their continuations" with scenarios {
   with_server(() => {
     send_document(bulletin.one_jump())
@@ -403,6 +450,8 @@ test "two stories that jump to one page are told apart by their titles" with sce
   with_server(() => {
     send_document(bulletin.two_jumps("Walk, continued from page 1"))
     expect stories() == two_jump_stories
+    expect story_from(1, 0) == "1:0-30 3:32-63 (finished)"
+    expect story_from(1, 31) == "1:31-63 3:0-31 (finished)"
   })
 }
 
@@ -410,6 +459,9 @@ test "a continuation that could be either story's is a story of its own" with sc
   with_server(() => {
     send_document(bulletin.two_jumps("Continued from page 1"))
     expect stories() == two_jump_stories + ["Continued from page 1 3:0"]
+    expect story_from(1, 0) == "1:0-30 3:31-62 (finished)"
+    expect story_from(1, 31) == "1:31-63 (finished)"
+    expect story_from(3, 0) == "3:0-30 (finished)"
   })
 }
 
@@ -418,5 +470,92 @@ test "a story runs on past an onward line that names the next page" with scenari
     send_document(bulletin.jumps_in_margin())
     expect stories() == ["Bridge to close 1:0"]
     expect [1, 2].map(jump_lines) == [[[51, 52, 53, 54]], [[54, 55, 56, 57]]]
+    expect story_from(1, 0) == "1:0-54 2:0-57 3:0-41 (finished)"
+  })
+}
+
+test "a story stream follows its story, and another reads page by page" with scenarios {
+  with_server(() => {
+    send_document(bulletin.one_jump())
+    expect story_from(1, 0) == "1:0-30 3:22-50 (finished)"
+    expect story_from(1, 31) == "1:31-59 2:0-26 (finished)"
+    expect story_from(2, 27) == "2:27-72 (finished)"
+    expect runs(open_at(1, 0, 1_000, story: false)[1..]) == "1:0-59 2:0-72 3:0-50 (finished)"
+  })
+}
+
+test "a story stream waits for the page that could continue it" with scenarios {
+  sheets = bulletin.one_jump()
+  with_server(() => {
+    _ = send_sheet(1, sheets[0])
+    expect runs(open_at(1, 0, 1_000)[1..]) == "1:0-30 (waiting for page 3)"
+    expect runs(send_sheet(2, sheets[1])) == "(received)"
+    expect runs(send_sheet(3, sheets[2])) == "(received) 3:22-50 (waiting for page 4)"
+    expect runs(send("a", `{"type":"end"}`)) == "(ended) (finished)"
+  })
+}
+
+test "a story stream doesn't wait for a page that can't come" with scenarios {
+  var sheet = Sheet {}
+  for at, page in ["0", "1", "2001", "99999999999999999999", "2000"] {
+    sheet.row(500, 1_500 + 120 * at, "Continued on page {page}")
+  }
+
+  with_server(() => {
+    _ = send_sheet(1, sheet)
+    expect [0, 4, 8, 12, 16].map(word => story_from(1, word)) == [
+      "1:0-3 (finished)",
+      "1:4-7 (finished)",
+      "1:8-11 (finished)",
+      "1:12-15 (finished)",
+      "1:16-19 (waiting for page 2000)",
+    ]
+  })
+}
+
+test "a story stream goes back over a jump, and keeps its story in another size" with scenarios {
+  with_server(() => {
+    send_document(bulletin.one_jump())
+    _ = open_at(3, 27)
+    expect ask("a", "more", `"lines":3,"direction":"back"`)
+      == ["from page 1", "Bridge, continued", "Continued on page 3"]
+    expect ask("a", "resize", `"print_size":100,"lines":4`)
+      == ["(at word 27 of page 1)", "Continued", "on page 3", "Bridge,", "continued"]
+  })
+}
+
+fn resize_to(page: Int, word: Int) -> Text {
+  place = `"place":{"page":` + "{page},\"word\":{word}}"
+  runs(send("a", `{"type":"resize","stream":1,"print_size":50,"lines":1000,` + place + "}")[1..])
+}
+
+test "a story stream moves to the story or the side list that has its new place" with scenarios {
+  var sheets = bulletin.one_jump()
+  sheets[0].row(500, 5_000, "Photo: our marrow")
+  with_server(() => {
+    send_document(sheets)
+    expect runs(open_at(1, 61, 1_000)[1..]) == "1:61-62 (finished)"
+    expect resize_to(1, 40) == "1:40-59 2:0-26 (finished)"
+    expect resize_to(1, 60) == "1:60-62 (finished)"
+    expect resize_to(1, 5) == "1:5-30 3:22-50 (finished)"
+  })
+}
+
+test "a story can't start at the top of a page with no reading order" with scenarios {
+  var captioned = Sheet {}
+  captioned.row(500, 5_000, "Photo: our marrow")
+  with_server(() => {
+    send_document([two_columns(), each(Sheet {}, captioned), Sheet { words: captioned.words[1..] }])
+    expect brief(open_at(2, none)) == ["(no_such_word)"]
+    expect runs(open_at(1, none, 1_000)) == "(at word 0 of page 1) 1:0-14 3:0-1 (finished)"
+  })
+}
+
+test "a story's first lines come before other pages are analyzed" with scenarios {
+  with_server(() => {
+    pages = List.filled_by(5, at => page_with_header(at + 1)).join("\n")
+    point = `{"type":"open","stream":1,"page":3,"story":true,"lines":1,` + display + "}"
+    expect brief(exchange("a", pages + "\n" + point))[5..8]
+      == ["(at word 2 of page 3)", "(analyzed 3)", "story 3"]
   })
 }

@@ -31,6 +31,7 @@ pub data Open {
   screen_width: Length,
   print_size: Length,
   lines: LineCount = 0,
+  story: Bool = false,
 } where word is none or point is none, "give a word or a point, and not both"
 
 pub fn Open.target(self) -> Target {

@@ -13,7 +13,7 @@ pub type Reading {
   awaited_page: Size? = none,  // The app has been told that the stream is waiting for this page.
 }
 
-pub type Action = send(Reply) | analyze(Size) | nothing
+pub type Action = send(Reply) | analyze(Size) | join_next_page | nothing
 
 pub fn Reading.new(id: Int, take stream: Stream) -> Reading { Reading { id, stream } }
 
@@ -41,7 +41,8 @@ pub fn Reading.place(self, document: Document) -> Place {
 }
 
 pub fn Reading.can_go_on(self, document: Document) -> Bool {
-  is_waiting = @awaited_page == document.pages.size and not document.has_ended
+  is_waiting =
+    @awaited_page is some(page) and page >= document.pages.size and not document.has_ended
   @stream.lines_wanted > 0 and not is_waiting
 }
 
@@ -107,13 +108,18 @@ pub fn Reading.go_on(edit self, document: Document) -> Action {
     @stream.has_only_turned_pages(old @stream, document)
   }
 
-  claim if result is :nothing | :analyze(_) { @stream.lines_wanted == old @stream.lines_wanted }
+  claim if result is :nothing | :analyze(_) | :join_next_page {
+    @stream.lines_wanted == old @stream.lines_wanted
+  }
+
   claim @stream.lines_wanted <= old @stream.lines_wanted
 
   match @stream.step(document) {
     :line(line) => :send(:line(@describe(document, line)))
     :turned_page => :nothing
-    :needs_page(index) if index < document.pages.size => :analyze(index)
+    :needs_page(index) if index < document.pages.size => {
+      if @stream.scope is :story(_) { :join_next_page } else { :analyze(index) }
+    }
     :needs_page(index) => {
       @awaited_page = index
       :send(:waiting(Waiting { stream: @id, page: index + 1 }))

@@ -12,7 +12,7 @@ import ./protocol {
 }
 import ./reading { Reading }
 import ./refusal { Refusal }
-import ./stream { Stream }
+import ./stream { Scope, Stream }
 import ./wrap { Display }
 
 const max_streams = 64
@@ -129,7 +129,7 @@ fn Session.open(edit self, open: Open) -> Reply {
   if @readings.size >= max_streams { fail Refusal.too_many_streams }
 
   display = Display { screen_width: open.screen_width, print_size: open.print_size }
-  stream = @stream_from(open.page, open.target(), display)
+  stream = @stream_from(open.page, open.target(), display, open.story)
   :opened(@start_reading(open.stream, stream, open.lines))
 }
 
@@ -147,7 +147,7 @@ fn Session.resize(edit self, resize: Resize) -> Reply {
   screen_width = resize.screen_width else stream.display.screen_width
   display = Display { screen_width, print_size: resize.print_size }
   if resize.place is some(place) {
-    stream = @stream_from(place.page, :word(place.word), display)
+    stream = @stream_from(place.page, :word(place.word), display, stream.scope is not :pages)
   } else {
     stream.resize(display)
   }
@@ -155,7 +155,13 @@ fn Session.resize(edit self, resize: Resize) -> Reply {
   :resized(@start_reading(resize.stream, stream, resize.lines))
 }
 
-fn Session.stream_from(edit self, page_number: Int, target: Target, display: Display) -> Stream {
+fn Session.stream_from(
+  edit self,
+  page_number: Int,
+  target: Target,
+  display: Display,
+  is_story: Bool,
+) -> Stream {
   claim identical(@readings, old @readings)
   claim if succeeds { (old self).can_find(page_number, target) }
   claim if fails Refusal(_) { not (old self).can_find(page_number, target) }
@@ -171,7 +177,15 @@ fn Session.stream_from(edit self, page_number: Int, target: Target, display: Dis
   index = @document.index_of(page_number)
   @analyze(index)
   spot = pointing.locate(@document, index, target)
-  Stream(spot.track, spot.position, display)
+  scope: Scope = if not is_story {
+    :pages
+  } else if spot.track is :side {
+    :aside
+  } else {
+    :story(@document.piece_at(index, spot.position.at) else fail Refusal.no_such_word)
+  }
+
+  Stream(spot.track, spot.position, display, scope)
 }
 
 fn Session.start_reading(edit self, id: Int, take stream: Stream, lines: Size) -> Place {
@@ -224,6 +238,7 @@ pub fn Session.next_owed(edit self) -> Reply? {
     match @readings[id].go_on(@document) {
       :send(reply) => return reply
       :analyze(index) => @analyze(index)
+      :join_next_page => @join_next_page()
       :nothing => {}
     }
   }

@@ -1,6 +1,8 @@
 // A stream gives out lines on both sides of where the reader pointed, as the reader asks for them.
 import json { Json }
+import ./contents { PieceId }
 import ./document { Document }
+import ./joins
 import ./layout { Track }
 import ./wrap { Display }
 
@@ -11,13 +13,20 @@ pub Direction is Json
 // The point just before entry `at`, in a track of the page whose index is `page`.
 pub data Position { page: Size, at: Size }
 
+// What a stream reads of its track.
+pub type Scope =
+  | pages
+  | story(PieceId)  // just the story that has this piece
+  | aside           // A story stream is in a side list, and reads it as any other would.
+
 // The entries from `start` up to `end`, on one page.
 pub data Line { page: Size, start: Size, end: Size }
 
 pub type Step =
   | line(Line)
   | turned_page
-  | needs_page(Size)  // That page has yet to be sent or analyzed.
+  // That page has yet to be sent or analyzed, or put in the contents for a story.
+  | needs_page(Size)
   | finished
 
 spec fn is_in_order(first: Position, second: Position) -> Bool {
@@ -28,6 +37,7 @@ spec fn is_in_order(first: Position, second: Position) -> Bool {
 // the topmost line that was given out for the latest request, which is the top of what they see.
 pub type Stream {
   pub readonly track: Track,
+  pub readonly scope: Scope,
   pub readonly display: Display,
   pub readonly behind: Position,
   pub readonly place: Position,
@@ -38,16 +48,16 @@ pub type Stream {
 }
   // The place is never in text that the reader hasn't reached.
   claim is_in_order(@behind, @place) and is_in_order(@place, @ahead)
-  // A stream stays in its track, and only `resize` gives it another display.
-  claim every method { @track == old @track }
+  // A stream stays in its track and its story, and only `resize` gives it another display.
+  claim every method { @track == old @track and @scope == old @scope }
   claim every method except [resize] { @display == old @display }
 
-pub fn Stream.new(track: Track, from: Position, display: Display) -> Stream {
-  claim result.track == track and result.display == display
+pub fn Stream.new(track: Track, from: Position, display: Display, scope: Scope = :pages) -> Stream {
+  claim result.track == track and result.scope == scope and result.display == display
   claim result.behind == from and result.place == from and result.ahead == from
   claim result.lines_wanted == 0
 
-  Stream { track, display, behind: from, place: from, ahead: from }
+  Stream { track, scope, display, behind: from, place: from, ahead: from }
 }
 
 // Starts again from the reader's place, in another print size.
@@ -55,7 +65,7 @@ pub fn Stream.resize(edit self, display: Display) {
   claim @place == old @place and @track == old @track and @display == display
   claim @behind == @place and @ahead == @place and @lines_wanted == 0
 
-  self = Stream(@track, @place, display)
+  self = Stream(@track, @place, display, @scope)
 }
 
 // After any change of print size, the next line starts with the word that was the reader's place,
@@ -223,15 +233,26 @@ spec fn ends_by(document: Document, track: Track, page: Int, at: Int) -> Bool {
   document.layouts.get(page) is some(some(layout)) and layout.entries(track).size <= at
 }
 
+// The entries that the stream reads on a page that it has reached.
+fn Stream.stretch_of(self, document: Document, page: Size) -> Line {
+  :story(anchor) = @scope
+    else return Line { page, start: 0, end: document.entries(page, @track).size }
+  piece =
+    document.piece(document.piece_with(anchor, page) else panic("the story isn't on the page"))
+  Line { page, start: piece.start, end: piece.end }
+}
+
 fn Stream.step_forward(edit self, document: Document) -> Step {
   Position { page, at: start } = @ahead
-  entries = document.entries(page, @track)
-  if start < entries.size {
-    end = wrap.end_of_line(entries, start, @display.line_width())
+  own = @stretch_of(document, page)
+  if start < own.end {
+    entries = document.entries(page, @track)[own.start..own.end]
+    end = own.start + wrap.end_of_line(entries, start - own.start, @display.line_width())
     @ahead.at = end
     return :line(Line { page, start, end })
   }
 
+  if @scope is :story(anchor) { return @follow_forward(document, anchor) }
   if @track is :side or (document.has_ended and page + 1 == document.pages.size) {
     return :finished
   }
@@ -243,14 +264,41 @@ fn Stream.step_forward(edit self, document: Document) -> Step {
 
 fn Stream.step_back(edit self, document: Document) -> Step {
   Position { page, at: end } = @behind
-  if end > 0 {
-    start = wrap.start_of_line(document.entries(page, @track), end, @display.line_width())
+  own = @stretch_of(document, page)
+  if end > own.start {
+    entries = document.entries(page, @track)[own.start..own.end]
+    start = own.start + wrap.start_of_line(entries, end - own.start, @display.line_width())
     @behind.at = start
     return :line(Line { page, start, end })
   }
 
+  if @scope is :story(anchor) { return @follow_back(document, anchor) }
   if @track is :side or page == 0 { return :finished }
   if not document.is_analyzed(page - 1) { return :needs_page(page - 1) }
   @behind = Position { page: page - 1, at: document.entries(page - 1, @track).size }
+  :turned_page
+}
+
+// Goes from the end of a story's piece to the start of its next.
+fn Stream.follow_forward(edit self, document: Document, anchor: PieceId) -> Step {
+  story = document.contents.story_of(anchor) else return :needs_page(anchor.page)
+  if document.contents.page_after(story, @ahead.page) is some(page) {
+    @ahead = Position { page, at: @stretch_of(document, page).start }
+    return :turned_page
+  }
+
+  last = document.piece_with(anchor, @ahead.page) else panic("the story isn't on the page")
+  awaited = joins.awaited_page(document, last) else return :finished
+  if document.has_ended and awaited >= document.pages.size {
+    :finished
+  } else {
+    :needs_page(awaited)
+  }
+}
+
+fn Stream.follow_back(edit self, document: Document, anchor: PieceId) -> Step {
+  story = document.contents.story_of(anchor) else return :needs_page(anchor.page)
+  page = document.contents.page_before(story, @behind.page) else return :finished
+  @behind = Position { page, at: @stretch_of(document, page).end }
   :turned_page
 }
