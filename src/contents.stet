@@ -3,6 +3,8 @@
 // A piece, by its page's index and its own on that page. A story is named by its first piece.
 pub data PieceId { page: Size, index: Size }
 
+pub PieceId is Ordered
+
 pub type Contents {
   pub readonly pages: List<Frozen<List<PieceId>>> = [],  // the story of each piece on each page
 }
@@ -43,4 +45,25 @@ pub fn Contents.stories(self) -> List<PieceId> {
   var found = List<PieceId>()
   for page, stories in @pages { found.append(stories.filter(story => story.page == page)) }
   found
+}
+
+// The story that starts next after this one.
+pub fn Contents.story_after(self, story: PieceId) -> PieceId? {
+  for page in story.page..@pages.size {
+    if @pages[page].first_where(other => other.page == page and other > story) is some(next) {
+      return next
+    }
+  }
+
+  none
+}
+
+pub fn Contents.story_before(self, story: PieceId) -> PieceId? {
+  for page in reverse 0..=story.page {
+    if @pages[page].last_where(other => other.page == page and other < story) is some(previous) {
+      return previous
+    }
+  }
+
+  none
 }

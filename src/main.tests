@@ -62,7 +62,8 @@ test "an outline lists a page's passages in reading order" with scenarios {
 fn brief(messages: [Text]) -> List<Text> {
   messages.map(message => match json.decode<Reply>(message) {
     :line(line) => line.text
-    :opened(place) | :resized(place) => "(at word {place.word else -1} of page {place.page})"
+    :opened(place) | :resized(place) | :skipped(place) =>
+      "(at word {place.word else -1} of page {place.page})"
     :analyzed(about) => "(analyzed {about.page})"
     :waiting(waiting) => "(waiting for page {waiting.page})"
     :error(problem) => "({problem.code})"
@@ -557,5 +558,47 @@ test "a story's first lines come before other pages are analyzed" with scenarios
     point = `{"type":"open","stream":1,"page":3,"story":true,"lines":1,` + display + "}"
     expect brief(exchange("a", pages + "\n" + point))[5..8]
       == ["(at word 2 of page 3)", "(analyzed 3)", "story 3"]
+  })
+}
+
+test "a story stream skips from story to story, in the order of the contents" with scenarios {
+  with_server(() => {
+    send_document(bulletin.one_jump())
+    _ = open_at(3, 30)
+    expect send("a", `{"type":"skip","stream":1}`)
+      == [`{"type":"skipped","stream":1,"page":1,"word":31,"line_width":20}`]
+    expect ask("a", "skip") == ["(at word 27 of page 2)"]
+    expect ask("a", "skip") == ["(at word 0 of page 3)"]
+    expect ask("a", "skip") == ["(no_such_story)"]
+    expect ask("a", "more") == ["Letters"]
+    expect ask("a", "skip", `"direction":"back","lines":1`)
+      == ["(at word 27 of page 2)", "Garden club"]
+  })
+}
+
+test "only a stream that's reading a story can skip" with scenarios {
+  var sheets = bulletin.one_jump()
+  sheets[0].row(500, 5_000, "Photo: our marrow")
+  (word, story) = each((0, false), (60, true))
+  with_server(() => {
+    send_document(sheets)
+    expect ask("a", "skip") == ["(no_such_stream)"]
+    _ = open_at(1, word, story: story)
+    expect ask("a", "skip") == ["(no_such_story)"]
+  })
+}
+
+test "a refused skip leaves a stream waiting, and an accepted one doesn't" with scenarios {
+  sheets = bulletin.one_jump()
+  with_server(() => {
+    _ = send_sheet(1, sheets[0])
+    _ = open_at(1, 0, 1_000)
+    expect ask("a", "skip", `"direction":"back"`) == ["(no_such_story)"]
+    expect runs(send("a", `{"type":"skip","stream":1,"lines":1000}`))
+      == "(at word 31 of page 1) 1:31-59 (waiting for page 2)"
+    expect ask("a", "skip") == ["(no_such_story)"]
+    expect runs(send_sheet(2, sheets[1])) == "(received) 2:0-26 (finished)"
+    expect runs(send_sheet(3, sheets[2])) == "(received)"
+    expect ask("a", "skip") == ["(at word 27 of page 2)"]
   })
 }

@@ -15,6 +15,7 @@ pub type Request =
   | open(Open)
   | more(More)
   | resize(Resize)
+  | skip(Skip)
   | close(AboutStream)
 
 pub Request is Json { tag = :member("type") }
@@ -57,6 +58,8 @@ pub data Resize {
 
 pub data PageWord { page: Int, word: Int }
 
+pub data Skip { stream: Int, direction: Direction = :forward, lines: LineCount = 0 }
+
 pub type Reply =
   | received(AboutPage)
   | analyzed(AboutPage)
@@ -65,6 +68,7 @@ pub type Reply =
   | contents(Listing)
   | opened(Place)
   | resized(Place)
+  | skipped(Place)
   | line(SendLine)
   | waiting(Waiting)
   | finished(Finished)

@@ -5,6 +5,7 @@ pub table Refusal   | message: Str {
   document_too_long | "the document has too many pages or too much text"
   no_such_page      | "that page hasn't been sent"
   no_such_word      | "the page has no such word"
+  no_such_story     | "the stream has no story to skip to"
   no_such_stream    | "that stream isn't open"
   stream_in_use     | "that stream is already open"
   too_many_streams  | "a connection may have 64 streams open"

@@ -3,16 +3,18 @@ import cores
 import server/config
 import server/listener { EndReason }
 import ./analysis
+import ./contents { PieceId }
 import ./document { Document }
 import ./joins
 import ./page { Page }
 import ./pointing { Target }
 import ./protocol {
-  AboutPage, Ended, Listing, More, Open, Outline, Place, Reply, Request, Resize, SendPage, Story,
+  AboutPage, Ended, Listing, More, Open, Outline, Place, Reply, Request, Resize, SendPage, Skip,
+  Story,
 }
 import ./reading { Reading }
 import ./refusal { Refusal }
-import ./stream { Scope, Stream }
+import ./stream { Direction, Position, Scope, Stream }
 import ./wrap { Display }
 
 const max_streams = 64
@@ -84,6 +86,7 @@ fn Session.carry_out(edit self, take request: Request) -> Reply? {
       none
     }
     :resize(resize) => @resize(resize)
+    :skip(skip) => @skip(skip)
     :close(about) => {
       if @readings.swap_remove(about.stream) is none { fail Refusal.no_such_stream }
       :closed(about)
@@ -153,6 +156,29 @@ fn Session.resize(edit self, resize: Resize) -> Reply {
   }
 
   :resized(@start_reading(resize.stream, stream, resize.lines))
+}
+
+fn Session.skip(edit self, skip: Skip) -> Reply {
+  was = (@readings.get(skip.stream) else fail Refusal.no_such_stream).stream
+  :story(anchor) = was.scope else fail Refusal.no_such_story
+  story = @story_beside(anchor, skip.direction) else fail Refusal.no_such_story
+  start = Position { page: story.page, at: @document.piece(story).start }
+  stream = Stream(:order, start, was.display, :story(story))
+  :skipped(@start_reading(skip.stream, stream, skip.lines))
+}
+
+// The next or previous story to the one that has this piece. No more pages are analyzed than it
+// takes to find it.
+fn Session.story_beside(edit self, piece: PieceId, direction: Direction) -> PieceId? {
+  loop {
+    if @document.contents.story_of(piece) is some(story) {
+      if direction is :back { return @document.contents.story_before(story) }
+      if @document.contents.story_after(story) is some(next) { return next }
+    }
+
+    if @document.contents.pages.size == @document.pages.size { return none }
+    @join_next_page()
+  }
 }
 
 fn Session.stream_from(
@@ -336,6 +362,7 @@ spec fn names(request: Request, id: Int) -> Bool {
     :open(open) => open.stream == id
     :more(more) => more.stream == id
     :resize(resize) => resize.stream == id
+    :skip(skip) => skip.stream == id
     :close(about) => about.stream == id
     :page(_) | :end | :outline(_) | :contents => false
   }

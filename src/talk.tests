@@ -4,7 +4,7 @@ import json
 import tasks
 import server/scenarios { checkpoint, close, kill, start, write_bytes }
 import ./main
-import ./protocol { AboutPage, AboutStream, More, Open, PageWord, Resize, SendPage }
+import ./protocol { AboutPage, AboutStream, More, Open, PageWord, Resize, SendPage, Skip }
 import ./stream { Direction }
 import ./typeset { Sheet }
 import ./page { Page }
@@ -20,9 +20,11 @@ type Act =
   | send_page(Number)
   | end
   | outline(page: Number)
-  | open(stream: Number, page: Number, word: WordIndex)
+  | contents
+  | open(stream: Number, page: Number, word: WordIndex, story: Bool)
   | more(stream: Number, direction: Direction)
   | resize(stream: Number, word: WordIndex?)
+  | skip(stream: Number, direction: Direction)
   | close_stream(Number)
   | blunder(Blunder)
 
@@ -45,7 +47,8 @@ fn bytes_for(app: App, act: Act) -> List<u8> {
     :send_page(number) => page_of(app, number)
     :end => :end
     :outline(page) => :outline(AboutPage { page })
-    :open(stream, page, word) => :open(Open {
+    :contents => :contents
+    :open(stream, page, word, story) => :open(Open {
       stream,
       page,
       word,
@@ -53,6 +56,7 @@ fn bytes_for(app: App, act: Act) -> List<u8> {
       screen_width: 600,
       print_size: 60 + 20 * Int(app),
       lines: 1,
+      story,
     })
     :more(stream, direction) => :more(More { stream, lines: 4, direction })
     :resize(stream, word) => :resize(Resize {
@@ -62,6 +66,7 @@ fn bytes_for(app: App, act: Act) -> List<u8> {
       place: word.map(index => PageWord { page: 1, word: index }),
       lines: 1,
     })
+    :skip(stream, direction) => :skip(Skip { stream, direction, lines: 1 })
     :close_stream(stream) => :close(AboutStream { stream })
     :blunder(:unknown_field) => return concat([`{"type":"end","`, app.name, `":1}`, "\n"])
     :blunder(:bad_utf8) => return concat([`{"type":"`, app.name, [0xff], `"}`, "\n"])
@@ -82,7 +87,7 @@ fn perform(app: App, act: Act) -> Text {
 
 // An app starts with a page and a stream, so that it has something to lose. It ends by reading on,
 // which shows whether it still has them.
-const opening: List<Act> = [:send_page(1), :open(1, 1, 2)]
+const opening: List<Act> = [:send_page(1), :open(1, 1, 2, false)]
 const ending: List<Act> = [:more(1, :forward), :outline(1), :blunder(:hang_up)]
 
 fn acts_of(app: App, script: [(App, Act)]) -> List<Act> {
