@@ -8,6 +8,18 @@ pub PieceId is Ordered
 pub type Contents {
   pub readonly pages: List<Frozen<List<PieceId>>> = [],  // the story of each piece on each page
 }
+  // A story has no more than one piece on a page, so a stream that reads one there has read all.
+  claim every stories in @pages { are_distinct(stories) }
+  // Every piece is in a story that starts on its page or an earlier one.
+  claim every page, stories in @pages {
+    every story in stories { story.page <= page and @story_of(story) == story }
+  }
+
+spec fn are_distinct(stories: [PieceId]) -> Bool {
+  every i in 0..stories.size {
+    every j in 0..i { stories[j] != stories[i] }
+  }
+}
 
 pub fn Contents.new() -> Contents { Contents {} }
 
@@ -19,8 +31,17 @@ pub fn Contents.story_of(self, piece: PieceId) -> PieceId? {
 // `picks` has, for each of the page's pieces, any earlier piece that it would continue. Of two that
 // pick the same story, the first gets it.
 pub fn Contents.add_page(edit self, picks: [PieceId?]) {
+  claim @pages.size == old @pages.size + 1 and @pages[old @pages.size].size == picks.size
+  claim every page, stories in old @pages { identical(@pages[page], stories) }
+
   var stories = List<PieceId>(), taken = Set<PieceId>()
   for index, pick in picks {
+    invariant stories.size == index and are_distinct(stories)
+    invariant every at, story in stories {
+      (story.page == @pages.size and story.index == at)
+        or (story.page < @pages.size and @story_of(story) == story and taken.has(story))
+    }
+
     if pick is some(earlier) and @story_of(earlier) is some(story) and taken.add(story) {
       stories.push(story)
     } else {
@@ -42,6 +63,8 @@ pub fn Contents.page_before(self, story: PieceId, page: Size) -> Size? {
 
 // The stories, in the order that they start.
 pub fn Contents.stories(self) -> List<PieceId> {
+  claim every story: PieceId { result.has(story) == (@story_of(story) == story) }
+
   var found = List<PieceId>()
   for page, stories in @pages { found.append(stories.filter(story => story.page == page)) }
   found

@@ -24,15 +24,24 @@ pub type Document {
   claim every at in 0..@pages.size {
     if @layouts[at] is some(layout) { layout.is_of(@pages[at]) }
   }
+  // Each piece of a page that's in the contents has a story.
+  claim @contents.pages.size <= @pages.size
+  claim every at, stories in @contents.pages {
+    @layouts[at] is some(layout) and layout.pieces.size == stories.size
+  }
   // Once a page has a layout it never changes, so a word that's been read can't move elsewhere.
+  // Nor can a piece move to another story.
   claim every method { @keeps(old self) }
 
-// Whether this has all the pages and layouts that `earlier` had, just as they were.
+// Whether this has all the pages, layouts and stories that `earlier` had, just as they were.
 pub spec fn Document.keeps(self, earlier: Document) -> Bool {
-  @layouts.size >= earlier.layouts.size and every at in 0..earlier.layouts.size {
-    identical(@pages[at], earlier.pages[at])
-      and (earlier.layouts[at] is none or identical(@layouts[at], earlier.layouts[at]))
-  }
+  @contents.pages.size >= earlier.contents.pages.size
+    and (every at, stories in earlier.contents.pages { identical(@contents.pages[at], stories) })
+    and @layouts.size >= earlier.layouts.size
+    and every at in 0..earlier.layouts.size {
+      identical(@pages[at], earlier.pages[at])
+        and (earlier.layouts[at] is none or identical(@layouts[at], earlier.layouts[at]))
+    }
 }
 
 pub fn Document.new() -> Document { Document {} }
@@ -118,8 +127,35 @@ pub fn Document.entries(self, index: Size, track: Track) -> [Entry] {
 
 pub fn Document.piece(self, id: PieceId) -> read Piece { @layout(id.page).pieces[id.index] }
 
+// Whether the piece has all of its page's entries from `start` up to `end`.
+pub spec fn Document.holds(self, id: PieceId, start: Int, end: Int) -> Bool {
+  some(some(layout)) = @layouts.get(id.page) else return false
+  layout.pieces.get(id.index) is some(piece) and piece.start <= start and end <= piece.end
+}
+
+// Whether entry `at` of the page's reading order is in the story.
+pub spec fn Document.is_in_story(self, story: PieceId, page: Size, at: Int) -> Bool {
+  any index: Size {
+    @holds(PieceId { page, index }, at, at + 1)
+      and @contents.story_of(PieceId { page, index }) == story
+  }
+}
+
+// On a page that's in the contents, every word of the reading order is in exactly one story, and
+// that story starts with a piece of its own, so `Contents.stories` lists it.
+pub proof fn is_in_one_story(document: Document, page: Size, at: Size) {
+  require page < document.contents.pages.size, at < document.layout(page).order.size
+  claim document.piece_at(page, at) is some(id)
+    and document.contents.story_of(id) is some(own)
+    and document.contents.story_of(own) == own
+    and every story: PieceId { document.is_in_story(story, page, at) == (story == own) }
+}
+
 // The piece that has entry `at` of a page's reading order.
 pub fn Document.piece_at(self, page: Size, at: Size) -> PieceId? {
+  claim (result is not none) == (at < @layout(page).order.size)
+  claim if result is some(id) { id.page == page and @holds(id, at, at + 1) }
+
   PieceId { page, index: try @layout(page).pieces.find_where(piece => at < piece.end) }
 }
 

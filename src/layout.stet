@@ -48,6 +48,8 @@ pub type Layout {
   claim every word in 0..@word_count { times_in(@order, word) + times_in(@side, word) == 1 }
   claim every entry in @order { entry.word < @word_count and not entry.label.is_side }
   claim every entry in @side { entry.word < @word_count and entry.label.is_side }
+  // Each entry of the reading order is in just one piece.
+  claim pieces.cover(@pieces, @order.size)
 
 spec fn times_in(entries: [Entry], word: Int) -> Int { entries.count(entry => entry.word == word) }
 

@@ -26,10 +26,26 @@ pub fn Piece.return_page(self) -> Int? {
   if @return_line is some(:returning(number, _)) { (try number) - 1 } else { none }
 }
 
+// Whether the pieces follow one another, with no gap or overlap, through just `size` entries.
+pub spec fn cover(pieces: [Piece], size: Int) -> Bool {
+  (pieces.last()?.end else 0) == size
+    and (every i, piece in pieces {
+      piece.start == (if i == 0 { 0 } else { pieces[i - 1].end })
+        and piece.start < piece.end <= size
+    })
+    and (every i in 0..pieces.size {
+      every j in 0..i { pieces[j].end <= pieces[i].start }
+    })
+}
+
 pub fn cut(order: [Entry], passages: [Passage]) -> List<Piece> {
+  claim cover(result, order.size)
+
   cuts = cuts_before(passages)
   var found = List<Piece>()
   for at, entry in order {
+    invariant cover(found, at)
+
     starts_passage = at == 0 or order[at - 1].passage != entry.passage
     if starts_passage {
       follows_cut = cuts.has(entry.passage)

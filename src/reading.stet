@@ -82,6 +82,9 @@ pub spec fn is_next_line(
     and from.at < to.at <= entries.size
     and shows(line, page, entries[from.at..to.at])
     and fits(line, page, before.display.line_width())
+    and (before.scope is not :story(_)
+      or (before.scope is :story(anchor)
+        and stream.is_of_story(document, anchor, from.page, from.at, to.at)))
     and moves_one_end(before, after)
 }
 
@@ -89,6 +92,7 @@ pub spec fn is_next_line(
 // that's now the topmost of its request.
 spec fn moves_one_end(before: Stream, after: Stream) -> Bool {
   (after.track, after.display, after.direction) == (before.track, before.display, before.direction)
+    and after.scope == before.scope
     and not after.is_new_request
     and match before.direction {
       :forward => after.behind == before.behind

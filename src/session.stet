@@ -41,7 +41,7 @@ pub fn Session.answer(edit self, take request: Request) -> Reply? {
   }
 
   claim if succeeds and request is :open(open) {
-    if (old self).can_open(open) {
+    if (old self).can_open(open) and not @has_no_story(open.page, open.target(), open.story) {
       result is some(:opened(place)) and @is_opened(open, place)
     } else {
       result is some(:error(_))
@@ -54,6 +54,11 @@ pub fn Session.answer(edit self, take request: Request) -> Reply? {
     } else {
       result is some(:error(_))
     }
+  }
+
+  claim if succeeds and request is :skip(skip) {
+    result is some(:error(_))
+      or (result is some(:skipped(place)) and @is_skipped(old self, skip, place))
   }
 
   // Asking for lines says how many may come, and doesn't itself move the stream.
@@ -122,10 +127,14 @@ fn Session.list_stories(edit self) -> Reply {
 }
 
 fn Session.open(edit self, open: Open) -> Reply {
-  claim if succeeds { (old self).can_open(open) }
+  claim if succeeds {
+    (old self).can_open(open) and not @has_no_story(open.page, open.target(), open.story)
+  }
+
   claim if succeeds { result is :opened(place) and @is_opened(open, place) }
   claim if fails Refusal(_) {
-    not (old self).can_open(open) and identical(@readings, old @readings)
+    (not (old self).can_open(open) or @has_no_story(open.page, open.target(), open.story))
+      and identical(@readings, old @readings)
   }
 
   if @readings.has(open.stream) { fail Refusal.stream_in_use }
@@ -159,6 +168,12 @@ fn Session.resize(edit self, resize: Resize) -> Reply {
 }
 
 fn Session.skip(edit self, skip: Skip) -> Reply {
+  claim if succeeds {
+    result is :skipped(place) and @is_skipped(old self, skip, place)
+  }
+
+  claim if fails Refusal(_) { identical(@readings, old @readings) }
+
   was = (@readings.get(skip.stream) else fail Refusal.no_such_stream).stream
   :story(anchor) = was.scope else fail Refusal.no_such_story
   story = @story_beside(anchor, skip.direction) else fail Refusal.no_such_story
@@ -170,6 +185,9 @@ fn Session.skip(edit self, skip: Skip) -> Reply {
 // The next or previous story to the one that has this piece. No more pages are analyzed than it
 // takes to find it.
 fn Session.story_beside(edit self, piece: PieceId, direction: Direction) -> PieceId? {
+  claim identical(@readings, old @readings)
+  claim if succeeds and result is some(story) { @document.contents.story_of(story) == story }
+
   loop {
     if @document.contents.story_of(piece) is some(story) {
       if direction is :back { return @document.contents.story_before(story) }
@@ -189,8 +207,15 @@ fn Session.stream_from(
   is_story: Bool,
 ) -> Stream {
   claim identical(@readings, old @readings)
-  claim if succeeds { (old self).can_find(page_number, target) }
-  claim if fails Refusal(_) { not (old self).can_find(page_number, target) }
+  claim if succeeds {
+    (old self).can_find(page_number, target) and not @has_no_story(page_number, target, is_story)
+  }
+
+  claim if fails Refusal(_) {
+    not (old self).can_find(page_number, target) or @has_no_story(page_number, target, is_story)
+  }
+
+  claim if succeeds { @has_scope(result, is_story) }
   claim if succeeds {
     result.display == display and result.behind == result.place and result.ahead == result.place
   }
@@ -217,6 +242,7 @@ fn Session.stream_from(
 fn Session.start_reading(edit self, id: Int, take stream: Stream, lines: Size) -> Place {
   claim result.stream == id and identical(@document, old @document)
   claim @readings[id].stream.track == stream.track and @readings[id].stream.place == stream.place
+  claim @readings[id].stream.scope == stream.scope
   claim if stream.behind == stream.place and stream.ahead == stream.place {
     @starts_at(result, stream.display, lines)
   }
@@ -287,6 +313,8 @@ pub fn Session.analyze(edit self, index: Size) {
 
 // Adds a page to the contents. Titles may be long, so a helper thread compares them.
 fn Session.join_next_page(edit self) {
+  claim identical(@readings, old @readings) and identical(@document.pages, old @document.pages)
+
   @analyze(@document.contents.pages.size)
   picks = cores.compute(() => joins.picks(@document)) else fail EndReason.aborted
   @document.join(picks)
@@ -316,6 +344,23 @@ spec fn Session.can_find(self, page_number: Int, target: Target) -> Bool {
   }
 }
 
+// A story can't start at the top of a page that's been found to have no reading order.
+spec fn Session.has_no_story(self, page_number: Int, target: Target, is_story: Bool) -> Bool {
+  some(some(layout)) = @document.layouts.get(page_number - 1) else return false
+  is_story and target is :top and layout.order.is_empty()
+}
+
+// A story stream reads the story of the word that it starts at, unless that's in a side list.
+spec fn Session.has_scope(self, stream: Stream, is_story: Bool) -> Bool {
+  match stream.scope {
+    :pages => not is_story
+    :aside => is_story and stream.track is :side
+    :story(anchor) => is_story
+      and anchor.page == stream.place.page
+      and @document.holds(anchor, stream.place.at, stream.place.at + 1)
+  }
+}
+
 spec fn Session.can_open(self, open: Open) -> Bool {
   not @readings.has(open.stream) and @readings.size < 64 and @can_find(open.page, open.target())
 }
@@ -327,6 +372,7 @@ spec fn Session.is_opened(self, open: Open, place: Place) -> Bool {
     and place.page == open.page
     and (open.word is none or place.word == open.word)
     and pointing.is_at(open.target(), @document, now.track, now.place)
+    and @has_scope(now, open.story)
     and @starts_at(place, display, open.lines)
 }
 
@@ -343,9 +389,25 @@ spec fn Session.is_resized(self, before: Session, resize: Resize, place: Place) 
   place.stream == resize.stream
     and @starts_at(place, Display { screen_width, print_size: resize.print_size }, resize.lines)
     and match resize.place {
-      some(named) => place.page == named.page and place.word == named.word
-      none => now.track == was.track and now.place == was.place
+      some(named) => place.page == named.page
+        and place.word == named.word
+        and @has_scope(now, was.scope is not :pages)
+      none => now.track == was.track and now.scope == was.scope and now.place == was.place
     }
+}
+
+// A stream that was reading a story starts again at the first word of one that's in the contents.
+spec fn Session.is_skipped(self, before: Session, skip: Skip, place: Place) -> Bool {
+  was = before.readings.get(skip.stream)?.stream else return false
+  now = @readings.get(skip.stream)?.stream else return false
+  :story(story) = now.scope else return false
+  some(some(layout)) = @document.layouts.get(story.page) else return false
+  was.scope is :story(_)
+    and place.stream == skip.stream
+    and @starts_at(place, was.display, skip.lines)
+    and @document.contents.story_of(story) == story
+    and now.place.page == story.page
+    and layout.pieces.get(story.index)?.start == now.place.at
 }
 
 spec fn Session.is_asked(self, was: Stream, more: More) -> Bool {
@@ -353,7 +415,7 @@ spec fn Session.is_asked(self, was: Stream, more: More) -> Bool {
   now.lines_wanted == more.lines
     and now.direction == more.direction
     and now.is_new_request
-    and (now.track, now.display) == (was.track, was.display)
+    and (now.track, now.scope, now.display) == (was.track, was.scope, was.display)
     and (now.behind, now.place, now.ahead) == (was.behind, was.place, was.ahead)
 }
 

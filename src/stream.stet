@@ -48,11 +48,13 @@ pub type Stream {
 }
   // The place is never in text that the reader hasn't reached.
   claim is_in_order(@behind, @place) and is_in_order(@place, @ahead)
+  claim if @scope is :story(_) { @track is :order }
   // A stream stays in its track and its story, and only `resize` gives it another display.
   claim every method { @track == old @track and @scope == old @scope }
   claim every method except [resize] { @display == old @display }
 
 pub fn Stream.new(track: Track, from: Position, display: Display, scope: Scope = :pages) -> Stream {
+  require track is :order or scope is not :story(_)
   claim result.track == track and result.scope == scope and result.display == display
   claim result.behind == from and result.place == from and result.ahead == from
   claim result.lines_wanted == 0
@@ -62,7 +64,8 @@ pub fn Stream.new(track: Track, from: Position, display: Display, scope: Scope =
 
 // Starts again from the reader's place, in another print size.
 pub fn Stream.resize(edit self, display: Display) {
-  claim @place == old @place and @track == old @track and @display == display
+  claim @place == old @place and @track == old @track and @scope == old @scope
+  claim @display == display
   claim @behind == @place and @ahead == @place and @lines_wanted == 0
 
   self = Stream(@track, @place, display, @scope)
@@ -77,6 +80,13 @@ pub fn resizing_keeps_the_word(
   lines: Size,
 ) -> Bool {
   require lines > 0, before.place.at < document.entries(before.place.page, before.track).size
+  require if before.scope is :story(anchor) {
+    document.piece_with(anchor, before.place.page) is some(id)
+      and before.place.at < document.piece(id).end
+  } else {
+    true
+  }
+
   claim result
 
   var stream = copy before
@@ -115,10 +125,12 @@ pub fn Stream.step(edit self, document: Document) -> Step {
   }
 
   // Nothing is skipped or repeated.
-  claim match @direction {
-    :forward =>
-      @behind == old @behind and goes_forward(document, @track, old @ahead, result, @ahead)
-    :back => @ahead == old @ahead and goes_back(document, @track, old @behind, result, @behind)
+  claim if @direction is :forward { @behind == old @behind } else { @ahead == old @ahead }
+  claim match (@scope, @direction) {
+    (:story(anchor), :forward) => follows_forward(document, anchor, old @ahead, result, @ahead)
+    (:story(anchor), :back) => follows_back(document, anchor, old @behind, result, @behind)
+    (_, :forward) => goes_forward(document, @track, old @ahead, result, @ahead)
+    (_, :back) => goes_back(document, @track, old @behind, result, @behind)
   }
 
   // Only a line that's now the topmost of its request moves the place.
@@ -203,16 +215,111 @@ spec fn goes_back(
   }
 }
 
+// A story's line starts where the last one ended, and has only that story's words. The stream moves
+// to another page only over words of other stories, and finishes only when the contents have no
+// more of its own.
+spec fn follows_forward(
+  document: Document,
+  anchor: PieceId,
+  from: Position,
+  step: Step,
+  to: Position,
+) -> Bool {
+  match step {
+    :line(line) => line.page == from.page
+      and line.start == from.at
+      and to.page == from.page
+      and to.at == line.end
+      and is_of_story(document, anchor, line.page, line.start, line.end)
+    :turned_page => from != to and passes_over_none(document, anchor, from, to)
+    :needs_page(_) => to == from
+    :finished =>
+      to == from and has_none_between(document, anchor, from, document.contents.pages.size, 0)
+  }
+}
+
+spec fn follows_back(
+  document: Document,
+  anchor: PieceId,
+  from: Position,
+  step: Step,
+  to: Position,
+) -> Bool {
+  match step {
+    :line(line) => line.page == from.page
+      and line.end == from.at
+      and to.page == from.page
+      and to.at == line.start
+      and is_of_story(document, anchor, line.page, line.start, line.end)
+    :turned_page => from != to and passes_over_none(document, anchor, to, from)
+    :needs_page(_) => to == from
+    :finished => to == from
+      and has_none_between(document, anchor, Position { page: 0, at: 0 }, from.page, from.at)
+  }
+}
+
+// Whether these entries are within the `anchor`, or another piece of the same story.
+pub spec fn is_of_story(
+  document: Document,
+  anchor: PieceId,
+  page: Int,
+  start: Int,
+  end: Int,
+) -> Bool {
+  story = document.contents.story_of(anchor)
+  any id: PieceId {
+    id.page == page
+      and document.holds(id, start, end)
+      and (id == anchor or (story is not none and document.contents.story_of(id) == story))
+  }
+}
+
+spec fn passes_over_none(
+  document: Document,
+  anchor: PieceId,
+  from: Position,
+  to: Position,
+) -> Bool {
+  from == to
+    or (from.page < to.page < document.contents.pages.size
+      and has_none_between(document, anchor, from, to.page, to.at))
+}
+
+// Whether each piece of the `anchor`'s story ends by `from`, or starts no sooner than entry `at` of
+// `page`.
+spec fn has_none_between(
+  document: Document,
+  anchor: PieceId,
+  from: Position,
+  page: Int,
+  at: Int,
+) -> Bool {
+  story = document.contents.story_of(anchor) else return false
+  every between in from.page..min(page + 1, document.contents.pages.size) {
+    document.layouts.get(between) is some(some(layout)) and every index, piece in layout.pieces {
+      document.contents.pages[between].get(index) != story
+        or (between == from.page and piece.end <= from.at)
+        or (between == page and at <= piece.start)
+    }
+  }
+}
+
 // Whether the stream has moved from where it was `before`, if at all, only by turning pages. So it
-// has passed over no word.
+// has passed over none of its words.
 pub spec fn Stream.has_only_turned_pages(self, before: Stream, document: Document) -> Bool {
   @track == before.track
     and @display == before.display
     and @direction == before.direction
     and @place == before.place
     and @is_new_request == before.is_new_request
-    and has_nothing_between(document, @track, before.ahead, @ahead)
-    and has_nothing_between(document, @track, @behind, before.behind)
+    and @scope == before.scope
+    and if @scope is :story(anchor) {
+      passes_over_none(document, anchor, before.ahead, @ahead)
+        and passes_over_none(document, anchor, @behind, before.behind)
+    } else {
+      has_nothing_between(document, @track, before.ahead, @ahead)
+        and has_nothing_between(document, @track, @behind, before.behind)
+    }
 }
 
 spec fn has_nothing_between(
