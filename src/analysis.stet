@@ -24,7 +24,11 @@ fn find_passages(page: Page, neighbors: [Neighbor]) -> List<Passage> {
   is_measured = measured_rows is not none
   page_rows = measured_rows else found_rows
   body = blocks.body_height(page_rows)
-  page_blocks = blocks.find(page_rows, is_measured)
+  var page_blocks = List<Block>()
+  for block in take blocks.find(page_rows, is_measured) {
+    page_blocks.append(margins.split_at_jumps(block, page))
+  }
+
   page_margins = Margins(page, page_rows, neighbors)
 
   // Side items are taken out before the rest is ordered, since one may lie across a gutter.

@@ -7,6 +7,8 @@ const brackets = ascii_set("()[]\{}<>")
 // A page's number is none if it's too large for an Int. `lead` is the words before "continued".
 pub type Jump = overleaf | onward(page: Int?) | returning(page: Int?, lead: Text)
 
+pub fn Jump.is_onward(self) -> Bool { self is not :returning(_, _) }
+
 // The jump line that a row's text is, if it's one.
 pub fn of(row: Str) -> Jump? {
   lower = row.lower_ascii()

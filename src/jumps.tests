@@ -95,6 +95,18 @@ test "a jump line is taken out of a header or a footer" {
   ]
 }
 
+test "a jump line that isn't repeated doesn't hide the header or the footer that it touches" {
+  var plain = Sheet {}
+  plain.row(500, 400, "Elm News")
+  plain.row(500, 2_000, garden_row)
+  plain.row(500, 7_420, "Printed by Ann")
+  var sheet = copy plain
+  sheet.row(500, 520, "Continued from page 1")
+  sheet.row(500, 7_300, "Continued overleaf")
+  expect outline(sheet.page(), [Neighbor { page: plain.page(), offset: 1 }])[3..]
+    == ["-", "header: Elm News", "footer: Printed by Ann"]
+}
+
 // The outline of small print under a picture, after the story that's above it.
 fn under_picture(rows: [Str]) -> List<Text> {
   var sheet = Sheet {}

@@ -120,6 +120,23 @@ fn pattern_of(row: Row) -> Pattern {
   Pattern { shape: shape.utf8_lossy(), numbers }
 }
 
+// Cuts a block in a margin after any onward line and before any return line. What lies beyond them
+// isn't their story's, and may be a header or a footer.
+pub fn split_at_jumps(take block: Block, page: Page) -> List<Block> {
+  if edge_at(page, geometry.bounds(block.rows, row => row.tight_rect())) is none { return [block] }
+
+  var parts = List<Block>(), start = 0
+  for at in 1..block.rows.size {
+    follows_onward_line = block.rows[at - 1].jump()?.is_onward() == true
+    if follows_onward_line or block.rows[at].jump() is some(:returning(_, _)) {
+      parts.push(block.with_rows(block.rows[start..at]))
+      start = at
+    }
+  }
+
+  parts + [block.with_rows(block.rows[start..])]
+}
+
 // The label for a block that belongs to the margin, or none for one that's part of the text.
 pub fn Margins.label_for(
   self,

@@ -22,7 +22,7 @@ pub fn Tile.of(index: Size, block: Block) -> Tile {
   row_height = block.rows[0].rect.height()
   slack = row_height / 5
   rect = Rect { ..block.rect, top: block.rect.top + slack, bottom: block.rect.bottom - slack }
-  is_onward_line = block.rows[0].jump() is some(:overleaf | :onward(_))
+  is_onward_line = block.rows[0].jump()?.is_onward() == true
   Tile {
     index,
     rect,
