@@ -456,6 +456,14 @@ test "two stories that jump to one page are told apart by their titles" with sce
   })
 }
 
+test "a scan has the same stories" with scenarios {
+  font = each(typeset.real_fonts)
+  with_server(() => {
+    send_document(bulletin.two_jumps("Walk, continued from page 1").map(page => page.scanned(font)))
+    expect stories() == two_jump_stories
+  })
+}
+
 test "a continuation that could be either story's is a story of its own" with scenarios {
   with_server(() => {
     send_document(bulletin.two_jumps("Continued from page 1"))
