@@ -2,7 +2,8 @@
 
 A TCP server for reading apps. An app sends each page's words and their boxes. The server finds the
 columns, headings, captions and repeated page headers, and streams the text back as short lines,
-forward and back from wherever the reader points. One connection holds one document, in memory.
+forward and back from wherever the reader points. It also lists the stories, and can follow one from
+page to page. One connection holds one document, in memory.
 
 Rows and columns are read from left to right. **Rows of Hebrew or Arabic come out backward.**
 
@@ -44,16 +45,18 @@ word is named by its index, from 0, in its page's `words`. Fields in brackets ma
 | `page`: `page`, `width`, `height`, `words`, each with `text` and `box` | `received`: `page` |
 | `end`, after the last page | `ended`: `pages` |
 | `outline`: `page` | `outline`: `page`, `order` and `side`, which are lists of passages with `label`, `text` and `words` |
-| `open`: `stream`, `page`, [`word` or `point`], `screen_width`, `print_size`, [`lines` = 0] | `opened`: `stream`, `page`, [`word`], `line_width`, and then the lines |
+| `contents` | `contents`: `stories`, each with `title`, `page` and `word`, and `complete` |
+| `open`: `stream`, `page`, [`word` or `point`], `screen_width`, `print_size`, [`lines` = 0], [`story` = false] | `opened`: `stream`, `page`, [`word`], `line_width`, and then the lines |
 | `more`: `stream`, [`lines` = 1], [`direction` = `forward`, or `back`] | the lines |
 | `resize`: `stream`, `print_size`, [`screen_width`], [`place`], [`lines` = 0] | `resized`, with the fields of `opened`, and then the lines |
+| `skip`: `stream`, [`direction` = `forward`, or `back`], [`lines` = 0] | `skipped`, with the fields of `opened`, and then the lines |
 | `close`: `stream` | `closed`: `stream` |
 
 - **Pages** are sent in order, and their words in any order. A `box` is `[left, top, right, bottom]`,
   with y growing downward. Use whole numbers in one unit for the whole document, the finer the
   better, such as tenths of a point.
-- **Labels** in the reading order are `body` and `heading`. In the side list they're `caption`,
-  `pull_quote`, `header`, `footer` and `page_number`.
+- **Labels** in the reading order are `body`, `heading` and `jump`. In the side list they're
+  `caption`, `pull_quote`, `header`, `footer` and `page_number`.
 - **A stream** has a number that the app picks. It starts at `word`, at the word nearest to
   `point` (`[x, y]`), or else at the top of the page's reading order. One that starts in a side list
   reads just that page's side list.
@@ -65,6 +68,14 @@ word is named by its index, from 0, in its page's `words`. Fields in brackets ma
 - **`resize`** starts again from the first word of the topmost line that was sent for the latest
   request. An app that reads ahead, or in both directions, names the reader's `place` itself, as in
   `{"page":1,"word":17}`.
+- **`contents`** lists the stories that start on the pages sent so far, in the order that they start.
+  `complete` says whether `end` has come.
+- **A stream with `story`** reads only its word's story, forward and back across its jumps, and is
+  `finished` at the story's ends. Any other stream reads page by page. `resize` keeps it in its
+  story, or with `place`, moves it to that word's. It can't start at the top of a page with no
+  reading order, which is refused with `no_such_word`.
+- **`skip`** restarts a story stream at the start of the next or previous story in the contents. It's
+  refused with `no_such_story` if there's none so far, or if the stream isn't reading a story.
 - **`analyzed`** (`page`) is sent once for each page. There's no need to wait for it, since a page
   that's asked for is analyzed before the others.
 - **`error`** has a `code` and a `message`, and the request is dropped. src/refusal.stet lists the
@@ -73,6 +84,43 @@ word is named by its index, from 0, in its page's `words`. Fields in brackets ma
 A document may have 2,000 pages, 500,000 words and 16 MiB of text. A page may have 10,000 words of 1
 to 1,000 bytes, and coordinates within a million of 0. A message may be 16 MiB. A connection may have
 64 streams, and a request may ask for 1,000 lines.
+
+## Stories
+
+- **A jump line** is a whole row of a column, ignoring case, brackets and a final stop. An onward
+  line is "Continued on page N", "Continued on next page" or "Continued overleaf". A return line is
+  "Continued from page N", after up to three other words. Each is a passage labeled `jump`.
+- **The reading order is cut into pieces** before a heading in print over 30% larger than its page's
+  body, before a return line, and after an onward line. Headings and a return line that come together
+  share one cut. An onward line that ends its page and names the next makes no cut, unless that page
+  has a return line naming it back.
+- **A piece that ends with an onward line is joined** to the piece on the named page whose return
+  line names it back. If either page has several lines naming the other, the later piece's opening
+  headings or its words before "continued" must share a word of four or more letters with just one
+  of those stories' titles. Of two pieces that pick the same story, the first gets it.
+- **Any other piece starts a story.** Its title is its opening headings, or else up to eight words of
+  its first passage.
+
+The limits of these rules:
+- Only those English phrases count, with N in digits. "See page 3", "Cont. on p. 3", and a jump line
+  that shares its row with other text or takes two rows, are ordinary text.
+- N counts pages as they're sent, whatever numbers are printed on them. Jumps to the same page or an
+  earlier one aren't followed.
+- A story ends at an onward line that's matched to no return line, unless it runs on to the next
+  page. Its continuation is then listed as a story of its own if it has a return line or a large
+  heading, and otherwise is read with the text before it.
+- A large subheading starts a story, and a small headline doesn't. A masthead is a story too, or part
+  of the first one's title. On a scan, a heading near 30% may be measured on either side of it.
+- Stories are only as right as the reading order. A return line in ordinary print doesn't start the
+  columns again as a headline does, so a continuation that lies across several columns under
+  another story needs a headline too.
+- `contents` analyzes every page that's been sent, and a page is never relabeled. So if it's asked
+  early, a header or a footer that hasn't been repeated yet stays in the reading order. After an
+  onward line, such a footer starts a story.
+- A story stream gives the lines on its first page at once. To leave that page, or to `skip`, it
+  needs all the earlier pages to be analyzed.
+- A title has no greatest length, and is compared again at each jump that it has to settle. With a
+  contrived title of 2 MB and 2,000 such jumps, the first `contents` takes a minute.
 
 ## Pages that boxes can't settle
 
@@ -127,16 +175,23 @@ hold for calls that don't panic, and a panic ends only its own connection.
   that lost or repeated a word would end that connection. That none does is only tested. The check
   accepts every analysis that has each word once, and keeps its order and its labels.
 - **Nothing changes later.** A page that's acknowledged is held with the words that were sent, and
-  no request changes a page or a layout after that.
+  no request changes a page or a layout after that, or moves a word to another story.
+- **One story for each word.** Once the stories of a page have been worked out, each word of its
+  reading order is in exactly one, which starts on that page or an earlier one.
 - **Pointing.** `open` is accepted for any word that's been sent, or any point on a page with words,
   whether or not later pages have come, if the stream's number is free and there's room for it. The
-  stream starts at that word, or at one whose box is nearest to the point.
+  stream starts at that word, or at one whose box is nearest to the point. A story stream that starts
+  in the reading order has that word's story.
 - **Print size.** `resize` of an open stream starts it again at the reader's place, or at the word
   that the app names, in the new size. It's refused only if there's no such word. The next line
-  forward starts there, and the place stays there.
+  forward starts there, and the place stays there. A story stream keeps its story, or takes that of
+  the word that's named.
 - **Nothing skipped or repeated.** Each line takes up exactly where the last in its direction left
-  off. A stream leaves a page only when all of it has been given out, and gives no more lines than
-  were asked for. A request changes no stream but the one that it names, and none if it's refused.
+  off. An ordinary stream leaves a page only when all of it has been given out. A story stream gives
+  only its story's words, passes over none of them in either direction, and finishes only when the
+  pages worked out so far have no more. A stream gives no more lines than were asked for. A request
+  changes no stream but the one that it names, and none if it's refused.
+- **Skipping.** A `skip` that's accepted starts its stream at the first word of a story.
 - **Lines.** A line's `words` are from one passage, and its `text` spells just those words, with at
   most a space between each two. The text fits the screen unless it's a single word, and `overflows`
   says just when it doesn't. Here the text is measured word by word, by `unicode.display_width`.
@@ -151,6 +206,10 @@ others could read. It writes no log of its own, and reads and writes only its ow
   and the labels, and so that a story's words stay in the reading order.
 - That a story is finished before the next, on 2,000 made-up pages in src/stories.tests, and that a
   raised mark follows its word and changes nothing else, on 3,000 in src/superscripts.tests.
+- Finding jump lines, where the cuts fall, which pieces are joined, and the titles. Likewise that the
+  `contents` message only grows, that `skip` is accepted when it should be and picks the right story,
+  and that no later page continues a story that has `finished`. src/contents.tests compares these
+  with a slow model on 1,500 made-up newsletters, or 200 for `skip`.
 - Where a space is left out between two words, and that a line's text fits when it's measured whole.
 - That the lines which were asked for do arrive, that `waiting` and `finished` are sent at the right
   time, and that the page that's asked for is analyzed first.
@@ -191,9 +250,12 @@ a box is off by up to 8% of the print's size. These rates are accepted, and shou
 
 - src/talk.stet runs a connection, and src/session.stet and src/reading.stet answer its requests.
 - src/analysis.stet turns a page into a layout, by way of tilt, superscripts, rows, gutters,
-  lettering, blocks, margins, asides, tiling, stories and ordering.
+  lettering, blocks, jumps, margins, asides, tiling, stories and ordering.
+- src/pieces.stet cuts a page's reading order, src/joins.stet decides which piece continues which,
+  and src/contents.stet holds the stories that result.
 - src/layout.stet, src/document.stet, src/wrap.stet, src/pointing.stet and src/stream.stet have the
   proved rules. src/protocol.stet, src/reading.stet and src/session.stet take them to the replies.
 - src/newsletter.tests makes up pages, and src/grading.tests judges how they're read.
+  src/editor.tests makes up newsletters with jumps, and has the slow model of their stories.
 - test/run.stet runs the built server on the largest documents, with 100 readers at once, among
   unruly strangers, on pages that are contrived to be slow, and with its memory full.
