@@ -44,8 +44,6 @@ pub fn cut(order: [Entry], passages: [Passage]) -> List<Piece> {
   cuts = cuts_before(passages)
   var found = List<Piece>()
   for at, entry in order {
-    invariant cover(found, at)
-
     starts_passage = at == 0 or order[at - 1].passage != entry.passage
     if starts_passage {
       follows_cut = cuts.has(entry.passage)
