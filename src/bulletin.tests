@@ -7,8 +7,8 @@ pub fn heading(edit sheet: Sheet, y: Int, text: Str, letter_width: Int = 120, si
   sheet.row(500, y, text, size, space: 30, letter_width: letter_width)
 }
 
-pub fn repeat(edit sheet: Sheet, y: Int, row: Str, count: Size = 3) {
-  sheet.rows(500, y, List.filled(count, row))
+pub fn repeat(edit sheet: Sheet, y: Int, row: Str, count: Size = 3, x: Int = 500) {
+  sheet.rows(x, y, List.filled(count, row))
 }
 
 // One story jumps from page 1 to page 3, and another runs on to page 2.
@@ -56,4 +56,40 @@ pub fn jumps_in_margin() -> List<Sheet> {
   }
 
   sheets
+}
+
+// A front page, whose story goes on on page `onward`.
+pub fn front_page(headline: Str = "Bridge to close", onward: Int = 2) -> Sheet {
+  var sheet = Sheet {}
+  heading(edit sheet, 1_200, headline)
+  repeat(edit sheet, 1_500, garden_row)
+  sheet.row(500, 1_860, "Continued on page {onward}")
+  sheet
+}
+
+// The same with a second story, which also goes on on page 2.
+pub fn double_front_page(headline: Str = "Bridge to close") -> Sheet {
+  var sheet = front_page(headline)
+  heading(edit sheet, 2_400, "Parish walk")
+  repeat(edit sheet, 2_700, tea_row)
+  sheet.row(500, 3_060, "Continued on page 2")
+  sheet
+}
+
+pub const bridge_return_line = "Bridge, continued from page 1"
+
+// A story in two columns, which stop at 2,200.
+pub fn letters() -> Sheet {
+  var sheet = Sheet {}
+  heading(edit sheet, 1_200, "Letters")
+  repeat(edit sheet, 1_500, tea_row, count: 6)
+  repeat(edit sheet, 1_500, plant_row, count: 6, x: 2_500)
+  sheet
+}
+
+// The rest of the front page's story, in two columns that start at 2,500.
+pub fn continue_bridge(edit sheet: Sheet) {
+  sheet.row(500, 2_500, bridge_return_line)
+  repeat(edit sheet, 2_620, garden_row, count: 5)
+  repeat(edit sheet, 2_500, garden_row, count: 6, x: 2_500)
 }

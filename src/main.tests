@@ -610,3 +610,67 @@ test "a refused skip leaves a stream waiting, and an accepted one doesn't" with 
     expect ask("a", "skip") == ["(at word 27 of page 2)"]
   })
 }
+
+test "a continuation that lies under another story is read after it" with scenarios {
+  var sheet = bulletin.letters()
+  bulletin.continue_bridge(edit sheet)
+  with_server(() => {
+    send_document([bulletin.front_page(), sheet])
+    expect stories() == ["Bridge to close 1:0", "Letters 2:0"]
+    expect story_from(1, 0) == "1:0-30 2:97-189 (finished)"
+    expect story_from(2, 0) == "2:0-96 (finished)"
+  })
+}
+
+test "a continuation's columns may start under a small return line" with scenarios {
+  var sheet = bulletin.letters()
+  bulletin.heading(edit sheet, 2_500, bulletin.bridge_return_line, 40, 80)
+  bulletin.repeat(edit sheet, 2_620, garden_row, count: 5)
+  bulletin.repeat(edit sheet, 2_620, garden_row, count: 6, x: 2_500)
+  with_server(() => {
+    send_document([bulletin.front_page(), sheet])
+    expect story_from(1, 0) == "1:0-30 2:97-189 (finished)"
+    expect story_from(2, 0) == "2:0-96 (finished)"
+  })
+}
+
+test "a column that runs on down beside a continuation isn't part of it" with scenarios {
+  var sheet = bulletin.letters()
+  bulletin.repeat(edit sheet, 1_500, bulletin.plant_row, count: 14, x: 4_500)
+  bulletin.continue_bridge(edit sheet)
+  with_server(() => {
+    send_document([bulletin.front_page(), sheet])
+    expect story_from(1, 0) == "1:0-30 2:195-287 (finished)"
+    expect story_from(2, 0) == "2:0-194 (finished)"
+  })
+}
+
+test "one continuation may lie under another" with scenarios {
+  var sheet = Sheet {}
+  sheet.row(500, 1_500, "Walk, continued from page 1")
+  bulletin.repeat(edit sheet, 1_620, tea_row, count: 5)
+  bulletin.repeat(edit sheet, 1_500, tea_row, count: 6, x: 2_500)
+  bulletin.repeat(edit sheet, 1_500, bulletin.plant_row, count: 6, x: 4_500)
+  bulletin.continue_bridge(edit sheet)
+  bulletin.repeat(edit sheet, 2_500, bulletin.plant_row, count: 6, x: 4_500)
+  with_server(() => {
+    send_document([bulletin.double_front_page(), sheet])
+    expect story_from(1, 0) == "1:0-30 2:146-280 (finished)"
+    expect story_from(1, 31) == "1:31-63 2:0-145 (finished)"
+  })
+}
+
+test "a continuation stays in its column if the next has only a blank row" with scenarios {
+  var sheet = Sheet {}
+  bulletin.heading(edit sheet, 1_200, "Letters")
+  bulletin.repeat(edit sheet, 1_500, tea_row, count: 6)
+  sheet.row(500, 2_500, bulletin.bridge_return_line)
+  bulletin.repeat(edit sheet, 2_620, garden_row, count: 5)
+  bulletin.repeat(edit sheet, 1_180, bulletin.plant_row, count: 10, x: 2_500)
+  bulletin.repeat(edit sheet, 2_500, garden_row, count: 6, x: 2_500)
+  with_server(() => {
+    send_document([bulletin.front_page(), sheet])
+    expect story_from(1, 0) == "1:0-30 2:55-217 (finished)"
+    expect story_from(2, 0) == "2:0-54 (finished)"
+  })
+}
