@@ -194,21 +194,72 @@ fn two_stories(edit rng: Rng) -> Sheet {
   sheet.row(300 + first * column_pitch, headline_top, headline, size)
   for column in first..end { sheet.fill(edit rng, column, restart, restart + 1_500) }
 
-  for column in story_end..story_end + rng.below(3) {
-    top = 1_450 + rng.below(300)
-    if column == story_end {
-      sheet.subheading(300 + column * column_pitch, top, "Contact us")
-    }
-
-    sheet.fill(edit rng, column, top + 200, restart + 400 + rng.below(2_000))
-  }
-
+  sheet.sidebar(edit rng, story_end, restart)
   sheet
 }
 
-fn is_read_in_turn(seed: Int, is_scan: Bool) -> Bool {
+// Up to two columns, which run on down past `restart`.
+fn Sheet.sidebar(edit self, edit rng: Rng, first: Int, restart: Int) {
+  for column in first..first + rng.below(3) {
+    top = 1_450 + rng.below(300)
+    if column == first { @subheading(300 + column * column_pitch, top, "Contact us") }
+    @fill(edit rng, column, top + 200, restart + 400 + rng.below(2_000))
+  }
+}
+
+// A return line in any print, perhaps with a heading, and its text in the columns up to `end`.
+fn Sheet.continuation(edit self, edit rng: Rng, first: Int, end: Int, top: Int) {
+  line = ("Continued from page 1", [70, 80, 100, 100, 120, 140, 165, 240][rng.below(8)])
+  lead: List<(Str, Int)> = match rng.below(9) {
+    0 => [("BRIDGE", 100), line]
+    1 => [("The bridge", 140), line]
+    2 => [line, ("The bridge", 140)]
+    3 => [line, ("The bridge", 220)]
+    4 => [line, ("The bridge is to close", 240)]
+    else => [line]
+  }
+
+  var y = top
+  for (text, size) in lead {
+    @row(300 + first * column_pitch, y, text, size)
+    y += size + 20 + rng.below(60)
+  }
+
+  overhangs = lead.any(((_, size)) => size == 240)
+  restart = if overhangs or rng.below(2) == 0 { y } else { top }
+  for column in first..end {
+    @fill(edit rng, column, if column == first { y } else { restart }, top + 1_500)
+  }
+}
+
+// Like `two_stories`, but with one or two continuations in place of the second story.
+fn story_and_continuations(edit rng: Rng) -> Sheet {
+  first = rng.below(2)
+  end = first + 2 + rng.below(3)
+  story_end = end + rng.below(3)
+  stop = 2_100 + rng.below(1_200)
+  top = stop + 200 + rng.below(300)
+
+  var sheet = Sheet {}
+  sheet.headline(300, 1_150, ["Letters", "Your letters to the editor"][rng.below(2)])
+  for column in 0..story_end {
+    bottom = if first <= column < end { stop } else { top + 1_000 + rng.below(2_000) }
+    sheet.fill(edit rng, column, 1_500, bottom)
+  }
+
+  if end - first == 4 and rng.below(2) == 0 {
+    for left in [first, first + 2] { sheet.continuation(edit rng, left, left + 2, top) }
+  } else {
+    for at in 0..=rng.below(2) { sheet.continuation(edit rng, first, end, top + 1_750 * at) }
+  }
+
+  sheet.sidebar(edit rng, story_end, top + 2_000)
+  sheet
+}
+
+fn is_read_in_turn(seed: Int, is_scan: Bool, make_up: fn(edit Rng) -> Sheet) -> Bool {
   var rng = random.new(u64(seed))
-  var sheet = two_stories(edit rng)
+  var sheet = make_up(edit rng)
   if is_scan {
     (font, degrees) = (typeset.real_fonts[rng.below(4)], F64(rng.below(5) - 2))
     sheet.words = sheet.scanned(font).words.map(word => newsletter.turned(word, degrees))
@@ -221,6 +272,13 @@ fn is_read_in_turn(seed: Int, is_scan: Bool) -> Bool {
 test "a story is finished before the next, wherever their columns, breaks and subheadings fall" {
   set_time_limit(120s)
   is_scan = each(false, true)
-  expect List.filled_by(1_000, seed => seed).filter(seed => not is_read_in_turn(seed, is_scan))
-    == []
+  seeds = List.filled_by(1_000, seed => seed)
+  expect seeds.filter(seed => not is_read_in_turn(seed, is_scan, two_stories)) == []
+}
+
+test "a story is finished before the continuations under it, however they're set" {
+  set_time_limit(120s)
+  is_scan = each(false, true)
+  seeds = List.filled_by(1_000, seed => seed)
+  expect seeds.filter(seed => not is_read_in_turn(seed, is_scan, story_and_continuations)) == []
 }
