@@ -4,6 +4,8 @@
 - Where several jump lines name the same page, a piece's opening headings and its words before
   "continued" are taken together. So if the headings fit two stories and the words fit one of them,
   the piece is joined to neither. Should the words settle it?
+- A continuation's second column has to start level with its return line or the text under that. If
+  it starts lower, under a picture, the return line stays in its column. Should it start a story?
 
 ## Rules that must always hold
 1. Every word on my page is in the reading order or in a labeled side list, exactly once, and a
@@ -21,6 +23,8 @@
     none of its words, in either direction.
 12. Later pages only add to the contents.
 13. A jump line is always its own passage in the reading order.
+14. When a continuation lies across columns under another story, with clear space between them, I
+    get each story whole, with none of the other's words.
 
 ## Other rules
 - A reader never waits for a header to be recognized. A page is analyzed with the pages at hand, and
@@ -34,6 +38,8 @@
   that isn't part of a sentence.
 - A second story may start again as one wide column, unless the columns over it look like a table.
   A heading right over its headline goes with it.
+- Return lines side by side under one clear space are read from left to right, after all that's
+  above it. A heading or a caption counts as text above the space.
 - A column doesn't count toward a second story's two if it has a picture beside the headline. That's
   a space with a caption, or one that reaches two rows further up and down than the headline's does.
 - A caption is up to five rows that begin like "Figure 2." or "Photo:", or are in print at least 10%

@@ -111,9 +111,7 @@ The limits of these rules:
   heading, and otherwise is read with the text before it.
 - A large subheading starts a story, and a small headline doesn't. A masthead is a story too, or part
   of the first one's title. On a scan, a heading near 30% may be measured on either side of it.
-- Stories are only as right as the reading order. A return line in ordinary print doesn't start the
-  columns again as a headline does, so a continuation that lies across several columns under
-  another story needs a headline too.
+- Stories are only as right as the reading order, whose limits are in the next section.
 - `contents` analyzes every page that's been sent, and a page is never relabeled. So if it's asked
   early, a header or a footer that hasn't been repeated yet stays in the reading order. After an
   onward line, such a footer starts a story.
@@ -148,6 +146,16 @@ The app sends no pictures and no fonts, so some pages could be read in two ways.
   64 headlines of each part of a page are tried.
 - **Headlines side by side start new stories too,** if they're all over 55% larger than the body, and
   there are fewer of them than there are columns above.
+- **A return line in any print starts a second story,** if clear space runs just above it, across its
+  own column and at least the next on its right. Those columns have to have text above the space,
+  and start again level with the return line or with the text under it, give or take the height of
+  the body's print. The space has to be at least twice that height, and more than a blank row. The
+  page is then read as it would be with a headline in the space. A small heading right over the
+  return line goes with it, and the space is measured above that. Any other return line stays in its
+  column. The limits: a continuation is still mixed with the story above if the space is smaller or
+  holds a caption, or if its second column begins with a picture or has nothing above it. Its
+  columns to the left of the return line may be read with the story above. And a continuation of
+  one column takes the rest of the next, if a picture with no caption happens to end beside it.
 - **A raised mark is read just after its word,** and the rest of the page is analyzed without it.
   It's a word of up to three characters, in print at least 10% smaller, that stands high in its row.
   **It has to start within a third of its own height of where the word ends,** or another mark on
@@ -204,8 +212,9 @@ others could read. It writes no log of its own, and reads and writes only its ow
 **Only tested:**
 - Finding the columns, and so that a passage stays within one. Likewise the order, the size of print
   and the labels, and so that a story's words stay in the reading order.
-- That a story is finished before the next, on 2,000 made-up pages in src/stories.tests, and that a
-  raised mark follows its word and changes nothing else, on 3,000 in src/superscripts.tests.
+- That a story is finished before the next, on 4,000 made-up pages in src/stories.tests, half of
+  which have continuations under it. Likewise that a raised mark follows its word and changes
+  nothing else, on 3,000 in src/superscripts.tests.
 - Finding jump lines, where the cuts fall, which pieces are joined, and the titles. Likewise that the
   `contents` message only grows, that `skip` is accepted when it should be and picks the right story,
   and that no later page continues a story that has `finished`. src/contents.tests compares these
@@ -250,7 +259,7 @@ a box is off by up to 8% of the print's size. These rates are accepted, and shou
 
 - src/talk.stet runs a connection, and src/session.stet and src/reading.stet answer its requests.
 - src/analysis.stet turns a page into a layout, by way of tilt, superscripts, rows, gutters,
-  lettering, blocks, jumps, margins, asides, tiling, stories and ordering.
+  lettering, blocks, jumps, margins, asides, tiling, continuations, stories and ordering.
 - src/pieces.stet cuts a page's reading order, src/joins.stet decides which piece continues which,
   and src/contents.stet holds the stories that result.
 - src/layout.stet, src/document.stet, src/wrap.stet, src/pointing.stet and src/stream.stet have the

@@ -17,6 +17,10 @@ pub fn is_caption(block: Block, page_blocks: [Block], page: Page, body: Int) -> 
   if wording.begins_caption(block.rows[0].marks.map(mark => mark.text)) { return true }
   if block.print is not :small or block.rect.top >= page.height - page.margin() { return false }
 
+  // A small return line doesn't make a caption of the larger print over it.
+  begins_small = blocks.print_of(block.rows[0].rect.height(), body) is :small
+  if not begins_small and block.rows.any(row => row.is_return_line()) { return false }
+
   var picture_top = page.margin()
   for other in page_blocks {
     if block.rect.is_under(other.rect) { picture_top = max(picture_top, other.rect.bottom) }
@@ -46,9 +50,8 @@ fn wraps_around(column: Rect, quote: Rect, x: Int) -> Bool {
 // A jump line is never set aside, and what follows a return line isn't a caption. Returns the parts
 // of a side item that keep its label, and those that belong in the reading order.
 pub fn split_off_jumps(block: Block, label: Label) -> (List<Block>, List<Block>) {
-  story_start = block.rows.find_where(
-    row => label is :caption and row.jump() is some(:returning(_, _))
-  ) else block.rows.size
+  story_start =
+    block.rows.find_where(row => label is :caption and row.is_return_line()) else block.rows.size
   var aside = List<Block>(), kept = List<Block>()
   for run in block.rows[..story_start].chunks_by(row => row.jump() is none) {
     if run[0].jump() is none {

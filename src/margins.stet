@@ -128,7 +128,7 @@ pub fn split_at_jumps(take block: Block, page: Page) -> List<Block> {
   var parts = List<Block>(), start = 0
   for at in 1..block.rows.size {
     follows_onward_line = block.rows[at - 1].jump()?.is_onward() == true
-    if follows_onward_line or block.rows[at].jump() is some(:returning(_, _)) {
+    if follows_onward_line or block.rows[at].is_return_line() {
       parts.push(block.with_rows(block.rows[start..at]))
       start = at
     }

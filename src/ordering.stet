@@ -2,6 +2,7 @@
 // section into columns from left to right. Each of those is then a region, until one block is left.
 // A second story that lies under only some of a section's columns is taken out of it first.
 import ./blocks { Block }
+import ./continuations
 import ./geometry { Rect }
 import ./stories { Gauge }
 import ./tiling { Span, Tile, across, is_paragraph_break, merged, split_at_gaps }
@@ -24,9 +25,13 @@ pub fn order(
   captions: [Rect] = [],
   is_measured: Bool = false,
 ) -> List<Size> {
-  tiles = List.filled_by(page_blocks.size, index => Tile.of(index, page_blocks[index]))
+  var tiles = List.filled_by(page_blocks.size, index => Tile.of(index, page_blocks[index]))
   row_pitch = geometry.quantile(tiles.filter_map(tile => tile.row_pitch), 30) else body
   gauge = Gauge { body, row_pitch, captions, is_measured }
+  if tiles.any(tile => tile.has_jump) {
+    for start in continuations.starts(page_blocks, gauge) { start.mark(edit tiles, body) }
+  }
+
   var ordered = List<Size>(), regions: List<Region> = [Region { tiles, depth: 0 }]
   while regions.pop() is some(region) {
     parts = if region.depth < max_depth { cut(region, gauge) } else { [] }
@@ -77,7 +82,7 @@ fn strips_of(tiles: [Tile]) -> List<List<Tile>> {
 fn order_tangle(region: [Tile], body: Int) -> List<Size> {
   columns =
     split_at_gaps(region, tile => Span { from: tile.rect.left, to: tile.rect.left + 4 * body })
-  columns.flat_map(column => (copy column).sorted_by(tile => tile.rect.top).map(tile => tile.index))
+  columns.flat_map(column => column.sorted_by(tile => tile.rect.top)).filter_map(tile => tile.index)
 }
 
 // Columns often have a gap at the same height by chance, so strips that share a gutter are joined.
@@ -152,7 +157,7 @@ fn closes_gutter(strip: [Tile], above: Section) -> Bool {
 // of `strips` has, which is 0 if there's none, or if the heading is just one column's subheading.
 fn banner_size(strips: [List<Tile>], above: read Section?, body: Int, captions: [Rect]) -> Size {
   [first] = strips[0] else return 0
-  if not first.is_heading { return 0 }
+  if not first.is_heading or first.follows_space { return 0 }
 
   size = strips.find_where(strip => not (strip is [only] and (only.is_heading or only.is_one_row)))
     else return 0

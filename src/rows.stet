@@ -52,6 +52,8 @@ pub fn Row.text(self) -> Text { @marks.map(mark => mark.text).join(" ") }
 
 pub fn Row.jump(self) -> Jump? { jumps.of(@text()) }
 
+pub fn Row.is_return_line(self) -> Bool { @jump() is some(:returning(_, _)) }
+
 pub fn marks_of(page: Page) -> List<Mark> {
   List.filled_by(page.words.size, index => {
     word = page.words[index]

@@ -132,9 +132,12 @@ fn opening_at(banner: Rect, columns: [Column], region: [Tile], gauge: Gauge) -> 
   if geometry.bounds(text_above, tile => tile.rect).height() < gauge.body { return none }
   may_merge = merged(text_above.filter(tile => not tile.is_one_row).map(across)).size > 1
 
-  // Headlines are only subheadings if each of the columns has one.
+  // Headlines are only subheadings if each of the columns has one. The space over a continuation
+  // is already known to break its columns.
   broken = clear.filter(column => not column.has_picture(banner, gap, gauge))
-  if broken.sum(column => column.spare_restarts(may_merge, gauge.body)) <= 0 { return none }
+  starts_story = columns[own].beside.any(tile => tile.is_space())
+    or broken.sum(column => column.spare_restarts(may_merge, gauge.body)) > 0
+  if not starts_story { return none }
 
   Opening {
     banner,

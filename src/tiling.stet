@@ -5,16 +5,18 @@ import ./geometry { Rect }
 // The largest that a subheading's print usually is, beside the body's.
 const max_subheading_percent = 155
 
-// What the order depends on in a block. `index` is the block's position in the list.
+// What the order depends on in a block. `index` is the block's position in the list, or none for
+// the clear space over a continuation, which counts as a headline.
 pub data Tile {
-  index: Size,
+  index: Size?,
   rect: Rect,
   is_heading: Bool,
   begins_with_heading: Bool,
   is_one_row: Bool,
   has_jump: Bool,
   row_height: Int,
-  row_pitch: Int?,  // from its first row to its second
+  row_pitch: Int?,              // from its first row to its second
+  follows_space: Bool = false,  // Such a space has started its story, so it can't start another.
 }
 
 pub fn Tile.of(index: Size, block: Block) -> Tile {
@@ -35,10 +37,29 @@ pub fn Tile.of(index: Size, block: Block) -> Tile {
   }
 }
 
+pub fn Tile.of_space(rect: Rect, body: Int) -> Tile {
+  Tile {
+    index: none,
+    rect,
+    is_heading: true,
+    begins_with_heading: true,
+    is_one_row: true,
+    has_jump: false,
+    row_height: 2 * body,
+    row_pitch: none,
+  }
+}
+
+pub fn Tile.is_space(self) -> Bool { @index is none }
+
 pub fn Tile.is_larger_than(self, other: Tile) -> Bool { 9 * @row_height > 10 * other.row_height }
 
+pub fn is_headline_size(height: Int, body: Int) -> Bool {
+  100 * height > max_subheading_percent * body
+}
+
 pub fn Tile.is_headline(self, body: Int) -> Bool {
-  @is_heading and 100 * @row_height > max_subheading_percent * body
+  @is_heading and not @follows_space and is_headline_size(@row_height, body)
 }
 
 // Whether a story starts or stops in this tile.
