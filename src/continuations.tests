@@ -157,3 +157,13 @@ test "a lone row at the top of the next column isn't a byline" {
   sheet.text(1, 2_950, "z")
   expect order_on(sheet) == "a b Continued Bridge x y z"
 }
+
+test "a continuation's short column of small print isn't a caption" {
+  (restart, size) = (each(2_700, 2_800), each(80, 100))
+  var sheet = Sheet {}
+  for column, name in ["a", "b"] { sheet.text(column, 1_500, name) }
+  sheet.row(500, 2_700, return_line, size: 80)
+  sheet.rows(500, 2_800, List.filled(3, "x {garden_row}"), size)
+  sheet.rows(left_of(1), restart, List.filled(3, "y {garden_row}"), size: 80)
+  expect order_on(sheet) == if size == 80 { across_columns } else { "a Continued x b (y)" }
+}
