@@ -55,7 +55,8 @@
 - A drop capital is joined to the rest of its word, unless it's "A" or "I", which may be words.
 - A page that's tilted by a few degrees is straightened first.
 - A jump line is taken out of a caption, a pull quote, a header or a footer, and the rest stays where
-  it was. But small print that follows a return line is its story's, and not a caption.
+  it was. But small print that follows a return line is its story's, and not a caption. So is any
+  that starts level with it, further right.
 - A jump line that stands far above or below all the text is read first or last, unless that would
   carry it past a story in another column. Then it stays in its own column.
 - A piece has at most one return line, so a second one right after it makes another cut.

@@ -10,9 +10,25 @@ const max_caption_rows = 5
 // The least height of a picture, in heights of body print.
 const min_picture_height = 4
 
+// Each return line that has small print under it, together with the first row of that.
+pub fn small_continuations(page_blocks: [Block]) -> List<Rect> {
+  page_blocks.filter_map(block => {
+    if block.print is not :small { return none }
+
+    at = try block.rows.find_where(row => row.is_return_line())
+    some(block.rows[at].rect.union((try block.rows.get(at + 1)).rect))
+  })
+}
+
 // A caption is short, and either says that it's one, or is in small print under a picture. The app
 // sends no pictures, so one shows only as a space without words.
-pub fn is_caption(block: Block, page_blocks: [Block], page: Page, body: Int) -> Bool {
+pub fn is_caption(
+  block: Block,
+  page_blocks: [Block],
+  page: Page,
+  body: Int,
+  continuations: [Rect],
+) -> Bool {
   if block.rows.size > max_caption_rows or block.print is :large { return false }
   if wording.begins_caption(block.rows[0].marks.map(mark => mark.text)) { return true }
   if block.print is not :small or block.rect.top >= page.height - page.margin() { return false }
@@ -20,6 +36,12 @@ pub fn is_caption(block: Block, page_blocks: [Block], page: Page, body: Int) -> 
   // A small return line doesn't make a caption of the larger print over it.
   begins_small = blocks.print_of(block.rows[0].rect.height(), body) is :small
   if not begins_small and block.rows.any(row => row.is_return_line()) { return false }
+
+  // Small print that starts level with a continuation's is another of its columns.
+  first = block.rows[0].rect
+  if continuations.any(start => start.right <= first.left and start.is_level_with(first)) {
+    return false
+  }
 
   var picture_top = page.margin()
   for other in page_blocks {
