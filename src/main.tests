@@ -3,7 +3,7 @@ import json
 import tasks
 import server/scenarios { checkpoint, send_sigterm, wait, write_bytes }
 import ./bulletin
-import ./protocol { Open, Reply, Request, SendPage }
+import ./protocol { Open, Outline, Reply, Request, SendPage }
 import ./superscripts
 import ./typeset { Sheet, garden_row, tea_row }
 
@@ -364,10 +364,15 @@ fn stories() -> List<Text> {
   listing.stories.map(story => "{story.title} {story.page}:{story.word}")
 }
 
-// The words of each of a page's jump lines. Nothing may be in its side list.
-fn jump_lines(page: Int) -> List<List<Size>> {
+fn outline_of(page: Int) -> Outline {
   :outline(outline) = json.decode<Reply>(send("a", `{"type":"outline","page":` + "{page}}")[0])
     else panic("there was no outline")
+  outline
+}
+
+// The words of each of a page's jump lines. Nothing may be in its side list.
+fn jump_lines(page: Int) -> List<List<Size>> {
+  outline = outline_of(page)
   expect outline.side.is_empty()
   outline.order.filter(item => item.label is :jump).map(item => item.words)
 }
@@ -672,5 +677,43 @@ test "a continuation stays in its column if the next has only a blank row" with 
     send_document([bulletin.front_page(), sheet])
     expect story_from(1, 0) == "1:0-30 2:55-217 (finished)"
     expect story_from(2, 0) == "2:0-54 (finished)"
+  })
+}
+
+fn side_list(page: Int) -> List<Text> {
+  outline_of(page).side.map(item => "{item.label.name}: {item.text}")
+}
+
+test "a headline that's repeated over its continuation stays in the story" with scenarios {
+  var first = Sheet {}
+  bulletin.heading(edit first, 300, "Riverside News", 40, 80)
+  bulletin.heading(edit first, 600, "Bridge to close")
+  var second = copy first
+  bulletin.repeat(edit first, 1_020, garden_row)
+  first.row(500, 1_380, "Continued on page 2")
+  second.row(500, 900, "Continued from page 1")
+  bulletin.repeat(edit second, 1_020, tea_row)
+  with_server(() => {
+    send_document([first, second])
+    expect stories() == ["Bridge to close 1:2"]
+    expect story_from(1, 2) == "1:2-32 2:2-35 (finished)"
+    for page in 1..=2 { expect side_list(page) == ["header: Riverside News"] }
+  })
+}
+
+test "a large running header stays a header over a return line" with scenarios {
+  var sheets = List.filled(3, Sheet {})
+  for edit sheet in sheets { bulletin.heading(edit sheet, 600, "Riverside News") }
+  sheets[0].words.append(bulletin.front_page(onward: 3).words)
+  bulletin.heading(edit sheets[1], 1_200, "Letters")
+  bulletin.repeat(edit sheets[1], 1_500, bulletin.plant_row)
+  sheets[2].row(500, 1_200, "Continued from page 1")
+  bulletin.repeat(edit sheets[2], 1_320, tea_row)
+  with_server(() => {
+    send_document(sheets)
+    expect stories() == ["Bridge to close 1:2", "Letters 2:2"]
+    expect story_from(1, 2) == "1:2-32 3:2-32 (finished)"
+    expect story_from(2, 2) == "2:2-23 (finished)"
+    for page in 1..=3 { expect side_list(page) == ["header: Riverside News"] }
   })
 }
