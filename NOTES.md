@@ -6,6 +6,9 @@
   the piece is joined to neither. Should the words settle it?
 - A continuation's second column has to start level with its return line or the text under that. If
   it starts lower, under a picture, the return line stays in its column. Should it start a story?
+- A copy of a headline on any other page still makes it a header. So where a story has one headline
+  at the top of pages 1, 2 and 3, each continued from the one before, it's set aside on pages 1 and
+  3, despite rule 15. A large running header could look just the same. Should all three be kept?
 
 ## Rules that must always hold
 1. Every word on my page is in the reading order or in a labeled side list, exactly once, and a
@@ -25,6 +28,7 @@
 13. A jump line is always its own passage in the reading order.
 14. When a continuation lies across columns under another story, with clear space between them, I
     get each story whole, with none of the other's words.
+15. Repeating a headline over its continuation doesn't take it out of my story.
 
 ## Other rules
 - A reader never waits for a header to be recognized. A page is analyzed with the pages at hand, and

@@ -100,6 +100,10 @@ to 1,000 bytes, and coordinates within a million of 0. A message may be 16 MiB. 
   of those stories' titles. Of two pieces that pick the same story, the first gets it.
 - **Any other piece starts a story.** Its title is its opening headings, or else up to eight words of
   its first passage.
+- **A headline that's repeated over its continuation isn't a header.** Two copies of a heading don't
+  make each other one if both are in print over 30% larger than their page's body, and the later is
+  right over or under a return line that names the earlier one's page. It has to reach into that
+  line's column, with nothing between them, and be within twice its own print's height of it.
 
 The limits of these rules:
 - Only those English phrases count, with N in digits. "See page 3", "Cont. on p. 3", and a jump line
@@ -111,6 +115,12 @@ The limits of these rules:
   heading, and otherwise is read with the text before it.
 - A large subheading starts a story, and a small headline doesn't. A masthead is a story too, or part
   of the first one's title. On a scan, a heading near 30% may be measured on either side of it.
+- A copy of a headline on any other page still counts, if it's within two pages. So a story that has
+  the same headline at the top of three pages in a row loses it on the first and the last. Of a
+  repeated headline and subtitle in quite different sizes, only the one next to the return line is
+  kept.
+- A large running header is taken for a headline if a return line stands right by it, and names the
+  only page within two that has it too. So is one that looks like another row of such a headline.
 - Stories are only as right as the reading order, whose limits are in the next section.
 - `contents` analyzes every page that's been sent, and a page is never relabeled. So if it's asked
   early, a header or a footer that hasn't been repeated yet stays in the reading order. After an
@@ -219,6 +229,8 @@ others could read. It writes no log of its own, and reads and writes only its ow
   `contents` message only grows, that `skip` is accepted when it should be and picks the right story,
   and that no later page continues a story that has `finished`. src/contents.tests compares these
   with a slow model on 1,500 made-up newsletters, or 200 for `skip`.
+- That a repeated headline stays in its story while a running header is set aside, on 600 made-up
+  documents in src/headlines.tests.
 - Where a space is left out between two words, and that a line's text fits when it's measured whole.
 - That the lines which were asked for do arrive, that `waiting` and `finished` are sent at the right
   time, and that the page that's asked for is analyzed first.
@@ -259,7 +271,8 @@ a box is off by up to 8% of the print's size. These rates are accepted, and shou
 
 - src/talk.stet runs a connection, and src/session.stet and src/reading.stet answer its requests.
 - src/analysis.stet turns a page into a layout, by way of tilt, superscripts, rows, gutters,
-  lettering, blocks, jumps, margins, asides, tiling, continuations, stories and ordering.
+  lettering, blocks, survey, jumps, margins, headlines, asides, tiling, continuations, stories and
+  ordering.
 - src/pieces.stet cuts a page's reading order, src/joins.stet decides which piece continues which,
   and src/contents.stet holds the stories that result.
 - src/layout.stet, src/document.stet, src/wrap.stet, src/pointing.stet and src/stream.stet have the

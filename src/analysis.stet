@@ -3,12 +3,12 @@ import ./asides
 import ./blocks { Block, Paragraph }
 import ./geometry { Rect }
 import ./layout { Label, Layout, Passage }
-import ./lettering
 import ./margins { Margins, Neighbor }
 import ./ordering
 import ./page { Page }
 import ./rows
 import ./superscripts
+import ./survey { Survey }
 
 // Headers and footers are found by comparing the page with its `neighbors`.
 pub fn analyze(page: Page, neighbors: [Neighbor] = []) -> Layout {
@@ -19,17 +19,16 @@ pub fn analyze(page: Page, neighbors: [Neighbor] = []) -> Layout {
 
 fn find_passages(page: Page, neighbors: [Neighbor]) -> List<Passage> {
   (marks, raised) = superscripts.set_aside(page)
-  found_rows = rows.find(marks)
-  measured_rows = lettering.at_full_height(found_rows)
-  is_measured = measured_rows is not none
-  page_rows = measured_rows else found_rows
-  body = blocks.body_height(page_rows)
+  survey = Survey.of(marks)
+  (body, is_measured) = (survey.body, survey.is_measured)
+  page_margins = Margins(page, survey, neighbors)
   var page_blocks = List<Block>()
-  for block in take blocks.find(page_rows, is_measured) {
-    page_blocks.append(margins.split_at_jumps(block, page))
+  for block in take survey.blocks {
+    for part in take margins.split_at_jumps(block, page) {
+      page_blocks.append(page_margins.split_off_headline(part))
+    }
   }
 
-  page_margins = Margins(page, page_rows, neighbors)
   continuations = asides.small_continuations(page_blocks)
 
   // Side items are taken out before the rest is ordered, since one may lie across a gutter.
@@ -64,9 +63,9 @@ fn find_passages(page: Page, neighbors: [Neighbor]) -> List<Passage> {
 fn passages_of(block: Block, label: Label, body: Int) -> List<Passage> {
   block.paragraphs().map(paragraph => Passage {
     label: label_of(paragraph, label),
-    words: paragraph.rows.flat_map(row => row.marks.map(mark => mark.index)),
+    words: paragraph.rows.flat_map(row => row.words()),
     unspaced: rows.unspaced_words(paragraph.rows),
-    is_title_size: blocks.is_title_size(blocks.body_height(paragraph.rows), body),
+    is_title_size: paragraph.is_title_size(body),
     jump: paragraph.jump,
   })
 }

@@ -149,6 +149,8 @@ fn can_continue(upper: Rect, lower: Rect, body: Int, max_pitch: Int) -> Bool {
 
 pub data Paragraph { rows: List<Row>, is_heading: Bool, jump: Jump? }
 
+pub fn Paragraph.is_title_size(self, body: Int) -> Bool { is_title_size(body_height(@rows), body) }
+
 pub fn Block.paragraphs(self) -> List<Paragraph> {
   var found = List<Paragraph>(), follows_lone_row = false
   for at, row in @rows {

@@ -84,7 +84,7 @@ pub fn Document.neighbors(self, index: Size) -> List<Neighbor> {
   var found = List<Neighbor>()
   for other in max(index - margins.reach, 0)..min(index + margins.reach + 1, @pages.size) {
     if other != index {
-      found.push(Neighbor { page: @pages[other], offset: other - index })
+      found.push(Neighbor { page: @pages[other], number: other + 1, offset: other - index })
     }
   }
 

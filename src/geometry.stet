@@ -33,6 +33,11 @@ pub fn Rect.distance_up_or_down(self, other: Rect) -> Int {
   max(@top - other.bottom, other.top - @bottom)
 }
 
+// Whether `other` is straight above or below this, and within twice its height.
+pub fn Rect.is_stacked_with(self, other: Rect) -> Bool {
+  (@is_under(other) or other.is_under(self)) and @distance_up_or_down(other) <= 2 * @height()
+}
+
 pub fn bounds<T>(items: [T], rect_of: fn(T) -> Rect) -> Rect {
   require not items.is_empty()
 

@@ -2,6 +2,7 @@ import random { Rng }
 import ./analysis
 import ./document { Document }
 import ./page { Page }
+import ./protocol
 import ./typeset { Sheet, garden_row }
 
 // Why two copies of a heading make each other a header.
@@ -70,4 +71,55 @@ test "a repeated headline stays in its story, and any other repeated heading is 
       expect (seed, found.side.map(entry => entry.word)) == (seed, page.side)
     }
   }
+}
+
+// The text of each page's side list.
+fn side_lists(sheets: [Sheet]) -> List<Text> {
+  var sent = Document()
+  for at, sheet in sheets { sent.add(at + 1, sheet.page()) }
+  List.filled_by(sheets.size, at => {
+    found = analysis.analyze(sent.pages[at], sent.neighbors(at))
+    protocol.items_in(sent.pages[at], found.side).map(item => item.text).join(", ")
+  })
+}
+
+// A page with a heading in its margin, and under it a return line if there's a `source`.
+fn headed(heading: Str, source: Int? = none, size: Int = 240, body: Int = 100) -> Sheet {
+  var sheet = Sheet {}
+  sheet.row(500, 840 - size, heading, size)
+  if source is some(number) { sheet.row(500, 900, "Continued from page {number}", body) }
+  sheet.rows(500, 1_020, List.filled(5, garden_row), body)
+  sheet
+}
+
+test "each copy has to be over 30% larger than its own page's body" {
+  (first, second) = (each(99, 100), each(99, 100))
+  sheets = [headed("Bridge", none, 130, first), headed("Bridge", 1, 130, second)]
+  expect side_lists(sheets) == List.filled(2, if first == second == 99 { "" } else { "Bridge" })
+}
+
+test "a return line may be at the far side of the headline's column" {
+  var second = headed("Bridge")
+  second.row(1_400, 900, "Continued from page 1", size: 80)
+  expect side_lists([headed("Bridge"), second]) == ["", ""]
+}
+
+test "a large header isn't right over a return line if a headline comes between" {
+  (headline, top) = each(("Bridge", 200), ("Shut in May", 200), ("Shut in May", 300))
+  var first = headed("Bridge"), second = headed(headline, 1)
+  first.row(500, 200, "Riverside News", size: 240)
+  second.row(500, top, "Riverside News", size: 240)
+  expect side_lists([first, second])[0] == "Riverside News"
+}
+
+test "a header beside a repeated headline stays a header" {
+  var sheets: List<Sheet> = [headed("Bridge"), headed("Bridge", 1)]
+  x = each(2_000, 4_000)
+  for edit sheet in sheets { sheet.row(x, 770, "Riverside News", size: 80) }
+  expect side_lists(sheets) == ["Riverside News", "Riverside News"]
+}
+
+test "a copy on a third page counts, even if the story goes on there" {
+  expect side_lists([headed("Bridge"), headed("Bridge", 1), headed("Bridge", 2)])
+    == ["Bridge", "", "Bridge"]
 }

@@ -9,12 +9,14 @@ pub type Jump = overleaf | onward(page: Int?) | returning(page: Int?, lead: Text
 
 pub fn Jump.is_onward(self) -> Bool { self is not :returning(_, _) }
 
+// Whether the text has the word that every jump line has.
+pub fn has_keyword(text: Str) -> Bool { text.lower_ascii().contains("continued") }
+
 // The jump line that a row's text is, if it's one.
 pub fn of(row: Str) -> Jump? {
-  lower = row.lower_ascii()
-  if not lower.contains("continued") { return none }
+  if not has_keyword(row) { return none }
 
-  plain = lower.split_in(brackets).join(" ")
+  plain = row.lower_ascii().split_in(brackets).join(" ")
   words = unicode.words(unicode.trim(plain).trim_suffix("."))
   match words {
     ["continued", "overleaf"] | ["continued", "on", "next", "page"] => :overleaf

@@ -85,7 +85,7 @@ test "a jump line is taken out of a header or a footer" {
   sheet.row(500, 2_000, garden_row)
   sheet.rows(500, 7_300, ["Continued overleaf", "Printed by Ann"])
   page = sheet.page()
-  expect outline(page, [Neighbor { page, offset: 1 }]) == [
+  expect outline(page, [Neighbor { page, number: 3, offset: 1 }]) == [
     "jump: Continued from page 1",
     "body: {garden_row}",
     "jump: Continued overleaf",
@@ -103,7 +103,7 @@ test "a jump line that isn't repeated doesn't hide the header or the footer that
   var sheet = copy plain
   sheet.row(500, 520, "Continued from page 1")
   sheet.row(500, 7_300, "Continued overleaf")
-  expect outline(sheet.page(), [Neighbor { page: plain.page(), offset: 1 }])[3..]
+  expect outline(sheet.page(), [Neighbor { page: plain.page(), number: 3, offset: 1 }])[3..]
     == ["-", "header: Elm News", "footer: Printed by Ann"]
 }
 

@@ -717,3 +717,15 @@ test "a large running header stays a header over a return line" with scenarios {
     for page in 1..=3 { expect side_list(page) == ["header: Riverside News"] }
   })
 }
+
+test "a repeated headline tells its story from another that jumps to the page" with scenarios {
+  var first = bulletin.double_front_page(headline: ""), second = Sheet {}
+  bulletin.heading(edit first, 600, "Bridge to close")
+  bulletin.heading(edit second, 600, "Bridge to close")
+  second.row(500, 900, "Continued from page 1")
+  bulletin.repeat(edit second, 1_020, tea_row)
+  with_server(() => {
+    send_document([first, second])
+    expect story_from(1, 61) == "1:61-63 1:0-27 2:0-33 (finished)"
+  })
+}

@@ -3,10 +3,12 @@
 import unicode
 import ./blocks { Block }
 import ./geometry { Rect }
+import ./headlines
 import ./layout { Label }
 import ./page { Page }
 import ./rows { Row }
 import ./superscripts
+import ./survey { Survey }
 
 // How many pages to compare on each side. Left and right pages often have different headers.
 pub const reach = 2
@@ -15,8 +17,8 @@ pub const reach = 2
 // slow to compare.
 const max_alike = 32
 
-// Another page of the document, which is `offset` pages later than the one being analyzed.
-pub data Neighbor { page: read Page, offset: Int }
+// Page `number` of the document, which is `offset` pages later than the one being analyzed.
+pub data Neighbor { page: read Page, number: Int, offset: Int }
 
 type Edge = top | bottom
 
@@ -37,7 +39,7 @@ fn Sighting.of(row: Row, page: Page, offset: Int) -> Sighting? {
   edge = try edge_at(page, row.rect)
   Sighting {
     pattern: pattern_of(row),
-    words: row.marks.map(mark => mark.index),
+    words: row.words(),
     edge,
     depth: depth_of(page, edge, row.rect),
     height: row.rect.height(),
@@ -58,34 +60,58 @@ pub type Margins {
   numbers: List<Rect>,           // the page's rows that have the form of a page number
   unchanged: Set<Size> = Set(),  // the words that are repeated exactly
   counting: Set<Size> = Set(),   // those too, and any whose row's numbers count up with the pages
+  headline: Set<Size> = Set(),   // the words that are repeated only as a continued story's headline
 }
 
-pub fn Margins.new(page: Page, page_rows: [Row], neighbors: [Neighbor]) -> Margins {
-  var by_shape = Map<Text, List<Sighting>>()
-  for neighbor in neighbors {
-    outermost_first = sightings_on(neighbor.page, neighbor.offset).sorted_by(seen => seen.depth)
-    for shape, alike in outermost_first.group_by(seen => seen.pattern.shape) {
-      by_shape.get_or_insert(shape, []).extend(alike.first_items(max_alike))
+pub fn Margins.new(page: Page, survey: Survey, neighbors: [Neighbor]) -> Margins {
+  var found = Margins { numbers: survey.rows.filter(could_number_page).map(row => row.rect) }
+  seen_on = neighbors.map(sightings_by_shape)
+  if seen_on.all(by_shape => by_shape.is_empty()) { return found }
+
+  own = sightings_on(page, 0)
+  title_words = Set.of(headlines.title_rows(survey).flat_map(row => row.words()))
+  for at, neighbor in neighbors {
+    unchanged = repeated_words(own, seen_on[at], (numbers, seen) => seen.pattern.numbers == numbers)
+    counting = repeated_words(own, seen_on[at], counts_up)
+    is_in_doubt = counting.difference(found.unchanged).has_any(title_words)
+    headline = if is_in_doubt {
+      headlines.shared_words(page, survey, neighbor)
+    } else {
+      Set<Size>()
     }
+
+    found.unchanged.add_all(unchanged.difference(headline))
+    found.counting.add_all(counting.difference(headline))
+    found.headline.add_all(unchanged.intersection(headline))
   }
 
-  var found = Margins { numbers: page_rows.filter(could_number_page).map(row => row.rect) }
-  if by_shape.is_empty() { return found }
-  for own in sightings_on(page, 0) {
-    alike = by_shape.get(own.pattern.shape) else continue
-    if alike.any(
-      seen => is_placed_alike(own, seen) and seen.pattern.numbers == own.pattern.numbers
-    ) {
-      found.unchanged.extend(own.words)
-    }
-
-    if alike.any(seen => is_placed_alike(own, seen) and counts_up(own.pattern.numbers, seen)) {
-      found.counting.extend(own.words)
-    }
-  }
-
+  found.headline = found.headline.difference(found.unchanged)
   found
 }
+
+fn sightings_by_shape(neighbor: Neighbor) -> Map<Text, List<Sighting>> {
+  outermost_first = sightings_on(neighbor.page, neighbor.offset).sorted_by(seen => seen.depth)
+  outermost_first.group_by(seen => seen.pattern.shape)
+}
+
+// The words of the page's `own` sightings that a neighbor has too, with numbers that `agree`.
+fn repeated_words(
+  own: [Sighting],
+  by_shape: Map<Text, List<Sighting>>,
+  agree: fn([Int], Sighting) -> Bool,
+) -> Set<Size> {
+  var words = Set<Size>()
+  for row in own {
+    alike = (by_shape.get(row.pattern.shape) else continue).first_items(max_alike)
+    if alike.any(seen => is_placed_alike(row, seen) and agree(row.pattern.numbers, seen)) {
+      words.extend(row.words)
+    }
+  }
+
+  words
+}
+
+pub fn hold(page: Page, rect: Rect) -> Bool { edge_at(page, rect) is not none }
 
 // The margin that holds all of `rect`, if one does.
 fn edge_at(page: Page, rect: Rect) -> Edge? {
@@ -137,6 +163,15 @@ pub fn split_at_jumps(take block: Block, page: Page) -> List<Block> {
   parts + [block.with_rows(block.rows[start..])]
 }
 
+// Parts a repeated headline from a running header that touches it in the same print.
+pub fn Margins.split_off_headline(self, take block: Block) -> List<Block> {
+  if not block.rows.any(row => @headline.has(row.marks[0].index)) { return [block] }
+
+  block.rows
+    .chunks_by(row => row.marks.all(mark => @unchanged.has(mark.index)))
+    .map(run => block.with_rows(run))
+}
+
 // The label for a block that belongs to the margin, or none for one that's part of the text.
 pub fn Margins.label_for(
   self,
@@ -178,7 +213,7 @@ fn Margins.is_page_number(
   depth = depth_of(page, edge, row.rect)
   could_number_page(row)
     and page_blocks.all(other => depth_of(page, edge, other.rect) >= depth - 2 * row.rect.height())
-    and not @numbers.any(other => are_stacked(row.rect, other))
+    and not @numbers.any(other => row.rect.is_stacked_with(other))
 }
 
 // Whether the row has the form of a page number. A year doesn't.
@@ -187,11 +222,6 @@ fn could_number_page(row: Row) -> Bool {
   page_number_shapes.has(pattern.shape)
     and not pattern.numbers.is_empty()
     and pattern.numbers.all(number => number < 1_000)
-}
-
-fn are_stacked(rect: Rect, other: Rect) -> Bool {
-  (rect.is_under(other) or other.is_under(rect))
-    and rect.distance_up_or_down(other) <= 2 * rect.height()
 }
 
 fn is_placed_alike(own: Sighting, seen: Sighting) -> Bool {

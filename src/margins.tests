@@ -11,7 +11,7 @@ fn page_with(header: Str, footer: Str = "", size: Int = 100, header_y: Int = 400
 }
 
 fn side_list(page: Page, other: Page, offset: Int = 1) -> List<Text> {
-  found = analysis.analyze(page, [Neighbor { page: other, offset }])
+  found = analysis.analyze(page, [Neighbor { page: other, number: 9 + offset, offset }])
   protocol.items_in(page, found.side).map(item => "{item.label.name}: {item.text}")
 }
 

@@ -50,6 +50,8 @@ pub data Row { marks: List<Mark>, rect: Rect } where not marks.is_empty()
 
 pub fn Row.text(self) -> Text { @marks.map(mark => mark.text).join(" ") }
 
+pub fn Row.words(self) -> List<Size> { @marks.map(mark => mark.index) }
+
 pub fn Row.jump(self) -> Jump? { jumps.of(@text()) }
 
 pub fn Row.is_return_line(self) -> Bool { @jump() is some(:returning(_, _)) }

@@ -1,0 +1,17 @@
+// What a page shows by itself, before it's compared with its neighbors.
+import ./blocks { Block }
+import ./lettering
+import ./rows { Mark, Row }
+
+// `body` is the height of the body's print, and `is_measured` says that sizes were worked out from
+// a scan's letters.
+pub data Survey { rows: List<Row>, blocks: List<Block>, body: Int, is_measured: Bool }
+
+pub fn Survey.of(marks: [Mark]) -> Survey {
+  found_rows = rows.find(marks)
+  measured_rows = lettering.at_full_height(found_rows)
+  is_measured = measured_rows is not none
+  page_rows = measured_rows else found_rows
+  body = blocks.body_height(page_rows)
+  Survey { blocks: blocks.find(page_rows, is_measured), rows: page_rows, body, is_measured }
+}
