@@ -1,9 +1,6 @@
 # Notes
 
 ## Open questions
-- Where several jump lines name the same page, a piece's opening headings and its words before
-  "continued" are taken together. So if the headings fit two stories and the words fit one of them,
-  the piece is joined to neither. Should the words settle it?
 - A continuation's second column has to start level with its return line or the text under that. If
   it starts lower, under a picture, the return line stays in its column. Should it start a story?
 - A copy of a headline on any other page still makes it a header. So where a story has one headline

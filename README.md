@@ -95,9 +95,10 @@ to 1,000 bytes, and coordinates within a million of 0. A message may be 16 MiB. 
   share one cut. An onward line that ends its page and names the next makes no cut, unless that page
   has a return line naming it back.
 - **A piece that ends with an onward line is joined** to the piece on the named page whose return
-  line names it back. If either page has several lines naming the other, the later piece's opening
-  headings or its words before "continued" must share a word of four or more letters with just one
-  of those stories' titles. Of two pieces that pick the same story, the first gets it.
+  line names it back. If either page has several lines naming the other, the later piece's words before
+  "continued" must share a word of four or more letters with just one of those stories' titles.
+  Failing that, they're taken together with its opening headings. Of two pieces that pick the same
+  story, the first gets it.
 - **Any other piece starts a story.** Its title is its opening headings, or else up to eight words of
   its first passage.
 - **A headline that's repeated over its continuation isn't a header.** Two copies of a heading don't

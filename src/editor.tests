@@ -150,9 +150,15 @@ fn picked(lines: [Line], stories: [Story], piece: [Line]) -> Size? {
 
   has_several = leaving.size > 1
     or lines.count(line => line.page == page and line.kind == :returning(source)) > 1
-  names = opening(piece).flat_map(line => line.names)
-  fitting = leaving.filter(at => not has_several or stories[at].names.any(name => names.has(name)))
-  if fitting is [only] { only } else { none }
+  if not has_several { return leaving.first() }
+
+  lead = piece.filter(line => line.is_return()).flat_map(line => line.names)
+  for names in [lead, opening(piece).flat_map(line => line.names)] {
+    fitting = leaving.filter(at => stories[at].names.any(name => names.has(name)))
+    if fitting is [only] { return only }
+  }
+
+  none
 }
 
 // The unsent page that could continue a story, when `lines` are those of the pages that were

@@ -58,12 +58,13 @@ pub fn awaited_page(document: Document, last: PieceId) -> Size? {
 }
 
 // For each of the `returning` pieces, the one of those `leaving` whose story's title it shares a
-// word with, if there's just one.
+// word with, if there's just one. Its words before "continued" are tried first by themselves.
 fn match_titles(document: Document, leaving: [PieceId], returning: [PieceId]) -> List<PieceId?> {
-  clues = returning.map(id => keywords(clue_of(document, id)))
+  clues = returning.map(id => clues_of(document, id))
 
   // Two stories are enough to show that a word settles nothing.
-  var sharing = Map.of(clues.flat_map(words => words), word => (word, List<PieceId>()))
+  var sharing =
+    Map.of(clues.flat_map(clue => clue.lead + clue.headings), word => (word, List<PieceId>()))
   for id in leaving {
     story = document.contents.story_of(id) else panic("an earlier page isn't in the contents")
     for word in keywords(document.title(story)) {
@@ -71,16 +72,21 @@ fn match_titles(document: Document, leaving: [PieceId], returning: [PieceId]) ->
     }
   }
 
-  clues.map(words => {
-    if Set.of(words.flat_map(word => sharing[word])).keys() is [only] { some(only) } else { none }
-  })
+  clues.map(clue => only_fit(clue.lead, sharing) else only_fit(clue.lead + clue.headings, sharing))
 }
 
-// A piece's opening headings, and its words before "continued".
-fn clue_of(document: Document, id: PieceId) -> Text {
+fn only_fit(words: [Text], sharing: Map<Text, List<PieceId>>) -> PieceId? {
+  if Set.of(words.flat_map(word => sharing[word])).keys() is [only] { only } else { none }
+}
+
+// The keywords that a piece has before "continued", and in its opening headings.
+data Clues { lead: List<Text>, headings: List<Text> }
+
+fn clues_of(document: Document, id: PieceId) -> Clues {
   piece = document.piece(id)
   some(:returning(_, lead)) = piece.return_line else panic("the piece has no return line")
-  "{piece.headings(document.pages[id.page], document.layout(id.page).order)} {lead}"
+  headings = piece.headings(document.pages[id.page], document.layout(id.page).order)
+  Clues { lead: keywords(lead), headings: keywords(headings) }
 }
 
 // The words of four or more letters, without their case or punctuation.

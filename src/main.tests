@@ -729,3 +729,16 @@ test "a repeated headline tells its story from another that jumps to the page" w
     expect story_from(1, 61) == "1:61-63 1:0-27 2:0-33 (finished)"
   })
 }
+
+test "the words before \"continued\" settle a jump, whatever the headings fit" with scenarios {
+  var sheet = Sheet {}
+  bulletin.heading(edit sheet, 1_200, each("Parish news", "Bridge news"))
+  sheet.row(500, 1_500, "Walk, continued from page 1")
+  bulletin.repeat(edit sheet, 1_620, tea_row)
+  with_server(() => {
+    send_document([bulletin.double_front_page("Parish bridge"), sheet])
+    expect stories() == ["Parish bridge 1:0", "Parish walk 1:30"]
+    expect story_from(1, 0) == "1:0-29 (finished)"
+    expect story_from(1, 30) == "1:30-62 2:0-33 (finished)"
+  })
+}
