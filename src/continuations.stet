@@ -60,7 +60,7 @@ pub fn starts(page_blocks: [Block], gauge: Gauge) -> List<Start> {
     found.push(start)
 
     // The space is no longer clear, so return lines side by side share one headline.
-    patches.push(Patch { rect: start.headline, role: :headline })
+    patches.push(Patch { rect: Rect { ..start.headline, bottom: start.text_top }, role: :headline })
   }
 
   found

@@ -227,6 +227,31 @@ fn broken_columns() -> Text {
     .join(",")
 }
 
+fn return_line(x: Int, y: Int) -> Text {
+  words: List<Str> = ["Continued", "from", "page", "1"]
+  List.filled_by(words.size, at => word(words[at], x + 213 * at, y, height: 10)).join(",")
+}
+
+// 1,600 columns, each broken by a return line a little lower than the last one's.
+fn continued_columns() -> Text {
+  List
+    .filled_by(1_600, at => {
+      x = 1_100 * at - 900_000
+      "{word("x", x, 20_000, 10)},{return_line(x, 30_000 + 40 * at)},{word("x", x, 200_000, 10)}"
+    })
+    .join(",")
+}
+
+// A margin of 2,000 different headlines, each over a return line.
+fn continued_headlines() -> Text {
+  List
+    .filled_by(2_000, at => {
+      x = 990 * at - 990_000
+      "{word("News{at.to_radix(36, 3)}", x, 2_000, 20)},{return_line(x, 2_030)}"
+    })
+    .join(",")
+}
+
 // A heap of words, and a heap of raised marks that are each hard against them all.
 fn heap_with_marks() -> Text {
   List.filled(5_000, "{word("1", 0, 20_000)},{word("2", 210, 19_980, height: 60)}").join(",")
@@ -243,6 +268,8 @@ fn check_contrived_pages(port: net.Port) {
     ("nested columns", nested(0), ""),
     ("nested stairs", nested(250), ""),
     ("broken columns", broken_columns(), ""),
+    ("continued columns", continued_columns(), ""),
+    ("continued headlines", continued_headlines(), continued_headlines()),
     ("a heap", in_line(0, 0), in_line(0, 0)),
     ("a heap with marks", heap_with_marks(), heap_with_marks()),
     ("one row", in_line(90, 0), in_line(90, 0)),
