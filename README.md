@@ -166,7 +166,8 @@ The app sends no pictures and no fonts, so some pages could be read in two ways.
   column. The limits: a continuation is still mixed with the story above if the space is smaller or
   holds a caption, or if its second column begins with a picture or has nothing above it. Its
   columns to the left of the return line may be read with the story above. And a continuation of
-  one column takes the rest of the next, if a picture with no caption happens to end beside it.
+  one column takes the rest of the next, if a picture with no caption happens to end beside it. As
+  under a headline, a lone row that tops a column and is level with no other may be read early.
 - **A raised mark is read just after its word,** and the rest of the page is analyzed without it.
   It's a word of up to three characters, in print at least 10% smaller, that stands high in its row.
   **It has to start within a third of its own height of where the word ends,** or another mark on

@@ -33,6 +33,7 @@ fn across(patch: Patch) -> Span { Span { from: patch.rect.left, to: patch.rect.r
 // Where a continuation's headline would stand, and where its text begins under its return line.
 pub data Start { headline: Rect, text_top: Int }
 
+// Gives the continuation its headline, and marks the tiles between that and its text.
 pub fn Start.mark(self, edit tiles: List<Tile>, body: Int) {
   for edit tile in tiles {
     if not tile.rect.is_under(@headline) or tile.rect.top >= @text_top { continue }
@@ -85,11 +86,16 @@ fn start_at(line: Rect, patches: [Patch], gauge: Gauge) -> Start? {
 
   clear = try space
   if column_count == 1 and not is_under_two_columns(clear, above, body) { return none }
+
+  // A headline over the space has started the story already.
+  over = above.filter(patch => clear.is_under(patch.rect))
+  if over.max_by(patch => patch.rect.bottom)?.role == :headline { return none }
+
   headline = Rect { ..clear, top: clear.bottom - body, bottom: clear.bottom - body / 2 }
   Start { headline, text_top }
 }
 
-// A heading right over a return line goes with it. A headline there starts a story by itself.
+// A heading right over a return line goes with it.
 fn top_with_heading(line: Rect, patches: [Patch], body: Int) -> Int {
   over = patches.filter(patch => line.is_under(patch.rect))
   nearest = over.max_by(patch => patch.rect.bottom) else return line.top
@@ -105,6 +111,8 @@ fn widened(space: Rect?, column: [Patch], above: [Patch], gauge: Gauge) -> Rect?
   span = Span { from: space?.right else start.left, to: start.right }
   stopped = above.filter(patch => across(patch).overlaps(span))
   stop = try stopped.map(patch => patch.rect.bottom).max()
+
+  // A blank row leaves two pitches less the print's height, and a scan may add a sixth of that.
   is_blank_row = start.top - stop < 2 * gauge.row_pitch - gauge.body * 5 / 6
   skips_column = stopped.any(patch => {
     span.from <= patch.rect.left and patch.rect.right <= start.left and patch.is_column(gauge.body)

@@ -167,3 +167,16 @@ test "a continuation's short column of small print isn't a caption" {
   sheet.rows(left_of(1), restart, List.filled(3, "y {garden_row}"), size: 80)
   expect order_on(sheet) == if size == 80 { across_columns } else { "a Continued x b (y)" }
 }
+
+test "a headline over a return line stays with it, however far apart they are" {
+  (headline, gap) = (each("Bridge", "The old bridge is to close"), each(60, 200, 600))
+  has_third_column = each(false, true)
+  var sheet = Sheet {}
+  for column, name in ["a", "b"] { sheet.text(column, 1_500, name) }
+  if has_third_column { sheet.text(2, 1_500, "c", row_count: 20) }
+  sheet.row(500, 2_400, headline, size: 240)
+  sheet.row(500, 2_640 + gap, return_line)
+  for column, name in ["x", "y"] { sheet.text(column, 2_760 + gap, name) }
+  expect order_on(sheet)
+    == "a b {if has_third_column { "c " } else { "" }}{headline.cut(' ').0} Continued x y"
+}
