@@ -95,10 +95,10 @@ to 1,000 bytes, and coordinates within a million of 0. A message may be 16 MiB. 
   share one cut. An onward line that ends its page and names the next makes no cut, unless that page
   has a return line naming it back.
 - **A piece that ends with an onward line is joined** to the piece on the named page whose return
-  line names it back. If either page has several lines naming the other, the later piece's words before
-  "continued" must share a word of four or more letters with just one of those stories' titles.
-  Failing that, they're taken together with its opening headings. Of two pieces that pick the same
-  story, the first gets it.
+  line names it back. If either page has several lines naming the other, the later piece's words
+  before "continued" must share a word of four or more letters with just one of those stories'
+  titles. Failing that, they're taken together with its opening headings. Of two pieces that pick
+  the same story, the first gets it.
 - **Any other piece starts a story.** Its title is its opening headings, or else up to eight words of
   its first passage.
 - **A headline that's repeated over its continuation isn't a header.** Two copies of a heading don't
@@ -167,7 +167,8 @@ The app sends no pictures and no fonts, so some pages could be read in two ways.
   holds a caption, or if its second column begins with a picture or has nothing above it. Its
   columns to the left of the return line may be read with the story above. And a continuation of
   one column takes the rest of the next, if a picture with no caption happens to end beside it. As
-  under a headline, a lone row that tops a column and is level with no other may be read early.
+  under a headline, a lone row that tops a column and is level with no other may be read early, and
+  stories that start side by side at different heights are now and then mixed.
 - **A raised mark is read just after its word,** and the rest of the page is analyzed without it.
   It's a word of up to three characters, in print at least 10% smaller, that stands high in its row.
   **It has to start within a third of its own height of where the word ends,** or another mark on

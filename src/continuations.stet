@@ -30,8 +30,8 @@ fn Patch.of(paragraph: Paragraph, block: Block, body: Int) -> Patch {
 
 fn across(patch: Patch) -> Span { Span { from: patch.rect.left, to: patch.rect.right } }
 
-// Where a continuation's headline would stand, and where its text begins under its return line.
-pub data Start { headline: Rect, text_top: Int }
+// Where a continuation's headline would stand, and where its text begins under its return `line`.
+pub data Start { headline: Rect, line: Rect, text_top: Int }
 
 // Gives the continuation its headline, and marks the tiles between that and its text.
 pub fn Start.mark(self, edit tiles: List<Tile>, body: Int) {
@@ -40,8 +40,10 @@ pub fn Start.mark(self, edit tiles: List<Tile>, body: Int) {
     tile.follows_space = true
 
     // A lone row that tops a later column would pass for a byline if nothing were level with it.
-    if tile.is_one_row and not tile.is_heading and not tile.has_jump {
-      tile.rect.bottom = @text_top + body / 2
+    if tile.has_jump {
+      tile.rect.bottom = max(tile.rect.bottom, @line.middle())
+    } else if tile.is_one_row and not tile.is_heading {
+      tile.rect.bottom = max(tile.rect.bottom, @text_top + body / 2)
     }
   }
 
@@ -92,7 +94,7 @@ fn start_at(line: Rect, patches: [Patch], gauge: Gauge) -> Start? {
   if over.max_by(patch => patch.rect.bottom)?.role == :headline { return none }
 
   headline = Rect { ..clear, top: clear.bottom - body, bottom: clear.bottom - body / 2 }
-  Start { headline, text_top }
+  Start { headline, line, text_top }
 }
 
 // A heading right over a return line goes with it.

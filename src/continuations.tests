@@ -180,3 +180,22 @@ test "a headline over a return line stays with it, however far apart they are" {
   expect order_on(sheet)
     == "a b {if has_third_column { "c " } else { "" }}{headline.cut(' ').0} Continued x y"
 }
+
+test "return lines side by side each keep their text, though they aren't quite level" {
+  top = each(2_420, 2_560)
+  var sheet = first_column(size: 80)
+  sheet.text(1, 1_500, "b")
+  sheet.row(left_of(1), top, "Walk, {return_line}", size: 80)
+  sheet.text(1, top + 200, "y")
+  expect order_on(sheet) == "a b Continued x Walk, y"
+}
+
+test "a continuation further down doesn't make a headline break a column that runs on" {
+  var sheet = Sheet {}
+  for column, name in ["a", "b", "c"] { sheet.text(column, 1_500, name) }
+  sheet.row(500, 2_210, "Walk", size: 160)
+  for column, name in ["aa", "bb", "cc"] { sheet.text(column, 2_380, name, 6 + 9 * (column / 2)) }
+  sheet.row(500, 3_400, return_line)
+  for column, name in ["x", "y"] { sheet.text(column, 3_520, name) }
+  expect order_on(sheet) == "a Walk aa b bb c cc Continued x y"
+}

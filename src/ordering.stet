@@ -147,8 +147,10 @@ fn has_headlines_abreast(strips: [List<Tile>], at: Size, above: Section, body: I
     and columns_starting(below.filter(tile => not tile.is_heading), body) > columns.size
 }
 
+// A clear space closes none, though it stands for a headline.
 fn closes_gutter(strip: [Tile], above: Section) -> Bool {
-  merged(above.spans + strip.map(across)).size < above.spans.size
+  merged(above.spans + strip.filter(tile => not tile.is_space()).map(across)).size
+    < above.spans.size
 }
 
 // A banner is a heading with nothing beside it, and any single rows under it, such as a byline. It
