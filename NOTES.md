@@ -1,15 +1,13 @@
 # Notes
 
 ## Open questions
-- A continuation's second column has to start level with its return line or the text under that. If
-  it starts lower, under a picture, the return line stays in its column. Should it start a story?
-- A copy of a headline on any other page still makes it a header. So where a story has one headline
-  at the top of pages 1, 2 and 3, each continued from the one before, it's set aside on pages 1 and
-  3, despite rule 15. A large running header could look just the same. Should all three be kept?
+- A title shows a broken word whole even if its eighth word is the first half, or the halves are in
+  two headings. But no word may change its story, so a jump is still matched to the halves there:
+  "Community, continued from page 1" doesn't fit a title whose eighth word is "commu-". Should it?
 
 ## Rules that must always hold
 1. Every word on my page is in the reading order or in a labeled side list, exactly once, and a
-   story's own words are in the reading order.
+   story's own words are in the reading order, except as rule 15 allows.
 2. A line never joins text from neighboring columns.
 3. When I change the print size, I carry on from the same word of the same story.
 4. A stream starts at the word I point at, and skips and repeats nothing in either direction.
@@ -24,8 +22,13 @@
 12. Later pages only add to the contents.
 13. A jump line is always its own passage in the reading order.
 14. When a continuation lies across columns under another story, with clear space between them, I
-    get each story whole, with none of the other's words.
-15. Repeating a headline over its continuation doesn't take it out of my story.
+    get each story whole, with none of the other's words. But if its second column starts lower, the
+    continuation stays in its column.
+15. Repeating a headline over its continuation doesn't take it out of my story. But one that tops
+    three pages in a row may be a header.
+16. When a broken word's halves share a line, I see one word with no hyphen. When they don't, I see
+    the hyphen.
+17. That hyphen is the only character of my page that's ever left out.
 
 ## Other rules
 - A reader never waits for a header to be recognized. A page is analyzed with the pages at hand, and
@@ -51,7 +54,11 @@
   apart from a number that counts up with them. A page number needn't be repeated, but a number
   with another just above or below it isn't one.
 - A page is analyzed unasked once the two after it have come, or the document has ended.
-- A word that was hyphenated at the end of a row is shown without a space, but with its hyphen.
+- A hyphen that ends a row, but not in a broken word, is shown with no space after it.
+- A hyphen is inside a half unless it's the last character. So a word may be broken more than once.
+- A letter before a hyphen may have accents that are sent as characters of their own.
+- A raised mark between two halves keeps them apart, and the hyphen stays.
+- A drop capital is part of a broken word that it begins, and moves to the next line with it.
 - The room that a row makes for a raised mark isn't a gutter, and the next word keeps its space.
 - A drop capital is joined to the rest of its word, unless it's "A" or "I", which may be words.
 - A page that's tilted by a few degrees is straightened first.
@@ -63,7 +70,7 @@
 - A piece has at most one return line, so a second one right after it makes another cut.
 - A piece's opening headings may come before or after its return line, and are all on one page.
 - When titles are compared, punctuation is dropped from a word, and doesn't part it. Digits aren't
-  letters. A title's eight words are counted as they were sent.
+  letters. A title's eight words are counted as they were sent, and then a broken word is finished.
 - A story runs on over a page with no reading order. It doesn't wait for a page past the 2,000th.
 - A story stream that's in a side list can't `skip`, but `resize` with a `place` in the reading order
   takes it to that word's story.
