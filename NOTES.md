@@ -1,9 +1,9 @@
 # Notes
 
 ## Open questions
-- A title shows a broken word whole even if its eighth word is the first half, or the halves are in
-  two headings. But no word may change its story, so a jump is still matched to the halves there:
-  "Community, continued from page 1" doesn't fit a title whose eighth word is "commu-". Should it?
+- Mending mustn't change a word's story, so a jump is still matched to a title as it was printed.
+  "Community, continued from page 1" then doesn't fit a title that shows "community", if that was
+  broken by a soft hyphen, between two headings, or after the eighth word. Should it fit?
 
 ## Rules that must always hold
 1. Every word on my page is in the reading order or in a labeled side list, exactly once, and a

@@ -2,6 +2,8 @@
 import unicode
 import ./contents { PieceId }
 import ./document { Document, max_pages }
+import ./layout { Entry }
+import ./page { Page }
 import ./pieces { Piece }
 
 const min_keyword_letters = 4
@@ -67,7 +69,8 @@ fn match_titles(document: Document, leaving: [PieceId], returning: [PieceId]) ->
     Map.of(clues.flat_map(clue => clue.lead + clue.headings), word => (word, List<PieceId>()))
   for id in leaving {
     story = document.contents.story_of(id) else panic("an earlier page isn't in the contents")
-    for word in keywords(document.title(story)) {
+    title = document.piece(story).title_words(document.layout(story.page).order)
+    for word in keywords(as_printed(document.pages[story.page], title)) {
       if edit sharing.get(word) is some(ids) and ids.size < 2 { ids.push_unique(id) }
     }
   }
@@ -85,8 +88,19 @@ data Clues { lead: List<Text>, headings: List<Text> }
 fn clues_of(document: Document, id: PieceId) -> Clues {
   piece = document.piece(id)
   some(:returning(_, lead)) = piece.return_line else panic("the piece has no return line")
-  headings = piece.headings(document.pages[id.page], document.layout(id.page).order)
-  Clues { lead: keywords(lead), headings: keywords(headings) }
+  headings = piece.headings(document.layout(id.page).order)
+  Clues { lead: keywords(lead), headings: keywords(as_printed(document.pages[id.page], headings)) }
+}
+
+// Titles are compared with all their hyphens, so how one is shown can't change a word's story.
+fn as_printed(page: Page, entries: [Entry]) -> Text {
+  var text = ""
+  for entry in entries {
+    if entry.space == 1 { text.push(' ') }
+    text.add(page.words[entry.word].text)
+  }
+
+  text
 }
 
 // The words of four or more letters, without their case or punctuation.

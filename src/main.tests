@@ -742,3 +742,16 @@ test "the words before \"continued\" settle a jump, whatever the headings fit" w
     expect story_from(1, 30) == "1:30-62 2:0-33 (finished)"
   })
 }
+
+test "a jump is matched to a title as it was printed" with scenarios {
+  (hyphen, words) = each(("-", "1:0-30 2:0-31"), ("‐", "1:0-30 2:0-31"), ("\u{ad}", "1:0-30"))
+  var first = Sheet {}, second = Sheet {}
+  bulletin.heading(edit first, 920, "Bridge re{hyphen}")
+  first.words.append(bulletin.double_front_page("opens").words)
+  second.row(500, 1_500, "Reopens, continued from page 1")
+  bulletin.repeat(edit second, 1_620, tea_row)
+  with_server(() => {
+    send_document([first, second])
+    expect story_from(1, 0) == "{words} (finished)"
+  })
+}

@@ -86,20 +86,23 @@ fn cuts_before(passages: [Passage]) -> Set<Size> {
 }
 
 // The headings that the piece opens with, before or after any return line.
-pub fn Piece.headings(self, page: Page, order: [Entry]) -> Text {
-  entries = order[@start..@end]
-  opening = entries[..entries.find_where(entry => entry.label is :body) else entries.size]
-  protocol.items_in(page, opening)
-    .filter(item => item.label is :heading)
-    .map(item => item.text)
-    .join(" ")
+pub fn Piece.headings(self, order: [Entry]) -> List<Entry> {
+  @opening(order).filter(entry => entry.label is :heading)
 }
 
-// The title of a story that starts with this piece.
-pub fn Piece.title(self, page: Page, order: [Entry]) -> Text {
-  headings = @headings(page, order)
+fn Piece.opening(self, order: [Entry]) -> [Entry] {
+  entries = order[@start..@end]
+  entries[..entries.find_where(entry => entry.label is :body) else entries.size]
+}
+
+// The words that name a story which starts with this piece.
+pub fn Piece.title_words(self, order: [Entry]) -> List<Entry> {
+  headings = @headings(order)
   if not headings.is_empty() { return headings }
 
-  first_words = order[@start..@end].first_items(max_title_words)
-  Item.of(page, first_words.chunks_by(entry => entry.passage)[0]).text
+  order[@start..@end].first_items(max_title_words).chunks_by(entry => entry.passage)[0]
+}
+
+pub fn Piece.title(self, page: Page, order: [Entry]) -> Text {
+  Item.of(page, @title_words(order)).text
 }
