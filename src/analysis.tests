@@ -30,7 +30,7 @@ test "a word that's split by a hyphen or a drop capital is put back together" {
   sheet.rows(500, 1_240, ["post-show teas -", "do come"])
   page = sheet.page()
   expect describe(page, analyze(page).order)
-    == ["body: The garden commu-nity has pre- and post-show teas - do come"]
+    == ["body: The garden community has pre- and post-show teas - do come"]
 }
 
 // The first word of each passage in the reading order.
@@ -119,7 +119,7 @@ test "a hyphenated word is put back together on a tilted page" {
     1_500,
     List.filled(3, garden_row) + ["and it is open to the whole commu-", "nity"],
   )
-  expect outline(sheet.tilted(3.0))[0].ends_with(" commu-nity")
+  expect outline(sheet.tilted(3.0))[0].ends_with(" community")
 }
 
 test "a capital letter before a scanned dash isn't a drop capital" {
@@ -131,7 +131,8 @@ test "a capital letter before a scanned dash isn't a drop capital" {
 
 test "words are joined just as they were written, on any page" {
   (upper, lower, expected) = each(
-    ("commu-", "nity", "commu-nity"),
+    ("commu-", "nity", "community"),
+    ("Anglo-", "Saxon", "Anglo-Saxon"),
     ("pre- and", "post-show", "pre- and post-show"),
     ("now -", "do come", "now - do come"),
     ("now --", "do come", "now -- do come"),

@@ -4,6 +4,7 @@ import unicode
 import ./jumps { Jump }
 import ./page { Page }
 import ./pieces { Piece }
+import ./wording
 
 pub table Label | is_side: Bool {
   body          | false
@@ -31,7 +32,22 @@ pub data Passage {
 // One word in its place. Words of the same passage have the same `passage`, and no others do.
 // `width` is in characters, of which a wide one such as 本 counts as two. `space` is how many
 // spaces separate it from the word before, when they're on one line.
-pub data Entry { word: Size, passage: Size, label: Label, width: Size, space: Space = 1 }
+pub data Entry {
+  word: Size,
+  passage: Size,
+  label: Label,
+  width: Size,
+  space: Space = 1,
+  part: Part = :other,
+}
+
+// A first half ends with a printer's hyphen, and the next entry of its passage is more of its word.
+pub type Part = first_half | other
+
+// The width that's saved when the next entry is shown on the same line.
+pub fn Entry.hyphen_width(self) -> Int {
+  if @part is :first_half { 1 } else { 0 }
+}
 
 pub type Space = Int where 0 <= it <= 1
 
@@ -169,14 +185,24 @@ fn entries_for(page: Page, passage: Passage, number: Size) -> List<Entry>? {
   }
 
   var entries = List<Entry>()
-  for word in passage.words {
+  for at, word in passage.words {
     sent = try page.words.get(word)
     width = unicode.display_width(sent.text)
     space: Space = if passage.unspaced.has(word) { 0 } else { 1 }
-    entries.push(Entry { word, passage: number, label: passage.label, width, space })
+    part = part_at(page, passage, at)
+    entries.push(Entry { word, passage: number, label: passage.label, width, space, part })
   }
 
   entries
+}
+
+// A word that follows a hyphen is unspaced only if the hyphen ended its row.
+fn part_at(page: Page, passage: Passage, at: Size) -> Part {
+  next = passage.words.get(at + 1) else return :other
+  if not passage.unspaced.has(next) { return :other }
+
+  (first, second) = (page.words[passage.words[at]].text, page.words[next].text)
+  if wording.is_broken(first, second) { :first_half } else { :other }
 }
 
 // How often each word occurs, or none if an entry names a word that isn't on the page.

@@ -755,3 +755,80 @@ test "a jump is matched to a title as it was printed" with scenarios {
     expect story_from(1, 0) == "{words} (finished)"
   })
 }
+
+fn send_rows(rows: [Str]) {
+  var sheet = Sheet {}
+  sheet.rows(500, 1_500, rows)
+  send_document([sheet])
+}
+
+// The text and the words of each line, from the top of the document. None may overflow.
+fn all_lines(print_size: Int = 50) -> List<Text> {
+  request = `{"type":"open","stream":1,"page":1,"lines":99,"screen_width":600,"print_size":`
+  send("a", request + "{print_size}}").filter_map(message => {
+    :line(line) = json.decode<Reply>(message) else return none
+    expect not line.overflows
+    some("{line.text} {line.words}")
+  })
+}
+
+fn passage_texts() -> List<Text> { outline_of(1).order.map(item => item.text) }
+
+test "a broken word is shown whole, and both of its halves are listed" with scenarios {
+  hyphen = each("-", "\u{2010}", "\u{ad}")
+  with_server(() => {
+    send_rows(["the garden club and the whole commu{hyphen}", "nity will meet in the hall"])
+    expect all_lines() == [
+      "the garden club and [0, 1, 2, 3]",
+      "the whole community [4, 5, 6, 7]",
+      "will meet in the [8, 9, 10, 11]",
+      "hall [12]",
+    ]
+    expect passage_texts() == ["the garden club and the whole community will meet in the hall"]
+    expect outline_of(1).order[0].words == List.filled_by(13, at => at)
+  })
+}
+
+test "a line is measured without the hyphen that it leaves out" with scenarios {
+  with_server(() => {
+    send_rows(["ask at the commit-", "tee room"])
+    expect all_lines() == ["ask at the committee [0, 1, 2, 3, 4]", "room [5]"]
+  })
+}
+
+test "a word that's longer than a line is split where the printer broke it" with scenarios {
+  with_server(() => {
+    send_rows(["a commu-", "nity hall"])
+    expect all_lines(print_size: 125) == ["a commu- [0, 1]", "nity [2]", "hall [3]"]
+    expect passage_texts() == ["a community hall"]
+  })
+}
+
+test "every other hyphen stays" with scenarios {
+  with_server(() => {
+    send_rows([
+      "my mother-in-",
+      "law knew the Anglo-",
+      "Saxon hall in 1962-",
+      "64 and its well-known bell",
+    ])
+    expect passage_texts()
+      == ["my mother-in-law knew the Anglo-Saxon hall in 1962-64 and its well-known bell"]
+  })
+}
+
+test "a word that's broken between columns or pages keeps its hyphen" with scenarios {
+  var first = Sheet {}, second = Sheet {}
+  first.rows(500, 1_500, ["The garden club", "and its commu-"])
+  first.rows(1_400, 1_500, ["nity will meet", "for tea after-"])
+  second.row(500, 1_500, "wards")
+  with_server(() => {
+    send_document([first, second])
+    expect all_lines(print_size: 20) == [
+      "The garden club and its commu- [0, 1, 2, 3, 4, 5]",
+      "nity will meet for tea after- [6, 7, 8, 9, 10, 11]",
+      "wards [0]",
+    ]
+    expect passage_texts() == ["The garden club and its commu-", "nity will meet for tea after-"]
+  })
+}

@@ -5,6 +5,7 @@ import ./layout { Entry, Label }
 import ./page { Coordinate, Length, Page, Words }
 import ./pointing { Target }
 import ./stream { Direction }
+import ./wording
 import ./wrap
 
 pub type Request =
@@ -133,7 +134,7 @@ pub proof fn text_adds_up(page: Page, entries: [Entry]) {
   if entries.size > 0 { text_adds_up(page, entries[..entries.size - 1]) }
 }
 
-// Describes entries of one passage.
+// Describes entries of one passage. A broken word is mended if both of its halves are among them.
 pub fn Item.of(page: Page, entries: [Entry]) -> Item {
   claim result.words == entries.map(entry => entry.word) and result.label == entries[0].label
   claim result.text.bytes == text_of(page, entries)
@@ -141,7 +142,9 @@ pub fn Item.of(page: Page, entries: [Entry]) -> Item {
   var text = ""
   for at, entry in entries {
     if at > 0 and entry.space == 1 { text.push(' ') }
-    text.add(page.words[entry.word].text)
+    word = page.words[entry.word].text
+    is_mended = entry.part is :first_half and at + 1 < entries.size
+    text.add(if is_mended { wording.without_hyphen(word) } else { word })
   }
 
   Item { label: entries[0].label, text, words: entries.map(entry => entry.word) }

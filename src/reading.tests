@@ -47,10 +47,13 @@ test "a line's whole text fits, however its words' characters combine" {
   first = each("T", "É", "Ⓜ", "❤", "1", "re-", "re\u{ad}", "本", "🇬", "👩\u{200d}")
   second =
     each("he", "本", "\u{301}e", "\u{fe0f}ore", "\u{20e3}", "\u{200d}👩", "👩", "🇧", "\u{1f3fb}")
-  sheet = two_words(first, second, each(Setting.all))
+  setting = each(Setting.all)
+  sheet = two_words(first, second, setting)
   for line_width in 1..=8 {
     lines = lines_on(sheet, line_width)
-    expect lines.map(line => line.text).join("").replace(" ", "") == "{first}{second}"
+    is_mended = first.starts_with("re") and second == "he" and setting is :above and line_width >= 4
+    expected = if is_mended { "rehe" } else { "{first}{second}" }
+    expect lines.map(line => line.text).join("").replace(" ", "") == expected
     for line in lines {
       expect line.overflows == (unicode.display_width(line.text) > line_width)
     }

@@ -82,7 +82,7 @@ fn box_around(marks: [Mark]) -> Rect {
 }
 
 // The marks that are the rest of a word, which was hyphenated at the end of a row or begins with a
-// drop capital. The hyphen is kept, since "well-known" needs it.
+// drop capital.
 pub fn unspaced_words(paragraph: [Row]) -> Set<Size> {
   var found = Set<Size>(), follows_hyphen = false
   for row in paragraph {

@@ -79,6 +79,13 @@ test "the rest of a hyphenated word isn't joined to a mark" {
   expect outline(sheet) == ["body: we met in 1962- 3 64 for tea"]
 }
 
+test "a mark keeps the halves of a word apart, even if it's a lower-case letter" {
+  mark = each("3", "a")
+  var sheet = row_with_marks("we met after-", mark)
+  sheet.row(500, 1_620, "wards for tea")
+  expect outline(sheet) == ["body: we met after- {mark} wards for tea"]
+}
+
 fn has_superscript(sheet: Sheet) -> Bool { not set_aside(sheet.page()).1.after.is_empty() }
 
 test "a raised mark is short, small and high, and within a third of its height of its word" {

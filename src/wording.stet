@@ -44,6 +44,33 @@ pub fn is_hyphenated(word: Str) -> Bool {
   word.char_list() is [.., letter, last] and hyphens.has(last) and not hyphens.has(letter)
 }
 
+// The word without any hyphen that it ends with.
+pub fn without_hyphen(word: Str) -> Str {
+  word.strip_suffix("-") else word.strip_suffix("‐") else word.strip_suffix("\u{ad}") else word
+}
+
+// Lines are measured on the assumption that leaving out a hyphen saves one character.
+expect hyphens.all(
+  hyphen => without_hyphen("re{hyphen}") == "re" and unicode.char_width(hyphen) == 1
+)
+
+// Whether a row's last word and the next that's read are the halves of a word that the printer
+// broke. The second may end with a hyphen too, since a word can be broken twice.
+pub fn is_broken(first: Str, second: Str) -> Bool {
+  unaccented = unicode.split_suffix_where(without_hyphen(first), is_accent).0
+  is_hyphenated(first)
+    and unaccented.char_list() is [.., last]
+    and unicode.is_letter(last)
+    and second.chars.first() is some(next)
+    and unicode.category(next) is :lowercase_letter
+    and not has_hyphen_inside(first)
+    and not has_hyphen_inside(second)
+}
+
+fn is_accent(c: Char) -> Bool { unicode.category(c) is :nonspacing_mark }
+
+fn has_hyphen_inside(word: Str) -> Bool { without_hyphen(word).chars.any(c => hyphens.has(c)) }
+
 // Whether the two make a word such as "4th".
 pub fn is_ordinal(number: Str, ending: Str) -> Bool {
   number.bytes is [.., '0'..='9'] and ending is "st" | "nd" | "rd" | "th"

@@ -33,8 +33,9 @@ pub fn end_of_line(entries: [Entry], start: Size, width: Int) -> Size {
 
   var end = start + 1, used = Int(entries[start].width)
   while entries.get(end) is some(next) and next.passage == entries[start].passage {
-    if used + next.space + next.width > width { break }
-    used += next.space + next.width
+    added = next.space + next.width - entries[end - 1].hyphen_width()
+    if used + added > width { break }
+    used += added
     end += 1
   }
 
