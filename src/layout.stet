@@ -41,8 +41,9 @@ pub data Entry {
   part: Part = :other,
 }
 
-// A first half ends with a printer's hyphen, and the next entry of its passage is more of its word.
-pub type Part = first_half | other
+// After a first half, which ends with the printer's hyphen, the next entry is more of the same
+// word. So it is after a drop capital.
+pub type Part = first_half | drop_capital | other
 
 // The width that's saved when the next entry is shown on the same line.
 pub fn Entry.hyphen_width(self) -> Int {
@@ -202,7 +203,8 @@ fn part_at(page: Page, passage: Passage, at: Size) -> Part {
   if not passage.unspaced.has(next) { return :other }
 
   (first, second) = (page.words[passage.words[at]].text, page.words[next].text)
-  if wording.is_broken(first, second) { :first_half } else { :other }
+  if wording.is_broken(first, second) { return :first_half }
+  if wording.is_first_letter(first) { :drop_capital } else { :other }
 }
 
 // How often each word occurs, or none if an entry names a word that isn't on the page.

@@ -832,3 +832,25 @@ test "a word that's broken between columns or pages keeps its hyphen" with scena
     expect passage_texts() == ["The garden club and its commu-", "nity will meet for tea after-"]
   })
 }
+
+test "a broken word that doesn't fit moves to the next line, in either direction" with scenarios {
+  with_server(() => {
+    send_rows(["tea and cake after-", "wards in the hall"])
+    expect all_lines() == ["tea and cake [0, 1, 2]", "afterwards in the [3, 4, 5, 6]", "hall [7]"]
+    _ = ask("a", "close")
+    _ = open_at(1, 7, story: false)
+    expect ask("a", "more", `"lines":3,"direction":"back"`)
+      == ["afterwards in the", "tea and cake", "(finished)"]
+  })
+}
+
+test "a stream that's opened at a second half starts there, in any size" with scenarios {
+  story = each(false, true)
+  with_server(() => {
+    send_rows(["tea and cake after-", "wards in the hall"])
+    expect brief(open_at(1, 4, 1, story)) == ["(at word 4 of page 1)", "wards in the hall"]
+    expect ask("a", "resize", `"print_size":20,"lines":1`)
+      == ["(at word 4 of page 1)", "wards in the hall"]
+    expect ask("a", "more", `"direction":"back"`) == ["tea and cake after-"]
+  })
+}

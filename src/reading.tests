@@ -59,3 +59,18 @@ test "a line's whole text fits, however its words' characters combine" {
     }
   }
 }
+
+test "a drop capital stays with the broken word that it begins" {
+  (line_width, expected) = each((8, "Together/we"), (7, "Toge-/ther we"))
+  var sheet = two_words("T", "oge-", :dropped)
+  sheet.row(630, 2_120, "ther we")
+  expect lines_on(sheet, line_width).map(line => line.text).join("/") == expected
+}
+
+test "a word that's broken twice moves whole, or is split as late as it can be" {
+  (line_width, expected) =
+    each((11, "a community"), (9, "a/community"), (8, "a commu-/nity"), (7, "a com-/munity"))
+  var sheet = Sheet {}
+  sheet.rows(500, 2_000, ["a com-", "mu-", "nity"])
+  expect lines_on(sheet, line_width).map(line => line.text).join("/") == expected
+}

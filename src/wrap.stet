@@ -28,6 +28,14 @@ pub fn end_of_line(entries: [Entry], start: Size, width: Int) -> Size {
   require start < entries.size
   claim start < result <= entries.size and is_line(entries[start..result], width)
 
+  keep_word_whole(entries, start, fill(entries, start, width), width)
+}
+
+// Where the line would end if a broken word could be split like any two words.
+fn fill(entries: [Entry], start: Size, width: Int) -> Size {
+  require start < entries.size
+  claim start < result <= entries.size and is_line(entries[start..result], width)
+
   // The line is as full as it can be.
   claim result == entries.size or not is_line(entries[start..result + 1], width)
 
@@ -42,6 +50,27 @@ pub fn end_of_line(entries: [Entry], start: Size, width: Int) -> Size {
   end
 }
 
+// Moves a line's `end` back to the start of a broken word that it would split, unless that word is
+// longer than a whole line.
+fn keep_word_whole(entries: [Entry], start: Size, end: Size, width: Int) -> Size {
+  var first = end
+  while first > start and is_mid_word(entries, first) { first -= 1 }
+  if first == start or first == end { return end }
+
+  var after = end
+  while is_mid_word(entries, after) { after += 1 }
+  if after <= fill(entries, first, width) { first } else { end }
+}
+
+// Whether the point just before entry `at` is inside a broken word.
+fn is_mid_word(entries: [Entry], at: Int) -> Bool {
+  0 < at < entries.size and match entries[at - 1].part {
+    :first_half => true
+    :drop_capital => entries[at].part is :first_half
+    :other => false
+  }
+}
+
 // Where the line that ends at `end` starts. The passage is wrapped from its beginning, so going
 // back gives the lines that reading it from there would.
 pub fn start_of_line(entries: [Entry], end: Size, width: Int) -> Size {
@@ -51,8 +80,10 @@ pub fn start_of_line(entries: [Entry], end: Size, width: Int) -> Size {
   var start = end - 1
   while start > 0 and entries[start - 1].passage == entries[end - 1].passage { start -= 1 }
   loop {
-    next = end_of_line(entries[..end], start, width)
-    if next == end { return start }
-    start = next
+    full = fill(entries[..end], start, width)
+    if full == end { return start }
+
+    // Whether a word is too long depends on all of it, even if `end` is inside it.
+    start = keep_word_whole(entries, start, full, width)
   }
 }

@@ -1,3 +1,5 @@
+import ./layout { Part }
+
 // Entries for words of these widths, with a new passage after each 0.
 fn entries_of(widths: [Size]) -> List<Entry> {
   var entries = List<Entry>(), passage = 0
@@ -42,8 +44,13 @@ test "a word that's too long gets a line to itself" {
   expect end_of_line(entries, 0, 0) == 1
 }
 
-test "going back gives the same lines as going forward" (widths: List<u8>, width: u8) {
-  entries = entries_of(widths.map(each_width => Size(each_width % 12)))
+test "going back gives the same lines as going forward" (
+  widths: List<u8>,
+  parts: List<Part>,
+  width: u8,
+) {
+  var entries = entries_of(widths.map(each_width => Size(each_width % 12)))
+  for at, part in parts.first_items(entries.size) { entries[at].part = part }
   var start = 0
   while start < entries.size {
     end = end_of_line(entries, start, width)
