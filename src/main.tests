@@ -854,3 +854,17 @@ test "a stream that's opened at a second half starts there, in any size" with sc
     expect ask("a", "more", `"direction":"back"`) == ["tea and cake after-"]
   })
 }
+
+test "a headline's broken word is whole in its title and its line" with scenarios {
+  var sheet = Sheet {}
+  bulletin.heading(edit sheet, 1_200, "Bridge re-")
+  bulletin.heading(edit sheet, 1_480, "opens")
+  bulletin.repeat(edit sheet, 1_780, garden_row)
+  with_server(() => {
+    send_document([sheet])
+    expect stories() == ["Bridge reopens 1:0"]
+    expect open_at(1, 0, lines: 1)[1]
+      == `{"type":"line","stream":1,"direction":"forward","page":1,"label":"heading",`
+        + `"text":"Bridge reopens","words":[0,1,2],"starts_passage":true,"overflows":false}`
+  })
+}

@@ -3,6 +3,7 @@ import ./jumps { Jump }
 import ./layout { Entry, Passage }
 import ./page { Page }
 import ./protocol { Item }
+import ./wording
 
 const max_title_words = 8
 
@@ -95,7 +96,7 @@ fn Piece.opening(self, order: [Entry]) -> [Entry] {
   entries[..entries.find_where(entry => entry.label is :body) else entries.size]
 }
 
-// The words that name a story which starts with this piece.
+// The words that a jump is matched to, for a story that starts with this piece.
 pub fn Piece.title_words(self, order: [Entry]) -> List<Entry> {
   headings = @headings(order)
   if not headings.is_empty() { return headings }
@@ -103,6 +104,35 @@ pub fn Piece.title_words(self, order: [Entry]) -> List<Entry> {
   order[@start..@end].first_items(max_title_words).chunks_by(entry => entry.passage)[0]
 }
 
+// Those words as they're shown, with each broken one whole.
 pub fn Piece.title(self, page: Page, order: [Entry]) -> Text {
-  Item.of(page, @title_words(order)).text
+  headings = join_headings(page, protocol.items_in(page, @opening(order)))
+  if not headings.is_empty() { return headings }
+
+  var end = @start + @title_words(order).size
+  while order[end - 1].part is :first_half { end += 1 }
+  Item.of(page, order[@start..end]).text
+}
+
+// A headline's rows are separate headings if they're far apart, or differ in size.
+fn join_headings(page: Page, items: [Item]) -> Text {
+  var text = ""
+  for at, item in items {
+    if item.label is not :heading { continue }
+
+    if at > 0 and items[at - 1].label is :heading and share_word(page, items[at - 1], item) {
+      _ = text.pop()  // the hyphen
+    } else if not text.is_empty() {
+      text.push(' ')
+    }
+
+    text.add(item.text)
+  }
+
+  text
+}
+
+fn share_word(page: Page, upper: Item, lower: Item) -> Bool {
+  last = upper.words[upper.words.size - 1]
+  wording.is_broken(page.words[last].text, page.words[lower.words[0]].text)
 }

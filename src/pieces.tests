@@ -45,4 +45,24 @@ test "without an opening heading, a title is up to eight words of the first pass
   expect titles([text, ("Walk", 120)]) == ["some text"]
 }
 
+test "a title finishes a broken word that its eighth word begins" {
+  (rows, expected) = each(
+    ("we all like to see our own commu-/nity hall", "we all like to see our own community"),
+    ("we all like to see our own com-/mu-/nity hall", "we all like to see our own community"),
+    ("we all like to see our commu-/nity hall", "we all like to see our community"),
+    ("we all like to see our own Anglo-/Saxon hall", "we all like to see our own Anglo-"),
+    ("we all like to see our own commu-////nity hall", "we all like to see our own commu-"),
+  )
+  var sheet = Sheet {}
+  sheet.rows(500, 1_500, rows.split('/').list())
+  found = analysis.analyze(sheet.page())
+  expect found.pieces[0].title(sheet.page(), found.order) == expected
+}
+
+test "a title mends a word that's broken between two headings" {
+  expect titles([("Bridge re-", 240), ("opens", 160)]) == ["Bridge reopens"]
+  expect titles([("Anglo-", 240), ("Saxon", 160)]) == ["Anglo- Saxon"]
+  expect titles([("Bridge re-", 240), back, ("opens", 160)]) == ["Bridge re- opens"]
+}
+
 expect analysis.analyze(Sheet {}.page()).pieces.is_empty()
