@@ -67,17 +67,30 @@ pub type Layout {
   claim every entry in @side { entry.word < @word_count and entry.label.is_side }
   // Each entry of the reading order is in just one piece.
   claim pieces.cover(@pieces, @order.size)
+  // A broken word's halves are in one passage, with no space between them.
+  claim are_halves_joined(@order) and are_halves_joined(@side)
+
+spec fn are_halves_joined(entries: [Entry]) -> Bool {
+  every at, entry in entries {
+    entry.part is not :first_half
+      or (entries.get(at + 1) is some(next) and next.passage == entry.passage and next.space == 0)
+  }
+}
 
 spec fn times_in(entries: [Entry], word: Int) -> Int { entries.count(entry => entry.word == word) }
 
 // Whether this is a layout of the page: it has as many words, and has each one's true width.
+// Each first half has a hyphen to lose.
 pub spec fn Layout.is_of(self, page: Page) -> Bool {
   @word_count == page.words.size and are_measured(@order, page) and are_measured(@side, page)
 }
 
 pub spec fn are_measured(entries: [Entry], page: Page) -> Bool {
   every entry in entries {
-    page.words.get(entry.word) is some(word) and entry.width == unicode.display_width(word.text)
+    page.words.get(entry.word) is some(word)
+      and entry.width == unicode.display_width(word.text)
+      and (entry.part is not :first_half
+        or wording.lacks_only_hyphen(wording.without_hyphen(word.text), word.text))
   }
 }
 
@@ -178,7 +191,7 @@ pub fn Layout.of(page: Page, passages: [Passage]) -> Layout? {
 fn entries_for(page: Page, passage: Passage, number: Size) -> List<Entry>? {
   claim (result is not none) == every word in passage.words { word < page.words.size }
   claim if result is some(entries) { entries.map(entry => entry.word) == passage.words }
-  claim if result is some(entries) { are_measured(entries, page) }
+  claim if result is some(entries) { are_measured(entries, page) and are_halves_joined(entries) }
   claim if result is some(entries) {
     every entry in entries {
       entry.label == passage.label and entry.passage == number and passage.words.has(entry.word)

@@ -105,31 +105,53 @@ pub fn Reply.encode(self) -> Text { "{json.encode(self)}\n" }
 
 pub fn error(code: Str, message: Str) -> Reply { :error(Problem { code, message }) }
 
-// The entries' words as the app sent them, with a space before each later one that has one.
+// The entries' words, with a space before each later one that has one. The last is just as the app
+// sent it, so it keeps any hyphen.
 pub spec fn text_of(page: Page, entries: [Entry]) -> [u8] {
   last = entries.last() else return []
-  space: [u8] = if entries.size > 1 and last.space == 1 { [' '] } else { [] }
-  text_of(page, entries[..entries.size - 1]) + space + word_on(page, last.word).bytes
+  mended_text(page, entries[..entries.size - 1])
+    + space_before_last(entries)
+    + word_on(page, last.word).bytes
 }
 
-pub spec fn word_on(page: Page, index: Size) -> Str {
+// The text of a line's first entries, when more follow them.
+spec fn mended_text(page: Page, entries: [Entry]) -> [u8] {
+  last = entries.last() else return []
+  mended_text(page, entries[..entries.size - 1])
+    + space_before_last(entries)
+    + mended(page, last).bytes
+}
+
+spec fn space_before_last(entries: [Entry]) -> [u8] {
+  if entries is [.., _, last] and last.space == 1 { [' '] } else { [] }
+}
+
+// How a word is shown when the next shares its line.
+spec fn mended(page: Page, entry: Entry) -> Str {
+  word = word_on(page, entry.word)
+  if entry.part is :first_half { wording.without_hyphen(word) } else { word }
+}
+
+spec fn word_on(page: Page, index: Size) -> Str {
   if page.words.get(index) is some(word) { word.text } else { "" }
 }
 
-// How wide a line is, going by just its message and the page that the app sent. Any of its text
-// that isn't one of its words counts as a space.
-pub spec fn SendLine.width_on(self, page: Page) -> Int {
-  spaces = @text.size - @words.sum(index => word_on(page, index).size)
-  spaces + @words.sum(index => unicode.display_width(word_on(page, index)))
+// How wide a text of `size` bytes is that shows these entries, going by the page that the app sent.
+// Any of it that isn't one of their words counts as a space.
+pub spec fn width_on(page: Page, entries: [Entry], size: Int) -> Int {
+  last = entries.last() else return size
+  spaces = size
+    - entries[..entries.size - 1].sum(entry => mended(page, entry).size)
+    - word_on(page, last.word).size
+  spaces
+    + entries.sum(entry => unicode.display_width(word_on(page, entry.word)))
+    - wrap.hyphens_left_out(entries)
 }
 
 // A message that spells these entries is as wide as wrapping takes them to be.
 pub proof fn text_adds_up(page: Page, entries: [Entry]) {
   require layout.are_measured(entries, page)
-  claim text_of(page, entries).size
-      - entries.sum(entry => word_on(page, entry.word).size)
-      + entries.sum(entry => unicode.display_width(word_on(page, entry.word)))
-    == wrap.width_of(entries)
+  claim width_on(page, entries, text_of(page, entries).size) == wrap.width_of(entries)
 
   if entries.size > 0 { text_adds_up(page, entries[..entries.size - 1]) }
 }
@@ -141,6 +163,9 @@ pub fn Item.of(page: Page, entries: [Entry]) -> Item {
 
   var text = ""
   for at, entry in entries {
+    invariant text.bytes
+      == if at < entries.size { mended_text(page, entries[..at]) } else { text_of(page, entries) }
+
     if at > 0 and entry.space == 1 { text.push(' ') }
     word = page.words[entry.word].text
     is_mended = entry.part is :first_half and at + 1 < entries.size

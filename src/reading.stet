@@ -56,8 +56,8 @@ spec fn shows(line: SendLine, page: Page, entries: [Entry]) -> Bool {
 }
 
 // Only a single word is ever wider than the screen, and then its message says so.
-spec fn fits(line: SendLine, page: Page, line_width: Int) -> Bool {
-  line.overflows == (line.width_on(page) > line_width)
+spec fn fits(line: SendLine, page: Page, entries: [Entry], line_width: Int) -> Bool {
+  line.overflows == (protocol.width_on(page, entries, line.text.size) > line_width)
     and (line.words.size == 1 or not line.overflows)
 }
 
@@ -81,7 +81,7 @@ pub spec fn is_next_line(
     and to.page == from.page
     and from.at < to.at <= entries.size
     and shows(line, page, entries[from.at..to.at])
-    and fits(line, page, before.display.line_width())
+    and fits(line, page, entries[from.at..to.at], before.display.line_width())
     and (before.scope is not :story(_)
       or (before.scope is :story(anchor)
         and stream.is_of_story(document, anchor, from.page, from.at, to.at)))
@@ -139,7 +139,7 @@ fn Reading.describe(self, document: Document, line: Line) -> SendLine {
   spec page = document.pages[line.page]
   spec shown = document.entries(line.page, @stream.track)[line.start..line.end]
   claim if wrap.is_line(shown, @stream.display.line_width()) {
-    shows(result, page, shown) and fits(result, page, @stream.display.line_width())
+    shows(result, page, shown) and fits(result, page, shown, @stream.display.line_width())
   }
 
   entries = document.entries(line.page, @stream.track)
@@ -147,10 +147,6 @@ fn Reading.describe(self, document: Document, line: Line) -> SendLine {
   Item { label, text, words } = Item.of(document.pages[line.page], entries[line.start..line.end])
   prove layout.are_measured(shown, page)
   proof protocol.text_adds_up(page, shown)
-  prove words.sum(index => protocol.word_on(page, index).size)
-    == shown.sum(entry => protocol.word_on(page, entry.word).size)
-  prove words.sum(index => unicode.display_width(protocol.word_on(page, index)))
-    == shown.sum(entry => unicode.display_width(protocol.word_on(page, entry.word)))
   SendLine {
     stream: @id,
     direction: @stream.direction,
@@ -159,6 +155,6 @@ fn Reading.describe(self, document: Document, line: Line) -> SendLine {
     text,
     words,
     starts_passage: line.start == 0 or entries[line.start - 1].passage != first.passage,
-    overflows: first.width > @stream.display.line_width(),
+    overflows: line.end == line.start + 1 and first.width > @stream.display.line_width(),
   }
 }

@@ -46,7 +46,13 @@ pub fn is_hyphenated(word: Str) -> Bool {
 
 // The word without any hyphen that it ends with.
 pub fn without_hyphen(word: Str) -> Str {
+  claim result == word or lacks_only_hyphen(result, word)
+
   word.strip_suffix("-") else word.strip_suffix("‐") else word.strip_suffix("\u{ad}") else word
+}
+
+pub spec fn lacks_only_hyphen(shown: Str, word: Str) -> Bool {
+  word == shown + "-" or word == shown + "\u{2010}" or word == shown + "\u{ad}"
 }
 
 // Lines are measured on the assumption that leaving out a hyphen saves one character.
@@ -57,8 +63,11 @@ expect hyphens.all(
 // Whether a row's last word and the next that's read are the halves of a word that the printer
 // broke. The second may end with a hyphen too, since a word can be broken twice.
 pub fn is_broken(first: Str, second: Str) -> Bool {
-  unaccented = unicode.split_suffix_where(without_hyphen(first), is_accent).0
-  is_hyphenated(first)
+  claim if result { lacks_only_hyphen(without_hyphen(first), first) }
+
+  stem = without_hyphen(first)
+  unaccented = unicode.split_suffix_where(stem, is_accent).0
+  stem != first
     and unaccented.char_list() is [.., last]
     and unicode.is_letter(last)
     and second.chars.first() is some(next)

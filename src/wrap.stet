@@ -13,7 +13,16 @@ pub fn Display.line_width(self) -> Int {
 }
 
 pub spec fn width_of(line: [Entry]) -> Int {
-  if line.size == 0 { 0 } else { line.sum(entry => entry.space + entry.width) - line[0].space }
+  if line.size == 0 { return 0 }
+  line.sum(entry => entry.space + entry.width) - line[0].space - hyphens_left_out(line)
+}
+
+pub spec fn hyphens_left_out(line: [Entry]) -> Int {
+  if line.size == 0 {
+    0
+  } else {
+    line[..line.size - 1].count(entry => entry.part is :first_half)
+  }
 }
 
 // A line has words of just one passage. It fits, unless it's one word that's too long by itself.
@@ -23,10 +32,35 @@ pub spec fn is_line(line: [Entry], width: Int) -> Bool {
     and (line.size == 1 or width_of(line) <= width)
 }
 
+// Whether a line from `start` has room for each of the entries up to `end`, in turn.
+spec fn has_room(entries: [Entry], start: Int, end: Int, width: Int) -> Bool {
+  0 <= start < end <= entries.size
+    and every cut in start + 1..end + 1 { is_line(entries[start..cut], width) }
+}
+
+// The first point from `at` on that isn't inside a broken word.
+spec fn end_of_word(entries: [Entry], at: Int) -> Int {
+  claim result >= at and not is_mid_word(entries, result)
+  claim every inside in at..result { is_mid_word(entries, inside) }
+
+  if at < entries.size and is_mid_word(entries, at) { end_of_word(entries, at + 1) } else { at }
+}
+
+// Whether `cut` splits a broken word that would fit on a line, from entry `first` to its end.
+spec fn splits_short_word(entries: [Entry], first: Int, cut: Int, width: Int) -> Bool {
+  after = end_of_word(entries, first + 1)
+  first < cut < after and not is_mid_word(entries, first) and has_room(entries, first, after, width)
+}
+
 // Where the line that starts at `start` ends.
 pub fn end_of_line(entries: [Entry], start: Size, width: Int) -> Size {
   require start < entries.size
   claim start < result <= entries.size and is_line(entries[start..result], width)
+
+  // No broken word is split that could be shown whole, and nothing else leaves a line short.
+  claim every first in start..result { not splits_short_word(entries, first, result, width) }
+  spec fullest = fill(entries, start, width)
+  claim result == fullest or splits_short_word(entries, result, fullest, width)
 
   keep_word_whole(entries, start, fill(entries, start, width), width)
 }
@@ -34,9 +68,7 @@ pub fn end_of_line(entries: [Entry], start: Size, width: Int) -> Size {
 // Where the line would end if a broken word could be split like any two words.
 fn fill(entries: [Entry], start: Size, width: Int) -> Size {
   require start < entries.size
-  claim start < result <= entries.size and is_line(entries[start..result], width)
-
-  // The line is as full as it can be.
+  claim has_room(entries, start, result, width)
   claim result == entries.size or not is_line(entries[start..result + 1], width)
 
   var end = start + 1, used = Int(entries[start].width)
@@ -53,12 +85,28 @@ fn fill(entries: [Entry], start: Size, width: Int) -> Size {
 // Moves a line's `end` back to the start of a broken word that it would split, unless that word is
 // longer than a whole line.
 fn keep_word_whole(entries: [Entry], start: Size, end: Size, width: Int) -> Size {
+  require start < end <= entries.size
+  claim start < result <= end
+  claim result == end or splits_short_word(entries, result, end, width)
+  claim every at in start + 1..result { not splits_short_word(entries, at, result, width) }
+
   var first = end
-  while first > start and is_mid_word(entries, first) { first -= 1 }
+  while first > start and is_mid_word(entries, first) {
+    invariant every at in first + 1..end + 1 { is_mid_word(entries, at) }
+
+    first -= 1
+  }
+
   if first == start or first == end { return end }
 
   var after = end
-  while is_mid_word(entries, after) { after += 1 }
+  while is_mid_word(entries, after) {
+    invariant every at in first + 1..after { is_mid_word(entries, at) }
+
+    after += 1
+  }
+
+  prove after == end_of_word(entries, first + 1)
   if after <= fill(entries, first, width) { first } else { end }
 }
 
