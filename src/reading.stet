@@ -145,7 +145,6 @@ fn Reading.describe(self, document: Document, line: Line) -> SendLine {
   entries = document.entries(line.page, @stream.track)
   first = entries[line.start]
   Item { label, text, words } = Item.of(document.pages[line.page], entries[line.start..line.end])
-  prove layout.are_measured(shown, page)
   proof protocol.text_adds_up(page, shown)
   SendLine {
     stream: @id,

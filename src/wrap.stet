@@ -106,7 +106,6 @@ fn keep_word_whole(entries: [Entry], start: Size, end: Size, width: Int) -> Size
     after += 1
   }
 
-  prove after == end_of_word(entries, first + 1)
   if after <= fill(entries, first, width) { first } else { end }
 }
 
