@@ -282,5 +282,6 @@ a box is off by up to 8% of the print's size. These rates are accepted, and shou
   proved rules. src/protocol.stet, src/reading.stet and src/session.stet take them to the replies.
 - src/newsletter.tests makes up pages, and src/grading.tests judges how they're read.
   src/editor.tests makes up newsletters with jumps, and has the slow model of their stories.
-- test/run.stet runs the built server on the largest documents, with 100 readers at once, among
-  unruly strangers, on pages that are contrived to be slow, and with its memory full.
+- The scripts in test/ run the built server: sizes.stet on the largest documents and with 100 readers
+  at once, run.stet among unruly strangers and on pages that are contrived to be slow, and
+  memory.stet with its memory full.
