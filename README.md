@@ -85,6 +85,21 @@ A document may have 2,000 pages, 500,000 words and 16 MiB of text. A page may ha
 to 1,000 bytes, and coordinates within a million of 0. A message may be 16 MiB. A connection may have
 64 streams, and a request may ask for 1,000 lines.
 
+## Broken words
+
+A word is broken when a row ends with a letter and a hyphen, the next word that's read begins with a
+lower-case letter, and neither half has a hyphen inside it. The hyphen may be "-", U+2010 or U+00AD.
+
+- **It's shown whole,** without the hyphen, in lines, outlines and titles. `words` lists both halves.
+- **A line is measured as it's shown.** If the whole word doesn't fit, it moves to the next line, in
+  either direction. One that's longer than a whole line is split where the printer broke it.
+- **Halves that are shown apart keep the hyphen.** That's also so if they're in different passages,
+  as at the end of a column or a page, or if a stream starts at the second half.
+- **Every other hyphen stays,** as in "Anglo-Saxon", "1962-64" and "mother-in-law".
+
+The limit: the page can't tell that "well-" and "known" need their hyphen, so they're shown as
+"wellknown".
+
 ## Stories
 
 - **A jump line** is a whole row of a column, ignoring case, brackets and a final stop. An onward
@@ -100,7 +115,7 @@ to 1,000 bytes, and coordinates within a million of 0. A message may be 16 MiB. 
   titles. Failing that, they're taken together with its opening headings. Of two pieces that pick
   the same story, the first gets it.
 - **Any other piece starts a story.** Its title is its opening headings, or else up to eight words of
-  its first passage.
+  its first passage. A broken word counts as two there, but is finished if the eighth begins it.
 - **A headline that's repeated over its continuation isn't a header.** Two copies of a heading don't
   make each other one if both are in print over 30% larger than their page's body, and the later is
   right over or under a return line that names the earlier one's page. It has to reach into that
@@ -122,6 +137,8 @@ The limits of these rules:
   kept.
 - A large running header is taken for a headline if a return line stands right by it, and names the
   only page within two that has it too. So is one that looks like another row of such a headline.
+- A jump is matched to a title as it was printed. So a mended word doesn't match as a whole if it was
+  broken by a soft hyphen, between two headings, or after the title's eighth word.
 - Stories are only as right as the reading order, whose limits are in the next section.
 - `contents` analyzes every page that's been sent, and a page is never relabeled. So if it's asked
   early, a header or a footer that hasn't been repeated yet stays in the reading order. After an
@@ -215,7 +232,11 @@ hold for calls that don't panic, and a panic ends only its own connection.
 - **Skipping.** A `skip` that's accepted starts its stream at the first word of a story.
 - **Lines.** A line's `words` are from one passage, and its `text` spells just those words, with at
   most a space between each two. The text fits the screen unless it's a single word, and `overflows`
-  says just when it doesn't. Here the text is measured word by word, by `unicode.display_width`.
+  says just when it doesn't. Here the text is measured word by word, by `unicode.display_width`, less
+  one for each hyphen that's left out.
+- **Broken words.** Where two words that were found to be halves share a line, the hyphen between
+  them is left out, and there's no space. A line leaves out nothing else, so its last word keeps any
+  hyphen. Finding the halves is only tested.
 - **No reply is held back.** Each reply that's been passed to the connection is flushed before
   another page is analyzed.
 
@@ -234,7 +255,10 @@ others could read. It writes no log of its own, and reads and writes only its ow
   with a slow model on 1,500 made-up newsletters, or 200 for `skip`.
 - That a repeated headline stays in its story while a running header is set aside, on 600 made-up
   documents in src/headlines.tests.
-- Where a space is left out between two words, and that a line's text fits when it's measured whole.
+- That the lines which are sent keep a broken word whole if it fits on one. That's proved only of the
+  function that wraps a line forward. src/hyphenation.tests compares both directions with a slow
+  model, on 300 made-up paragraphs, from every word and at 24 widths.
+- Where else a space is left out between two words, and that a line's text fits when it's measured whole.
 - That the lines which were asked for do arrive, that `waiting` and `finished` are sent at the right
   time, and that the page that's asked for is analyzed first.
 - The text of an `outline`, the limits on a document's size, the JSON, and the loop that passes
@@ -276,6 +300,7 @@ a box is off by up to 8% of the print's size. These rates are accepted, and shou
 - src/analysis.stet turns a page into a layout, by way of tilt, superscripts, rows, gutters,
   lettering, blocks, survey, jumps, margins, headlines, asides, tiling, continuations, stories and
   ordering.
+- src/wording.stet says what a word's text suggests, such as that the printer broke it.
 - src/pieces.stet cuts a page's reading order, src/joins.stet decides which piece continues which,
   and src/contents.stet holds the stories that result.
 - src/layout.stet, src/document.stet, src/wrap.stet, src/pointing.stet and src/stream.stet have the
@@ -284,4 +309,4 @@ a box is off by up to 8% of the print's size. These rates are accepted, and shou
   src/editor.tests makes up newsletters with jumps, and has the slow model of their stories.
 - The scripts in test/ run the built server: sizes.stet on the largest documents and with 100 readers
   at once, run.stet among unruly strangers and on pages that are contrived to be slow, and
-  memory.stet with its memory full.
+  memory.stet with its memory full. broken_words.stet breaks words throughout the largest documents.
