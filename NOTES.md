@@ -54,7 +54,7 @@
   apart from a number that counts up with them. A page number needn't be repeated, but a number
   with another just above or below it isn't one.
 - A page is analyzed unasked once the two after it have come, or the document has ended.
-- A hyphen that ends a row, but not in a broken word, is shown with no space after it.
+- A word that keeps its hyphen at the end of a row, as "Anglo-Saxon" does, is shown without a space.
 - A hyphen is inside a half unless it's the last character. So a word may be broken more than once.
 - A letter before a hyphen may have accents that are sent as characters of their own.
 - A raised mark between two halves keeps them apart, and the hyphen stays.
