@@ -204,14 +204,14 @@ The app sends no pictures and no fonts, so some pages could be read in two ways.
 
 ## What's proved, and what isn't
 
-The proofs run from a request, once it's been decoded, to its replies, before they're encoded. They
-hold for calls that don't panic, and a panic ends only its own connection.
+The proofs cover what the server holds, and the lines that it sends, up to the point where they're
+written as JSON. **The `outline`, `contents`, `waiting` and `finished` messages are only tested.** The
+proofs don't rule out a panic, which ends only its own connection.
 
 **Proved:**
-- **Every word once.** A page's layout has each of its words exactly once, in the reading order or
-  the side list as its label says. This holds because it's **checked on every page**: an analysis
-  that lost or repeated a word would end that connection. That none does is only tested. The check
-  accepts every analysis that has each word once, and keeps its order and its labels.
+- **Every word once.** Each of a page's words is in its reading order or its side list, exactly once.
+  This is **checked on every page**: an analysis that lost or repeated a word would end that
+  connection, and any other is accepted as it is. That no analysis fails the check is only tested.
 - **Nothing changes later.** A page that's acknowledged is held with the words that were sent, and
   no request changes a page or a layout after that, or moves a word to another story.
 - **One story for each word.** Once the stories of a page have been worked out, each word of its
@@ -225,18 +225,19 @@ hold for calls that don't panic, and a panic ends only its own connection.
   forward starts there, and the place stays there. A story stream keeps its story, or takes that of
   the word that's named.
 - **Nothing skipped or repeated.** Each line takes up exactly where the last in its direction left
-  off. An ordinary stream leaves a page only when all of it has been given out. A story stream gives
-  only its story's words, passes over none of them in either direction, and finishes only when the
-  pages worked out so far have no more. A stream gives no more lines than were asked for. A request
-  changes no stream but the one that it names, and none if it's refused.
+  off. An ordinary stream passes over no word of the reading order. A story stream gives only its
+  story's words, and passes over none of them. That a stream carries on to the end, and doesn't say
+  `finished` too soon, is only tested.
+- **The reader's pace.** A stream gives no more lines than were asked for. A request changes no stream
+  but the one that it names, and none if it's refused.
 - **Skipping.** A `skip` that's accepted starts its stream at the first word of a story.
 - **Lines.** A line's `words` are from one passage, and its `text` spells just those words, with at
-  most a space between each two. The text fits the screen unless it's a single word, and `overflows`
-  says just when it doesn't. Here the text is measured word by word, by `unicode.display_width`, less
-  one for each hyphen that's left out.
-- **Broken words.** Where two words that were found to be halves share a line, the hyphen between
-  them is left out, and there's no space. A line leaves out nothing else, so its last word keeps any
-  hyphen. Finding the halves is only tested.
+  most a space between each two. It has no more characters than the line holds, unless it's a single
+  word, and `overflows` says just when it has more. Characters are counted word by word, as they're
+  shown, and a wide one such as 本 counts as two.
+- **Broken words.** When two words that the server takes for halves share a line, there's no hyphen or
+  space between them. A line leaves out no other character, so its last word keeps any hyphen. Which
+  words are taken for halves is only tested: that "commu-nity" is mended, and "1962-64" isn't.
 - **No reply is held back.** Each reply that's been passed to the connection is flushed before
   another page is analyzed.
 
@@ -255,14 +256,12 @@ others could read. It writes no log of its own, and reads and writes only its ow
   with a slow model on 1,500 made-up newsletters, or 200 for `skip`.
 - That a repeated headline stays in its story while a running header is set aside, on 600 made-up
   documents in src/headlines.tests.
-- That the lines which are sent keep a broken word whole if it fits on one. That's proved only of the
-  function that wraps a line forward. src/hyphenation.tests compares both directions with a slow
-  model, on 300 made-up paragraphs, from every word and at 24 widths.
-- Where else a space is left out between two words, and that a line's text fits when it's measured whole.
-- That the lines which were asked for do arrive, that `waiting` and `finished` are sent at the right
-  time, and that the page that's asked for is analyzed first.
-- The text of an `outline`, the limits on a document's size, the JSON, and the loop that passes
-  messages to and from the network.
+- That a broken word moves to the next line whole, if it fits on one. src/hyphenation.tests compares
+  both directions with a slow model, on 300 made-up paragraphs, from every word and at 24 widths.
+- That separate words have a space between them, and that a line fits when it's measured whole.
+- That the lines which were asked for do arrive, and that the page that's asked for is analyzed first.
+- That a page within the limits is accepted, and one beyond them is refused.
+- The JSON, and the loop that passes messages to and from the network.
 - Keeping readers apart. In src/talk.tests three apps follow generated scripts of requests and
   blunders, in turn and all at once. Each must be sent the very bytes that it's sent when it's
   alone, and the log must have none of their words. In test/run.stet, readers have to get through
