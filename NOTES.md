@@ -1,9 +1,7 @@
 # Notes
 
 ## Open questions
-- Mending mustn't change a word's story, so a jump is still matched to a title as it was printed.
-  "Community, continued from page 1" then doesn't fit a title that shows "community", if that was
-  broken by a soft hyphen, between two headings, or after the eighth word. Should it fit?
+None.
 
 ## Rules that must always hold
 1. Every word on my page is in the reading order or in a labeled side list, exactly once, and a
