@@ -1,10 +1,10 @@
 import random { Rng }
 import ./analysis
-import ./layout { Label }
 import ./newsletter { Style }
 import ./page { Coordinate, Word }
 import ./protocol
-import ./typeset { Font, Sheet, garden_row }
+import ./sources { Source }
+import ./typeset { Sheet, garden_row }
 
 // Each passage's label and text, in the reading order and then in the side list.
 fn outline(sheet: Sheet) -> List<Text> {
@@ -127,22 +127,6 @@ fn mark_after(word: Word, edit rng: Rng) -> Word {
   top = rect.top + (height - size) * 7 / 10 - height * (30 + rng.below(10)) / 100
   left = rect.right + rng.below(5)
   Word { text, box: [left, top, left + text.char_count() * size / 2, top + size] }
-}
-
-// How a page's boxes are sent: as a PDF has them, or from a scan in some font.
-data Source { font: Font?, degrees: F64 }
-
-fn Source.drawn(edit rng: Rng) -> Source {
-  font = ([typeset.plain_font] + typeset.real_fonts).get(rng.below(8))
-  Source { font, degrees: if font is none { 0.0 } else { F64(rng.below(5) - 2) } }
-}
-
-// Each passage's label and words.
-fn Source.read(self, sheet: Sheet) -> List<(Label, List<Size>)> {
-  level = if @font is some(font) { sheet.scanned(font) } else { sheet }
-  page = Sheet { words: level.words.map(word => newsletter.turned(word, @degrees)) }.page()
-  found = analysis.analyze(page)
-  protocol.items_in(page, found.order + found.side).map(item => (item.label, item.words))
 }
 
 // Puts marks after ten of a newsletter's words, in any of its text, headings and captions.
