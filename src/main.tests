@@ -868,3 +868,42 @@ test "a headline's broken word is whole in its title and its line" with scenario
         + `"text":"Bridge reopens","words":[0,1,2],"starts_passage":true,"overflows":false}`
   })
 }
+
+const bridge_row = "our bridge will open again on the 4th"
+
+// Each passage of page 1, such as "body 0-15": the reading order, and then the side list.
+fn passage_runs() -> List<Text> {
+  outline = outline_of(1)
+  (outline.order + outline.side).map(item => {
+    (first, count) = (item.words[0], item.words.size)
+    expect item.words == List.filled_by(count, at => first + at)
+    "{item.label.name} {first}-{first + count - 1}"
+  })
+}
+
+test "two spaces after each sentence don't part a typed paragraph" with scenarios {
+  var sheet = Sheet {}
+  rows = ["The hall is closed.  Bring a hat.  The", "club met on Monday.  Dues are ten", "dollars."]
+  for at, row in rows { sheet.typed_row(500, 1_500 + 120 * at, row) }
+  with_server(() => {
+    send_document([sheet])
+    expect brief(open_at(1, 0, lines: 5))[1..] == [
+      "The hall is closed.",
+      "Bring a hat. The",
+      "club met on Monday.",
+      "Dues are ten",
+      "dollars.",
+    ]
+    expect passage_runs() == ["body 0-15"]
+  })
+}
+
+test "columns stay apart though their rows end in stops" with scenarios {
+  var sheet = Sheet {}
+  bulletin.repeat(edit sheet, 1_500, "{garden_row}.", count: 4)
+  bulletin.repeat(edit sheet, 1_500, "{bridge_row}.", count: 4, x: 2_380)
+  with_server(() => {
+    send_document([sheet])
+    expect passage_runs() == ["body 0-31", "body 32-63"]
+  })
+}

@@ -34,6 +34,22 @@ pub fn Sheet.row(
   }
 }
 
+// Sets one row with each of its spaces, by default as a typewriter would.
+pub fn Sheet.typed_row(
+  edit self,
+  x: Int,
+  y: Int,
+  text: Str,
+  letter_width: Int = 60,
+  space: Int = 60,
+) {
+  var left = x
+  for word in text.split(' ') {
+    @row(left, y, word, letter_width: letter_width)
+    left += word.char_count() * letter_width + space
+  }
+}
+
 // Sets rows one below another.
 pub fn Sheet.rows(edit self, x: Int, y: Int, rows: [Str], size: Int = body_size) {
   for at, text in rows { @row(x, y + at * size * row_pitch / body_size, text, size) }
