@@ -27,6 +27,7 @@ None.
 16. When a broken word's halves share a line, I see one word with no hyphen. When they don't, I see
     the hyphen.
 17. That hyphen is the only character of my page that's ever left out.
+18. A page of one column is read in the same order, whether one space or two follow its sentences.
 
 ## Other rules
 - A reader never waits for a header to be recognized. A page is analyzed with the pages at hand, and

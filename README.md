@@ -158,6 +158,13 @@ The app sends no pictures and no fonts, so some pages could be read in two ways.
   limit: a row or two that stand alone in their column can be joined to the column before it, if the
   gutter is under 0.6 of the print's height, or doesn't stand out from the spaces beside it and few
   rows line up along it.
+- **Two spaces after a sentence count as one,** unless the rows around them show a gutter there.
+  They're a gap of about twice the row's spaces after ".", "?", "!" or ":", and any closing quotation
+  marks or brackets. One other row shows a gutter if it has a wide gap there that isn't such a pair.
+  So do four that start or stop there, or six if a word crosses the gap close by. It takes less if
+  the row is justified, or if lower case follows a stop other than ":". The limits: columns just two
+  spaces apart are joined if each row that they share has a stop there, and few other rows line up.
+  And a row's last word or two are read late if the rows around it happen to stop just before them.
 - **A heading with clear space beside it starts a new story,** if the columns start again under it.
   A break between paragraphs isn't clear space, and nor is a space that holds a caption. Print up to
   55% larger than the body also has to be in the first column or centered, over text that starts

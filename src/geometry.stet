@@ -4,6 +4,8 @@ pub data Rect { left: Int, top: Int, right: Int, bottom: Int }
 // This is never 0, since the height of print is the measure for the distances around it.
 pub fn Rect.height(self) -> Int { max(@bottom - @top, 1) }
 
+pub fn Rect.width(self) -> Int { @right - @left }
+
 pub fn Rect.center(self) -> Int { (@left + @right) / 2 }
 
 pub fn Rect.middle(self) -> Int { (@top + @bottom) / 2 }

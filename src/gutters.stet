@@ -18,7 +18,7 @@ const votes_for_tight_gutter = 8
 // The end of a column has to show in this many other rows, if the gap there looks like a space or
 // a word crosses it within `crossing_reach` heights of the page's print. Otherwise one will do.
 const rows_for_column_end = 3
-const crossing_reach = 3
+pub const crossing_reach = 3
 
 // The narrowest that a column of just one row can be, in heights of its print.
 pub const min_column_width = 8
@@ -79,8 +79,8 @@ fn witnesses_in(run: [Mark]) -> List<Witness> {
       votes: if follows_even_space { 1 } else { 2 },
       may_be_indented,
       may_end_row: not precedes_even_space and not run[at].may_mark_item,
-      superscript_width: run[at].superscript_width,
-      follows_superscript: at > 0 and run[at - 1].superscript_width > 0,
+      superscript_width: run[at].padding,
+      follows_superscript: at > 0 and run[at - 1].padding > 0,
     }
   })
 }
@@ -92,7 +92,7 @@ pub fn gaps_in(run: [Mark]) -> List<Int> {
 // The room that a row has made for a superscript isn't a gap. But one that just hangs over a space
 // or into a gutter mustn't make that look narrower, so it's given no width.
 pub fn without_overhangs(take runs: List<List<Mark>>) -> List<List<Mark>> {
-  if runs.all(run => run.all(mark => mark.superscript_width == 0)) { return runs }
+  if runs.all(run => run.all(mark => mark.padding == 0)) { return runs }
 
   // Rows with superscripts of their own in the same place can't show whether it's a gutter.
   var page_gutters = Gutters(runs)
@@ -105,9 +105,9 @@ pub fn without_overhangs(take runs: List<List<Mark>>) -> List<List<Mark>> {
   for edit run in runs {
     gaps = gaps_in(run)
     for at, edit mark in run {
-      if mark.superscript_width == 0 { continue }
+      if mark.padding == 0 { continue }
       if at == gaps.size or page_gutters.overhangs(mark, gaps[at], gaps_beside(gaps, at)) {
-        mark.superscript_width = 0
+        mark.padding = 0
       }
     }
   }
@@ -198,7 +198,7 @@ fn spacing_at(gaps: [Int], at: Size) -> Spacing {
 // A headline may reach over a true gutter, so it shows nothing about a gap in print of this height.
 pub fn is_headline(rect: Rect, height: Int) -> Bool { 5 * rect.height() >= 7 * height }
 
-fn gap_between(before: Rect, after: Rect) -> Rect {
+pub fn gap_between(before: Rect, after: Rect) -> Rect {
   Rect { ..before.union(after), left: before.right, right: after.left }
 }
 

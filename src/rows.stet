@@ -4,6 +4,7 @@ import ./geometry { Rect }
 import ./gutters { Gutters }
 import ./jumps { Jump }
 import ./page { Page }
+import ./sentences
 import ./wording
 
 // A word further than this many times its height from a row never continues it. A list's item may
@@ -23,18 +24,19 @@ fn makeup_of(text: Str) -> Makeup {
 }
 
 // One of a page's words. `index` is its position in the page as it was sent.
-// `superscript_width` is the room that any superscripts take after its box.
+// `padding` is the room after its box that's taken by superscripts, or by a second space.
 pub data Mark {
   index: Size,
   text: Str,
   rect: Rect,
   makeup: Makeup,
   may_mark_item: Bool,
-  superscript_width: Int = 0,
+  has_stop: Bool,
+  padding: Int = 0,
 }
 
-// The mark's box, with the room that its superscripts take.
-pub fn Mark.extent(self) -> Rect { Rect { ..@rect, right: @rect.right + @superscript_width } }
+// The mark's box, with its padding.
+pub fn Mark.extent(self) -> Rect { Rect { ..@rect, right: @rect.right + @padding } }
 
 // Whether the mark is in much smaller print than `other`. Punctuation is small in any print.
 pub fn Mark.is_dwarfed_by(self, other: Rect) -> Bool {
@@ -65,6 +67,7 @@ pub fn marks_of(page: Page) -> List<Mark> {
       rect: word.rect(),
       makeup: makeup_of(word.text),
       may_mark_item: wording.may_be_list_marker(word.text),
+      has_stop: wording.ends_with_stop(word.text),
     }
   })
 }
@@ -105,7 +108,7 @@ fn completes_drop_capital(first: Mark, second: Mark) -> Bool {
 
 // Puts each mark in one row, which stops at a gutter. The rows go from the top of the page down.
 pub fn find(marks: [Mark]) -> List<Row> {
-  runs = gutters.without_overhangs(chain(marks))
+  runs = sentences.with_single_spaces(gutters.without_overhangs(chain(marks)))
   page_gutters = Gutters(runs)
   var cut_runs = runs.map(run => page_gutters.split(run).map(part => Row.of(part)))
   for _ in 0..rejoin_passes {
@@ -152,7 +155,7 @@ fn is_loose_space(before: Row, after: Row, part_rects: [Rect]) -> Bool {
     return true
   }
 
-  gap = after.rect.left - before.rect.right - before.marks[before.marks.size - 1].superscript_width
+  gap = after.rect.left - before.rect.right - before.marks[before.marks.size - 1].padding
   spaces = gutters.gaps_in(before.marks) + gutters.gaps_in(after.marks)
   if not spaces.is_empty() and spaces.all(space => gutters.is_about(space, gap)) { return true }
   spaces.all(space => 2 * space > gap)

@@ -1,4 +1,5 @@
 import random { Rng }
+import ./newsletter { Style }
 import ./sources { Source }
 import ./typeset { Sheet, garden_row, tea_row }
 
@@ -115,4 +116,59 @@ test "columns two spaces apart stay apart, whichever of their rows end in stops"
 
   expect sources.read(sheet).map(((_, words)) => (words[0], words.size))
     == [(0, 8 * left_count), (8 * left_count, 10 * right_count)]
+}
+
+test "stops that line up in every row are sentences' ends, unless lower case follows them" {
+  (rest, passage_count) = each((".  Our", 1), (":  our", 1), (".  our", 2), (".   Our", 2))
+  (letter_width, space) = each((60, 60), (50, 30))
+  var sheet = Sheet {}
+  for at in 0..each(4, 12) {
+    sheet.typed_row(500, 1_500 + 120 * at, "{garden_row}{rest} {tea_row}", letter_width, space)
+  }
+
+  expect sources.read(sheet).size == passage_count
+}
+
+test "a justified row's second space is as wide as its others" {
+  (loose, space) = (each(0..4), each(40, 60, 90, 140))
+  var sheet = Sheet {}
+  for at in 0..4 {
+    text = if at == loose { "Members welcome everyone.  Bring friends" } else { garden_row }
+    sheet.typed_row(500, 1_500 + 120 * at, text, 50, if at == loose { space } else { 30 })
+  }
+
+  expect sources.read(sheet) == [(:body, List.filled_by(sheet.words.size, at => at))]
+}
+
+// Half of a newsletter's words get a stop in place of their last letter. The shortest don't,
+// since they would become a list's labels.
+fn stops_join_columns(seed: Int) -> Bool {
+  var rng = random.new(u64(seed))
+  source = Source.drawn(edit rng)
+  written = newsletter.write(u64(seed), Style {
+    is_justified: true,
+    indents: rng.below(2) == 0,
+    hugs_letters: false,
+    is_rough: rng.below(2) == 0,
+    has_pictures: true,
+  })
+
+  var stopped = copy written.sheet
+  for edit word in stopped.words {
+    if rng.below(2) == 0 and word.text.size > 2 {
+      word.text = word.text[..word.text.size - 1] + "."
+    }
+  }
+
+  [plain_count, stopped_count] = [written.sheet, stopped].map(sheet => {
+    source.read(sheet)
+      .count(((_, words)) => Set.of(words.map(at => written.column_of[at])).size > 1)
+  }) else panic("there are two sheets")
+
+  stopped_count > plain_count
+}
+
+test "stops don't join justified columns, however loose their rows are" {
+  set_time_limit(120s)
+  expect List.filled_by(500, seed => seed).filter(stops_join_columns) == []
 }

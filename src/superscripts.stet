@@ -25,7 +25,7 @@ pub fn set_aside(page: Page) -> (List<Mark>, Superscripts) {
   for edit word in rest {
     raised = found.after.get(word.index) else continue
     end = geometry.bounds(raised, index => marks[index].rect).right
-    word.superscript_width = max(end - marks[word.index].rect.right, 0)
+    word.padding = max(end - marks[word.index].rect.right, 0)
   }
 
   (rest, found)

@@ -37,6 +37,24 @@ pub fn ends_sentence(word: Str) -> Bool {
 expect ["end.", "“Really?”", "(so.)"].all(word => ends_sentence(word))
 expect not ["and", "so,", ")"].any(word => ends_sentence(word))
 
+// The same, with any number of closing marks, of any language.
+pub fn ends_with_stop(word: Str) -> Bool {
+  ends_sentence(unicode.split_suffix_where(word, may_close).0)
+}
+
+fn may_close(c: Char) -> Bool {
+  c is '"' | '\''
+    or unicode.category(c) is :close_punctuation | :final_punctuation | :initial_punctuation
+}
+
+expect ["end.", "so.”)", "oui!»", "ja.“"].all(word => ends_with_stop(word))
+expect not ["so,”", "(so)", "»"].any(word => ends_with_stop(word))
+
+// Only a colon is followed by lower case.
+pub fn may_follow_stop(stopped: Str, next: Str) -> Bool {
+  stopped.has(':') or not (next.chars.first() is some(first) and unicode.is_lower(first))
+}
+
 const hyphens: [Char; 3] = ['-', '‐', '\u{ad}']
 
 // A hyphen by itself, or two together, are a dash.
