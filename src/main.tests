@@ -907,3 +907,32 @@ test "columns stay apart though their rows end in stops" with scenarios {
     expect passage_runs() == ["body 0-31", "body 32-63"]
   })
 }
+
+fn Sheet.small_rows(edit self, x: Int, y: Int, count: Int) {
+  for at in 0..count { @row(x, y + 120 * at, bridge_row, size: 90, space: 30) }
+}
+
+test "a short story in smaller print keeps its second column" with scenarios {
+  var sheet = Sheet {}
+  for x in [500, 2_500] { bulletin.repeat(edit sheet, 1_500, garden_row, 8, x) }
+  bulletin.heading(edit sheet, 2_700, "Bridge closed")
+  for x in [500, 2_500] { sheet.small_rows(x, 3_000, 4) }
+  with_server(() => {
+    send_document([sheet])
+    expect passage_runs()
+      == ["body 0-63", "body 64-127", "heading 128-129", "body 130-161", "body 162-193"]
+    expect stories() == ["{garden_row} 1:0", "Bridge closed 1:128"]
+    expect story_from(1, 128) == "1:128-193 (finished)"
+  })
+}
+
+test "the same print is a caption with no headline beside it" with scenarios {
+  var sheet = Sheet {}
+  bulletin.repeat(edit sheet, 1_500, garden_row, count: 16)
+  bulletin.repeat(edit sheet, 1_500, garden_row, count: 6, x: 2_500)
+  sheet.small_rows(2_500, 3_000, 2)
+  with_server(() => {
+    send_document([sheet])
+    expect passage_runs() == ["body 0-127", "body 128-175", "caption 176-191"]
+  })
+}
