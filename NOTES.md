@@ -48,6 +48,8 @@ None.
 - A caption is up to five rows that begin like "Figure 2." or "Photo:", or are in print at least 10%
   smaller than the body under a picture-sized space. A label in lower case doesn't count. A caption
   in the body's print needs a blank row under it, or it's taken together with the rows below.
+- Text that starts level with the text right under a heading, and is in the same print, is never a
+  caption for its size alone. Two prints are the same if the smaller is under 10% smaller.
 - A pull quote is large print that two columns wrap around.
 - A header or footer lies in the top or bottom eighth of its page, and is repeated within two pages,
   apart from a number that counts up with them. A page number needn't be repeated, but a number

@@ -200,6 +200,11 @@ The app sends no pictures and no fonts, so some pages could be read in two ways.
   keeps its space. The limits: a mark that hangs into a gutter can hide it from a row that stands
   alone in the next column, and a mark can be missed on a scan of just a row or two. A raised
   letter after a large capital that stands alone is taken for the rest of a drop capital's word.
+- **Small print that starts level with the text right under a headline is more of that story,** if
+  it's the same print. "Right under" is with nothing between them, and less than four times the
+  body's height of space. The limits: a caption that happens to be set so is read in the story,
+  unless it has a label like "Photo:". And a short column of small print can still pass for a caption
+  if it starts higher or lower, as it may under a byline.
 - **Print of doubtful size stays in its story.** On a scan, a row's size is worked out from its
   letters, by how far the same kinds of letter reach elsewhere on the page. Where that leaves a
   range, the size nearest to the body's is taken. The limit: a caption or a slightly larger heading

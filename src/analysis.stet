@@ -29,14 +29,14 @@ fn find_passages(page: Page, neighbors: [Neighbor]) -> List<Passage> {
     }
   }
 
-  continuations = asides.small_continuations(page_blocks)
+  small_stories = asides.SmallStories(page_blocks, body)
 
   // Side items are taken out before the rest is ordered, since one may lie across a gutter.
   var flow = List<Block>(), captions = List<Rect>(), passages = List<Passage>()
   for block in page_blocks {
     label: Label = if page_margins.label_for(block, page_blocks, page, body) is some(in_margin) {
       in_margin
-    } else if asides.is_caption(block, page_blocks, page, body, continuations) {
+    } else if asides.is_caption(block, page_blocks, page, body, small_stories) {
       :caption
     } else if asides.is_pull_quote(block, page_blocks) {
       :pull_quote

@@ -10,8 +10,40 @@ const max_caption_rows = 5
 // The least height of a picture, in heights of body print.
 const min_picture_height = 4
 
+// Where the page's stories in small print begin. Small print that starts level with one of them is
+// another of its columns.
+pub type SmallStories { continuations: List<Rect>, under_headings: List<Rect> }
+
+pub fn SmallStories.new(page_blocks: [Block], body: Int) -> SmallStories {
+  SmallStories {
+    continuations: small_continuations(page_blocks),
+    under_headings: small_rows_under_headings(page_blocks, body),
+  }
+}
+
+fn SmallStories.have_column_at(self, first_row: Rect) -> Bool {
+  @continuations.any(start => start.right <= first_row.left and start.is_level_with(first_row))
+    or @under_headings.any(start => {
+      start.is_level_with(first_row) and blocks.is_same_print(start.height(), first_row.height())
+    })
+}
+
+// The rows of small print that follow a heading, with no room for a picture.
+fn small_rows_under_headings(page_blocks: [Block], body: Int) -> List<Rect> {
+  rects = page_blocks.map(block => block.rect)
+  is_heading = page_blocks.map(block => block.is_heading())
+  page_blocks
+    .filter(block => blocks.print_of(blocks.body_height(block.rows), body) is :small)
+    .map(block => block.rows[0].rect)
+    .filter(row => {
+      geometry.nearest_above(row, rects) is some(at)
+        and is_heading[at]
+        and row.top - rects[at].bottom < min_picture_height * body
+    })
+}
+
 // Each return line that has small print under it, together with the first row of that.
-pub fn small_continuations(page_blocks: [Block]) -> List<Rect> {
+fn small_continuations(page_blocks: [Block]) -> List<Rect> {
   page_blocks.filter_map(block => {
     if block.print is not :small { return none }
 
@@ -27,7 +59,7 @@ pub fn is_caption(
   page_blocks: [Block],
   page: Page,
   body: Int,
-  continuations: [Rect],
+  small_stories: SmallStories,
 ) -> Bool {
   if block.rows.size > max_caption_rows or block.print is :large { return false }
   if wording.begins_caption(block.rows[0].marks.map(mark => mark.text)) { return true }
@@ -36,12 +68,7 @@ pub fn is_caption(
   // A small return line doesn't make a caption of the larger print over it.
   begins_small = blocks.print_of(block.rows[0].rect.height(), body) is :small
   if not begins_small and block.rows.any(row => row.is_return_line()) { return false }
-
-  // Small print that starts level with a continuation's is another of its columns.
-  first = block.rows[0].rect
-  if continuations.any(start => start.right <= first.left and start.is_level_with(first)) {
-    return false
-  }
+  if small_stories.have_column_at(block.rows[0].rect) { return false }
 
   var picture_top = page.margin()
   for other in page_blocks {

@@ -7,9 +7,7 @@ fn left_of(column: Int) -> Int { 200 + 1_900 * column }
 // A story in the body's print, whose columns stop at 2,440.
 fn upper_story(column_count: Int) -> Sheet {
   var sheet = Sheet {}
-  for column in 0..column_count {
-    sheet.rows(left_of(column), 1_140, List.filled(11, garden_row))
-  }
+  for column in 0..column_count { sheet.prose(left_of(column), 1_140, 11, garden_row) }
 
   sheet
 }
@@ -29,12 +27,7 @@ fn small_story_is_read_whole(seed: Int) -> Bool {
 
   text_top = top + headline_size + 30 + rng.below(150)
   for column in 0..column_count {
-    sheet.rows(
-      left_of(column),
-      text_top + rng.below(20),
-      List.filled(2 + rng.below(6), tea_row),
-      size,
-    )
+    sheet.prose(left_of(column), text_top + rng.below(20), 2 + rng.below(6), tea_row, size)
   }
 
   passages = source.read(sheet)

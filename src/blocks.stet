@@ -46,6 +46,10 @@ pub fn print_of(height: Int, body: Int) -> Print {
   if 100 * height <= 90 * body { :small } else { :ordinary }
 }
 
+pub fn is_same_print(height: Int, other: Int) -> Bool {
+  print_of(min(height, other), max(height, other)) is :ordinary
+}
+
 // Whether a heading in print of this height starts a story.
 pub fn is_title_size(height: Int, body: Int) -> Bool { 100 * height > 130 * body }
 

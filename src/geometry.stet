@@ -40,6 +40,18 @@ pub fn Rect.is_stacked_with(self, other: Rect) -> Bool {
   (@is_under(other) or other.is_under(self)) and @distance_up_or_down(other) <= 2 * @height()
 }
 
+// The position of the lowest of `others` that `rect` is under.
+pub fn nearest_above(rect: Rect, others: [Rect]) -> Size? {
+  var nearest: Size? = none
+  for at, other in others {
+    if not rect.is_under(other) { continue }
+    if nearest is some(best) and others[best].bottom >= other.bottom { continue }
+    nearest = at
+  }
+
+  nearest
+}
+
 pub fn bounds<T>(items: [T], rect_of: fn(T) -> Rect) -> Rect {
   require not items.is_empty()
 

@@ -9,6 +9,14 @@ pub const row_pitch = 120
 pub const garden_row = "the garden club will meet in the hall"
 pub const tea_row = "tea and cake will be served at the end"
 
+// Rows that each begin one word further on in `row`, so that their spaces don't line up.
+pub fn rotations(count: Size, row: Str) -> List<Text> {
+  words = row.words().list()
+  List.filled_by(count, first => {
+    List.filled_by(words.size, at => words[(first + at) % words.size]).join(" ")
+  })
+}
+
 pub type Sheet { pub words: List<Word> = [] }
 
 pub fn Sheet.page(self) -> Page { Page { width: 6_000, height: 8_000, words: @words } }
@@ -53,6 +61,11 @@ pub fn Sheet.typed_row(
 // Sets rows one below another.
 pub fn Sheet.rows(edit self, x: Int, y: Int, rows: [Str], size: Int = body_size) {
   for at, text in rows { @row(x, y + at * size * row_pitch / body_size, text, size) }
+}
+
+// Sets a column of `row`'s rotations.
+pub fn Sheet.prose(edit self, x: Int, y: Int, count: Size, row: Str, size: Int = body_size) {
+  @rows(x, y, rotations(count, row).map(text => text[..]), size)
 }
 
 // Sets a row whose spaces are stretched to make it `width` wide.
