@@ -3,6 +3,7 @@ import json
 import tasks
 import server/scenarios { checkpoint, send_sigterm, wait, write_bytes }
 import ./bulletin
+import ./page { Word }
 import ./protocol { Open, Outline, Reply, Request, SendPage }
 import ./superscripts
 import ./typeset { Sheet, garden_row, tea_row }
@@ -934,5 +935,24 @@ test "the same print is a caption with no headline beside it" with scenarios {
   with_server(() => {
     send_document([sheet])
     expect passage_runs() == ["body 0-127", "body 128-175", "caption 176-191"]
+  })
+}
+
+test "a watermark or a rule is set aside, and doesn't join the columns" with scenarios {
+  stray = each(
+    Word { text: "DRAFT", box: [1_400, 1_750, 3_400, 2_450] },
+    Word { text: "|", box: [2_350, 1_500, 2_360, 2_680] },
+  )
+  var sheet = Sheet {}
+  bulletin.repeat(edit sheet, 1_500, garden_row, count: 10)
+  bulletin.repeat(edit sheet, 1_500, bridge_row, count: 10, x: 2_500)
+  sheet.words.push(stray)
+  with_server(() => {
+    send_document([sheet])
+    expect side_list(1) == ["stray: {stray.text}"]
+    expect passage_runs() == ["body 0-79", "body 80-159", "stray 160-160"]
+    expect stories() == ["{garden_row} 1:0"]
+    expect story_from(1, 0) == "1:0-159 (finished)"
+    expect story_from(1, 160) == "1:160-160 (finished)"
   })
 }
