@@ -28,6 +28,7 @@ None.
     the hyphen.
 17. That hyphen is the only character of my page that's ever left out.
 18. A page of one column is read in the same order, whether one space or two follow its sentences.
+19. A watermark or a rule down a gutter changes nothing in how the rest of my page is read.
 
 ## Other rules
 - A reader never waits for a header to be recognized. A page is analyzed with the pages at hand, and
@@ -51,6 +52,7 @@ None.
 - Text that starts level with the text right under a heading, and is in the same print, is never a
   caption for its size alone. Two prints are the same if the smaller is under 10% smaller.
 - A pull quote is large print that two columns wrap around.
+- Each stray word is a passage of its own. They come last in the side list, from the top down.
 - A header or footer lies in the top or bottom eighth of its page, and is repeated within two pages,
   apart from a number that counts up with them. A page number needn't be repeated, but a number
   with another just above or below it isn't one.

@@ -56,7 +56,7 @@ word is named by its index, from 0, in its page's `words`. Fields in brackets ma
   with y growing downward. Use whole numbers in one unit for the whole document, the finer the
   better, such as tenths of a point.
 - **Labels** in the reading order are `body`, `heading` and `jump`. In the side list they're
-  `caption`, `pull_quote`, `header`, `footer` and `page_number`.
+  `caption`, `pull_quote`, `header`, `footer`, `page_number` and `stray`.
 - **A stream** has a number that the app picks. It starts at `word`, at the word nearest to
   `point` (`[x, y]`), or else at the top of the page's reading order. One that starts in a side list
   reads just that page's side list.
@@ -200,6 +200,14 @@ The app sends no pictures and no fonts, so some pages could be read in two ways.
   keeps its space. The limits: a mark that hangs into a gutter can hide it from a row that stands
   alone in the next column, and a mark can be missed on a scan of just a row or two. A raised
   letter after a large capital that stands alone is taken for the rest of a drop capital's word.
+- **A watermark, or a rule down a gutter, is `stray`,** and the rest of the page is analyzed without
+  it. It's a word at least three times as high as the print around it, that either lies over other
+  words, or has no letter or digit and has text on both sides. A large first capital never is. The
+  top and bottom quarters of a box, up to two rows deep, don't count as lying over a word, since a
+  headline's box may reach that far. The limits: a watermark's word is read as a heading if it lies
+  only over a picture, or mostly over print more than a third its size. So is a rule in the margin,
+  and a sign that's over a quarter as wide as it's high, with text close above or below it. A
+  watermark's single letter passes for a first capital if rows start in it.
 - **Small print that starts level with the text right under a headline is more of that story,** if
   it's the same print. "Right under" is with nothing between them, and less than four times the
   body's height of space. The limits: a caption that happens to be set so is read in the story,

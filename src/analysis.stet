@@ -7,8 +7,7 @@ import ./margins { Margins, Neighbor }
 import ./ordering
 import ./page { Page }
 import ./rows
-import ./superscripts
-import ./survey { Survey }
+import ./survey { Sifted, Survey }
 
 // Headers and footers are found by comparing the page with its `neighbors`.
 pub fn analyze(page: Page, neighbors: [Neighbor] = []) -> Layout {
@@ -18,8 +17,8 @@ pub fn analyze(page: Page, neighbors: [Neighbor] = []) -> Layout {
 }
 
 fn find_passages(page: Page, neighbors: [Neighbor]) -> List<Passage> {
-  (marks, raised) = superscripts.set_aside(page)
-  survey = Survey.of(marks)
+  sifted = Sifted.of(page)
+  survey = Survey.of(sifted.marks)
   (body, is_measured) = (survey.body, survey.is_measured)
   page_margins = Margins(page, survey, neighbors)
   var page_blocks = List<Block>()
@@ -57,7 +56,8 @@ fn find_passages(page: Page, neighbors: [Neighbor]) -> List<Passage> {
     passages.append(passages_of(flow[at], :body, body))
   }
 
-  passages.map(passage => raised.put_back(passage, page))
+  for word in sifted.stray_words { passages.push(Passage { label: :stray, words: [word] }) }
+  passages.map(passage => sifted.raised.put_back(passage, page))
 }
 
 fn passages_of(block: Block, label: Label, body: Int) -> List<Passage> {

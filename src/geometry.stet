@@ -35,6 +35,16 @@ pub fn Rect.distance_up_or_down(self, other: Rect) -> Int {
   max(@top - other.bottom, other.top - @bottom)
 }
 
+// The clear width between the two, which is negative if they overlap.
+pub fn Rect.distance_across(self, other: Rect) -> Int {
+  max(@left - other.right, other.left - @right)
+}
+
+// Whether the two share half of the narrower one's width, at whatever heights they are.
+pub fn Rect.shares_width_with(self, other: Rect) -> Bool {
+  @left <= other.center() <= @right or other.left <= @center() <= other.right
+}
+
 // Whether `other` is straight above or below this, and within twice its height.
 pub fn Rect.is_stacked_with(self, other: Rect) -> Bool {
   (@is_under(other) or other.is_under(self)) and @distance_up_or_down(other) <= 2 * @height()

@@ -6,8 +6,7 @@ import ./jumps
 import ./margins { Neighbor }
 import ./page { Page }
 import ./rows { Row }
-import ./superscripts
-import ./survey { Survey }
+import ./survey { Sifted, Survey }
 
 // The rows of the headings that are large enough to start a story, from the top down.
 pub fn title_rows(survey: Survey) -> List<Row> {
@@ -36,7 +35,7 @@ pub fn shared_words(page: Page, own: Survey, neighbor: Neighbor) -> Set<Size> {
 }
 
 // This is much of the work of analyzing a page, so it's done only when nothing quicker settles it.
-fn survey_of(page: Page) -> Survey { Survey.of(superscripts.set_aside(page).0) }
+fn survey_of(page: Page) -> Survey { Survey.of(Sifted.of(page).marks) }
 
 fn wording_of(row: Row) -> Text { unicode.fold_simple(row.text()).replace(" ", "") }
 

@@ -15,6 +15,7 @@ pub table Label | is_side: Bool {
   header        | true
   footer        | true
   page_number   | true
+  stray         | true
 }
 
 pub Label is Json

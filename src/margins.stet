@@ -7,8 +7,7 @@ import ./headlines
 import ./layout { Label }
 import ./page { Page }
 import ./rows { Row }
-import ./superscripts
-import ./survey { Survey }
+import ./survey { Sifted, Survey }
 
 // How many pages to compare on each side. Left and right pages often have different headers.
 pub const reach = 2
@@ -49,8 +48,7 @@ fn Sighting.of(row: Row, page: Page, offset: Int) -> Sighting? {
 
 // Where a run of words is cut into rows depends on the text around it, so it's also given whole.
 fn sightings_on(page: Page, offset: Int) -> List<Sighting> {
-  (page_marks, _) = superscripts.set_aside(page)
-  marks = page_marks.filter(mark => edge_at(page, mark.rect) is not none)
+  marks = Sifted.of(page).marks.filter(mark => edge_at(page, mark.rect) is not none)
   margin_rows = rows.find(marks) + rows.chain(marks).map(run => Row.of(run))
   margin_rows.filter_map(row => Sighting.of(row, page, offset))
 }

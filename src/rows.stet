@@ -32,6 +32,7 @@ pub data Mark {
   makeup: Makeup,
   may_mark_item: Bool,
   has_stop: Bool,
+  has_letter_or_digit: Bool,
   padding: Int = 0,
 }
 
@@ -68,6 +69,7 @@ pub fn marks_of(page: Page) -> List<Mark> {
       makeup: makeup_of(word.text),
       may_mark_item: wording.may_be_list_marker(word.text),
       has_stop: wording.ends_with_stop(word.text),
+      has_letter_or_digit: word.text.chars.any(c => wording.is_letter_or_digit(c)),
     }
   })
 }

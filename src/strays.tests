@@ -8,11 +8,11 @@ import ./protocol
 import ./sources { Source }
 import ./typeset { Sheet, garden_row, tea_row }
 
-// It lies over one of the body's words, and is 600 to 3,000 high.
+// It lies over one of the body's words, and is three rows high even if a scan hugs short letters.
 fn watermark_on(written: Written, edit rng: Rng) -> Word {
   body = written.sheet.words.filter(word => 90 < word.rect().height() < 110)
   under = body[rng.below(body.size)].rect()
-  (across, down) = (200 + rng.below(2_000), 300 + rng.below(1_200))
+  (across, down) = (200 + rng.below(2_000), 400 + rng.below(1_100))
   (x, y) = (under.center(), under.middle())
   text = ["DRAFT", "Copy", "confidential", "2027", "©"][rng.below(5)]
   Word { text, box: [x - across, y - down, x + across, y + down] }
@@ -26,8 +26,8 @@ fn rules_on(written: Written, edit rng: Rng) -> List<Word> {
     if number % 10 < 2 or rng.below(2) == 0 { continue }
     column = geometry.bounds(words, at => written.sheet.words[at].rect())
     both = geometry.bounds(words + columns[number - 1], at => written.sheet.words[at].rect())
-    if both.height() < 700 { continue }
-    top = both.top + if rng.below(2) == 0 { 0 } else { rng.below(both.height() - 699) }
+    if both.height() < 800 { continue }
+    top = both.top + if rng.below(2) == 0 { 0 } else { rng.below(both.height() - 799) }
     text = ["|", "!", "}", "¦"][rng.below(4)]
     rules.push(Word { text, box: [column.left - 40, top, column.left - 25, both.bottom] })
   }
@@ -51,11 +51,11 @@ fn strays_change_nothing_else(seed: Int) -> Bool {
   strays =
     rules_on(written, edit rng) + List.filled_by(rng.below(3), _ => watermark_on(written, edit rng))
   passages = source.read(Sheet { words: strays + written.sheet.words })
-  set_aside = passages.filter(((label, _)) => label.name == "stray").map(((_, words)) => words)
+  set_aside = passages.filter(((label, _)) => label is :stray).map(((_, words)) => words)
   if set_aside.count(words => words is [word] and word < strays.size) < strays.size { return false }
 
   rest = passages
-    .filter(((label, _)) => label.name != "stray")
+    .filter(((label, _)) => label is not :stray)
     .map(((label, words)) => (label, words.map(word => Size(word - strays.size))))
   rest == source.read(written.sheet)
 }
@@ -70,9 +70,7 @@ fn Sheet.with_word(self, text: Str, box: [Coordinate; 4]) -> Sheet {
   Sheet { words: @words + [Word { text, box }] }
 }
 
-fn has_stray(sheet: Sheet) -> Bool {
-  sources.read(sheet).any(((label, _)) => label.name == "stray")
-}
+fn has_stray(sheet: Sheet) -> Bool { sources.read(sheet).any(((label, _)) => label is :stray) }
 
 // Their gutter is from 2,210 to 2,500, and they stop at 2,680.
 fn two_columns() -> Sheet {
@@ -122,6 +120,13 @@ test "nor is a large headline whose box reaches over the next row" {
   var sheet = two_columns()
   sheet.row(500, 1_500 + overlap - size, "Garden news", size)
   expect not has_stray(sheet)
+}
+
+test "nor is a word with a speck in its box" {
+  var sheet = two_columns()
+  sheet.row(500, 1_000, "Garden news", size: 400)
+  y = each(1_200, 1_540)
+  expect not has_stray(sheet.with_word("i", [560, y, 570, y + 20]))
 }
 
 test "nor is a sign in a large headline between two columns" {

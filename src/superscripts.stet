@@ -15,24 +15,31 @@ const max_characters = 3
 // For each word that has superscripts, their indexes from left to right.
 pub type Superscripts { after: Map<Size, List<Size>> = Map() }
 
-// Returns the rest of the page's words, straightened, and its superscripts.
-pub fn set_aside(page: Page) -> (List<Mark>, Superscripts) {
-  marks = tilt.straightened(page)
+// `marks` are the page's words in order, straightened, apart from its `strays`. Returns the rest of
+// them, straightened again, and the superscripts.
+pub fn set_aside(
+  page: Page,
+  take marks: List<Mark>,
+  strays: Set<Size>,
+) -> (List<Mark>, Superscripts) {
   found = find(marks)
   if found.after.is_empty() { return (marks, found) }
 
-  var rest = tilt.straightened(page, left_out: Set.of(found.after.values().flat_map(each => each)))
+  rects = Map.of(marks, mark => (mark.index, mark.rect))
+  left_out = strays.union(Set.of(found.after.values().flat_map(each => each)))
+  var rest = tilt.straightened(page, left_out)
   for edit word in rest {
     raised = found.after.get(word.index) else continue
-    end = geometry.bounds(raised, index => marks[index].rect).right
-    word.padding = max(end - marks[word.index].rect.right, 0)
+    end = geometry.bounds(raised, index => rects[index]).right
+    word.padding = max(end - rects[word.index].right, 0)
   }
 
   (rest, found)
 }
 
-// `marks` are all of a page's words, in order.
-fn find(marks: [Mark]) -> Superscripts {
+fn find(page_marks: [Mark]) -> Superscripts {
+  // Here a mark's index is its position in the list.
+  marks = List.filled_by(page_marks.size, at => Mark { ..page_marks[at], index: at })
   by_end = marks.sorted_by(mark => mark.rect.right)
   may_be_raised = marks.map(mark => {
     mark.text.char_count() <= max_characters
@@ -51,7 +58,8 @@ fn find(marks: [Mark]) -> Superscripts {
 
     before = touched.max_by(word => word.rect.left) else continue
     owners[mark.index] = owners[before.index]
-    found.after.get_or_insert(owners[mark.index], []).push(mark.index)
+    owner = page_marks[owners[mark.index]]
+    found.after.get_or_insert(owner.index, []).push(page_marks[mark.index].index)
   }
 
   found

@@ -50,9 +50,18 @@ fn may_close(c: Char) -> Bool {
 expect ["end.", "so.”)", "oui!»", "ja.“"].all(word => ends_with_stop(word))
 expect not ["so,”", "(so)", "»"].any(word => ends_with_stop(word))
 
+pub fn is_letter_or_digit(c: Char) -> Bool { unicode.is_letter(c) or unicode.is_digit(c) }
+
+// One letter or digit, with any punctuation.
+pub fn is_one_character(word: Str) -> Bool { word.chars.filter(is_letter_or_digit).size == 1 }
+
+pub fn begins_in_lower_case(word: Str) -> Bool {
+  word.chars.first() is some(first) and unicode.is_lower(first)
+}
+
 // Only a colon is followed by lower case.
 pub fn may_follow_stop(stopped: Str, next: Str) -> Bool {
-  stopped.has(':') or not (next.chars.first() is some(first) and unicode.is_lower(first))
+  stopped.has(':') or not begins_in_lower_case(next)
 }
 
 const hyphens: [Char; 3] = ['-', '‐', '\u{ad}']
