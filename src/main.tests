@@ -956,3 +956,44 @@ test "a watermark or a rule is set aside, and doesn't join the columns" with sce
     expect story_from(1, 160) == "1:160-160 (finished)"
   })
 }
+
+// A headline and three rows.
+fn garden_news() -> Sheet {
+  var sheet = Sheet {}
+  bulletin.heading(edit sheet, 1_200, "Garden news")
+  bulletin.repeat(edit sheet, 1_500, garden_row)
+  sheet
+}
+
+test "an emoji or a subscript doesn't make its row a heading" with scenarios {
+  var sheet = garden_news()
+  sheet.row(500, 1_860, bridge_row)
+  sheet.words.push(
+    each(
+      Word { text: "☺", box: [2_240, 1_838, 2_340, 1_971] },
+      Word { text: "2", box: [2_210, 1_910, 2_240, 1_975] },
+    )
+  )
+  bulletin.repeat(edit sheet, 1_980, garden_row)
+  with_server(() => {
+    send_document([sheet])
+    expect passage_runs() == ["heading 0-1", "body 2-58"]
+    expect stories() == ["Garden news 1:0"]
+  })
+}
+
+test "tall bullets don't make a list the title of a story" with scenarios {
+  var sheet = garden_news()
+  for y in [1_900, 2_040, 2_180] {
+    sheet.words.push(Word { text: "•", box: [500, y - 20, 550, y + 113] })
+    sheet.row(600, y, bridge_row)
+  }
+
+  bulletin.repeat(edit sheet, 2_340, garden_row)
+  with_server(() => {
+    send_document([sheet])
+    expect outline_of(1).order[1..].all(item => item.label is :body)
+    expect stories() == ["Garden news 1:0"]
+    expect story_from(1, 0) == "1:0-76 (finished)"
+  })
+}
