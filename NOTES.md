@@ -29,6 +29,7 @@ None.
 17. That hyphen is the only character of my page that's ever left out.
 18. A page of one column is read in the same order, whether one space or two follow its sentences.
 19. A watermark or a rule down a gutter changes nothing in how the rest of my page is read.
+20. One odd box in a paragraph's row never ends my story.
 
 ## Other rules
 - A reader never waits for a header to be recognized. A page is analyzed with the pages at hand, and

@@ -208,6 +208,11 @@ The app sends no pictures and no fonts, so some pages could be read in two ways.
   only over a picture, or mostly over print more than a third its size. So is a rule in the margin,
   and a sign that's over a quarter as wide as it's high, with text close above or below it. A
   watermark's single letter passes for a first capital if rows start in it.
+- **A row is in the print of most of its letters,** or of its digits if it has none. So a box that's
+  taller, higher or lower, such as an emoji's, a bullet's or a subscript's, doesn't make a heading. One
+  that reaches into the next row stays in the row that leaves room for it. On a scan, words are
+  counted in place of letters. The limit: a box that shares under half its height with the word beside
+  it is a row of its own, and may be read out of turn.
 - **Small print that starts level with the text right under a headline is more of that story,** if
   it's the same print. "Right under" is with nothing between them, and less than four times the
   body's height of space. The limits: a caption that happens to be set so is read in the story,
@@ -311,7 +316,7 @@ a box is off by up to 8% of the print's size. These rates are accepted, and shou
 | Columns out of turn | 53 | 67 | 65 | 103 |
 | Words out of turn in a column | 0 | 239 | 4 | 306 |
 | A caption in the story | 0 | 0 | 88 | 86 |
-| A heading missed, or a false one | 0 | 1 | 848 | 858 |
+| A heading missed, or a false one | 0 | 1 | 848 | 855 |
 
 ## The files
 

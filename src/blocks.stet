@@ -35,7 +35,7 @@ pub fn body_height(page_rows: [Row]) -> Int {
 }
 
 // The mean width of a letter, in hundredths of the page's unit.
-fn letter_width(some_rows: [Row]) -> Int {
+pub fn letter_width(some_rows: [Row]) -> Int {
   width = some_rows.sum(row => row.marks.sum(mark => mark.rect.right - mark.rect.left))
   letters = some_rows.sum(row => row.marks.sum(mark => mark.text.char_count()))
   100 * width / max(letters, 1)

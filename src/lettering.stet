@@ -65,9 +65,12 @@ fn outline_of(mark: Mark) -> Outline {
   Outline { rect: mark.rect, rise, drop }
 }
 
-// A drop capital is taller than its row, and is left out.
+// A drop capital is taller than its row, and is left out. So are signs, if the row has any words,
+// since an emoji or a bullet may be of any size.
 fn outlines_in(row: Row) -> List<Outline> {
-  row.marks.map(outline_of).filter(word => word.rect.height() <= row.rect.height())
+  marks = row.marks.filter(mark => mark.rect.height() <= row.rect.height())
+  words = marks.filter(mark => mark.has_letter_or_digit)
+  (if words.is_empty() { marks } else { words }).map(outline_of)
 }
 
 // A number that's only known to lie between two others.
@@ -186,14 +189,22 @@ fn Font.grown(self, rect: Rect, words: [Outline], height: Int) -> Rect {
     above = min(above, tall_height - @rises[Int(word.rise)].most)
   }
 
-  top = rect.top - scaled(height, above, @full_reach())
+  // The highest box shows where the row lies, unless it stands out from the others.
+  highest = rect.top - scaled(height, above, @full_reach())
+  usual = geometry.quantile(words.map(word => @on_baseline(word, height).top), 50) else highest
+  top = if 4 * (usual - highest) > height { usual } else { highest }
   Rect { ..rect, top, bottom: top + height }
 }
 
 // The print of a page's words, before its rows are known. For each word's index, the lists have the
 // box that it would have with both tall letters and tails. Where its letters leave that in doubt,
 // one has the size nearest to the `body`'s, and the other has the least.
-pub data Typeface { body: Int, likely_rects: List<Rect>, least_rects: List<Rect> }
+pub data Typeface {
+  body: Int,
+  likely_rects: List<Rect>,
+  least_rects: List<Rect>,
+  is_measured: Bool,
+}
 
 // `marks` are all of the page's words, in order. The font is measured on the runs in `samples`.
 pub fn Typeface.of(marks: [Mark], samples: [List<Mark>]) -> Typeface {
@@ -201,7 +212,7 @@ pub fn Typeface.of(marks: [Mark], samples: [List<Mark>]) -> Typeface {
   if not font.hugs_letters() {
     rects = marks.map(unmeasured_rect)
     body = geometry.quantile(rects.map(rect => rect.height()), 40) else 1
-    return Typeface { body, likely_rects: rects, least_rects: rects }
+    return Typeface { body, likely_rects: rects, least_rects: rects, is_measured: false }
   }
 
   words = marks.map(outline_of)
@@ -212,6 +223,7 @@ pub fn Typeface.of(marks: [Mark], samples: [List<Mark>]) -> Typeface {
       word => font.on_baseline(word, row_height([font.full_height(word)], body, 0))
     ),
     least_rects: words.map(word => font.on_baseline(word, font.full_height(word).least)),
+    is_measured: true,
   }
 }
 

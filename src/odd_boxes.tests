@@ -1,4 +1,5 @@
 import random { Rng }
+import ./analysis
 import ./layout { Label }
 import ./newsletter
 import ./page { Word }
@@ -18,14 +19,17 @@ fn story(edit rng: Rng) -> Sheet {
   sheet
 }
 
-// A box for a word in `row`'s print: up to `max_percent` as high, or else higher or lower.
-fn odd_box(row: Word, max_percent: Int, edit rng: Rng) -> Word {
-  [left, top, right, bottom] = row.box
+// A box in place of a word that was `set` and then `sent`. It's up to `max_percent` as high as its
+// print, or else stands higher or lower.
+fn odd_box(set: Word, sent: Word, max_percent: Int, edit rng: Rng) -> Word {
+  [left, top, right, bottom] = set.box
   size = bottom - top
-  text = [row.text[..], "☺", "❤\u{fe0f}", "2"][rng.below(4)]
+  texts: List<Text> = [set.text, "☺", "❤\u{fe0f}", "2".repeat(set.text.size)]
+  text = texts[rng.below(4)]
   if rng.below(3) == 0 {
-    (shift, height) = (size * (rng.below(41) - 20) / 100, size * (70 + rng.below(31)) / 100)
-    return Word { text, box: [left, bottom + shift - height, right, bottom + shift] }
+    height = sent.rect().height()
+    foot = sent.rect().bottom + height * (rng.below(41) - 20) / 100
+    return Word { text, box: [left, foot - height * (70 + rng.below(31)) / 100, right, foot] }
   }
 
   extra = size * (15 + rng.below(max_percent - 114)) / 100
@@ -38,21 +42,24 @@ fn labels_in_turn(sheet: Sheet, degrees: F64) -> List<(Label, Size)> {
   sources.read(turned).flat_map(((label, words)) => words.map(word => (label, word)))
 }
 
-fn changed_by_odd_box(page_count: Size, max_percent: Int) -> List<Int> {
+fn changed_by_odd_box(page_count: Size) -> List<Int> {
   List.filled_by(page_count, seed => seed).filter(seed => {
     var rng = random.new(u64(seed))
     (source, set) = (Source.drawn(edit rng), story(edit rng))
     plain = if source.font is some(font) { set.scanned(font) } else { set }
     var odd = copy plain
     at = 5 + rng.below(set.words.size - 5)
-    odd.words[at] = odd_box(set.words[at], max_percent, edit rng)
+
+    // Any taller box could be stray.
+    max_percent = if source.font is none { 290 } else { 230 }
+    odd.words[at] = odd_box(set.words[at], plain.words[at], max_percent, edit rng)
     labels_in_turn(odd, source.degrees) != labels_in_turn(plain, source.degrees)
   })
 }
 
 test "one odd box in any row changes no word's label, nor its place in the order" {
   set_time_limit(120s)
-  expect changed_by_odd_box(1_000, max_percent: 160) == []
+  expect changed_by_odd_box(1_000) == []
 }
 
 fn labels_on(sheet: Sheet) -> List<Label> { sources.read(sheet).map(((label, _)) => label) }
@@ -83,4 +90,33 @@ test "where a scan's letters can't be measured, an odd box is told from a headin
 
   sheet.words.push(Word { text: "☺", box: [2_190, 1_838, 2_290, 1_971] })
   expect labels_on(sheet) == [:heading, :body]
+}
+
+fn is_all_body_in_turn(sheet: Sheet) -> Bool {
+  labels_in_turn(sheet, 0.0) == List.filled_by(sheet.words.size, at => (Label.body, Size(at)))
+}
+
+test "each bullet stays with its item, however tall it is" {
+  (bullet, indent, pitch) = (each("•", "\u{f0b7}"), each(100, 360), each(120, 140))
+  extra = each(16, 50, 70, 95)
+  var sheet = Sheet {}
+  sheet.prose(500, 1_500, 3, garden_row)
+  for at in 0..3 {
+    y = 1_740 + pitch * (at + 1)
+    sheet.words.push(Word { text: bullet, box: [500, y - extra, 550, y + 100 + extra] })
+    sheet.row(500 + indent, y, tea_row)
+  }
+
+  sheet.prose(500, 1_740 + 4 * pitch, 3, garden_row)
+  expect is_all_body_in_turn(sheet)
+}
+
+test "a capital that rises above its row is the start of its word" {
+  var sheet = Sheet {}
+  sheet.prose(500, each(900, 1_140), 3, garden_row)
+  sheet.words.push(Word { text: "T", box: [500, each(1_260, 1_360), 650, 1_600] })
+  sheet.row(660, 1_500, "he garden club will meet in the hall")
+  sheet.prose(500, 1_620, 3, garden_row)
+  expect is_all_body_in_turn(sheet)
+  expect analysis.analyze(sheet.page()).order[25].space == 0
 }

@@ -18,9 +18,9 @@ const rejoin_passes = 3
 // What a word is made of. This is worked out once, since a word may be compared with every other.
 pub type Makeup = punctuation | several_letters | other
 
-fn makeup_of(text: Str) -> Makeup {
+fn makeup_of(text: Str, letter_count: Size) -> Makeup {
   if text.chars.all(c => unicode.is_punctuation_or_symbol(c)) { return :punctuation }
-  if text.chars.filter(c => unicode.is_letter(c)).size > 1 { :several_letters } else { :other }
+  if letter_count > 1 { :several_letters } else { :other }
 }
 
 // One of a page's words. `index` is its position in the page as it was sent.
@@ -33,16 +33,22 @@ pub data Mark {
   may_mark_item: Bool,
   has_stop: Bool,
   has_letter_or_digit: Bool,
+  letter_count: Size,
   padding: Int = 0,
+  dwarfed_row: Bool = false,  // before its box was trimmed
 }
 
 // The mark's box, with its padding.
 pub fn Mark.extent(self) -> Rect { Rect { ..@rect, right: @rect.right + @padding } }
 
+pub fn Mark.is_bullet(self) -> Bool { @may_mark_item and not @has_letter_or_digit }
+
 // Whether the mark is in much smaller print than `other`. Punctuation is small in any print.
 pub fn Mark.is_dwarfed_by(self, other: Rect) -> Bool {
-  10 * other.height() > 21 * @rect.height() and not @is_punctuation_beside(other)
+  dwarfs(other, @rect) and not @is_punctuation_beside(other)
 }
+
+pub fn dwarfs(rect: Rect, other: Rect) -> Bool { 10 * rect.height() > 21 * other.height() }
 
 fn Mark.is_punctuation_beside(self, other: Rect) -> Bool {
   @makeup is :punctuation and 5 * @rect.height() < 3 * other.height()
@@ -62,14 +68,16 @@ pub fn Row.is_return_line(self) -> Bool { @jump() is some(:returning(_, _)) }
 pub fn marks_of(page: Page) -> List<Mark> {
   List.filled_by(page.words.size, index => {
     word = page.words[index]
+    letter_count = word.text.chars.filter(c => unicode.is_letter(c)).size
     Mark {
       index,
       text: word.text,
       rect: word.rect(),
-      makeup: makeup_of(word.text),
+      makeup: makeup_of(word.text, letter_count),
       may_mark_item: wording.may_be_list_marker(word.text),
       has_stop: wording.ends_with_stop(word.text),
       has_letter_or_digit: word.text.chars.any(c => wording.is_letter_or_digit(c)),
+      letter_count,
     }
   })
 }
@@ -105,7 +113,7 @@ pub fn unspaced_words(paragraph: [Row]) -> Set<Size> {
 fn completes_drop_capital(first: Mark, second: Mark) -> Bool {
   // This selector would turn a letter such as Ⓜ into an emoji, which is wider than was measured.
   if second.text.starts_with("\u{fe0f}") { return false }
-  second.is_dwarfed_by(first.rect) and wording.is_first_letter(first.text)
+  (first.dwarfed_row or second.is_dwarfed_by(first.rect)) and wording.is_first_letter(first.text)
 }
 
 // Puts each mark in one row, which stops at a gutter. The rows go from the top of the page down.

@@ -1,6 +1,7 @@
 // Finds the tall words that aren't part of the text around them: a watermark that lies over it, or
 // a rule that runs down its gutter. They're level with many rows, and would chain those together.
 import ./geometry { Rect }
+import ./lettering { Typeface }
 import ./page { Page }
 import ./rows { Mark }
 import ./surroundings { Surroundings }
@@ -13,8 +14,21 @@ const min_rows = 3
 // Returns the rest of the page's words, straightened, and its stray words from the top down.
 pub fn set_aside(page: Page) -> (List<Mark>, Set<Size>) {
   marks = tilt.straightened(page)
-  found = find(marks)
-  (if found.is_empty() { marks } else { tilt.straightened(page, left_out: found) }, found)
+  suspects = find(marks)
+  if suspects.is_empty() { return (marks, suspects) }
+
+  found = find(at_full_height(marks, suspects)).intersection(suspects)
+  (tilt.straightened(page, left_out: found), found)
+}
+
+// A scan's boxes are lower than its print. Measuring that is slow, and so waits for some
+// `suspects`.
+fn at_full_height(marks: [Mark], suspects: Set<Size>) -> List<Mark> {
+  typeface = Typeface.of(marks, rows.chain(marks.filter(mark => not suspects.has(mark.index))))
+  marks.map(mark => {
+    is_grown = typeface.is_measured and not suspects.has(mark.index)
+    Mark { ..mark, rect: if is_grown { typeface.likely_rects[mark.index] } else { mark.rect } }
+  })
 }
 
 fn find(marks: [Mark]) -> Set<Size> {
@@ -30,7 +44,7 @@ fn find(marks: [Mark]) -> Set<Size> {
   Set.of(strays.map(mark => mark.index))
 }
 
-// On a scan, only the taller of the words show how high their print is.
+// A few of the words may be a heading's.
 fn towers_over(rect: Rect, words: [Rect]) -> Bool {
   4 * words.count(word => rect.height() >= min_rows * word.height()) > 3 * words.size
 }
@@ -58,12 +72,9 @@ fn is_first_capital(mark: Mark, text: Surroundings, covered: [Rect]) -> Bool {
   if wording.begins_in_lower_case(mark.text) or not mark.has_letter_or_digit { return false }
 
   rect = mark.rect
-  starts = text.row_starts_at(rect)
-  if wording.is_one_character(mark.text) {
-    return starts.any(start => 3 * (start.left - rect.left) > rect.width())
-  }
+  if wording.is_one_character(mark.text) { return text.rows_indented_for(rect) > 0 }
 
-  first = starts.first() else return false
+  first = text.row_starts_at(rect).first() else return false
   indent = geometry.bounds(covered, word => word).left
   2 * (rect.right - first.left) < first.height()
     and indent - rect.left >= first.height()
@@ -88,15 +99,11 @@ fn runs_down_gutter(mark: Mark, text: Surroundings) -> Bool {
   }
 
   // A wider sign with text close above or below it is in a column, as a large quotation mark is.
-  reach = Rect {
-    ..rect,
-    top: rect.top - rect.height() / 2,
-    bottom: rect.bottom + rect.height() / 2,
-  }
-
-  towers_over(rect, level)
+  near = level.filter(word => word.distance_across(rect) < rect.height())
+  towers_over(rect, if near.is_empty() { level } else { near })
     and is_between(rect, level)
-    and not text.level_with(reach).any(word => rect.shares_width_with(word))
+    and not text.level_with(rect, reach: rect.height() / 2)
+      .any(word => rect.shares_width_with(word))
 }
 
 fn is_between(rect: Rect, words: [Rect]) -> Bool {

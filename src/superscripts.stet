@@ -7,6 +7,7 @@ import ./layout { Passage }
 import ./lettering { Typeface }
 import ./page { Page }
 import ./rows { Mark }
+import ./tall_boxes
 import ./tilt
 import ./wording
 
@@ -27,7 +28,7 @@ pub fn set_aside(
 
   rects = Map.of(marks, mark => (mark.index, mark.rect))
   left_out = strays.union(Set.of(found.after.values().flat_map(each => each)))
-  var rest = tilt.straightened(page, left_out)
+  var rest = tall_boxes.trimmed(tilt.straightened(page, left_out))
   for edit word in rest {
     raised = found.after.get(word.index) else continue
     end = geometry.bounds(raised, index => rects[index]).right

@@ -13,24 +13,38 @@ pub fn Surroundings.new(marks: [Mark]) -> Surroundings {
   Surroundings { words: words.sorted_by(word => word.middle()) }
 }
 
-// The words, right across the page, whose middles are within the box's height.
-pub fn Surroundings.level_with(self, rect: Rect) -> [Rect] {
-  rest = @words[@words.partition_point(word => word.middle() < rect.top)..]
-  rest[..rest.partition_point(word => word.middle() <= rect.bottom)]
+// The words, right across the page, whose middles are no more than `reach` above or below the box.
+pub fn Surroundings.level_with(self, rect: Rect, reach: Int = 0) -> [Rect] {
+  rest = @words[@words.partition_point(word => word.middle() < rect.top - reach)..]
+  rest[..rest.partition_point(word => word.middle() <= rect.bottom + reach)]
 }
 
 // For each row of smaller print, from the top down, its first word that's in the box or just after.
 pub fn Surroundings.row_starts_at(self, rect: Rect) -> List<Rect> {
-  var starts = List<Rect>()
-  for word in @level_with(rect) {
-    if word.height() >= rect.height() { continue }
-    if word.right <= rect.left or word.left > rect.right + 2 * word.height() { continue }
-    if not (starts.last() is some(last) and last.is_level_with(word)) {
-      starts.push(word)
-    } else if word.left < starts[starts.size - 1].left {
-      starts[starts.size - 1] = word
+  words = @level_with(rect, reach: rect.height() / 4).filter(word => {
+    word.height() < rect.height()
+      and word.right > rect.left
+      and word.left <= rect.right + 2 * word.height()
+  })
+
+  least_in_each_row(words, word => word.left).filter(start => start.is_level_with(rect))
+}
+
+// How many rows make room for the box, as they do for a large first capital.
+pub fn Surroundings.rows_indented_for(self, rect: Rect) -> Size {
+  @row_starts_at(rect).count(start => 3 * (start.left - rect.left) > rect.width())
+}
+
+// Of words that go from the top down, the one in each row that has the least `key`.
+pub fn least_in_each_row(words: [Rect], key: fn(Rect) -> Int) -> List<Rect> {
+  var found = List<Rect>()
+  for word in words {
+    if not (found.last() is some(last) and last.is_level_with(word)) {
+      found.push(word)
+    } else if key(word) < key(found[found.size - 1]) {
+      found[found.size - 1] = word
     }
   }
 
-  starts
+  found
 }

@@ -1,17 +1,19 @@
 // What a page shows by itself, before it's compared with its neighbors.
 import ./blocks { Block }
 import ./lettering
+import ./odd_boxes
 import ./page { Page }
 import ./rows { Mark, Row }
 import ./strays
 import ./superscripts { Superscripts }
+import ./tall_boxes
 
 // A page's words. Its rows are made of the `marks`, since the others would lead them astray.
 pub data Sifted { marks: List<Mark>, stray_words: Set<Size>, raised: Superscripts }
 
 pub fn Sifted.of(page: Page) -> Sifted {
   (text, stray_words) = strays.set_aside(page)
-  (marks, raised) = superscripts.set_aside(page, text, stray_words)
+  (marks, raised) = superscripts.set_aside(page, tall_boxes.trimmed(text), stray_words)
   Sifted { marks, stray_words, raised }
 }
 
@@ -23,7 +25,7 @@ pub fn Survey.of(marks: [Mark]) -> Survey {
   found_rows = rows.find(marks)
   measured_rows = lettering.at_full_height(found_rows)
   is_measured = measured_rows is not none
-  page_rows = measured_rows else found_rows
+  page_rows = measured_rows else odd_boxes.in_main_print(found_rows)
   body = blocks.body_height(page_rows)
   Survey { blocks: blocks.find(page_rows, is_measured), rows: page_rows, body, is_measured }
 }

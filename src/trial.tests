@@ -92,6 +92,6 @@ test "rough, justified pages" {
     columns_out_of_turn: 103,
     words_out_of_turn: 306,
     caption_in_story: 86,
-    wrong_heading: 858,
+    wrong_heading: 855,
   }
 }

@@ -1,0 +1,82 @@
+// Keeps a box that's taller, higher or lower than its row, such as an emoji's or a subscript's,
+// from changing the size of the row's print.
+import ./blocks
+import ./geometry { Rect }
+import ./rows { Mark, Row }
+
+// The rows of a page whose letters weren't measured, each as high as most of its letters are.
+pub fn in_main_print(page_rows: [Row]) -> List<Row> {
+  mains = page_rows.map(main_print)
+  usual = usual_offset(page_rows, mains)
+  (body, body_width) = (blocks.body_height(page_rows), blocks.letter_width(page_rows))
+  sized = List.filled_by(page_rows.size, at => {
+    (row, main) = (page_rows[at], mains[at])
+    if 8 * usual <= body {
+      return Row { ..row, rect: without_odd_boxes(row, main, 4 * usual) }
+    }
+
+    // Boxes that hug their letters differ in any print, so a row is only ever brought down to the
+    // body's, and only if its letters are no wider.
+    only_seems_large = blocks.print_of(row.rect.height(), body) is :large
+      and blocks.print_of(main.height(), body) is not :large
+      and blocks.print_of(blocks.letter_width([row]), body_width) is not :large
+    if not only_seems_large { return copy row }
+
+    top = main.middle() - body / 2
+    Row { ..row, rect: Rect { ..main, top, bottom: top + body } }
+  })
+
+  sized.sorted_by(row => (row.rect.top, row.rect.left))
+}
+
+// The row's box, at the height that's typical of its letters, or else of its digits.
+fn main_print(row: Row) -> Rect {
+  words =
+    row.marks.filter(mark => mark.has_letter_or_digit and mark.rect.height() <= row.rect.height())
+  if words.is_empty() { return row.rect }
+
+  height = typical(words, word => word.rect.height())
+  alike = words.filter(word => blocks.is_same_print(word.rect.height(), height))
+  top = typical(alike, word => word.rect.top)
+  Rect { ..row.rect, top, bottom: top + height }
+}
+
+// The middle value, with each word counted once for each letter. In a tie it's the lesser, since
+// larger print could end a story.
+fn typical(words: [Mark], value_of: fn(Mark) -> Int) -> Int {
+  values = words.map(word => (value_of(word), word.letter_count)).sorted()
+  var at = 0, left = words.sum(word => word.letter_count).ceil_div(2)
+  while values[at].1 < left {
+    left -= values[at].1
+    at += 1
+  }
+
+  values[at].0
+}
+
+// How far three in four of the page's words are from their rows' print, at most. That's nothing in
+// a PDF, a little on a rough page, and much more where boxes hug their letters.
+fn usual_offset(page_rows: [Row], mains: [Rect]) -> Int {
+  var offsets = List<Int>()
+  for at, row in page_rows {
+    for word in row.marks {
+      if word.letter_count > 0 { offsets.push(offset(word.rect, mains[at])) }
+    }
+  }
+
+  geometry.quantile(offsets, 75) else 0
+}
+
+fn offset(word: Rect, main: Rect) -> Int {
+  max((word.top - main.top).abs(), (word.bottom - main.bottom).abs())
+}
+
+// The row's box, without the words that are further than `slack` from its main print.
+fn without_odd_boxes(row: Row, main: Rect, slack: Int) -> Rect {
+  var rect = main
+  for word in row.marks {
+    if offset(word.rect, main) <= slack { rect = rect.union(word.rect) }
+  }
+
+  rect
+}
