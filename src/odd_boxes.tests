@@ -120,3 +120,24 @@ test "a capital that rises above its row is the start of its word" {
   expect is_all_body_in_turn(sheet)
   expect analysis.analyze(sheet.page()).order[25].space == 0
 }
+
+test "a tall box that's most or all of a paragraph's last row doesn't make it a heading" {
+  (start, last) = each(("", "☺"), ("", "hall."), ("at", "Wimbledon."), ("2027", "☺"))
+  var sheet = Sheet {}
+  sheet.prose(500, 1_500, 3, garden_row)
+  sheet.row(500, 1_860, "{start} {last}")
+  at = sheet.words.size - 1
+  sheet.prose(500, each(1_980, 2_100), 3, garden_row)
+  sheet = each(sheet, sheet.scanned())
+  [left, _, right, _] = sheet.words[at].box
+  sheet.words[at].box = [left, each(1_838, 1_810), right, 1_971]
+  expect is_all_body_in_turn(sheet)
+}
+
+test "a subheading of one word is still one, if it has a capital or some space over it" {
+  (text, top) = each(("News", 1_860), ("news", 1_900), ("❦", 1_900))
+  var sheet = Sheet {}
+  for y in [1_500, 2_100] { sheet.prose(500, y, 3, garden_row) }
+  sheet.row(500, top, text, size: 140)
+  expect labels_on(sheet) == [:body, :heading, :body]
+}
