@@ -3,6 +3,7 @@
 import ./blocks
 import ./geometry { Rect }
 import ./rows { Mark, Row }
+import ./wording
 
 // The rows of a page whose letters weren't measured, each as high as most of its letters are.
 pub fn in_main_print(page_rows: [Row]) -> List<Row> {
@@ -17,13 +18,10 @@ pub fn in_main_print(page_rows: [Row]) -> List<Row> {
 
     // Boxes that hug their letters differ in any print, so a row is only ever brought down to the
     // body's, and only if its letters are no wider.
-    only_seems_large = blocks.print_of(row.rect.height(), body) is :large
-      and blocks.print_of(main.height(), body) is not :large
+    only_seems_large = is_large(row.rect, body)
+      and not is_large(main, body)
       and blocks.print_of(blocks.letter_width([row]), body_width) is not :large
-    if not only_seems_large { return copy row }
-
-    top = main.middle() - body / 2
-    Row { ..row, rect: Rect { ..main, top, bottom: top + body } }
+    Row { ..row, rect: if only_seems_large { with_height(main, body) } else { row.rect } }
   })
 
   sized.sorted_by(row => (row.rect.top, row.rect.left))
@@ -79,4 +77,30 @@ fn without_odd_boxes(row: Row, main: Rect, slack: Int) -> Rect {
   }
 
   rect
+}
+
+// A paragraph's last row may have little in it but one tall box. It's in the paragraph's print if
+// it stands just where the next row would, and doesn't begin as a heading does.
+pub fn with_paragraphs_whole(take page_rows: List<Row>) -> List<Row> {
+  body = blocks.body_height(page_rows)
+  rects = page_rows.map(row => row.rect)
+  for edit row in page_rows {
+    first = row.marks[0]
+    if first.has_letter_or_digit and not wording.begins_in_lower_case(first.text) { continue }
+    if not is_large(row.rect, body) { continue }
+    if row.marks.count(mark => is_large(mark.rect, body)) != 1 { continue }
+
+    above = rects[geometry.nearest_above(row.rect, rects) else continue]
+    if is_large(above, body) or 4 * (row.rect.top - above.bottom) > above.height() { continue }
+    row.rect = with_height(row.tight_rect(), above.height())
+  }
+
+  page_rows.sorted_by(row => (row.rect.top, row.rect.left))
+}
+
+fn is_large(rect: Rect, body: Int) -> Bool { blocks.print_of(rect.height(), body) is :large }
+
+fn with_height(rect: Rect, height: Int) -> Rect {
+  top = rect.middle() - height / 2
+  Rect { ..rect, top, bottom: top + height }
 }

@@ -25,7 +25,8 @@ pub fn Survey.of(marks: [Mark]) -> Survey {
   found_rows = rows.find(marks)
   measured_rows = lettering.at_full_height(found_rows)
   is_measured = measured_rows is not none
-  page_rows = measured_rows else odd_boxes.in_main_print(found_rows)
+  page_rows =
+    odd_boxes.with_paragraphs_whole(measured_rows else odd_boxes.in_main_print(found_rows))
   body = blocks.body_height(page_rows)
   Survey { blocks: blocks.find(page_rows, is_measured), rows: page_rows, body, is_measured }
 }
