@@ -997,3 +997,18 @@ test "tall bullets don't make a list the title of a story" with scenarios {
     expect story_from(1, 0) == "1:0-76 (finished)"
   })
 }
+
+test "a long list in small print doesn't make headings of a story's paragraphs" with scenarios {
+  var sheet = garden_news()
+  bulletin.repeat(edit sheet, 1_980, garden_row, count: 5)
+  bulletin.repeat(edit sheet, 2_700, garden_row)
+  for at in 0..20 {
+    sheet.row(2_600, 1_500 + 90 * at, bridge_row, 75, space: 30, letter_width: 37)
+  }
+
+  with_server(() => {
+    send_document([sheet])
+    expect passage_runs() == ["heading 0-1", "body 2-25", "body 26-65", "body 66-89", "body 90-249"]
+    expect stories() == ["Garden news 1:0"]
+  })
+}
