@@ -40,7 +40,8 @@ None.
 - A gap under 0.45 of the height of the page's print is never a gutter.
 - A line never runs on from one paragraph, column or page to the next.
 - A heading is up to four rows of print at least 15% larger than the page's body, or a row in capitals
-  that isn't part of a sentence.
+  that isn't part of a sentence. But where paragraphs follow one another down a column in the same
+  print, and one of them is `body`, none is a heading for its size alone.
 - A second story may start again as one wide column, unless the columns over it look like a table.
   A heading right over its headline goes with it.
 - Return lines side by side under one clear space are read from left to right, after all that's

@@ -220,6 +220,12 @@ The app sends no pictures and no fonts, so some pages could be read in two ways.
   body's height of space. The limits: a caption that happens to be set so is read in the story,
   unless it has a label like "Photo:". And a short column of small print can still pass for a caption
   if it starts higher or lower, as it may under a byline.
+- **A short paragraph in the same print as the text above or below it isn't a heading,** even if most
+  of the page is in smaller print. Larger print is known to be text once it runs to five rows. Headings
+  and pictures between them are passed over, but a single row that doesn't end in a stop has to be
+  next to that text, within three times its height. The limits: beside a longer list in small print,
+  a column whose paragraphs all have under five rows is still read as headings. And a real heading
+  is `body` if it adjoins five rows in its own print.
 - **Print of doubtful size stays in its story.** On a scan, a row's size is worked out from its
   letters, by how far the same kinds of letter reach elsewhere on the page. Where that leaves a
   range, the size nearest to the body's is taken. The limit: a caption or a slightly larger heading

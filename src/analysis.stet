@@ -6,6 +6,7 @@ import ./layout { Label, Layout, Passage }
 import ./margins { Margins, Neighbor }
 import ./ordering
 import ./page { Page }
+import ./paragraphs
 import ./rows
 import ./survey { Sifted, Survey }
 
@@ -52,6 +53,7 @@ fn find_passages(page: Page, neighbors: [Neighbor]) -> List<Passage> {
     }
   }
 
+  paragraphs.demote_false_headings(edit flow)
   for at in ordering.order(flow, body, captions, is_measured) {
     passages.append(passages_of(flow[at], :body, body))
   }

@@ -4,6 +4,8 @@ import ./jumps { Jump }
 import ./rows { Mark, Row }
 import ./wording
 
+pub const max_heading_rows = 4
+
 // The size of print, beside the size that most of the page's words are in.
 pub type Print = small | ordinary | large
 
@@ -12,7 +14,7 @@ pub data Block { rows: List<Row>, rect: Rect, print: Print } where not rows.is_e
 
 // A heading is a few rows of large print, or one row of capitals that isn't a sentence.
 pub fn Block.is_heading(self) -> Bool {
-  if @print is :large { return @rows.size <= 4 }
+  if @print is :large { return @rows.size <= max_heading_rows }
 
   @rows is [row] and reads_as_heading(row)
 }
@@ -151,9 +153,11 @@ fn can_continue(upper: Rect, lower: Rect, body: Int, max_pitch: Int) -> Bool {
   print_of(shorter, body) is :large and 3 * taller <= 4 * shorter and 2 * pitch <= 3 * taller
 }
 
-pub data Paragraph { rows: List<Row>, is_heading: Bool, jump: Jump? }
+pub data Paragraph { rows: List<Row>, print: Print, is_heading: Bool, jump: Jump? }
 
-pub fn Paragraph.is_title_size(self, body: Int) -> Bool { is_title_size(body_height(@rows), body) }
+pub fn Paragraph.is_title_size(self, body: Int) -> Bool {
+  @print is :large and is_title_size(body_height(@rows), body)
+}
 
 pub fn Block.paragraphs(self) -> List<Paragraph> {
   var found = List<Paragraph>(), follows_lone_row = false
@@ -161,7 +165,12 @@ pub fn Block.paragraphs(self) -> List<Paragraph> {
     (is_subheading, jump) = (@has_subheading_at(at), row.jump())
     is_lone_row = is_subheading or jump is not none
     if at == 0 or is_lone_row or follows_lone_row or @starts_paragraph(@rows[at - 1], row) {
-      found.push(Paragraph { rows: [], is_heading: is_subheading or @is_heading(), jump })
+      found.push(Paragraph {
+        rows: [],
+        print: @print,
+        is_heading: is_subheading or @is_heading(),
+        jump,
+      })
     }
 
     found[found.size - 1].rows.push(row)
