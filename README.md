@@ -212,9 +212,9 @@ The app sends no pictures and no fonts, so some pages could be read in two ways.
   an emoji's, a bullet's or a subscript's, doesn't make a heading. One that reaches into the next row
   stays in the row that leaves room for it. Where one tall box is most or all of a row, the row is
   still its paragraph's if it's within a quarter of a row of the one above, and begins with a sign or
-  in lower case. On a scan, words are counted in place of letters. The limits: any other such row is
-  a heading, as a subheading of one word is. And a box that shares under half its height with the
-  word beside it is a row of its own, which may be read out of turn.
+  in lower case. So is a lone sign close beside a row. On a scan, words are counted in place of
+  letters. The limits: any other such row is a heading, as a subheading of one word is. And a box
+  that shares under half its height with the word beside it may be read out of turn.
 - **Small print that starts level with the text right under a headline is more of that story,** if
   it's the same print. "Right under" is with nothing between them, and less than four times the
   body's height of space. The limits: a caption that happens to be set so is read in the story,

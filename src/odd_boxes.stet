@@ -80,22 +80,31 @@ fn without_odd_boxes(row: Row, main: Rect, slack: Int) -> Rect {
 }
 
 // A paragraph's last row may have little in it but one tall box. It's in the paragraph's print if
-// it stands just where the next row would, and doesn't begin as a heading does.
+// it stands just where the next row would, and doesn't begin as a heading does. So is a sign that
+// a wide space has parted from its row.
 pub fn with_paragraphs_whole(take page_rows: List<Row>) -> List<Row> {
   body = blocks.body_height(page_rows)
-  rects = page_rows.map(row => row.rect)
+  rects = page_rows.map(row => row.rect).filter(rect => not is_large(rect, body))
   for edit row in page_rows {
     first = row.marks[0]
     if first.has_letter_or_digit and not wording.begins_in_lower_case(first.text) { continue }
     if not is_large(row.rect, body) { continue }
     if row.marks.count(mark => is_large(mark.rect, body)) != 1 { continue }
 
-    above = rects[geometry.nearest_above(row.rect, rects) else continue]
-    if is_large(above, body) or 4 * (row.rect.top - above.bottom) > above.height() { continue }
-    row.rect = with_height(row.tight_rect(), above.height())
+    is_sign = row.marks is [only] and not only.has_letter_or_digit
+    text = rects.first_where(other => {
+      is_next_row = row.rect.is_under(other) and 4 * (row.rect.top - other.bottom) <= other.height()
+      is_next_row or (is_sign and is_close_beside(row.rect, other))
+    }) else continue
+
+    row.rect = with_height(row.tight_rect(), text.height())
   }
 
   page_rows.sorted_by(row => (row.rect.top, row.rect.left))
+}
+
+fn is_close_beside(sign: Rect, row: Rect) -> Bool {
+  sign.is_level_with(row) and sign.distance_across(row) < 3 * row.height()
 }
 
 fn is_large(rect: Rect, body: Int) -> Bool { blocks.print_of(rect.height(), body) is :large }

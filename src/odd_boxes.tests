@@ -141,3 +141,19 @@ test "a subheading of one word is still one, if it has a capital or some space o
   sheet.row(500, top, text, size: 140)
   expect labels_on(sheet) == [:body, :heading, :body]
 }
+
+test "a tall sign isn't a heading even if it stands apart from its row" {
+  var sheet = Sheet {}
+  sheet.prose(900, 1_500, 7, garden_row)
+  left = each(540, 700, 2_700, 2_850)
+  sheet.words.push(Word { text: "🌻", box: [left, 1_838, left + 100, 1_971] })
+  expect not labels_on(sheet).has(:heading)
+}
+
+test "an emoji that covers the ends of two rows belongs to the one that it stands on" {
+  var sheet = Sheet {}
+  sheet.prose(500, 1_500, 4, garden_row)
+  sheet.words.push(Word { text: "☺", box: [2_240, 1_710, 2_440, 1_960] })
+  sheet.prose(500, 1_980, 3, garden_row)
+  expect is_all_body_in_turn(sheet)
+}

@@ -57,14 +57,16 @@ fn is_taller(rect: Rect, word: Rect) -> Bool {
   blocks.print_of(rect.height(), word.height()) is :large
 }
 
-// A box's own row leaves room for it. Of several that do, it's the one that it covers best.
+// A box's own row leaves room for it. Of several that do, it's the one that it covers best, or
+// else the one just under its middle, since print rises further than it drops.
 fn own_neighbor(rect: Rect, near: [Rect], print: Int) -> Rect? {
   nearest = surroundings.least_in_each_row(near, word => word.distance_across(rect))
   with_room = nearest.filter(word => 8 * word.distance_across(rect) >= -print)
+  likely_middle = rect.top + rect.height() * 3 / 5
   with_room.min_by(word => {
     gap = word.distance_across(rect)
     uncovered = max(rect.top - word.top, 0) + max(word.bottom - rect.bottom, 0)
-    (not word.is_level_with(rect), gap / print, uncovered, (word.middle() - rect.middle()).abs())
+    (not word.is_level_with(rect), gap / print, uncovered, (word.middle() - likely_middle).abs())
   })
 }
 
