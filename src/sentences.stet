@@ -20,6 +20,12 @@ data Measures { height: Int, space: Int }
 
 // The runs, with each second space given to the word before it as padding.
 pub fn with_single_spaces(take runs: List<List<Mark>>) -> List<List<Mark>> {
+  for edit run in runs {
+    for at in 1..run.size {
+      if run[at - 1].has_stop and wording.only_closes(run[at].text) { run[at].has_stop = true }
+    }
+  }
+
   measures = Measures.of(runs) else return runs
   breaks = runs.map(run => measures.breaks_in(run))
   if not breaks.any(run => run.any(each => each is :two_spaces(_, _))) { return runs }

@@ -172,3 +172,10 @@ test "stops don't join justified columns, however loose their rows are" {
   set_time_limit(120s)
   expect List.filled_by(500, seed => seed).filter(stops_join_columns) == []
 }
+
+test "a closing mark may be sent as a word of its own" {
+  var sheet = Sheet {}
+  sheet.typed_row(500, 1_500, "The hall is closed. »  Bring a hat")
+  sheet.typed_row(500, 1_620, "club met on Monday. »  Dues are ten")
+  expect sources.read(sheet) == [(:body, List.filled_by(sheet.words.size, at => at))]
+}

@@ -42,6 +42,8 @@ pub fn ends_with_stop(word: Str) -> Bool {
   ends_sentence(unicode.split_suffix_where(word, may_close).0)
 }
 
+pub fn only_closes(word: Str) -> Bool { word.chars.all(may_close) }
+
 fn may_close(c: Char) -> Bool {
   c is '"' | '\''
     or unicode.category(c) is :close_punctuation | :final_punctuation | :initial_punctuation
