@@ -361,6 +361,21 @@ test "so can a crowded one" (boxes: List<(u8, u8, u8, u8)>) {
   expect found.order.size + found.side.size == boxes.size
 }
 
+test "and so can a jumble of tall boxes, signs and stops" {
+  texts: List<Text> = ["the", "end.", "The", "T", "”", "|", "•", "☺", "2", "DRAFT"]
+  var rng = random.new(1)
+  for _ in 0..2_000 {
+    words = List.filled_by(rng.below(40), _ => {
+      (left, top) = (3 * rng.below(40), 6 * rng.below(12))
+      (width, height) = (rng.below(24), [0, 1, 5, 5, 5, 7, 12, 40][rng.below(8)])
+      Word { text: texts[rng.below(texts.size)], box: [left, top, left + width, top + height] }
+    })
+
+    found = analyze(Page { width: 140, height: 100, words })
+    expect found.order.size + found.side.size == words.size
+  }
+}
+
 // The made-up newsletters that aren't read as they were written. `fault` is all that may be wrong.
 fn misread_of_200(style: Style, fault: Fault = :words_out_of_turn) -> List<Int> {
   List.filled_by(200, seed => seed).filter(seed => {

@@ -138,6 +138,12 @@ fn heap_with_marks() -> Text {
   List.filled(5_000, "{word("1", 0, 20_000)},{word("2", 210, 19_980, height: 60)}").join(",")
 }
 
+// A column of text, and a heap of boxes that each lie over all of it.
+fn under_tall_boxes(text: Str) -> Text {
+  words = List.filled_by(7_600, at => word("ab", 9_000 + 240 * (at % 30), 20_000 + 120 * (at / 30)))
+  (words + List.filled(2_400, "\{\"text\":\"{text}\",\"box\":[0,19000,17000,61000]}")).join(",")
+}
+
 fn in_line(across: Int, down: Int) -> Text {
   List.filled_by(10_000, at => word("1", across * at, down * at, height: 10)).join(",")
 }
@@ -153,6 +159,8 @@ fn check_contrived_pages(port: net.Port) {
     ("continued headlines", continued_headlines(), continued_headlines()),
     ("a heap", in_line(0, 0), in_line(0, 0)),
     ("a heap with marks", heap_with_marks(), heap_with_marks()),
+    ("a heap of watermarks", under_tall_boxes("DRAFT"), under_tall_boxes("DRAFT")),
+    ("a heap of capitals", under_tall_boxes("D"), ""),
     ("one row", in_line(90, 0), in_line(90, 0)),
     ("one column", in_line(0, 90), in_line(0, 90)),
     ("stairs", in_line(90, 90), in_line(90, 90)),
