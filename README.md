@@ -83,7 +83,8 @@ word is named by its index, from 0, in its page's `words`. Fields in brackets ma
 
 A document may have 2,000 pages, 500,000 words and 16 MiB of text. A page may have 10,000 words of 1
 to 1,000 bytes, and coordinates within a million of 0. A message may be 16 MiB. A connection may have
-64 streams, and a request may ask for 1,000 lines.
+64 streams, and a request may ask for 1,000 lines. An app that stalls for a minute in the middle of a
+message, or in reading a large reply, loses its connection and its document.
 
 ## Broken words
 
@@ -97,8 +98,15 @@ lower-case letter, and neither half has a hyphen inside it. The hyphen may be "-
   as at the end of a column or a page, or if a stream starts at the second half.
 - **Every other hyphen stays,** as in "Anglo-Saxon", "1962-64" and "mother-in-law".
 
-The limit: the page can't tell that "well-" and "known" need their hyphen, so they're shown as
-"wellknown".
+The limits:
+- **Mending can take a real hyphen out of an email or web address.** "ann-" and "lee@example.org" are
+  shown as "annlee@example.org", which looks right and isn't. The page can't tell which hyphens are
+  needed, so "well-" and "known" are shown as "wellknown", and **"three-" and "and" as "threeand"**.
+- A word isn't mended where its paragraph is cut into passages: beside a caption that the text wraps
+  around, before a second half that looks like a list's label ("Hawa-" and "ii."), or between rows
+  that are very widely spaced.
+- A kept U+00AD is sent as it is, and many apps don't draw it. Nothing shows that a stream which starts
+  at a second half is inside a word.
 
 ## Stories
 
@@ -139,10 +147,13 @@ The limits of these rules:
   only page within two that has it too. So is one that looks like another row of such a headline.
 - A jump is matched to a title as it was printed. So a mended word doesn't match as a whole if it was
   broken by a soft hyphen, between two headings, or after the title's eighth word.
+- A sentence whose last row is "continued on page 3." is taken for a jump line, and ends its story.
+- Two titles that share a word, as "Garden news" and "Bridge news" do, can both lose their
+  continuations if they jump to the same page. A masthead counts as a title.
 - Stories are only as right as the reading order, whose limits are in the next section.
 - `contents` analyzes every page that's been sent, and a page is never relabeled. So if it's asked
   early, a header or a footer that hasn't been repeated yet stays in the reading order. After an
-  onward line, such a footer starts a story.
+  onward line, such a footer starts a story, as does one that's printed only once.
 - A story stream gives the lines on its first page at once. To leave that page, or to `skip`, it
   needs all the earlier pages to be analyzed.
 - A title has no greatest length, and is compared again at each jump that it has to settle. With a
@@ -235,6 +246,28 @@ The app sends no pictures and no fonts, so some pages could be read in two ways.
   where its boxes are off by more than the page's others, a story's short row under a picture can
   still pass for a caption. A caption read in the story is preferred to a story's words set aside.
 
+## Other pages that are misread
+
+- **Headlines.** One can be split where a wide space in it lies over a gutter, and its parts read with
+  different columns. Two that stand side by side are joined if their spaces are about as wide as the
+  gutter. Large numbers or headings that stand beside their text are all read before any of it.
+- **False headings.** A pull quote within one column is a heading, and can start a story. So is a
+  photo credit that's printed sideways. A photographed page whose rows fan out can get false headings,
+  and one that's tilted by 6 degrees or more has words out of turn.
+- **Large first capitals.** One is shown apart from its word, as "T he", if it's no more than about
+  twice as high as its row, or if a quotation mark comes before it in another box. A word that's sent
+  in one box with its drop capital is read a row late.
+- **Boxes that touch or coincide** are separate words, as in "G ARDEN", "Ann ," or "news news".
+- **Tables** are read column by column, so a calendar's days are parted from their events.
+- **A short row** may be read out of turn if it ends before the rows above and below it start.
+- **A story's words can be set aside,** and its stream then passes over them without a sign. "911"
+  alone in a margin is a page number. "Obituary" or "Motion carried." in the same margin of two nearby
+  pages is a header or a footer, and so are "June 12" and "June 13". A list that begins "Table 1:" is
+  a caption, as is a short note in small print under a blank space.
+- **A header, a footer or a page number can stay in the story.** It does if it's in the body's print
+  and about as close to the text as the next row would be. So do "2 Parish News" facing "Parish News
+  3", and Roman numerals.
+
 ## What's proved, and what isn't
 
 The proofs cover what the server holds, and the lines that it sends, up to the point where they're
@@ -283,6 +316,10 @@ others could read. It writes no log of its own, and reads and writes only its ow
 - That a story is finished before the next, on 4,000 made-up pages in src/stories.tests, half of
   which have continuations under it. Likewise that a raised mark follows its word and changes
   nothing else, on 3,000 in src/superscripts.tests.
+- That a second space changes no order, on 1,000 made-up pages in src/sentences.tests. That a stray
+  word or an odd box changes nothing else, on 1,000 each in src/strays.tests and src/odd_boxes.tests.
+  That a story is read whole in small print, or beside it, on 500 each in src/asides.tests and
+  src/paragraphs.tests.
 - Finding jump lines, where the cuts fall, which pieces are joined, and the titles. Likewise that the
   `contents` message only grows, that `skip` is accepted when it should be and picks the right story,
   and that no later page continues a story that has `finished`. src/contents.tests compares these
@@ -329,9 +366,9 @@ a box is off by up to 8% of the print's size. These rates are accepted, and shou
 ## The files
 
 - src/talk.stet runs a connection, and src/session.stet and src/reading.stet answer its requests.
-- src/analysis.stet turns a page into a layout, by way of tilt, superscripts, rows, gutters,
-  lettering, blocks, survey, jumps, margins, headlines, asides, tiling, continuations, stories and
-  ordering.
+- src/analysis.stet turns a page into a layout, by way of tilt, surroundings, strays, tall_boxes,
+  superscripts, rows, sentences, gutters, lettering, odd_boxes, blocks, survey, jumps, margins,
+  headlines, asides, paragraphs, tiling, continuations, stories and ordering.
 - src/wording.stet says what a word's text suggests, such as that the printer broke it.
 - src/pieces.stet cuts a page's reading order, src/joins.stet decides which piece continues which,
   and src/contents.stet holds the stories that result.
