@@ -28,8 +28,10 @@ None.
     the hyphen.
 17. That hyphen is the only character of my page that's ever left out.
 18. A page of one column is read in the same order, whether one space or two follow its sentences.
+    But where the rows around two spaces line up as they do at a gutter, rule 2 comes first.
 19. A watermark or a rule down a gutter changes nothing in how the rest of my page is read.
-20. One odd box in a paragraph's row never ends my story.
+20. One odd box in a paragraph's row never ends my story. But a large word that's most of its row may
+    be a heading.
 
 ## Other rules
 - A reader never waits for a header to be recognized. A page is analyzed with the pages at hand, and
@@ -40,9 +42,9 @@ None.
   stands beside several rows.
 - A gap under 0.45 of the height of the page's print is never a gutter.
 - A line never runs on from one paragraph, column or page to the next.
-- A heading is up to four rows of print at least 15% larger than the page's body, or a row in capitals
-  that isn't part of a sentence. But where paragraphs follow one another down a column in the same
-  print, and one of them is `body`, none is a heading for its size alone.
+- A heading is up to four rows of print at least 15% larger than the page's body, or a row in
+  capitals that isn't part of a sentence. But where paragraphs follow one another down a column in
+  the same print, and one of them is `body`, none is a heading for its size alone.
 - A second story may start again as one wide column, unless the columns over it look like a table.
   A heading right over its headline goes with it.
 - Return lines side by side under one clear space are read from left to right, after all that's

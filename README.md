@@ -105,8 +105,8 @@ The limits:
 - A word isn't mended where its paragraph is cut into passages: beside a caption that the text wraps
   around, before a second half that looks like a list's label ("Hawa-" and "ii."), or between rows
   that are very widely spaced.
-- A kept U+00AD is sent as it is, and many apps don't draw it. Nothing shows that a stream which starts
-  at a second half is inside a word.
+- A kept U+00AD is sent as it is, and many apps don't draw it. Nothing shows that a stream which
+  starts at a second half is inside a word.
 
 ## Stories
 
@@ -231,12 +231,12 @@ The app sends no pictures and no fonts, so some pages could be read in two ways.
   body's height of space. The limits: a caption that happens to be set so is read in the story,
   unless it has a label like "Photo:". And a short column of small print can still pass for a caption
   if it starts higher or lower, as it may under a byline.
-- **A short paragraph in the same print as the text above or below it isn't a heading,** even if most
-  of the page is in smaller print. Larger print is known to be text once it runs to five rows. Headings
-  and pictures between them are passed over, but a single row that doesn't end in a stop has to be
-  next to that text, within three times its height. The limits: beside a longer list in small print,
-  a column whose paragraphs all have under five rows is still read as headings. And a real heading
-  is `body` if it adjoins five rows in its own print.
+- **A short paragraph in the same print as the text above or below it isn't a heading,** even if
+  most of the page is in smaller print. Larger print is known to be text once it runs to five rows.
+  Headings and pictures between them are passed over, but a single row that doesn't end in a stop
+  has to be next to that text, within three times its height. The limits: beside a longer list in
+  small print, a column whose paragraphs all have under five rows is still read as headings. And a
+  real heading is `body` if it adjoins five rows in its own print.
 - **Print of doubtful size stays in its story.** On a scan, a row's size is worked out from its
   letters, by how far the same kinds of letter reach elsewhere on the page. Where that leaves a
   range, the size nearest to the body's is taken. The limit: a caption or a slightly larger heading
@@ -248,12 +248,13 @@ The app sends no pictures and no fonts, so some pages could be read in two ways.
 
 ## Other pages that are misread
 
-- **Headlines.** One can be split where a wide space in it lies over a gutter, and its parts read with
-  different columns. Two that stand side by side are joined if their spaces are about as wide as the
-  gutter. Large numbers or headings that stand beside their text are all read before any of it.
+- **Headlines.** One can be split where a wide space in it lies over a gutter, and its parts read
+  with different columns. Two that stand side by side are joined if their spaces are about as wide
+  as the gutter. Large numbers or headings that stand beside their text are all read before any of
+  it.
 - **False headings.** A pull quote within one column is a heading, and can start a story. So is a
-  photo credit that's printed sideways. A photographed page whose rows fan out can get false headings,
-  and one that's tilted by 6 degrees or more has words out of turn.
+  photo credit that's printed sideways. A photographed page whose rows fan out can get false
+  headings, and one that's tilted by 6 degrees or more has words out of turn.
 - **Large first capitals.** One is shown apart from its word, as "T he", if it's no more than about
   twice as high as its row, or if a quotation mark comes before it in another box. A word that's sent
   in one box with its drop capital is read a row late.
@@ -261,9 +262,9 @@ The app sends no pictures and no fonts, so some pages could be read in two ways.
 - **Tables** are read column by column, so a calendar's days are parted from their events.
 - **A short row** may be read out of turn if it ends before the rows above and below it start.
 - **A story's words can be set aside,** and its stream then passes over them without a sign. "911"
-  alone in a margin is a page number. "Obituary" or "Motion carried." in the same margin of two nearby
-  pages is a header or a footer, and so are "June 12" and "June 13". A list that begins "Table 1:" is
-  a caption, as is a short note in small print under a blank space.
+  alone in a margin is a page number. "Obituary" or "Motion carried." in the same margin of two
+  nearby pages is a header or a footer, and so are "June 12" and "June 13". A list that begins
+  "Table 1:" is a caption, as is a short note in small print under a blank space.
 - **A header, a footer or a page number can stay in the story.** It does if it's in the body's print
   and about as close to the text as the next row would be. So do "2 Parish News" facing "Parish News
   3", and Roman numerals.
@@ -294,16 +295,16 @@ proofs don't rule out a panic, which ends only its own connection.
   off. An ordinary stream passes over no word of the reading order. A story stream gives only its
   story's words, and passes over none of them. That a stream carries on to the end, and doesn't say
   `finished` too soon, is only tested.
-- **The reader's pace.** A stream gives no more lines than were asked for. A request changes no stream
-  but the one that it names, and none if it's refused.
+- **The reader's pace.** A stream gives no more lines than were asked for. A request changes no
+  stream but the one that it names, and none if it's refused.
 - **Skipping.** A `skip` that's accepted starts its stream at the first word of a story.
 - **Lines.** A line's `words` are from one passage, and its `text` spells just those words, with at
   most a space between each two. It has no more characters than the line holds, unless it's a single
   word, and `overflows` says just when it has more. Characters are counted word by word, as they're
   shown, and a wide one such as 本 counts as two.
-- **Broken words.** When two words that the server takes for halves share a line, there's no hyphen or
-  space between them. A line leaves out no other character, so its last word keeps any hyphen. Which
-  words are taken for halves is only tested: that "commu-nity" is mended, and "1962-64" isn't.
+- **Broken words.** When two words that the server takes for halves share a line, there's no hyphen
+  or space between them. A line leaves out no other character, so its last word keeps any hyphen.
+  Which words are taken for halves is only tested: that "commu-nity" is mended, and "1962-64" isn't.
 - **No reply is held back.** Each reply that's been passed to the connection is flushed before
   another page is analyzed.
 
@@ -329,7 +330,8 @@ others could read. It writes no log of its own, and reads and writes only its ow
 - That a broken word moves to the next line whole, if it fits on one. src/hyphenation.tests compares
   both directions with a slow model, on 300 made-up paragraphs, from every word and at 24 widths.
 - That separate words have a space between them, and that a line fits when it's measured whole.
-- That the lines which were asked for do arrive, and that the page that's asked for is analyzed first.
+- That the lines which were asked for do arrive, and that the page that's asked for is analyzed
+  first.
 - That a page within the limits is accepted, and one beyond them is refused.
 - The JSON, and the loop that passes messages to and from the network.
 - Keeping readers apart. In src/talk.tests three apps follow generated scripts of requests and
