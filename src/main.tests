@@ -872,13 +872,15 @@ test "a headline's broken word is whole in its title and its line" with scenario
 
 const bridge_row = "our bridge will open again on the 4th"
 
-// Each passage of page 1, such as "body 0-15": the reading order, and then the side list.
+// Each passage of page 1, such as "body 0-8 16-16 9-15": the reading order, and then the side list.
 fn passage_runs() -> List<Text> {
   outline = outline_of(1)
   (outline.order + outline.side).map(item => {
-    (first, count) = (item.words[0], item.words.size)
-    expect item.words == List.filled_by(count, at => first + at)
-    "{item.label.name} {first}-{first + count - 1}"
+    spans = List
+      .filled_by(item.words.size, at => at)
+      .chunks_by(at => item.words[at] - at)
+      .map(run => "{item.words[run[0]]}-{item.words[run[run.size - 1]]}")
+    "{item.label.name} {spans.join(" ")}"
   })
 }
 
@@ -1010,5 +1012,105 @@ test "a long list in small print doesn't make headings of a story's paragraphs" 
     send_document([sheet])
     expect passage_runs() == ["heading 0-1", "body 2-25", "body 26-65", "body 66-89", "body 90-249"]
     expect stories() == ["Garden news 1:0"]
+  })
+}
+
+// Ten rows in each of two columns, whose gutter is from 2,210 to 2,500.
+fn long_columns() -> Sheet {
+  var sheet = Sheet {}
+  bulletin.repeat(edit sheet, 1_500, garden_row, count: 10)
+  bulletin.repeat(edit sheet, 1_500, bridge_row, count: 10, x: 2_500)
+  sheet
+}
+
+test "stray words come last in the side list, from the top down" with scenarios {
+  var sheet = long_columns()
+  sheet.words.append([
+    Word { text: "DO", box: [900, 2_200, 1_500, 2_650] },
+    Word { text: "NOT", box: [1_600, 1_900, 2_600, 2_400] },
+    Word { text: "COPY", box: [2_700, 1_550, 3_900, 2_100] },
+  ])
+  sheet.row(500, 4_000, "Photo: Ann Lee")
+  sheet.row(500, 7_400, "7")
+  with_server(() => {
+    send_document([sheet])
+    expect passage_runs() == [
+      "body 0-79",
+      "body 80-159",
+      "caption 163-165",
+      "page_number 166-166",
+      "stray 162-162",
+      "stray 161-161",
+      "stray 160-160",
+    ]
+  })
+}
+
+test "a superscript and an emoji keep their places on a page with a watermark" with scenarios {
+  var sheet = long_columns()
+  sheet.words.insert(0, Word { text: "DRAFT", box: [1_400, 1_750, 3_400, 2_450] })
+  sheet.words.push(Word { text: "2", box: [2_210, 1_480, 2_240, 1_540] })
+  sheet.words.push(Word { text: "☺", box: [4_240, 2_558, 4_340, 2_691] })
+  with_server(() => {
+    send_document([sheet])
+    expect passage_runs() == ["body 1-8 161-161 9-80", "body 81-160 162-162", "stray 0-0"]
+  })
+}
+
+test "a typed paragraph stays whole with both a superscript and second spaces" with scenarios {
+  var sheet = Sheet {}
+  rows = ["The hall is closed.  Bring a hat.  The", "club met on Monday.  Dues are due on", "May 4"]
+  for at, row in rows { sheet.typed_row(500, 1_500 + 120 * at, row) }
+  sheet.words.push(Word { text: "th", box: [800, 1_720, 860, 1_780] })
+  with_server(() => {
+    send_document([sheet])
+    expect passage_runs() == ["body 0-18"]
+    expect passage_texts()
+      == ["The hall is closed. Bring a hat. The club met on Monday. Dues are due on May 4th"]
+  })
+}
+
+test "a short row ends its paragraph after an English closing mark, and no other" with scenarios {
+  (closer, expected) = each(("”", "body 0-18, body 19-34"), ("»", "body 0-34"))
+  with_server(() => {
+    send_rows([garden_row, garden_row, "we said yes!{closer}", bridge_row, bridge_row])
+    expect passage_runs().join(", ") == expected
+  })
+}
+
+test "lines that go back say which of them start a passage" with scenarios {
+  var sheet = Sheet {}
+  bulletin.heading(edit sheet, 1_200, "Garden news")
+  sheet.row(500, 1_500, garden_row)
+  with_server(() => {
+    send_document([sheet])
+    expect brief(open_at(1, 9, story: false)) == ["(at word 9 of page 1)"]
+    replies = send("a", `{"type":"more","stream":1,"lines":9,"direction":"back"}`)
+    expect brief(replies) == ["meet in the", "the garden club will", "Garden news", "(finished)"]
+    expect replies[..3].map(reply => json.parse(reply).at("starts_passage").bool())
+      == [false, true, true]
+  })
+}
+
+test "a new request replaces the lines that a stream is waiting to send" with scenarios {
+  var first = Sheet {}, second = Sheet {}
+  first.row(500, 1_500, garden_row)
+  second.row(500, 1_500, bridge_row)
+  with_server(() => {
+    _ = send_sheet(1, first)
+    expect brief(open_at(1, none, 9, story: false))[1..]
+      == ["the garden club will", "meet in the hall", "(waiting for page 2)"]
+    expect ask("a", "more", `"direction":"back"`) == ["(finished)"]
+    expect brief(send_sheet(2, second)) == ["(received)"]
+    expect ask("a", "more") == ["our bridge will open"]
+  })
+}
+
+test "an app that sends nothing for a minute is told that it has timed out" with scenarios {
+  with_server(() => {
+    early = write_bytes("a", "", 59s)
+    expect early.bytes().is_empty() and not early.is_closed()
+    late = write_bytes("a", "", 2s)
+    expect is_error([late.bytes().utf8_lossy()], "timed_out") and late.is_closed()
   })
 }
