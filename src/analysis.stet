@@ -8,7 +8,8 @@ import ./ordering
 import ./page { Page }
 import ./paragraphs
 import ./rows
-import ./survey { Sifted, Survey }
+import ./sifting { Sifted }
+import ./survey { Survey }
 
 // Headers and footers are found by comparing the page with its `neighbors`.
 pub fn analyze(page: Page, neighbors: [Neighbor] = []) -> Layout {
@@ -59,7 +60,7 @@ fn find_passages(page: Page, neighbors: [Neighbor]) -> List<Passage> {
   }
 
   for word in sifted.stray_words { passages.push(Passage { label: :stray, words: [word] }) }
-  passages.map(passage => sifted.raised.put_back(passage, page))
+  passages.map(passage => sifted.superscripts.put_back(passage, page))
 }
 
 fn passages_of(block: Block, label: Label, body: Int) -> List<Passage> {

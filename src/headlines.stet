@@ -6,7 +6,8 @@ import ./jumps
 import ./margins { Neighbor }
 import ./page { Page }
 import ./rows { Row }
-import ./survey { Sifted, Survey }
+import ./sifting { Sifted }
+import ./survey { Survey }
 
 // The rows of the headings that are large enough to start a story, from the top down.
 pub fn title_rows(survey: Survey) -> List<Row> {

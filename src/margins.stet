@@ -7,7 +7,8 @@ import ./headlines
 import ./layout { Label }
 import ./page { Page }
 import ./rows { Row }
-import ./survey { Sifted, Survey }
+import ./sifting { Sifted }
+import ./survey { Survey }
 
 // How many pages to compare on each side. Left and right pages often have different headers.
 pub const reach = 2

@@ -2,23 +2,19 @@
 // a rule that runs down its gutter. They're level with many rows, and would chain those together.
 import ./geometry { Rect }
 import ./lettering { Typeface }
-import ./page { Page }
 import ./rows { Mark }
 import ./surroundings { Surroundings }
-import ./tilt
 import ./wording
 
 // A stray word is at least this many times as high as the print of the text.
 const min_rows = 3
 
-// Returns the rest of the page's words, straightened, and its stray words from the top down.
-pub fn set_aside(page: Page) -> (List<Mark>, Set<Size>) {
-  marks = tilt.straightened(page)
-  suspects = find(marks)
-  if suspects.is_empty() { return (marks, suspects) }
+// The indexes of the page's stray words, from the top down.
+pub fn find(marks: [Mark]) -> Set<Size> {
+  suspects = judge_by_boxes(marks)
+  if suspects.is_empty() { return suspects }
 
-  found = find(at_full_height(marks, suspects)).intersection(suspects)
-  (tilt.straightened(page, left_out: found), found)
+  judge_by_boxes(at_full_height(marks, suspects)).intersection(suspects)
 }
 
 // A scan's boxes are lower than its print. Measuring that is slow, and so waits for some
@@ -31,7 +27,7 @@ fn at_full_height(marks: [Mark], suspects: Set<Size>) -> List<Mark> {
   })
 }
 
-fn find(marks: [Mark]) -> Set<Size> {
+fn judge_by_boxes(marks: [Mark]) -> Set<Size> {
   page_text = Surroundings(marks)
   shortest = page_text.words.map(word => word.height()).min() else return Set()
   tall = marks

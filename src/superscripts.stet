@@ -7,38 +7,33 @@ import ./layout { Passage }
 import ./lettering { Typeface }
 import ./page { Page }
 import ./rows { Mark }
-import ./tall_boxes
-import ./tilt
 import ./wording
 
 const max_characters = 3
 
-// For each word that has superscripts, their indexes from left to right.
-pub type Superscripts { after: Map<Size, List<Size>> = Map() }
-
-// `marks` are the page's words in order, straightened, apart from its `strays`. Returns the rest of
-// them, straightened again, and the superscripts.
-pub fn set_aside(
-  page: Page,
-  take marks: List<Mark>,
-  strays: Set<Size>,
-) -> (List<Mark>, Superscripts) {
-  found = find(marks)
-  if found.after.is_empty() { return (marks, found) }
-
-  rects = Map.of(marks, mark => (mark.index, mark.rect))
-  left_out = strays.union(Set.of(found.after.values().flat_map(each => each)))
-  var rest = tall_boxes.trimmed(tilt.straightened(page, left_out))
-  for edit word in rest {
-    raised = found.after.get(word.index) else continue
-    end = geometry.bounds(raised, index => rects[index]).right
-    word.padding = max(end - rects[word.index].right, 0)
-  }
-
-  (rest, found)
+// Each map has an entry for every word that has superscripts.
+pub type Superscripts {
+  after: Map<Size, List<Size>> = Map(),  // their indexes, from left to right
+  widths: Map<Size, Int> = Map(),        // how far they reach past the end of the word
 }
 
-fn find(page_marks: [Mark]) -> Superscripts {
+pub fn Superscripts.is_empty(self) -> Bool { @after.is_empty() }
+
+pub fn Superscripts.indexes(self) -> Set<Size> { Set.of(@after.values().flat_map(each => each)) }
+
+fn Superscripts.add(edit self, superscript: Mark, owner: Mark) {
+  @after.get_or_insert(owner.index, []).push(superscript.index)
+  edit width = @widths.get_or_insert(owner.index, 0)
+  width = max(width, superscript.rect.right - owner.rect.right)
+}
+
+// The rest of the page's words, each with the room that its superscripts take.
+pub fn Superscripts.make_room_in(self, take marks: List<Mark>) -> List<Mark> {
+  for edit mark in marks { mark.padding = @widths.get(mark.index) else continue }
+  marks
+}
+
+pub fn find(page_marks: [Mark]) -> Superscripts {
   // Here a mark's index is its position in the list.
   marks = List.filled_by(page_marks.size, at => Mark { ..page_marks[at], index: at })
   by_end = marks.sorted_by(mark => mark.rect.right)
@@ -59,8 +54,7 @@ fn find(page_marks: [Mark]) -> Superscripts {
 
     before = touched.max_by(word => word.rect.left) else continue
     owners[mark.index] = owners[before.index]
-    owner = page_marks[owners[mark.index]]
-    found.after.get_or_insert(owner.index, []).push(page_marks[mark.index].index)
+    found.add(page_marks[mark.index], page_marks[owners[mark.index]])
   }
 
   found

@@ -3,8 +3,8 @@ import ./analysis
 import ./newsletter { Style }
 import ./page { Coordinate, Word }
 import ./protocol
+import ./sifting { Sifted }
 import ./sources { Source }
-import ./survey { Sifted }
 import ./typeset { Sheet, garden_row }
 
 // Each passage's label and text, in the reading order and then in the side list.
@@ -87,7 +87,7 @@ test "a mark keeps the halves of a word apart, even if it's a lower-case letter"
   expect outline(sheet) == ["body: we met after- {mark} wards for tea"]
 }
 
-fn has_superscript(sheet: Sheet) -> Bool { not Sifted.of(sheet.page()).raised.after.is_empty() }
+fn has_superscript(sheet: Sheet) -> Bool { not Sifted.of(sheet.page()).superscripts.is_empty() }
 
 test "a raised mark is short, small and high, and within a third of its height of its word" {
   expect has_superscript(row_with_marks("hall", "123", gap: each(-20, 20)))

@@ -2,20 +2,7 @@
 import ./blocks { Block }
 import ./lettering
 import ./odd_boxes
-import ./page { Page }
 import ./rows { Mark, Row }
-import ./strays
-import ./superscripts { Superscripts }
-import ./tall_boxes
-
-// A page's words. Its rows are made of the `marks`, since the others would lead them astray.
-pub data Sifted { marks: List<Mark>, stray_words: Set<Size>, raised: Superscripts }
-
-pub fn Sifted.of(page: Page) -> Sifted {
-  (text, stray_words) = strays.set_aside(page)
-  (marks, raised) = superscripts.set_aside(page, tall_boxes.trimmed(text), stray_words)
-  Sifted { marks, stray_words, raised }
-}
 
 // `body` is the height of the body's print, and `is_measured` says that sizes were worked out from
 // a scan's letters.
