@@ -196,7 +196,7 @@ fn Font.grown(self, rect: Rect, words: [Outline], height: Int) -> Rect {
   Rect { ..rect, top, bottom: top + height }
 }
 
-// The print of a page's words, before its rows are known. For each word's index, the lists have the
+// The print of a page's words, before its rows are known. For each word in turn, the lists have the
 // box that it would have with both tall letters and tails. Where its letters leave that in doubt,
 // one has the size nearest to the `body`'s, and the other has the least.
 pub data Typeface {
@@ -206,7 +206,7 @@ pub data Typeface {
   is_measured: Bool,
 }
 
-// `marks` are all of the page's words, in order. The font is measured on the runs in `samples`.
+// The font is measured on the runs in `samples`.
 pub fn Typeface.of(marks: [Mark], samples: [List<Mark>]) -> Typeface {
   font = Font.of(samples.map(run => run.map(outline_of)))
   if not font.hugs_letters() {

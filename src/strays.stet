@@ -21,9 +21,10 @@ pub fn find(marks: [Mark]) -> Set<Size> {
 // `suspects`.
 fn at_full_height(marks: [Mark], suspects: Set<Size>) -> List<Mark> {
   typeface = Typeface.of(marks, rows.chain(marks.filter(mark => not suspects.has(mark.index))))
-  marks.map(mark => {
+  List.filled_by(marks.size, at => {
+    mark = marks[at]
     is_grown = typeface.is_measured and not suspects.has(mark.index)
-    Mark { ..mark, rect: if is_grown { typeface.likely_rects[mark.index] } else { mark.rect } }
+    Mark { ..mark, rect: if is_grown { typeface.likely_rects[at] } else { mark.rect } }
   })
 }
 

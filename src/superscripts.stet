@@ -33,52 +33,58 @@ pub fn Superscripts.make_room_in(self, take marks: List<Mark>) -> List<Mark> {
   marks
 }
 
-pub fn find(page_marks: [Mark]) -> Superscripts {
-  // Here a mark's index is its position in the list.
-  marks = List.filled_by(page_marks.size, at => Mark { ..page_marks[at], index: at })
-  by_end = marks.sorted_by(mark => mark.rect.right)
+// A word's box, and its position in the list that's being searched.
+data Spot { position: Size, rect: Rect }
+
+pub fn find(marks: [Mark]) -> Superscripts {
+  spots = List.filled_by(marks.size, position => Spot { position, rect: marks[position].rect })
+  by_end = spots.sorted_by(spot => spot.rect.right)
   may_be_raised = marks.map(mark => {
     mark.text.char_count() <= max_characters
-      and ending_near(mark, by_end).any(word => is_against(mark.rect, word.rect))
+      and ending_near(mark.rect, by_end).any(other => is_against(mark.rect, other.rect))
   })
 
   if not may_be_raised.has(true) { return Superscripts {} }
-  typeface = Typeface.of(marks, rows.chain(marks.filter(mark => not may_be_raised[mark.index])))
+
+  ordinary = spots.filter(spot => not may_be_raised[spot.position])
+  typeface = Typeface.of(marks, rows.chain(ordinary.map(spot => marks[spot.position])))
 
   // One superscript may follow another, and then belongs to the same word.
-  var found = Superscripts {}, owners = marks.map(mark => mark.index)
-  for mark in marks.filter(each => may_be_raised[each.index]).sorted_by(each => each.rect.left) {
-    touched = ending_near(mark, by_end).filter(word => {
-      is_against(mark.rect, word.rect) and is_raised(mark, marks[owners[word.index]], typeface)
+  var found = Superscripts {}, owners = spots.map(spot => spot.position)
+  suspects = spots.filter(spot => may_be_raised[spot.position]).sorted_by(spot => spot.rect.left)
+  for Spot { position, rect } in suspects {
+    touched = ending_near(rect, by_end).filter(other => {
+      is_against(rect, other.rect) and is_raised(marks, position, owners[other.position], typeface)
     })
 
-    before = touched.max_by(word => word.rect.left) else continue
-    owners[mark.index] = owners[before.index]
-    found.add(page_marks[mark.index], page_marks[owners[mark.index]])
+    before = touched.max_by(other => other.rect.left) else continue
+    owners[position] = owners[before.position]
+    found.add(marks[position], marks[owners[position]])
   }
 
   found
 }
 
-// The words, in any row, that end within a third of the mark's height of where it starts.
-fn ending_near(mark: Mark, by_end: [Mark]) -> [Mark] {
-  reach = mark.rect.height() / 3
-  rest = by_end[by_end.partition_point(word => word.rect.right < mark.rect.left - reach)..]
-  rest[..rest.partition_point(word => word.rect.right <= mark.rect.left + reach)]
+// The words, in any row, that end within a third of the box's height of where it starts.
+fn ending_near(rect: Rect, by_end: [Spot]) -> [Spot] {
+  reach = rect.height() / 3
+  rest = by_end[by_end.partition_point(word => word.rect.right < rect.left - reach)..]
+  rest[..rest.partition_point(word => word.rect.right <= rect.left + reach)]
 }
 
 // On a scan, a superscript's box may be just clear of the top of short letters.
-fn is_against(mark: Rect, word: Rect) -> Bool {
-  word.left < mark.left and 5 * mark.distance_up_or_down(word) < mark.height()
+fn is_against(suspect: Rect, word: Rect) -> Bool {
+  word.left < suspect.left and 5 * suspect.distance_up_or_down(word) < suspect.height()
 }
 
-fn is_raised(mark: Mark, word: Mark, typeface: Typeface) -> Bool {
-  row = typeface.likely_rects[word.index]
-  is_in_upper_half =
-    8 * (mark.rect.bottom - row.top) > row.height() and mark.rect.middle() < row.middle()
+// `suspect` and `owner` are positions in `marks`.
+fn is_raised(marks: [Mark], suspect: Size, owner: Size, typeface: Typeface) -> Bool {
+  (rect, row) = (marks[suspect].rect, typeface.likely_rects[owner])
+  is_in_upper_half = 8 * (rect.bottom - row.top) > row.height() and rect.middle() < row.middle()
   is_in_upper_half
-    and is_small_and_high(typeface.least_rects[mark.index], row)
-    and not (4 * row.height() >= 7 * typeface.body and may_adjoin_drop_capital(mark, word))
+    and is_small_and_high(typeface.least_rects[suspect], row)
+    and not (4 * row.height() >= 7 * typeface.body
+      and may_adjoin_drop_capital(marks[suspect], marks[owner]))
 }
 
 fn is_small_and_high(print: Rect, row: Rect) -> Bool {
@@ -88,13 +94,13 @@ fn is_small_and_high(print: Rect, row: Rect) -> Bool {
 
 // The "he" of "The" is small and high beside a drop capital, but it's in its row's own print. So
 // is whatever begins the next row.
-fn may_adjoin_drop_capital(mark: Mark, word: Mark) -> Bool {
-  is_in_later_row = mark.rect.top - word.rect.top >= mark.rect.height()
+fn may_adjoin_drop_capital(suspect: Mark, word: Mark) -> Bool {
+  is_in_later_row = suspect.rect.top - word.rect.top >= suspect.rect.height()
   word.makeup is not :several_letters
     and word.text.chars.get(2) is none
     and not word.text.chars.any(c => unicode.is_lower(c))
-    and (is_in_later_row or mark.text.chars.any(c => unicode.is_letter(c)))
-    and not wording.is_ordinal(word.text, mark.text)
+    and (is_in_later_row or suspect.text.chars.any(c => unicode.is_letter(c)))
+    and not wording.is_ordinal(word.text, suspect.text)
 }
 
 // The passage, with each superscript just after its word.
@@ -102,10 +108,13 @@ pub fn Superscripts.put_back(self, passage: Passage, page: Page) -> Passage {
   var words = List<Size>(), unspaced = copy passage.unspaced
   for at, word in passage.words {
     words.push(word)
-    for mark in @after.get(word) else continue {
+    for raised in @after.get(word) else continue {
       before = words[words.size - 1]
-      if wording.is_ordinal(page.words[before].text, page.words[mark].text) { unspaced.add(mark) }
-      words.push(mark)
+      if wording.is_ordinal(page.words[before].text, page.words[raised].text) {
+        unspaced.add(raised)
+      }
+
+      words.push(raised)
     }
 
     // The rest of a hyphenated word isn't joined to a superscript.
