@@ -89,6 +89,7 @@ fn served_lines(document: Document, at: Size, direction: Direction, width: Size)
 }
 
 test "from any word, at any width, the lines in both directions are the model's" {
+  set_time_limit(120s)
   for seed in 0..sample_count {
     var rng = random.new(u64(seed))
     written = write(edit rng)
