@@ -79,8 +79,8 @@ fn witnesses_in(run: [Mark]) -> List<Witness> {
       votes: if follows_even_space { 1 } else { 2 },
       may_be_indented,
       may_end_row: not precedes_even_space and not run[at].may_mark_item,
-      superscript_width: run[at].padding,
-      follows_superscript: at > 0 and run[at - 1].padding > 0,
+      superscript_width: run[at].superscript_width,
+      follows_superscript: at > 0 and run[at - 1].superscript_width > 0,
     }
   })
 }
@@ -92,7 +92,7 @@ pub fn gaps_in(run: [Mark]) -> List<Int> {
 // The room that a row has made for a superscript isn't a gap. But one that just hangs over a space
 // or into a gutter mustn't make that look narrower, so it's given no width.
 pub fn without_overhangs(take runs: List<List<Mark>>) -> List<List<Mark>> {
-  if runs.all(run => run.all(mark => mark.padding == 0)) { return runs }
+  if runs.all(run => run.all(mark => mark.superscript_width == 0)) { return runs }
 
   // Rows with superscripts of their own in the same place can't show whether it's a gutter.
   var page_gutters = Gutters(runs)
@@ -105,9 +105,9 @@ pub fn without_overhangs(take runs: List<List<Mark>>) -> List<List<Mark>> {
   for edit run in runs {
     gaps = gaps_in(run)
     for at, edit mark in run {
-      if mark.padding == 0 { continue }
+      if mark.superscript_width == 0 { continue }
       if at == gaps.size or page_gutters.overhangs(mark, gaps[at], gaps_beside(gaps, at)) {
-        mark.padding = 0
+        mark.superscript_width = 0
       }
     }
   }

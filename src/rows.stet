@@ -23,10 +23,9 @@ fn makeup_of(text: Str, letter_count: Size) -> Makeup {
   if letter_count > 1 { :several_letters } else { :other }
 }
 
-// One of a page's words. `index` is its position in the page as it was sent.
-// `padding` is the room after its box that's taken by superscripts, or by a second space.
+// One of a page's words, as the analysis sees it. Its `rect` may have been straightened or trimmed.
 pub data Mark {
-  index: Size,
+  index: Size,  // among the page's words, as they were sent
   text: Str,
   rect: Rect,
   makeup: Makeup,
@@ -34,12 +33,23 @@ pub data Mark {
   has_stop: Bool,
   has_letter_or_digit: Bool,
   letter_count: Size,
-  padding: Int = 0,
-  dwarfed_row: Bool = false,  // before its box was trimmed
+
+  // The room that its row makes for its superscripts.
+  superscript_width: Int = 0,
+
+  // The width of the second space, if it ends a sentence and two follow it.
+  second_space: Int = 0,
+
+  // Its box was as tall as a drop capital's until it was trimmed to its row. A first capital is
+  // joined to the rest of its word because of that height, which `rect` no longer shows.
+  had_drop_capital_height: Bool = false,
 }
 
-// The mark's box, with its padding.
-pub fn Mark.extent(self) -> Rect { Rect { ..@rect, right: @rect.right + @padding } }
+// The room after its box that doesn't count as part of the next gap.
+pub fn Mark.padding(self) -> Int { @superscript_width + @second_space }
+
+// Its box, with its padding.
+pub fn Mark.extent(self) -> Rect { Rect { ..@rect, right: @rect.right + @padding() } }
 
 pub fn Mark.is_bullet(self) -> Bool { @may_mark_item and not @has_letter_or_digit }
 
@@ -113,7 +123,8 @@ pub fn unspaced_words(paragraph: [Row]) -> Set<Size> {
 fn completes_drop_capital(first: Mark, second: Mark) -> Bool {
   // This selector would turn a letter such as Ⓜ into an emoji, which is wider than was measured.
   if second.text.starts_with("\u{fe0f}") { return false }
-  (first.dwarfed_row or second.is_dwarfed_by(first.rect)) and wording.is_first_letter(first.text)
+  (first.had_drop_capital_height or second.is_dwarfed_by(first.rect))
+    and wording.is_first_letter(first.text)
 }
 
 // Puts each mark in one row, which stops at a gutter. The rows go from the top of the page down.
@@ -165,7 +176,7 @@ fn is_loose_space(before: Row, after: Row, part_rects: [Rect]) -> Bool {
     return true
   }
 
-  gap = after.rect.left - before.rect.right - before.marks[before.marks.size - 1].padding
+  gap = after.rect.left - before.rect.right - before.marks[before.marks.size - 1].padding()
   spaces = gutters.gaps_in(before.marks) + gutters.gaps_in(after.marks)
   if not spaces.is_empty() and spaces.all(space => gutters.is_about(space, gap)) { return true }
   spaces.all(space => 2 * space > gap)

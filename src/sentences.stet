@@ -40,7 +40,7 @@ pub fn with_single_spaces(take runs: List<List<Mark>>) -> List<List<Mark>> {
       gap = gutters.gap_between(run[at].extent(), run[at + 1].rect)
       if each is :two_spaces(extra, is_doubtful)
           and not measures.is_gutter(gap, is_doubtful, row_left, witnesses) {
-        run[at].padding += extra
+        run[at].second_space = extra
       } else if each is not :space {
         row_left = gap.right
       }

@@ -29,7 +29,10 @@ fn Superscripts.add(edit self, superscript: Mark, owner: Mark) {
 
 // The rest of the page's words, each with the room that its superscripts take.
 pub fn Superscripts.make_room_in(self, take marks: List<Mark>) -> List<Mark> {
-  for edit mark in marks { mark.padding = @widths.get(mark.index) else continue }
+  for edit mark in marks {
+    mark.superscript_width = @widths.get(mark.index) else continue
+  }
+
   marks
 }
 

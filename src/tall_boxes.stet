@@ -20,7 +20,7 @@ pub fn trimmed(take marks: List<Mark>) -> List<Mark> {
     if 100 * mark.rect.height() < least_percent * print { continue }
 
     beside = neighbor_to_match(mark, text, print) else continue
-    mark.dwarfed_row = rows.dwarfs(mark.rect, beside)
+    mark.had_drop_capital_height = rows.dwarfs(mark.rect, beside)
     mark.rect = Rect { ..mark.rect, top: beside.top, bottom: beside.bottom }
   }
 
