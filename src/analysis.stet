@@ -20,7 +20,7 @@ pub fn analyze(page: Page, neighbors: [Neighbor] = []) -> Layout {
 
 fn find_passages(page: Page, neighbors: [Neighbor]) -> List<Passage> {
   sifted = Sifted.of(page)
-  survey = Survey.of(sifted.marks)
+  survey = Survey.of(sifted.words)
   (body, is_measured) = (survey.body, survey.is_measured)
   page_margins = Margins(page, survey, neighbors)
   var page_blocks = List<Block>()
@@ -66,7 +66,7 @@ fn find_passages(page: Page, neighbors: [Neighbor]) -> List<Passage> {
 fn passages_of(block: Block, label: Label, body: Int) -> List<Passage> {
   block.paragraphs().map(paragraph => Passage {
     label: label_of(paragraph, label),
-    words: paragraph.rows.flat_map(row => row.words()),
+    words: paragraph.rows.flat_map(row => row.indexes()),
     unspaced: rows.unspaced_words(paragraph.rows),
     is_title_size: paragraph.is_title_size(body),
     jump: paragraph.jump,

@@ -62,7 +62,7 @@ pub fn is_caption(
   small_stories: SmallStories,
 ) -> Bool {
   if block.rows.size > max_caption_rows or block.print is :large { return false }
-  if wording.begins_caption(block.rows[0].marks.map(mark => mark.text)) { return true }
+  if wording.begins_caption(block.rows[0].words.map(word => word.text)) { return true }
   if block.print is not :small or block.rect.top >= page.height - page.margin() { return false }
 
   // A small return line doesn't make a caption of the larger print over it.

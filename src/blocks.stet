@@ -1,7 +1,7 @@
 // Stacks a page's rows into blocks. A block is an unbroken stretch of one column.
 import ./geometry { Rect }
 import ./jumps { Jump }
-import ./rows { Mark, Row }
+import ./rows { Row }
 import ./wording
 
 pub const max_heading_rows = 4
@@ -32,14 +32,14 @@ fn reads_as_heading(row: Row) -> Bool {
 
 // The height of the row that the page's typical word is in.
 pub fn body_height(page_rows: [Row]) -> Int {
-  heights = page_rows.flat_map(row => List.filled(row.marks.size, row.rect.height()))
+  heights = page_rows.flat_map(row => List.filled(row.words.size, row.rect.height()))
   geometry.quantile(heights, 50) else 1
 }
 
 // The mean width of a letter, in hundredths of the page's unit.
 pub fn letter_width(some_rows: [Row]) -> Int {
-  width = some_rows.sum(row => row.marks.sum(mark => mark.rect.right - mark.rect.left))
-  letters = some_rows.sum(row => row.marks.sum(mark => mark.text.char_count()))
+  width = some_rows.sum(row => row.words.sum(word => word.rect.right - word.rect.left))
+  letters = some_rows.sum(row => row.words.sum(word => word.text.char_count()))
   100 * width / max(letters, 1)
 }
 
@@ -190,21 +190,21 @@ fn Block.has_subheading_at(self, at: Size) -> Bool {
     and (at == 0 or ends_sentence(@rows[at - 1]) or @rows[at - 1].jump() is not none)
     and (not runs_on or @rows[at + 1].jump() is not none)
     and reads_as_heading(row)
-    and not wording.is_list_marker(row.marks[0].text)
+    and not wording.is_list_marker(row.words[0].text)
 }
 
 fn Block.starts_paragraph(self, previous: Row, row: Row) -> Bool {
   if @print is :large { return false }
 
   is_indented = 2 * (row.rect.left - previous.rect.left) > row.rect.height()
-  wording.is_list_marker(row.marks[0].text)
+  wording.is_list_marker(row.words[0].text)
     or (ends_sentence(previous) and (@stops_early(previous, row) or is_indented))
 }
 
 // Whether the first word of `next` would have fitted at the end of `row`.
 fn Block.stops_early(self, row: Row, next: Row) -> Bool {
-  first = next.marks[0].rect
+  first = next.words[0].rect
   @rect.right - row.rect.right > first.right - first.left + next.rect.height()
 }
 
-fn ends_sentence(row: Row) -> Bool { wording.ends_sentence(row.marks[row.marks.size - 1].text) }
+fn ends_sentence(row: Row) -> Bool { wording.ends_sentence(row.words[row.words.size - 1].text) }

@@ -1,9 +1,10 @@
+import ./placed_words
 import ./typeset { Sheet }
 
 // Each block's text, with a slash between its paragraphs.
 fn blocks_on(sheet: Sheet) -> List<Text> {
   page = sheet.page()
-  find(rows.find(rows.marks_of(page))).map(block => {
+  find(rows.find(placed_words.on(page))).map(block => {
     block.paragraphs().map(paragraph => paragraph.rows.map(row => row.text()).join(" ")).join(" / ")
   })
 }

@@ -3,7 +3,7 @@
 // clear in the rows above and below, and that they start again at the same edge. Beside a picture
 // there are no rows to start again, and it shows only as the end of the column before it.
 import ./geometry { Rect }
-import ./rows { Mark }
+import ./placed_words { PlacedWord }
 
 // How far above and below a gap to look, in heights of the page's print and in words.
 const lookout_height = 10
@@ -44,7 +44,7 @@ pub type Gutters {
 }
 
 // `runs` are the page's words, chained from left to right without regard to columns.
-pub fn Gutters.new(runs: [List<Mark>]) -> Gutters {
+pub fn Gutters.new(runs: [List<PlacedWord>]) -> Gutters {
   witnesses = runs.flat_map(run => witnesses_in(run)).sorted_by(word => word.rect.middle())
   heights = witnesses.map(word => word.rect.height())
   print_height = geometry.quantile(heights, 50) else 1
@@ -67,7 +67,7 @@ pub fn Gutters.new(runs: [List<Mark>]) -> Gutters {
   }
 }
 
-fn witnesses_in(run: [Mark]) -> List<Witness> {
+fn witnesses_in(run: [PlacedWord]) -> List<Witness> {
   gaps = gaps_in(run)
   List.filled_by(run.size, at => {
     follows_even_space = at > 0 and spacing_at(gaps, at - 1) is :even
@@ -85,29 +85,29 @@ fn witnesses_in(run: [Mark]) -> List<Witness> {
   })
 }
 
-pub fn gaps_in(run: [Mark]) -> List<Int> {
+pub fn gaps_in(run: [PlacedWord]) -> List<Int> {
   List.filled_by(max(run.size - 1, 0), at => run[at + 1].rect.left - run[at].extent().right)
 }
 
 // The room that a row has made for a superscript isn't a gap. But one that just hangs over a space
 // or into a gutter mustn't make that look narrower, so it's given no width.
-pub fn without_overhangs(take runs: List<List<Mark>>) -> List<List<Mark>> {
-  if runs.all(run => run.all(mark => mark.superscript_width == 0)) { return runs }
+pub fn without_overhangs(take runs: List<List<PlacedWord>>) -> List<List<PlacedWord>> {
+  if runs.all(run => run.all(word => word.superscript_width == 0)) { return runs }
 
   // Rows with superscripts of their own in the same place can't show whether it's a gutter.
   var page_gutters = Gutters(runs)
-  for edit word in page_gutters.witnesses {
-    word.rect.right -= word.superscript_width
-    if word.superscript_width > 0 { word.may_end_row = false }
-    if word.follows_superscript { word.votes = 0 }
+  for edit witness in page_gutters.witnesses {
+    witness.rect.right -= witness.superscript_width
+    if witness.superscript_width > 0 { witness.may_end_row = false }
+    if witness.follows_superscript { witness.votes = 0 }
   }
 
   for edit run in runs {
     gaps = gaps_in(run)
-    for at, edit mark in run {
-      if mark.superscript_width == 0 { continue }
-      if at == gaps.size or page_gutters.overhangs(mark, gaps[at], gaps_beside(gaps, at)) {
-        mark.superscript_width = 0
+    for at, edit word in run {
+      if word.superscript_width == 0 { continue }
+      if at == gaps.size or page_gutters.overhangs(word, gaps[at], gaps_beside(gaps, at)) {
+        word.superscript_width = 0
       }
     }
   }
@@ -116,7 +116,7 @@ pub fn without_overhangs(take runs: List<List<Mark>>) -> List<List<Mark>> {
 }
 
 // `space` follows the word's superscript, and `others` are the spaces before and after that one.
-fn Gutters.overhangs(self, word: Mark, space: Int, others: [Int]) -> Bool {
+fn Gutters.overhangs(self, word: PlacedWord, space: Int, others: [Int]) -> Bool {
   top = min(word.rect.top, word.rect.middle() - @full_height / 2)
   bottom = max(word.rect.bottom, top + @full_height)
   gap = Rect { left: word.rect.right, top, right: word.extent().right + space, bottom }
@@ -131,9 +131,9 @@ fn Gutters.overhangs(self, word: Mark, space: Int, others: [Int]) -> Bool {
 }
 
 // Cuts a run wherever it crosses a gutter.
-pub fn Gutters.split(self, run: [Mark]) -> List<[Mark]> {
+pub fn Gutters.split(self, run: [PlacedWord]) -> List<[PlacedWord]> {
   gaps = gaps_in(run)
-  var parts = List<[Mark]>(), start = 0
+  var parts = List<[PlacedWord]>(), start = 0
   for at in 0..gaps.size {
     (before, after) = (run[at].extent(), run[at + 1].rect)
     spacing = spacing_at(gaps, at)
@@ -153,7 +153,12 @@ pub fn Gutters.split(self, run: [Mark]) -> List<[Mark]> {
 }
 
 // On a scan, a space may be nearly as wide as a word of short letters is high.
-fn Gutters.is_headline_space(self, before: Mark, after: Mark, spacing: Spacing) -> Bool {
+fn Gutters.is_headline_space(
+  self,
+  before: PlacedWord,
+  after: PlacedWord,
+  spacing: Spacing,
+) -> Bool {
   shorter = min(before.rect.height(), after.rect.height())
   taller = max(before.rect.height(), after.rect.height())
   width = after.rect.left - before.rect.right
@@ -164,13 +169,13 @@ fn Gutters.is_headline_space(self, before: Mark, after: Mark, spacing: Spacing) 
   }
 }
 
-fn Gutters.is_in_large_print(self, mark: Mark) -> Bool {
-  is_headline(mark.rect, @full_height) or 2 * letter_width_of(mark) > 3 * @letter_width
+fn Gutters.is_in_large_print(self, word: PlacedWord) -> Bool {
+  is_headline(word.rect, @full_height) or 2 * letter_width_of(word) > 3 * @letter_width
 }
 
 // In hundredths of the page's unit.
-fn letter_width_of(mark: Mark) -> Int {
-  100 * (mark.rect.right - mark.rect.left) / mark.text.char_count()
+fn letter_width_of(word: PlacedWord) -> Int {
+  100 * (word.rect.right - word.rect.left) / word.text.char_count()
 }
 
 // A word processor indents a list's items by up to half an inch.

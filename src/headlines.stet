@@ -32,11 +32,13 @@ pub fn shared_words(page: Page, own: Survey, neighbor: Neighbor) -> Set<Size> {
     copied_wordings(own, later, neighbor.page, lines)
   }
 
-  Set.of(title_rows(own).filter(row => wordings.has(wording_of(row))).flat_map(row => row.words()))
+  Set.of(
+    title_rows(own).filter(row => wordings.has(wording_of(row))).flat_map(row => row.indexes())
+  )
 }
 
 // This is much of the work of analyzing a page, so it's done only when nothing quicker settles it.
-fn survey_of(page: Page) -> Survey { Survey.of(Sifted.of(page).marks) }
+fn survey_of(page: Page) -> Survey { Survey.of(Sifted.of(page).words) }
 
 fn wording_of(row: Row) -> Text { unicode.fold_simple(row.text()).replace(" ", "") }
 
@@ -55,7 +57,7 @@ fn copied_wordings(earlier: Survey, later: Survey, later_page: Page, lines: [Rec
 fn headings_from(first_words: Set<Size>, some_rows: [Row]) -> List<Row> {
   var found = List<Row>()
   for row in some_rows {
-    if first_words.has(row.marks[0].index)
+    if first_words.has(row.words[0].index)
         or found.any(each => are_one_heading(each.rect, row.rect)) {
       found.push(row)
     }
@@ -89,7 +91,7 @@ fn widened(line: Rect, page_rows: [Row]) -> Rect {
 fn adjoining_words(line: Rect, page_rows: [Row], is_on_side: fn(Rect) -> Bool) -> List<Size> {
   var on_side = List<(Rect, Size)>()
   for row in page_rows {
-    if is_on_side(row.rect) { on_side.push((row.rect, row.marks[0].index)) }
+    if is_on_side(row.rect) { on_side.push((row.rect, row.words[0].index)) }
   }
 
   (nearest, _) = on_side.min_by(((rect, _)) => rect.distance_up_or_down(line)) else return []

@@ -122,7 +122,7 @@ test "a jump line is taken out of a caption, and a return line takes its story w
     == ["jump: Continued from page 1", "body: {tea_row}", "-", "caption: Our marrow"]
 }
 
-test "a raised mark doesn't hide a jump line" {
+test "a superscript doesn't hide a jump line" {
   var sheet = Sheet {}
   sheet.rows(500, 1_500, [garden_row, garden_row, "Continued overleaf"])
   sheet.row(sheet.words[17].box[2], 1_725, "2", size: 60)

@@ -3,7 +3,8 @@
 // letter reaches depends on the font, and so it's measured on the page itself.
 import unicode
 import ./geometry { Rect }
-import ./rows { Mark, Row }
+import ./placed_words { PlacedWord }
+import ./rows { Row }
 
 // The height of a tall letter such as "l". Other letters' reaches are in parts of this.
 const tall_height = 1_000
@@ -54,23 +55,23 @@ fn drop_of(letter: Char) -> Drop {
 // A word's box, and which kinds of letter it hugs.
 data Outline { rect: Rect, rise: Rise, drop: Drop }
 
-fn outline_of(mark: Mark) -> Outline {
+fn outline_of(word: PlacedWord) -> Outline {
   var rise = Rise.sign, drop = Drop.flat
-  for letter in mark.text.chars {
+  for letter in word.text.chars {
     if Int(rise_of(letter)) > Int(rise) { rise = rise_of(letter) }
     if Int(drop_of(letter)) > Int(drop) { drop = drop_of(letter) }
   }
 
-  if mark.makeup is :punctuation { rise = :sign }
-  Outline { rect: mark.rect, rise, drop }
+  if word.makeup is :punctuation { rise = :sign }
+  Outline { rect: word.rect, rise, drop }
 }
 
 // A drop capital is taller than its row, and is left out. So are signs, if the row has any words,
 // since an emoji or a bullet may be of any size.
 fn outlines_in(row: Row) -> List<Outline> {
-  marks = row.marks.filter(mark => mark.rect.height() <= row.rect.height())
-  words = marks.filter(mark => mark.has_letter_or_digit)
-  (if words.is_empty() { marks } else { words }).map(outline_of)
+  within_row = row.words.filter(word => word.rect.height() <= row.rect.height())
+  lettered = within_row.filter(word => word.has_letter_or_digit)
+  (if lettered.is_empty() { within_row } else { lettered }).map(outline_of)
 }
 
 // A number that's only known to lie between two others.
@@ -153,7 +154,7 @@ pub fn at_full_height(page_rows: [Row]) -> List<Row>? {
   var grown = List.filled_by(page_rows.size, at => {
     row = page_rows[at]
     height = row_height(heights[at], body, error)
-    Row { marks: row.marks, rect: font.grown(row.rect, page_words[at], height) }
+    Row { words: row.words, rect: font.grown(row.rect, page_words[at], height) }
   })
 
   grown.sort_by(row => (row.rect.top, row.rect.left))
@@ -207,32 +208,32 @@ pub data Typeface {
 }
 
 // The font is measured on the runs in `samples`.
-pub fn Typeface.of(marks: [Mark], samples: [List<Mark>]) -> Typeface {
+pub fn Typeface.of(words: [PlacedWord], samples: [List<PlacedWord>]) -> Typeface {
   font = Font.of(samples.map(run => run.map(outline_of)))
   if not font.hugs_letters() {
-    rects = marks.map(unmeasured_rect)
+    rects = words.map(unmeasured_rect)
     body = geometry.quantile(rects.map(rect => rect.height()), 40) else 1
     return Typeface { body, likely_rects: rects, least_rects: rects, is_measured: false }
   }
 
-  words = marks.map(outline_of)
-  body = geometry.quantile(words.map(word => font.full_height(word).least), 40) else 1
+  outlines = words.map(outline_of)
+  body = geometry.quantile(outlines.map(word => font.full_height(word).least), 40) else 1
   Typeface {
     body,
-    likely_rects: words.map(
+    likely_rects: outlines.map(
       word => font.on_baseline(word, row_height([font.full_height(word)], body, 0))
     ),
-    least_rects: words.map(word => font.on_baseline(word, font.full_height(word).least)),
+    least_rects: outlines.map(word => font.on_baseline(word, font.full_height(word).least)),
     is_measured: true,
   }
 }
 
 // Even where the font can't be measured, a box that's no higher than its lower-case letters are
 // wide must hug short ones.
-fn unmeasured_rect(mark: Mark) -> Rect {
-  (rect, height) = (mark.rect, mark.rect.height())
-  is_squat = 7 * height * mark.text.char_count() < 8 * (rect.right - rect.left)
-  if not is_squat or not mark.text.chars.any(c => unicode.is_lower(c) or c.is_digit()) {
+fn unmeasured_rect(word: PlacedWord) -> Rect {
+  (rect, height) = (word.rect, word.rect.height())
+  is_squat = 7 * height * word.text.char_count() < 8 * (rect.right - rect.left)
+  if not is_squat or not word.text.chars.any(c => unicode.is_lower(c) or c.is_digit()) {
     return rect
   }
 

@@ -121,7 +121,7 @@ test "a line stays in its column beside a short row over a picture" with scenari
   })
 }
 
-test "a line has a raised mark just after its word" with scenarios {
+test "a line has a superscript just after its word" with scenarios {
   with_server(() => {
     _ = send("a", page_message(1, superscripts.fourth_of_may()))
     expect send("a", `{"type":"open","stream":1,"page":1,"word":0,"lines":1,` + display + "}")[1]

@@ -39,7 +39,7 @@ fn Sighting.of(row: Row, page: Page, offset: Int) -> Sighting? {
   edge = try edge_at(page, row.rect)
   Sighting {
     pattern: pattern_of(row),
-    words: row.words(),
+    words: row.indexes(),
     edge,
     depth: depth_of(page, edge, row.rect),
     height: row.rect.height(),
@@ -49,8 +49,8 @@ fn Sighting.of(row: Row, page: Page, offset: Int) -> Sighting? {
 
 // Where a run of words is cut into rows depends on the text around it, so it's also given whole.
 fn sightings_on(page: Page, offset: Int) -> List<Sighting> {
-  marks = Sifted.of(page).marks.filter(mark => edge_at(page, mark.rect) is not none)
-  margin_rows = rows.find(marks) + rows.chain(marks).map(run => Row.of(run))
+  words = Sifted.of(page).words.filter(word => edge_at(page, word.rect) is not none)
+  margin_rows = rows.find(words) + rows.chain(words).map(run => Row.of(run))
   margin_rows.filter_map(row => Sighting.of(row, page, offset))
 }
 
@@ -68,7 +68,7 @@ pub fn Margins.new(page: Page, survey: Survey, neighbors: [Neighbor]) -> Margins
   if seen_on.all(by_shape => by_shape.is_empty()) { return found }
 
   own = sightings_on(page, 0)
-  title_words = Set.of(headlines.title_rows(survey).flat_map(row => row.words()))
+  title_words = Set.of(headlines.title_rows(survey).flat_map(row => row.indexes()))
   for at, neighbor in neighbors {
     unchanged = repeated_words(own, seen_on[at], (numbers, seen) => seen.pattern.numbers == numbers)
     counting = repeated_words(own, seen_on[at], counts_up)
@@ -164,10 +164,10 @@ pub fn split_at_jumps(take block: Block, page: Page) -> List<Block> {
 
 // Parts a repeated headline from a running header that touches it in the same print.
 pub fn Margins.split_off_headline(self, take block: Block) -> List<Block> {
-  if not block.rows.any(row => @headline.has(row.marks[0].index)) { return [block] }
+  if not block.rows.any(row => @headline.has(row.words[0].index)) { return [block] }
 
   block.rows
-    .chunks_by(row => row.marks.all(mark => @unchanged.has(mark.index)))
+    .chunks_by(row => row.words.all(word => @unchanged.has(word.index)))
     .map(run => block.with_rows(run))
 }
 
@@ -188,7 +188,7 @@ pub fn Margins.label_for(
 
   // In large print, "Chapter 1" and "Chapter 2" are headings.
   repeated = if is_large { @unchanged } else { @counting }
-  if not block.rows.all(row => row.marks.all(mark => repeated.has(mark.index))) { return none }
+  if not block.rows.all(row => row.words.all(word => repeated.has(word.index))) { return none }
   match edge {
     :top => :header
     :bottom => :footer

@@ -73,7 +73,7 @@ test "a scanned header's number may count up, though its print is a little large
   expect side_list(pages[0], pages[1]) == ["header: Elm Street News 9"]
 }
 
-test "a header is known with or without a raised mark, which goes with it" {
+test "a header is known with or without a superscript, which goes with it" {
   plain = page_with("News for May 4")
   var sheet = Sheet { words: plain.words }
   sheet.row(1_140, 380, "th", size: 60)

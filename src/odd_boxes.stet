@@ -2,7 +2,8 @@
 // from changing the size of the row's print.
 import ./blocks
 import ./geometry { Rect }
-import ./rows { Mark, Row }
+import ./placed_words { PlacedWord }
+import ./rows { Row }
 import ./wording
 
 // The rows of a page whose letters weren't measured, each as high as most of its letters are.
@@ -30,7 +31,7 @@ pub fn in_main_print(page_rows: [Row]) -> List<Row> {
 // The row's box, at the height that's typical of its letters, or else of its digits.
 fn main_print(row: Row) -> Rect {
   words =
-    row.marks.filter(mark => mark.has_letter_or_digit and mark.rect.height() <= row.rect.height())
+    row.words.filter(word => word.has_letter_or_digit and word.rect.height() <= row.rect.height())
   if words.is_empty() { return row.rect }
 
   height = typical(words, word => word.rect.height())
@@ -41,7 +42,7 @@ fn main_print(row: Row) -> Rect {
 
 // The middle value, with each word counted once for each letter. In a tie it's the lesser, since
 // larger print could end a story.
-fn typical(words: [Mark], value_of: fn(Mark) -> Int) -> Int {
+fn typical(words: [PlacedWord], value_of: fn(PlacedWord) -> Int) -> Int {
   values = words.map(word => (value_of(word), word.letter_count)).sorted()
   var at = 0, left = words.sum(word => word.letter_count).ceil_div(2)
   while values[at].1 < left {
@@ -57,7 +58,7 @@ fn typical(words: [Mark], value_of: fn(Mark) -> Int) -> Int {
 fn usual_offset(page_rows: [Row], mains: [Rect]) -> Int {
   var offsets = List<Int>()
   for at, row in page_rows {
-    for word in row.marks {
+    for word in row.words {
       if word.letter_count > 0 { offsets.push(offset(word.rect, mains[at])) }
     }
   }
@@ -72,7 +73,7 @@ fn offset(word: Rect, main: Rect) -> Int {
 // The row's box, without the words that are further than `slack` from its main print.
 fn without_odd_boxes(row: Row, main: Rect, slack: Int) -> Rect {
   var rect = main
-  for word in row.marks {
+  for word in row.words {
     if offset(word.rect, main) <= slack { rect = rect.union(word.rect) }
   }
 
@@ -86,12 +87,12 @@ pub fn with_paragraphs_whole(take page_rows: List<Row>) -> List<Row> {
   body = blocks.body_height(page_rows)
   rects = page_rows.map(row => row.rect).filter(rect => not is_large(rect, body))
   for edit row in page_rows {
-    first = row.marks[0]
+    first = row.words[0]
     if first.has_letter_or_digit and not wording.begins_in_lower_case(first.text) { continue }
     if not is_large(row.rect, body) { continue }
-    if row.marks.count(mark => is_large(mark.rect, body)) != 1 { continue }
+    if row.words.count(word => is_large(word.rect, body)) != 1 { continue }
 
-    is_sign = row.marks is [only] and not only.has_letter_or_digit
+    is_sign = row.words is [only] and not only.has_letter_or_digit
     text = rects.first_where(other => {
       is_next_row = row.rect.is_under(other) and 4 * (row.rect.top - other.bottom) <= other.height()
       is_next_row or (is_sign and is_close_beside(row.rect, other))

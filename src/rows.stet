@@ -1,9 +1,8 @@
 // Finds a page's rows. A row is a line as it was printed, and "line" is kept for what's streamed.
-import unicode
 import ./geometry { Rect }
 import ./gutters { Gutters }
 import ./jumps { Jump }
-import ./page { Page }
+import ./placed_words { PlacedWord }
 import ./sentences
 import ./wording
 
@@ -15,121 +14,57 @@ const max_item_reach = 9
 // A row that's been rejoined can show that the next one was cut by mistake too.
 const rejoin_passes = 3
 
-// What a word is made of. This is worked out once, since a word may be compared with every other.
-pub type Makeup = punctuation | several_letters | other
-
-fn makeup_of(text: Str, letter_count: Size) -> Makeup {
-  if text.chars.all(c => unicode.is_punctuation_or_symbol(c)) { return :punctuation }
-  if letter_count > 1 { :several_letters } else { :other }
-}
-
-// One of a page's words, as the analysis sees it. Its `rect` may have been straightened or trimmed.
-pub data Mark {
-  index: Size,  // among the page's words, as they were sent
-  text: Str,
-  rect: Rect,
-  makeup: Makeup,
-  may_mark_item: Bool,
-  has_stop: Bool,
-  has_letter_or_digit: Bool,
-  letter_count: Size,
-
-  // The room that its row makes for its superscripts.
-  superscript_width: Int = 0,
-
-  // The width of the second space, if it ends a sentence and two follow it.
-  second_space: Int = 0,
-
-  // Its box was as tall as a drop capital's until it was trimmed to its row. A first capital is
-  // joined to the rest of its word because of that height, which `rect` no longer shows.
-  had_drop_capital_height: Bool = false,
-}
-
-// The room after its box that doesn't count as part of the next gap.
-pub fn Mark.padding(self) -> Int { @superscript_width + @second_space }
-
-// Its box, with its padding.
-pub fn Mark.extent(self) -> Rect { Rect { ..@rect, right: @rect.right + @padding() } }
-
-pub fn Mark.is_bullet(self) -> Bool { @may_mark_item and not @has_letter_or_digit }
-
-// Whether the mark is in much smaller print than `other`. Punctuation is small in any print.
-pub fn Mark.is_dwarfed_by(self, other: Rect) -> Bool {
-  dwarfs(other, @rect) and not @is_punctuation_beside(other)
-}
-
 pub fn dwarfs(rect: Rect, other: Rect) -> Bool { 10 * rect.height() > 21 * other.height() }
 
-fn Mark.is_punctuation_beside(self, other: Rect) -> Bool {
-  @makeup is :punctuation and 5 * @rect.height() < 3 * other.height()
-}
+// The words go from left to right.
+pub data Row { words: List<PlacedWord>, rect: Rect } where not words.is_empty()
 
-// The marks go from left to right.
-pub data Row { marks: List<Mark>, rect: Rect } where not marks.is_empty()
+pub fn Row.text(self) -> Text { @words.map(word => word.text).join(" ") }
 
-pub fn Row.text(self) -> Text { @marks.map(mark => mark.text).join(" ") }
-
-pub fn Row.words(self) -> List<Size> { @marks.map(mark => mark.index) }
+pub fn Row.indexes(self) -> List<Size> { @words.map(word => word.index) }
 
 pub fn Row.jump(self) -> Jump? { jumps.of(@text()) }
 
 pub fn Row.is_return_line(self) -> Bool { @jump() is some(:returning(_, _)) }
 
-pub fn marks_of(page: Page) -> List<Mark> {
-  List.filled_by(page.words.size, index => {
-    word = page.words[index]
-    letter_count = word.text.chars.filter(c => unicode.is_letter(c)).size
-    Mark {
-      index,
-      text: word.text,
-      rect: word.rect(),
-      makeup: makeup_of(word.text, letter_count),
-      may_mark_item: wording.may_be_list_marker(word.text),
-      has_stop: wording.ends_with_stop(word.text),
-      has_letter_or_digit: word.text.chars.any(c => wording.is_letter_or_digit(c)),
-      letter_count,
-    }
-  })
-}
-
-pub fn Row.of(marks: [Mark]) -> Row { Row { marks: copy marks, rect: box_around(marks) } }
+pub fn Row.of(words: [PlacedWord]) -> Row { Row { words: copy words, rect: box_around(words) } }
 
 // The box around the row's words. On a scan, `rect` may have been grown to the size of the print.
-pub fn Row.tight_rect(self) -> Rect { box_around(@marks) }
+pub fn Row.tight_rect(self) -> Rect { box_around(@words) }
 
-fn box_around(marks: [Mark]) -> Rect {
+fn box_around(words: [PlacedWord]) -> Rect {
   // A drop capital hangs down beside the next rows, and doesn't count toward this one's height.
-  has_drop_capital = marks.size > 1 and marks[1].is_dwarfed_by(marks[0].rect)
-  rest = geometry.bounds(if has_drop_capital { marks[1..] } else { marks }, mark => mark.rect)
-  Rect { ..rest, left: marks[0].rect.left }
+  has_drop_capital = words.size > 1 and words[1].is_dwarfed_by(words[0].rect)
+  rest = geometry.bounds(if has_drop_capital { words[1..] } else { words }, word => word.rect)
+  Rect { ..rest, left: words[0].rect.left }
 }
 
-// The marks that are the rest of a word, which was hyphenated at the end of a row or begins with a
+// The words that are the rest of a word, which was hyphenated at the end of a row or begins with a
 // drop capital.
 pub fn unspaced_words(paragraph: [Row]) -> Set<Size> {
   var found = Set<Size>(), follows_hyphen = false
   for row in paragraph {
-    if follows_hyphen { found.add(row.marks[0].index) }
-    if row.marks is [first, second, ..] and completes_drop_capital(first, second) {
+    if follows_hyphen { found.add(row.words[0].index) }
+    if row.words is [first, second, ..] and completes_drop_capital(first, second) {
       found.add(second.index)
     }
 
-    follows_hyphen = wording.is_hyphenated(row.marks[row.marks.size - 1].text)
+    follows_hyphen = wording.is_hyphenated(row.words[row.words.size - 1].text)
   }
 
   found
 }
 
-fn completes_drop_capital(first: Mark, second: Mark) -> Bool {
+fn completes_drop_capital(first: PlacedWord, second: PlacedWord) -> Bool {
   // This selector would turn a letter such as Ⓜ into an emoji, which is wider than was measured.
   if second.text.starts_with("\u{fe0f}") { return false }
   (first.had_drop_capital_height or second.is_dwarfed_by(first.rect))
     and wording.is_first_letter(first.text)
 }
 
-// Puts each mark in one row, which stops at a gutter. The rows go from the top of the page down.
-pub fn find(marks: [Mark]) -> List<Row> {
-  runs = sentences.with_single_spaces(gutters.without_overhangs(chain(marks)))
+// Puts each word in one row, which stops at a gutter. The rows go from the top of the page down.
+pub fn find(words: [PlacedWord]) -> List<Row> {
+  runs = sentences.with_single_spaces(gutters.without_overhangs(chain(words)))
   page_gutters = Gutters(runs)
   var cut_runs = runs.map(run => page_gutters.split(run).map(part => Row.of(part)))
   for _ in 0..rejoin_passes {
@@ -146,7 +81,7 @@ fn rejoin(parts: [Row], part_rects: [Rect]) -> List<Row> {
   for at, part in parts {
     if at > 0 and is_loose_space(parts[at - 1], part, part_rects) {
       edit row = joined[joined.size - 1]
-      row.marks.extend(part.marks)
+      row.words.extend(part.words)
       row.rect = row.rect.union(part.rect)
     } else {
       joined.push(part)
@@ -176,30 +111,30 @@ fn is_loose_space(before: Row, after: Row, part_rects: [Rect]) -> Bool {
     return true
   }
 
-  gap = after.rect.left - before.rect.right - before.marks[before.marks.size - 1].padding()
-  spaces = gutters.gaps_in(before.marks) + gutters.gaps_in(after.marks)
+  gap = after.rect.left - before.rect.right - before.words[before.words.size - 1].padding()
+  spaces = gutters.gaps_in(before.words) + gutters.gaps_in(after.words)
   if not spaces.is_empty() and spaces.all(space => gutters.is_about(space, gap)) { return true }
   spaces.all(space => 2 * space > gap)
     and not adjacent.any(rect => 4 * (rect.left - after.rect.left).abs() < both.height())
 }
 
-// Sweeps from left to right, adding each mark to the nearest run that it can follow.
-pub fn chain(marks: [Mark]) -> List<List<Mark>> {
-  var runs = List<List<Mark>>(), run_ends = List<Rect>()
-  for mark in (copy marks).sorted_by(each => (each.rect.left, each.rect.top)) {
-    if nearest_end(runs, run_ends, mark) is some(at) {
-      runs[at].push(mark)
-      run_ends[at] = end_after(run_ends[at], mark)
+// Sweeps from left to right, adding each word to the nearest run that it can follow.
+pub fn chain(words: [PlacedWord]) -> List<List<PlacedWord>> {
+  var runs = List<List<PlacedWord>>(), run_ends = List<Rect>()
+  for word in (copy words).sorted_by(each => (each.rect.left, each.rect.top)) {
+    if nearest_end(runs, run_ends, word) is some(at) {
+      runs[at].push(word)
+      run_ends[at] = end_after(run_ends[at], word)
     } else {
-      runs.push([mark])
-      run_ends.push(mark.rect)
+      runs.push([word])
+      run_ends.push(word.rect)
     }
   }
 
   runs
 }
 
-fn nearest_end(runs: [List<Mark>], run_ends: [Rect], next: Mark) -> Size? {
+fn nearest_end(runs: [List<PlacedWord>], run_ends: [Rect], next: PlacedWord) -> Size? {
   var nearest: Size? = none
   for at, end in run_ends {
     if not can_follow(runs[at], end, next) { continue }
@@ -210,7 +145,7 @@ fn nearest_end(runs: [List<Mark>], run_ends: [Rect], next: Mark) -> Size? {
   nearest
 }
 
-fn can_follow(run: [Mark], end: Rect, next: Mark) -> Bool {
+fn can_follow(run: [PlacedWord], end: Rect, next: PlacedWord) -> Bool {
   (gap, height) = (next.rect.left - end.right, max(end.height(), next.rect.height()))
   if gap > max_item_reach * height { return false }
   if gap > max_reach * height and not run[run.size - 1].may_mark_item { return false }
@@ -227,7 +162,7 @@ fn can_follow(run: [Mark], end: Rect, next: Mark) -> Bool {
 
 // Punctuation doesn't show where its row lies, so the run keeps the height that it had. A bullet
 // that stands apart does, and it may be in another column.
-fn end_after(end: Rect, next: Mark) -> Rect {
+fn end_after(end: Rect, next: PlacedWord) -> Rect {
   is_bullet = next.may_mark_item and next.rect.left - end.right > end.height()
   if is_bullet or not next.is_punctuation_beside(end) { return next.rect }
   Rect { ..end, right: max(end.right, next.rect.right) }

@@ -1,9 +1,10 @@
-import ./page { Word }
+import ./page { Page, Word }
+import ./placed_words
 import ./typeset { Sheet }
 
 fn rows_on(sheet: Sheet) -> List<Text> {
   page = sheet.page()
-  find(marks_of(page)).map(row => row.text())
+  find(placed_words.on(page)).map(row => row.text())
 }
 
 test "words fall into rows, whatever order they come in" {
@@ -285,6 +286,6 @@ test "a number at the end of a loose row isn't a bullet for the next column" {
 }
 
 test "each word is in one row" (page: Page) {
-  indexes = find(marks_of(page)).flat_map(row => row.marks.map(mark => mark.index))
+  indexes = find(placed_words.on(page)).flat_map(row => row.words.map(word => word.index))
   expect indexes.sorted() == List.filled_by(page.words.size, index => index)
 }

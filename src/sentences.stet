@@ -2,7 +2,7 @@
 // them often line up. So it's taken for one space, unless other rows show a gutter there.
 import ./geometry { Rect }
 import ./gutters
-import ./rows { Mark }
+import ./placed_words { PlacedWord }
 import ./wording
 
 // How far above and below a gap to look, in heights of the page's print.
@@ -19,7 +19,7 @@ data Witness { rect: Rect, before: Break, after: Break, previous_end: Int? }
 data Measures { height: Int, space: Int }
 
 // The runs, with each second space given to the word before it as padding.
-pub fn with_single_spaces(take runs: List<List<Mark>>) -> List<List<Mark>> {
+pub fn with_single_spaces(take runs: List<List<PlacedWord>>) -> List<List<PlacedWord>> {
   for edit run in runs {
     for at in 1..run.size {
       if run[at - 1].has_stop and wording.only_closes(run[at].text) { run[at].has_stop = true }
@@ -50,14 +50,14 @@ pub fn with_single_spaces(take runs: List<List<Mark>>) -> List<List<Mark>> {
   runs
 }
 
-fn Measures.of(runs: [List<Mark>]) -> Measures? {
+fn Measures.of(runs: [List<PlacedWord>]) -> Measures? {
   Measures {
-    height: try geometry.quantile(runs.flat_map(run => run.map(mark => mark.rect.height())), 50),
+    height: try geometry.quantile(runs.flat_map(run => run.map(word => word.rect.height())), 50),
     space: try geometry.quantile(runs.flat_map(run => gaps_within_sentences(run)), 25),
   }
 }
 
-fn gaps_within_sentences(run: [Mark]) -> List<Int> {
+fn gaps_within_sentences(run: [PlacedWord]) -> List<Int> {
   var found = List<Int>()
   for at, gap in gutters.gaps_in(run) {
     if not run[at].has_stop { found.push(gap) }
@@ -66,7 +66,7 @@ fn gaps_within_sentences(run: [Mark]) -> List<Int> {
   found
 }
 
-fn Measures.breaks_in(self, run: [Mark]) -> List<Break> {
+fn Measures.breaks_in(self, run: [PlacedWord]) -> List<Break> {
   List.filled_by(run.size - 1, at => {
     gap = gutters.gap_between(run[at].extent(), run[at + 1].rect)
     width = gap.width()
@@ -87,14 +87,14 @@ fn Measures.breaks_in(self, run: [Mark]) -> List<Break> {
 
 // The gaps that are surely spaces: they're narrow for their print, or even, as a justified row's
 // are.
-fn row_spaces(words: [Mark], height: Int) -> List<Int> {
+fn row_spaces(words: [PlacedWord], height: Int) -> List<Int> {
   gaps = gutters.gaps_in(words)
   gaps_within_sentences(words).filter(gap => {
     2 * gap < height or gaps.count(other => gutters.is_about(other, gap)) > 1
   })
 }
 
-fn witnesses_in(run: [Mark], breaks: [Break]) -> List<Witness> {
+fn witnesses_in(run: [PlacedWord], breaks: [Break]) -> List<Witness> {
   List.filled_by(run.size, at => Witness {
     rect: run[at].extent(),
     before: breaks.get(at - 1) else :wide,

@@ -1,4 +1,4 @@
-// Finds raised marks, such as a footnote's number or the "th" of "4th". They're set aside while the
+// Finds superscripts, such as a footnote's number or the "th" of "4th". They're set aside while the
 // page is analyzed, since a high box leads its row astray, and are then put back after their words.
 import unicode
 import ./blocks
@@ -6,7 +6,8 @@ import ./geometry { Rect }
 import ./layout { Passage }
 import ./lettering { Typeface }
 import ./page { Page }
-import ./rows { Mark }
+import ./placed_words { PlacedWord }
+import ./rows
 import ./wording
 
 const max_characters = 3
@@ -21,48 +22,48 @@ pub fn Superscripts.is_empty(self) -> Bool { @after.is_empty() }
 
 pub fn Superscripts.indexes(self) -> Set<Size> { Set.of(@after.values().flat_map(each => each)) }
 
-fn Superscripts.add(edit self, superscript: Mark, owner: Mark) {
+fn Superscripts.add(edit self, superscript: PlacedWord, owner: PlacedWord) {
   @after.get_or_insert(owner.index, []).push(superscript.index)
   edit width = @widths.get_or_insert(owner.index, 0)
   width = max(width, superscript.rect.right - owner.rect.right)
 }
 
 // The rest of the page's words, each with the room that its superscripts take.
-pub fn Superscripts.make_room_in(self, take marks: List<Mark>) -> List<Mark> {
-  for edit mark in marks {
-    mark.superscript_width = @widths.get(mark.index) else continue
+pub fn Superscripts.make_room_in(self, take words: List<PlacedWord>) -> List<PlacedWord> {
+  for edit word in words {
+    word.superscript_width = @widths.get(word.index) else continue
   }
 
-  marks
+  words
 }
 
 // A word's box, and its position in the list that's being searched.
 data Spot { position: Size, rect: Rect }
 
-pub fn find(marks: [Mark]) -> Superscripts {
-  spots = List.filled_by(marks.size, position => Spot { position, rect: marks[position].rect })
+pub fn find(words: [PlacedWord]) -> Superscripts {
+  spots = List.filled_by(words.size, position => Spot { position, rect: words[position].rect })
   by_end = spots.sorted_by(spot => spot.rect.right)
-  may_be_raised = marks.map(mark => {
-    mark.text.char_count() <= max_characters
-      and ending_near(mark.rect, by_end).any(other => is_against(mark.rect, other.rect))
+  may_be_raised = words.map(word => {
+    word.text.char_count() <= max_characters
+      and ending_near(word.rect, by_end).any(other => is_against(word.rect, other.rect))
   })
 
   if not may_be_raised.has(true) { return Superscripts {} }
 
   ordinary = spots.filter(spot => not may_be_raised[spot.position])
-  typeface = Typeface.of(marks, rows.chain(ordinary.map(spot => marks[spot.position])))
+  typeface = Typeface.of(words, rows.chain(ordinary.map(spot => words[spot.position])))
 
   // One superscript may follow another, and then belongs to the same word.
   var found = Superscripts {}, owners = spots.map(spot => spot.position)
   suspects = spots.filter(spot => may_be_raised[spot.position]).sorted_by(spot => spot.rect.left)
   for Spot { position, rect } in suspects {
     touched = ending_near(rect, by_end).filter(other => {
-      is_against(rect, other.rect) and is_raised(marks, position, owners[other.position], typeface)
+      is_against(rect, other.rect) and is_raised(words, position, owners[other.position], typeface)
     })
 
     before = touched.max_by(other => other.rect.left) else continue
     owners[position] = owners[before.position]
-    found.add(marks[position], marks[owners[position]])
+    found.add(words[position], words[owners[position]])
   }
 
   found
@@ -80,14 +81,14 @@ fn is_against(suspect: Rect, word: Rect) -> Bool {
   word.left < suspect.left and 5 * suspect.distance_up_or_down(word) < suspect.height()
 }
 
-// `suspect` and `owner` are positions in `marks`.
-fn is_raised(marks: [Mark], suspect: Size, owner: Size, typeface: Typeface) -> Bool {
-  (rect, row) = (marks[suspect].rect, typeface.likely_rects[owner])
+// `suspect` and `owner` are positions in `words`.
+fn is_raised(words: [PlacedWord], suspect: Size, owner: Size, typeface: Typeface) -> Bool {
+  (rect, row) = (words[suspect].rect, typeface.likely_rects[owner])
   is_in_upper_half = 8 * (rect.bottom - row.top) > row.height() and rect.middle() < row.middle()
   is_in_upper_half
     and is_small_and_high(typeface.least_rects[suspect], row)
     and not (4 * row.height() >= 7 * typeface.body
-      and may_adjoin_drop_capital(marks[suspect], marks[owner]))
+      and may_adjoin_drop_capital(words[suspect], words[owner]))
 }
 
 fn is_small_and_high(print: Rect, row: Rect) -> Bool {
@@ -97,7 +98,7 @@ fn is_small_and_high(print: Rect, row: Rect) -> Bool {
 
 // The "he" of "The" is small and high beside a drop capital, but it's in its row's own print. So
 // is whatever begins the next row.
-fn may_adjoin_drop_capital(suspect: Mark, word: Mark) -> Bool {
+fn may_adjoin_drop_capital(suspect: PlacedWord, word: PlacedWord) -> Bool {
   is_in_later_row = suspect.rect.top - word.rect.top >= suspect.rect.height()
   word.makeup is not :several_letters
     and word.text.chars.get(2) is none

@@ -54,16 +54,18 @@ test "a footnote's number doesn't split a scanned paragraph" {
     == one_passage_with("as soon as we can 2 arrange it and then")
 }
 
-// A row with marks in print 60 high. The first is `gap` after it, and the others follow that one.
-fn row_with_marks(row: Str, marks: Str, gap: Int = 0, top: Int = 1_480) -> Sheet {
+// A row with superscripts in print 60 high. The first is `gap` after it, and the others follow that
+// one.
+fn row_with_superscripts(row: Str, superscripts: Str, gap: Int = 0, top: Int = 1_480) -> Sheet {
   var sheet = Sheet {}
   sheet.row(500, 1_500, row)
-  sheet.row(sheet.words[sheet.words.size - 1].rect().right + gap, top, marks, size: 60, space: 0)
+  end = sheet.words[sheet.words.size - 1].rect().right
+  sheet.row(end + gap, top, superscripts, size: 60, space: 0)
   sheet
 }
 
 test "only an ordinal's ending loses its space" {
-  (row, marks, expected) = each(
+  (row, superscripts, expected) = each(
     ("the 21", "st", "the 21st"),
     ("the 2", "nd", "the 2nd"),
     ("the 3", "rd * 12", "the 3rd * 12"),
@@ -71,33 +73,34 @@ test "only an ordinal's ending loses its space" {
     ("in 1962", "a", "in 1962 a"),
     ("the n", "th", "the n th"),
   )
-  expect outline(row_with_marks(row, marks)) == ["body: {expected}"]
+  expect outline(row_with_superscripts(row, superscripts)) == ["body: {expected}"]
 }
 
-test "the rest of a hyphenated word isn't joined to a mark" {
-  var sheet = row_with_marks("we met in 1962-", "3")
+test "the rest of a hyphenated word isn't joined to a superscript" {
+  var sheet = row_with_superscripts("we met in 1962-", "3")
   sheet.row(500, 1_620, "64 for tea")
   expect outline(sheet) == ["body: we met in 1962- 3 64 for tea"]
 }
 
-test "a mark keeps the halves of a word apart, even if it's a lower-case letter" {
-  mark = each("3", "a")
-  var sheet = row_with_marks("we met after-", mark)
+test "a superscript keeps the halves of a word apart, even if it's a lower-case letter" {
+  superscript = each("3", "a")
+  var sheet = row_with_superscripts("we met after-", superscript)
   sheet.row(500, 1_620, "wards for tea")
-  expect outline(sheet) == ["body: we met after- {mark} wards for tea"]
+  expect outline(sheet) == ["body: we met after- {superscript} wards for tea"]
 }
 
 fn has_superscript(sheet: Sheet) -> Bool { not Sifted.of(sheet.page()).superscripts.is_empty() }
 
-test "a raised mark is short, small and high, and within a third of its height of its word" {
-  expect has_superscript(row_with_marks("hall", "123", gap: each(-20, 20)))
-  expect not has_superscript(row_with_marks("hall", "123", gap: each(-21, 21)))
-  expect not has_superscript(row_with_marks("hall", "1234"))
-  expect not has_superscript(row_with_marks("hall", "2", top: each(1_440, 1_530, 1_560)))
-  expect not has_superscript(row_with_marks("hall", "").with_word("2", [700, 1_460, 750, 1_560]))
+test "a superscript is short, small and high, and within a third of its height of its word" {
+  expect has_superscript(row_with_superscripts("hall", "123", gap: each(-20, 20)))
+  expect not has_superscript(row_with_superscripts("hall", "123", gap: each(-21, 21)))
+  expect not has_superscript(row_with_superscripts("hall", "1234"))
+  expect not has_superscript(row_with_superscripts("hall", "2", top: each(1_440, 1_530, 1_560)))
+  expect not has_superscript(row_with_superscripts("hall", "")
+    .with_word("2", [700, 1_460, 750, 1_560]))
 }
 
-test "scanned words and stops aren't raised marks, however close they are to a tail" {
+test "scanned words and stops aren't superscripts, however close they are to a tail" {
   (before, after) = (each("pay", "happy", "hall,"), each("on", "a", "it", "the", "12", ".", ":"))
   var sheet = Sheet {}
   sheet.rows(500, 1_500, [garden_row, "the hall, the new hall"])
@@ -105,7 +108,7 @@ test "scanned words and stops aren't raised marks, however close they are to a t
   expect not has_superscript(sheet.scanned(each(typeset.real_fonts)))
 }
 
-test "the rows beside a drop capital don't begin with raised marks" {
+test "the rows beside a drop capital don't begin with superscripts" {
   (row_count, opening) = (each(2..=5), each("12", "£5", "–", "on"))
   var sheet = Sheet {}
   sheet.row(500, 1_500, each("T", "A"), size: 120 * row_count - 20, letter_width: 200)
@@ -114,14 +117,14 @@ test "the rows beside a drop capital don't begin with raised marks" {
   expect not has_superscript(each(sheet, sheet.scanned()))
 }
 
-test "a mark is found on a scan whose letters can't be measured" {
-  sheet = row_with_marks("наша сосна", "th", top: 1_490)
+test "a superscript is found on a scan whose letters can't be measured" {
+  sheet = row_with_superscripts("наша сосна", "th", top: 1_490)
   expect has_superscript(sheet.scanned(each(typeset.real_fonts)))
 }
 
-// A mark for a word whose box is as high as its print. It's up to two thirds of that size, and is
-// raised by about a third.
-fn mark_after(word: Word, edit rng: Rng) -> Word {
+// A superscript for a word whose box is as high as its print. It's up to two thirds of that size,
+// and is raised by about a third.
+fn superscript_after(word: Word, edit rng: Rng) -> Word {
   text = ["2", "17", "*", "†", "a", "th", "nd", "[3]"][rng.below(8)]
   (rect, height) = (word.rect(), word.rect().height())
   size = height * (50 + rng.below(18)) / 100
@@ -130,8 +133,8 @@ fn mark_after(word: Word, edit rng: Rng) -> Word {
   Word { text, box: [left, top, left + text.char_count() * size / 2, top + size] }
 }
 
-// Puts marks after ten of a newsletter's words, in any of its text, headings and captions.
-fn marks_change_nothing_else(seed: Int) -> Bool {
+// Puts superscripts after ten of a newsletter's words, in any of its text, headings and captions.
+fn superscripts_change_nothing_else(seed: Int) -> Bool {
   var rng = random.new(u64(seed))
   source = Source.drawn(edit rng)
   style = Style {
@@ -144,26 +147,26 @@ fn marks_change_nothing_else(seed: Int) -> Bool {
   }
 
   plain = newsletter.write(u64(seed), style).sheet
-  var marked = copy plain, mark_of = Map<Int, Size>()
+  var marked = copy plain, superscript_of = Map<Int, Size>()
   for word in Set.of(List.filled_by(10, _ => rng.below(plain.words.size))) {
-    mark_of[word] = marked.words.size
-    marked.words.push(mark_after(plain.words[word], edit rng))
+    superscript_of[word] = marked.words.size
+    marked.words.push(superscript_after(plain.words[word], edit rng))
   }
 
   source.read(marked) == source.read(plain).map(((label, words)) => {
-    (label, words.flat_map(word => [some(word), mark_of.get(word)].filter_map(each => each)))
+    (label, words.flat_map(word => [some(word), superscript_of.get(word)].filter_map(each => each)))
   })
 }
 
-test "any mark is read just after its word, and the rest of the page as it is without it" {
+test "a superscript is read just after its word, and the rest of the page as it is without it" {
   set_time_limit(120s)
-  expect List.filled_by(1_000, seed => seed).filter(seed => not marks_change_nothing_else(seed))
-    == []
+  seeds = List.filled_by(1_000, seed => seed)
+  expect seeds.filter(seed => not superscripts_change_nothing_else(seed)) == []
 }
 
-// Sets one to six rows, each of which makes room for a mark after the same word. All their spaces
-// line up, so wider ones could pass for gutters even without the marks.
-fn rows_with_marks_stay_whole(seed: Int) -> Bool {
+// Sets one to six rows, each of which makes room for a superscript after the same word. All their
+// spaces line up, so wider ones could pass for gutters even without the superscripts.
+fn rows_with_superscripts_stay_whole(seed: Int) -> Bool {
   var rng = random.new(u64(seed)), sheet = Sheet {}
   source = Source.drawn(edit rng)
   words = "as soon as we can pay for all the 4 halls, of 1962.".words().list()
@@ -173,7 +176,7 @@ fn rows_with_marks_stay_whole(seed: Int) -> Bool {
     for at, word in words {
       sheet.row(x, 1_500 + 120 * row, word)
       if at == marked {
-        sheet.words.push(mark_after(sheet.words[sheet.words.size - 1], edit rng))
+        sheet.words.push(superscript_after(sheet.words[sheet.words.size - 1], edit rng))
       }
 
       x = sheet.words[sheet.words.size - 1].rect().right + space
@@ -183,7 +186,7 @@ fn rows_with_marks_stay_whole(seed: Int) -> Bool {
   source.read(sheet) == [(:body, List.filled_by(sheet.words.size, at => at))]
 }
 
-test "the room that marks take in their rows isn't a gutter, even where they line up" {
-  expect List.filled_by(2_000, seed => seed).filter(seed => not rows_with_marks_stay_whole(seed))
-    == []
+test "the room that superscripts take in their rows isn't a gutter, even where they line up" {
+  seeds = List.filled_by(2_000, seed => seed)
+  expect seeds.filter(seed => not rows_with_superscripts_stay_whole(seed)) == []
 }

@@ -2,14 +2,15 @@
 import ./blocks { Block }
 import ./lettering
 import ./odd_boxes
-import ./rows { Mark, Row }
+import ./placed_words { PlacedWord }
+import ./rows { Row }
 
 // `body` is the height of the body's print, and `is_measured` says that sizes were worked out from
 // a scan's letters.
 pub data Survey { rows: List<Row>, blocks: List<Block>, body: Int, is_measured: Bool }
 
-pub fn Survey.of(marks: [Mark]) -> Survey {
-  found_rows = rows.find(marks)
+pub fn Survey.of(words: [PlacedWord]) -> Survey {
+  found_rows = rows.find(words)
   measured_rows = lettering.at_full_height(found_rows)
   is_measured = measured_rows is not none
   page_rows =

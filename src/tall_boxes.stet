@@ -2,7 +2,8 @@
 // Otherwise it could join the wrong row, take a word from it, or be left alone as a heading.
 import ./blocks
 import ./geometry { Rect }
-import ./rows { Mark }
+import ./placed_words { PlacedWord }
+import ./rows
 import ./surroundings { Surroundings }
 
 // In hundredths of the height of the page's print: a gap that's never a gutter, a typewriter's
@@ -11,66 +12,66 @@ const narrow_gap = 45
 const widest_space = 70
 const widest_indent = 450
 
-pub fn trimmed(take marks: List<Mark>) -> List<Mark> {
-  text = Surroundings(marks)
-  print = geometry.quantile(text.words.map(word => word.height()), 75) else return marks
-  for edit mark in marks {
+pub fn trimmed(take words: List<PlacedWord>) -> List<PlacedWord> {
+  text = Surroundings(words)
+  print = geometry.quantile(text.boxes.map(box => box.height()), 75) else return words
+  for edit word in words {
     // On a scan, a word with both tall letters and tails is a third taller than most.
-    least_percent = if mark.has_letter_or_digit { 140 } else { 115 }
-    if 100 * mark.rect.height() < least_percent * print { continue }
+    least_percent = if word.has_letter_or_digit { 140 } else { 115 }
+    if 100 * word.rect.height() < least_percent * print { continue }
 
-    beside = neighbor_to_match(mark, text, print) else continue
-    mark.had_drop_capital_height = rows.dwarfs(mark.rect, beside)
-    mark.rect = Rect { ..mark.rect, top: beside.top, bottom: beside.bottom }
+    beside = neighbor_to_match(word, text, print) else continue
+    word.had_drop_capital_height = rows.dwarfs(word.rect, beside)
+    word.rect = Rect { ..word.rect, top: beside.top, bottom: beside.bottom }
   }
 
-  marks
+  words
 }
 
-// The next word in the mark's own row, if the mark has to be trimmed to that one's height.
-fn neighbor_to_match(mark: Mark, text: Surroundings, print: Int) -> Rect? {
-  rect = mark.rect
+// The word's neighbor in its own row, if it has to be trimmed to that one's height.
+fn neighbor_to_match(word: PlacedWord, text: Surroundings, print: Int) -> Rect? {
+  rect = word.rect
 
   // A word that's further than a space from smaller print may be a heading in another column.
-  reach = if mark.has_letter_or_digit { widest_space } else { widest_indent }
-  near = text.level_with(rect, reach: print).filter(word => {
-    100 * word.distance_across(rect) <= reach * print
-      and 8 * word.distance_up_or_down(rect) < -word.height()
-      and word != rect
+  reach = if word.has_letter_or_digit { widest_space } else { widest_indent }
+  near = text.level_with(rect, reach: print).filter(box => {
+    100 * box.distance_across(rect) <= reach * print
+      and 8 * box.distance_up_or_down(rect) < -box.height()
+      and box != rect
   })
 
-  close = near.filter(word => 100 * word.distance_across(rect) <= narrow_gap * print)
-  if not close.all(word => is_taller(rect, word)) { return none }
+  close = near.filter(box => 100 * box.distance_across(rect) <= narrow_gap * print)
+  if not close.all(box => is_taller(rect, box)) { return none }
 
   beside = try own_neighbor(rect, near, print)
-  if not is_taller(rect, beside) or begins_several_rows(mark, text) { return none }
+  if not is_taller(rect, beside) or begins_several_rows(word, text) { return none }
 
   passes_for_drop_capital = rows.dwarfs(rect, beside)
-    and mark.makeup is not :several_letters
-    and (mark.may_mark_item or 100 * beside.distance_across(rect) <= widest_space * print)
-  rivals = if mark.is_bullet() { near } else { close }
-  reaches_other_row = rivals.any(word => not word.is_level_with(beside))
+    and word.makeup is not :several_letters
+    and (word.may_mark_item or 100 * beside.distance_across(rect) <= widest_space * print)
+  rivals = if word.is_bullet() { near } else { close }
+  reaches_other_row = rivals.any(box => not box.is_level_with(beside))
   if reaches_other_row or passes_for_drop_capital { beside } else { none }
 }
 
-fn is_taller(rect: Rect, word: Rect) -> Bool {
-  blocks.print_of(rect.height(), word.height()) is :large
+fn is_taller(rect: Rect, box: Rect) -> Bool {
+  blocks.print_of(rect.height(), box.height()) is :large
 }
 
 // A box's own row leaves room for it. Of several that do, it's the one that it covers best, or
 // else the one just under its middle, since print rises further than it drops.
 fn own_neighbor(rect: Rect, near: [Rect], print: Int) -> Rect? {
-  nearest = surroundings.least_in_each_row(near, word => word.distance_across(rect))
-  with_room = nearest.filter(word => 8 * word.distance_across(rect) >= -print)
+  nearest = surroundings.least_in_each_row(near, box => box.distance_across(rect))
+  with_room = nearest.filter(box => 8 * box.distance_across(rect) >= -print)
   likely_middle = rect.top + rect.height() * 3 / 5
-  with_room.min_by(word => {
-    gap = word.distance_across(rect)
-    uncovered = max(rect.top - word.top, 0) + max(word.bottom - rect.bottom, 0)
-    (not word.is_level_with(rect), gap / print, uncovered, (word.middle() - likely_middle).abs())
+  with_room.min_by(box => {
+    gap = box.distance_across(rect)
+    uncovered = max(rect.top - box.top, 0) + max(box.bottom - rect.bottom, 0)
+    (not box.is_level_with(rect), gap / print, uncovered, (box.middle() - likely_middle).abs())
   })
 }
 
 // A drop capital does, and is left to the first of them.
-fn begins_several_rows(mark: Mark, text: Surroundings) -> Bool {
-  not mark.is_bullet() and text.rows_indented_for(mark.rect) > 1
+fn begins_several_rows(word: PlacedWord, text: Surroundings) -> Bool {
+  not word.is_bullet() and text.rows_indented_for(word.rect) > 1
 }

@@ -3,7 +3,8 @@
 import ./geometry { Rect }
 import ./gutters
 import ./page { Page }
-import ./rows { Mark }
+import ./placed_words { PlacedWord }
+import ./rows
 
 // A slope is how far a row drops over this distance.
 const run_length = 10_000
@@ -19,18 +20,18 @@ const widest_space = 70
 const widest_typed_space = 120
 
 // The page's words, where they would be if its rows were level.
-pub fn straightened(page: Page, left_out: Set<Size> = Set()) -> List<Mark> {
-  var marks = rows.marks_of(page)
-  marks.retain(mark => not left_out.has(mark.index))
-  runs = rows.chain(marks)
+pub fn straightened(page: Page, left_out: Set<Size> = Set()) -> List<PlacedWord> {
+  var words = placed_words.on(page)
+  words.retain(word => not left_out.has(word.index))
+  runs = rows.chain(words)
   slope = slope_of(runs, widest_space) else slope_of(runs, widest_typed_space) else 0
-  for edit mark in marks { mark.rect = turned_back(mark.rect, slope, page) }
-  marks
+  for edit word in words { word.rect = turned_back(word.rect, slope, page) }
+  words
 }
 
 // Each word is compared with the next but one, unless there may be a gutter between them, since the
 // rows of two columns needn't be level. Boxes that hug their letters compare only at equal heights.
-fn slope_of(runs: [List<Mark>], max_gap: Int) -> Int? {
+fn slope_of(runs: [List<PlacedWord>], max_gap: Int) -> Int? {
   var slopes = List<Int>()
   for run in runs {
     gaps = gutters.gaps_in(run)

@@ -10,8 +10,8 @@ fn lean_of(degrees: F64, space: Int, font: Font) -> Int {
 
   words = sheet.scanned(font).words.map(word => newsletter.turned(word, degrees))
   firsts = straightened(Sheet { words }.page())
-    .filter(mark => mark.text == "all")
-    .map(mark => mark.rect.left)
+    .filter(word => word.text == "all")
+    .map(word => word.rect.left)
   (firsts[39] - firsts[0]).abs()
 }
 

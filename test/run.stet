@@ -133,8 +133,8 @@ fn continued_headlines() -> Text {
     .join(",")
 }
 
-// A heap of words, and a heap of raised marks that are each hard against them all.
-fn heap_with_marks() -> Text {
+// A heap of words, and a heap of superscripts that are each hard against them all.
+fn heap_with_superscripts() -> Text {
   List.filled(5_000, "{word("1", 0, 20_000)},{word("2", 210, 19_980, height: 60)}").join(",")
 }
 
@@ -158,7 +158,7 @@ fn check_contrived_pages(port: net.Port) {
     ("continued columns", continued_columns(), ""),
     ("continued headlines", continued_headlines(), continued_headlines()),
     ("a heap", in_line(0, 0), in_line(0, 0)),
-    ("a heap with marks", heap_with_marks(), heap_with_marks()),
+    ("a heap with superscripts", heap_with_superscripts(), heap_with_superscripts()),
     ("a heap of watermarks", under_tall_boxes("DRAFT"), under_tall_boxes("DRAFT")),
     ("a heap of capitals", under_tall_boxes("D"), ""),
     ("one row", in_line(90, 0), in_line(90, 0)),
