@@ -108,10 +108,6 @@ fn outline(sheet: Sheet) -> List<Text> {
   describe(page, found.order) + describe(page, found.side)
 }
 
-fn Sheet.tilted(self, degrees: F64) -> Sheet {
-  Sheet { words: @words.map(word => newsletter.turned(word, degrees)) }
-}
-
 test "a hyphenated word is put back together on a tilted page" {
   var sheet = Sheet {}
   sheet.rows(

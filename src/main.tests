@@ -6,7 +6,7 @@ import ./bulletin
 import ./page { Word }
 import ./protocol { Open, Outline, Reply, Request, SendPage }
 import ./superscripts
-import ./typeset { Sheet, garden_row, tea_row }
+import ./typeset { Sheet, garden_row, plant_row, tea_row }
 
 fn with_server(scenario: fn()) {
   scenarios.run(main, settings: ["--listen", "127.0.0.1:8090"], scenario)
@@ -630,9 +630,9 @@ test "a continuation that lies under another story is read after it" with scenar
 
 test "a continuation's columns may start under a small return line" with scenarios {
   var sheet = bulletin.letters()
-  bulletin.heading(edit sheet, 2_500, bulletin.bridge_return_line, 40, 80)
-  bulletin.repeat(edit sheet, 2_620, garden_row, count: 5)
-  bulletin.repeat(edit sheet, 2_620, garden_row, count: 6, x: 2_500)
+  sheet.heading(500, 2_500, bulletin.bridge_return_line, size: 80)
+  sheet.repeat(500, 2_620, 5, garden_row)
+  sheet.repeat(2_500, 2_620, 6, garden_row)
   with_server(() => {
     send_document([bulletin.front_page(), sheet])
     expect story_from(1, 0) == "1:0-30 2:97-189 (finished)"
@@ -642,7 +642,7 @@ test "a continuation's columns may start under a small return line" with scenari
 
 test "a column that runs on down beside a continuation isn't part of it" with scenarios {
   var sheet = bulletin.letters()
-  bulletin.repeat(edit sheet, 1_500, bulletin.plant_row, count: 14, x: 4_500)
+  sheet.repeat(4_500, 1_500, 14, plant_row)
   bulletin.continue_bridge(edit sheet)
   with_server(() => {
     send_document([bulletin.front_page(), sheet])
@@ -654,11 +654,11 @@ test "a column that runs on down beside a continuation isn't part of it" with sc
 test "one continuation may lie under another" with scenarios {
   var sheet = Sheet {}
   sheet.row(500, 1_500, "Walk, continued from page 1")
-  bulletin.repeat(edit sheet, 1_620, tea_row, count: 5)
-  bulletin.repeat(edit sheet, 1_500, tea_row, count: 6, x: 2_500)
-  bulletin.repeat(edit sheet, 1_500, bulletin.plant_row, count: 6, x: 4_500)
+  sheet.repeat(500, 1_620, 5, tea_row)
+  sheet.repeat(2_500, 1_500, 6, tea_row)
+  sheet.repeat(4_500, 1_500, 6, plant_row)
   bulletin.continue_bridge(edit sheet)
-  bulletin.repeat(edit sheet, 2_500, bulletin.plant_row, count: 6, x: 4_500)
+  sheet.repeat(4_500, 2_500, 6, plant_row)
   with_server(() => {
     send_document([bulletin.double_front_page(), sheet])
     expect story_from(1, 0) == "1:0-30 2:146-280 (finished)"
@@ -668,12 +668,12 @@ test "one continuation may lie under another" with scenarios {
 
 test "a continuation stays in its column if the next has only a blank row" with scenarios {
   var sheet = Sheet {}
-  bulletin.heading(edit sheet, 1_200, "Letters")
-  bulletin.repeat(edit sheet, 1_500, tea_row, count: 6)
+  sheet.heading(500, 1_200, "Letters")
+  sheet.repeat(500, 1_500, 6, tea_row)
   sheet.row(500, 2_500, bulletin.bridge_return_line)
-  bulletin.repeat(edit sheet, 2_620, garden_row, count: 5)
-  bulletin.repeat(edit sheet, 1_180, bulletin.plant_row, count: 10, x: 2_500)
-  bulletin.repeat(edit sheet, 2_500, garden_row, count: 6, x: 2_500)
+  sheet.repeat(500, 2_620, 5, garden_row)
+  sheet.repeat(2_500, 1_180, 10, plant_row)
+  sheet.repeat(2_500, 2_500, 6, garden_row)
   with_server(() => {
     send_document([bulletin.front_page(), sheet])
     expect story_from(1, 0) == "1:0-30 2:55-217 (finished)"
@@ -687,13 +687,13 @@ fn side_list(page: Int) -> List<Text> {
 
 test "a headline that's repeated over its continuation stays in the story" with scenarios {
   var first = Sheet {}
-  bulletin.heading(edit first, 300, "Riverside News", 40, 80)
-  bulletin.heading(edit first, 600, "Bridge to close")
+  first.heading(500, 300, "Riverside News", size: 80)
+  first.heading(500, 600, "Bridge to close")
   var second = copy first
-  bulletin.repeat(edit first, 1_020, garden_row)
+  first.repeat(500, 1_020, 3, garden_row)
   first.row(500, 1_380, "Continued on page 2")
   second.row(500, 900, "Continued from page 1")
-  bulletin.repeat(edit second, 1_020, tea_row)
+  second.repeat(500, 1_020, 3, tea_row)
   with_server(() => {
     send_document([first, second])
     expect stories() == ["Bridge to close 1:2"]
@@ -704,12 +704,12 @@ test "a headline that's repeated over its continuation stays in the story" with 
 
 test "a large running header stays a header over a return line" with scenarios {
   var sheets = List.filled(3, Sheet {})
-  for edit sheet in sheets { bulletin.heading(edit sheet, 600, "Riverside News") }
+  for edit sheet in sheets { sheet.heading(500, 600, "Riverside News") }
   sheets[0].words.append(bulletin.front_page(onward: 3).words)
-  bulletin.heading(edit sheets[1], 1_200, "Letters")
-  bulletin.repeat(edit sheets[1], 1_500, bulletin.plant_row)
+  sheets[1].heading(500, 1_200, "Letters")
+  sheets[1].repeat(500, 1_500, 3, plant_row)
   sheets[2].row(500, 1_200, "Continued from page 1")
-  bulletin.repeat(edit sheets[2], 1_320, tea_row)
+  sheets[2].repeat(500, 1_320, 3, tea_row)
   with_server(() => {
     send_document(sheets)
     expect stories() == ["Bridge to close 1:2", "Letters 2:2"]
@@ -721,10 +721,10 @@ test "a large running header stays a header over a return line" with scenarios {
 
 test "a repeated headline tells its story from another that jumps to the page" with scenarios {
   var first = bulletin.double_front_page(headline: ""), second = Sheet {}
-  bulletin.heading(edit first, 600, "Bridge to close")
-  bulletin.heading(edit second, 600, "Bridge to close")
+  first.heading(500, 600, "Bridge to close")
+  second.heading(500, 600, "Bridge to close")
   second.row(500, 900, "Continued from page 1")
-  bulletin.repeat(edit second, 1_020, tea_row)
+  second.repeat(500, 1_020, 3, tea_row)
   with_server(() => {
     send_document([first, second])
     expect story_from(1, 61) == "1:61-63 1:0-27 2:0-33 (finished)"
@@ -733,9 +733,9 @@ test "a repeated headline tells its story from another that jumps to the page" w
 
 test "the words before \"continued\" settle a jump, whatever the headings fit" with scenarios {
   var sheet = Sheet {}
-  bulletin.heading(edit sheet, 1_200, each("Parish news", "Bridge news"))
+  sheet.heading(500, 1_200, each("Parish news", "Bridge news"))
   sheet.row(500, 1_500, "Walk, continued from page 1")
-  bulletin.repeat(edit sheet, 1_620, tea_row)
+  sheet.repeat(500, 1_620, 3, tea_row)
   with_server(() => {
     send_document([bulletin.double_front_page("Parish bridge"), sheet])
     expect stories() == ["Parish bridge 1:0", "Parish walk 1:30"]
@@ -747,10 +747,10 @@ test "the words before \"continued\" settle a jump, whatever the headings fit" w
 test "a jump is matched to a title as it was printed" with scenarios {
   (hyphen, words) = each(("-", "1:0-30 2:0-31"), ("‐", "1:0-30 2:0-31"), ("\u{ad}", "1:0-30"))
   var first = Sheet {}, second = Sheet {}
-  bulletin.heading(edit first, 920, "Bridge re{hyphen}")
+  first.heading(500, 920, "Bridge re{hyphen}")
   first.words.append(bulletin.double_front_page("opens").words)
   second.row(500, 1_500, "Reopens, continued from page 1")
-  bulletin.repeat(edit second, 1_620, tea_row)
+  second.repeat(500, 1_620, 3, tea_row)
   with_server(() => {
     send_document([first, second])
     expect story_from(1, 0) == "{words} (finished)"
@@ -858,9 +858,9 @@ test "a stream that's opened at a second half starts there, in any size" with sc
 
 test "a headline's broken word is whole in its title and its line" with scenarios {
   var sheet = Sheet {}
-  bulletin.heading(edit sheet, 1_200, "Bridge re-")
-  bulletin.heading(edit sheet, 1_480, "opens")
-  bulletin.repeat(edit sheet, 1_780, garden_row)
+  sheet.heading(500, 1_200, "Bridge re-")
+  sheet.heading(500, 1_480, "opens")
+  sheet.repeat(500, 1_780, 3, garden_row)
   with_server(() => {
     send_document([sheet])
     expect stories() == ["Bridge reopens 1:0"]
@@ -903,8 +903,8 @@ test "two spaces after each sentence don't part a typed paragraph" with scenario
 
 test "columns stay apart though their rows end in stops" with scenarios {
   var sheet = Sheet {}
-  bulletin.repeat(edit sheet, 1_500, "{garden_row}.", count: 4)
-  bulletin.repeat(edit sheet, 1_500, "{bridge_row}.", count: 4, x: 2_380)
+  sheet.repeat(500, 1_500, 4, "{garden_row}.")
+  sheet.repeat(2_380, 1_500, 4, "{bridge_row}.")
   with_server(() => {
     send_document([sheet])
     expect passage_runs() == ["body 0-31", "body 32-63"]
@@ -917,8 +917,8 @@ fn Sheet.small_rows(edit self, x: Int, y: Int, count: Int) {
 
 test "a short story in smaller print keeps its second column" with scenarios {
   var sheet = Sheet {}
-  for x in [500, 2_500] { bulletin.repeat(edit sheet, 1_500, garden_row, 8, x) }
-  bulletin.heading(edit sheet, 2_700, "Bridge closed")
+  for x in [500, 2_500] { sheet.repeat(x, 1_500, 8, garden_row) }
+  sheet.heading(500, 2_700, "Bridge closed")
   for x in [500, 2_500] { sheet.small_rows(x, 3_000, 4) }
   with_server(() => {
     send_document([sheet])
@@ -931,8 +931,8 @@ test "a short story in smaller print keeps its second column" with scenarios {
 
 test "the same print is a caption with no headline beside it" with scenarios {
   var sheet = Sheet {}
-  bulletin.repeat(edit sheet, 1_500, garden_row, count: 16)
-  bulletin.repeat(edit sheet, 1_500, garden_row, count: 6, x: 2_500)
+  sheet.repeat(500, 1_500, 16, garden_row)
+  sheet.repeat(2_500, 1_500, 6, garden_row)
   sheet.small_rows(2_500, 3_000, 2)
   with_server(() => {
     send_document([sheet])
@@ -946,8 +946,8 @@ test "a watermark or a rule is set aside, and doesn't join the columns" with sce
     Word { text: "|", box: [2_350, 1_500, 2_360, 2_680] },
   )
   var sheet = Sheet {}
-  bulletin.repeat(edit sheet, 1_500, garden_row, count: 10)
-  bulletin.repeat(edit sheet, 1_500, bridge_row, count: 10, x: 2_500)
+  sheet.repeat(500, 1_500, 10, garden_row)
+  sheet.repeat(2_500, 1_500, 10, bridge_row)
   sheet.words.push(stray)
   with_server(() => {
     send_document([sheet])
@@ -962,8 +962,8 @@ test "a watermark or a rule is set aside, and doesn't join the columns" with sce
 // A headline and three rows.
 fn garden_news() -> Sheet {
   var sheet = Sheet {}
-  bulletin.heading(edit sheet, 1_200, "Garden news")
-  bulletin.repeat(edit sheet, 1_500, garden_row)
+  sheet.heading(500, 1_200, "Garden news")
+  sheet.repeat(500, 1_500, 3, garden_row)
   sheet
 }
 
@@ -976,7 +976,7 @@ test "an emoji or a subscript doesn't make its row a heading" with scenarios {
       Word { text: "2", box: [2_210, 1_910, 2_240, 1_975] },
     )
   )
-  bulletin.repeat(edit sheet, 1_980, garden_row)
+  sheet.repeat(500, 1_980, 3, garden_row)
   with_server(() => {
     send_document([sheet])
     expect passage_runs() == ["heading 0-1", "body 2-58"]
@@ -991,7 +991,7 @@ test "tall bullets don't make a list the title of a story" with scenarios {
     sheet.row(600, y, bridge_row)
   }
 
-  bulletin.repeat(edit sheet, 2_340, garden_row)
+  sheet.repeat(500, 2_340, 3, garden_row)
   with_server(() => {
     send_document([sheet])
     expect outline_of(1).order[1..].all(item => item.label is :body)
@@ -1002,8 +1002,8 @@ test "tall bullets don't make a list the title of a story" with scenarios {
 
 test "a long list in small print doesn't make headings of a story's paragraphs" with scenarios {
   var sheet = garden_news()
-  bulletin.repeat(edit sheet, 1_980, garden_row, count: 5)
-  bulletin.repeat(edit sheet, 2_700, garden_row)
+  sheet.repeat(500, 1_980, 5, garden_row)
+  sheet.repeat(500, 2_700, 3, garden_row)
   for at in 0..20 {
     sheet.row(2_600, 1_500 + 90 * at, bridge_row, 75, space: 30, letter_width: 37)
   }
@@ -1018,8 +1018,8 @@ test "a long list in small print doesn't make headings of a story's paragraphs" 
 // Ten rows in each of two columns, whose gutter is from 2,210 to 2,500.
 fn long_columns() -> Sheet {
   var sheet = Sheet {}
-  bulletin.repeat(edit sheet, 1_500, garden_row, count: 10)
-  bulletin.repeat(edit sheet, 1_500, bridge_row, count: 10, x: 2_500)
+  sheet.repeat(500, 1_500, 10, garden_row)
+  sheet.repeat(2_500, 1_500, 10, bridge_row)
   sheet
 }
 
@@ -1080,7 +1080,7 @@ test "a short row ends its paragraph after an English closing mark, and no other
 
 test "lines that go back say which of them start a passage" with scenarios {
   var sheet = Sheet {}
-  bulletin.heading(edit sheet, 1_200, "Garden news")
+  sheet.heading(500, 1_200, "Garden news")
   sheet.row(500, 1_500, garden_row)
   with_server(() => {
     send_document([sheet])

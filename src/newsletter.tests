@@ -67,7 +67,7 @@ pub fn write(seed: u64, style: Style) -> Written {
     for edit word in written.sheet.words { word = nudged(word, edit rng) }
   }
 
-  for edit word in written.sheet.words { word = turned(word, style.degrees) }
+  written.sheet = written.sheet.tilted(style.degrees)
   written
 }
 
@@ -80,22 +80,6 @@ fn nudged(word: Word, edit rng: Rng) -> Word {
     bottom + rng.below(9),
   ]
   Word { text: word.text, box }
-}
-
-// The box around a word that's been turned about the page's center.
-pub fn turned(word: Word, degrees: F64) -> Word {
-  [left, top, right, bottom] = word.box
-  (sin, cos) = (degrees.to_radians().sin(), degrees.to_radians().cos())
-  var xs = List<Int>(), ys = List<Int>()
-  for (x, y) in [(left, top), (right, top), (left, bottom), (right, bottom)] {
-    (across, down) = (F64(x - 3_000), F64(y - 4_000))
-    xs.push(3_000 + (across * cos - down * sin).round().to_int_clamped(-90_000, 90_000))
-    ys.push(4_000 + (across * sin + down * cos).round().to_int_clamped(-90_000, 90_000))
-  }
-
-  xs.sort()
-  ys.sort()
-  Word { text: word.text, box: [xs[0], ys[0], xs[3], ys[3]] }
 }
 
 fn phrase(edit rng: Rng, word_count: Int) -> Text {

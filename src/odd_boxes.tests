@@ -1,7 +1,6 @@
 import random { Rng }
 import ./analysis
 import ./layout { Label }
-import ./newsletter
 import ./page { Word }
 import ./sources { Source }
 import ./typeset { Sheet, garden_row, tea_row }
@@ -38,8 +37,7 @@ fn odd_box(set: Word, sent: Word, max_percent: Int, edit rng: Rng) -> Word {
 }
 
 fn labels_in_turn(sheet: Sheet, degrees: F64) -> List<(Label, Size)> {
-  turned = Sheet { words: sheet.words.map(word => newsletter.turned(word, degrees)) }
-  sources.read(turned).flat_map(((label, words)) => words.map(word => (label, word)))
+  sources.read(sheet.tilted(degrees)).flat_map(((label, words)) => words.map(word => (label, word)))
 }
 
 fn changed_by_odd_box(page_count: Size) -> List<Int> {

@@ -2,7 +2,6 @@
 import random { Rng }
 import ./analysis
 import ./layout { Label }
-import ./newsletter
 import ./protocol
 import ./typeset { Font, Sheet }
 
@@ -17,7 +16,7 @@ pub fn Source.drawn(edit rng: Rng) -> Source {
 // Each passage's label and words.
 pub fn Source.read(self, sheet: Sheet) -> List<(Label, List<Size>)> {
   level = if @font is some(font) { sheet.scanned(font) } else { sheet }
-  read(Sheet { words: level.words.map(word => newsletter.turned(word, @degrees)) })
+  read(level.tilted(@degrees))
 }
 
 // The same for the boxes just as they are.

@@ -1,11 +1,8 @@
 import random { Rng }
 import ./analysis
-import ./newsletter
 import ./page { Page }
 import ./protocol
-import ./typeset { Sheet, garden_row, tea_row }
-
-const plant_row = "please bring a plant for the stall"
+import ./typeset { Sheet, garden_row, plant_row, tea_row }
 
 // Each passage of the reading order. A paragraph of six equal rows is "AAAAAA".
 fn outline(sheet: Sheet) -> Text {
@@ -20,18 +17,10 @@ fn outline(sheet: Sheet) -> Text {
   passages.join(" ")
 }
 
-fn Sheet.headline(edit self, x: Int, y: Int, text: Str) { @row(x, y, text, size: 240, space: 30) }
-
-fn Sheet.subheading(edit self, x: Int, y: Int, text: Str) { @row(x, y, text, size: 140, space: 30) }
-
-fn Sheet.repeat(edit self, x: Int, y: Int, row_count: Size, row: Str) {
-  @rows(x, y, List.filled(row_count, row))
-}
-
 // Two columns that stop at 2,200 and start again at 2,700.
 fn broken_columns() -> Sheet {
   var sheet = Sheet {}
-  sheet.headline(300, 1_200, "Bridge to close")
+  sheet.heading(300, 1_200, "Bridge to close")
   for (x, row) in [(300, garden_row), (2_200, tea_row)] {
     sheet.repeat(x, 1_500, 6, row)
     sheet.repeat(x, 2_700, 7, row)
@@ -44,15 +33,15 @@ test "a column that runs on down beside a second story is read before it" {
   headline = each("Parish walk in the spring", "Parish walk")
   var sheet = broken_columns()
   sheet.repeat(4_130, 1_500, 18, plant_row)
-  sheet.headline(300, 2_400, headline)
+  sheet.heading(300, 2_400, headline)
   expect outline(sheet)
     == "[Bridge to close] AAAAAA BBBBBB {"C".repeat(18)} [{headline}] AAAAAAA BBBBBBB"
 }
 
 test "two stories beside a sidebar are each read whole, and then the sidebar" {
   var sheet = broken_columns()
-  sheet.headline(300, 2_400, "Parish walk")
-  sheet.subheading(4_130, 1_500, "Contact us")
+  sheet.heading(300, 2_400, "Parish walk")
+  sheet.heading(4_130, 1_500, "Contact us", size: 140)
   sheet.repeat(4_130, 1_700, 16, plant_row)
   expect outline(sheet)
     == "[Bridge to close] AAAAAA BBBBBB [Parish walk] AAAAAAA BBBBBBB [Contact us] {"C".repeat(16)}"
@@ -61,7 +50,7 @@ test "two stories beside a sidebar are each read whole, and then the sidebar" {
 test "a smaller heading stays in its column" {
   var sheet = broken_columns()
   sheet.repeat(4_130, 1_500, 18, plant_row)
-  sheet.subheading(300, 2_500, "Parish walk")
+  sheet.heading(300, 2_500, "Parish walk", size: 140)
   expect outline(sheet)
     == "[Bridge to close] AAAAAA [Parish walk] AAAAAAA BBBBBB BBBBBBB {"C".repeat(18)}"
 }
@@ -86,8 +75,8 @@ fn order_of(sketch: Str) -> Text {
       match cell.bytes {
         [] => {}
         [':'] => sheet.repeat(x, y, 3, garden_row)
-        ['H', ..] => sheet.headline(x, y + 60, cell)
-        ['S', ..] => sheet.subheading(x, y + 180, cell)
+        ['H', ..] => sheet.heading(x, y + 60, cell)
+        ['S', ..] => sheet.heading(x, y + 180, cell, size: 140)
         else => sheet.rows(x, y, ["{cell} {plant_row}", garden_row, garden_row])
       }
     }
@@ -118,7 +107,7 @@ test "but a table's columns aren't a story's" {
   var sheet = Sheet {}
   for y in [1_500, 2_700] { sheet.repeat(300, y, 2, "{garden_row} {tea_row}") }
   for x in [300, 2_200] { sheet.repeat(x, 1_900, 3, plant_row) }
-  sheet.headline(300, 2_400, "Parish walk")
+  sheet.heading(300, 2_400, "Parish walk")
   sheet.repeat(4_130, 1_500, 12, tea_row)
   expect outline(sheet) == "ABAB CCC CCC [Parish walk] ABAB {"B".repeat(12)}"
 }
@@ -184,7 +173,7 @@ fn two_stories(edit rng: Rng) -> Sheet {
   restart = headline_top + size + 40 + rng.below(200)
 
   var sheet = Sheet {}
-  sheet.headline(300, 1_150, ["Bridge to close", "The old bridge is to close in May"][rng.below(2)])
+  sheet.heading(300, 1_150, ["Bridge to close", "The old bridge is to close in May"][rng.below(2)])
   for column in 0..story_end {
     bottom = if first <= column < end { stop } else { restart + 400 + rng.below(2_000) }
     sheet.fill(edit rng, column, 1_500, bottom)
@@ -202,7 +191,10 @@ fn two_stories(edit rng: Rng) -> Sheet {
 fn Sheet.sidebar(edit self, edit rng: Rng, first: Int, restart: Int) {
   for column in first..first + rng.below(3) {
     top = 1_450 + rng.below(300)
-    if column == first { @subheading(300 + column * column_pitch, top, "Contact us") }
+    if column == first {
+      @heading(300 + column * column_pitch, top, "Contact us", size: 140)
+    }
+
     @fill(edit rng, column, top + 200, restart + 400 + rng.below(2_000))
   }
 }
@@ -241,7 +233,7 @@ fn story_and_continuations(edit rng: Rng) -> Sheet {
   top = stop + 200 + rng.below(300)
 
   var sheet = Sheet {}
-  sheet.headline(300, 1_150, ["Letters", "Your letters to the editor"][rng.below(2)])
+  sheet.heading(300, 1_150, ["Letters", "Your letters to the editor"][rng.below(2)])
   for column in 0..story_end {
     bottom = if first <= column < end { stop } else { top + 1_000 + rng.below(2_000) }
     sheet.fill(edit rng, column, 1_500, bottom)
@@ -262,7 +254,7 @@ fn is_read_in_turn(seed: Int, is_scan: Bool, make_up: fn(edit Rng) -> Sheet) -> 
   var sheet = make_up(edit rng)
   if is_scan {
     (font, degrees) = (typeset.real_fonts[rng.below(4)], F64(rng.below(5) - 2))
-    sheet.words = sheet.scanned(font).words.map(word => newsletter.turned(word, degrees))
+    sheet = sheet.scanned(font).tilted(degrees)
   }
 
   found = analysis.analyze(Page { width: 16_000, height: 8_000, words: sheet.words })

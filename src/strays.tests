@@ -3,7 +3,7 @@ import ./analysis
 import ./geometry
 import ./margins { Neighbor }
 import ./newsletter { Style, Written }
-import ./page { Coordinate, Word }
+import ./page { Word }
 import ./protocol
 import ./sources { Source }
 import ./typeset { Sheet, garden_row, tea_row }
@@ -64,10 +64,6 @@ test "watermarks and rules are set aside, and the rest of the page is read as it
   set_time_limit(120s)
   expect List.filled_by(1_000, seed => seed).filter(seed => not strays_change_nothing_else(seed))
     == []
-}
-
-fn Sheet.with_word(self, text: Str, box: [Coordinate; 4]) -> Sheet {
-  Sheet { words: @words + [Word { text, box }] }
 }
 
 fn has_stray(sheet: Sheet) -> Bool { sources.read(sheet).any(((label, _)) => label is :stray) }

@@ -1,7 +1,7 @@
 import random { Rng }
 import ./analysis
 import ./newsletter { Style }
-import ./page { Coordinate, Word }
+import ./page { Word }
 import ./protocol
 import ./sifting { Sifted }
 import ./sources { Source }
@@ -12,10 +12,6 @@ fn outline(sheet: Sheet) -> List<Text> {
   page = sheet.letter_page()
   found = analysis.analyze(page)
   protocol.items_in(page, found.order + found.side).map(item => "{item.label.name}: {item.text}")
-}
-
-fn Sheet.with_word(self, text: Str, box: [Coordinate; 4]) -> Sheet {
-  Sheet { words: @words + [Word { text, box }] }
 }
 
 // A paragraph whose middle row begins with `start`, and goes on with `rest` at `x`.

@@ -1,4 +1,3 @@
-import ./newsletter
 import ./typeset { Font, Sheet }
 
 // How far the left edge of a scanned column still leans once it's been straightened.
@@ -8,8 +7,7 @@ fn lean_of(degrees: F64, space: Int, font: Font) -> Int {
     sheet.row(500, 1_500 + 120 * at, "all the old hall had for tea", space: space, letter_width: 60)
   }
 
-  words = sheet.scanned(font).words.map(word => newsletter.turned(word, degrees))
-  firsts = straightened(Sheet { words }.page())
+  firsts = straightened(sheet.scanned(font).tilted(degrees).page())
     .filter(word => word.text == "all")
     .map(word => word.rect.left)
   (firsts[39] - firsts[0]).abs()

@@ -5,9 +5,10 @@ import ./page { Coordinate, Page, Word }
 pub const body_size = 100
 pub const row_pitch = 120
 
-// Rows to fill a column with. They're 1,710 and 1,740 wide.
+// Rows to fill a column with. They're 1,710, 1,740 and 1,580 wide.
 pub const garden_row = "the garden club will meet in the hall"
 pub const tea_row = "tea and cake will be served at the end"
+pub const plant_row = "please bring a plant for the stall"
 
 // Rows that each begin one word further on in `row`, so that their spaces don't line up.
 pub fn rotations(count: Size, row: Str) -> List<Text> {
@@ -22,6 +23,11 @@ pub type Sheet { pub words: List<Word> = [] }
 pub fn Sheet.page(self) -> Page { Page { width: 6_000, height: 8_000, words: @words } }
 
 pub fn Sheet.letter_page(self) -> Page { Page { width: 6_120, height: 7_920, words: @words } }
+
+// A copy of the sheet, with one more word.
+pub fn Sheet.with_word(self, text: Str, box: [Coordinate; 4]) -> Sheet {
+  Sheet { words: @words + [Word { text, box }] }
+}
 
 // Sets one row, whose top left corner is at (x, y).
 pub fn Sheet.row(
@@ -40,6 +46,11 @@ pub fn Sheet.row(
     @words.push(Word { text: word, box: [left, y, right, y + size] })
     left = right + (space else size * 3 / 10)
   }
+}
+
+// Sets a row in another size, by default a headline's, with spaces as wide as the body's.
+pub fn Sheet.heading(edit self, x: Int, y: Int, text: Str, size: Int = 240) {
+  @row(x, y, text, size, space: 30)
 }
 
 // Sets one row with each of its spaces, by default as a typewriter would.
@@ -61,6 +72,11 @@ pub fn Sheet.typed_row(
 // Sets rows one below another.
 pub fn Sheet.rows(edit self, x: Int, y: Int, rows: [Str], size: Int = body_size) {
   for at, text in rows { @row(x, y + at * size * row_pitch / body_size, text, size) }
+}
+
+// Sets a column of equal rows.
+pub fn Sheet.repeat(edit self, x: Int, y: Int, count: Size, row: Str) {
+  @rows(x, y, List.filled(count, row))
 }
 
 // Sets a column of `row`'s rotations.
@@ -95,6 +111,27 @@ pub fn Sheet.paragraph(
     space = (1_400 - letters) / (text.words().count() - 1)
     @row(x, y + at * size * row_pitch / body_size, text, size, min(space, size / 2))
   }
+}
+
+// Turns the sheet clockwise.
+pub fn Sheet.tilted(self, degrees: F64) -> Sheet {
+  Sheet { words: @words.map(word => turned(word, degrees)) }
+}
+
+// The box around a word that's been turned about the page's center.
+fn turned(word: Word, degrees: F64) -> Word {
+  [left, top, right, bottom] = word.box
+  (sin, cos) = (degrees.to_radians().sin(), degrees.to_radians().cos())
+  var xs = List<Int>(), ys = List<Int>()
+  for (x, y) in [(left, top), (right, top), (left, bottom), (right, bottom)] {
+    (across, down) = (F64(x - 3_000), F64(y - 4_000))
+    xs.push(3_000 + (across * cos - down * sin).round().to_int_clamped(-90_000, 90_000))
+    ys.push(4_000 + (across * sin + down * cos).round().to_int_clamped(-90_000, 90_000))
+  }
+
+  xs.sort()
+  ys.sort()
+  Word { text: word.text, box: [xs[0], ys[0], xs[3], ys[3]] }
 }
 
 // How far a font's letters reach above and below their baseline, in thousandths of its size.
