@@ -2,20 +2,15 @@ import random
 import ./grading { Fault }
 import ./newsletter { Style }
 import ./page { Word }
-import ./protocol
+import ./sources { describe, openings, outline, reading_order, side_list }
 import ./typeset { Sheet, garden_row, tea_row }
-
-// Each passage's label and text.
-fn describe(page: Page, entries: [layout.Entry]) -> List<Text> {
-  protocol.items_in(page, entries).map(item => "{item.label.name}: {item.text}")
-}
 
 test "headings are larger than the body, or in capitals" {
   var sheet = Sheet {}
   sheet.rows(500, 500, ["Garden", "news"], size: 200)
   sheet.rows(500, 1_100, ["the garden club", "meets on Monday", "", "WHAT TO BRING", "", "a hat"])
   page = sheet.page()
-  expect describe(page, analyze(page).order) == [
+  expect describe(reading_order(page)) == [
     "heading: Garden news",
     "body: the garden club meets on Monday",
     "heading: WHAT TO BRING",
@@ -29,13 +24,8 @@ test "a word that's split by a hyphen or a drop capital is put back together" {
   sheet.rows(630, 1_000, ["he garden commu-", "nity has pre- and"])
   sheet.rows(500, 1_240, ["post-show teas -", "do come"])
   page = sheet.page()
-  expect describe(page, analyze(page).order)
+  expect describe(reading_order(page))
     == ["body: The garden community has pre- and post-show teas - do come"]
-}
-
-// The first word of each passage in the reading order.
-fn openings(page: Page, found: Layout) -> Text {
-  protocol.items_in(page, found.order).map(item => page.words[item.words[0]].text).join(" ")
 }
 
 test "a caption is set aside, and the columns run on past its picture" {
@@ -47,8 +37,8 @@ test "a caption is set aside, and the columns run on past its picture" {
 
   sheet.row(1_200, 2_700, "Our prize marrow on its way to the show", size: 80)
   page = sheet.page()
-  expect describe(page, analyze(page).side) == ["caption: Our prize marrow on its way to the show"]
-  expect openings(page, analyze(page)) == "a b c d"
+  expect describe(side_list(page)) == ["caption: Our prize marrow on its way to the show"]
+  expect openings(page) == "a b c d (Our)"
 }
 
 test "a caption in body print has to say that it's one" {
@@ -56,8 +46,8 @@ test "a caption in body print has to say that it's one" {
   sheet.paragraph(500, 1_000, "a", 4)
   sheet.rows(500, 2_500, ["Figure 1. The hall", "", "Figure 1 shows the hall"])
   page = sheet.page()
-  expect describe(page, analyze(page).side) == ["caption: Figure 1. The hall"]
-  expect openings(page, analyze(page)) == "a Figure"
+  expect describe(side_list(page)) == ["caption: Figure 1. The hall"]
+  expect openings(page) == "a Figure (Figure)"
 }
 
 // A sentence runs over to the second column, which begins with `rest`.
@@ -97,15 +87,8 @@ test "a pull quote is set aside from the columns that wrap around it" {
   sheet.paragraph(2_000, 1_960, "then", 4)
   sheet.rows(1_350, 1_540, ["“The best marrow", "in the county”"], size: 160)
   page = sheet.page()
-  expect describe(page, analyze(page).side) == ["pull_quote: “The best marrow in the county”"]
-  expect openings(page, analyze(page)) == "a b"
-}
-
-// The reading order, and then the side list.
-fn outline(sheet: Sheet) -> List<Text> {
-  page = sheet.letter_page()
-  found = analyze(page)
-  describe(page, found.order) + describe(page, found.side)
+  expect describe(side_list(page)) == ["pull_quote: “The best marrow in the county”"]
+  expect openings(page) == "a b (“The)"
 }
 
 test "a hyphenated word is put back together on a tilted page" {
@@ -218,8 +201,7 @@ test "the space beside a heading isn't clear if there's a caption in it" {
   sheet.paragraph(2_000, 1_000, "c", 2)
   sheet.row(2_000, 2_060, "The old hall", size: 80)
   sheet.paragraph(2_000, 2_300, "d", 4)
-  page = sheet.page()
-  expect openings(page, analyze(page)) == "a Sub b c d"
+  expect openings(sheet.page()) == "a Sub b c d (The)"
 }
 
 test "a row in capitals is a heading with no space under it" {

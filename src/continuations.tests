@@ -1,6 +1,5 @@
-import ./analysis
 import ./page { Page }
-import ./protocol
+import ./sources
 import ./typeset { Sheet, garden_row, tea_row }
 
 const return_line = "Continued from page 1"
@@ -13,16 +12,9 @@ fn Sheet.text(edit self, column: Int, y: Int, name: Str, row_count: Int = 6, pit
   for at in 1..row_count { @row(left_of(column), y + at * pitch, garden_row) }
 }
 
-// The first word of each passage: those of the reading order, and then of the side list.
+// The page is wide enough for three columns.
 fn order_on(sheet: Sheet) -> Text {
-  page = Page { width: 9_000, height: 8_000, words: sheet.words }
-  found = analysis.analyze(page)
-  protocol.items_in(page, found.order + found.side)
-    .map(item => {
-      word = page.words[item.words[0]].text
-      if item.label.is_side { "({word})" } else { word }
-    })
-    .join(" ")
+  sources.openings(Page { width: 9_000, height: 8_000, words: sheet.words })
 }
 
 // A first column that stops at 2,200, and has a return line at `top` with its text under it.

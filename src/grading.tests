@@ -1,8 +1,7 @@
 // Compares how a made-up newsletter is read with how it was written, for tests.
 import random
-import ./analysis
 import ./newsletter { Style }
-import ./protocol
+import ./sources
 import ./typeset { Sheet }
 
 pub type Fault =
@@ -20,21 +19,25 @@ pub fn faults_of(seed: Int, style: Style) -> List<Fault> {
   var origins = List.filled_by(written.sheet.words.size, at => at), rng = random.new(u64(seed))
   rng.shuffle(edit origins)
   page = Sheet { words: origins.map(at => written.sheet.words[at]) }.page()
-  found = analysis.analyze(page)
+  passages = sources.passages(page)
+  order = passages.filter(passage => not passage.label.is_side)
+  side = passages.filter(passage => passage.label.is_side)
 
-  passages = protocol.items_in(page, found.order) + protocol.items_in(page, found.side)
-  story = found.order.map(entry => origins[entry.word]).filter(word => not written.is_caption(word))
+  read = order.flat_map(passage => passage.words).map(word => origins[word])
+  story = read.filter(word => not written.is_caption(word))
   keeps_columns_in_turn = story.map(word => written.column_of[word]).is_sorted()
   Fault.all.filter(fault => match fault {
     :joined_columns => passages.any(passage => {
       Set.of(passage.words.map(word => written.column_of[origins[word]])).size > 1
     })
-    :story_set_aside => found.side.any(entry => not written.is_caption(origins[entry.word]))
+    :story_set_aside => side.any(passage => {
+      passage.words.any(word => not written.is_caption(origins[word]))
+    })
     :columns_out_of_turn => not keeps_columns_in_turn
     :words_out_of_turn => keeps_columns_in_turn and not story.is_sorted()
-    :caption_in_story => story.size < found.order.size
-    :wrong_heading => found.order.any(entry => {
-      (entry.label is :heading) != written.is_heading(origins[entry.word])
+    :caption_in_story => story.size < read.size
+    :wrong_heading => order.any(passage => {
+      passage.words.any(word => (passage.label is :heading) != written.is_heading(origins[word]))
     })
   })
 }

@@ -2,7 +2,7 @@ import random { Rng }
 import ./analysis
 import ./document { Document }
 import ./page { Page }
-import ./protocol
+import ./sources
 import ./typeset { Sheet, garden_row }
 
 // Why two copies of a heading make each other a header.
@@ -78,8 +78,7 @@ fn side_lists(sheets: [Sheet]) -> List<Text> {
   var sent = Document()
   for at, sheet in sheets { sent.add(at + 1, sheet.page()) }
   List.filled_by(sheets.size, at => {
-    found = analysis.analyze(sent.pages[at], sent.neighbors(at))
-    protocol.items_in(sent.pages[at], found.side).map(item => item.text).join(", ")
+    sources.side_list(sent.pages[at], sent.neighbors(at)).map(item => item.text).join(", ")
   })
 }
 

@@ -1,13 +1,11 @@
 // Makes up paragraphs whose words the printer broke, and compares their lines with a slow model.
 // The model knows each word as it was written, and measures a line by spelling it out.
 import random { Rng }
-import ./analysis
 import ./document { Document }
-import ./protocol
-import ./reading { Reading }
-import ./stream { Direction, Position, Stream }
+import ./reading
+import ./sources
+import ./stream { Direction }
 import ./typeset { Sheet }
-import ./wrap { Display }
 
 const sample_count = 300
 
@@ -44,13 +42,11 @@ fn write(edit rng: Rng) -> List<Fragment> {
   written
 }
 
-fn document_of(written: [Fragment]) -> Document {
+fn sheet_of(written: [Fragment]) -> Sheet {
   text = written.map(each => "{if each.is_spaced { " " } else { "\n" }}{each.letters}{each.hyphen}")
-  var sheet = Sheet {}, document = Document()
+  var sheet = Sheet {}
   sheet.rows(500, 1_500, text.join("").lines())
-  document.add(1, sheet.page())
-  document.settle(0, analysis.analyze(sheet.page()))
-  document
+  sheet
 }
 
 fn spell(line: [Fragment]) -> Text {
@@ -78,14 +74,8 @@ fn model_lines(written: [Fragment], from: Size, to: Size, width: Size) -> List<L
 }
 
 fn served_lines(document: Document, at: Size, direction: Direction, width: Size) -> List<Line> {
-  display = Display { screen_width: 6 * width, print_size: 10 }
-  var reading = Reading(1, Stream(:order, Position { page: 0, at }, display)), lines = List<Line>()
-  reading.ask(direction, 1_000)
-  while reading.go_on(document) is :send(:line(line)) {
-    lines.push(Line { text: line.text, words: line.words, overflows: line.overflows })
-  }
-
-  lines
+  reading.lines_from(document, at, direction, width)
+    .map(line => Line { text: line.text, words: line.words, overflows: line.overflows })
 }
 
 test "from any word, at any width, the lines in both directions are the model's" {
@@ -93,9 +83,9 @@ test "from any word, at any width, the lines in both directions are the model's"
   for seed in 0..sample_count {
     var rng = random.new(u64(seed))
     written = write(edit rng)
-    document = document_of(written)
-    outline = protocol.items_in(document.pages[0], document.entries(0, :order))
-    expect outline.map(item => item.text) == [spell(written)]
+    sheet = sheet_of(written)
+    document = reading.document_of(sheet)
+    expect sources.reading_order(sheet.page()).map(item => item.text) == [spell(written)]
     for width in 1..=24 {
       for at in 0..written.size {
         expect served_lines(document, at, :forward, width)

@@ -1,7 +1,5 @@
-import ./analysis
 import ./margins { Neighbor }
-import ./page { Page }
-import ./protocol
+import ./sources { describe, openings, outline, passages }
 import ./typeset { Sheet, garden_row, tea_row }
 
 test "case, brackets and a final stop are ignored" {
@@ -33,16 +31,6 @@ test "a row with anything more or less isn't a jump line" {
   expect of(row) is none
 }
 
-// Each passage's label and text: the reading order, a dash, and the side list.
-fn outline(page: Page, neighbors: [Neighbor] = []) -> List<Text> {
-  found = analysis.analyze(page, neighbors)
-  [order, side] = [found.order, found.side].map(entries => {
-    protocol.items_in(page, entries).map(item => "{item.label.name}: {item.text}")
-  }) else panic("there are two tracks")
-
-  order + ["-"] + side
-}
-
 test "a jump line is its own passage, in any print and anywhere in its column" {
   line = each("Continued on page 3", "(CONTINUED OVERLEAF)", "Bridge, continued from page 1")
   (size, gap) = (each(70, 100, 140), each(0, 120, 900))
@@ -50,19 +38,18 @@ test "a jump line is its own passage, in any print and anywhere in its column" {
   sheet.rows(500, 1_500, [garden_row, garden_row])
   sheet.row(500, 1_740 + gap, line, size)
   sheet.rows(500, 1_760 + gap + size, [tea_row, tea_row])
-  expect outline(sheet.page())
-    == ["body: {garden_row} {garden_row}", "jump: {line}", "body: {tea_row} {tea_row}", "-"]
+  expect outline(sheet)
+    == ["body: {garden_row} {garden_row}", "jump: {line}", "body: {tea_row} {tea_row}"]
 }
 
 test "a jump line is a row of its own column, whatever is beside it" {
   var sheet = Sheet {}
   sheet.rows(500, 1_500, [garden_row, garden_row, "Continued on page 3"])
   sheet.rows(2_330, 1_500, List.filled(3, tea_row))
-  expect outline(sheet.page()) == [
+  expect outline(sheet) == [
     "body: {garden_row} {garden_row}",
     "jump: Continued on page 3",
     "body: {tea_row} {tea_row} {tea_row}",
-    "-",
   ]
 }
 
@@ -75,7 +62,7 @@ test "a row of capitals next to a jump line is a heading" {
     "CONTINUED FROM PAGE 1",
     tea_row,
   ])
-  expect outline(sheet.page())[1..4]
+  expect outline(sheet)[1..4]
     == ["jump: Continued overleaf", "heading: WALK", "jump: CONTINUED FROM PAGE 1"]
 }
 
@@ -85,11 +72,10 @@ test "a jump line is taken out of a header or a footer" {
   sheet.row(500, 2_000, garden_row)
   sheet.rows(500, 7_300, ["Continued overleaf", "Printed by Ann"])
   page = sheet.page()
-  expect outline(page, [Neighbor { page, number: 3, offset: 1 }]) == [
+  expect describe(passages(page, [Neighbor { page, number: 3, offset: 1 }])) == [
     "jump: Continued from page 1",
     "body: {garden_row}",
     "jump: Continued overleaf",
-    "-",
     "header: Elm News",
     "footer: Printed by Ann",
   ]
@@ -103,8 +89,9 @@ test "a jump line that isn't repeated doesn't hide the header or the footer that
   var sheet = copy plain
   sheet.row(500, 520, "Continued from page 1")
   sheet.row(500, 7_300, "Continued overleaf")
-  expect outline(sheet.page(), [Neighbor { page: plain.page(), number: 3, offset: 1 }])[3..]
-    == ["-", "header: Elm News", "footer: Printed by Ann"]
+  found = passages(sheet.page(), [Neighbor { page: plain.page(), number: 3, offset: 1 }])
+  expect found[..3].map(item => item.label) == [:jump, :body, :jump]
+  expect describe(found[3..]) == ["header: Elm News", "footer: Printed by Ann"]
 }
 
 // The outline of small print under a picture, after the story that's above it.
@@ -112,28 +99,21 @@ fn under_picture(rows: [Str]) -> List<Text> {
   var sheet = Sheet {}
   sheet.rows(500, 1_500, List.filled(5, garden_row))
   sheet.rows(500, 3_000, rows, size: 80)
-  copy outline(sheet.page())[1..]
+  copy outline(sheet)[1..]
 }
 
 test "a jump line is taken out of a caption, and a return line takes its story with it" {
   expect under_picture(["Our marrow", "Continued on page 3"])
-    == ["jump: Continued on page 3", "-", "caption: Our marrow"]
+    == ["jump: Continued on page 3", "caption: Our marrow"]
   expect under_picture(["Our marrow", "Continued from page 1", tea_row])
-    == ["jump: Continued from page 1", "body: {tea_row}", "-", "caption: Our marrow"]
+    == ["jump: Continued from page 1", "body: {tea_row}", "caption: Our marrow"]
 }
 
 test "a superscript doesn't hide a jump line" {
   var sheet = Sheet {}
   sheet.rows(500, 1_500, [garden_row, garden_row, "Continued overleaf"])
   sheet.row(sheet.words[17].box[2], 1_725, "2", size: 60)
-  expect outline(sheet.page())[1] == "jump: Continued overleaf 2"
-}
-
-// The first word of each passage in the reading order.
-fn openings(sheet: Sheet) -> Text {
-  page = sheet.page()
-  items = protocol.items_in(page, analysis.analyze(page).order)
-  items.map(item => page.words[item.words[0]].text.lower_ascii()).join(" ")
+  expect outline(sheet)[1] == "jump: Continued overleaf 2"
 }
 
 test "an onward line stays with its story, though another stands beside it" {
@@ -146,7 +126,7 @@ test "an onward line stays with its story, though another stands beside it" {
     if x == 500 or right_has_one { sheet.row(x, top, line, size) }
   }
 
-  expect openings(sheet)
+  expect openings(sheet.page()).lower_ascii()
     == "bridge a continued walk b" + if right_has_one { " continued" } else { "" }
 }
 
@@ -158,7 +138,7 @@ test "a return line stays with its story, though another stands beside it" {
   sheet.paragraph(500, 1_500, "a", 5)
   sheet.row(2_500, top, line, size)
   sheet.paragraph(2_500, 1_200, "b", 8)
-  expect openings(sheet) == "{left.cut(' ').0.lower_ascii()} a continued b"
+  expect openings(sheet.page()).lower_ascii() == "{left.cut(' ').0.lower_ascii()} a continued b"
 }
 
 test "jump lines that stand far from a page's only story come before and after all its columns" {
@@ -167,7 +147,7 @@ test "jump lines that stand far from a page's only story come before and after a
   sheet.row(x, 400, "Continued from page 1")
   for at, name in ["a", "b", "c"] { sheet.paragraph(500 + 2_000 * at, 1_500, name, 5) }
   sheet.row(x, 7_300, "Continued overleaf")
-  expect openings(sheet) == "continued a b c continued"
+  expect openings(sheet.page()).lower_ascii() == "continued a b c continued"
 }
 
 test "an onward line doesn't head the story under it" {
@@ -182,5 +162,5 @@ test "an onward line doesn't head the story under it" {
 
   sheet.row(500, top, line, size)
   sheet.row(500, 2_550, "Letters to the editor", size: 240)
-  expect openings(sheet) == "bridge a continued walk b letters under-a under-b"
+  expect openings(sheet.page()).lower_ascii() == "bridge a continued walk b letters under-a under-b"
 }

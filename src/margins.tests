@@ -1,5 +1,4 @@
-import ./analysis
-import ./protocol
+import ./sources
 import ./typeset { Sheet, garden_row, tea_row }
 
 fn page_with(header: Str, footer: Str = "", size: Int = 100, header_y: Int = 400) -> Page {
@@ -10,9 +9,9 @@ fn page_with(header: Str, footer: Str = "", size: Int = 100, header_y: Int = 400
   sheet.page()
 }
 
+// Describes the side list of page 9, when the `other` is `offset` pages later.
 fn side_list(page: Page, other: Page, offset: Int = 1) -> List<Text> {
-  found = analysis.analyze(page, [Neighbor { page: other, number: 9 + offset, offset }])
-  protocol.items_in(page, found.side).map(item => "{item.label.name}: {item.text}")
+  sources.describe(sources.side_list(page, [Neighbor { page: other, number: 9 + offset, offset }]))
 }
 
 test "what's repeated in the margins is set aside" {

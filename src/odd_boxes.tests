@@ -2,7 +2,7 @@ import random { Rng }
 import ./analysis
 import ./layout { Label }
 import ./page { Word }
-import ./sources { Source }
+import ./sources { Source, labels_on }
 import ./typeset { Sheet, garden_row, tea_row }
 
 // Two columns, with a headline, a subheading and a caption.
@@ -59,8 +59,6 @@ test "one odd box in any row changes no word's label, nor its place in the order
   set_time_limit(120s)
   expect changed_by_odd_box(1_000) == []
 }
-
-fn labels_on(sheet: Sheet) -> List<Label> { sources.read(sheet).map(((label, _)) => label) }
 
 test "a row's print goes by its letters, and not by its words or its signs" {
   (large, small, label): (Str, Str, Label) = each(

@@ -1,7 +1,7 @@
-import random { Rng }
+import random
 import ./analysis
 import ./layout { Label }
-import ./sources { Source }
+import ./sources { Source, labels_on }
 import ./typeset { Sheet, garden_row, tea_row }
 
 // A story that has a long paragraph among short ones, beside a list with more words.
@@ -38,8 +38,6 @@ fn beside_list(list_size: Int = 75) -> Sheet {
   sheet.prose(2_600, 1_500, 40, tea_row, list_size)
   sheet
 }
-
-fn labels_on(sheet: Sheet) -> List<Label> { sources.read(sheet).map(((label, _)) => label) }
 
 test "such a story goes on past a subheading or a picture" {
   var sheet = beside_list()

@@ -5,17 +5,31 @@ import ./stream { Position }
 import ./typeset { Sheet }
 import ./wrap { Display }
 
-fn lines_on(sheet: Sheet, line_width: Size) -> List<SendLine> {
+// A document of one page, which has been analyzed.
+pub fn document_of(sheet: Sheet) -> Document {
   var document = Document()
   document.add(1, sheet.page())
   document.settle(0, analysis.analyze(sheet.page()))
+  document
+}
 
+// All the lines of a stream that starts at entry `at` of the first page's reading order.
+pub fn lines_from(
+  document: Document,
+  at: Size,
+  direction: Direction,
+  line_width: Size,
+) -> List<SendLine> {
   display = Display { screen_width: 6 * line_width, print_size: 10 }
-  var reading = Reading(1, Stream(:order, Position { page: 0, at: 0 }, display))
+  var reading = Reading(1, Stream(:order, Position { page: 0, at }, display))
   var lines = List<SendLine>()
-  reading.ask(:forward, 1_000)
+  reading.ask(direction, 1_000)
   while reading.go_on(document) is :send(:line(line)) { lines.push(line) }
   lines
+}
+
+fn lines_on(sheet: Sheet, line_width: Size) -> List<SendLine> {
+  lines_from(document_of(sheet), 0, :forward, line_width)
 }
 
 test "a wide character takes the room of two, and an accent takes none" {

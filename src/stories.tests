@@ -1,15 +1,13 @@
 import random { Rng }
 import ./analysis
 import ./page { Page }
-import ./protocol
+import ./sources
 import ./typeset { Sheet, garden_row, plant_row, tea_row }
 
-// Each passage of the reading order. A paragraph of six equal rows is "AAAAAA".
-fn outline(sheet: Sheet) -> Text {
-  page = sheet.letter_page()
-  found = analysis.analyze(page)
-  expect found.side.is_empty()
-  passages = protocol.items_in(page, found.order).map(item => {
+// The passages of a page that has no side list. A paragraph of six equal rows is "AAAAAA".
+fn shorthand(sheet: Sheet) -> Text {
+  passages = sources.passages(sheet.letter_page()).map(item => {
+    expect not item.label.is_side
     letters = item.text.replace(garden_row, "A").replace(tea_row, "B").replace(plant_row, "C")
     if item.label is :heading { "[{item.text}]" } else { letters.replace(" ", "") }
   })
@@ -34,7 +32,7 @@ test "a column that runs on down beside a second story is read before it" {
   var sheet = broken_columns()
   sheet.repeat(4_130, 1_500, 18, plant_row)
   sheet.heading(300, 2_400, headline)
-  expect outline(sheet)
+  expect shorthand(sheet)
     == "[Bridge to close] AAAAAA BBBBBB {"C".repeat(18)} [{headline}] AAAAAAA BBBBBBB"
 }
 
@@ -43,7 +41,7 @@ test "two stories beside a sidebar are each read whole, and then the sidebar" {
   sheet.heading(300, 2_400, "Parish walk")
   sheet.heading(4_130, 1_500, "Contact us", size: 140)
   sheet.repeat(4_130, 1_700, 16, plant_row)
-  expect outline(sheet)
+  expect shorthand(sheet)
     == "[Bridge to close] AAAAAA BBBBBB [Parish walk] AAAAAAA BBBBBBB [Contact us] {"C".repeat(16)}"
 }
 
@@ -51,7 +49,7 @@ test "a smaller heading stays in its column" {
   var sheet = broken_columns()
   sheet.repeat(4_130, 1_500, 18, plant_row)
   sheet.heading(300, 2_500, "Parish walk", size: 140)
-  expect outline(sheet)
+  expect shorthand(sheet)
     == "[Bridge to close] AAAAAA [Parish walk] AAAAAAA BBBBBB BBBBBBB {"C".repeat(18)}"
 }
 
@@ -60,7 +58,7 @@ test "a headline is over 55% larger than the body" {
   var sheet = broken_columns()
   sheet.repeat(4_130, 1_500, 18, plant_row)
   sheet.row(300, 2_400, "Parish walk", size)
-  order = outline(if is_scan { sheet.scanned() } else { sheet })
+  order = shorthand(if is_scan { sheet.scanned() } else { sheet })
   expect order.contains(if is_headline { "C [Parish walk] A" } else { "A [Parish walk] A" })
 }
 
@@ -82,9 +80,7 @@ fn order_of(sketch: Str) -> Text {
     }
   }
 
-  page = Page { width: 16_000, height: 16_000, words: sheet.words }
-  passages = protocol.items_in(page, analysis.analyze(page).order)
-  passages.map(item => page.words[item.words[0]].text).join(" ")
+  sources.openings(Page { width: 16_000, height: 16_000, words: sheet.words })
 }
 
 test "a large heading stays in its column, if it breaks no other or is beside a picture" {
@@ -109,7 +105,7 @@ test "but a table's columns aren't a story's" {
   for x in [300, 2_200] { sheet.repeat(x, 1_900, 3, plant_row) }
   sheet.heading(300, 2_400, "Parish walk")
   sheet.repeat(4_130, 1_500, 12, tea_row)
-  expect outline(sheet) == "ABAB CCC CCC [Parish walk] ABAB {"B".repeat(12)}"
+  expect shorthand(sheet) == "ABAB CCC CCC [Parish walk] ABAB {"B".repeat(12)}"
 }
 
 test "the headings just over and under a headline go with it" {
@@ -139,7 +135,7 @@ test "a dateline over a headline isn't a story for the next column to belong to"
   sheet.row(300, 1_000, garden_row)
   sheet.row(2_200, 1_000, tea_row)
   sheet.repeat(4_130, 1_200, 3, plant_row)
-  expect outline(sheet).ends_with("B CCC")
+  expect shorthand(sheet).ends_with("B CCC")
 }
 
 const column_pitch = 1_900

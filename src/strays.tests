@@ -1,10 +1,8 @@
 import random { Rng }
-import ./analysis
 import ./geometry
 import ./margins { Neighbor }
 import ./newsletter { Style, Written }
 import ./page { Word }
-import ./protocol
 import ./sources { Source }
 import ./typeset { Sheet, garden_row, tea_row }
 
@@ -143,7 +141,7 @@ test "a watermark doesn't hide that a header is repeated, on either page" {
   plain.rows(500, 300, ["Elm Street News", "January 2027", "Free to members"])
   marked = plain.with_word("DRAFT", [700, 200, 2_000, 800])
   (page, other) = each((marked.page(), plain.page()), (plain.page(), marked.page()))
-  side = analysis.analyze(page, [Neighbor { page: other, number: 2, offset: 1 }]).side
-  expect protocol.items_in(page, side).filter(item => item.label is :header).map(item => item.text)
+  side = sources.side_list(page, [Neighbor { page: other, number: 2, offset: 1 }])
+  expect side.filter(item => item.label is :header).map(item => item.text)
     == ["Elm Street News January 2027 Free to members"]
 }

@@ -1,18 +1,9 @@
 import random { Rng }
-import ./analysis
 import ./newsletter { Style }
 import ./page { Word }
-import ./protocol
 import ./sifting { Sifted }
-import ./sources { Source }
+import ./sources { Source, outline }
 import ./typeset { Sheet, garden_row }
-
-// Each passage's label and text, in the reading order and then in the side list.
-fn outline(sheet: Sheet) -> List<Text> {
-  page = sheet.letter_page()
-  found = analysis.analyze(page)
-  protocol.items_in(page, found.order + found.side).map(item => "{item.label.name}: {item.text}")
-}
 
 // A paragraph whose middle row begins with `start`, and goes on with `rest` at `x`.
 fn paragraph_with(start: Str, x: Int, rest: Str) -> Sheet {

@@ -1,12 +1,6 @@
 // Which words the printer broke, as a page's outline shows them.
-import ./analysis
-import ./protocol
+import ./sources
 import ./typeset { Sheet }
-
-fn passages(sheet: Sheet) -> List<Text> {
-  found = analysis.analyze(sheet.page())
-  protocol.items_in(sheet.page(), found.order + found.side).map(item => item.text)
-}
 
 test "a word is mended only between a letter and a lower-case one, with no other hyphen in it" {
   (rows, expected) = each(
@@ -33,5 +27,5 @@ test "a word is mended only between a letter and a lower-case one, with no other
   hyphen = each("-", "‐", "\u{ad}")
   var sheet = Sheet {}
   sheet.rows(500, 1_500, rows.replace("-", hyphen).split('/').list())
-  expect passages(sheet) == [expected.replace("-", hyphen)]
+  expect sources.passages(sheet.page()).map(item => item.text) == [expected.replace("-", hyphen)]
 }
