@@ -1,7 +1,6 @@
 // Compares the stories that a session gives with those that src/editor.tests works out.
 import ./editor { Id, Line, Story }
-import ./page { Page }
-import ./protocol { AboutStream, More, Open, Reply, Request, Resize, SendPage, Skip }
+import ./protocol { AboutStream, More, Open, Reply, Request, Resize, Skip }
 import ./session { Session }
 import ./stream { Direction }
 
@@ -16,8 +15,7 @@ fn send(edit app: Session, request: Request) -> List<Reply> {
 }
 
 fn send_page(edit app: Session, lines: [Line], number: Int) -> List<Reply> {
-  Page { width, height, words } = editor.typeset(lines, number).page()
-  send(edit app, :page(SendPage { page: number, width, height, words }))
+  send(edit app, protocol.page_request(number, editor.typeset(lines, number).page()))
 }
 
 fn open(edit app: Session, stream: Int, id: Id, lines: Size = 0) -> List<Reply> {

@@ -4,7 +4,7 @@ import tasks
 import server/scenarios { checkpoint, send_sigterm, wait, write_bytes }
 import ./bulletin
 import ./page { Word }
-import ./protocol { Open, Outline, Reply, Request, SendPage }
+import ./protocol { Open, Outline, Reply, Request }
 import ./superscripts
 import ./typeset { Sheet, garden_row, plant_row, tea_row }
 
@@ -31,9 +31,7 @@ fn blank_page(number: Int) -> Text {
 }
 
 fn page_message(number: Int, sheet: Sheet) -> Text {
-  page = sheet.page()
-  sent = SendPage { page: number, width: page.width, height: page.height, words: page.words }
-  json.encode(Request.page(sent))
+  json.encode(protocol.page_request(number, sheet.page()))
 }
 
 // Words 0 and 1 are the headline, 2 to 7 the left column, and 8 to 14 the right one.
@@ -348,9 +346,7 @@ test "a shutdown doesn't wait for an idle reader" with scenarios {
 }
 
 fn send_sheet(number: Int, sheet: Sheet) -> List<Text> {
-  page = sheet.letter_page()
-  sent = SendPage { page: number, width: page.width, height: page.height, words: page.words }
-  send("a", json.encode(Request.page(sent)))
+  send("a", json.encode(protocol.page_request(number, sheet.letter_page())))
 }
 
 fn send_document(sheets: [Sheet]) {

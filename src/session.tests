@@ -55,8 +55,8 @@ fn App.send_page(edit self, seed: u64) {
   if number > page_count { return @send(:end) }
 
   style = Style { is_justified: true, indents: true, hugs_letters: false }
-  Page { width, height, words } = newsletter.write(seed +% u64(number), style).sheet.page()
-  @send(:page(SendPage { page: number, width, height, words }))
+  page = newsletter.write(seed +% u64(number), style).sheet.page()
+  @send(protocol.page_request(number, page))
 }
 
 fn App.play(edit self, move: Move, seed: u64) {

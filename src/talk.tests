@@ -4,10 +4,9 @@ import json
 import tasks
 import server/scenarios { checkpoint, close, kill, start, write_bytes }
 import ./main
-import ./protocol { AboutPage, AboutStream, More, Open, PageWord, Resize, SendPage, Skip }
+import ./protocol { AboutPage, AboutStream, More, Open, PageWord, Resize, Skip }
 import ./stream { Direction }
 import ./typeset { Sheet }
-import ./page { Page }
 
 // Each app's name is also the secret that's in its document.
 type App = aardvark | bullfrog | cormorant
@@ -38,8 +37,7 @@ fn page_of(app: App, number: Number) -> Request {
   if number == 1 { sheet.row(500, 400, "Elm News") }
   sheet.rows(500, 2_000, ["the {app.name} club", "meets on day {number}"])
   sheet.rows(2_000, 2_000, List.filled(Int(app), "for tea"))
-  Page { width, height, words } = sheet.page()
-  :page(SendPage { page: number, width, height, words })
+  protocol.page_request(number, sheet.page())
 }
 
 fn bytes_for(app: App, act: Act) -> List<u8> {
