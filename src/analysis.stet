@@ -68,7 +68,7 @@ fn passages_of(block: Block, label: Label, body: Int) -> List<Passage> {
     label: label_of(paragraph, label),
     words: paragraph.rows.flat_map(row => row.indexes()),
     unspaced: rows.unspaced_words(paragraph.rows),
-    is_title_size: paragraph.is_title_size(body),
+    can_start_story: paragraph.can_start_story(body),
     jump: paragraph.jump,
   })
 }

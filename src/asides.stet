@@ -3,6 +3,7 @@ import ./blocks { Block }
 import ./geometry { Rect }
 import ./layout { Label }
 import ./page { Page }
+import ./print_sizes
 import ./wording
 
 const max_caption_rows = 5
@@ -24,7 +25,7 @@ pub fn SmallStories.new(page_blocks: [Block], body: Int) -> SmallStories {
 fn SmallStories.have_column_at(self, first_row: Rect) -> Bool {
   @continuations.any(start => start.right <= first_row.left and start.is_level_with(first_row))
     or @under_headings.any(start => {
-      start.is_level_with(first_row) and blocks.is_same_print(start.height(), first_row.height())
+      start.is_level_with(first_row) and print_sizes.are_same(start.height(), first_row.height())
     })
 }
 
@@ -33,7 +34,7 @@ fn small_rows_under_headings(page_blocks: [Block], body: Int) -> List<Rect> {
   rects = page_blocks.map(block => block.rect)
   is_heading = page_blocks.map(block => block.is_heading())
   page_blocks
-    .filter(block => blocks.print_of(blocks.body_height(block.rows), body) is :small)
+    .filter(block => print_sizes.is_small(blocks.body_height(block.rows), body))
     .map(block => block.rows[0].rect)
     .filter(row => {
       geometry.nearest_above(row, rects) is some(at)
@@ -66,7 +67,7 @@ pub fn is_caption(
   if block.print is not :small or block.rect.top >= page.height - page.margin() { return false }
 
   // A small return line doesn't make a caption of the larger print over it.
-  begins_small = blocks.print_of(block.rows[0].rect.height(), body) is :small
+  begins_small = print_sizes.is_small(block.rows[0].rect.height(), body)
   if not begins_small and block.rows.any(row => row.is_return_line()) { return false }
   if small_stories.have_column_at(block.rows[0].rect) { return false }
 

@@ -1,13 +1,11 @@
 // Stacks a page's rows into blocks. A block is an unbroken stretch of one column.
 import ./geometry { Rect }
 import ./jumps { Jump }
+import ./print_sizes { Print }
 import ./rows { Row }
 import ./wording
 
 pub const max_heading_rows = 4
-
-// The size of print, beside the size that most of the page's words are in.
-pub type Print = small | ordinary | large
 
 // The rows go from the top down.
 pub data Block { rows: List<Row>, rect: Rect, print: Print } where not rows.is_empty()
@@ -43,24 +41,12 @@ pub fn letter_width(some_rows: [Row]) -> Int {
   100 * width / max(letters, 1)
 }
 
-pub fn print_of(height: Int, body: Int) -> Print {
-  if 100 * height >= 115 * body { return :large }
-  if 100 * height <= 90 * body { :small } else { :ordinary }
-}
-
-pub fn is_same_print(height: Int, other: Int) -> Bool {
-  print_of(min(height, other), max(height, other)) is :ordinary
-}
-
-// Whether a heading in print of this height starts a story.
-pub fn is_title_size(height: Int, body: Int) -> Bool { 100 * height > 130 * body }
-
 // The page's body print. `is_measured` says that rows' heights are known not to depend on which
 // letters they have.
 data Body { height: Int, letter_width: Int, is_measured: Bool }
 
 fn Body.print_in(self, some_rows: [Row]) -> Print {
-  print = print_of(body_height(some_rows), @height)
+  print = Print.of(body_height(some_rows), @height)
 
   // A row that wasn't measured may be short only because it happens to have no tails.
   has_body_width = 100 * letter_width(some_rows) > 95 * @letter_width
@@ -69,7 +55,7 @@ fn Body.print_in(self, some_rows: [Row]) -> Print {
 
 // Parts any small print at the top of a stack, such as a caption, from the story under it.
 fn Body.split(self, stack: [Row]) -> List<[Row]> {
-  at = stack.find_where(row => print_of(row.rect.height(), @height) is not :small)
+  at = stack.find_where(row => not print_sizes.is_small(row.rect.height(), @height))
     else return [stack]
   if at > 0 and 100 * letter_width(stack[..at]) <= 90 * letter_width(stack[at..]) {
     [stack[..at], stack[at..]]
@@ -126,7 +112,7 @@ fn links(rects: [Rect], body: Int) -> List<Size?> {
 fn usual_pitch(rects: [Rect], body: Int) -> Int {
   var pitches = List<Int>()
   for at, upper in rects {
-    if print_of(upper.height(), body) is :large { continue }
+    if print_sizes.is_large(upper.height(), body) { continue }
     if rects[at + 1..].first_where(rect => rect.is_under(upper)) is some(lower) {
       pitches.push(lower.middle() - upper.middle())
     }
@@ -142,21 +128,23 @@ fn can_continue(upper: Rect, lower: Rect, body: Int, max_pitch: Int) -> Bool {
   pitch = lower.middle() - upper.middle()
   shorter = min(upper.height(), lower.height())
   taller = max(upper.height(), lower.height())
-  if print_of(taller, body) is not :large { return pitch <= max_pitch }
+  if not print_sizes.is_large(taller, body) { return pitch <= max_pitch }
 
   // Smaller print that's off to one side under a headline is the subheading of a column.
   offset = min(
     min((upper.left - lower.left).abs(), (upper.right - lower.right).abs()),
     (upper.center() - lower.center()).abs(),
   )
-  if 10 * shorter < 9 * taller and offset > body { return false }
-  print_of(shorter, body) is :large and 3 * taller <= 4 * shorter and 2 * pitch <= 3 * taller
+  if print_sizes.outranks(taller, shorter) and offset > body { return false }
+  print_sizes.is_large(shorter, body)
+    and print_sizes.may_be_one_heading(shorter, taller)
+    and 2 * pitch <= 3 * taller
 }
 
 pub data Paragraph { rows: List<Row>, print: Print, is_heading: Bool, jump: Jump? }
 
-pub fn Paragraph.is_title_size(self, body: Int) -> Bool {
-  @print is :large and is_title_size(body_height(@rows), body)
+pub fn Paragraph.can_start_story(self, body: Int) -> Bool {
+  @print is :large and print_sizes.can_start_story(body_height(@rows), body)
 }
 
 pub fn Block.paragraphs(self) -> List<Paragraph> {

@@ -3,6 +3,7 @@
 import ./blocks { Block, Paragraph }
 import ./geometry { Rect }
 import ./gutters
+import ./print_sizes
 import ./stories { Gauge }
 import ./tiling { Span, Tile, split_at_gaps }
 
@@ -15,7 +16,7 @@ fn Patch.of(paragraph: Paragraph, block: Block, body: Int) -> Patch {
   role: Role = if paragraph.jump is some(jump) {
     if jump.is_onward() { :text } else { :return_line }
   } else if paragraph.is_heading {
-    if tiling.is_headline_size(paragraph.rows[0].rect.height(), body) {
+    if print_sizes.can_break_columns(paragraph.rows[0].rect.height(), body) {
       :headline
     } else {
       :heading

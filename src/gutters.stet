@@ -4,6 +4,7 @@
 // there are no rows to start again, and it shows only as the end of the column before it.
 import ./geometry { Rect }
 import ./placed_words { PlacedWord }
+import ./print_sizes
 
 // How far above and below a gap to look, in heights of the page's print and in words.
 const lookout_height = 10
@@ -170,7 +171,8 @@ fn Gutters.is_headline_space(
 }
 
 fn Gutters.is_in_large_print(self, word: PlacedWord) -> Bool {
-  is_headline(word.rect, @full_height) or 2 * letter_width_of(word) > 3 * @letter_width
+  print_sizes.can_span_gutter(word.rect.height(), @full_height)
+    or 2 * letter_width_of(word) > 3 * @letter_width
 }
 
 // In hundredths of the page's unit.
@@ -199,9 +201,6 @@ fn spacing_at(gaps: [Int], at: Size) -> Spacing {
   if others.any(other => is_about(other, gaps[at])) { return :even }
   if others.any(other => 4 * gaps[at] >= 7 * other) { :much_wider } else { :uneven }
 }
-
-// A headline may reach over a true gutter, so it shows nothing about a gap in print of this height.
-pub fn is_headline(rect: Rect, height: Int) -> Bool { 5 * rect.height() >= 7 * height }
 
 pub fn gap_between(before: Rect, after: Rect) -> Rect {
   Rect { ..before.union(after), left: before.right, right: after.left }
@@ -363,7 +362,7 @@ fn Gutters.follow_ends(self, gap: Rect, earliest_end: Int, latest_end: Int, step
       // A row's words come in no fixed order, so an earlier one may have seemed to be its last.
       return EndTrail {
         row_count: if is_counted { row_count - 1 } else { row_count },
-        is_crossed: is_near and not is_headline(word.rect, gap.height()),
+        is_crossed: is_near and not print_sizes.can_span_gutter(word.rect.height(), gap.height()),
       }
     }
 

@@ -5,6 +5,7 @@ import ./geometry { Rect }
 import ./jumps
 import ./margins { Neighbor }
 import ./page { Page }
+import ./print_sizes
 import ./rows { Row }
 import ./sifting { Sifted }
 import ./survey { Survey }
@@ -14,7 +15,7 @@ pub fn title_rows(survey: Survey) -> List<Row> {
   survey.blocks
     .filter(block => block.print is :large)
     .flat_map(block => block.paragraphs())
-    .filter(each => each.is_heading and each.jump is none and each.is_title_size(survey.body))
+    .filter(each => each.is_heading and each.jump is none and each.can_start_story(survey.body))
     .flat_map(title => title.rows)
     .sorted_by(row => row.rect.top)
 }
@@ -68,10 +69,9 @@ fn headings_from(first_words: Set<Size>, some_rows: [Row]) -> List<Row> {
 
 // The rows may be further apart than a block's, since a scan's print can measure less than it is.
 fn are_one_heading(row: Rect, other: Rect) -> Bool {
-  (shorter, taller) = (min(row.height(), other.height()), max(row.height(), other.height()))
   row.is_stacked_with(other)
-    and 3 * taller <= 4 * shorter
-    and 8 * row.distance_up_or_down(other) < 5 * taller
+    and print_sizes.may_be_one_heading(row.height(), other.height())
+    and 8 * row.distance_up_or_down(other) < 5 * max(row.height(), other.height())
 }
 
 // The return lines that name page `source`, each as wide as its column.

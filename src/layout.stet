@@ -26,7 +26,7 @@ pub data Passage {
   label: Label,
   words: List<Size>,
   unspaced: Set<Size> = Set(),
-  is_title_size: Bool = false,
+  can_start_story: Bool = false,  // Its print is large enough, if it's a heading.
   jump: Jump? = none,
 }
 

@@ -6,6 +6,7 @@ import ./geometry { Rect }
 import ./headlines
 import ./layout { Label }
 import ./page { Page }
+import ./print_sizes
 import ./rows { Row }
 import ./sifting { Sifted }
 import ./survey { Survey }
@@ -183,7 +184,7 @@ pub fn Margins.label_for(
 
   // A margin's rows are judged by their boxes as they were sent, as its neighbors' are.
   is_large = block.print is :large
-    and block.rows.any(row => blocks.print_of(row.tight_rect().height(), body) is :large)
+    and block.rows.any(row => print_sizes.is_large(row.tight_rect().height(), body))
   if not is_large and @is_page_number(block, page_blocks, page, edge) { return :page_number }
 
   // In large print, "Chapter 1" and "Chapter 2" are headings.
@@ -226,7 +227,7 @@ fn could_number_page(row: Row) -> Bool {
 fn is_placed_alike(own: Sighting, seen: Sighting) -> Bool {
   seen.edge == own.edge
     and (seen.depth - own.depth).abs() <= 2 * own.height
-    and 3 * (seen.height - own.height).abs() <= min(seen.height, own.height)
+    and print_sizes.may_be_one_heading(seen.height, own.height)
 }
 
 fn counts_up(numbers: [Int], seen: Sighting) -> Bool {

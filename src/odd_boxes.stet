@@ -3,6 +3,7 @@
 import ./blocks
 import ./geometry { Rect }
 import ./placed_words { PlacedWord }
+import ./print_sizes
 import ./rows { Row }
 import ./wording
 
@@ -21,7 +22,7 @@ pub fn in_main_print(page_rows: [Row]) -> List<Row> {
     // body's, and only if its letters are no wider.
     only_seems_large = is_large(row.rect, body)
       and not is_large(main, body)
-      and blocks.print_of(blocks.letter_width([row]), body_width) is not :large
+      and not print_sizes.is_large(blocks.letter_width([row]), body_width)
     Row { ..row, rect: if only_seems_large { with_height(main, body) } else { row.rect } }
   })
 
@@ -35,7 +36,7 @@ fn main_print(row: Row) -> Rect {
   if words.is_empty() { return row.rect }
 
   height = typical(words, word => word.rect.height())
-  alike = words.filter(word => blocks.is_same_print(word.rect.height(), height))
+  alike = words.filter(word => print_sizes.are_same(word.rect.height(), height))
   top = typical(alike, word => word.rect.top)
   Rect { ..row.rect, top, bottom: top + height }
 }
@@ -108,7 +109,7 @@ fn is_close_beside(sign: Rect, row: Rect) -> Bool {
   sign.is_level_with(row) and sign.distance_across(row) < 3 * row.height()
 }
 
-fn is_large(rect: Rect, body: Int) -> Bool { blocks.print_of(rect.height(), body) is :large }
+fn is_large(rect: Rect, body: Int) -> Bool { print_sizes.is_large(rect.height(), body) }
 
 fn with_height(rect: Rect, height: Int) -> Rect {
   top = rect.middle() - height / 2

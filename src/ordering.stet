@@ -4,6 +4,7 @@
 import ./blocks { Block }
 import ./continuations
 import ./geometry { Rect }
+import ./print_sizes
 import ./stories { Gauge }
 import ./tiling { Span, Tile, across, is_paragraph_break, merged, split_at_gaps }
 
@@ -165,8 +166,10 @@ fn banner_size(strips: [List<Tile>], above: read Section?, body: Int, captions: 
     else return 0
 
   // A subheading may have just a row of text under it, before the next story's headline.
-  has_larger_heading =
-    strips[..size].any(strip => strip[0].is_heading and strip[0].is_larger_than(first))
+  has_larger_heading = strips[..size].any(strip => {
+    strip[0].is_heading and print_sizes.outranks(strip[0].row_height, first.row_height)
+  })
+
   if has_larger_heading and not strips[1][0].is_heading { return 0 }
 
   closes_gutters = above is some(section) and closes_gutter(strips[size], section)

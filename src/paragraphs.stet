@@ -3,6 +3,7 @@
 import ./blocks { Block }
 import ./geometry
 import ./gutters
+import ./print_sizes
 import ./wording
 
 // The most space between a single row and the paragraph that it goes with, in heights of its print.
@@ -24,11 +25,10 @@ pub fn demote_false_headings(edit flow: List<Block>) {
 
 fn is_heading_by_size(block: Block) -> Bool { block.print is :large and block.is_heading() }
 
-// Print that's near the body's has to agree more closely, since a subheading is little larger.
-fn are_in_same_print(block: Block, other: Block) -> Bool {
+fn may_be_one_text(block: Block, other: Block) -> Bool {
   (height, other_height) = (blocks.body_height(block.rows), blocks.body_height(other.rows))
-  if block.print == other.print { return blocks.is_same_print(height, other_height) }
-  25 * (height - other_height).abs() <= height
+  if block.print == other.print { return print_sizes.are_same(height, other_height) }
+  print_sizes.differ_only_by_error(height, other_height)
 }
 
 // Several rows, or a sentence, are compared with the nearest text past any headings and pictures.
@@ -41,7 +41,7 @@ fn demote_paragraphs(edit flow: List<Block>) {
 
     above = geometry.nearest_above(block.rect, rects)
     below = rects.find_where(rect => rect.is_under(block.rect))
-    if [above, below].any(each => each is some(at) and are_in_same_print(block, text[at])) {
+    if [above, below].any(each => each is some(at) and may_be_one_text(block, text[at])) {
       block.print = :ordinary
     }
   }
@@ -54,7 +54,7 @@ fn close_pairs(flow: [Block]) -> List<(Size, Size)> {
   for lower, block in flow {
     upper = geometry.nearest_above(block.rect, rects) else continue
     if block.rect.top - rects[upper].bottom <= max_gap * block.rows[0].rect.height()
-        and are_in_same_print(flow[upper], block) {
+        and may_be_one_text(flow[upper], block) {
       pairs.push((upper, lower))
     }
   }

@@ -79,7 +79,7 @@ fn cuts_before(passages: [Passage]) -> Set<Size> {
     }
 
     first = if is_return_line and has_return_line { number } else { group_start else number }
-    if is_return_line or passage.is_title_size { cuts.add(first) }
+    if is_return_line or passage.can_start_story { cuts.add(first) }
     (group_start, has_return_line) = (first, has_return_line or is_return_line)
   }
 

@@ -3,6 +3,7 @@ import ./geometry { Rect }
 import ./gutters { Gutters }
 import ./jumps { Jump }
 import ./placed_words { PlacedWord }
+import ./print_sizes
 import ./sentences
 import ./wording
 
@@ -104,8 +105,10 @@ fn is_loose_space(before: Row, after: Row, part_rects: [Rect]) -> Bool {
   })
 
   height = max(before.rect.height(), after.rect.height())
-  bridges =
-    adjacent.filter(rect => rect.left < before.rect.right and not gutters.is_headline(rect, height))
+  bridges = adjacent.filter(rect => {
+    rect.left < before.rect.right and not print_sizes.can_span_gutter(rect.height(), height)
+  })
+
   if bridges.is_empty() { return false }
   if bridges.any(rect => rect.top < both.top) and bridges.any(rect => rect.top > both.top) {
     return true

@@ -3,6 +3,7 @@
 import ./geometry { Rect }
 import ./gutters
 import ./placed_words { PlacedWord }
+import ./print_sizes
 import ./wording
 
 // How far above and below a gap to look, in heights of the page's print.
@@ -150,7 +151,7 @@ fn Measures.follow(self, gap: Rect, row_left: Int, witnesses: [Witness], step: I
 
     if 2 * clear.width() <= 3 * @space {
       is_near = rect.distance_up_or_down(gap) < gutters.crossing_reach * @height
-      is_headline = gutters.is_headline(rect, max(gap.height(), @height))
+      is_headline = print_sizes.can_span_gutter(rect.height(), max(gap.height(), @height))
       return Trail { ..trail, is_crossed: is_near and not is_headline }
     }
 

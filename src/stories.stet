@@ -2,14 +2,11 @@
 // beside it. No straight cut divides such a story from the one above.
 import ./geometry { Rect }
 import ./gutters
+import ./print_sizes
 import ./tiling { Span, Tile, across, is_paragraph_break, merged, split_at_gaps }
 
 // How many of a region's headlines are tried, from the top. Each is compared with every tile.
 const max_headlines = 64
-
-// On a scan, a subheading's print may measure up to this, beside the body's. Print of doubtful size
-// stays in its column.
-const doubtful_percent = 160
 
 // What a page's spaces are judged by. `row_pitch` is the usual distance from one row to the next,
 // and `is_measured` says that sizes were worked out from a scan's letters.
@@ -40,7 +37,8 @@ pub fn openings(region: [Tile], gauge: Gauge) -> List<Opening> {
   downward = region.sorted_by(tile => tile.rect.top)
   upward = region.sorted_by(tile => -tile.rect.bottom)
   headlines = downward.filter(tile => {
-    is_doubtful = gauge.is_measured and 100 * tile.row_height < doubtful_percent * body
+    is_doubtful =
+      gauge.is_measured and not print_sizes.can_break_scanned_columns(tile.row_height, body)
     tile.is_headline(body) and not is_doubtful
   })
 

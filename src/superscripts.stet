@@ -1,12 +1,12 @@
 // Finds superscripts, such as a footnote's number or the "th" of "4th". They're set aside while the
 // page is analyzed, since a high box leads its row astray, and are then put back after their words.
 import unicode
-import ./blocks
 import ./geometry { Rect }
 import ./layout { Passage }
 import ./lettering { Typeface }
 import ./page { Page }
 import ./placed_words { PlacedWord }
+import ./print_sizes
 import ./rows
 import ./wording
 
@@ -92,7 +92,7 @@ fn is_raised(words: [PlacedWord], suspect: Size, owner: Size, typeface: Typeface
 }
 
 fn is_small_and_high(print: Rect, row: Rect) -> Bool {
-  blocks.print_of(print.height(), row.height()) is :small
+  print_sizes.is_small(print.height(), row.height())
     and 4 * (row.bottom - print.bottom) >= row.height()
 }
 

@@ -1,8 +1,8 @@
 // Trims a box that's so much taller than its row that it reaches into the next, as an emoji's may.
 // Otherwise it could join the wrong row, take a word from it, or be left alone as a heading.
-import ./blocks
 import ./geometry { Rect }
 import ./placed_words { PlacedWord }
+import ./print_sizes
 import ./rows
 import ./surroundings { Surroundings }
 
@@ -54,9 +54,7 @@ fn neighbor_to_match(word: PlacedWord, text: Surroundings, print: Int) -> Rect? 
   if reaches_other_row or passes_for_drop_capital { beside } else { none }
 }
 
-fn is_taller(rect: Rect, box: Rect) -> Bool {
-  blocks.print_of(rect.height(), box.height()) is :large
-}
+fn is_taller(rect: Rect, box: Rect) -> Bool { print_sizes.is_large(rect.height(), box.height()) }
 
 // A box's own row leaves room for it. Of several that do, it's the one that it covers best, or
 // else the one just under its middle, since print rises further than it drops.

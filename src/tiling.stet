@@ -1,9 +1,7 @@
 // Blocks as the reading order sees them, and the gaps between them.
 import ./blocks { Block }
 import ./geometry { Rect }
-
-// The largest that a subheading's print usually is, beside the body's.
-const max_subheading_percent = 155
+import ./print_sizes
 
 // What the order depends on in a block. `index` is the block's position in the list, or none for
 // the clear space over a continuation, which counts as a headline.
@@ -52,19 +50,13 @@ pub fn Tile.of_space(rect: Rect, body: Int) -> Tile {
 
 pub fn Tile.is_space(self) -> Bool { @index is none }
 
-pub fn Tile.is_larger_than(self, other: Tile) -> Bool { 9 * @row_height > 10 * other.row_height }
-
-pub fn is_headline_size(height: Int, body: Int) -> Bool {
-  100 * height > max_subheading_percent * body
-}
-
 pub fn Tile.is_headline(self, body: Int) -> Bool {
-  @is_heading and not @follows_space and is_headline_size(@row_height, body)
+  @is_heading and not @follows_space and print_sizes.can_break_columns(@row_height, body)
 }
 
 // Whether a story starts or stops in this tile.
 pub fn Tile.bounds_story(self, body: Int) -> Bool {
-  @has_jump or (@is_heading and blocks.is_title_size(@row_height, body))
+  @has_jump or (@is_heading and print_sizes.can_start_story(@row_height, body))
 }
 
 // Whether the height between two tiles is no more than a blank row leaves.
