@@ -49,7 +49,7 @@ fn Body.print_in(self, some_rows: [Row]) -> Print {
   print = Print.of(body_height(some_rows), @height)
 
   // A row that wasn't measured may be short only because it happens to have no tails.
-  has_body_width = 100 * letter_width(some_rows) > 95 * @letter_width
+  has_body_width = print_sizes.has_body_letters(letter_width(some_rows), @letter_width)
   if print is :small and not @is_measured and has_body_width { :ordinary } else { print }
 }
 
@@ -57,7 +57,7 @@ fn Body.print_in(self, some_rows: [Row]) -> Print {
 fn Body.split(self, stack: [Row]) -> List<[Row]> {
   at = stack.find_where(row => not print_sizes.is_small(row.rect.height(), @height))
     else return [stack]
-  if at > 0 and 100 * letter_width(stack[..at]) <= 90 * letter_width(stack[at..]) {
+  if at > 0 and print_sizes.is_small(letter_width(stack[..at]), letter_width(stack[at..])) {
     [stack[..at], stack[at..]]
   } else {
     [stack]

@@ -172,7 +172,7 @@ fn Gutters.is_headline_space(
 
 fn Gutters.is_in_large_print(self, word: PlacedWord) -> Bool {
   print_sizes.can_span_gutter(word.rect.height(), @full_height)
-    or 2 * letter_width_of(word) > 3 * @letter_width
+    or print_sizes.has_headline_letters(letter_width_of(word), @letter_width)
 }
 
 // In hundredths of the page's unit.
@@ -323,7 +323,8 @@ fn Gutters.ends_column(self, before: Rect, after: Rect, spaces: [Int], row_left:
 
   // A gutter can be as wide as a justified space by chance, so that alone doesn't rule it out.
   is_even = spaces.is_empty() or (equal_spaces > 0 and not stands_out)
-  is_large = 2 * max(before.height(), after.height()) > 3 * @print_height
+  is_large =
+    print_sizes.has_gutter_sized_spaces(max(before.height(), after.height()), @print_height)
   if is_even and (is_crossed or is_large) { return false }
   if is_even or is_crossed or 5 * width < 4 * @print_height {
     return row_count >= rows_for_column_end

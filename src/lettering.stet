@@ -94,8 +94,8 @@ fn Font.of(page_words: [List<Outline>]) -> Font {
         (baseline, height) = (ruler.rect.bottom, ruler.rect.height())
         rise = scaled(baseline - word.rect.top, tall_height, height)
         drop = scaled(max(word.rect.bottom - baseline, 0), tall_height, height)
-        is_same_print = tall_height / 3 < rise < tall_height * 3 / 2 and drop < tall_height
-        if not is_same_print { continue }
+        is_plausible = tall_height / 3 < rise < tall_height * 3 / 2 and drop < tall_height
+        if not is_plausible { continue }
         rises[Int(word.rise)].push(rise)
         drops[Int(word.drop)].push(drop)
       }

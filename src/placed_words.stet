@@ -2,7 +2,7 @@
 import unicode
 import ./geometry { Rect }
 import ./page { Page }
-import ./rows
+import ./print_sizes
 import ./wording
 
 // What a word is made of. This is worked out once, since a word may be compared with every other.
@@ -45,11 +45,11 @@ pub fn PlacedWord.is_bullet(self) -> Bool { @may_mark_item and not @has_letter_o
 
 // Whether the word is in much smaller print than `other`. Punctuation is small in any print.
 pub fn PlacedWord.is_dwarfed_by(self, other: Rect) -> Bool {
-  rows.dwarfs(other, @rect) and not @is_punctuation_beside(other)
+  print_sizes.dwarfs(other.height(), @rect.height()) and not @is_punctuation_beside(other)
 }
 
 pub fn PlacedWord.is_punctuation_beside(self, other: Rect) -> Bool {
-  @makeup is :punctuation and 5 * @rect.height() < 3 * other.height()
+  @makeup is :punctuation and print_sizes.may_hug_punctuation(@rect.height(), other.height())
 }
 
 pub fn on(page: Page) -> List<PlacedWord> {

@@ -15,8 +15,6 @@ const max_item_reach = 9
 // A row that's been rejoined can show that the next one was cut by mistake too.
 const rejoin_passes = 3
 
-pub fn dwarfs(rect: Rect, other: Rect) -> Bool { 10 * rect.height() > 21 * other.height() }
-
 // The words go from left to right.
 pub data Row { words: List<PlacedWord>, rect: Rect } where not words.is_empty()
 

@@ -3,12 +3,10 @@
 import ./geometry { Rect }
 import ./lettering { Typeface }
 import ./placed_words { PlacedWord }
+import ./print_sizes
 import ./rows
 import ./surroundings { Surroundings }
 import ./wording
-
-// A stray word is at least this many times as high as the print of the text.
-const min_rows = 3
 
 // The indexes of the page's stray words, from the top down.
 pub fn find(words: [PlacedWord]) -> Set<Size> {
@@ -33,7 +31,7 @@ fn judge_by_boxes(words: [PlacedWord]) -> Set<Size> {
   page_text = Surroundings(words)
   shortest = page_text.boxes.map(box => box.height()).min() else return Set()
   tall = words
-    .filter(word => word.rect.height() >= min_rows * shortest)
+    .filter(word => print_sizes.may_be_stray(word.rect.height(), shortest))
     .sorted_by(word => (word.rect.top, word.rect.left))
   watermarks = Set.of(tall.filter(word => lies_over(word, page_text)).map(word => word.index))
 
@@ -44,7 +42,7 @@ fn judge_by_boxes(words: [PlacedWord]) -> Set<Size> {
 
 // A few of the words may be a heading's.
 fn towers_over(rect: Rect, boxes: [Rect]) -> Bool {
-  4 * boxes.count(box => rect.height() >= min_rows * box.height()) > 3 * boxes.size
+  4 * boxes.count(box => print_sizes.may_be_stray(rect.height(), box.height())) > 3 * boxes.size
 }
 
 fn lies_over(word: PlacedWord, text: Surroundings) -> Bool {
@@ -85,7 +83,8 @@ fn runs_down_gutter(word: PlacedWord, text: Surroundings) -> Bool {
   rect = word.rect
   level = text.level_with(rect)
   is_in_headline = level.any(box => {
-    3 * box.height() >= 2 * rect.height() and box.distance_across(rect) < rect.height()
+    print_sizes.may_be_sign_in_row(rect.height(), box.height())
+      and box.distance_across(rect) < rect.height()
   })
 
   if is_in_headline { return false }

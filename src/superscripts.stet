@@ -87,7 +87,7 @@ fn is_raised(words: [PlacedWord], suspect: Size, owner: Size, typeface: Typeface
   is_in_upper_half = 8 * (rect.bottom - row.top) > row.height() and rect.middle() < row.middle()
   is_in_upper_half
     and is_small_and_high(typeface.least_rects[suspect], row)
-    and not (4 * row.height() >= 7 * typeface.body
+    and not (print_sizes.may_be_drop_capital(row.height(), typeface.body)
       and may_adjoin_drop_capital(words[suspect], words[owner]))
 }
 

@@ -1,15 +1,16 @@
 // The text around a tall box, before the page's rows are known.
 import ./geometry { Rect }
 import ./placed_words { PlacedWord }
+import ./print_sizes
 
-// The boxes of the words that have a letter or a digit, from the top of the page down. Specks that
-// are under a third of the usual height are left out.
+// The boxes of the words that have a letter or a digit, from the top of the page down. Specks are
+// left out.
 pub type Surroundings { pub readonly boxes: List<Rect> }
 
 pub fn Surroundings.new(words: [PlacedWord]) -> Surroundings {
   var boxes = words.filter(word => word.has_letter_or_digit).map(word => word.rect)
   usual = geometry.quantile(boxes.map(box => box.height()), 50) else 1
-  boxes.retain(box => 3 * box.height() >= usual)
+  boxes.retain(box => not print_sizes.is_speck(box.height(), usual))
   Surroundings { boxes: boxes.sorted_by(box => box.middle()) }
 }
 

@@ -3,7 +3,6 @@
 import ./geometry { Rect }
 import ./placed_words { PlacedWord }
 import ./print_sizes
-import ./rows
 import ./surroundings { Surroundings }
 
 // In hundredths of the height of the page's print: a gap that's never a gutter, a typewriter's
@@ -16,16 +15,20 @@ pub fn trimmed(take words: List<PlacedWord>) -> List<PlacedWord> {
   text = Surroundings(words)
   print = geometry.quantile(text.boxes.map(box => box.height()), 75) else return words
   for edit word in words {
-    // On a scan, a word with both tall letters and tails is a third taller than most.
-    least_percent = if word.has_letter_or_digit { 140 } else { 115 }
-    if 100 * word.rect.height() < least_percent * print { continue }
+    if not is_tall(word, print) { continue }
 
     beside = neighbor_to_match(word, text, print) else continue
-    word.had_drop_capital_height = rows.dwarfs(word.rect, beside)
+    word.had_drop_capital_height = print_sizes.dwarfs(word.rect.height(), beside.height())
     word.rect = Rect { ..word.rect, top: beside.top, bottom: beside.bottom }
   }
 
   words
+}
+
+fn is_tall(word: PlacedWord, print: Int) -> Bool {
+  height = word.rect.height()
+  if word.has_letter_or_digit { return print_sizes.is_oddly_tall_word(height, print) }
+  print_sizes.is_large(height, print)
 }
 
 // The word's neighbor in its own row, if it has to be trimmed to that one's height.
@@ -46,7 +49,7 @@ fn neighbor_to_match(word: PlacedWord, text: Surroundings, print: Int) -> Rect? 
   beside = try own_neighbor(rect, near, print)
   if not is_taller(rect, beside) or begins_several_rows(word, text) { return none }
 
-  passes_for_drop_capital = rows.dwarfs(rect, beside)
+  passes_for_drop_capital = print_sizes.dwarfs(rect.height(), beside.height())
     and word.makeup is not :several_letters
     and (word.may_mark_item or 100 * beside.distance_across(rect) <= widest_space * print)
   rivals = if word.is_bullet() { near } else { close }
