@@ -4,6 +4,7 @@ import ./geometry { Rect }
 import ./layout { Label }
 import ./page { Page }
 import ./print_sizes
+import ./rows
 import ./wording
 
 const max_caption_rows = 5
@@ -34,7 +35,7 @@ fn small_rows_under_headings(page_blocks: [Block], body: Int) -> List<Rect> {
   rects = page_blocks.map(block => block.rect)
   is_heading = page_blocks.map(block => block.is_heading())
   page_blocks
-    .filter(block => print_sizes.is_small(blocks.body_height(block.rows), body))
+    .filter(block => print_sizes.is_small(rows.body_height(block.rows), body))
     .map(block => block.rows[0].rect)
     .filter(row => {
       geometry.nearest_above(row, rects) is some(at)

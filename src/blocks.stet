@@ -28,28 +28,15 @@ fn reads_as_heading(row: Row) -> Bool {
   wording.is_in_capitals(row.text()) and not wording.ends_sentence(row.text())
 }
 
-// The height of the row that the page's typical word is in.
-pub fn body_height(page_rows: [Row]) -> Int {
-  heights = page_rows.flat_map(row => List.filled(row.words.size, row.rect.height()))
-  geometry.quantile(heights, 50) else 1
-}
-
-// The mean width of a letter, in hundredths of the page's unit.
-pub fn letter_width(some_rows: [Row]) -> Int {
-  width = some_rows.sum(row => row.words.sum(word => word.rect.right - word.rect.left))
-  letters = some_rows.sum(row => row.words.sum(word => word.text.char_count()))
-  100 * width / max(letters, 1)
-}
-
 // The page's body print. `is_measured` says that rows' heights are known not to depend on which
 // letters they have.
 data Body { height: Int, letter_width: Int, is_measured: Bool }
 
 fn Body.print_in(self, some_rows: [Row]) -> Print {
-  print = Print.of(body_height(some_rows), @height)
+  print = Print.of(rows.body_height(some_rows), @height)
 
   // A row that wasn't measured may be short only because it happens to have no tails.
-  has_body_width = print_sizes.has_body_letters(letter_width(some_rows), @letter_width)
+  has_body_width = print_sizes.has_body_letters(rows.letter_width(some_rows), @letter_width)
   if print is :small and not @is_measured and has_body_width { :ordinary } else { print }
 }
 
@@ -57,7 +44,8 @@ fn Body.print_in(self, some_rows: [Row]) -> Print {
 fn Body.split(self, stack: [Row]) -> List<[Row]> {
   at = stack.find_where(row => not print_sizes.is_small(row.rect.height(), @height))
     else return [stack]
-  if at > 0 and print_sizes.is_small(letter_width(stack[..at]), letter_width(stack[at..])) {
+  if at > 0
+      and print_sizes.is_small(rows.letter_width(stack[..at]), rows.letter_width(stack[at..])) {
     [stack[..at], stack[at..]]
   } else {
     [stack]
@@ -66,7 +54,12 @@ fn Body.split(self, stack: [Row]) -> List<[Row]> {
 
 // Puts each row in one block. The rows have to be in order from the top of the page.
 pub fn find(page_rows: [Row], is_measured: Bool = false) -> List<Block> {
-  body = Body { height: body_height(page_rows), letter_width: letter_width(page_rows), is_measured }
+  body = Body {
+    height: rows.body_height(page_rows),
+    letter_width: rows.letter_width(page_rows),
+    is_measured,
+  }
+
   next_of = links(page_rows.map(row => row.rect), body.height)
   var found = List<Block>(), is_used = List.filled(page_rows.size, false)
   for first in 0..page_rows.size {
@@ -144,7 +137,7 @@ fn can_continue(upper: Rect, lower: Rect, body: Int, max_pitch: Int) -> Bool {
 pub data Paragraph { rows: List<Row>, print: Print, is_heading: Bool, jump: Jump? }
 
 pub fn Paragraph.can_start_story(self, body: Int) -> Bool {
-  @print is :large and print_sizes.can_start_story(body_height(@rows), body)
+  @print is :large and print_sizes.can_start_story(rows.body_height(@rows), body)
 }
 
 pub fn Block.paragraphs(self) -> List<Paragraph> {

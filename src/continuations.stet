@@ -2,7 +2,6 @@
 // a headline. The clear space over it is then read as a headline would be.
 import ./blocks { Block, Paragraph }
 import ./geometry { Rect }
-import ./gutters
 import ./print_sizes
 import ./stories { Gauge }
 import ./tiling { Span, Tile, split_at_gaps }
@@ -134,7 +133,7 @@ fn widened(space: Rect?, column: [Patch], above: [Patch], gauge: Gauge) -> Rect?
 }
 
 fn Patch.is_column(self, body: Int) -> Bool {
-  @role is :text and @rect.right - @rect.left >= gutters.min_column_width * body
+  @role is :text and geometry.could_be_column(@rect.width(), body)
 }
 
 // Two columns may start again as one, or under a return line or a headline that reaches over both.

@@ -1,4 +1,4 @@
-// Rectangles on a page, where y grows downward.
+// Rectangles and distances on a page, where y grows downward.
 pub data Rect { left: Int, top: Int, right: Int, bottom: Int }
 
 // This is never 0, since the height of print is the measure for the distances around it.
@@ -17,6 +17,11 @@ pub fn Rect.union(self, other: Rect) -> Rect {
     right: max(@right, other.right),
     bottom: max(@bottom, other.bottom),
   }
+}
+
+// The space from this across to the `next`, as high as the two together.
+pub fn Rect.gap_to(self, next: Rect) -> Rect {
+  Rect { ..@union(next), left: @right, right: next.left }
 }
 
 // Whether the two could be on one printed line: they share half of the shorter one's height.
@@ -69,6 +74,12 @@ pub fn bounds<T>(items: [T], rect_of: fn(T) -> Rect) -> Rect {
   for item in items[1..] { all = all.union(rect_of(item)) }
   all
 }
+
+// Whether a distance is within a tenth of the `target`.
+pub fn is_about(distance: Int, target: Int) -> Bool { 10 * (target - distance).abs() <= target }
+
+// Whether text is wide enough to be a column by itself, and not just a label or a table's cell.
+pub fn could_be_column(width: Int, print_height: Int) -> Bool { width >= 8 * print_height }
 
 // The value that `percent` of the values are below, or none if there are no values.
 pub fn quantile(take values: List<Int>, percent: Int) -> Int? {

@@ -2,8 +2,8 @@
 // a justified row may be wider than the gutter beside it. What sets a gutter apart is that it stays
 // clear in the rows above and below, and that they start again at the same edge. Beside a picture
 // there are no rows to start again, and it shows only as the end of the column before it.
-import ./geometry { Rect }
-import ./placed_words { PlacedWord }
+import ./geometry { Rect, is_about }
+import ./placed_words { PlacedWord, gaps_beside, gaps_in }
 import ./print_sizes
 
 // How far above and below a gap to look, in heights of the page's print and in words.
@@ -20,9 +20,6 @@ const votes_for_tight_gutter = 8
 // a word crosses it within `crossing_reach` heights of the page's print. Otherwise one will do.
 const rows_for_column_end = 3
 pub const crossing_reach = 3
-
-// The narrowest that a column of just one row can be, in heights of its print.
-pub const min_column_width = 8
 
 // A word, and how much it counts toward a gutter that ends where it starts. One that follows an
 // even space counts for less, since a few of those often line up by chance.
@@ -84,10 +81,6 @@ fn witnesses_in(run: [PlacedWord]) -> List<Witness> {
       follows_superscript: at > 0 and run[at - 1].superscript_width > 0,
     }
   })
-}
-
-pub fn gaps_in(run: [PlacedWord]) -> List<Int> {
-  List.filled_by(max(run.size - 1, 0), at => run[at + 1].rect.left - run[at].extent().right)
 }
 
 // The room that a row has made for a superscript isn't a gap. But one that just hangs over a space
@@ -189,21 +182,11 @@ fn Gutters.is_item_indent(self, marker: Rect, item: Rect) -> Bool {
 // equal, even when it's justified.
 type Spacing = alone | even | uneven | much_wider
 
-pub fn is_about(space: Int, gap: Int) -> Bool { 10 * (gap - space).abs() <= gap }
-
-fn gaps_beside(gaps: [Int], at: Size) -> List<Int> {
-  [at - 1, at + 1].filter_map(beside => gaps.get(beside))
-}
-
 fn spacing_at(gaps: [Int], at: Size) -> Spacing {
   others = gaps_beside(gaps, at)
   if others.is_empty() { return :alone }
   if others.any(other => is_about(other, gaps[at])) { return :even }
   if others.any(other => 4 * gaps[at] >= 7 * other) { :much_wider } else { :uneven }
-}
-
-pub fn gap_between(before: Rect, after: Rect) -> Rect {
-  Rect { ..before.union(after), left: before.right, right: after.left }
 }
 
 // How a gap compares with the height of the words beside it.
@@ -232,7 +215,7 @@ table votes_needed(spacing: Spacing, width: Width) -> Int? {
 // Whether enough of the rows above and below start again at the far side of the gap.
 fn Gutters.starts_column(self, before: Rect, after: Rect, spacing: Spacing) -> Bool {
   needed = votes_needed(spacing, width_between(before, after)) else return false
-  gap = gap_between(before, after)
+  gap = before.gap_to(after)
   width = gap.right - gap.left
   (width >= @min_width and @votes_for(gap, @min_width) >= needed)
     or (width >= @tight_width() and @votes_for(gap, @tight_width()) >= votes_for_tight_gutter)
@@ -303,7 +286,7 @@ fn Gutters.follow(self, gap: Rect, edge: Int, clearance: Int, words: [Witness]) 
 // Whether the rows above and below stop where this one does, even with nothing beyond them.
 // `spaces` are the gaps on either side of this one, and `row_left` is where its row starts.
 fn Gutters.ends_column(self, before: Rect, after: Rect, spaces: [Int], row_left: Int) -> Bool {
-  gap = gap_between(before, after)
+  gap = before.gap_to(after)
   width = gap.right - gap.left
   equal_spaces = spaces.count(space => is_about(space, width))
   if equal_spaces == 2 or @is_plain_space(before, after) { return false }
@@ -331,7 +314,7 @@ fn Gutters.ends_column(self, before: Rect, after: Rect, spaces: [Int], row_left:
   }
 
   // A row may be all that there is of its column, but a label such as "Figure 2." is too short.
-  row_count > 0 or (stands_out and gap.left - row_left >= min_column_width * gap.height())
+  row_count > 0 or (stands_out and geometry.could_be_column(gap.left - row_left, gap.height()))
 }
 
 // Whether a gap is too narrow for a gutter, beside the page's print or that of its own words.

@@ -1,6 +1,5 @@
 // Keeps a box that's taller, higher or lower than its row, such as an emoji's or a subscript's,
 // from changing the size of the row's print.
-import ./blocks
 import ./geometry { Rect }
 import ./placed_words { PlacedWord }
 import ./print_sizes
@@ -11,7 +10,7 @@ import ./wording
 pub fn in_main_print(page_rows: [Row]) -> List<Row> {
   mains = page_rows.map(main_print)
   usual = usual_offset(page_rows, mains)
-  (body, body_width) = (blocks.body_height(page_rows), blocks.letter_width(page_rows))
+  (body, body_width) = (rows.body_height(page_rows), rows.letter_width(page_rows))
   sized = List.filled_by(page_rows.size, at => {
     (row, main) = (page_rows[at], mains[at])
     if 8 * usual <= body {
@@ -22,7 +21,7 @@ pub fn in_main_print(page_rows: [Row]) -> List<Row> {
     // body's, and only if its letters are no wider.
     only_seems_large = is_large(row.rect, body)
       and not is_large(main, body)
-      and not print_sizes.is_large(blocks.letter_width([row]), body_width)
+      and not print_sizes.is_large(rows.letter_width([row]), body_width)
     Row { ..row, rect: if only_seems_large { with_height(main, body) } else { row.rect } }
   })
 
@@ -85,7 +84,7 @@ fn without_odd_boxes(row: Row, main: Rect, slack: Int) -> Rect {
 // it stands just where the next row would, and doesn't begin as a heading does. So is a sign that
 // a wide space has parted from its row.
 pub fn with_paragraphs_whole(take page_rows: List<Row>) -> List<Row> {
-  body = blocks.body_height(page_rows)
+  body = rows.body_height(page_rows)
   rects = page_rows.map(row => row.rect).filter(rect => not is_large(rect, body))
   for edit row in page_rows {
     first = row.words[0]

@@ -7,7 +7,7 @@ fn order_on(sheet: Sheet) -> Text {
   page = sheet.page()
   page_rows = rows.find(placed_words.on(page))
   found = blocks.find(page_rows)
-  order(found, blocks.body_height(page_rows)).map(at => found[at].rows[0].words[0].text).join(" ")
+  order(found, rows.body_height(page_rows)).map(at => found[at].rows[0].words[0].text).join(" ")
 }
 
 // The left edges of three columns.

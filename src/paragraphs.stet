@@ -2,8 +2,8 @@
 // list, is in smaller print.
 import ./blocks { Block }
 import ./geometry
-import ./gutters
 import ./print_sizes
+import ./rows
 import ./wording
 
 // The most space between a single row and the paragraph that it goes with, in heights of its print.
@@ -26,7 +26,7 @@ pub fn demote_false_headings(edit flow: List<Block>) {
 fn is_heading_by_size(block: Block) -> Bool { block.print is :large and block.is_heading() }
 
 fn may_be_one_text(block: Block, other: Block) -> Bool {
-  (height, other_height) = (blocks.body_height(block.rows), blocks.body_height(other.rows))
+  (height, other_height) = (rows.body_height(block.rows), rows.body_height(other.rows))
   if block.print == other.print { return print_sizes.are_same(height, other_height) }
   print_sizes.differ_only_by_error(height, other_height)
 }
@@ -71,8 +71,8 @@ fn demote_loose_rows(edit flow: List<Block>, pairs: [(Size, Size)]) {
     (pitches[lower], row_counts[lower]) = (pitches[upper], row_counts[upper])
     for row in flow[lower].rows {
       pitch = row.rect.middle() - last.middle()
-      goes_on = gutters.is_about(pitches[lower], pitch)
-        and last.width() >= gutters.min_column_width * last.height()
+      goes_on = geometry.is_about(pitches[lower], pitch)
+        and geometry.could_be_column(last.width(), last.height())
       (pitches[lower], row_counts[lower]) = (pitch, if goes_on { row_counts[lower] + 1 } else { 2 })
       last = row.rect
     }

@@ -68,3 +68,13 @@ pub fn on(page: Page) -> List<PlacedWord> {
     }
   })
 }
+
+// The width of each gap in a run of words that go from left to right.
+pub fn gaps_in(run: [PlacedWord]) -> List<Int> {
+  List.filled_by(max(run.size - 1, 0), at => run[at + 1].rect.left - run[at].extent().right)
+}
+
+// The gaps just before and after the one `at` this position.
+pub fn gaps_beside(gaps: [Int], at: Size) -> List<Int> {
+  [at - 1, at + 1].filter_map(beside => gaps.get(beside))
+}

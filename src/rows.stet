@@ -1,8 +1,8 @@
 // Finds a page's rows. A row is a line as it was printed, and "line" is kept for what's streamed.
-import ./geometry { Rect }
+import ./geometry { Rect, is_about }
 import ./gutters { Gutters }
 import ./jumps { Jump }
-import ./placed_words { PlacedWord }
+import ./placed_words { PlacedWord, gaps_in }
 import ./print_sizes
 import ./sentences
 import ./wording
@@ -36,6 +36,19 @@ fn box_around(words: [PlacedWord]) -> Rect {
   has_drop_capital = words.size > 1 and words[1].is_dwarfed_by(words[0].rect)
   rest = geometry.bounds(if has_drop_capital { words[1..] } else { words }, word => word.rect)
   Rect { ..rest, left: words[0].rect.left }
+}
+
+// The height of the row that the page's typical word is in.
+pub fn body_height(page_rows: [Row]) -> Int {
+  heights = page_rows.flat_map(row => List.filled(row.words.size, row.rect.height()))
+  geometry.quantile(heights, 50) else 1
+}
+
+// The mean width of a letter, in hundredths of the page's unit.
+pub fn letter_width(some_rows: [Row]) -> Int {
+  width = some_rows.sum(row => row.words.sum(word => word.rect.right - word.rect.left))
+  letters = some_rows.sum(row => row.words.sum(word => word.text.char_count()))
+  100 * width / max(letters, 1)
 }
 
 // The words that are the rest of a word, which was hyphenated at the end of a row or begins with a
@@ -113,8 +126,8 @@ fn is_loose_space(before: Row, after: Row, part_rects: [Rect]) -> Bool {
   }
 
   gap = after.rect.left - before.rect.right - before.words[before.words.size - 1].padding()
-  spaces = gutters.gaps_in(before.words) + gutters.gaps_in(after.words)
-  if not spaces.is_empty() and spaces.all(space => gutters.is_about(space, gap)) { return true }
+  spaces = gaps_in(before.words) + gaps_in(after.words)
+  if not spaces.is_empty() and spaces.all(space => is_about(space, gap)) { return true }
   spaces.all(space => 2 * space > gap)
     and not adjacent.any(rect => 4 * (rect.left - after.rect.left).abs() < both.height())
 }

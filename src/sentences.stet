@@ -1,8 +1,8 @@
 // Finds where two spaces follow a sentence. Such a gap stands out as a gutter does, and a few of
 // them often line up. So it's taken for one space, unless other rows show a gutter there.
-import ./geometry { Rect }
+import ./geometry { Rect, is_about }
 import ./gutters
-import ./placed_words { PlacedWord }
+import ./placed_words { PlacedWord, gaps_in }
 import ./print_sizes
 import ./wording
 
@@ -38,7 +38,7 @@ pub fn with_single_spaces(take runs: List<List<PlacedWord>>) -> List<List<Placed
   for number, edit run in runs {
     var row_left = run[0].rect.left
     for at, each in breaks[number] {
-      gap = gutters.gap_between(run[at].extent(), run[at + 1].rect)
+      gap = run[at].extent().gap_to(run[at + 1].rect)
       if each is :two_spaces(extra, is_doubtful)
           and not measures.is_gutter(gap, is_doubtful, row_left, witnesses) {
         run[at].second_space = extra
@@ -60,7 +60,7 @@ fn Measures.of(runs: [List<PlacedWord>]) -> Measures? {
 
 fn gaps_within_sentences(run: [PlacedWord]) -> List<Int> {
   var found = List<Int>()
-  for at, gap in gutters.gaps_in(run) {
+  for at, gap in gaps_in(run) {
     if not run[at].has_stop { found.push(gap) }
   }
 
@@ -69,7 +69,7 @@ fn gaps_within_sentences(run: [PlacedWord]) -> List<Int> {
 
 fn Measures.breaks_in(self, run: [PlacedWord]) -> List<Break> {
   List.filled_by(run.size - 1, at => {
-    gap = gutters.gap_between(run[at].extent(), run[at + 1].rect)
+    gap = run[at].extent().gap_to(run[at + 1].rect)
     width = gap.width()
     if 2 * width <= 3 * @space { return Break.space }
 
@@ -89,9 +89,9 @@ fn Measures.breaks_in(self, run: [PlacedWord]) -> List<Break> {
 // The gaps that are surely spaces: they're narrow for their print, or even, as a justified row's
 // are.
 fn row_spaces(words: [PlacedWord], height: Int) -> List<Int> {
-  gaps = gutters.gaps_in(words)
+  gaps = gaps_in(words)
   gaps_within_sentences(words).filter(gap => {
-    2 * gap < height or gaps.count(other => gutters.is_about(other, gap)) > 1
+    2 * gap < height or gaps.count(other => is_about(other, gap)) > 1
   })
 }
 
@@ -132,7 +132,7 @@ data Trail { parts_row: Bool = false, row_count: Int = 0, is_crossed: Bool = fal
 // Walks up (a `step` of -1) or down from a gap, for as long as more than a space of it stays clear.
 fn Measures.follow(self, gap: Rect, row_left: Int, witnesses: [Witness], step: Int) -> Trail {
   slack = gap.width() / 4
-  is_past_indents = gap.left - row_left >= gutters.min_column_width * @height
+  is_past_indents = geometry.could_be_column(gap.left - row_left, @height)
   var at = witnesses.partition_point(word => word.rect.middle() < gap.middle()) + min(step, 0)
   var trail = Trail {}, clear = gap
   while witnesses.get(at) is some(word) {

@@ -1,7 +1,6 @@
 // Finds where a second story starts under some of a region's columns, while others run on down
 // beside it. No straight cut divides such a story from the one above.
 import ./geometry { Rect }
-import ./gutters
 import ./print_sizes
 import ./tiling { Span, Tile, across, is_paragraph_break, merged, split_at_gaps }
 
@@ -186,7 +185,7 @@ fn Column.spare_restarts(self, may_merge: Bool, body: Int) -> Int {
   if stopped.is_empty() or @below.is_empty() { return 0 }
 
   merging_count = stopped.count(tile => {
-    may_merge and tile.rect.right - tile.rect.left >= gutters.min_column_width * body
+    may_merge and geometry.could_be_column(tile.rect.width(), body)
   })
 
   restarts = max(min(stopped.size, @below.size), merging_count)

@@ -15,6 +15,6 @@ pub fn Survey.of(words: [PlacedWord]) -> Survey {
   is_measured = measured_rows is not none
   page_rows =
     odd_boxes.with_paragraphs_whole(measured_rows else odd_boxes.in_main_print(found_rows))
-  body = blocks.body_height(page_rows)
+  body = rows.body_height(page_rows)
   Survey { blocks: blocks.find(page_rows, is_measured), rows: page_rows, body, is_measured }
 }

@@ -1,9 +1,8 @@
 // Straightens a page that was scanned or photographed at a slight angle. A tilt of one degree moves
 // the foot of a column by the width of a gutter.
 import ./geometry { Rect }
-import ./gutters
 import ./page { Page }
-import ./placed_words { PlacedWord }
+import ./placed_words { PlacedWord, gaps_in }
 import ./rows
 
 // A slope is how far a row drops over this distance.
@@ -34,7 +33,7 @@ pub fn straightened(page: Page, left_out: Set<Size> = Set()) -> List<PlacedWord>
 fn slope_of(runs: [List<PlacedWord>], max_gap: Int) -> Int? {
   var slopes = List<Int>()
   for run in runs {
-    gaps = gutters.gaps_in(run)
+    gaps = gaps_in(run)
     for at in 2..run.size {
       (first, second) = (run[at - 2].rect, run[at].rect)
       if 100 * max(gaps[at - 2], gaps[at - 1]) > max_gap * first.height() { continue }
