@@ -3,12 +3,12 @@
 // clear in the rows above and below, and that they start again at the same edge. Beside a picture
 // there are no rows to start again, and it shows only as the end of the column before it.
 import ./geometry { Rect, is_about }
+import ./lookout { Lane, Lookout, Measures, Way, Witness }
 import ./placed_words { PlacedWord, gaps_beside, gaps_in }
 import ./print_sizes
 
-// How far above and below a gap to look, in heights of the page's print and in words.
-const lookout_height = 10
-const lookout_words = 40
+// How many words above and below a gap may vote on it.
+const max_voters = 40
 
 // How deep a paragraph's first row may be indented, in heights of the page's print.
 const max_indent = 4
@@ -17,55 +17,48 @@ const max_indent = 4
 const votes_for_tight_gutter = 8
 
 // The end of a column has to show in this many other rows, if the gap there looks like a space or
-// a word crosses it within `crossing_reach` heights of the page's print. Otherwise one will do.
+// a word crosses it close by. Otherwise one will do.
 const rows_for_column_end = 3
-pub const crossing_reach = 3
 
-// A word, and how much it counts toward a gutter that ends where it starts. One that follows an
-// even space counts for less, since a few of those often line up by chance.
-data Witness {
-  rect: Rect,
-  votes: Int,
-  may_be_indented: Bool,
-  may_end_row: Bool,
-  superscript_width: Int,
-  follows_superscript: Bool,
-}
+// What a word's two ends show. `votes` is how much it counts toward a gutter that ends where it
+// starts. One that follows an even space counts for less, since a few of those often line up by
+// chance.
+data Edges { votes: Int, may_be_indented: Bool, may_end_row: Bool }
 
 pub type Gutters {
-  witnesses: List<Witness>,  // every word, from the top of the page down
-  print_height: Int,
+  lookout: Lookout<Edges>,
+  measures: Measures,
   full_height: Int,
   letter_width: Int,
-  space: Int,  // the usual one between words
   min_width: Int,
 }
 
 // `runs` are the page's words, chained from left to right without regard to columns.
 pub fn Gutters.new(runs: [List<PlacedWord>]) -> Gutters {
-  witnesses = runs.flat_map(run => witnesses_in(run)).sorted_by(word => word.rect.middle())
-  heights = witnesses.map(word => word.rect.height())
-  print_height = geometry.quantile(heights, 50) else 1
+  Gutters.of(runs, runs.flat_map(run => edges_in(run)))
+}
+
+// The gutters as they show before it's known which superscripts their rows make room for.
+fn Gutters.ignoring_superscripts(runs: [List<PlacedWord>]) -> Gutters {
+  Gutters.of(runs, runs.flat_map(run => bare_edges_in(run)))
+}
+
+fn Gutters.of(runs: [List<PlacedWord>], take witnesses: List<Witness<Edges>>) -> Gutters {
+  measures = Measures.of(runs, runs.flat_map(run => gaps_in(run)))
+  Measures { print_height, space } = measures
 
   // On a scan, only words with both tall letters and tails are as high as their print.
+  heights = witnesses.map(word => word.rect.height())
   taller = heights.filter(height => 5 * print_height <= 5 * height < 7 * print_height)
   full_height = geometry.quantile(taller, 90) else 1
   letter_width = geometry.quantile(runs.flat_map(run => run.map(letter_width_of)), 50) else 0
 
   // A typewriter's spaces are twice as wide as a book's.
-  space = geometry.quantile(runs.flat_map(run => gaps_in(run)), 25) else 0
-  min_width = (space * 3 / 2).clamp(print_height * 3 / 5, full_height * 5 / 4)
-  Gutters {
-    witnesses,
-    print_height,
-    full_height,
-    letter_width,
-    space,
-    min_width: max(min_width, 1),
-  }
+  min_width = max((space * 3 / 2).clamp(print_height * 3 / 5, full_height * 5 / 4), 1)
+  Gutters { lookout: Lookout(witnesses), measures, full_height, letter_width, min_width }
 }
 
-fn witnesses_in(run: [PlacedWord]) -> List<Witness> {
+fn edges_in(run: [PlacedWord]) -> List<Witness<Edges>> {
   gaps = gaps_in(run)
   List.filled_by(run.size, at => {
     follows_even_space = at > 0 and spacing_at(gaps, at - 1) is :even
@@ -74,13 +67,26 @@ fn witnesses_in(run: [PlacedWord]) -> List<Witness> {
       at > 0 and not follows_even_space and gaps[at - 1] > run[at].rect.height() * 3 / 2
     Witness {
       rect: run[at].extent(),
-      votes: if follows_even_space { 1 } else { 2 },
-      may_be_indented,
-      may_end_row: not precedes_even_space and not run[at].may_mark_item,
-      superscript_width: run[at].superscript_width,
-      follows_superscript: at > 0 and run[at - 1].superscript_width > 0,
+      sides: Edges {
+        votes: if follows_even_space { 1 } else { 2 },
+        may_be_indented,
+        may_end_row: not precedes_even_space and not run[at].may_mark_item,
+      },
     }
   })
+}
+
+// A gap that holds a superscript can't show whether there's a gutter there.
+fn bare_edges_in(run: [PlacedWord]) -> List<Witness<Edges>> {
+  var found = edges_in(run)
+  for at, word in run {
+    if word.superscript_width == 0 { continue }
+    found[at].rect.right -= word.superscript_width
+    found[at].sides.may_end_row = false
+    if at + 1 < run.size { found[at + 1].sides.votes = 0 }
+  }
+
+  found
 }
 
 // The room that a row has made for a superscript isn't a gap. But one that just hangs over a space
@@ -88,14 +94,7 @@ fn witnesses_in(run: [PlacedWord]) -> List<Witness> {
 pub fn without_overhangs(take runs: List<List<PlacedWord>>) -> List<List<PlacedWord>> {
   if runs.all(run => run.all(word => word.superscript_width == 0)) { return runs }
 
-  // Rows with superscripts of their own in the same place can't show whether it's a gutter.
-  var page_gutters = Gutters(runs)
-  for edit witness in page_gutters.witnesses {
-    witness.rect.right -= witness.superscript_width
-    if witness.superscript_width > 0 { witness.may_end_row = false }
-    if witness.follows_superscript { witness.votes = 0 }
-  }
-
+  page_gutters = Gutters.ignoring_superscripts(runs)
   for edit run in runs {
     gaps = gaps_in(run)
     for at, edit word in run {
@@ -115,9 +114,9 @@ fn Gutters.overhangs(self, word: PlacedWord, space: Int, others: [Int]) -> Bool 
   bottom = max(word.rect.bottom, top + @full_height)
   gap = Rect { left: word.rect.right, top, right: word.extent().right + space, bottom }
   width = gap.right - gap.left
-  if 2 * space < @space or others.any(other => is_about(other, width)) { return true }
+  if 2 * space < @measures.space or others.any(other => is_about(other, width)) { return true }
 
-  ends = [-1, 1].map(step => @follow_ends(gap, gap.left - @slack(), gap.left + @slack(), step))
+  ends = Way.all.map(way => @follow_ends(gap, gap.left - @slack(), gap.left + @slack(), way))
   rows_needed = if others.any(other => is_about(other, space)) { 2 } else { 1 }
   is_column_end =
     ends.sum(trail => trail.row_count) >= rows_needed and not ends.any(trail => trail.is_crossed)
@@ -224,63 +223,69 @@ fn Gutters.starts_column(self, before: Rect, after: Rect, spacing: Spacing) -> B
 fn Gutters.tight_width(self) -> Int { (3 * @min_width).ceil_div(4) }
 
 // How far apart two edges may be and still line up.
-fn Gutters.slack(self) -> Int { @print_height / 8 }
+fn Gutters.slack(self) -> Int { @measures.print_height / 8 }
 
 // The most votes from rows that start at one edge in the gap, with `clearance` all along it.
 fn Gutters.votes_for(self, gap: Rect, clearance: Int) -> Int {
-  lookout = lookout_height * @print_height
-  above = @beside(gap, gap.top - lookout, gap.top).reversed()
-  below = @beside(gap, gap.bottom, gap.bottom + lookout)
+  reach = @measures.lookout_height()
+  above = @beside(gap, gap.top - reach, gap.top).reversed()
+  below = @beside(gap, gap.bottom, gap.bottom + reach)
 
   var most = 0, edge = gap.right
-  while edge >= max(gap.left + clearance, gap.right - max_indent * @print_height) {
-    (up, down) = (@follow(gap, edge, clearance, above), @follow(gap, edge, clearance, below))
+  while edge >= max(gap.left + clearance, gap.right - max_indent * @measures.print_height) {
+    up = @follow_starts(gap, edge, clearance, above)
+    down = @follow_starts(gap, edge, clearance, below)
     var votes = up.votes + down.votes
     if votes > 0 { votes += up.indents + down.indents }  // An indent can't show where an edge is.
 
     // Spaces that line up by chance soon run into a word, but a gutter is as long as its columns.
     most = max(most, if up.is_cut_off or down.is_cut_off { votes } else { 2 * votes })
-    edge -= max(@print_height / 8, 1)
+    edge -= max(@measures.print_height / 8, 1)
   }
 
   most
 }
 
 // The words between two heights that cross the gap's width, or start just after it.
-fn Gutters.beside(self, gap: Rect, top: Int, bottom: Int) -> List<Witness> {
-  start = @witnesses.partition_point(word => word.rect.middle() <= top)
-  count = @witnesses[start..].partition_point(word => word.rect.middle() < bottom)
-  @witnesses[start..start + count].filter(word => {
-    word.rect.right > gap.left and word.rect.left <= gap.right + 2 * @print_height
+fn Gutters.beside(self, gap: Rect, top: Int, bottom: Int) -> List<Witness<Edges>> {
+  @lookout.between(top, bottom).filter(word => {
+    word.rect.right > gap.left and word.rect.left <= gap.right + 2 * @measures.print_height
   })
 }
 
 // `indents` counts the rows that start a little after the edge, as a paragraph's first does.
 // `is_cut_off` says that the very next row after the last one that voted has a word in the way.
-data Trail { votes: Int, indents: Int, is_cut_off: Bool }
+data StartTrail { votes: Int, indents: Int, is_cut_off: Bool }
 
 // Walks away from a gap through `words`, until one of them blocks the gutter that ends at `edge`.
-fn Gutters.follow(self, gap: Rect, edge: Int, clearance: Int, words: [Witness]) -> Trail {
+fn Gutters.follow_starts(
+  self,
+  gap: Rect,
+  edge: Int,
+  clearance: Int,
+  words: [Witness<Edges>],
+) -> StartTrail {
   var votes = 0, indents = 0, reached = gap
-  for word in words.first_items(lookout_words) {
+  for word in words.first_items(max_voters) {
     if word.rect.left < edge and word.rect.right > edge - clearance {
-      return Trail {
+      return StartTrail {
         votes,
         indents,
-        is_cut_off: 4 * word.rect.distance_up_or_down(reached) < 3 * @print_height,
+        is_cut_off: 4 * word.rect.distance_up_or_down(reached) < 3 * @measures.print_height,
       }
     }
 
-    if edge <= word.rect.left <= edge + max(@print_height / 4, 1) {
-      votes += word.votes
+    if edge <= word.rect.left <= edge + max(@measures.print_height / 4, 1) {
+      votes += word.sides.votes
       reached = word.rect
-    } else if edge <= word.rect.left <= edge + 2 * @print_height and word.may_be_indented {
+    } else if edge <= word.rect.left <= edge + 2 * @measures.print_height
+        and word.sides.may_be_indented {
       indents += 1
       reached = word.rect
     }
   }
 
-  Trail { votes, indents, is_cut_off: false }
+  StartTrail { votes, indents, is_cut_off: false }
 }
 
 // Whether the rows above and below stop where this one does, even with nothing beyond them.
@@ -293,23 +298,26 @@ fn Gutters.ends_column(self, before: Rect, after: Rect, spaces: [Int], row_left:
 
   // Rows have to end just where the gap begins, as justified ones do, unless it stands out more
   // than even a double space would.
-  stands_out = spaces.any(space => 4 * width >= 7 * space and 2 * width > 5 * min(space, @space))
+  stands_out =
+    spaces.any(space => 4 * width >= 7 * space and 2 * width > 5 * min(space, @measures.space))
   (earliest_end, latest_end) = if stands_out {
     (row_left, max(gap.right - @tight_width(), gap.left + @slack()))
   } else {
     (gap.left - @slack(), gap.left + @slack())
   }
 
-  trails = [-1, 1].map(step => @follow_ends(gap, earliest_end, latest_end, step))
+  trails = Way.all.map(way => @follow_ends(gap, earliest_end, latest_end, way))
   row_count = trails.sum(trail => trail.row_count)
   is_crossed = trails.any(trail => trail.is_crossed)
 
   // A gutter can be as wide as a justified space by chance, so that alone doesn't rule it out.
   is_even = spaces.is_empty() or (equal_spaces > 0 and not stands_out)
-  is_large =
-    print_sizes.has_gutter_sized_spaces(max(before.height(), after.height()), @print_height)
+  is_large = print_sizes.has_gutter_sized_spaces(
+    max(before.height(), after.height()),
+    @measures.print_height,
+  )
   if is_even and (is_crossed or is_large) { return false }
-  if is_even or is_crossed or 5 * width < 4 * @print_height {
+  if is_even or is_crossed or 5 * width < 4 * @measures.print_height {
     return row_count >= rows_for_column_end
   }
 
@@ -321,38 +329,33 @@ fn Gutters.ends_column(self, before: Rect, after: Rect, spaces: [Int], row_left:
 fn Gutters.is_plain_space(self, before: Rect, after: Rect) -> Bool {
   width = after.left - before.right
   width < @tight_width()
-    or 4 * width <= 5 * @space
-    or 5 * width < 3 * max(min(before.height(), after.height()), @print_height)
+    or 4 * width <= 5 * @measures.space
+    or 5 * width < 3 * max(min(before.height(), after.height()), @measures.print_height)
     or 2 * width < max(before.height(), after.height())
 }
 
 // `is_crossed` says that a word is in the way close to the gap, and isn't part of a headline.
 data EndTrail { row_count: Int, is_crossed: Bool }
 
-// Walks up (a `step` of -1) or down from a gap, counting the rows that end between `earliest_end`
-// and `latest_end`, until one runs on into the gap.
-fn Gutters.follow_ends(self, gap: Rect, earliest_end: Int, latest_end: Int, step: Int) -> EndTrail {
-  var at = @witnesses.partition_point(word => word.rect.middle() < gap.middle()) + min(step, 0)
+// Walks away from a gap, counting the rows that end between `earliest_end` and `latest_end`, until
+// one runs on into the gap.
+fn Gutters.follow_ends(self, gap: Rect, earliest_end: Int, latest_end: Int, way: Way) -> EndTrail {
+  lane = Lane { left: earliest_end, right: gap.right - @slack() - 1 }
   var row_count = 0, reached = gap
-  while row_count <= rows_for_column_end and @witnesses.get(at) is some(word) {
-    at += step
-    if word.rect.right < earliest_end or word.rect.left >= gap.right - @slack() { continue }
-    if word.rect.is_level_with(gap) { continue }
-
+  for word in @lookout.walk(gap, way, lane) {
     is_counted = word.rect.is_level_with(reached)
     if word.rect.right > latest_end {
-      is_near = word.rect.distance_up_or_down(gap) < crossing_reach * @print_height
-
       // A row's words come in no fixed order, so an earlier one may have seemed to be its last.
       return EndTrail {
         row_count: if is_counted { row_count - 1 } else { row_count },
-        is_crossed: is_near and not print_sizes.can_span_gutter(word.rect.height(), gap.height()),
+        is_crossed: @measures.is_crossing(word.rect, gap, gap.height()),
       }
     }
 
-    if word.may_end_row and not is_counted {
+    if word.sides.may_end_row and not is_counted {
       row_count += 1
       reached = word.rect
+      if row_count > rows_for_column_end { break }
     }
   }
 

@@ -1,23 +1,16 @@
 // Finds where two spaces follow a sentence. Such a gap stands out as a gutter does, and a few of
 // them often line up. So it's taken for one space, unless other rows show a gutter there.
 import ./geometry { Rect, is_about }
-import ./gutters
+import ./lookout { Lane, Lookout, Measures, Way, Witness }
 import ./placed_words { PlacedWord, gaps_in }
-import ./print_sizes
 import ./wording
-
-// How far above and below a gap to look, in heights of the page's print.
-const lookout_height = 10
 
 // What lies between a word and the next. `extra` is the width of the second of two spaces. They're
 // doubtful if they've been stretched, or if no sentence seems to follow.
 type Break = space | two_spaces(extra: Int, is_doubtful: Bool) | wide
 
-// A word, and what's on either side of it. The ends of a run are `wide`.
-data Witness { rect: Rect, before: Break, after: Break, previous_end: Int? }
-
-// The height of a page's print, and the usual space within its sentences.
-data Measures { height: Int, space: Int }
+// What's on either side of a word. The ends of a run are `wide`.
+data Breaks { before: Break, after: Break, previous_end: Int? }
 
 // The runs, with each second space given to the word before it as padding.
 pub fn with_single_spaces(take runs: List<List<PlacedWord>>) -> List<List<PlacedWord>> {
@@ -27,20 +20,21 @@ pub fn with_single_spaces(take runs: List<List<PlacedWord>>) -> List<List<Placed
     }
   }
 
-  measures = Measures.of(runs) else return runs
-  breaks = runs.map(run => measures.breaks_in(run))
+  spaces = runs.flat_map(run => gaps_within_sentences(run))
+  if spaces.is_empty() { return runs }
+
+  measures = Measures.of(runs, spaces)
+  breaks = runs.map(run => breaks_in(run, measures))
   if not breaks.any(run => run.any(each => each is :two_spaces(_, _))) { return runs }
 
-  witnesses = List
-    .filled_by(runs.size, at => witnesses_in(runs[at], breaks[at]))
-    .flat_map(run => run)
-    .sorted_by(word => word.rect.middle())
+  witnesses = List.filled_by(runs.size, at => witnesses_in(runs[at], breaks[at]))
+  lookout = Lookout(witnesses.flat_map(run => run))
   for number, edit run in runs {
     var row_left = run[0].rect.left
     for at, each in breaks[number] {
       gap = run[at].extent().gap_to(run[at + 1].rect)
       if each is :two_spaces(extra, is_doubtful)
-          and not measures.is_gutter(gap, is_doubtful, row_left, witnesses) {
+          and not is_gutter(gap, is_doubtful, row_left, lookout, measures) {
         run[at].second_space = extra
       } else if each is not :space {
         row_left = gap.right
@@ -49,13 +43,6 @@ pub fn with_single_spaces(take runs: List<List<PlacedWord>>) -> List<List<Placed
   }
 
   runs
-}
-
-fn Measures.of(runs: [List<PlacedWord>]) -> Measures? {
-  Measures {
-    height: try geometry.quantile(runs.flat_map(run => run.map(word => word.rect.height())), 50),
-    space: try geometry.quantile(runs.flat_map(run => gaps_within_sentences(run)), 25),
-  }
 }
 
 fn gaps_within_sentences(run: [PlacedWord]) -> List<Int> {
@@ -67,19 +54,22 @@ fn gaps_within_sentences(run: [PlacedWord]) -> List<Int> {
   found
 }
 
-fn Measures.breaks_in(self, run: [PlacedWord]) -> List<Break> {
+fn breaks_in(run: [PlacedWord], measures: Measures) -> List<Break> {
   List.filled_by(run.size - 1, at => {
     gap = run[at].extent().gap_to(run[at + 1].rect)
     width = gap.width()
-    if 2 * width <= 3 * @space { return Break.space }
+    if 2 * width <= 3 * measures.space { return Break.space }
 
     spaces = row_spaces(run[max(at - 2, 0)..min(at + 4, run.size)], gap.height())
     if spaces.any(space => 4 * width <= 5 * space) { return Break.space }
-    if not run[at].has_stop or width > 3 * max(@height, gap.height()) { return Break.wide }
+    if not run[at].has_stop or width > 3 * max(measures.print_height, gap.height()) {
+      return Break.wide
+    }
 
-    single = (spaces + [@space]).first_where(space => 2 * (width - 2 * space).abs() < @space)
-      else return Break.wide
-    is_stretched = 2 * width > 5 * @space
+    single = (spaces + [measures.space]).first_where(
+      space => 2 * (width - 2 * space).abs() < measures.space
+    ) else return Break.wide
+    is_stretched = 2 * width > 5 * measures.space
     runs_on = not wording.may_follow_stop(run[at].text, run[at + 1].text)
     if is_stretched and runs_on { return Break.wide }
     Break.two_spaces(width - single, is_doubtful: is_stretched or runs_on)
@@ -95,24 +85,27 @@ fn row_spaces(words: [PlacedWord], height: Int) -> List<Int> {
   })
 }
 
-fn witnesses_in(run: [PlacedWord], breaks: [Break]) -> List<Witness> {
+fn witnesses_in(run: [PlacedWord], breaks: [Break]) -> List<Witness<Breaks>> {
   List.filled_by(run.size, at => Witness {
     rect: run[at].extent(),
-    before: breaks.get(at - 1) else :wide,
-    after: breaks.get(at) else :wide,
-    previous_end: run.get(at - 1)?.rect.right,
+    sides: Breaks {
+      before: breaks.get(at - 1) else :wide,
+      after: breaks.get(at) else :wide,
+      previous_end: run.get(at - 1)?.rect.right,
+    },
   })
 }
 
 // `row_left` is where the gap's row starts.
-fn Measures.is_gutter(
-  self,
+fn is_gutter(
   gap: Rect,
   is_doubtful: Bool,
   row_left: Int,
-  witnesses: [Witness],
+  lookout: Lookout<Breaks>,
+  measures: Measures,
 ) -> Bool {
-  (up, down) = (@follow(gap, row_left, witnesses, -1), @follow(gap, row_left, witnesses, 1))
+  up = follow_clearing(gap, :up, row_left, lookout, measures)
+  down = follow_clearing(gap, :down, row_left, lookout, measures)
   up.parts_row
     or down.parts_row
     or up.row_count + down.row_count >= rows_needed(is_doubtful, up.is_crossed or down.is_crossed)
@@ -127,21 +120,26 @@ table rows_needed(is_doubtful: Bool, is_crossed: Bool) -> Int {
 
 // `parts_row` says that another row has text on both sides, and more than a sentence's end between.
 // `row_count` is how many others start or stop at the gap.
-data Trail { parts_row: Bool = false, row_count: Int = 0, is_crossed: Bool = false }
+data Clearing { parts_row: Bool = false, row_count: Int = 0, is_crossed: Bool = false }
 
-// Walks up (a `step` of -1) or down from a gap, for as long as more than a space of it stays clear.
-fn Measures.follow(self, gap: Rect, row_left: Int, witnesses: [Witness], step: Int) -> Trail {
+// Walks away from a gap, for as long as more than a space of it stays clear.
+fn follow_clearing(
+  gap: Rect,
+  way: Way,
+  row_left: Int,
+  lookout: Lookout<Breaks>,
+  measures: Measures,
+) -> Clearing {
   slack = gap.width() / 4
-  is_past_indents = geometry.could_be_column(gap.left - row_left, @height)
-  var at = witnesses.partition_point(word => word.rect.middle() < gap.middle()) + min(step, 0)
-  var trail = Trail {}, clear = gap
-  while witnesses.get(at) is some(word) {
-    at += step
-    rect = word.rect
-    if (rect.middle() - gap.middle()).abs() > lookout_height * @height { break }
-    if rect.right < gap.left - slack or rect.left > gap.right + slack { continue }
-    if rect.is_level_with(gap) { continue }
+  lane = Lane {
+    left: gap.left - slack,
+    right: gap.right + slack,
+    height: measures.lookout_height(),
+  }
 
+  is_past_indents = geometry.could_be_column(gap.left - row_left, measures.print_height)
+  var found = Clearing {}, clear = gap
+  for Witness { rect, sides } in lookout.walk(gap, way, lane) {
     is_after = rect.center() > clear.center()
     if is_after {
       clear.right = min(clear.right, rect.left)
@@ -149,20 +147,19 @@ fn Measures.follow(self, gap: Rect, row_left: Int, witnesses: [Witness], step: I
       clear.left = max(clear.left, rect.right)
     }
 
-    if 2 * clear.width() <= 3 * @space {
-      is_near = rect.distance_up_or_down(gap) < gutters.crossing_reach * @height
-      is_headline = print_sizes.can_span_gutter(rect.height(), max(gap.height(), @height))
-      return Trail { ..trail, is_crossed: is_near and not is_headline }
+    if 2 * clear.width() <= 3 * measures.space {
+      is_crossed = measures.is_crossing(rect, gap, max(gap.height(), measures.print_height))
+      return Clearing { ..found, is_crossed }
     }
 
-    if is_after and word.before is :wide and word.previous_end is some(end) and end > row_left {
-      return Trail { ..trail, parts_row: true }
+    if is_after and sides.before is :wide and sides.previous_end is some(end) and end > row_left {
+      return Clearing { ..found, parts_row: true }
     }
 
-    stops_here = word.after is :wide and rect.right <= gap.left + slack
-    starts_here = is_past_indents and word.before is :wide | :two_spaces(_, true)
-    if (if is_after { starts_here } else { stops_here }) { trail.row_count += 1 }
+    stops_here = sides.after is :wide and rect.right <= gap.left + slack
+    starts_here = is_past_indents and sides.before is :wide | :two_spaces(_, true)
+    if (if is_after { starts_here } else { stops_here }) { found.row_count += 1 }
   }
 
-  trail
+  found
 }
