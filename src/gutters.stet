@@ -27,7 +27,7 @@ data Edges { votes: Int, may_be_indented: Bool, may_end_row: Bool }
 
 pub type Gutters {
   lookout: Lookout<Edges>,
-  measures: Measures,
+  pub readonly measures: Measures,
   full_height: Int,
   letter_width: Int,
   min_width: Int,
@@ -39,7 +39,7 @@ pub fn Gutters.new(runs: [List<PlacedWord>]) -> Gutters {
 }
 
 // The gutters as they show before it's known which superscripts their rows make room for.
-fn Gutters.ignoring_superscripts(runs: [List<PlacedWord>]) -> Gutters {
+pub fn Gutters.ignoring_superscripts(runs: [List<PlacedWord>]) -> Gutters {
   Gutters.of(runs, runs.flat_map(run => bare_edges_in(run)))
 }
 
@@ -89,35 +89,12 @@ fn bare_edges_in(run: [PlacedWord]) -> List<Witness<Edges>> {
   found
 }
 
-// The room that a row has made for a superscript isn't a gap. But one that just hangs over a space
-// or into a gutter mustn't make that look narrower, so it's given no width.
-pub fn without_overhangs(take runs: List<List<PlacedWord>>) -> List<List<PlacedWord>> {
-  if runs.all(run => run.all(word => word.superscript_width == 0)) { return runs }
-
-  page_gutters = Gutters.ignoring_superscripts(runs)
-  for edit run in runs {
-    gaps = gaps_in(run)
-    for at, edit word in run {
-      if word.superscript_width == 0 { continue }
-      if at == gaps.size or page_gutters.overhangs(word, gaps[at], gaps_beside(gaps, at)) {
-        word.superscript_width = 0
-      }
-    }
-  }
-
-  runs
-}
-
-// `space` follows the word's superscript, and `others` are the spaces before and after that one.
-fn Gutters.overhangs(self, word: PlacedWord, space: Int, others: [Int]) -> Bool {
-  top = min(word.rect.top, word.rect.middle() - @full_height / 2)
-  bottom = max(word.rect.bottom, top + @full_height)
-  gap = Rect { left: word.rect.right, top, right: word.extent().right + space, bottom }
-  width = gap.right - gap.left
-  if 2 * space < @measures.space or others.any(other => is_about(other, width)) { return true }
-
+// Whether the gap after a word is a gutter, going by the other rows alone. It is if many of them
+// start again at `gap_end`, or if `rows_needed` of them stop just where the word does.
+pub fn Gutters.show_gutter_after(self, word: Rect, gap_end: Int, rows_needed: Int) -> Bool {
+  top = min(word.top, word.middle() - @full_height / 2)
+  gap = Rect { left: word.right, top, right: gap_end, bottom: max(word.bottom, top + @full_height) }
   ends = Way.all.map(way => @follow_ends(gap, gap.left - @slack(), gap.left + @slack(), way))
-  rows_needed = if others.any(other => is_about(other, space)) { 2 } else { 1 }
   is_column_end =
     ends.sum(trail => trail.row_count) >= rows_needed and not ends.any(trail => trail.is_crossed)
   is_column_end or @votes_for(gap, @min_width) >= votes_for_tight_gutter

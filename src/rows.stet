@@ -2,6 +2,7 @@
 import ./geometry { Rect, is_about }
 import ./gutters { Gutters }
 import ./jumps { Jump }
+import ./overhangs
 import ./placed_words { PlacedWord, gaps_in }
 import ./print_sizes
 import ./sentences
@@ -76,7 +77,7 @@ fn completes_drop_capital(first: PlacedWord, second: PlacedWord) -> Bool {
 
 // Puts each word in one row, which stops at a gutter. The rows go from the top of the page down.
 pub fn find(words: [PlacedWord]) -> List<Row> {
-  runs = sentences.with_single_spaces(gutters.without_overhangs(chain(words)))
+  runs = sentences.with_single_spaces(overhangs.discounted(chain(words)))
   page_gutters = Gutters(runs)
   var cut_runs = runs.map(run => page_gutters.split(run).map(part => Row.of(part)))
   for _ in 0..rejoin_passes {
