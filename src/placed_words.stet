@@ -19,8 +19,8 @@ pub data PlacedWord {
   text: Str,
   rect: Rect,
   makeup: Makeup,
-  may_mark_item: Bool,
-  has_stop: Bool,
+  may_mark_item: Bool,  // It could be a list's bullet or number.
+  has_stop: Bool,       // Two spaces may follow it.
   has_letter_or_digit: Bool,
   letter_count: Size,
 

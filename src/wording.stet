@@ -29,6 +29,8 @@ expect not ["2027.", "I.", "a", ".", "it."].any(word => is_list_marker(word))
 
 const closers = ascii_set(`"')]`)
 
+// Use this to tell where a paragraph ends, and whether a row is a heading. It looks past only the
+// closing marks of English, and only in their usual order.
 pub fn ends_sentence(word: Str) -> Bool {
   bare = word.trim_suffix("”").trim_suffix("’").trim_chars(closers)
   [".", "!", "?", ":", "…"].any(stop => bare.ends_with(stop))
@@ -37,7 +39,8 @@ pub fn ends_sentence(word: Str) -> Bool {
 expect ["end.", "“Really?”", "(so.)"].all(word => ends_sentence(word))
 expect not ["and", "so,", ")"].any(word => ends_sentence(word))
 
-// The same, with any number of closing marks, of any language.
+// Use this to tell whether two spaces may follow a word. It accepts more than `ends_sentence`,
+// since it looks past any number of closing marks, of any language.
 pub fn ends_with_stop(word: Str) -> Bool {
   ends_sentence(unicode.split_suffix_where(word, may_close).0)
 }
@@ -51,6 +54,7 @@ fn may_close(c: Char) -> Bool {
 
 expect ["end.", "so.”)", "oui!»", "ja.“"].all(word => ends_with_stop(word))
 expect not ["so,”", "(so)", "»"].any(word => ends_with_stop(word))
+expect ["yes!»", "so.”)"].all(word => ends_with_stop(word) and not ends_sentence(word))
 
 pub fn is_letter_or_digit(c: Char) -> Bool { unicode.is_letter(c) or unicode.is_digit(c) }
 
