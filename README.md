@@ -314,19 +314,19 @@ others could read. It writes no log of its own, and reads and writes only its ow
 **Only tested:**
 - Finding the columns, and so that a passage stays within one. Likewise the order, the size of print
   and the labels, and so that a story's words stay in the reading order.
-- That a story is finished before the next, on 4,000 made-up pages in src/stories.tests, half of
+- That a story is finished before the next, on 4,000 made-up pages in src/second_stories.tests, half of
   which have continuations under it. Likewise that a raised mark follows its word and changes
   nothing else, on 3,000 in src/superscripts.tests.
 - That a second space changes no order, on 1,000 made-up pages in src/sentences.tests. That a stray
   word or an odd box changes nothing else, on 1,000 each in src/strays.tests and src/odd_boxes.tests.
   That a story is read whole in small print, or beside it, on 500 each in src/asides.tests and
-  src/paragraphs.tests.
+  src/false_headings.tests.
 - Finding jump lines, where the cuts fall, which pieces are joined, and the titles. Likewise that the
   `contents` message only grows, that `skip` is accepted when it should be and picks the right story,
   and that no later page continues a story that has `finished`. src/contents.tests compares these
   with a slow model on 1,500 made-up newsletters, or 200 for `skip`.
 - That a repeated headline stays in its story while a running header is set aside, on 600 made-up
-  documents in src/headlines.tests.
+  documents in src/repeated_headlines.tests.
 - That a broken word moves to the next line whole, if it fits on one. src/hyphenation.tests compares
   both directions with a slow model, on 300 made-up paragraphs, from every word and at 24 widths.
 - That separate words have a space between them, and that a line fits when it's measured whole.
@@ -370,7 +370,7 @@ a box is off by up to 8% of the print's size. These rates are accepted, and shou
 - src/talk.stet runs a connection, and src/session.stet and src/reading.stet answer its requests.
 - src/analysis.stet turns a page into a layout, by way of tilt, surroundings, strays, tall_boxes,
   superscripts, rows, sentences, gutters, lettering, odd_boxes, blocks, survey, jumps, margins,
-  headlines, asides, paragraphs, tiling, continuations, stories and ordering.
+  repeated_headlines, asides, false_headings, tiling, continuations, second_stories and ordering.
 - src/wording.stet says what a word's text suggests, such as that the printer broke it.
 - src/pieces.stet cuts a page's reading order, src/joins.stet decides which piece continues which,
   and src/contents.stet holds the stories that result.

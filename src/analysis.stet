@@ -1,12 +1,12 @@
 // Works out a page's layout from its words' boxes.
 import ./asides
 import ./blocks { Block, Paragraph }
+import ./false_headings
 import ./geometry { Rect }
 import ./layout { Label, Layout, Passage }
 import ./margins { Margins, Neighbor }
 import ./ordering
 import ./page { Page }
-import ./paragraphs
 import ./rows
 import ./sifting { Sifted }
 import ./survey { Survey }
@@ -54,7 +54,7 @@ fn find_passages(page: Page, neighbors: [Neighbor]) -> List<Passage> {
     }
   }
 
-  paragraphs.demote_false_headings(edit flow)
+  false_headings.demote(edit flow)
   for at in ordering.order(flow, body, captions, is_measured) {
     passages.append(passages_of(flow[at], :body, body))
   }

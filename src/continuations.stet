@@ -3,7 +3,7 @@
 import ./blocks { Block, Paragraph }
 import ./geometry { Rect }
 import ./print_sizes
-import ./stories { Gauge }
+import ./second_stories { Gauge }
 import ./tiling { Span, Tile, split_at_gaps }
 
 type Role = text | heading | headline | return_line | caption

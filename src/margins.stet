@@ -3,10 +3,10 @@
 import unicode
 import ./blocks { Block }
 import ./geometry { Rect }
-import ./headlines
 import ./layout { Label }
 import ./page { Page }
 import ./print_sizes
+import ./repeated_headlines
 import ./rows { Row }
 import ./sifting { Sifted }
 import ./survey { Survey }
@@ -69,13 +69,13 @@ pub fn Margins.new(page: Page, survey: Survey, neighbors: [Neighbor]) -> Margins
   if seen_on.all(by_shape => by_shape.is_empty()) { return found }
 
   own = sightings_on(page, 0)
-  title_words = Set.of(headlines.title_rows(survey).flat_map(row => row.indexes()))
+  title_words = Set.of(repeated_headlines.title_rows(survey).flat_map(row => row.indexes()))
   for at, neighbor in neighbors {
     unchanged = repeated_words(own, seen_on[at], (numbers, seen) => seen.pattern.numbers == numbers)
     counting = repeated_words(own, seen_on[at], counts_up)
     is_in_doubt = counting.difference(found.unchanged).has_any(title_words)
     headline = if is_in_doubt {
-      headlines.shared_words(page, survey, neighbor)
+      repeated_headlines.shared_words(page, survey, neighbor)
     } else {
       Set<Size>()
     }

@@ -5,7 +5,7 @@ import ./blocks { Block }
 import ./continuations
 import ./geometry { Rect }
 import ./print_sizes
-import ./stories { Gauge }
+import ./second_stories { Gauge }
 import ./tiling { Span, Tile, across, is_paragraph_break, merged, split_at_gaps }
 
 // How deep columns within columns are followed. Each level may compare every two blocks.
@@ -55,7 +55,7 @@ fn cut(region: Region, gauge: Gauge) -> List<Region> {
 // one furthest right, which is read last.
 // allow(may-not-terminate): each call is one level deeper, and none is made at max_depth.
 fn cut_section(section: [Tile], depth: Int, gauge: Gauge) -> List<Region> {
-  openings = if depth < max_depth { stories.openings(section, gauge) } else { [] }
+  openings = if depth < max_depth { second_stories.openings(section, gauge) } else { [] }
   opening = openings.min_by(each => (each.run_on_count, each.right_count, each.banner.top))
     else return split_at_gaps(section, across).map(tiles => Region { tiles, depth })
 
@@ -89,7 +89,7 @@ fn order_tangle(region: [Tile], body: Int) -> List<Size> {
 // Columns often have a gap at the same height by chance, so strips that share a gutter are joined.
 fn sections_of(region: [Tile], gauge: Gauge) -> List<Section> {
   (strips, body) = (strips_of(region), gauge.body)
-  openings = stories.openings(region, gauge)
+  openings = second_stories.openings(region, gauge)
   var sections = List<Section>(), banner_end = 0
   for at, strip in strips {
     may_cut = not openings.any(opening => opening.forbids_cut_at(strip[0], body))

@@ -10,7 +10,7 @@ import ./wording
 const max_gap = 3
 
 // Takes each heading that follows or precedes body text in its own print to be ordinary print too.
-pub fn demote_false_headings(edit flow: List<Block>) {
+pub fn demote(edit flow: List<Block>) {
   if not flow.any(is_heading_by_size) { return }
 
   pairs = close_pairs(flow)
