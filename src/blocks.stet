@@ -185,7 +185,7 @@ fn Block.starts_paragraph(self, previous: Row, row: Row) -> Bool {
 // Whether the first word of `next` would have fitted at the end of `row`.
 fn Block.stops_early(self, row: Row, next: Row) -> Bool {
   first = next.words[0].rect
-  @rect.right - row.rect.right > first.right - first.left + next.rect.height()
+  @rect.right - row.rect.right > first.width() + next.rect.height()
 }
 
 fn ends_sentence(row: Row) -> Bool { wording.ends_sentence(row.words[row.words.size - 1].text) }

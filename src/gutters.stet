@@ -131,7 +131,7 @@ fn Gutters.is_headline_space(
 ) -> Bool {
   shorter = min(before.rect.height(), after.rect.height())
   taller = max(before.rect.height(), after.rect.height())
-  width = after.rect.left - before.rect.right
+  width = before.rect.gap_to(after.rect).width()
   @is_in_large_print(before) and @is_in_large_print(after) and match spacing {
     :even => 5 * width < 4 * shorter
     :alone => 2 * width < taller
@@ -145,9 +145,7 @@ fn Gutters.is_in_large_print(self, word: PlacedWord) -> Bool {
 }
 
 // In hundredths of the page's unit.
-fn letter_width_of(word: PlacedWord) -> Int {
-  100 * (word.rect.right - word.rect.left) / word.text.char_count()
-}
+fn letter_width_of(word: PlacedWord) -> Int { 100 * word.rect.width() / word.text.char_count() }
 
 // A word processor indents a list's items by up to half an inch.
 fn Gutters.is_item_indent(self, marker: Rect, item: Rect) -> Bool {
@@ -169,7 +167,7 @@ fn spacing_at(gaps: [Int], at: Size) -> Spacing {
 type Width = narrow | medium | wide | vast
 
 fn width_between(before: Rect, after: Rect) -> Width {
-  width = after.left - before.right
+  width = before.gap_to(after).width()
   if 2 * width < min(before.height(), after.height()) { return :narrow }
 
   height = max(before.height(), after.height())
@@ -192,7 +190,7 @@ table votes_needed(spacing: Spacing, width: Width) -> Int? {
 fn Gutters.starts_column(self, before: Rect, after: Rect, spacing: Spacing) -> Bool {
   needed = votes_needed(spacing, width_between(before, after)) else return false
   gap = before.gap_to(after)
-  width = gap.right - gap.left
+  width = gap.width()
   (width >= @min_width and @votes_for(gap, @min_width) >= needed)
     or (width >= @tight_width() and @votes_for(gap, @tight_width()) >= votes_for_tight_gutter)
 }
@@ -269,7 +267,7 @@ fn Gutters.follow_starts(
 // `spaces` are the gaps on either side of this one, and `row_left` is where its row starts.
 fn Gutters.ends_column(self, before: Rect, after: Rect, spaces: [Int], row_left: Int) -> Bool {
   gap = before.gap_to(after)
-  width = gap.right - gap.left
+  width = gap.width()
   equal_spaces = spaces.count(space => is_about(space, width))
   if equal_spaces == 2 or @is_plain_space(before, after) { return false }
 
@@ -304,7 +302,7 @@ fn Gutters.ends_column(self, before: Rect, after: Rect, spaces: [Int], row_left:
 
 // Whether a gap is too narrow for a gutter, beside the page's print or that of its own words.
 fn Gutters.is_plain_space(self, before: Rect, after: Rect) -> Bool {
-  width = after.left - before.right
+  width = before.gap_to(after).width()
   width < @tight_width()
     or 4 * width <= 5 * @measures.space
     or 5 * width < 3 * max(min(before.height(), after.height()), @measures.print_height)

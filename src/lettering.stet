@@ -232,7 +232,7 @@ pub fn Typeface.of(words: [PlacedWord], samples: [List<PlacedWord>]) -> Typeface
 // wide must hug short ones.
 fn unmeasured_rect(word: PlacedWord) -> Rect {
   (rect, height) = (word.rect, word.rect.height())
-  is_squat = 7 * height * word.text.char_count() < 8 * (rect.right - rect.left)
+  is_squat = 7 * height * word.text.char_count() < 8 * rect.width()
   if not is_squat or not word.text.chars.any(c => unicode.is_lower(c) or c.is_digit()) {
     return rect
   }

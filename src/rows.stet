@@ -47,7 +47,7 @@ pub fn body_height(page_rows: [Row]) -> Int {
 
 // The mean width of a letter, in hundredths of the page's unit.
 pub fn letter_width(some_rows: [Row]) -> Int {
-  width = some_rows.sum(row => row.words.sum(word => word.rect.right - word.rect.left))
+  width = some_rows.sum(row => row.words.sum(word => word.rect.width()))
   letters = some_rows.sum(row => row.words.sum(word => word.text.char_count()))
   100 * width / max(letters, 1)
 }

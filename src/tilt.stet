@@ -51,7 +51,7 @@ fn slope_of(runs: [List<PlacedWord>], max_gap: Int) -> Int? {
 fn turned_back(rect: Rect, slope: Int, page: Page) -> Rect {
   across = (rect.middle() - page.height / 2) * slope / run_length
   up = (rect.center() - page.width / 2) * slope / run_length
-  excess = min((rect.right - rect.left) * slope.abs() / run_length, rect.height() / 2)
+  excess = min(rect.width() * slope.abs() / run_length, rect.height() / 2)
   Rect {
     left: rect.left + across,
     top: rect.top - up + excess / 2,
