@@ -340,13 +340,15 @@ spec fn ends_by(document: Document, track: Track, page: Int, at: Int) -> Bool {
   document.layouts.get(page) is some(some(layout)) and layout.entries(track).size <= at
 }
 
+// A page's entries from `start` up to `end`.
+data Stretch { start: Size, end: Size }
+
 // The entries that the stream reads on a page that it has reached.
-fn Stream.stretch_of(self, document: Document, page: Size) -> Line {
-  :story(anchor) = @scope
-    else return Line { page, start: 0, end: document.entries(page, @track).size }
+fn Stream.stretch_of(self, document: Document, page: Size) -> Stretch {
+  :story(anchor) = @scope else return Stretch { start: 0, end: document.entries(page, @track).size }
   piece =
     document.piece(document.piece_with(anchor, page) else panic("the story isn't on the page"))
-  Line { page, start: piece.start, end: piece.end }
+  Stretch { start: piece.start, end: piece.end }
 }
 
 fn Stream.step_forward(edit self, document: Document) -> Step {
