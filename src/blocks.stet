@@ -119,9 +119,11 @@ fn can_continue(upper: Rect, lower: Rect, body: Int, max_pitch: Int) -> Bool {
   if not lower.is_under(upper) { return false }
 
   pitch = lower.middle() - upper.middle()
-  shorter = min(upper.height(), lower.height())
   taller = max(upper.height(), lower.height())
   if not print_sizes.is_large(taller, body) { return pitch <= max_pitch }
+
+  shorter = min(upper.height(), lower.height())
+  if 2 * pitch > 3 * taller or not print_sizes.is_large(shorter, body) { return false }
 
   // Smaller print that's off to one side under a headline is the subheading of a column.
   offset = min(
@@ -129,9 +131,7 @@ fn can_continue(upper: Rect, lower: Rect, body: Int, max_pitch: Int) -> Bool {
     (upper.center() - lower.center()).abs(),
   )
   if print_sizes.outranks(taller, shorter) and offset > body { return false }
-  print_sizes.is_large(shorter, body)
-    and print_sizes.may_be_one_heading(shorter, taller)
-    and 2 * pitch <= 3 * taller
+  print_sizes.may_be_one_heading(shorter, taller)
 }
 
 pub data Paragraph { rows: List<Row>, print: Print, is_heading: Bool, jump: Jump? }
