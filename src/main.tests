@@ -4,7 +4,8 @@ import tasks
 import server/scenarios { checkpoint, send_sigterm, wait, write_bytes }
 import ./bulletin
 import ./page { Word }
-import ./protocol { Open, Outline, Reply, Request }
+import ./protocol { Outline, Reply }
+import ./sources
 import ./superscripts
 import ./typeset { Sheet, garden_row, plant_row, tea_row }
 
@@ -12,14 +13,17 @@ fn with_server(scenario: fn()) {
   scenarios.run(main, settings: ["--listen", "127.0.0.1:8090"], scenario)
 }
 
-// Sends a message on the named connection, and returns the messages that arrive within a second.
-fn exchange(connection: Str, message: Str) -> List<Text> {
+// The name of the connection that's used unless a test gives another.
+const reader = "reader"
+
+// Sends a message, and returns the messages that arrive within a second.
+fn exchange(message: Str, connection: Str = reader) -> List<Text> {
   write_bytes(connection, "{message}\n", 1s).bytes().utf8_lossy().lines().map(line => copy line)
 }
 
 // The same, without the notices that pages have been analyzed.
-fn send(connection: Str, message: Str) -> List<Text> {
-  exchange(connection, message).filter(reply => not reply.starts_with(`{"type":"analyzed"`))
+fn send(message: Str, connection: Str = reader) -> List<Text> {
+  exchange(message, connection).filter(reply => not reply.starts_with(`{"type":"analyzed"`))
 }
 
 fn is_error(replies: [Text], code: Str) -> Bool {
@@ -31,8 +35,10 @@ fn blank_page(number: Int) -> Text {
 }
 
 fn page_message(number: Int, sheet: Sheet) -> Text {
-  json.encode(protocol.page_request(number, sheet.page()))
+  json.encode(protocol.page_request(number, sheet.letter_page()))
 }
+
+fn send_page(number: Int, sheet: Sheet) -> List<Text> { send(page_message(number, sheet)) }
 
 // Words 0 and 1 are the headline, 2 to 7 the left column, and 8 to 14 the right one.
 fn two_columns() -> Sheet {
@@ -45,15 +51,15 @@ fn two_columns() -> Sheet {
 
 test "an outline lists a page's passages in reading order" with scenarios {
   with_server(() => {
-    expect is_error(send("a", `{"type":"outline","page":1}`), "no_such_page")
-    _ = send("a", page_message(1, two_columns()))
-    expect send("a", `{"type":"outline","page":1}`) == [
+    expect is_error(send(`{"type":"outline","page":1}`), "no_such_page")
+    _ = send_page(1, two_columns())
+    expect send(`{"type":"outline","page":1}`) == [
       `{"type":"outline","page":1,"order":[{"label":"heading","text":"Garden news","words":[0,1]},`
         + `{"label":"body","text":"The garden club meets on Monday.","words":[2,3,4,5,6,7]},`
         + `{"label":"body","text":"Tea is at four in the hall.","words":[8,9,10,11,12,13,14]}],`
         + `"side":[]}`,
     ]
-    expect is_error(send("b", `{"type":"outline","page":1}`), "no_such_page")
+    expect is_error(send(`{"type":"outline","page":1}`, "stranger"), "no_such_page")
   })
 }
 
@@ -71,38 +77,54 @@ fn brief(messages: [Text]) -> List<Text> {
 }
 
 // Sends a request for stream 1, and gives the replies in brief.
-fn ask(connection: Str, kind: Str, fields: Str = "") -> List<Text> {
+fn ask(kind: Str, fields: Str = "") -> List<Text> {
   rest = if fields.is_empty() { "" } else { ",{fields}" }
-  brief(send(connection, `{"stream":1,"type":"` + "{kind}\"{rest}}"))
+  brief(send(`{"stream":1,"type":"` + "{kind}\"{rest}}"))
 }
 
-// Ten characters to a line.
-const display = `"screen_width":600,"print_size":100`
+// A line has 20 characters in the usual print size, and 10 in the large one.
+const usual = 50
+const large = 100
 
-fn open(connection: Str, fields: Str) -> List<Text> {
-  ask(connection, "open", "{display},{fields}")
+// Opens a stream. A field that isn't given is left out of the request, for the server to fill in.
+fn open(
+  page: Int,
+  word: Int? = none,
+  point: (Int, Int)? = none,
+  lines: Int? = none,
+  story: Bool? = none,
+  print_size: Int = usual,
+  stream: Int = 1,
+  connection: Str = reader,
+) -> List<Text> {
+  var fields = "\"stream\":{stream},\"page\":{page},\"print_size\":{print_size}"
+  if word is some(index) { fields.add(",\"word\":{index}") }
+  if point is some((x, y)) { fields.add(",\"point\":[{x},{y}]") }
+  if lines is some(count) { fields.add(",\"lines\":{count}") }
+  if story is some(is_story) { fields.add(",\"story\":{is_story}") }
+  send(`{"type":"open","screen_width":600,` + fields + "}", connection)
 }
 
 test "a stream starts at the word, and gives lines only as they're asked for" with scenarios {
   with_server(() => {
-    _ = send("a", page_message(1, two_columns()))
-    expect send("a", `{"type":"open","stream":7,"page":1,"word":5,"lines":1,` + display + "}") == [
+    _ = send_page(1, two_columns())
+    expect open(1, word: 5, lines: 1, print_size: large, stream: 7) == [
       `{"type":"opened","stream":7,"page":1,"word":5,"line_width":10}`,
       `{"type":"line","stream":7,"direction":"forward","page":1,"label":"body","text":"meets on",`
         + `"words":[5,6],"starts_passage":false,"overflows":false}`,
     ]
     wait(1m)
-    expect brief(send("a", `{"type":"more","stream":7}`)) == ["Monday."]
+    expect brief(send(`{"type":"more","stream":7}`)) == ["Monday."]
   })
 }
 
 test "a stream goes outward from the word nearest to a point" with scenarios {
   with_server(() => {
-    _ = send("a", page_message(1, two_columns()))
-    _ = send("a", `{"type":"end"}`)
-    expect open("a", `"page":1,"point":[1350,1480]`) == ["(at word 8 of page 1)"]
-    expect ask("a", "more", `"lines":9`) == ["Tea is at", "four in", "the hall.", "(finished)"]
-    expect ask("a", "more", `"lines":9,"direction":"back"`)
+    _ = send_page(1, two_columns())
+    _ = send(`{"type":"end"}`)
+    expect brief(open(1, point: (1_350, 1_480), print_size: large)) == ["(at word 8 of page 1)"]
+    expect ask("more", `"lines":9`) == ["Tea is at", "four in", "the hall.", "(finished)"]
+    expect ask("more", `"lines":9,"direction":"back"`)
       == ["on Monday.", "club meets", "The garden", "news", "Garden", "(finished)"]
   })
 }
@@ -113,16 +135,16 @@ test "a line stays in its column beside a short row over a picture" with scenari
   sheet.row(2_330, 1_500, "at four.")
   sheet.rows(2_330, 2_940, List.filled(8, tea_row))
   with_server(() => {
-    _ = send("a", page_message(1, sheet))
-    fields = `"page":1,"point":[2100,1550],"screen_width":600,"print_size":50,"lines":1`
-    expect ask("a", "open", fields) == ["(at word 7 of page 1)", "hall the garden club"]
+    _ = send_page(1, sheet)
+    expect brief(open(1, point: (2_100, 1_550), lines: 1))
+      == ["(at word 7 of page 1)", "hall the garden club"]
   })
 }
 
 test "a line has a superscript just after its word" with scenarios {
   with_server(() => {
-    _ = send("a", page_message(1, superscripts.fourth_of_may()))
-    expect send("a", `{"type":"open","stream":1,"page":1,"word":0,"lines":1,` + display + "}")[1]
+    _ = send_page(1, superscripts.fourth_of_may())
+    expect open(1, word: 0, lines: 1, print_size: large)[1]
       == `{"type":"line","stream":1,"direction":"forward","page":1,"label":"body",`
         + `"text":"on 4th May","words":[0,1,58,2],"starts_passage":false,"overflows":false}`
   })
@@ -130,22 +152,22 @@ test "a line has a superscript just after its word" with scenarios {
 
 test "a stream that runs out of pages carries on when the next one comes" with scenarios {
   with_server(() => {
-    _ = send("a", page_message(1, two_columns()))
-    expect open("a", `"page":1,"word":13,"lines":2`)
+    _ = send_page(1, two_columns())
+    expect brief(open(1, word: 13, lines: 2, print_size: large))
       == ["(at word 13 of page 1)", "the hall.", "(waiting for page 2)"]
-    expect brief(send("a", page_message(2, two_columns()))) == ["(received)", "Garden"]
-    expect ask("a", "more", `"lines":9`).last() == "(waiting for page 3)"
-    expect brief(send("a", `{"type":"end"}`)) == ["(ended)", "(finished)"]
+    expect brief(send_page(2, two_columns())) == ["(received)", "Garden"]
+    expect ask("more", `"lines":9`).last() == "(waiting for page 3)"
+    expect brief(send(`{"type":"end"}`)) == ["(ended)", "(finished)"]
   })
 }
 
 test "pointing again opens a second stream, and leaves the first where it was" with scenarios {
   with_server(() => {
-    _ = send("a", page_message(1, two_columns()))
-    expect open("a", `"page":1,"lines":1`) == ["(at word 0 of page 1)", "Garden"]
-    second = `{"type":"open","stream":2,"page":1,"word":8,"lines":1,` + display + "}"
-    expect brief(send("a", second)) == ["(at word 8 of page 1)", "Tea is at"]
-    expect ask("a", "more") == ["news"]
+    _ = send_page(1, two_columns())
+    expect brief(open(1, lines: 1, print_size: large)) == ["(at word 0 of page 1)", "Garden"]
+    expect brief(open(1, word: 8, lines: 1, print_size: large, stream: 2))
+      == ["(at word 8 of page 1)", "Tea is at"]
+    expect ask("more") == ["news"]
   })
 }
 
@@ -153,58 +175,59 @@ test "pointing at a caption reads the page's side list, which the story leaves o
   with_server(() => {
     var sheet = two_columns()
     sheet.row(500, 3_000, "Photo: our marrow")
-    _ = send("a", page_message(1, sheet))
-    expect open("a", `"page":1,"point":[600,3050],"lines":9`)
+    _ = send_page(1, sheet)
+    expect brief(open(1, point: (600, 3_050), lines: 9, print_size: large))
       == ["(at word 15 of page 1)", "Photo: our", "marrow", "(finished)"]
-    expect ask("a", "more", `"direction":"back"`) == ["(finished)"]
-    expect ask("a", "resize", `"print_size":9,"place":{"page":1,"word":14},"lines":9`)
+    expect ask("more", `"direction":"back"`) == ["(finished)"]
+    expect ask("resize", `"print_size":9,"place":{"page":1,"word":14},"lines":9`)
       == ["(at word 14 of page 1)", "hall.", "(waiting for page 2)"]
   })
 }
 
-fn page_with_header(number: Int) -> Text {
+fn page_with_header(number: Int) -> Sheet {
   var sheet = Sheet {}
   sheet.row(500, 400, if number % 2 == 1 { "Elm News" } else { "January" })
   sheet.row(500, 2_000, "story {number}")
-  page_message(number, sheet)
+  sheet
 }
 
 test "a stream passes over the headers of left and right pages" with scenarios {
   with_server(() => {
-    for number in 1..=4 { _ = send("a", page_with_header(number)) }
-    expect open("a", `"page":1,"lines":4`)
+    for number in 1..=4 { _ = send_page(number, page_with_header(number)) }
+    expect brief(open(1, lines: 4, print_size: large))
       == ["(at word 2 of page 1)", "story 1", "story 2", "story 3", "story 4"]
-    expect send("a", `{"type":"outline","page":2}`)[0]
+    expect send(`{"type":"outline","page":2}`)[0]
       .ends_with(`"side":[{"label":"header","text":"January","words":[0]}]}`)
   })
 }
 
 test "a header that's read before it's repeated stays where it was read" with scenarios {
   with_server(() => {
-    _ = send("a", page_with_header(1))
-    expect open("a", `"page":1,"lines":1`) == ["(at word 0 of page 1)", "Elm News"]
-    for number in 2..=4 { _ = send("a", page_with_header(number)) }
-    expect ask("a", "more", `"lines":3`) == ["story 1", "story 2", "story 3"]
-    expect send("a", `{"type":"outline","page":1}`)[0].ends_with(`"side":[]}`)
+    _ = send_page(1, page_with_header(1))
+    expect brief(open(1, lines: 1, print_size: large)) == ["(at word 0 of page 1)", "Elm News"]
+    for number in 2..=4 { _ = send_page(number, page_with_header(number)) }
+    expect ask("more", `"lines":3`) == ["story 1", "story 2", "story 3"]
+    expect send(`{"type":"outline","page":1}`)[0].ends_with(`"side":[]}`)
   })
 }
 
 test "a page is analyzed unasked once the two after it have come, or the end" with scenarios {
   with_server(() => {
     for number in 1..=2 {
-      expect brief(exchange("a", page_with_header(number))) == ["(received)"]
+      expect brief(exchange(page_message(number, page_with_header(number)))) == ["(received)"]
     }
 
-    expect brief(exchange("a", page_with_header(3))) == ["(received)", "(analyzed 1)"]
-    expect brief(exchange("a", `{"type":"end"}`)) == ["(ended)", "(analyzed 2)", "(analyzed 3)"]
+    expect brief(exchange(page_message(3, page_with_header(3)))) == ["(received)", "(analyzed 1)"]
+    expect brief(exchange(`{"type":"end"}`)) == ["(ended)", "(analyzed 2)", "(analyzed 3)"]
   })
 }
 
 test "the page that's pointed at is read before the others are analyzed" with scenarios {
   with_server(() => {
-    pages = List.filled_by(5, at => page_with_header(at + 1)).join("\n")
-    point = `{"type":"open","stream":1,"page":3,"word":2,"lines":1,` + display + "}"
-    expect brief(exchange("a", pages + "\n" + `{"type":"end"}` + "\n" + point))[5..] == [
+    pages = List.filled_by(5, at => page_message(at + 1, page_with_header(at + 1))).join("\n")
+    point = `{"type":"open","stream":1,"page":3,"word":2,"lines":1,`
+      + `"screen_width":600,"print_size":100}`
+    expect brief(exchange(pages + "\n" + `{"type":"end"}` + "\n" + point))[5..] == [
       "(ended)",
       "(at word 2 of page 3)",
       "(analyzed 3)",
@@ -219,37 +242,37 @@ test "the page that's pointed at is read before the others are analyzed" with sc
 
 test "a new print size keeps the reader at the same word" with scenarios {
   with_server(() => {
-    _ = send("a", page_message(1, two_columns()))
-    _ = open("a", `"page":1,"word":2,"lines":1`)
-    expect ask("a", "more", `"lines":2`) == ["club meets", "on Monday."]
+    _ = send_page(1, two_columns())
+    _ = open(1, word: 2, lines: 1, print_size: large)
+    expect ask("more", `"lines":2`) == ["club meets", "on Monday."]
     here = "(at word 4 of page 1)"
-    expect ask("a", "resize", `"print_size":200,"lines":2`) == [here, "club", "meets"]
-    expect ask("a", "resize", `"print_size":20,"lines":2`)
+    expect ask("resize", `"print_size":200,"lines":2`) == [here, "club", "meets"]
+    expect ask("resize", `"print_size":20,"lines":2`)
       == [here, "club meets on Monday.", "Tea is at four in the hall."]
-    expect ask("a", "resize", `"print_size":20,"screen_width":160`) == [here]
-    expect ask("a", "more") == ["club meets on"]
-    expect ask("a", "more", `"direction":"back"`) == ["The garden"]
+    expect ask("resize", `"print_size":20,"screen_width":160`) == [here]
+    expect ask("more") == ["club meets on"]
+    expect ask("more", `"direction":"back"`) == ["The garden"]
   })
 }
 
 test "an app that reads ahead can say where the reader is" with scenarios {
   with_server(() => {
-    _ = send("a", page_message(1, two_columns()))
-    _ = open("a", `"page":1,"lines":99`)
-    expect ask("a", "resize", `"print_size":50,"place":{"page":1,"word":99}`) == ["(no_such_word)"]
-    expect ask("a", "resize", `"print_size":50,"place":{"page":1,"word":10},"lines":1`)
+    _ = send_page(1, two_columns())
+    _ = open(1, lines: 99, print_size: large)
+    expect ask("resize", `"print_size":50,"place":{"page":1,"word":99}`) == ["(no_such_word)"]
+    expect ask("resize", `"print_size":50,"place":{"page":1,"word":10},"lines":1`)
       == ["(at word 10 of page 1)", "at four in the hall."]
 
     // The lines that were still owed in the old size don't come.
-    expect brief(send("a", page_message(2, two_columns()))) == ["(received)"]
+    expect brief(send_page(2, two_columns())) == ["(received)"]
   })
 }
 
 test "a word that's wider than the screen is sent whole, and flagged" with scenarios {
   with_server(() => {
-    _ = send("a", page_message(1, two_columns()))
+    _ = send_page(1, two_columns())
     request = `{"type":"open","stream":1,"page":1,"lines":2,"screen_width":240,"print_size":100}`
-    replies = send("a", request)
+    replies = send(request)
     expect replies[1].ends_with(`"Garden","words":[0],"starts_passage":true,"overflows":true}`)
     expect replies[2].ends_with(`"news","words":[1],"starts_passage":false,"overflows":false}`)
   })
@@ -257,24 +280,21 @@ test "a word that's wider than the screen is sent whole, and flagged" with scena
 
 test "mistakes about streams are refused" with scenarios {
   with_server(() => {
-    _ = send("a", blank_page(1))
-    expect open("a", `"page":2`) == ["(no_such_page)"]
-    expect open("a", `"page":1,"word":0`) == ["(no_such_word)"]
-    expect open("a", `"page":1,"point":[0,0]`) == ["(no_such_word)"]
-    expect open("a", `"page":1,"word":0,"point":[0,0]`) == ["(bad_request)"]
-    expect ask("a", "more") == ["(no_such_stream)"]
-    expect ask("a", "resize", `"print_size":9`) == ["(no_such_stream)"]
-    expect open("a", `"page":1`) == ["(at word -1 of page 1)"]
-    expect open("a", `"page":1`) == ["(stream_in_use)"]
-    expect ask("a", "more", `"lines":1001`) == ["(bad_request)"]
-    expect ask("a", "close") == ["(closed)"]
-    expect ask("a", "close") == ["(no_such_stream)"]
+    _ = send(blank_page(1))
+    expect brief(open(2)) == ["(no_such_page)"]
+    expect brief(open(1, word: 0)) == ["(no_such_word)"]
+    expect brief(open(1, point: (0, 0))) == ["(no_such_word)"]
+    expect brief(open(1, word: 0, point: (0, 0))) == ["(bad_request)"]
+    expect ask("more") == ["(no_such_stream)"]
+    expect ask("resize", `"print_size":9`) == ["(no_such_stream)"]
+    expect brief(open(1)) == ["(at word -1 of page 1)"]
+    expect brief(open(1)) == ["(stream_in_use)"]
+    expect ask("more", `"lines":1001`) == ["(bad_request)"]
+    expect ask("close") == ["(closed)"]
+    expect ask("close") == ["(no_such_stream)"]
 
-    for id in 2..=65 {
-      _ = send("a", `{"type":"open","page":1,` + display + `,"stream":` + "{id}}")
-    }
-
-    expect open("a", `"page":1`) == ["(too_many_streams)"]
+    for id in 2..=65 { _ = open(1, stream: id) }
+    expect brief(open(1)) == ["(too_many_streams)"]
   })
 }
 
@@ -283,13 +303,14 @@ test "readers who act at once each get their own document" with scenarios {
     replies = simulate(only: [], () => tasks.map_index(3, i => {
       var sheet = Sheet {}
       sheet.row(500, 2_000, "reader {i}")
-      _ = send("reader-{i}", page_message(1, sheet))
+      connection = "reader-{i}"
+      _ = send(page_message(1, sheet), connection)
       if i == 1 {
-        _ = send("reader-{i}", "nonsense")
+        _ = send("nonsense", connection)
         return ""
       }
 
-      copy open("reader-{i}", `"page":1,"lines":1`)[1]
+      copy brief(open(1, lines: 1, connection: connection))[1]
     }))
 
     expect replies == ["reader 0", "", "reader 2"]
@@ -298,11 +319,11 @@ test "readers who act at once each get their own document" with scenarios {
 
 test "pages come in order, until the end" with scenarios {
   with_server(() => {
-    expect is_error(send("a", blank_page(2)), "page_out_of_turn")
-    expect send("a", blank_page(1)) == [`{"type":"received","page":1}`]
-    expect is_error(send("a", blank_page(1)), "page_out_of_turn")
-    expect send("a", `{"type":"end"}`) == [`{"type":"ended","pages":1}`]
-    expect is_error(send("a", blank_page(2)), "document_ended")
+    expect is_error(send(blank_page(2)), "page_out_of_turn")
+    expect send(blank_page(1)) == [`{"type":"received","page":1}`]
+    expect is_error(send(blank_page(1)), "page_out_of_turn")
+    expect send(`{"type":"end"}`) == [`{"type":"ended","pages":1}`]
+    expect is_error(send(blank_page(2)), "document_ended")
   })
 }
 
@@ -315,29 +336,29 @@ test "a malformed request is refused, and the connection carries on" with scenar
     `{"text":"a","box":[0,0,1,1],"color":"red"}`,
   )
   with_server(() => {
-    expect is_error(send("a", blank_page(1).replace("[]", "[{word}]")), "bad_request")
-    expect send("a", blank_page(1))[0] == `{"type":"received","page":1}`
+    expect is_error(send(blank_page(1).replace("[]", "[{word}]")), "bad_request")
+    expect send(blank_page(1))[0] == `{"type":"received","page":1}`
   })
 }
 
 test "another protocol's greeting closes the connection" with scenarios {
-  with_server(() => { expect write_bytes("a", "HELO there\n", 1s).is_closed() })
+  with_server(() => { expect write_bytes(reader, "HELO there\n", 1s).is_closed() })
 }
 
 test "a reader may pause for hours, and a silent stranger may not" with scenarios {
   with_server(() => {
-    _ = send("reader", blank_page(1))
+    _ = send(blank_page(1))
     _ = write_bytes("stranger", "", 1s)
     wait(2m)
     expect write_bytes("stranger", "", 1s).is_closed()
     wait(3h)
-    expect send("reader", `{"type":"end"}`)[0] == `{"type":"ended","pages":1}`
+    expect send(`{"type":"end"}`)[0] == `{"type":"ended","pages":1}`
   })
 }
 
 test "a shutdown doesn't wait for an idle reader" with scenarios {
   with_server(() => {
-    _ = send("a", blank_page(1))
+    _ = send(blank_page(1))
     since = checkpoint()
     send_sigterm()
     expect since.exit_codes() == [0]
@@ -345,24 +366,20 @@ test "a shutdown doesn't wait for an idle reader" with scenarios {
   })
 }
 
-fn send_sheet(number: Int, sheet: Sheet) -> List<Text> {
-  send("a", json.encode(protocol.page_request(number, sheet.letter_page())))
-}
-
 fn send_document(sheets: [Sheet]) {
-  for at, sheet in sheets { _ = send_sheet(at + 1, sheet) }
-  _ = send("a", `{"type":"end"}`)
+  for at, sheet in sheets { _ = send_page(at + 1, sheet) }
+  _ = send(`{"type":"end"}`)
 }
 
 // Each story's title, page and word.
 fn stories() -> List<Text> {
   :contents(listing) =
-    json.decode<Reply>(send("a", `{"type":"contents"}`)[0]) else panic("there were no contents")
+    json.decode<Reply>(send(`{"type":"contents"}`)[0]) else panic("there were no contents")
   listing.stories.map(story => "{story.title} {story.page}:{story.word}")
 }
 
 fn outline_of(page: Int) -> Outline {
-  :outline(outline) = json.decode<Reply>(send("a", `{"type":"outline","page":` + "{page}}")[0])
+  :outline(outline) = json.decode<Reply>(send(`{"type":"outline","page":` + "{page}}")[0])
     else panic("there was no outline")
   outline
 }
@@ -399,32 +416,16 @@ fn runs(messages: [Text]) -> Text {
   found.join(" ")
 }
 
-// Opens stream 1, with 20 characters to a line.
-fn open_at(page: Int, word: Int?, lines: Size = 0, story: Bool = true) -> List<Text> {
-  open = Open {
-    stream: 1,
-    page,
-    word,
-    point: none,
-    screen_width: 600,
-    print_size: 50,
-    lines,
-    story,
-  }
-
-  send("a", json.encode(Request.open(open)))
-}
-
 fn story_from(page: Int, word: Int) -> Text {
-  replies = open_at(page, word, lines: 1_000)
-  _ = ask("a", "close")
+  replies = open(page, word, lines: 1_000, story: true)
+  _ = ask("close")
   runs(replies[1..])
 }
 
 test "the contents list the stories, and not their continuations" with scenarios {
   with_server(() => {
     send_document(bulletin.one_jump())
-    expect send("a", `{"type":"contents"}`) == [
+    expect send(`{"type":"contents"}`) == [
       `{"type":"contents","stories":[{"title":"Bridge to close","page":1,"word":0},`
         + `{"title":"Parish walk","page":1,"word":31},{"title":"Garden club","page":2,"word":27},`
         + `{"title":"Letters","page":3,"word":0}],"complete":true}`,
@@ -435,10 +436,10 @@ test "the contents list the stories, and not their continuations" with scenarios
 
 test "the contents don't wait for more pages" with scenarios {
   with_server(() => {
-    expect send("a", `{"type":"contents"}`) == [`{"type":"contents","stories":[],"complete":false}`]
-    _ = send_sheet(1, bulletin.one_jump()[0])
+    expect send(`{"type":"contents"}`) == [`{"type":"contents","stories":[],"complete":false}`]
+    _ = send_page(1, bulletin.one_jump()[0])
     expect stories() == ["Bridge to close 1:0", "Parish walk 1:31"]
-    expect send("a", `{"type":"contents"}`)[0].ends_with(`"complete":false}`)
+    expect send(`{"type":"contents"}`)[0].ends_with(`"complete":false}`)
   })
 }
 
@@ -491,18 +492,18 @@ test "a story stream follows its story, and another reads page by page" with sce
     expect story_from(1, 0) == "1:0-30 3:22-50 (finished)"
     expect story_from(1, 31) == "1:31-59 2:0-26 (finished)"
     expect story_from(2, 27) == "2:27-72 (finished)"
-    expect runs(open_at(1, 0, 1_000, story: false)[1..]) == "1:0-59 2:0-72 3:0-50 (finished)"
+    expect runs(open(1, word: 0, lines: 1_000)[1..]) == "1:0-59 2:0-72 3:0-50 (finished)"
   })
 }
 
 test "a story stream waits for the page that could continue it" with scenarios {
   sheets = bulletin.one_jump()
   with_server(() => {
-    _ = send_sheet(1, sheets[0])
-    expect runs(open_at(1, 0, 1_000)[1..]) == "1:0-30 (waiting for page 3)"
-    expect runs(send_sheet(2, sheets[1])) == "(received)"
-    expect runs(send_sheet(3, sheets[2])) == "(received) 3:22-50 (waiting for page 4)"
-    expect runs(send("a", `{"type":"end"}`)) == "(ended) (finished)"
+    _ = send_page(1, sheets[0])
+    expect runs(open(1, word: 0, lines: 1_000, story: true)[1..]) == "1:0-30 (waiting for page 3)"
+    expect runs(send_page(2, sheets[1])) == "(received)"
+    expect runs(send_page(3, sheets[2])) == "(received) 3:22-50 (waiting for page 4)"
+    expect runs(send(`{"type":"end"}`)) == "(ended) (finished)"
   })
 }
 
@@ -513,7 +514,7 @@ test "a story stream doesn't wait for a page that can't come" with scenarios {
   }
 
   with_server(() => {
-    _ = send_sheet(1, sheet)
+    _ = send_page(1, sheet)
     expect [0, 4, 8, 12, 16].map(word => story_from(1, word)) == [
       "1:0-3 (finished)",
       "1:4-7 (finished)",
@@ -527,17 +528,17 @@ test "a story stream doesn't wait for a page that can't come" with scenarios {
 test "a story stream goes back over a jump, and keeps its story in another size" with scenarios {
   with_server(() => {
     send_document(bulletin.one_jump())
-    _ = open_at(3, 27)
-    expect ask("a", "more", `"lines":3,"direction":"back"`)
+    _ = open(3, word: 27, story: true)
+    expect ask("more", `"lines":3,"direction":"back"`)
       == ["from page 1", "Bridge, continued", "Continued on page 3"]
-    expect ask("a", "resize", `"print_size":100,"lines":4`)
+    expect ask("resize", `"print_size":100,"lines":4`)
       == ["(at word 27 of page 1)", "Continued", "on page 3", "Bridge,", "continued"]
   })
 }
 
 fn resize_to(page: Int, word: Int) -> Text {
   place = `"place":{"page":` + "{page},\"word\":{word}}"
-  runs(send("a", `{"type":"resize","stream":1,"print_size":50,"lines":1000,` + place + "}")[1..])
+  runs(send(`{"type":"resize","stream":1,"print_size":50,"lines":1000,` + place + "}")[1..])
 }
 
 test "a story stream moves to the story or the side list that has its new place" with scenarios {
@@ -545,7 +546,7 @@ test "a story stream moves to the story or the side list that has its new place"
   sheets[0].row(500, 5_000, "Photo: our marrow")
   with_server(() => {
     send_document(sheets)
-    expect runs(open_at(1, 61, 1_000)[1..]) == "1:61-62 (finished)"
+    expect runs(open(1, word: 61, lines: 1_000, story: true)[1..]) == "1:61-62 (finished)"
     expect resize_to(1, 40) == "1:40-59 2:0-26 (finished)"
     expect resize_to(1, 60) == "1:60-62 (finished)"
     expect resize_to(1, 5) == "1:5-30 3:22-50 (finished)"
@@ -557,16 +558,18 @@ test "a story can't start at the top of a page with no reading order" with scena
   captioned.row(500, 5_000, "Photo: our marrow")
   with_server(() => {
     send_document([two_columns(), each(Sheet {}, captioned), Sheet { words: captioned.words[1..] }])
-    expect brief(open_at(2, none)) == ["(no_such_word)"]
-    expect runs(open_at(1, none, 1_000)) == "(at word 0 of page 1) 1:0-14 3:0-1 (finished)"
+    expect brief(open(2, story: true)) == ["(no_such_word)"]
+    expect runs(open(1, lines: 1_000, story: true))
+      == "(at word 0 of page 1) 1:0-14 3:0-1 (finished)"
   })
 }
 
 test "a story's first lines come before other pages are analyzed" with scenarios {
   with_server(() => {
-    pages = List.filled_by(5, at => page_with_header(at + 1)).join("\n")
-    point = `{"type":"open","stream":1,"page":3,"story":true,"lines":1,` + display + "}"
-    expect brief(exchange("a", pages + "\n" + point))[5..8]
+    pages = List.filled_by(5, at => page_message(at + 1, page_with_header(at + 1))).join("\n")
+    point = `{"type":"open","stream":1,"page":3,"story":true,"lines":1,`
+      + `"screen_width":600,"print_size":100}`
+    expect brief(exchange(pages + "\n" + point))[5..8]
       == ["(at word 2 of page 3)", "(analyzed 3)", "story 3"]
   })
 }
@@ -574,15 +577,14 @@ test "a story's first lines come before other pages are analyzed" with scenarios
 test "a story stream skips from story to story, in the order of the contents" with scenarios {
   with_server(() => {
     send_document(bulletin.one_jump())
-    _ = open_at(3, 30)
-    expect send("a", `{"type":"skip","stream":1}`)
+    _ = open(3, word: 30, story: true)
+    expect send(`{"type":"skip","stream":1}`)
       == [`{"type":"skipped","stream":1,"page":1,"word":31,"line_width":20}`]
-    expect ask("a", "skip") == ["(at word 27 of page 2)"]
-    expect ask("a", "skip") == ["(at word 0 of page 3)"]
-    expect ask("a", "skip") == ["(no_such_story)"]
-    expect ask("a", "more") == ["Letters"]
-    expect ask("a", "skip", `"direction":"back","lines":1`)
-      == ["(at word 27 of page 2)", "Garden club"]
+    expect ask("skip") == ["(at word 27 of page 2)"]
+    expect ask("skip") == ["(at word 0 of page 3)"]
+    expect ask("skip") == ["(no_such_story)"]
+    expect ask("more") == ["Letters"]
+    expect ask("skip", `"direction":"back","lines":1`) == ["(at word 27 of page 2)", "Garden club"]
   })
 }
 
@@ -592,24 +594,24 @@ test "only a stream that's reading a story can skip" with scenarios {
   (word, story) = each((0, false), (60, true))
   with_server(() => {
     send_document(sheets)
-    expect ask("a", "skip") == ["(no_such_stream)"]
-    _ = open_at(1, word, story: story)
-    expect ask("a", "skip") == ["(no_such_story)"]
+    expect ask("skip") == ["(no_such_stream)"]
+    _ = open(1, word: word, story: story)
+    expect ask("skip") == ["(no_such_story)"]
   })
 }
 
 test "a refused skip leaves a stream waiting, and an accepted one doesn't" with scenarios {
   sheets = bulletin.one_jump()
   with_server(() => {
-    _ = send_sheet(1, sheets[0])
-    _ = open_at(1, 0, 1_000)
-    expect ask("a", "skip", `"direction":"back"`) == ["(no_such_story)"]
-    expect runs(send("a", `{"type":"skip","stream":1,"lines":1000}`))
+    _ = send_page(1, sheets[0])
+    _ = open(1, word: 0, lines: 1_000, story: true)
+    expect ask("skip", `"direction":"back"`) == ["(no_such_story)"]
+    expect runs(send(`{"type":"skip","stream":1,"lines":1000}`))
       == "(at word 31 of page 1) 1:31-59 (waiting for page 2)"
-    expect ask("a", "skip") == ["(no_such_story)"]
-    expect runs(send_sheet(2, sheets[1])) == "(received) 2:0-26 (finished)"
-    expect runs(send_sheet(3, sheets[2])) == "(received)"
-    expect ask("a", "skip") == ["(at word 27 of page 2)"]
+    expect ask("skip") == ["(no_such_story)"]
+    expect runs(send_page(2, sheets[1])) == "(received) 2:0-26 (finished)"
+    expect runs(send_page(3, sheets[2])) == "(received)"
+    expect ask("skip") == ["(at word 27 of page 2)"]
   })
 }
 
@@ -677,9 +679,7 @@ test "a continuation stays in its column if the next has only a blank row" with 
   })
 }
 
-fn side_list(page: Int) -> List<Text> {
-  outline_of(page).side.map(item => "{item.label.name}: {item.text}")
-}
+fn side_list(page: Int) -> List<Text> { sources.describe(outline_of(page).side) }
 
 test "a headline that's repeated over its continuation stays in the story" with scenarios {
   var first = Sheet {}
@@ -761,8 +761,7 @@ fn send_rows(rows: [Str]) {
 
 // The text and the words of each line, from the top of the document. None may overflow.
 fn all_lines(print_size: Int = 50) -> List<Text> {
-  request = `{"type":"open","stream":1,"page":1,"lines":99,"screen_width":600,"print_size":`
-  send("a", request + "{print_size}}").filter_map(message => {
+  open(1, lines: 99, print_size: print_size).filter_map(message => {
     :line(line) = json.decode<Reply>(message) else return none
     expect not line.overflows
     some("{line.text} {line.words}")
@@ -834,9 +833,9 @@ test "a broken word that doesn't fit moves to the next line, in either direction
   with_server(() => {
     send_rows(["tea and cake after-", "wards in the hall"])
     expect all_lines() == ["tea and cake [0, 1, 2]", "afterwards in the [3, 4, 5, 6]", "hall [7]"]
-    _ = ask("a", "close")
-    _ = open_at(1, 7, story: false)
-    expect ask("a", "more", `"lines":3,"direction":"back"`)
+    _ = ask("close")
+    _ = open(1, word: 7)
+    expect ask("more", `"lines":3,"direction":"back"`)
       == ["afterwards in the", "tea and cake", "(finished)"]
   })
 }
@@ -845,10 +844,11 @@ test "a stream that's opened at a second half starts there, in any size" with sc
   story = each(false, true)
   with_server(() => {
     send_rows(["tea and cake after-", "wards in the hall"])
-    expect brief(open_at(1, 4, 1, story)) == ["(at word 4 of page 1)", "wards in the hall"]
-    expect ask("a", "resize", `"print_size":20,"lines":1`)
+    expect brief(open(1, word: 4, lines: 1, story: story))
       == ["(at word 4 of page 1)", "wards in the hall"]
-    expect ask("a", "more", `"direction":"back"`) == ["tea and cake after-"]
+    expect ask("resize", `"print_size":20,"lines":1`)
+      == ["(at word 4 of page 1)", "wards in the hall"]
+    expect ask("more", `"direction":"back"`) == ["tea and cake after-"]
   })
 }
 
@@ -860,7 +860,7 @@ test "a headline's broken word is whole in its title and its line" with scenario
   with_server(() => {
     send_document([sheet])
     expect stories() == ["Bridge reopens 1:0"]
-    expect open_at(1, 0, lines: 1)[1]
+    expect open(1, word: 0, lines: 1, story: true)[1]
       == `{"type":"line","stream":1,"direction":"forward","page":1,"label":"heading",`
         + `"text":"Bridge reopens","words":[0,1,2],"starts_passage":true,"overflows":false}`
   })
@@ -886,7 +886,7 @@ test "two spaces after each sentence don't part a typed paragraph" with scenario
   for at, row in rows { sheet.typed_row(500, 1_500 + 120 * at, row) }
   with_server(() => {
     send_document([sheet])
-    expect brief(open_at(1, 0, lines: 5))[1..] == [
+    expect brief(open(1, word: 0, lines: 5, story: true))[1..] == [
       "The hall is closed.",
       "Bring a hat. The",
       "club met on Monday.",
@@ -941,9 +941,7 @@ test "a watermark or a rule is set aside, and doesn't join the columns" with sce
     Word { text: "DRAFT", box: [1_400, 1_750, 3_400, 2_450] },
     Word { text: "|", box: [2_350, 1_500, 2_360, 2_680] },
   )
-  var sheet = Sheet {}
-  sheet.repeat(500, 1_500, 10, garden_row)
-  sheet.repeat(2_500, 1_500, 10, bridge_row)
+  var sheet = long_columns()
   sheet.words.push(stray)
   with_server(() => {
     send_document([sheet])
@@ -1080,8 +1078,8 @@ test "lines that go back say which of them start a passage" with scenarios {
   sheet.row(500, 1_500, garden_row)
   with_server(() => {
     send_document([sheet])
-    expect brief(open_at(1, 9, story: false)) == ["(at word 9 of page 1)"]
-    replies = send("a", `{"type":"more","stream":1,"lines":9,"direction":"back"}`)
+    expect brief(open(1, word: 9)) == ["(at word 9 of page 1)"]
+    replies = send(`{"type":"more","stream":1,"lines":9,"direction":"back"}`)
     expect brief(replies) == ["meet in the", "the garden club will", "Garden news", "(finished)"]
     expect replies[..3].map(reply => json.parse(reply).at("starts_passage").bool())
       == [false, true, true]
@@ -1093,20 +1091,20 @@ test "a new request replaces the lines that a stream is waiting to send" with sc
   first.row(500, 1_500, garden_row)
   second.row(500, 1_500, bridge_row)
   with_server(() => {
-    _ = send_sheet(1, first)
-    expect brief(open_at(1, none, 9, story: false))[1..]
+    _ = send_page(1, first)
+    expect brief(open(1, lines: 9))[1..]
       == ["the garden club will", "meet in the hall", "(waiting for page 2)"]
-    expect ask("a", "more", `"direction":"back"`) == ["(finished)"]
-    expect brief(send_sheet(2, second)) == ["(received)"]
-    expect ask("a", "more") == ["our bridge will open"]
+    expect ask("more", `"direction":"back"`) == ["(finished)"]
+    expect brief(send_page(2, second)) == ["(received)"]
+    expect ask("more") == ["our bridge will open"]
   })
 }
 
 test "an app that sends nothing for a minute is told that it has timed out" with scenarios {
   with_server(() => {
-    early = write_bytes("a", "", 59s)
+    early = write_bytes(reader, "", 59s)
     expect early.bytes().is_empty() and not early.is_closed()
-    late = write_bytes("a", "", 2s)
+    late = write_bytes(reader, "", 2s)
     expect is_error([late.bytes().utf8_lossy()], "timed_out") and late.is_closed()
   })
 }
