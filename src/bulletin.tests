@@ -83,3 +83,12 @@ pub fn continue_bridge(edit sheet: Sheet) {
   sheet.repeat(500, 2_620, 5, garden_row)
   sheet.repeat(2_500, 2_500, 6, garden_row)
 }
+
+// Words 0 and 1 are the headline, 2 to 7 the left column, and 8 to 14 the right one.
+pub fn two_columns() -> Sheet {
+  var sheet = Sheet {}
+  sheet.row(500, 1_200, "Garden news", size: 200)
+  sheet.rows(500, 1_500, ["The garden club", "meets on Monday."])
+  sheet.rows(1_400, 1_500, ["Tea is at four", "in the hall."])
+  sheet
+}

@@ -4,55 +4,19 @@ import tasks
 import server/scenarios { checkpoint, send_sigterm, wait, write_bytes }
 import ./bulletin
 import ./page { Word }
-import ./protocol { Outline, Reply }
-import ./sources
+import ./protocol { Reply }
+import ./scenes {
+  ask, blank_page, brief, exchange, is_error, jump_lines, large, open, outline_of, page_message,
+  passage_texts, reader, runs, send, send_document, send_page, send_rows, side_list, stories,
+  story_from, with_server,
+}
 import ./superscripts
-import ./typeset { Sheet, garden_row, plant_row, tea_row }
-
-fn with_server(scenario: fn()) {
-  scenarios.run(main, settings: ["--listen", "127.0.0.1:8090"], scenario)
-}
-
-// The name of the connection that's used unless a test gives another.
-const reader = "reader"
-
-// Sends a message, and returns the messages that arrive within a second.
-fn exchange(message: Str, connection: Str = reader) -> List<Text> {
-  write_bytes(connection, "{message}\n", 1s).bytes().utf8_lossy().lines().map(line => copy line)
-}
-
-// The same, without the notices that pages have been analyzed.
-fn send(message: Str, connection: Str = reader) -> List<Text> {
-  exchange(message, connection).filter(reply => not reply.starts_with(`{"type":"analyzed"`))
-}
-
-fn is_error(replies: [Text], code: Str) -> Bool {
-  replies is [reply] and reply.starts_with(`{"type":"error","code":"` + code + `"`)
-}
-
-fn blank_page(number: Int) -> Text {
-  `{"type":"page","width":600,"height":800,"words":[],"page":` + "{number}}"
-}
-
-fn page_message(number: Int, sheet: Sheet) -> Text {
-  json.encode(protocol.page_request(number, sheet.letter_page()))
-}
-
-fn send_page(number: Int, sheet: Sheet) -> List<Text> { send(page_message(number, sheet)) }
-
-// Words 0 and 1 are the headline, 2 to 7 the left column, and 8 to 14 the right one.
-fn two_columns() -> Sheet {
-  var sheet = Sheet {}
-  sheet.row(500, 1_200, "Garden news", size: 200)
-  sheet.rows(500, 1_500, ["The garden club", "meets on Monday."])
-  sheet.rows(1_400, 1_500, ["Tea is at four", "in the hall."])
-  sheet
-}
+import ./typeset { Sheet, bridge_row, garden_row, plant_row, tea_row }
 
 test "an outline lists a page's passages in reading order" with scenarios {
   with_server(() => {
     expect is_error(send(`{"type":"outline","page":1}`), "no_such_page")
-    _ = send_page(1, two_columns())
+    _ = send_page(1, bulletin.two_columns())
     expect send(`{"type":"outline","page":1}`) == [
       `{"type":"outline","page":1,"order":[{"label":"heading","text":"Garden news","words":[0,1]},`
         + `{"label":"body","text":"The garden club meets on Monday.","words":[2,3,4,5,6,7]},`
@@ -63,51 +27,9 @@ test "an outline lists a page's passages in reading order" with scenarios {
   })
 }
 
-// Each message in a few words. A line is just its text.
-fn brief(messages: [Text]) -> List<Text> {
-  messages.map(message => match json.decode<Reply>(message) {
-    :line(line) => line.text
-    :opened(place) | :resized(place) | :skipped(place) =>
-      "(at word {place.word else -1} of page {place.page})"
-    :analyzed(about) => "(analyzed {about.page})"
-    :waiting(waiting) => "(waiting for page {waiting.page})"
-    :error(problem) => "({problem.code})"
-    else => "({json.parse(message).at("type").text()})"
-  })
-}
-
-// Sends a request for stream 1, and gives the replies in brief.
-fn ask(kind: Str, fields: Str = "") -> List<Text> {
-  rest = if fields.is_empty() { "" } else { ",{fields}" }
-  brief(send(`{"stream":1,"type":"` + "{kind}\"{rest}}"))
-}
-
-// A line has 20 characters in the usual print size, and 10 in the large one.
-const usual = 50
-const large = 100
-
-// Opens a stream. A field that isn't given is left out of the request, for the server to fill in.
-fn open(
-  page: Int,
-  word: Int? = none,
-  point: (Int, Int)? = none,
-  lines: Int? = none,
-  story: Bool? = none,
-  print_size: Int = usual,
-  stream: Int = 1,
-  connection: Str = reader,
-) -> List<Text> {
-  var fields = "\"stream\":{stream},\"page\":{page},\"print_size\":{print_size}"
-  if word is some(index) { fields.add(",\"word\":{index}") }
-  if point is some((x, y)) { fields.add(",\"point\":[{x},{y}]") }
-  if lines is some(count) { fields.add(",\"lines\":{count}") }
-  if story is some(is_story) { fields.add(",\"story\":{is_story}") }
-  send(`{"type":"open","screen_width":600,` + fields + "}", connection)
-}
-
 test "a stream starts at the word, and gives lines only as they're asked for" with scenarios {
   with_server(() => {
-    _ = send_page(1, two_columns())
+    _ = send_page(1, bulletin.two_columns())
     expect open(1, word: 5, lines: 1, print_size: large, stream: 7) == [
       `{"type":"opened","stream":7,"page":1,"word":5,"line_width":10}`,
       `{"type":"line","stream":7,"direction":"forward","page":1,"label":"body","text":"meets on",`
@@ -120,7 +42,7 @@ test "a stream starts at the word, and gives lines only as they're asked for" wi
 
 test "a stream goes outward from the word nearest to a point" with scenarios {
   with_server(() => {
-    _ = send_page(1, two_columns())
+    _ = send_page(1, bulletin.two_columns())
     _ = send(`{"type":"end"}`)
     expect brief(open(1, point: (1_350, 1_480), print_size: large)) == ["(at word 8 of page 1)"]
     expect ask("more", `"lines":9`) == ["Tea is at", "four in", "the hall.", "(finished)"]
@@ -152,10 +74,10 @@ test "a line has a superscript just after its word" with scenarios {
 
 test "a stream that runs out of pages carries on when the next one comes" with scenarios {
   with_server(() => {
-    _ = send_page(1, two_columns())
+    _ = send_page(1, bulletin.two_columns())
     expect brief(open(1, word: 13, lines: 2, print_size: large))
       == ["(at word 13 of page 1)", "the hall.", "(waiting for page 2)"]
-    expect brief(send_page(2, two_columns())) == ["(received)", "Garden"]
+    expect brief(send_page(2, bulletin.two_columns())) == ["(received)", "Garden"]
     expect ask("more", `"lines":9`).last() == "(waiting for page 3)"
     expect brief(send(`{"type":"end"}`)) == ["(ended)", "(finished)"]
   })
@@ -163,7 +85,7 @@ test "a stream that runs out of pages carries on when the next one comes" with s
 
 test "pointing again opens a second stream, and leaves the first where it was" with scenarios {
   with_server(() => {
-    _ = send_page(1, two_columns())
+    _ = send_page(1, bulletin.two_columns())
     expect brief(open(1, lines: 1, print_size: large)) == ["(at word 0 of page 1)", "Garden"]
     expect brief(open(1, word: 8, lines: 1, print_size: large, stream: 2))
       == ["(at word 8 of page 1)", "Tea is at"]
@@ -173,7 +95,7 @@ test "pointing again opens a second stream, and leaves the first where it was" w
 
 test "pointing at a caption reads the page's side list, which the story leaves out" with scenarios {
   with_server(() => {
-    var sheet = two_columns()
+    var sheet = bulletin.two_columns()
     sheet.row(500, 3_000, "Photo: our marrow")
     _ = send_page(1, sheet)
     expect brief(open(1, point: (600, 3_050), lines: 9, print_size: large))
@@ -242,7 +164,7 @@ test "the page that's pointed at is read before the others are analyzed" with sc
 
 test "a new print size keeps the reader at the same word" with scenarios {
   with_server(() => {
-    _ = send_page(1, two_columns())
+    _ = send_page(1, bulletin.two_columns())
     _ = open(1, word: 2, lines: 1, print_size: large)
     expect ask("more", `"lines":2`) == ["club meets", "on Monday."]
     here = "(at word 4 of page 1)"
@@ -257,20 +179,20 @@ test "a new print size keeps the reader at the same word" with scenarios {
 
 test "an app that reads ahead can say where the reader is" with scenarios {
   with_server(() => {
-    _ = send_page(1, two_columns())
+    _ = send_page(1, bulletin.two_columns())
     _ = open(1, lines: 99, print_size: large)
     expect ask("resize", `"print_size":50,"place":{"page":1,"word":99}`) == ["(no_such_word)"]
     expect ask("resize", `"print_size":50,"place":{"page":1,"word":10},"lines":1`)
       == ["(at word 10 of page 1)", "at four in the hall."]
 
     // The lines that were still owed in the old size don't come.
-    expect brief(send_page(2, two_columns())) == ["(received)"]
+    expect brief(send_page(2, bulletin.two_columns())) == ["(received)"]
   })
 }
 
 test "a word that's wider than the screen is sent whole, and flagged" with scenarios {
   with_server(() => {
-    _ = send_page(1, two_columns())
+    _ = send_page(1, bulletin.two_columns())
     request = `{"type":"open","stream":1,"page":1,"lines":2,"screen_width":240,"print_size":100}`
     replies = send(request)
     expect replies[1].ends_with(`"Garden","words":[0],"starts_passage":true,"overflows":true}`)
@@ -364,62 +286,6 @@ test "a shutdown doesn't wait for an idle reader" with scenarios {
     expect since.exit_codes() == [0]
     expect checkpoint().at - since.at < 1000
   })
-}
-
-fn send_document(sheets: [Sheet]) {
-  for at, sheet in sheets { _ = send_page(at + 1, sheet) }
-  _ = send(`{"type":"end"}`)
-}
-
-// Each story's title, page and word.
-fn stories() -> List<Text> {
-  :contents(listing) =
-    json.decode<Reply>(send(`{"type":"contents"}`)[0]) else panic("there were no contents")
-  listing.stories.map(story => "{story.title} {story.page}:{story.word}")
-}
-
-fn outline_of(page: Int) -> Outline {
-  :outline(outline) = json.decode<Reply>(send(`{"type":"outline","page":` + "{page}}")[0])
-    else panic("there was no outline")
-  outline
-}
-
-// The words of each of a page's jump lines. Nothing may be in its side list.
-fn jump_lines(page: Int) -> List<List<Size>> {
-  outline = outline_of(page)
-  expect outline.side.is_empty()
-  outline.order.filter(item => item.label is :jump).map(item => item.words)
-}
-
-// The runs of words that lines give, such as "1:0-30", and any other messages in brief.
-fn runs(messages: [Text]) -> Text {
-  var found = List<Text>(), run: (Int, Int, Int)? = none
-  for message in messages {
-    :line(line) = json.decode<Reply>(message) else {
-      found.append(brief([message]))
-      run = none
-      continue
-    }
-
-    for word in line.words {
-      var first = word
-      if run is some((page, start, last)) and (page, last + 1) == (line.page, word) {
-        _ = found.pop()
-        first = start
-      }
-
-      run = (line.page, first, word)
-      found.push("{line.page}:{first}-{word}")
-    }
-  }
-
-  found.join(" ")
-}
-
-fn story_from(page: Int, word: Int) -> Text {
-  replies = open(page, word, lines: 1_000, story: true)
-  _ = ask("close")
-  runs(replies[1..])
 }
 
 test "the contents list the stories, and not their continuations" with scenarios {
@@ -557,7 +423,11 @@ test "a story can't start at the top of a page with no reading order" with scena
   var captioned = Sheet {}
   captioned.row(500, 5_000, "Photo: our marrow")
   with_server(() => {
-    send_document([two_columns(), each(Sheet {}, captioned), Sheet { words: captioned.words[1..] }])
+    send_document([
+      bulletin.two_columns(),
+      each(Sheet {}, captioned),
+      Sheet { words: captioned.words[1..] },
+    ])
     expect brief(open(2, story: true)) == ["(no_such_word)"]
     expect runs(open(1, lines: 1_000, story: true))
       == "(at word 0 of page 1) 1:0-14 3:0-1 (finished)"
@@ -679,8 +549,6 @@ test "a continuation stays in its column if the next has only a blank row" with 
   })
 }
 
-fn side_list(page: Int) -> List<Text> { sources.describe(outline_of(page).side) }
-
 test "a headline that's repeated over its continuation stays in the story" with scenarios {
   var first = Sheet {}
   first.heading(500, 300, "Riverside News", size: 80)
@@ -753,12 +621,6 @@ test "a jump is matched to a title as it was printed" with scenarios {
   })
 }
 
-fn send_rows(rows: [Str]) {
-  var sheet = Sheet {}
-  sheet.rows(500, 1_500, rows)
-  send_document([sheet])
-}
-
 // The text and the words of each line, from the top of the document. None may overflow.
 fn all_lines(print_size: Int = 50) -> List<Text> {
   open(1, lines: 99, print_size: print_size).filter_map(message => {
@@ -767,8 +629,6 @@ fn all_lines(print_size: Int = 50) -> List<Text> {
     some("{line.text} {line.words}")
   })
 }
-
-fn passage_texts() -> List<Text> { outline_of(1).order.map(item => item.text) }
 
 test "a broken word is shown whole, and both of its halves are listed" with scenarios {
   hyphen = each("-", "\u{2010}", "\u{ad}")
@@ -865,8 +725,6 @@ test "a headline's broken word is whole in its title and its line" with scenario
         + `"text":"Bridge reopens","words":[0,1,2],"starts_passage":true,"overflows":false}`
   })
 }
-
-const bridge_row = "our bridge will open again on the 4th"
 
 // Each passage of page 1, such as "body 0-8 16-16 9-15": the reading order, and then the side list.
 fn passage_runs() -> List<Text> {

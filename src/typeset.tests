@@ -5,10 +5,11 @@ import ./page { Coordinate, Page, Word }
 pub const body_size = 100
 pub const row_pitch = 120
 
-// Rows to fill a column with. They're 1,710, 1,740 and 1,580 wide.
+// Rows to fill a column with. They're 1,710, 1,740, 1,580 and 1,710 wide.
 pub const garden_row = "the garden club will meet in the hall"
 pub const tea_row = "tea and cake will be served at the end"
 pub const plant_row = "please bring a plant for the stall"
+pub const bridge_row = "our bridge will open again on the 4th"
 
 // Rows that each begin one word further on in `row`, so that their spaces don't line up.
 pub fn rotations(count: Size, row: Str) -> List<Text> {
