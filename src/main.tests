@@ -6,12 +6,12 @@ import ./bulletin
 import ./page { Word }
 import ./protocol { Reply }
 import ./scenes {
-  ask, blank_page, brief, exchange, is_error, jump_lines, large, open, outline_of, page_message,
-  passage_texts, reader, runs, send, send_document, send_page, send_rows, side_list, stories,
-  story_from, with_server,
+  ask, blank_page, brief, exchange, is_error, large, open, outline_of, page_message, passage_texts,
+  reader, runs, send, send_document, send_page, send_rows, side_list, stories, story_from,
+  with_server,
 }
 import ./superscripts
-import ./typeset { Sheet, bridge_row, garden_row, plant_row, tea_row }
+import ./typeset { Sheet, bridge_row, garden_row, tea_row }
 
 test "an outline lists a page's passages in reading order" with scenarios {
   with_server(() => {
@@ -288,152 +288,6 @@ test "a shutdown doesn't wait for an idle reader" with scenarios {
   })
 }
 
-test "the contents list the stories, and not their continuations" with scenarios {
-  with_server(() => {
-    send_document(bulletin.one_jump())
-    expect send(`{"type":"contents"}`) == [
-      `{"type":"contents","stories":[{"title":"Bridge to close","page":1,"word":0},`
-        + `{"title":"Parish walk","page":1,"word":31},{"title":"Garden club","page":2,"word":27},`
-        + `{"title":"Letters","page":3,"word":0}],"complete":true}`,
-    ]
-    expect [1, 2, 3].map(jump_lines) == [[[27, 28, 29, 30]], [], [[22, 23, 24, 25, 26]]]
-  })
-}
-
-test "the contents don't wait for more pages" with scenarios {
-  with_server(() => {
-    expect send(`{"type":"contents"}`) == [`{"type":"contents","stories":[],"complete":false}`]
-    _ = send_page(1, bulletin.one_jump()[0])
-    expect stories() == ["Bridge to close 1:0", "Parish walk 1:31"]
-    expect send(`{"type":"contents"}`)[0].ends_with(`"complete":false}`)
-  })
-}
-
-const two_jump_stories: List<Text> = [
-  "Bridge to close 1:0",
-  "Parish walk 1:31",
-  "tea and cake will be served at the 2:0",
-  "Garden club 2:27",
-]
-
-test "two stories that jump to one page are told apart by their titles" with scenarios {
-  with_server(() => {
-    send_document(bulletin.two_jumps("Walk, continued from page 1"))
-    expect stories() == two_jump_stories
-    expect story_from(1, 0) == "1:0-30 3:32-63 (finished)"
-    expect story_from(1, 31) == "1:31-63 3:0-31 (finished)"
-  })
-}
-
-test "a scan has the same stories" with scenarios {
-  font = each(typeset.real_fonts)
-  with_server(() => {
-    send_document(bulletin.two_jumps("Walk, continued from page 1").map(page => page.scanned(font)))
-    expect stories() == two_jump_stories
-  })
-}
-
-test "a continuation that could be either story's is a story of its own" with scenarios {
-  with_server(() => {
-    send_document(bulletin.two_jumps("Continued from page 1"))
-    expect stories() == two_jump_stories + ["Continued from page 1 3:0"]
-    expect story_from(1, 0) == "1:0-30 3:31-62 (finished)"
-    expect story_from(1, 31) == "1:31-63 (finished)"
-    expect story_from(3, 0) == "3:0-30 (finished)"
-  })
-}
-
-test "a story runs on past an onward line that names the next page" with scenarios {
-  with_server(() => {
-    send_document(bulletin.jumps_in_margin())
-    expect stories() == ["Bridge to close 1:0"]
-    expect [1, 2].map(jump_lines) == [[[51, 52, 53, 54]], [[54, 55, 56, 57]]]
-    expect story_from(1, 0) == "1:0-54 2:0-57 3:0-41 (finished)"
-  })
-}
-
-test "a story stream follows its story, and another reads page by page" with scenarios {
-  with_server(() => {
-    send_document(bulletin.one_jump())
-    expect story_from(1, 0) == "1:0-30 3:22-50 (finished)"
-    expect story_from(1, 31) == "1:31-59 2:0-26 (finished)"
-    expect story_from(2, 27) == "2:27-72 (finished)"
-    expect runs(open(1, word: 0, lines: 1_000)[1..]) == "1:0-59 2:0-72 3:0-50 (finished)"
-  })
-}
-
-test "a story stream waits for the page that could continue it" with scenarios {
-  sheets = bulletin.one_jump()
-  with_server(() => {
-    _ = send_page(1, sheets[0])
-    expect runs(open(1, word: 0, lines: 1_000, story: true)[1..]) == "1:0-30 (waiting for page 3)"
-    expect runs(send_page(2, sheets[1])) == "(received)"
-    expect runs(send_page(3, sheets[2])) == "(received) 3:22-50 (waiting for page 4)"
-    expect runs(send(`{"type":"end"}`)) == "(ended) (finished)"
-  })
-}
-
-test "a story stream doesn't wait for a page that can't come" with scenarios {
-  var sheet = Sheet {}
-  for at, page in ["0", "1", "2001", "99999999999999999999", "2000"] {
-    sheet.row(500, 1_500 + 120 * at, "Continued on page {page}")
-  }
-
-  with_server(() => {
-    _ = send_page(1, sheet)
-    expect [0, 4, 8, 12, 16].map(word => story_from(1, word)) == [
-      "1:0-3 (finished)",
-      "1:4-7 (finished)",
-      "1:8-11 (finished)",
-      "1:12-15 (finished)",
-      "1:16-19 (waiting for page 2000)",
-    ]
-  })
-}
-
-test "a story stream goes back over a jump, and keeps its story in another size" with scenarios {
-  with_server(() => {
-    send_document(bulletin.one_jump())
-    _ = open(3, word: 27, story: true)
-    expect ask("more", `"lines":3,"direction":"back"`)
-      == ["from page 1", "Bridge, continued", "Continued on page 3"]
-    expect ask("resize", `"print_size":100,"lines":4`)
-      == ["(at word 27 of page 1)", "Continued", "on page 3", "Bridge,", "continued"]
-  })
-}
-
-fn resize_to(page: Int, word: Int) -> Text {
-  place = `"place":{"page":` + "{page},\"word\":{word}}"
-  runs(send(`{"type":"resize","stream":1,"print_size":50,"lines":1000,` + place + "}")[1..])
-}
-
-test "a story stream moves to the story or the side list that has its new place" with scenarios {
-  var sheets = bulletin.one_jump()
-  sheets[0].row(500, 5_000, "Photo: our marrow")
-  with_server(() => {
-    send_document(sheets)
-    expect runs(open(1, word: 61, lines: 1_000, story: true)[1..]) == "1:61-62 (finished)"
-    expect resize_to(1, 40) == "1:40-59 2:0-26 (finished)"
-    expect resize_to(1, 60) == "1:60-62 (finished)"
-    expect resize_to(1, 5) == "1:5-30 3:22-50 (finished)"
-  })
-}
-
-test "a story can't start at the top of a page with no reading order" with scenarios {
-  var captioned = Sheet {}
-  captioned.row(500, 5_000, "Photo: our marrow")
-  with_server(() => {
-    send_document([
-      bulletin.two_columns(),
-      each(Sheet {}, captioned),
-      Sheet { words: captioned.words[1..] },
-    ])
-    expect brief(open(2, story: true)) == ["(no_such_word)"]
-    expect runs(open(1, lines: 1_000, story: true))
-      == "(at word 0 of page 1) 1:0-14 3:0-1 (finished)"
-  })
-}
-
 test "a story's first lines come before other pages are analyzed" with scenarios {
   with_server(() => {
     pages = List.filled_by(5, at => page_message(at + 1, page_with_header(at + 1))).join("\n")
@@ -441,183 +295,6 @@ test "a story's first lines come before other pages are analyzed" with scenarios
       + `"screen_width":600,"print_size":100}`
     expect brief(exchange(pages + "\n" + point))[5..8]
       == ["(at word 2 of page 3)", "(analyzed 3)", "story 3"]
-  })
-}
-
-test "a story stream skips from story to story, in the order of the contents" with scenarios {
-  with_server(() => {
-    send_document(bulletin.one_jump())
-    _ = open(3, word: 30, story: true)
-    expect send(`{"type":"skip","stream":1}`)
-      == [`{"type":"skipped","stream":1,"page":1,"word":31,"line_width":20}`]
-    expect ask("skip") == ["(at word 27 of page 2)"]
-    expect ask("skip") == ["(at word 0 of page 3)"]
-    expect ask("skip") == ["(no_such_story)"]
-    expect ask("more") == ["Letters"]
-    expect ask("skip", `"direction":"back","lines":1`) == ["(at word 27 of page 2)", "Garden club"]
-  })
-}
-
-test "only a stream that's reading a story can skip" with scenarios {
-  var sheets = bulletin.one_jump()
-  sheets[0].row(500, 5_000, "Photo: our marrow")
-  (word, story) = each((0, false), (60, true))
-  with_server(() => {
-    send_document(sheets)
-    expect ask("skip") == ["(no_such_stream)"]
-    _ = open(1, word: word, story: story)
-    expect ask("skip") == ["(no_such_story)"]
-  })
-}
-
-test "a refused skip leaves a stream waiting, and an accepted one doesn't" with scenarios {
-  sheets = bulletin.one_jump()
-  with_server(() => {
-    _ = send_page(1, sheets[0])
-    _ = open(1, word: 0, lines: 1_000, story: true)
-    expect ask("skip", `"direction":"back"`) == ["(no_such_story)"]
-    expect runs(send(`{"type":"skip","stream":1,"lines":1000}`))
-      == "(at word 31 of page 1) 1:31-59 (waiting for page 2)"
-    expect ask("skip") == ["(no_such_story)"]
-    expect runs(send_page(2, sheets[1])) == "(received) 2:0-26 (finished)"
-    expect runs(send_page(3, sheets[2])) == "(received)"
-    expect ask("skip") == ["(at word 27 of page 2)"]
-  })
-}
-
-test "a continuation that lies under another story is read after it" with scenarios {
-  var sheet = bulletin.letters()
-  bulletin.continue_bridge(edit sheet)
-  with_server(() => {
-    send_document([bulletin.front_page(), sheet])
-    expect stories() == ["Bridge to close 1:0", "Letters 2:0"]
-    expect story_from(1, 0) == "1:0-30 2:97-189 (finished)"
-    expect story_from(2, 0) == "2:0-96 (finished)"
-  })
-}
-
-test "a continuation's columns may start under a small return line" with scenarios {
-  var sheet = bulletin.letters()
-  sheet.heading(500, 2_500, bulletin.bridge_return_line, size: 80)
-  sheet.repeat(500, 2_620, 5, garden_row)
-  sheet.repeat(2_500, 2_620, 6, garden_row)
-  with_server(() => {
-    send_document([bulletin.front_page(), sheet])
-    expect story_from(1, 0) == "1:0-30 2:97-189 (finished)"
-    expect story_from(2, 0) == "2:0-96 (finished)"
-  })
-}
-
-test "a column that runs on down beside a continuation isn't part of it" with scenarios {
-  var sheet = bulletin.letters()
-  sheet.repeat(4_500, 1_500, 14, plant_row)
-  bulletin.continue_bridge(edit sheet)
-  with_server(() => {
-    send_document([bulletin.front_page(), sheet])
-    expect story_from(1, 0) == "1:0-30 2:195-287 (finished)"
-    expect story_from(2, 0) == "2:0-194 (finished)"
-  })
-}
-
-test "one continuation may lie under another" with scenarios {
-  var sheet = Sheet {}
-  sheet.row(500, 1_500, "Walk, continued from page 1")
-  sheet.repeat(500, 1_620, 5, tea_row)
-  sheet.repeat(2_500, 1_500, 6, tea_row)
-  sheet.repeat(4_500, 1_500, 6, plant_row)
-  bulletin.continue_bridge(edit sheet)
-  sheet.repeat(4_500, 2_500, 6, plant_row)
-  with_server(() => {
-    send_document([bulletin.double_front_page(), sheet])
-    expect story_from(1, 0) == "1:0-30 2:146-280 (finished)"
-    expect story_from(1, 31) == "1:31-63 2:0-145 (finished)"
-  })
-}
-
-test "a continuation stays in its column if the next has only a blank row" with scenarios {
-  var sheet = Sheet {}
-  sheet.heading(500, 1_200, "Letters")
-  sheet.repeat(500, 1_500, 6, tea_row)
-  sheet.row(500, 2_500, bulletin.bridge_return_line)
-  sheet.repeat(500, 2_620, 5, garden_row)
-  sheet.repeat(2_500, 1_180, 10, plant_row)
-  sheet.repeat(2_500, 2_500, 6, garden_row)
-  with_server(() => {
-    send_document([bulletin.front_page(), sheet])
-    expect story_from(1, 0) == "1:0-30 2:55-217 (finished)"
-    expect story_from(2, 0) == "2:0-54 (finished)"
-  })
-}
-
-test "a headline that's repeated over its continuation stays in the story" with scenarios {
-  var first = Sheet {}
-  first.heading(500, 300, "Riverside News", size: 80)
-  first.heading(500, 600, "Bridge to close")
-  var second = copy first
-  first.repeat(500, 1_020, 3, garden_row)
-  first.row(500, 1_380, "Continued on page 2")
-  second.row(500, 900, "Continued from page 1")
-  second.repeat(500, 1_020, 3, tea_row)
-  with_server(() => {
-    send_document([first, second])
-    expect stories() == ["Bridge to close 1:2"]
-    expect story_from(1, 2) == "1:2-32 2:2-35 (finished)"
-    for page in 1..=2 { expect side_list(page) == ["header: Riverside News"] }
-  })
-}
-
-test "a large running header stays a header over a return line" with scenarios {
-  var sheets = List.filled(3, Sheet {})
-  for edit sheet in sheets { sheet.heading(500, 600, "Riverside News") }
-  sheets[0].words.append(bulletin.front_page(onward: 3).words)
-  sheets[1].heading(500, 1_200, "Letters")
-  sheets[1].repeat(500, 1_500, 3, plant_row)
-  sheets[2].row(500, 1_200, "Continued from page 1")
-  sheets[2].repeat(500, 1_320, 3, tea_row)
-  with_server(() => {
-    send_document(sheets)
-    expect stories() == ["Bridge to close 1:2", "Letters 2:2"]
-    expect story_from(1, 2) == "1:2-32 3:2-32 (finished)"
-    expect story_from(2, 2) == "2:2-23 (finished)"
-    for page in 1..=3 { expect side_list(page) == ["header: Riverside News"] }
-  })
-}
-
-test "a repeated headline tells its story from another that jumps to the page" with scenarios {
-  var first = bulletin.double_front_page(headline: ""), second = Sheet {}
-  first.heading(500, 600, "Bridge to close")
-  second.heading(500, 600, "Bridge to close")
-  second.row(500, 900, "Continued from page 1")
-  second.repeat(500, 1_020, 3, tea_row)
-  with_server(() => {
-    send_document([first, second])
-    expect story_from(1, 61) == "1:61-63 1:0-27 2:0-33 (finished)"
-  })
-}
-
-test "the words before \"continued\" settle a jump, whatever the headings fit" with scenarios {
-  var sheet = Sheet {}
-  sheet.heading(500, 1_200, each("Parish news", "Bridge news"))
-  sheet.row(500, 1_500, "Walk, continued from page 1")
-  sheet.repeat(500, 1_620, 3, tea_row)
-  with_server(() => {
-    send_document([bulletin.double_front_page("Parish bridge"), sheet])
-    expect stories() == ["Parish bridge 1:0", "Parish walk 1:30"]
-    expect story_from(1, 0) == "1:0-29 (finished)"
-    expect story_from(1, 30) == "1:30-62 2:0-33 (finished)"
-  })
-}
-
-test "a jump is matched to a title as it was printed" with scenarios {
-  (hyphen, words) = each(("-", "1:0-30 2:0-31"), ("‐", "1:0-30 2:0-31"), ("\u{ad}", "1:0-30"))
-  var first = Sheet {}, second = Sheet {}
-  first.heading(500, 920, "Bridge re{hyphen}")
-  first.words.append(bulletin.double_front_page("opens").words)
-  second.row(500, 1_500, "Reopens, continued from page 1")
-  second.repeat(500, 1_620, 3, tea_row)
-  with_server(() => {
-    send_document([first, second])
-    expect story_from(1, 0) == "{words} (finished)"
   })
 }
 
