@@ -1,4 +1,4 @@
-import random { Rng }
+import random
 import ./sources { Source }
 import ./typeset { Sheet, garden_row, tea_row }
 

@@ -202,7 +202,7 @@ fn Gutters.slack(self) -> Int { @measures.print_height / 8 }
 
 // The most votes from rows that start at one edge in the gap, with `clearance` all along it.
 fn Gutters.votes_for(self, gap: Rect, clearance: Int) -> Int {
-  reach = @measures.lookout_height()
+  reach = @measures.reach()
   above = @beside(gap, gap.top - reach, gap.top).reversed()
   below = @beside(gap, gap.bottom, gap.bottom + reach)
 

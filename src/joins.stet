@@ -4,7 +4,7 @@ import ./contents { PieceId }
 import ./document { Document, max_pages }
 import ./layout { Entry }
 import ./page { Page }
-import ./pieces { Piece }
+import ./pieces
 
 const min_keyword_letters = 4
 

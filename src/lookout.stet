@@ -17,7 +17,7 @@ pub fn Measures.of(runs: [List<PlacedWord>], take gaps: List<Int>) -> Measures {
 }
 
 // How far above and below a gap to look.
-pub fn Measures.lookout_height(self) -> Int { 10 * @print_height }
+pub fn Measures.reach(self) -> Int { 10 * @print_height }
 
 // Whether a `word` that's in a gap's way counts against a gutter there. It has to be close to the
 // gap, and not a headline's over `text` of this height.
@@ -48,8 +48,9 @@ pub table Way | step: Int {
   down        | 1
 }
 
-// The part of a page that a walk covers. It goes to the page's end unless it has a `height`.
-pub data Lane { left: Int, right: Int, height: Int? = none }
+// The part of a page that a walk covers. `reach` is how far up or down from the gap it goes, and
+// without one it goes to the page's edge.
+pub data Lane { left: Int, right: Int, reach: Int? = none }
 
 // The words of other rows that touch the lane, starting with those nearest to the gap.
 pub fn Lookout.walk(self, gap: Rect, way: Way, lane: Lane) -> Walk<T> {
@@ -64,7 +65,7 @@ pub Walk<T> is Iterator {
     while @witnesses.get(@at) is some(word) {
       @at += @step
       rect = word.rect
-      if @lane.height is some(height) and (rect.middle() - @gap.middle()).abs() > height { break }
+      if @lane.reach is some(reach) and (rect.middle() - @gap.middle()).abs() > reach { break }
       if rect.right < @lane.left or rect.left > @lane.right { continue }
       if not rect.is_level_with(@gap) { return word }
     }

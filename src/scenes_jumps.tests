@@ -1,9 +1,7 @@
 // Stories that jump from one page to another.
 import server/scenarios
 import ./bulletin
-import ./scenes {
-  jump_lines, large, runs, send_document, side_list, stories, story_from, with_server,
-}
+import ./scenes { jump_lines, send_document, side_list, stories, story_from, with_server }
 import ./typeset { Sheet, garden_row, plant_row, tea_row }
 
 const two_jump_stories: List<Text> = [

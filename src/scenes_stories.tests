@@ -1,5 +1,5 @@
 // The contents, and the streams that follow one story.
-import server/scenarios { wait }
+import server/scenarios
 import ./bulletin
 import ./scenes {
   ask, brief, jump_lines, open, runs, send, send_document, send_page, stories, story_from,

@@ -2,9 +2,7 @@
 import json
 import server/scenarios { wait }
 import ./bulletin
-import ./scenes {
-  ask, blank_page, brief, large, open, reader, runs, send, send_document, send_page, with_server,
-}
+import ./scenes { ask, blank_page, brief, large, open, send, send_document, send_page, with_server }
 import ./typeset { Sheet, bridge_row, garden_row }
 
 test "a stream starts at the word, and gives lines only as they're asked for" with scenarios {

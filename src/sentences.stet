@@ -131,12 +131,7 @@ fn follow_clearing(
   measures: Measures,
 ) -> Clearing {
   slack = gap.width() / 4
-  lane = Lane {
-    left: gap.left - slack,
-    right: gap.right + slack,
-    height: measures.lookout_height(),
-  }
-
+  lane = Lane { left: gap.left - slack, right: gap.right + slack, reach: measures.reach() }
   is_past_indents = geometry.could_be_column(gap.left - row_left, measures.print_height)
   var found = Clearing {}, clear = gap
   for Witness { rect, sides } in lookout.walk(gap, way, lane) {
