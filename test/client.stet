@@ -1,5 +1,5 @@
 // What the scripts here share. They run the built server on real sockets, and tests of behavior go
-// in src/main.tests. The program's path is in PROGRAM, and a free port in PORT.
+// in src/. The program's path is in PROGRAM, and a free port in PORT.
 import exec
 import json
 import net
